@@ -1,0 +1,14 @@
+# Notes
+
+## Open questions
+- **What does "add more constraints than the caller allows" count?** It's taken as net growth for
+  each removal: the constraints that it would add, less those that go with the event. So an
+  allowance of 0 means that the network never grows. The other reading counts only the new ones.
+
+## Rules that must always hold
+1. The least and greatest gap between two events that I hold is exactly the same after a collection.
+2. An impossible schedule stays impossible, and a possible one stays possible.
+3. An event that I hold is never removed, and a removed one is never mistaken for another.
+4. No removal adds more constraints than I allow. The dead event stays instead.
+5. Collecting really cleans up: dead events that can go do go, and so do redundant constraints.
+6. The answers are those that my rules imply, with nothing rounded, however large the numbers are.
