@@ -1,0 +1,38 @@
+// The plain version that the package is tested against. It calls nothing of the package's, keeps
+// every event forever, and has a table of the greatest gap from each event to each other one.
+
+pub type Model { greatest: List<List<i128?>>, pub readonly is_possible: Bool }
+
+pub fn Model.new(event_count: Size) -> Model {
+  var model = Model { greatest: [], is_possible: true }
+  for _ in 0..event_count { model.add_event() }
+  model
+}
+
+pub fn Model.add_event(edit self) {
+  for edit row in @greatest { row.push(none) }
+  var last: List<i128?> = List.filled(@greatest.size, none)
+  last.push(0)
+  @greatest.push(last)
+}
+
+// The most that `to` can be after `from`, or none if there's no limit.
+pub fn Model.most(self, from: Size, to: Size) -> i128? { @greatest[from][to] }
+
+pub fn Model.allows(self, from: Size, to: Size, most: i128) -> Bool {
+  back = @most(to, from) else return true
+  most + back >= 0
+}
+
+pub fn Model.at_most(edit self, from: Size, to: Size, most: i128) {
+  if not @allows(from, to, most) { @is_possible = false }
+  if not @is_possible { return }
+  for a in 0..@greatest.size {
+    for b in 0..@greatest.size {
+      before = @most(a, from) else continue
+      after = @most(to, b) else continue
+      total = before + most + after
+      @greatest[a][b] = min(total, @most(a, b) else total)
+    }
+  }
+}
