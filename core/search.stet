@@ -106,6 +106,14 @@ pub fn Search.make_room(edit self, graph: Graph, edit times: [Weight], edge: Edg
   true
 }
 
+// Returns the weight of the shortest path, or none if there's no path.
+pub fn Search.distance(edit self, graph: Graph, times: [Weight], from: Node, to: Node) -> Weight? {
+  if from == to { return 0 }
+  @start(graph, from, to)
+  least_slack = try @run(graph, times, below: unreached)
+  least_slack + times[to] - times[from]
+}
+
 fn Search.start(edit self, graph: Graph, from: Node, to: Node) {
   require from != to
 

@@ -1,0 +1,104 @@
+import random
+import ./tests/model { Model }
+
+fn Network.add_events(edit self, count: Size) -> List<Event> {
+  var events = List<Event>()
+  for _ in 0..count { events.push(@add_event()) }
+  events
+}
+
+test "limits add up along a chain" {
+  var plan = Network.new()
+  e = plan.add_events(3)
+  plan.between(e[0], e[1], 4, 10)
+  plan.at_least(e[1], e[2], 2)
+  expect plan.gap(e[0], e[1]) == Gap { least: 4, greatest: 10 }
+  expect plan.gap(e[0], e[2]) == Gap { least: 6, greatest: none }
+  expect plan.gap(e[2], e[0]) == Gap { least: none, greatest: -6 }
+  expect plan.gap(e[1], e[1]) == Gap { least: 0, greatest: 0 }
+}
+
+test "a contradiction makes the network impossible for good" {
+  var plan = Network.new()
+  e = plan.add_events(3)
+  plan.at_least(e[0], e[1], 4)
+  plan.at_least(e[1], e[2], 4)
+  plan.at_most(e[0], e[2], 8)
+  expect plan.is_possible()
+  plan.at_most(e[0], e[2], 7)
+  expect not plan.is_possible()
+  plan.at_most(e[0], plan.add_event(), 100)
+  expect plan.gap(e[0], e[1]) fails Impossible {}
+  expect plan.constraints() fails Impossible {}
+}
+
+test "an event can't be after itself, and a range can't be empty" {
+  var plan = Network.new()
+  e = plan.add_events(2)
+  plan.between(e[0], e[0], 0, 0)
+  expect plan.is_possible() and plan.constraint_count() == 0
+  if each(true, false) { plan.at_least(e[0], e[0], 1) } else { plan.between(e[0], e[1], 5, 4) }
+  expect not plan.is_possible()
+}
+
+test "only the tightest rule between two events is kept" {
+  var plan = Network.new()
+  e = plan.add_events(2)
+  for least in [3, 9, 5] { plan.at_least(e[0], e[1], least) }
+  expect plan.constraints() == [Constraint { from: e[1], to: e[0], most: -9 }]
+}
+
+test "a rule about an unknown event is refused, and changes nothing" {
+  var plan = Network.new()
+  known = plan.add_event()
+  stranger = Event { id: 1 }
+  expect plan.between(known, stranger, 5, 4) fails UnknownEvent { event: stranger }
+  expect plan.gap(stranger, known) fails UnknownEvent { event: stranger }
+  expect plan.is_possible() and plan.constraint_count() == 0 and not plan.has(stranger)
+}
+
+type Pick = Int where 0 <= it < 5
+
+test "gaps agree with the model, for limits of any size" (rules: List<(Pick, Pick, Int, Bool)>) {
+  var plan = Network.new(), model = Model.new(5)
+  e = plan.add_events(5)
+  for (a, b, limit, is_upper) in rules {
+    if is_upper {
+      plan.at_most(e[a], e[b], limit)
+      model.at_most(a, b, limit)
+    } else {
+      plan.at_least(e[a], e[b], limit)
+      model.at_most(b, a, -i128(limit))
+    }
+
+    expect agrees(plan, model)
+  }
+}
+
+test "gaps agree with the model in larger networks" (seed: u64) {
+  var rng = random.new(seed), plan = Network.new(), model = Model.new(14)
+  e = plan.add_events(14)
+  for _ in 0..rng.below(60) {
+    (a, b, most) = (rng.below(14), rng.below(14), rng.between(-9, 20))
+    if model.allows(a, b, most) {
+      plan.at_most(e[a], e[b], most)
+      model.at_most(a, b, most)
+    }
+  }
+
+  expect agrees(plan, model)
+}
+
+// Compares every pair of the network's events. The model knows an event by its id.
+fn agrees(plan: Network, model: Model) -> Bool {
+  if plan.is_possible() != model.is_possible { return false }
+  if not model.is_possible { return true }
+  for a in plan.events() {
+    for b in plan.events() {
+      least = model.most(b.id, a.id).map(most => -most)
+      if plan.gap(a, b) != (Gap { least, greatest: model.most(a.id, b.id) }) { return false }
+    }
+  }
+
+  true
+}
