@@ -1,14 +1,17 @@
-// A network of events and the timing rules between them, such as "at least 4 seconds after".
+// A network of events and the timing rules between them, such as "at least 4 seconds after", with a
+// collector that forgets the events you no longer hold and keeps every limit that they implied.
 //
 // Times are whole numbers, in any unit that you choose.
 
 pub module
 
+import ./core/collector
 import ./core/graph { Edge, Node }
 import ./core/schedule { Schedule }
 import ./core/search { Search }
 
-// Refers to an event. Nothing ties it to one network, so use it only with the network that made it.
+// Refers to an event. Nothing ties it to one network, so use it only with the network that made it
+// and those that were collected from that one afterward.
 pub type Event { pub readonly id: Size }
 
 // The range of `later - earlier` over all the schedules that keep to the rules. An end is none if
@@ -19,7 +22,7 @@ pub data Gap { least: i128?, greatest: i128? }
 // "b is at least 4 after a" is "a is at most -4 after b".
 pub data Constraint { from: Event, to: Event, most: i128 }
 
-// The event isn't in this network.
+// The event isn't in this network, most likely because it was collected.
 pub data UnknownEvent { event: Event }
 
 // No schedule keeps to all of the rules.
@@ -82,6 +85,34 @@ pub fn Network.gap(self, earlier: Event, later: Event) -> Gap fails Impossible |
   greatest = search.distance(schedule.graph, schedule.times, from, to)
   back = search.distance(schedule.graph, schedule.times, to, from)
   Gap { least: back.map(weight => -weight), greatest }
+}
+
+// Returns a network without the dead events, which are all those that aren't in `held`. The events
+// that remain keep their handles, and the gaps between them are exactly what they were.
+//
+// `max_growth` is how many constraints one removal may add, beyond those that go with it. A dead
+// event that would add more stays, and the next collection tries it again.
+pub fn Network.collect(take self, held: [Event], max_growth: Size = 0) -> Network
+    fails UnknownEvent {
+  var is_held = List.filled(@members.size, false)
+  for event in held { is_held[@node(event)] = true }
+
+  Network { members, next_id, schedule } = take self
+  match take schedule {
+    some(possible) => {
+      (smaller, kept) = collector.collect(possible, is_held, max_growth)
+      Network { members: kept.map(node => members[node]), next_id, schedule: smaller }
+    }
+    // There are no constraints to join, so every dead event can go.
+    none => {
+      var survivors = List<Event>()
+      for node, event in members {
+        if is_held[node] { survivors.push(event) }
+      }
+
+      Network { members: survivors, next_id, schedule: none }
+    }
+  }
 }
 
 pub fn Network.has(self, event: Event) -> Bool { @find(event) is not none }

@@ -102,3 +102,62 @@ fn agrees(plan: Network, model: Model) -> Bool {
 
   true
 }
+
+// A network and the model, which are given the same random rules.
+type Rehearsal { rng: random.Rng, plan: Network = Network.new(), model: Model = Model.new(0) }
+
+// Adds events, and rules between any that the network has. The limits are small, so that ties and
+// exact gaps are common.
+fn Rehearsal.extend(edit self, most_events: Size, may_contradict: Bool) {
+  for _ in 0..@rng.between(1, most_events) {
+    _ = @plan.add_event()
+    @model.add_event()
+  }
+
+  events = copy @plan.events()
+  (spread, lower_share) = (@rng.between(1, 30), @rng.below(4))
+  for _ in 0..@rng.below(3 * events.size) {
+    (a, b) = (events[@rng.below(events.size)], events[@rng.below(events.size)])
+    most = @rng.between(-spread / 2, spread)
+    @try_rule(a, b, most, may_contradict)
+    if @rng.below(3) < lower_share { @try_rule(b, a, @rng.below(spread) - most, may_contradict) }
+  }
+}
+
+fn Rehearsal.try_rule(edit self, a: Event, b: Event, most: Int, may_contradict: Bool) {
+  if @model.allows(a.id, b.id, most) or (may_contradict and @rng.below(20) == 0) {
+    @plan.at_most(a, b, most)
+    @model.at_most(a.id, b.id, most)
+  }
+}
+
+fn Rehearsal.pick_held(edit self) -> List<Event> {
+  share = @rng.float()
+  var held = List<Event>()
+  for event in @plan.events() {
+    if @rng.chance(share) { held.push(event) }
+  }
+
+  held
+}
+
+type Growth = Int where 0 <= it <= 4
+
+test "a network that's collected again and again agrees with one that forgets nothing" (
+  seed: u64,
+  max_growth: Growth,
+  may_contradict: Bool,
+) {
+  var run = Rehearsal { rng: random.new(seed) }
+  for _ in 0..3 {
+    run.extend(9, may_contradict)
+    held = run.pick_held()
+    before = run.plan
+    run.plan = before.collect(held, max_growth)
+
+    expect held.all(event => run.plan.has(event))
+    expect agrees(run.plan, run.model)
+    removed = before.events().size - run.plan.events().size
+    expect run.plan.constraint_count() <= before.constraint_count() + removed * max_growth
+  }
+}

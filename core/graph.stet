@@ -97,6 +97,27 @@ pub fn Graph.isolate(edit self, node: Node) {
   }
 }
 
+// Keeps only the given nodes, which are numbered from 0 in that order. The others must be isolated.
+pub fn Graph.compact(edit self, kept: [Node]) {
+  var new_numbers: List<Node?> = List.filled(@node_count(), none)
+  for number, node in kept { new_numbers[node] = number }
+
+  var lists = List<List<Arc>>()
+  for node in kept {
+    for direction in Direction.all {
+      var arcs = replace(edit @lists[slot(node, direction)], [])
+      for edit arc in arcs {
+        arc.other = new_numbers[arc.other] else panic("a dropped node has an edge")
+      }
+
+      arcs.shrink_to_fit()
+      lists.push(arcs)
+    }
+  }
+
+  @lists = lists
+}
+
 // Removes one end of an edge, by moving the list's last arc into its place.
 fn Graph.drop_arc(edit self, node: Node, direction: Direction, at: Size) {
   list = slot(node, direction)

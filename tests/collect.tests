@@ -1,0 +1,94 @@
+// Examples of collection, written as a user of the package would.
+
+import cues { Constraint, Event, Gap, Impossible, Network, UnknownEvent }
+
+fn Network.add_events(edit self, count: Size) -> List<Event> {
+  var events = List<Event>()
+  for _ in 0..count { events.push(@add_event()) }
+  events
+}
+
+// Adds an event that comes after all of one group and before all of another.
+fn Network.add_hub(edit self, before: [Event], after: [Event]) -> Event {
+  hub = @add_event()
+  for event in before { @at_least(event, hub, 1) }
+  for event in after { @at_least(hub, event, 1) }
+  hub
+}
+
+test "the limits that pass through a dead event outlive it" {
+  var plan = Network.new()
+  [blackout, scene_change, lights_up] = plan.add_events(3) else panic("three were added")
+  plan.between(blackout, scene_change, 4, 6)
+  plan.between(scene_change, lights_up, 20, 30)
+
+  plan = plan.collect([blackout, lights_up])
+  expect plan.events() == [blackout, lights_up]
+  expect plan.constraints() == [
+    Constraint { from: blackout, to: lights_up, most: 36 },
+    Constraint { from: lights_up, to: blackout, most: -24 },
+  ]
+
+  plan.at_most(blackout, lights_up, 23)
+  expect not plan.is_possible()
+}
+
+test "a collected event is refused, and its handle is never used again" {
+  var plan = Network.new()
+  e = plan.add_events(3)
+  plan = plan.collect([e[1]])
+  expect not e.has(plan.add_event())
+  for gone in [e[0], e[2]] {
+    expect not plan.has(gone)
+    expect plan.at_least(e[1], gone, 1) fails UnknownEvent { event: gone }
+    expect plan.collect([e[1], gone]) fails UnknownEvent { event: gone }
+  }
+}
+
+test "the held events may be in any order, repeated or missing altogether" {
+  var plan = Network.new()
+  e = plan.add_events(3)
+  plan.between(e[0], e[1], 1, 2)
+  expect plan.collect([e[2], e[0], e[2]]).events() == [e[0], e[2]]
+  expect plan.collect([]).events().is_empty()
+  expect Network.new().collect([]).is_possible()
+}
+
+test "a contradiction among dead events outlives them" {
+  var plan = Network.new()
+  e = plan.add_events(4)
+  plan.at_least(e[2], e[3], 1)
+  plan.at_least(e[3], e[2], 0)
+  plan = plan.collect(e[..2])
+  expect plan.events() == e[..2]
+  expect plan.gap(e[0], e[1]) fails Impossible {}
+  expect not plan.collect([]).is_possible()
+}
+
+test "a dead event stays if removing it would add more than is allowed" {
+  var plan = Network.new()
+  e = plan.add_events(6)
+  hub = plan.add_hub(e[..3], e[3..])
+
+  // Nine joins would replace six constraints.
+  cautious = plan.collect(e, max_growth: 2)
+  expect cautious.has(hub) and cautious.constraint_count() == 6
+  bold = cautious.collect(e, max_growth: 3)
+  expect not bold.has(hub) and bold.constraint_count() == 9
+
+  // With one of its neighbors dead, six would replace five. With two, four would replace four.
+  expect cautious.collect(e[1..]).has(hub)
+  expect not cautious.collect(e[1..5]).has(hub)
+}
+
+test "a joined limit can be larger than an Int" {
+  var plan = Network.new()
+  e = plan.add_events(5)
+  for i in 0..4 {
+    plan.between(e[i], e[i + 1], Int.min_value(), Int.max_value())
+  }
+
+  plan = plan.collect([e[0], e[4]])
+  expect plan.gap(e[0], e[4])
+    == Gap { least: 4 * i128(Int.min_value()), greatest: 4 * i128(Int.max_value()) }
+}
