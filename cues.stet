@@ -10,6 +10,9 @@ import ./core/graph { Edge, Node }
 import ./core/schedule { Schedule }
 import ./core/search { Search }
 
+// Enough to be exact in a small network, and to keep the work in proportion to a large one's size.
+pub const default_search_limit = 1000
+
 // Refers to an event. Nothing ties it to one network, so use it only with the network that made it
 // and those that were collected from that one afterward.
 pub type Event { pub readonly id: Size }
@@ -92,15 +95,23 @@ pub fn Network.gap(self, earlier: Event, later: Event) -> Gap fails Impossible |
 //
 // `max_growth` is how many constraints one removal may add, beyond those that go with it. A dead
 // event that would add more stays, and the next collection tries it again.
-pub fn Network.collect(take self, held: [Event], max_growth: Size = 0) -> Network
-    fails UnknownEvent {
+//
+// Constraints that others imply are discarded, and don't count as growth. `search_limit` is how
+// many constraints may be looked at to show that one is redundant. Reaching it never makes an
+// answer wrong, but may leave the network larger than it could be.
+pub fn Network.collect(
+  take self,
+  held: [Event],
+  max_growth: Size = 0,
+  search_limit: Size = default_search_limit,
+) -> Network fails UnknownEvent {
   var is_held = List.filled(@members.size, false)
   for event in held { is_held[@node(event)] = true }
 
   Network { members, next_id, schedule } = take self
   match take schedule {
     some(possible) => {
-      (smaller, kept) = collector.collect(possible, is_held, max_growth)
+      (smaller, kept) = collector.collect(possible, is_held, max_growth, search_limit)
       Network { members: kept.map(node => members[node]), next_id, schedule: smaller }
     }
     // There are no constraints to join, so every dead event can go.

@@ -146,6 +146,7 @@ type Growth = Int where 0 <= it <= 4
 test "a network that's collected again and again agrees with one that forgets nothing" (
   seed: u64,
   max_growth: Growth,
+  search_limit: u8,
   may_contradict: Bool,
 ) {
   var run = Rehearsal { rng: random.new(seed) }
@@ -153,11 +154,76 @@ test "a network that's collected again and again agrees with one that forgets no
     run.extend(9, may_contradict)
     held = run.pick_held()
     before = run.plan
-    run.plan = before.collect(held, max_growth)
+    run.plan = before.collect(held, max_growth, search_limit)
 
     expect held.all(event => run.plan.has(event))
     expect agrees(run.plan, run.model)
     removed = before.events().size - run.plan.events().size
     expect run.plan.constraint_count() <= before.constraint_count() + removed * max_growth
   }
+}
+
+// What some of a network's constraints imply.
+fn Network.model_of(self, constraints: [Constraint]) -> Model {
+  var model = Model.new(@next_id)
+  for rule in constraints { model.at_most(rule.from.id, rule.to.id, rule.most) }
+  model
+}
+
+fn Model.implies(self, from: Event, to: Event, most: i128) -> Bool {
+  @most(from.id, to.id) is some(known) and known <= most
+}
+
+// How many constraints the network would gain if one event's were joined, and it was removed.
+fn Network.growth_without(self, event: Event) -> Int {
+  all = @constraints()
+  incoming = all.filter(rule => rule.to == event)
+  outgoing = all.filter(rule => rule.from == event)
+  rest = @model_of(all.filter(rule => rule.from != event and rule.to != event))
+  needed = incoming.sum(first => {
+    outgoing.count(second => not rest.implies(first.from, second.to, first.most + second.most))
+  })
+
+  needed - incoming.size - outgoing.size
+}
+
+test "no constraint that's left is implied by the others" (seed: u64, max_growth: Growth) {
+  var run = Rehearsal { rng: random.new(seed) }
+  run.extend(10, may_contradict: false)
+  held = run.pick_held()
+  plan = run.plan.collect(held, max_growth)
+  all = plan.constraints()
+  for rule in all {
+    expect not plan.model_of(all.filter(other => other != rule))
+      .implies(rule.from, rule.to, rule.most)
+  }
+}
+
+// Random rules seldom leave a dead event stuck, so this adds some that have many neighbors.
+fn Rehearsal.add_hubs(edit self, count: Size) {
+  others = copy @plan.events()
+  for _ in 0..count {
+    hub = @plan.add_event()
+    @model.add_event()
+    for other in @rng.sample(others, min(others.size, @rng.between(4, 8))) {
+      @try_rule(hub, other, @rng.between(0, 9), false)
+      @try_rule(other, hub, @rng.between(0, 9), false)
+    }
+  }
+}
+
+test "a dead event is left only if removing it would add too much" (seed: u64, max_growth: Growth) {
+  var run = Rehearsal { rng: random.new(seed) }
+  run.extend(10, may_contradict: false)
+  held = copy run.plan.events()[1..]
+  run.add_hubs(3)
+  before = run.plan
+  plan = before.collect(held, max_growth)
+  for event in plan.events() {
+    expect held.has(event) or plan.growth_without(event) > max_growth
+  }
+
+  expect agrees(plan, run.model)
+  removed = before.events().size - plan.events().size
+  expect plan.constraint_count() <= before.constraint_count() + removed * max_growth
 }

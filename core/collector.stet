@@ -6,9 +6,14 @@
 
 import ./graph { Direction, Edge, Graph, Node, Weight }
 import ./schedule { Schedule }
+import ./search { Search }
 
 // A dead node is `queued` until it has been tried, and `stuck` if that would have added too much.
 type State = held | queued | stuck | removed
+
+// A quick sweep takes only the removals that plainly don't grow the graph. A thorough one also
+// searches for redundant edges, and allows each removal this much growth.
+type Effort = quick | thorough(Size)
 
 type Candidate { pair_count: Int, node: Node }
 
@@ -19,6 +24,8 @@ fn is_cheaper(a: Candidate, b: Candidate) -> Bool {
 type Collector {
   graph: Graph,
   times: List<Weight>,
+  search: Search,
+  search_limit: Size,
   states: List<State>,
   queue: Heap<Candidate> = Heap(),
   // The edges that would stand in for the node that's being tried.
@@ -30,26 +37,32 @@ pub fn collect(
   take schedule: Schedule,
   is_held: [Bool],
   max_growth: Size,
+  search_limit: Size,
 ) -> (Schedule, List<Node>) {
   var collector = Collector {
     graph: take schedule.graph,
     times: take schedule.times,
+    search: take schedule.search,
+    search_limit,
     states: is_held.map(held => if held { State.held } else { State.stuck }),
   }
 
-  collector.sweep(max_growth)
+  // Most dead nodes go without any searching, which leaves less for the searches to cross.
+  collector.sweep(:quick)
+  collector.sweep(:thorough(max_growth))
+  collector.prune_held()
   collector.finish()
 }
 
 // Removes dead nodes, cheapest first, until all that are left are stuck.
-fn Collector.sweep(edit self, max_growth: Size) {
+fn Collector.sweep(edit self, effort: Effort) {
   for node in 0..@states.size { @wake(node) }
   while @queue.pop(is_cheaper) is some(candidate) {
     node = candidate.node
     current = @candidate(node)
     if current.pair_count > candidate.pair_count {
       @queue.push(current, is_cheaper)  // It has gained edges while it waited.
-    } else if @plan_joins(node, max_growth) {
+    } else if @plan_removal(node, effort) {
       @replace_by_joins(node)
     } else {
       @states[node] = :stuck
@@ -71,12 +84,23 @@ fn Collector.candidate(self, node: Node) -> Candidate {
   }
 }
 
+// Returns whether the node can be removed, and if so, leaves its replacements in `joins`.
+fn Collector.plan_removal(edit self, node: Node, effort: Effort) -> Bool {
+  if @plan_joins(node, :quick) { return true }
+  if effort == :quick { return false }
+
+  // Once its own edges are all needed, the node's joins can be judged one at a time.
+  for direction in Direction.all { @prune(node, direction) }
+  @plan_joins(node, effort)
+}
+
 // Lists the edges that would replace the node. Returns false as soon as too many of them are new.
-fn Collector.plan_joins(edit self, node: Node, max_growth: Size) -> Bool {
+fn Collector.plan_joins(edit self, node: Node, effort: Effort) -> Bool {
   @joins.clear()
   incoming = @graph.arcs(node, :incoming)
   outgoing = @graph.arcs(node, :outgoing)
-  var room = max_growth + incoming.size + outgoing.size
+  var room = incoming.size + outgoing.size
+  if effort is :thorough(max_growth) { room += max_growth }
   for first in incoming {
     for second in outgoing {
       // The schedule is possible, so a cycle can't have a negative weight, and says nothing.
@@ -84,6 +108,11 @@ fn Collector.plan_joins(edit self, node: Node, max_growth: Size) -> Bool {
 
       join = Edge { from: first.other, to: second.other, weight: first.weight + second.weight }
       if @graph.weight(join.from, join.to) is none {
+        if effort != :quick
+            and @search.finds_bypass(@graph, @times, join, @search_limit, avoiding: node) {
+          continue
+        }
+
         if room == 0 { return false }
         room -= 1
       }
@@ -103,6 +132,29 @@ fn Collector.replace_by_joins(edit self, node: Node) {
   @graph.isolate(node)
   @states[node] = :removed
   for join in @joins { @graph.tighten(join) }
+}
+
+// A stuck node's edges were pruned when it was last tried. This does the others.
+fn Collector.prune_held(edit self) {
+  for node in 0..@states.size {
+    if @states[node] == :held { @prune(node, :outgoing) }
+  }
+}
+
+// Discards those of a node's edges that other paths imply. Each one is gone before the next is
+// judged, so two edges are never both discarded on the strength of each other.
+fn Collector.prune(edit self, node: Node, direction: Direction) {
+  // Going backward, neither the arc that fills a gap nor one that's put back is seen twice.
+  for at in reverse 0..@graph.arcs(node, direction).size {
+    edge = @graph.edge(node, direction, at)
+    @graph.remove(node, direction, at)
+    if @search.finds_bypass(@graph, @times, edge, @search_limit) {
+      @wake(edge.from)
+      @wake(edge.to)
+    } else {
+      @graph.tighten(edge)
+    }
+  }
 }
 
 fn Collector.finish(take self) -> (Schedule, List<Node>) {

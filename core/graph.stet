@@ -40,6 +40,14 @@ pub fn Graph.add_node(edit self) {
 
 pub fn Graph.arcs(self, node: Node, direction: Direction) -> [Arc] { @lists[slot(node, direction)] }
 
+pub fn Graph.edge(self, node: Node, direction: Direction, at: Size) -> Edge {
+  Arc { weight, other, .. } = @arcs(node, direction)[at]
+  match direction {
+    :outgoing => Edge { from: node, to: other, weight }
+    :incoming => Edge { from: other, to: node, weight }
+  }
+}
+
 pub fn Graph.edges(self) -> List<Edge> {
   var edges = List<Edge>()
   for from in 0..@node_count() {
@@ -87,13 +95,18 @@ pub fn Graph.tighten(edit self, edge: Edge) {
   @edge_count += 1
 }
 
+// Removes the edge that's at a position among a node's arcs. The last arc takes its place.
+pub fn Graph.remove(edit self, node: Node, direction: Direction, at: Size) {
+  arc = @arcs(node, direction)[at]
+  @drop_arc(arc.other, direction.opposite(), arc.twin)
+  @drop_arc(node, direction, at)
+  @edge_count -= 1
+}
+
 // Removes all of a node's edges.
 pub fn Graph.isolate(edit self, node: Node) {
   for direction in Direction.all {
-    while @lists[slot(node, direction)].pop() is some(arc) {
-      @drop_arc(arc.other, direction.opposite(), arc.twin)
-      @edge_count -= 1
-    }
+    for at in reverse 0..@arcs(node, direction).size { @remove(node, direction, at) }
   }
 }
 

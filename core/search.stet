@@ -49,6 +49,12 @@ fn Frontier.reach(edit self, node: Node, distance: Weight) {
   @visit_count += 1
 }
 
+// Keeps the search away from a node, since no path to it can improve on a negative distance.
+fn Frontier.block(edit self, node: Node) {
+  @reached.push(node)
+  @distances[node] = -1
+}
+
 // Every node that's nearer than this has been visited.
 fn Frontier.radius(self) -> Weight { @queue.peek()?.distance else unreached }
 
@@ -95,7 +101,7 @@ pub fn Search.make_room(edit self, graph: Graph, edit times: [Weight], edge: Edg
 
   // A way back with too little slack would close a cycle of negative weight.
   @start(graph, edge.to, edge.from)
-  if @run(graph, times, below: shortfall) is not none { return false }
+  if @run(graph, times, below: shortfall, goal: :any) is not none { return false }
 
   // The edge's ends share the shortfall. Each moves no further than its half has searched, so all
   // the nodes that it has to drag along are known.
@@ -110,8 +116,27 @@ pub fn Search.make_room(edit self, graph: Graph, edit times: [Weight], edge: Edg
 pub fn Search.distance(edit self, graph: Graph, times: [Weight], from: Node, to: Node) -> Weight? {
   if from == to { return 0 }
   @start(graph, from, to)
-  least_slack = try @run(graph, times, below: unreached)
+  least_slack = try @run(graph, times, below: unreached, goal: :shortest)
   least_slack + times[to] - times[from]
+}
+
+// Looks for a path that makes an edge redundant, and doesn't go through `avoiding`. It gives up,
+// and returns false, rather than scan more than `limit` edges.
+pub fn Search.finds_bypass(
+  edit self,
+  graph: Graph,
+  times: [Weight],
+  edge: Edge,
+  limit: Size,
+  avoiding: Node? = none,
+) -> Bool {
+  @start(graph, edge.from, edge.to)
+  if avoiding is some(node) {
+    @forward.block(node)
+    @backward.block(node)
+  }
+
+  @run(graph, times, below: slack(times, edge) + 1, goal: :any, limit) is not none
 }
 
 fn Search.start(edit self, graph: Graph, from: Node, to: Node) {
@@ -123,10 +148,19 @@ fn Search.start(edit self, graph: Graph, from: Node, to: Node) {
   @backward.reach(to, 0)
 }
 
-// Returns the least slack of any path, if that's less than `below`.
-fn Search.run(edit self, graph: Graph, times: [Weight], below: Weight) -> Weight? {
+type Goal = any | shortest
+
+// Returns the slack of a path that has less than `below`.
+fn Search.run(
+  edit self,
+  graph: Graph,
+  times: [Weight],
+  below: Weight,
+  goal: Goal,
+  limit: Size? = none,
+) -> Weight? {
   var best = below
-  loop {
+  while goal == :shortest or best == below {
     ahead = @forward.queue.peek() else break
     behind = @backward.queue.peek() else break
     if ahead.distance + behind.distance >= best { break }
@@ -135,6 +169,9 @@ fn Search.run(edit self, graph: Graph, times: [Weight], below: Weight) -> Weight
     // and not the chain to it, and a node with thousands of edges is seldom scanned.
     forward_work = @forward.arcs_scanned + graph.arcs(ahead.node, :outgoing).size
     backward_work = @backward.arcs_scanned + graph.arcs(behind.node, :incoming).size
+    total_work = min(forward_work + @backward.arcs_scanned, backward_work + @forward.arcs_scanned)
+    if limit is some(most) and total_work > most { break }
+
     best = if forward_work <= backward_work {
       @forward.advance(graph, times, @backward.distances, best)
     } else {

@@ -92,3 +92,33 @@ test "a joined limit can be larger than an Int" {
   expect plan.gap(e[0], e[4])
     == Gap { least: 4 * i128(Int.min_value()), greatest: 4 * i128(Int.max_value()) }
 }
+
+test "a join that other constraints imply is discarded" {
+  var plan = Network.new()
+  e = plan.add_events(3)
+  plan.at_least(e[0], e[1], 1)
+  plan.at_least(e[1], e[2], 1)
+  _ = plan.add_hub([e[0]], [e[2]])
+  expect plan.collect(e).constraint_count() == 2
+  expect plan.collect(e, search_limit: 0).constraint_count() == 3
+}
+
+test "redundant joins don't count against the allowance" {
+  var plan = Network.new()
+  e = plan.add_events(6)
+  held_hub = plan.add_hub(e[..3], e[3..])
+  _ = plan.add_hub(e[..3], e[3..])
+  plan = plan.collect(e + [held_hub])
+  expect plan.events().size == 7 and plan.constraint_count() == 6
+}
+
+test "of two constraints that imply each other, one is kept" {
+  var plan = Network.new()
+  e = plan.add_events(3)
+  plan.between(e[1], e[2], 0, 0)
+  plan.at_least(e[0], e[1], 4)
+  plan.at_least(e[0], e[2], 4)
+  plan = plan.collect(e)
+  expect plan.constraint_count() == 3
+  expect plan.gap(e[0], e[1]).least == 4 and plan.gap(e[0], e[2]).least == 4
+}
