@@ -6,7 +6,7 @@
 
 import ./graph { Direction, Edge, Graph, Node, Weight }
 import ./schedule { Schedule }
-import ./search { Search }
+import ./search { Search, slack }
 
 // A dead node is `queued` until it has been tried, and `stuck` if that would have added too much.
 type State = held | queued | stuck | removed
@@ -87,9 +87,15 @@ fn Collector.candidate(self, node: Node) -> Candidate {
 // Returns whether the node can be removed, and if so, leaves its replacements in `joins`.
 fn Collector.plan_removal(edit self, node: Node, effort: Effort) -> Bool {
   if @plan_joins(node, :quick) { return true }
+  if @find_anchor(node, effort) is some(link) {
+    @plan_merge(link)
+    return true
+  }
+
   if effort == :quick { return false }
 
-  // Once its own edges are all needed, the node's joins can be judged one at a time.
+  // With no anchor and no redundant edge, none of the node's joins can help to imply another. So
+  // they can be judged one at a time, before any is added.
   for direction in Direction.all { @prune(node, direction) }
   @plan_joins(node, effort)
 }
@@ -122,6 +128,40 @@ fn Collector.plan_joins(edit self, node: Node, effort: Effort) -> Bool {
   }
 
   true
+}
+
+// An anchor is a neighbor that's always exactly the same time away. Returns the edge to one.
+fn Collector.find_anchor(edit self, node: Node, effort: Effort) -> Edge? {
+  for at in 0..@graph.arcs(node, :outgoing).size {
+    link = @graph.edge(node, :outgoing, at)
+    if slack(@times, link) > 0 { continue }
+
+    back = Edge { from: link.to, to: node, weight: -link.weight }
+    if @graph.weight(back.from, back.to) == back.weight { return link }
+    if effort != :quick and @search.finds_bypass(@graph, @times, back, @search_limit) {
+      return link
+    }
+  }
+
+  none
+}
+
+// Lists the edges that hand a node's limits to its anchor. That never grows the graph, and spares
+// a search for each of the node's many joins, which would mostly imply each other.
+fn Collector.plan_merge(edit self, link: Edge) {
+  Edge { from: node, to: anchor, weight: offset } = link
+  @joins.clear()
+  for arc in @graph.arcs(node, :incoming) {
+    if arc.other != anchor {
+      @joins.push(Edge { from: arc.other, to: anchor, weight: arc.weight + offset })
+    }
+  }
+
+  for arc in @graph.arcs(node, :outgoing) {
+    if arc.other != anchor {
+      @joins.push(Edge { from: anchor, to: arc.other, weight: arc.weight - offset })
+    }
+  }
 }
 
 fn Collector.replace_by_joins(edit self, node: Node) {

@@ -122,3 +122,35 @@ test "of two constraints that imply each other, one is kept" {
   expect plan.constraint_count() == 3
   expect plan.gap(e[0], e[1]).least == 4 and plan.gap(e[0], e[2]).least == 4
 }
+
+test "a dead event that's an exact time from another hands its limits over" {
+  var plan = Network.new()
+  e = plan.add_events(8)
+  hub = plan.add_event()
+  for i in 2..8 { plan.between(hub, e[i], i, 10 * i) }
+  plan.at_most(hub, e[0], 5)
+  if each(true, false) {
+    plan.at_least(hub, e[0], 5)
+  } else {
+    // The gap is just as exact, but no two constraints say so.
+    plan.at_least(hub, e[1], 2)
+    plan.at_least(e[1], e[0], 3)
+  }
+
+  before = plan.constraint_count()
+  plan = plan.collect(e)
+  expect not plan.has(hub) and plan.constraint_count() < before
+  for i in 2..8 {
+    expect plan.gap(e[0], e[i]) == Gap { least: i - 5, greatest: 10 * i - 5 }
+  }
+}
+
+test "events that are all an exact time from a dead one keep their exact gaps" {
+  var plan = Network.new()
+  e = plan.add_events(30)
+  hub = plan.add_event()
+  for i, event in e { plan.between(hub, event, i, i) }
+  plan = plan.collect(e)
+  expect not plan.has(hub) and plan.constraint_count() == 58
+  expect plan.gap(e[3], e[29]) == Gap { least: 26, greatest: 26 }
+}
