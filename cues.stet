@@ -94,7 +94,8 @@ pub fn Network.gap(self, earlier: Event, later: Event) -> Gap fails Impossible |
 // that remain keep their handles, and the gaps between them are exactly what they were.
 //
 // `max_growth` is how many constraints one removal may add, beyond those that go with it. A dead
-// event that would add more stays, and the next collection tries it again.
+// event that would add more stays, and the next collection tries it again. Dead events that are
+// too costly one at a time are also tried together, as one removal.
 //
 // Constraints that others imply are discarded, and don't count as growth. `search_limit` is how
 // many constraints may be looked at to show that one is redundant. Reaching it never makes an

@@ -158,6 +158,7 @@ test "a network that's collected again and again agrees with one that forgets no
 
     expect held.all(event => run.plan.has(event))
     expect agrees(run.plan, run.model)
+    expect run.plan.constraint_count() <= held.size * (held.size - 1)
     removed = before.events().size - run.plan.events().size
     expect run.plan.constraint_count() <= before.constraint_count() + removed * max_growth
   }
@@ -226,4 +227,28 @@ test "a dead event is left only if removing it would add too much" (seed: u64, m
   expect agrees(plan, run.model)
   removed = before.events().size - plan.events().size
   expect plan.constraint_count() <= before.constraint_count() + removed * max_growth
+}
+
+test "a mesh of dead events goes, whatever the limits in it" (seed: u64) {
+  var run = Rehearsal { rng: random.new(seed) }
+  for _ in 0..16 {
+    _ = run.plan.add_event()
+    run.model.add_event()
+  }
+
+  // Each event has four neighbors, which makes it too costly to remove alone.
+  events = copy run.plan.events()
+  for i in 0..16 {
+    for step in [1, 6] {
+      (a, b) = (events[i], events[(i + step) % 16])
+      if run.rng.below(12) > 0 { run.try_rule(a, b, run.rng.between(-1, 9), false) }
+      if run.rng.below(12) > 0 { run.try_rule(b, a, run.rng.between(4, 9), false) }
+    }
+  }
+
+  held = run.rng.sample(events, run.rng.between(0, 3))
+  plan = run.plan.collect(held)
+  expect plan.constraint_count() <= held.size * (held.size - 1)
+  expect plan.events().size == held.size
+  expect agrees(plan, run.model)
 }

@@ -5,6 +5,7 @@
 // schedule's times stay good throughout.
 
 import ./graph { Direction, Edge, Graph, Node, Weight }
+import ./regions
 import ./schedule { Schedule }
 import ./search { Search, slack }
 
@@ -49,7 +50,9 @@ pub fn collect(
 
   // Most dead nodes go without any searching, which leaves less for the searches to cross.
   collector.sweep(:quick)
+  collector.remove_regions(max_growth: 0)
   collector.sweep(:thorough(max_growth))
+  collector.remove_regions(max_growth)
   collector.prune_held()
   collector.finish()
 }
@@ -172,6 +175,31 @@ fn Collector.replace_by_joins(edit self, node: Node) {
   @graph.isolate(node)
   @states[node] = :removed
   for join in @joins { @graph.tighten(join) }
+}
+
+// Stuck nodes may be cheap to remove together, and would otherwise pile up from one collection to
+// the next. This tries each connected group of them, and then all that are left at once.
+fn Collector.remove_regions(edit self, max_growth: Size) {
+  var left = List<Node>(), groups_left = 0
+  for group in regions.connected(@graph, @states.map(state => state == :stuck)) {
+    if not @remove_together(group, max_growth) {
+      left.extend(group)
+      groups_left += 1
+    }
+  }
+
+  if groups_left > 1 { _ = @remove_together(left, max_growth) }
+}
+
+fn Collector.remove_together(edit self, nodes: [Node], max_growth: Size) -> Bool {
+  edges = regions.replacement(@graph, @times, nodes, max_growth) else return false
+  for node in nodes {
+    @graph.isolate(node)
+    @states[node] = :removed
+  }
+
+  for edge in edges { @graph.tighten(edge) }
+  true
 }
 
 // A stuck node's edges were pruned when it was last tried. This does the others.

@@ -19,6 +19,14 @@ pub fn Direction.opposite(self) -> Direction {
   }
 }
 
+// Makes the edge that leaves `node` for `other`, or that comes into it from there.
+pub fn Edge.along(direction: Direction, node: Node, other: Node, weight: Weight) -> Edge {
+  match direction {
+    :outgoing => Edge { from: node, to: other, weight }
+    :incoming => Edge { from: other, to: node, weight }
+  }
+}
+
 // An edge as one of its ends sees it. `twin` is where the other end keeps the same edge, so that
 // removing an edge never searches the list of a node that has thousands.
 pub type Arc { pub readonly weight: Weight, pub readonly other: Node, twin: Size }
@@ -42,10 +50,7 @@ pub fn Graph.arcs(self, node: Node, direction: Direction) -> [Arc] { @lists[slot
 
 pub fn Graph.edge(self, node: Node, direction: Direction, at: Size) -> Edge {
   Arc { weight, other, .. } = @arcs(node, direction)[at]
-  match direction {
-    :outgoing => Edge { from: node, to: other, weight }
-    :incoming => Edge { from: other, to: node, weight }
-  }
+  Edge.along(direction, node, other, weight)
 }
 
 pub fn Graph.edges(self) -> List<Edge> {

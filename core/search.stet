@@ -86,6 +86,30 @@ fn Frontier.advance(
   shortest
 }
 
+// Returns the weight of the shortest path from one node to each node, or if the direction is
+// `incoming`, from each node to that one.
+pub fn distances(
+  graph: Graph,
+  times: [Weight],
+  start: Node,
+  direction: Direction,
+) -> List<Weight?> {
+  var frontier = Frontier { direction }
+  frontier.reset(graph.node_count())
+  frontier.reach(start, 0)
+  no_other_half = List.filled(graph.node_count(), unreached)
+  while not frontier.queue.is_empty() {
+    _ = frontier.advance(graph, times, no_other_half, unreached)
+  }
+
+  var weights: List<Weight?> = List.filled(graph.node_count(), none)
+  for node in frontier.reached {
+    weights[node] = frontier.distances[node] - slack(times, Edge.along(direction, start, node, 0))
+  }
+
+  weights
+}
+
 // The memory that searches use, which is kept from one to the next.
 pub type Search { forward: Frontier, backward: Frontier }
 

@@ -154,3 +154,36 @@ test "events that are all an exact time from a dead one keep their exact gaps" {
   expect not plan.has(hub) and plan.constraint_count() == 58
   expect plan.gap(e[3], e[29]) == Gap { least: 26, greatest: 26 }
 }
+
+test "an abandoned scene goes, though each of its events is costly to remove" {
+  var plan = Network.new()
+  grid = plan.add_events(100)
+  for i in 0..100 {
+    if i % 10 < 9 { plan.between(grid[i], grid[i + 1], 1, 5) }
+    if i < 90 { plan.between(grid[i], grid[i + 10], 2, 7) }
+  }
+
+  plan = plan.collect([grid[0], grid[99]])
+  expect plan.events().size == 2 and plan.constraint_count() == 2
+  expect plan.gap(grid[0], grid[99]) == Gap { least: 27, greatest: 108 }
+}
+
+test "dead events that share their neighbors go together" {
+  var plan = Network.new()
+  e = plan.add_events(10)
+
+  // With no searching, each hub has 10 constraints and needs 25 joins. Three have 30 between them.
+  for favorite in 0..3 {
+    hub = plan.add_event()
+    for i in 0..5 {
+      plan.at_least(e[i], hub, if i == favorite { 9 } else { 1 })
+      plan.at_least(hub, e[5 + i], 1)
+    }
+
+    plan = plan.collect(e, search_limit: 0)
+    expect plan.has(hub) == (favorite < 2)
+  }
+
+  expect plan.events() == e and plan.constraint_count() == 25
+  expect plan.gap(e[0], e[9]).least == 10 and plan.gap(e[4], e[9]).least == 2
+}
