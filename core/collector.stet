@@ -12,9 +12,8 @@ import ./search { Search, slack }
 // A dead node is `queued` until it has been tried, and `stuck` if that would have added too much.
 type State = held | queued | stuck | removed
 
-// A quick sweep takes only the removals that plainly don't grow the graph. A thorough one also
-// searches for redundant edges, and allows each removal this much growth.
-type Effort = quick | thorough(Size)
+// How hard a sweep tries.
+data Effort { max_growth: Size = 0, search_limit: Size = 0 }
 
 type Candidate { pair_count: Int, node: Node }
 
@@ -26,7 +25,6 @@ type Collector {
   graph: Graph,
   times: List<Weight>,
   search: Search,
-  search_limit: Size,
   states: List<State>,
   queue: Heap<Candidate> = Heap(),
   // The edges that would stand in for the node that's being tried.
@@ -44,16 +42,20 @@ pub fn collect(
     graph: take schedule.graph,
     times: take schedule.times,
     search: take schedule.search,
-    search_limit,
     states: is_held.map(held => if held { State.held } else { State.stuck }),
   }
 
-  // Most dead nodes go without any searching, which leaves less for the searches to cross.
-  collector.sweep(:quick)
+  // A search that finds nothing runs to its limit, and most dead nodes can go with a short search
+  // or none. So the limit rises in steps, and only the last step may grow the graph.
+  collector.sweep(Effort {})
   collector.remove_regions(max_growth: 0)
-  collector.sweep(:thorough(max_growth))
+  for share in [16, 4] {
+    collector.sweep(Effort { search_limit: search_limit / share })
+  }
+
+  collector.sweep(Effort { max_growth, search_limit })
   collector.remove_regions(max_growth)
-  collector.prune_held()
+  collector.prune_held(search_limit)
   collector.finish()
 }
 
@@ -89,17 +91,17 @@ fn Collector.candidate(self, node: Node) -> Candidate {
 
 // Returns whether the node can be removed, and if so, leaves its replacements in `joins`.
 fn Collector.plan_removal(edit self, node: Node, effort: Effort) -> Bool {
-  if @plan_joins(node, :quick) { return true }
-  if @find_anchor(node, effort) is some(link) {
+  if @plan_joins(node, Effort {}) { return true }
+  if @find_anchor(node, effort.search_limit) is some(link) {
     @plan_merge(link)
     return true
   }
 
-  if effort == :quick { return false }
+  if effort == (Effort {}) { return false }
 
   // With no anchor and no redundant edge, none of the node's joins can help to imply another. So
   // they can be judged one at a time, before any is added.
-  for direction in Direction.all { @prune(node, direction) }
+  for direction in Direction.all { @prune(node, direction, effort.search_limit) }
   @plan_joins(node, effort)
 }
 
@@ -108,8 +110,7 @@ fn Collector.plan_joins(edit self, node: Node, effort: Effort) -> Bool {
   @joins.clear()
   incoming = @graph.arcs(node, :incoming)
   outgoing = @graph.arcs(node, :outgoing)
-  var room = incoming.size + outgoing.size
-  if effort is :thorough(max_growth) { room += max_growth }
+  var room = incoming.size + outgoing.size + effort.max_growth
   for first in incoming {
     for second in outgoing {
       // The schedule is possible, so a cycle can't have a negative weight, and says nothing.
@@ -117,8 +118,8 @@ fn Collector.plan_joins(edit self, node: Node, effort: Effort) -> Bool {
 
       join = Edge { from: first.other, to: second.other, weight: first.weight + second.weight }
       if @graph.weight(join.from, join.to) is none {
-        if effort != :quick
-            and @search.finds_bypass(@graph, @times, join, @search_limit, avoiding: node) {
+        if effort.search_limit > 0
+            and @search.finds_bypass(@graph, @times, join, effort.search_limit, avoiding: node) {
           continue
         }
 
@@ -134,16 +135,14 @@ fn Collector.plan_joins(edit self, node: Node, effort: Effort) -> Bool {
 }
 
 // An anchor is a neighbor that's always exactly the same time away. Returns the edge to one.
-fn Collector.find_anchor(edit self, node: Node, effort: Effort) -> Edge? {
+fn Collector.find_anchor(edit self, node: Node, search_limit: Size) -> Edge? {
   for at in 0..@graph.arcs(node, :outgoing).size {
     link = @graph.edge(node, :outgoing, at)
     if slack(@times, link) > 0 { continue }
 
     back = Edge { from: link.to, to: node, weight: -link.weight }
     if @graph.weight(back.from, back.to) == back.weight { return link }
-    if effort != :quick and @search.finds_bypass(@graph, @times, back, @search_limit) {
-      return link
-    }
+    if search_limit > 0 and @search.finds_bypass(@graph, @times, back, search_limit) { return link }
   }
 
   none
@@ -203,20 +202,20 @@ fn Collector.remove_together(edit self, nodes: [Node], max_growth: Size) -> Bool
 }
 
 // A stuck node's edges were pruned when it was last tried. This does the others.
-fn Collector.prune_held(edit self) {
+fn Collector.prune_held(edit self, search_limit: Size) {
   for node in 0..@states.size {
-    if @states[node] == :held { @prune(node, :outgoing) }
+    if @states[node] == :held { @prune(node, :outgoing, search_limit) }
   }
 }
 
 // Discards those of a node's edges that other paths imply. Each one is gone before the next is
 // judged, so two edges are never both discarded on the strength of each other.
-fn Collector.prune(edit self, node: Node, direction: Direction) {
+fn Collector.prune(edit self, node: Node, direction: Direction, search_limit: Size) {
   // Going backward, neither the arc that fills a gap nor one that's put back is seen twice.
   for at in reverse 0..@graph.arcs(node, direction).size {
     edge = @graph.edge(node, direction, at)
     @graph.remove(node, direction, at)
-    if @search.finds_bypass(@graph, @times, edge, @search_limit) {
+    if @search.finds_bypass(@graph, @times, edge, search_limit) {
       @wake(edge.from)
       @wake(edge.to)
     } else {
