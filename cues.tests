@@ -252,3 +252,12 @@ test "a mesh of dead events goes, whatever the limits in it" (seed: u64) {
   expect plan.events().size == held.size
   expect agrees(plan, run.model)
 }
+
+test "with no limit on growth, every dead event goes" (seed: u64, search_limit: u8) {
+  var run = Rehearsal { rng: random.new(seed) }
+  run.extend(12, may_contradict: false)
+  held = copy run.plan.events()
+  run.add_hubs(3)
+  plan = run.plan.collect(held, Size.largest(), search_limit)
+  expect plan.events() == held and agrees(plan, run.model)
+}

@@ -15,6 +15,7 @@ table Shape      | held_one_in: Int | max_growth: Size {
   grid_growing   | 50               | 20
   tangle         | 200              | 0
   tangle_held    | 2                | 0
+  tangle_unbound | 25               | Size.largest()
   tangle_growing | 10               | 20
 }
 
@@ -53,7 +54,9 @@ fn Builder.attach(edit self, shape: Shape, i: Int) {
       if i % width > 0 { @tie(i - 1, i) }
       if i >= width { @tie(i - width, i) }
     }
-    :tangle | :tangle_held | :tangle_growing => for _ in 0..2 { @tie(@rng.below(i), i) }
+    :tangle | :tangle_held | :tangle_unbound | :tangle_growing => for _ in 0..2 {
+      @tie(@rng.below(i), i)
+    }
   }
 }
 
@@ -95,7 +98,7 @@ fn measure(shape: Shape, size: Size) -> Bool {
     )
   )
 
-  before == after and plan.constraint_count() <= constraints + (size - left) * shape.max_growth
+  before == after and plan.constraint_count() <= constraints + i128(size - left) * shape.max_growth
 }
 
 fn columns(cells: [Text]) -> Text { cells.map(cell => cell.pad_start(12)).join("") }

@@ -53,6 +53,8 @@ pub fn collect(
     collector.sweep(Effort { search_limit: search_limit / share })
   }
 
+  // A generous allowance would let the last sweep grind through a mesh that can go in one step.
+  if max_growth > 0 { collector.remove_regions(max_growth) }
   collector.sweep(Effort { max_growth, search_limit })
   collector.remove_regions(max_growth)
   collector.prune_held(search_limit)

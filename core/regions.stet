@@ -79,7 +79,9 @@ fn Region.border_copy(edit self, node: Node, direction: Direction) -> Node {
 
 // Whether there's room for an edge from every entry to every exit.
 fn Region.fits(self, whole: Graph, max_growth: Size) -> Bool {
-  var room = @graph.edge_count + max_growth
+  // Far more edges than the region has would be too dense to prune. Where the caller allows that
+  // many, removing the nodes one at a time gives a smaller graph.
+  var room = @graph.edge_count + min(max_growth, 4 * @graph.edge_count)
   for from, _ in @entries {
     for to, _ in @exits {
       if from == to or whole.weight(from, to) is not none { continue }
