@@ -46,11 +46,18 @@ pub type Network {
   // This is none once the rules contradict each other, which no later rule can undo.
   schedule: Schedule?,
 }
+  // An impossible network stays impossible, and ids only count up.
+  claim every pub method {
+    @next_id >= old @next_id and if not (old self).is_possible() { not @is_possible() }
+  }
 
 pub fn Network.new() -> Network { Network { members: [], next_id: 0, schedule: Schedule {} } }
 
 // Adds an event, which may happen at any time until a rule says otherwise.
 pub fn Network.add_event(edit self) -> Event {
+  claim result.id == old @next_id and @next_id > result.id
+  claim @has(result)
+
   event = Event { id: @next_id }
   @next_id += 1
   @members.push(event)
@@ -61,17 +68,26 @@ pub fn Network.add_event(edit self) -> Event {
 // Adds the rule that `later` is at least `least` after `earlier`. Like any rule, it's accepted even
 // if it contradicts the others, and `is_possible` is false from then on.
 pub fn Network.at_least(edit self, earlier: Event, later: Event, least: Int) fails UnknownEvent {
+  claim fails == not ((old self).has(earlier) and (old self).has(later))
+  claim if fails { identical(self, old self) }
+
   @constrain(Edge { from: @node(later), to: @node(earlier), weight: -i128(least) })
 }
 
 // Adds the rule that `later` is at most `most` after `earlier`. It may also come before it.
 pub fn Network.at_most(edit self, earlier: Event, later: Event, most: Int) fails UnknownEvent {
+  claim fails == not ((old self).has(earlier) and (old self).has(later))
+  claim if fails { identical(self, old self) }
+
   @constrain(Edge { from: @node(earlier), to: @node(later), weight: most })
 }
 
 // Adds the rule that `later` is from `least` to `most` after `earlier`, inclusive.
 pub fn Network.between(edit self, earlier: Event, later: Event, least: Int, most: Int)
     fails UnknownEvent {
+  claim fails == not ((old self).has(earlier) and (old self).has(later))
+  claim if fails { identical(self, old self) }
+
   @at_least(earlier, later, least)
   @at_most(earlier, later, most)
 }
@@ -106,6 +122,18 @@ pub fn Network.collect(
   max_growth: Size = 0,
   search_limit: Size = default_search_limit,
 ) -> Network fails UnknownEvent {
+  claim fails == held.any(event => not (old self).has(event))
+  claim if succeeds { result.is_possible() == (old self).is_possible() }
+
+  // A collected event's id is never given out again.
+  claim if succeeds { result.next_id == (old self).next_id }
+
+  tested claim if succeeds { held.all(event => result.has(event)) }
+  tested claim if succeeds {
+    result.constraint_count() - (old self).constraint_count()
+      <= max_growth * ((old self).events().size - result.events().size)
+  }
+
   var is_held = List.filled(@members.size, false)
   for event in held { is_held[@node(event)] = true }
 
