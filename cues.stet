@@ -46,6 +46,9 @@ pub type Network {
   // This is none once the rules contradict each other, which no later rule can undo.
   schedule: Schedule?,
 }
+  // No id is used twice, and `find` can search by halves.
+  claim are_in_order(@members) and every event in @members { event.id < @next_id }
+
   // An impossible network stays impossible, and ids only count up.
   claim every pub method {
     @next_id >= old @next_id and if not (old self).is_possible() { not @is_possible() }
@@ -140,18 +143,11 @@ pub fn Network.collect(
   Network { members, next_id, schedule } = take self
   match take schedule {
     some(possible) => {
-      (smaller, kept) = collector.collect(possible, is_held, max_growth, search_limit)
-      Network { members: kept.map(node => members[node]), next_id, schedule: smaller }
+      (smaller, is_kept) = collector.collect(possible, is_held, max_growth, search_limit)
+      Network { members: chosen(members, is_kept), next_id, schedule: smaller }
     }
     // There are no constraints to join, so every dead event can go.
-    none => {
-      var survivors = List<Event>()
-      for node, event in members {
-        if is_held[node] { survivors.push(event) }
-      }
-
-      Network { members: survivors, next_id, schedule: none }
-    }
+    none => Network { members: chosen(members, is_held), next_id, schedule: none }
   }
 }
 
@@ -185,4 +181,25 @@ fn Network.find(self, event: Event) -> Node? {
 
   at = @members.partition_point(member => member.id < event.id)
   if at < @members.size and @members[at] == event { at } else { none }
+}
+
+fn chosen(events: [Event], is_chosen: [Bool]) -> List<Event> {
+  claim if are_in_order(events) { are_in_order(result) }
+  claim every event in result { events.has(event) }
+
+  var kept = List<Event>()
+  for at, event in events {
+    invariant every earlier in kept { events[..at].has(earlier) }
+    invariant if are_in_order(events) { are_in_order(kept) }
+
+    if is_chosen[at] { kept.push(event) }
+  }
+
+  kept
+}
+
+spec fn are_in_order(events: [Event]) -> Bool {
+  every i in 0..events.size {
+    every j in 0..i { events[j].id < events[i].id }
+  }
 }

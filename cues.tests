@@ -188,16 +188,18 @@ fn Network.growth_without(self, event: Event) -> Int {
   needed - incoming.size - outgoing.size
 }
 
+fn Network.has_redundancy(self) -> Bool {
+  all = @constraints()
+  all.any(
+    rule => @model_of(all.filter(other => other != rule)).implies(rule.from, rule.to, rule.most)
+  )
+}
+
 test "no constraint that's left is implied by the others" (seed: u64, max_growth: Growth) {
   var run = Rehearsal { rng: random.new(seed) }
   run.extend(10, may_contradict: false)
   held = run.pick_held()
-  plan = run.plan.collect(held, max_growth)
-  all = plan.constraints()
-  for rule in all {
-    expect not plan.model_of(all.filter(other => other != rule))
-      .implies(rule.from, rule.to, rule.most)
-  }
+  expect not run.plan.collect(held, max_growth).has_redundancy()
 }
 
 // Random rules seldom leave a dead event stuck, so this adds some that have many neighbors.
@@ -224,6 +226,7 @@ test "a dead event is left only if removing it would add too much" (seed: u64, m
     expect held.has(event) or plan.growth_without(event) > max_growth
   }
 
+  expect not plan.has_redundancy()
   expect agrees(plan, run.model)
   removed = before.events().size - plan.events().size
   expect plan.constraint_count() <= before.constraint_count() + removed * max_growth

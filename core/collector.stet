@@ -31,13 +31,13 @@ type Collector {
   joins: List<Edge> = [],
 }
 
-// Returns the smaller schedule, and the number that each of its nodes used to have.
+// Returns the smaller schedule, and which nodes it kept. They stay in the same order.
 pub fn collect(
   take schedule: Schedule,
   is_held: [Bool],
   max_growth: Size,
   search_limit: Size,
-) -> (Schedule, List<Node>) {
+) -> (Schedule, List<Bool>) {
   var collector = Collector {
     graph: take schedule.graph,
     times: take schedule.times,
@@ -226,7 +226,7 @@ fn Collector.prune(edit self, node: Node, direction: Direction, search_limit: Si
   }
 }
 
-fn Collector.finish(take self) -> (Schedule, List<Node>) {
+fn Collector.finish(take self) -> (Schedule, List<Bool>) {
   var kept = List<Node>()
   for node, state in @states {
     if state != :removed { kept.push(node) }
@@ -234,5 +234,8 @@ fn Collector.finish(take self) -> (Schedule, List<Node>) {
 
   var graph = take @graph
   graph.compact(kept)
-  (Schedule { graph, times: kept.map(node => @times[node]) }, kept)
+  (
+    Schedule { graph, times: kept.map(node => @times[node]) },
+    @states.map(state => state != :removed),
+  )
 }

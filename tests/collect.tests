@@ -187,3 +187,13 @@ test "dead events that share their neighbors go together" {
   expect plan.events() == e and plan.constraint_count() == 25
   expect plan.gap(e[0], e[9]).least == 10 and plan.gap(e[4], e[9]).least == 2
 }
+
+test "a dead event that stays still loses its redundant constraints" {
+  var plan = Network.new()
+  e = plan.add_events(8)
+  plan.at_least(e[0], e[1], 1)
+  plan.at_least(e[6], e[7], 1)
+  hub = plan.add_hub(e[..4], e[4..])
+  plan = plan.collect(e)
+  expect plan.has(hub) and plan.constraint_count() == 8
+}
