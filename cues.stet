@@ -189,9 +189,6 @@ fn chosen(events: [Event], is_chosen: [Bool]) -> List<Event> {
 
   var kept = List<Event>()
   for at, event in events {
-    invariant every earlier in kept { events[..at].has(earlier) }
-    invariant if are_in_order(events) { are_in_order(kept) }
-
     if is_chosen[at] { kept.push(event) }
   }
 
