@@ -217,12 +217,7 @@ fn Collector.prune(edit self, node: Node, direction: Direction, search_limit: Si
   for at in reverse 0..@graph.arcs(node, direction).size {
     edge = @graph.edge(node, direction, at)
     @graph.remove(node, direction, at)
-    if @search.finds_bypass(@graph, @times, edge, search_limit) {
-      @wake(edge.from)
-      @wake(edge.to)
-    } else {
-      @graph.tighten(edge)
-    }
+    if not @search.finds_bypass(@graph, @times, edge, search_limit) { @graph.tighten(edge) }
   }
 }
 
