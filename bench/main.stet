@@ -1,5 +1,6 @@
-// Times the package on networks of several shapes, and checks a sample of their gaps. Its argument
-// is the number of events in each. It exits with 1 if a collection changed a gap or added too much.
+// Times the package on networks of several shapes, and checks a sample of their gaps. Its arguments
+// are the number of events in each, and any shapes to limit it to. It exits with 1 if a collection
+// changed a gap or added too much.
 
 import cues { Event, Network }
 import random
@@ -103,19 +104,29 @@ fn measure(shape: Shape, size: Size) -> Bool {
 
 fn columns(cells: [Text]) -> Text { cells.map(cell => cell.pad_start(12)).join("") }
 
+fn usage() -> u8 {
+  Log.line("usage: bench EVENTS [SHAPE...], with at least 2 events")
+  2
+}
+
 fn main() -> u8 {
-  size = Env.args().first()?.to_int() else 0
-  if not 2 <= size <= 1 << 56 {
-    Log.line("usage: bench EVENTS, with at least 2 events")
-    return 2
+  args = Env.args()
+  size = args.first()?.to_int() else return usage()
+  if not 2 <= size <= Size.max_items() { return usage() }
+
+  var shapes = List<Shape>()
+  for name in args[1..] {
+    shapes.push(Shape.from_name(name.utf8_lossy()) else return usage())
   }
+
+  if shapes.is_empty() { shapes.extend(Shape.all) }
 
   Console.print(
     "".pad_end(15) + columns([
       "build ms", "collect ms", "held", "events left", "constraints", "left", "gap us", "after",
     ])
   )
-  for shape in Shape.all {
+  for shape in shapes {
     if not measure(shape, size) {
       Log.line("{shape.name}: the collection broke a rule")
       return 1
