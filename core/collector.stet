@@ -181,15 +181,14 @@ fn Collector.replace_by_joins(edit self, node: Node) {
 // Stuck nodes may be cheap to remove together, and would otherwise pile up from one collection to
 // the next. This tries each connected group of them, and then all that are left at once.
 fn Collector.remove_regions(edit self, max_growth: Size) {
-  var left = List<Node>(), groups_left = 0
-  for group in regions.connected(@graph, @states.map(state => state == :stuck)) {
-    if not @remove_together(group, max_growth) {
-      left.extend(group)
-      groups_left += 1
-    }
+  groups = regions.connected(@graph, @states.map(state => state == :stuck))
+  var left = List<Node>()
+  for group in groups {
+    if not @remove_together(group, max_growth) { left.extend(group) }
   }
 
-  if groups_left > 1 { _ = @remove_together(left, max_growth) }
+  // Even one group may fit now, since the others have left edges that it would have had to add.
+  if groups.size > 1 { _ = @remove_together(left, max_growth) }
 }
 
 fn Collector.remove_together(edit self, nodes: [Node], max_growth: Size) -> Bool {
