@@ -4,6 +4,8 @@
 - **What does "add more constraints than the caller allows" count?** It's taken as net growth for
   each removal: the constraints that it would add, less those that go with the event. So an
   allowance of 0 means that the network never grows. The other reading counts only the new ones.
+- **May dead events go together, if each alone would add too much?** It's taken that they may, when
+  the whole removal keeps to one allowance. Otherwise an abandoned mesh would stay forever.
 
 ## Rules that must always hold
 1. The least and greatest gap between two events that I hold is exactly the same after a collection.
@@ -12,3 +14,11 @@
 4. No removal adds more constraints than I allow. The dead event stays instead.
 5. Collecting really cleans up: dead events that can go do go, and so do redundant constraints.
 6. The answers are those that my rules imply, with nothing rounded, however large the numbers are.
+
+## Other rules
+- A rule that contradicts the others is accepted, and makes the network impossible. So does a
+  `between` whose least is more than its most.
+- An impossible network keeps no constraints, so collecting it removes every dead event.
+- A dead event that was left in place works like any other, and may be held again.
+- `held` may be in any order, have repeats or be empty.
+- Two events have at most one constraint in each direction, so a `between` counts as two.
