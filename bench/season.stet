@@ -1,0 +1,151 @@
+// Times a season of rehearsals, as a planner would call the package. Its arguments are how many
+// seasons to run, and how many ticks of the planner's clock make a second. It prints a digest of
+// every answer, and logs the times. It exits with 1 if a collection changed a gap.
+
+import cues { Event, Gap, Network }
+import random
+
+const day_count = 20
+const cue_count = 500
+const events_per_day = 8000
+const gaps_per_round = 200
+const most_play_in_seconds = 180
+
+// An event, and when it happens in the hidden schedule that every rule fits.
+data Timed { event: Event, time: Int }
+
+type Season { rng: random.Rng, second: Int, plan: Network = Network.new(), show: List<Timed> = [] }
+
+type Totals {
+  planning: Duration = 0s,
+  asking_before: Duration = 0s,
+  collecting: Duration = 0s,
+  asking_after: Duration = 0s,
+  dead_left: Int = 0,
+  constraints_left: Int = 0,
+  digest: u64 = 0,
+}
+
+type Broken = became_impossible | changed_a_gap
+
+fn Season.new(seed: Int, second: Int) -> Season {
+  var season = Season { rng: random.new(seed), second }, time = 0
+  for i in 0..cue_count {
+    time += season.rng.between(5 * second, 40 * second)
+    cue = Timed { event: season.plan.add_event(), time }
+    if i > 0 { season.tie(season.show[i - 1], cue) }
+    season.show.push(cue)
+  }
+
+  season
+}
+
+// Adds a rule about how long after the earlier of two events the later one is.
+fn Season.tie(edit self, a: Timed, b: Timed) {
+  (earlier, later) = if a.time <= b.time { (a, b) } else { (b, a) }
+  gap = later.time - earlier.time
+  least = gap - @play()
+  if @rng.below(2) == 0 {
+    @plan.at_least(earlier.event, later.event, least)
+  } else {
+    @plan.between(earlier.event, later.event, least, gap + @play())
+  }
+
+  if not @plan.is_possible() { fail Broken.became_impossible }
+}
+
+fn Season.play(edit self) -> Int { @rng.between(0, most_play_in_seconds * @second) }
+
+// Adds a scene change, and puts one in twenty of its events in `held`.
+fn Season.plan_scene(edit self, size: Int, edit held: List<Event>) {
+  first = @rng.below(cue_count - 1)
+  last = min(first + @rng.between(1, 5), cue_count - 1)
+  (start, end) = (@show[first].time, @show[last].time)
+  var steps: List<Timed> = [@show[first]]
+  for i in 1..=size {
+    step = Timed { event: @plan.add_event(), time: start + (end - start) * i / (size + 1) }
+    for _ in 0..@rng.between(1, 3) { @tie(steps[@rng.between(max(i - 6, 0), i - 1)], step) }
+
+    if @rng.below(7) == 0 { @tie(@show[@rng.between(first, last)], step) }
+    if @rng.below(100) == 0 { @tie(@show[@rng.below(cue_count)], step) }
+    if @rng.below(20) == 0 { held.push(step.event) }
+    steps.push(step)
+  }
+
+  @tie(steps[size], @show[last])
+}
+
+// Returns the events to hold that night.
+fn Season.plan_day(edit self) -> List<Event> {
+  var held = @show.map(cue => cue.event), left = events_per_day
+  while left > 0 {
+    size = min(@rng.between(10, 60), left)
+    @plan_scene(size, edit held)
+    left -= size
+  }
+
+  held
+}
+
+fn Season.run_day(edit self, day: Int, edit totals: Totals) {
+  began = Clock.monotonic()
+  held = @plan_day()
+  var pairs = List<(Event, Event)>()
+  for _ in 0..gaps_per_round {
+    pairs.push((held[@rng.below(held.size)], held[@rng.below(held.size)]))
+  }
+
+  planned = Clock.monotonic()
+  before = pairs.map(((a, b)) => @plan.gap(a, b))
+  asked = Clock.monotonic()
+  max_growth: Size = if day % 5 == 0 { 20 } else { 0 }
+  @plan = replace(edit @plan, Network.new()).collect(held, max_growth)
+  collected = Clock.monotonic()
+  after = pairs.map(((a, b)) => @plan.gap(a, b))
+  ended = Clock.monotonic()
+  if after != before { fail Broken.changed_a_gap }
+
+  for gap in after { totals.note(gap) }
+  totals.dead_left += @plan.events().size - held.size
+  totals.constraints_left += @plan.constraint_count()
+  totals.planning += planned - began
+  totals.asking_before += asked - planned
+  totals.collecting += collected - asked
+  totals.asking_after += ended - collected
+}
+
+fn Totals.note(edit self, gap: Gap) {
+  for end in [gap.least, gap.greatest] {
+    @digest = (@digest ^ u64.wrap(end else i128.max_value())) *% 0x100_0000_01b3
+  }
+}
+
+fn usage() -> u8 {
+  Log.line("usage: season SEASONS [TICKS_PER_SECOND]")
+  2
+}
+
+fn main() -> u8 {
+  args = Env.args()
+  season_count = args.first()?.to_int() else return usage()
+  second = if args.size > 1 { args[1].to_int() else return usage() } else { 1000 }
+  if season_count < 1 or not 1 <= second <= 1_000_000_000_000 { return usage() }
+
+  var totals = Totals {}
+  for seed in 0..season_count {
+    var season = Season.new(seed, second)
+    for day in 1..=day_count { season.run_day(day, edit totals) }
+  }
+
+  nights = season_count * day_count
+  Log.line("A season's microseconds:")
+  Log.line("  adding rules {totals.planning.micros() / season_count}")
+  Log.line("  gaps before {totals.asking_before.micros() / season_count}")
+  Log.line("  collecting {totals.collecting.micros() / season_count}")
+  Log.line("  gaps after {totals.asking_after.micros() / season_count}")
+  Log.line(
+    "Left in {nights} nights: {totals.dead_left} dead, {totals.constraints_left} constraints"
+  )
+  Console.print("digest {totals.digest.hex(16)}")
+  0
+}
