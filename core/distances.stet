@@ -1,0 +1,59 @@
+// The narrow numbers that the tables of distances hold, sixteen to a vector.
+//
+// Nothing is ever rounded to fit. A number that's too large raises `Outgrown`, and the network goes
+// back to searching a graph, where weights have 128 bits.
+
+// The network has become too large, in its numbers or its shape, for the tables.
+pub data Outgrown {}
+
+// In milliseconds, this is 37 hours.
+pub const longest_step = 1 << 27
+
+// The weight of one edge.
+pub type Step = i32 where -longest_step <= it <= longest_step
+
+// Stands for "there's no path". It's far enough above any real distance that adding a Step to each
+// can't confuse them.
+pub const unlimited = 6 * longest_step
+
+// What a table holds: the sum of two Steps, or `unlimited`.
+pub type Distance = i32 where -2 * longest_step <= it <= unlimited
+
+// A Distance with a Step added to it.
+pub type Extended = i32 where -3 * longest_step <= it <= unlimited + longest_step
+
+// One of the two halves that are added to make a Distance. It's a Step, or else `no_leg`, which is
+// high enough that any sum with it is at least `unlimited`.
+pub type Leg = i32 where -longest_step <= it <= no_leg
+pub const no_leg = unlimited + longest_step
+
+pub const lanes = 16
+pub type Lane = Int where 0 <= it < lanes
+
+pub inline fn is_limited(distance: Extended) -> Bool { distance < unlimited - longest_step }
+
+pub inline fn step(weight: i128) -> Step fails Outgrown {
+  if -longest_step <= weight <= longest_step { Step(weight) } else { fail Outgrown {} }
+}
+
+pub inline fn leg(distance: Extended) -> Leg fails Outgrown {
+  if is_limited(distance) { step(distance) } else { no_leg }
+}
+
+// Does what `leg` does, for a whole vector.
+pub inline fn legs(distance_at: fn(Lane) -> Extended) -> [Leg; lanes] fails Outgrown {
+  var found = [Leg(0); lanes], misfits: u32 = 0
+  for k in 0..lanes {
+    distance = distance_at(k)
+    found[k] = if -longest_step <= distance <= longest_step { distance } else { no_leg }
+    misfits |= if found[k] == no_leg and is_limited(distance) { u32(1) << k } else { 0 }
+  }
+
+  if misfits != 0 { fail Outgrown {} }
+  found
+}
+
+// Lowers each distance to that of a path in two legs, where that's shorter.
+pub inline fn shorten(edit distances: [Distance; lanes], first: Leg, seconds: [Leg; lanes]) {
+  for k in 0..lanes { distances[k] = min(distances[k], first + seconds[k]) }
+}
