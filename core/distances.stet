@@ -57,3 +57,11 @@ pub inline fn legs(distance_at: fn(Lane) -> Extended) -> [Leg; lanes] fails Outg
 pub inline fn shorten(edit distances: [Distance; lanes], first: Leg, seconds: [Leg; lanes]) {
   for k in 0..lanes { distances[k] = min(distances[k], first + seconds[k]) }
 }
+
+// Outside the tables, distances are added up in Ints, where this stands for "there's no path".
+pub const far = 1 << 60
+
+pub inline fn widen(distance: Extended) -> Int { if is_limited(distance) { distance } else { far } }
+
+// Whether a sum of a few distances has no `far` in it.
+pub inline fn is_near(distance: Int) -> Bool { distance < far / 2 }

@@ -1,0 +1,114 @@
+// The shortest distances within a small group of nodes, kept up to date as edges are added.
+//
+// A new event usually gets all of its rules at once. So one node, the pivot, has its own row and
+// column outside the table, and an edge to or from it changes only those. The paths through the
+// pivot are written into the table once, when another node takes its place.
+
+import ./distances { Distance, Extended, Leg, Outgrown, Step, lanes, unlimited, widen }
+
+pub const max_slots = 128
+const max_strips = max_slots / lanes
+
+// A node's number within its group.
+pub type Slot = u8 where it < max_slots
+
+pub type LocalTable {
+  // These are laid out as a HubTable's are. Only the first `strip_count` squared tiles are in use.
+  strips: [[[Distance; lanes]; max_slots]; max_strips] =
+    [[[Distance(0); lanes]; max_slots]; max_strips],
+  from_pivot: [[Extended; lanes]; max_strips] = [[Extended(0); lanes]; max_strips],
+  to_pivot: [[Extended; lanes]; max_strips] = [[Extended(0); lanes]; max_strips],
+  pivot: Slot = 0,
+  pub readonly size: Size where it <= max_slots = 0,
+}
+
+pub fn LocalTable.new() -> Box<LocalTable> { Box.of(LocalTable {}) }
+
+pub fn LocalTable.clear(edit self) { @size = 0 }
+
+inline fn LocalTable.strip_count(self) -> Size { (@size + lanes - 1) / lanes }
+
+// Returns `distances.far` or near it if there's no path.
+pub inline fn LocalTable.distance(self, from: Slot, to: Slot) -> Int {
+  there = widen(@to_pivot[from / lanes][from % lanes])
+  onward = widen(@from_pivot[to / lanes][to % lanes])
+  min(widen(@strips[to / lanes][from][to % lanes]), there + onward)
+}
+
+// Adds a node that has no edges, as the pivot. If this fails, the table is of no more use.
+pub simd fn LocalTable.add_node(edit self) -> Slot fails Outgrown {
+  require @size < max_slots
+
+  @write_pivot()
+  slot = Slot(@size)
+  if slot % lanes == 0 {
+    last = slot / lanes
+    for strip in 0..=last {
+      for k in 0..lanes {
+        @strips[last][strip * lanes + k] = [Distance(unlimited); lanes]
+        @strips[strip][slot + k] = [Distance(unlimited); lanes]
+      }
+    }
+  }
+
+  @size += 1
+  @pivot = slot
+  for strip in 0..max_strips {
+    for k in 0..lanes {
+      distance: Extended = if strip * lanes + k == slot { 0 } else { unlimited }
+      @from_pivot[strip][k] = distance
+      @to_pivot[strip][k] = distance
+    }
+  }
+
+  slot
+}
+
+// Adds an edge. Returns false, and changes no distance, if it contradicts the others.
+pub simd fn LocalTable.constrain(edit self, from: Slot, to: Slot, weight: Step) -> Bool
+    fails Outgrown {
+  if from != @pivot and to != @pivot { @move_pivot(max(from, to)) }
+  if from == @pivot {
+    if @to_pivot[to / lanes][to % lanes] + weight < 0 { return false }
+    for strip in 0..@strip_count() {
+      for k in 0..lanes {
+        @from_pivot[strip][k] = min(@from_pivot[strip][k], weight + @strips[strip][to][k])
+      }
+    }
+  } else {
+    if @from_pivot[from / lanes][from % lanes] + weight < 0 { return false }
+    for strip in 0..@strip_count() {
+      for k in 0..lanes {
+        distance = @strips[from / lanes][strip * lanes + k][from % lanes] + weight
+        @to_pivot[strip][k] = min(@to_pivot[strip][k], distance)
+      }
+    }
+  }
+
+  true
+}
+
+simd fn LocalTable.move_pivot(edit self, slot: Slot) fails Outgrown {
+  @write_pivot()
+  @pivot = slot
+  for strip in 0..@strip_count() {
+    for k in 0..lanes {
+      @from_pivot[strip][k] = @strips[strip][slot][k]
+      @to_pivot[strip][k] = @strips[slot / lanes][strip * lanes + k][slot % lanes]
+    }
+  }
+}
+
+inline fn LocalTable.write_pivot(edit self) fails Outgrown {
+  strip_count = @strip_count()
+  var onward = [[Leg(0); lanes]; max_strips]
+  for strip in 0..strip_count { onward[strip] = distances.legs(k => @from_pivot[strip][k]) }
+  for band in 0..strip_count {
+    there = distances.legs(k => @to_pivot[band][k])
+    for strip in 0..strip_count {
+      for k in 0..lanes {
+        distances.shorten(edit @strips[strip][band * lanes + k], there[k], onward[strip])
+      }
+    }
+  }
+}
