@@ -1,0 +1,81 @@
+// A small group of nodes that the rest of the network can reach only through a few hubs.
+
+import ./distances { Step, far, is_near }
+import ./graph { Edge, Node }
+import ./hub_table { Hub }
+import ./local_table { Slot, max_slots }
+
+// An edge within a scene. At least one of its ends isn't a hub.
+pub data Link { from: Slot, to: Slot, weight: Step }
+
+// A hub, and its slot in a scene that touches it.
+pub data Border { slot: Slot, hub: Hub }
+
+pub data Scene {
+  // The node in each slot, including the hubs.
+  nodes: List<Node> = [],
+  borders: List<Border> = [],
+  links: List<Link> = [],
+  // Links that a shorter path was known to beat. Distances only fall, so these never matter again,
+  // and are kept only to be listed until the next collection.
+  beaten: List<Link> = [],
+}
+
+pub fn Scene.link_count(self) -> Size { @links.size + @beaten.size }
+
+pub fn Scene.edge(self, link: Link) -> Edge {
+  Edge { from: @nodes[link.from], to: @nodes[link.to], weight: link.weight }
+}
+
+pub fn Scene.list_edges(self, edit edges: List<Edge>) {
+  for link in @links { edges.push(@edge(link)) }
+  for link in @beaten { edges.push(@edge(link)) }
+}
+
+pub fn Scene.hub_at(self, slot: Slot) -> Hub? {
+  @borders.first_where(border => border.slot == slot)?.hub
+}
+
+// The shortest distance to some node and back from it. Each is near `far` if there's no path.
+pub data RoundTrip { there: Int = far, back: Int = far }
+
+// Returns the distances between one slot and each other one, by this scene's links alone.
+pub fn Scene.trips_from(self, start: Slot) -> [RoundTrip; max_slots] {
+  var trips = [RoundTrip {}; max_slots]
+  trips[start] = RoundTrip { there: 0, back: 0 }
+
+  // This is Bellman and Ford's method. Links are in the order that they were made, and a path tends
+  // to run with that order or against it, so sweeps that alternate soon settle.
+  loop {
+    var has_changed = false
+    for link in @links { has_changed = relax(edit trips, link) | has_changed }
+    if not has_changed { return trips }
+
+    has_changed = false
+    for link in reverse @links { has_changed = relax(edit trips, link) | has_changed }
+    if not has_changed { return trips }
+  }
+}
+
+inline fn relax(edit trips: [RoundTrip; max_slots], link: Link) -> Bool {
+  Link { from, to, weight } = link
+  there = trips[from].there + weight
+  back = trips[to].back + weight
+  gains_there = there < min(trips[to].there, far / 2)
+  gains_back = back < min(trips[from].back, far / 2)
+  trips[to].there = if gains_there { there } else { trips[to].there }
+  trips[from].back = if gains_back { back } else { trips[from].back }
+  gains_there | gains_back
+}
+
+// Records that a slot's node has become a hub. Removes and returns its links with the other hubs.
+pub fn Scene.add_border(edit self, border: Border) -> List<Link> {
+  @borders.push(border)
+  var is_hub = [false; max_slots]
+  for each_border in @borders { is_hub[each_border.slot] = true }
+
+  moved = (@links + @beaten).filter(link => is_hub[link.from] and is_hub[link.to])
+  @links.retain(link => not (is_hub[link.from] and is_hub[link.to]))
+  @beaten.retain(link => not (is_hub[link.from] and is_hub[link.to]))
+  moved
+}
