@@ -32,10 +32,6 @@ pub fn Scene.list_edges(self, edit edges: List<Edge>) {
   for link in @beaten { edges.push(@edge(link)) }
 }
 
-pub fn Scene.hub_at(self, slot: Slot) -> Hub? {
-  @borders.first_where(border => border.slot == slot)?.hub
-}
-
 // The shortest distance to some node and back from it. Each is near `far` if there's no path.
 pub data RoundTrip { there: Int = far, back: Int = far }
 
@@ -69,13 +65,24 @@ inline fn relax(edit trips: [RoundTrip; max_slots], link: Link) -> Bool {
 }
 
 // Records that a slot's node has become a hub. Removes and returns its links with the other hubs.
-pub fn Scene.add_border(edit self, border: Border) -> List<Link> {
+pub fn Scene.add_border(edit self, border: Border) -> List<Edge> {
   @borders.push(border)
   var is_hub = [false; max_slots]
   for each_border in @borders { is_hub[each_border.slot] = true }
+  @remove_links(link => is_hub[link.from] and is_hub[link.to])
+}
 
-  moved = (@links + @beaten).filter(link => is_hub[link.from] and is_hub[link.to])
-  @links.retain(link => not (is_hub[link.from] and is_hub[link.to]))
-  @beaten.retain(link => not (is_hub[link.from] and is_hub[link.to]))
-  moved
+pub fn Scene.remove_links(edit self, is_chosen: fn(Link) -> Bool) -> List<Edge> {
+  var removed = List<Edge>()
+  for link in @links {
+    if is_chosen(link) { removed.push(@edge(link)) }
+  }
+
+  for link in @beaten {
+    if is_chosen(link) { removed.push(@edge(link)) }
+  }
+
+  @links.retain(link => not is_chosen(link))
+  @beaten.retain(link => not is_chosen(link))
+  removed
 }

@@ -5,7 +5,7 @@ import ./distances { Outgrown, Step, is_limited }
 import ./graph { Node }
 import ./hub_table { Hub, HubTable }
 import ./local_table { LocalTable, Slot, max_slots }
-import ./scene { Border, Link, Scene }
+import ./scene { Border, Link, RoundTrip, Scene }
 
 // The work on a scene's hubs grows with the cube of their number.
 const max_borders = 24
@@ -28,6 +28,10 @@ pub fn Stage.has_room(self) -> Bool {
 }
 
 pub inline fn Stage.distance(self, from: Slot, to: Slot) -> Int { @local.distance(from, to) }
+
+pub fn Stage.round_trip(self, from: Slot, to: Slot) -> RoundTrip {
+  RoundTrip { there: @distance(from, to), back: @distance(to, from) }
+}
 
 pub fn Stage.add_node(edit self, node: Node) -> Slot fails Outgrown {
   slot = @local.add_node()

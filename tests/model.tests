@@ -36,3 +36,29 @@ pub fn Model.at_most(edit self, from: Size, to: Size, most: i128) {
     }
   }
 }
+
+// The plain version for networks that are too large for a table. It has only the rules, and finds a
+// gap by applying every one of them until nothing changes.
+pub type Rules { pub readonly tightest: Map<(Size, Size), i128> = Map() }
+
+pub fn Rules.new() -> Rules { Rules {} }
+
+pub fn Rules.at_most(edit self, from: Size, to: Size, most: i128) {
+  if from != to { @tightest[(from, to)] = min(most, @tightest.get((from, to)) else most) }
+}
+
+// The most that each event can be after `from`, with none for no limit. The rules must be possible.
+pub fn Rules.most_after(self, from: Size, event_count: Size) -> List<i128?> {
+  var greatest: List<i128?> = List.filled(event_count, none), has_changed = true
+  greatest[from] = 0
+  while replace(edit has_changed, false) {
+    for (a, b), most in @tightest {
+      total = (greatest[a] else continue) + most
+      if greatest[b] is some(known) and known <= total { continue }
+      greatest[b] = total
+      has_changed = true
+    }
+  }
+
+  greatest
+}

@@ -1,0 +1,289 @@
+// A network that's laid out as a few hundred hubs, and any number of small scenes between them.
+//
+// A table has the distance between any two hubs, by way of every finished scene. The scene that's
+// being planned is on the stage, and gives the table its short cuts when it's finished. So a rule
+// is checked by one lookup, and a gap needs no search beyond the scenes that its two events are in.
+//
+// Any call that fails with `Outgrown` leaves the tables useless, but `edges` is still right.
+
+import ./distances { Outgrown, Step, far, is_near, widen }
+import ./graph { Edge, Graph, Node, Weight }
+import ./hub_table { Hub, HubTable }
+import ./local_table { Slot }
+import ./scene { Border, Link, RoundTrip, Scene }
+import ./stage { Stage }
+
+// A scene's first few nodes may be tied only to hubs, which would look like the start of another.
+const min_scene_size = 8
+
+// Each edge earns this much of the table's work, which is about what a search of the graph would
+// have cost, and only so much can be saved up. A network that needs more is better off as a graph.
+const work_per_edge = 400
+const max_saved_work = 4_000_000
+
+// A node with no edges is `loose`. The stage's scene has the number after the finished ones'.
+type Place = loose | hub(Hub) | inside(u32, Slot)
+
+pub type Layout {
+  places: List<Place> = [],
+  hub_nodes: List<Node> = [],
+  hubs: HubTable = HubTable.new(),
+  // The edges that have a hub at each end. Its nodes are the hubs' numbers.
+  hub_graph: Graph = Graph.new(),
+  scenes: List<Scene> = [],
+  finished_link_count: Size = 0,
+  stage: Stage = Stage.new(),
+  // The last node to come on stage, for as long as it's tied only to hubs.
+  stranger: Slot? = none,
+  // Edges that are on their way from one scene to the next.
+  carried: List<Edge> = [],
+  work_allowed: Int = max_saved_work,
+}
+
+// Makes a layout with no edges, whose first nodes are hubs.
+pub fn Layout.new(node_count: Size, hub_count: Size) -> Layout fails Outgrown {
+  var layout = Layout { places: List.filled(node_count, Place.loose) }
+  for node in 0..hub_count { layout.make_hub(node, layout.hubs.add_hub()) }
+  layout
+}
+
+pub fn Layout.node_count(self) -> Size { @places.size }
+
+pub fn Layout.add_node(edit self) { @places.push(:loose) }
+
+pub fn Layout.edge_count(self) -> Size {
+  @hub_graph.edge_count + @finished_link_count + @stage.scene.link_count()
+}
+
+pub fn Layout.edges(self) -> List<Edge> {
+  var edges = @hub_graph.edges()
+  for edit edge in edges {
+    (edge.from, edge.to) = (@hub_nodes[edge.from], @hub_nodes[edge.to])
+  }
+
+  for scene in @scenes { scene.list_edges(edit edges) }
+  @stage.scene.list_edges(edit edges)
+  edges.extend(@carried)
+  edges
+}
+
+// Adds a constraint. Returns false if it contradicts the others.
+pub fn Layout.constrain(edit self, edge: Edge) -> Bool fails Outgrown {
+  if edge.from == edge.to { return edge.weight >= 0 }
+
+  weight = distances.step(edge.weight)
+  @work_allowed += work_per_edge
+  if @staged_slot(edge.from) is some(from) and @staged_slot(edge.to) is some(to) {
+    @stranger = none
+    return @stage.link(Link { from, to, weight })
+  }
+
+  @bring_in(edge.from, edge.to, weight)
+}
+
+inline fn Layout.staged_slot(self, node: Node) -> Slot? {
+  if @places[node] is :inside(scene, slot) and scene == @scenes.size { slot } else { none }
+}
+
+// Adds a constraint that has at least one end off the stage.
+fn Layout.bring_in(edit self, from: Node, to: Node, weight: Step) -> Bool fails Outgrown {
+  // A carried node's hubs all have to fit on the next stage, so a full one carries nothing.
+  if not @stage.has_room() {
+    @end_scene(carrying: none)
+  } else if @places[from] is :loose {
+    @end_scene_before(to)
+  } else if @places[to] is :loose {
+    @end_scene_before(from)
+  }
+
+  for node in [from, to] {
+    if @places[node] is :inside(scene, slot) and scene < @scenes.size { @promote(scene, slot) }
+  }
+
+  @place_edge(from, to, weight)
+}
+
+// Adds a constraint that has neither end in a finished scene, and that the stage has room for.
+fn Layout.place_edge(edit self, from: Node, to: Node, weight: Step) -> Bool fails Outgrown {
+  match (@places[from], @places[to]) {
+    (:hub(from_hub), :hub(to_hub)) => @constrain_hubs(from_hub, to_hub, weight)
+    (:hub(hub), other) => {
+      from_slot = @stage.border_slot(hub, from, @hubs)
+      to_slot = @slot_for(to)
+      if other is :loose { @stranger = to_slot }
+      @stage.link(Link { from: from_slot, to: to_slot, weight })
+    }
+    (other, :hub(hub)) => {
+      to_slot = @stage.border_slot(hub, to, @hubs)
+      from_slot = @slot_for(from)
+      if other is :loose { @stranger = from_slot }
+      @stage.link(Link { from: from_slot, to: to_slot, weight })
+    }
+    else => {
+      @stranger = none
+      @stage.link(Link { from: @slot_for(from), to: @slot_for(to), weight })
+    }
+  }
+}
+
+// Returns the slot of a node that's on the stage or loose.
+inline fn Layout.slot_for(edit self, node: Node) -> Slot fails Outgrown {
+  if @places[node] is :inside(_, slot) { return slot }
+
+  slot = @stage.add_node(node)
+  @places[node] = :inside(u32.of(@scenes.size) else fail Outgrown {}, slot)
+  slot
+}
+
+fn Layout.constrain_hubs(edit self, from: Hub, to: Hub, weight: Step) -> Bool fails Outgrown {
+  if weight >= @hubs.distance(from, to) {
+    // It's implied, so it changes no distance.
+  } else if @stage.scene.nodes.is_empty() {
+    if not @hubs.allows(from, to, weight) { return false }
+    @hubs.tighten(from, to, weight)
+    @check_work()
+  } else {
+    from_slot = @stage.border_slot(from, @hub_nodes[from], @hubs)
+    to_slot = @stage.border_slot(to, @hub_nodes[to], @hubs)
+    if not @stage.limit(from_slot, to_slot, weight) { return false }
+  }
+
+  @hub_graph.tighten(Edge { from, to, weight })
+  true
+}
+
+// A loose node is about to be tied to `neighbor`. This ends the scene if the two seem to belong to
+// a new one. A wrong guess costs only time, since a finished scene's node can be made a hub.
+inline fn Layout.end_scene_before(edit self, neighbor: Node) fails Outgrown {
+  if @stranger is none and @places[neighbor] is not :loose { return }
+  if @stage.scene.nodes.size - @stage.scene.borders.size <= min_scene_size { return }
+  if @staged_slot(neighbor) is some(slot) and slot != @stranger { return }
+  @end_scene(carrying: @stranger)
+}
+
+// Finishes the stage's scene. A node that's tied only to hubs may be carried into the next one.
+fn Layout.end_scene(edit self, carrying: Slot?) fails Outgrown {
+  @stage.publish(edit @hubs)
+  @check_work()
+  var scene = @stage.strike()
+  if carrying is some(slot) {
+    @places[scene.nodes[slot]] = :loose
+    @carried = scene.remove_links(link => link.from == slot or link.to == slot)
+  }
+
+  @finished_link_count += scene.link_count()
+  @scenes.push(scene)
+  @stranger = none
+  for at in 0..@carried.size {
+    Edge { from, to, weight } = @carried[at]
+    if not @place_edge(from, to, Step(weight)) { panic("a carried edge was possible before") }
+  }
+
+  @carried.clear()
+}
+
+// Makes a hub of a node in a finished scene.
+fn Layout.promote(edit self, number: Size, slot: Slot) fails Outgrown {
+  hub = @hubs.add_hub()
+  trips = @scenes[number].trips_from(slot)
+  for border in @scenes[number].borders {
+    RoundTrip { there, back } = trips[border.slot]
+    if is_near(there) { @hubs.tighten(hub, border.hub, distances.step(there)) }
+    if is_near(back) { @hubs.tighten(border.hub, hub, distances.step(back)) }
+  }
+
+  @check_work()
+  @make_hub(@scenes[number].nodes[slot], hub)
+  for edge in @scenes[number].add_border(Border { slot, hub }) {
+    @hub_graph.tighten(Edge { ..edge, from: @hub_of(edge.from), to: @hub_of(edge.to) })
+    @finished_link_count -= 1
+  }
+}
+
+fn Layout.make_hub(edit self, node: Node, hub: Hub) {
+  @places[node] = :hub(hub)
+  @hub_nodes.push(node)
+  @hub_graph.add_node()
+}
+
+fn Layout.hub_of(self, node: Node) -> Hub {
+  :hub(hub) = @places[node] else panic("only a hub is asked for its number")
+  hub
+}
+
+fn Layout.check_work(edit self) fails Outgrown {
+  if @hubs.work > @work_allowed { fail Outgrown {} }
+  @work_allowed = min(@work_allowed, @hubs.work + max_saved_work)
+}
+
+// A hub that a node can get to or from without leaving its scene.
+data Gate { border: Border, trip: RoundTrip }
+
+// Returns the weights of the shortest paths from one node to another, and back.
+pub fn Layout.round_trip(self, from: Node, to: Node) -> (Weight?, Weight?) {
+  if from == to { return (0, 0) }
+
+  var best = RoundTrip {}
+  starts = @gates(from, to, edit best)
+  var unused = RoundTrip {}
+  ends = @gates(to, from, edit unused)
+  improve(edit best, starts, ends, (a, b) => widen(@hubs.distance(a.hub, b.hub)))
+
+  // The table doesn't have the stage's short cuts yet.
+  improve(edit best, @stage_gates(starts), @stage_gates(ends), (a, b) => {
+    @stage.distance(a.slot, b.slot)
+  })
+
+  (path_weight(best.there), path_weight(best.back))
+}
+
+fn path_weight(distance: Int) -> Weight? {
+  if is_near(distance) { Weight(distance) } else { none }
+}
+
+// Returns a node's gates. If `other` is in the same scene, `direct` is set to the trip to it there.
+fn Layout.gates(self, node: Node, other: Node, edit direct: RoundTrip) -> List<Gate> {
+  match @places[node] {
+    :loose => []
+    :hub(hub) => [Gate { border: Border { slot: 0, hub }, trip: RoundTrip { there: 0, back: 0 } }]
+    :inside(number, slot) => {
+      mate: Slot? = if @places[other] is :inside(at, its) and at == number { its } else { none }
+      if number < @scenes.size {
+        trips = @scenes[number].trips_from(slot)
+        if mate is some(its) { direct = trips[its] }
+        @scenes[number].borders.map(border => Gate { border, trip: trips[border.slot] })
+      } else {
+        if mate is some(its) { direct = @stage.round_trip(slot, its) }
+        @stage.scene.borders.map(border => {
+          Gate { border, trip: @stage.round_trip(slot, border.slot) }
+        })
+      }
+    }
+  }
+}
+
+// Goes on from a node's own gates to each of the stage's hubs.
+fn Layout.stage_gates(self, gates: [Gate]) -> List<Gate> {
+  @stage.scene.borders.map(border => {
+    var trip = RoundTrip {}
+    end = Gate { border, trip: RoundTrip { there: 0, back: 0 } }
+    improve(edit trip, gates, [end], (a, b) => widen(@hubs.distance(a.hub, b.hub)))
+    Gate { border, trip }
+  })
+}
+
+// Tries each trip that leaves by one node's gate and arrives by the other's.
+inline fn improve(
+  edit best: RoundTrip,
+  starts: [Gate],
+  ends: [Gate],
+  distance: fn(Border, Border) -> Int,
+) {
+  for start in starts {
+    for end in ends {
+      there = start.trip.there + distance(start.border, end.border) + end.trip.back
+      back = end.trip.there + distance(end.border, start.border) + start.trip.back
+      best = RoundTrip { there: min(best.there, there), back: min(best.back, back) }
+    }
+  }
+}
