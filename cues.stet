@@ -5,10 +5,8 @@
 
 pub module
 
-import ./core/collector
+import ./core/engine { Engine }
 import ./core/graph { Edge, Node }
-import ./core/schedule { Schedule }
-import ./core/search { Search }
 
 // Enough to be exact in a small network, and to keep the work in proportion to a large one's size.
 pub const default_search_limit = 1000
@@ -40,11 +38,11 @@ Impossible is Shown {
 }
 
 pub type Network {
-  // In the order that they were added. An event's position here is its node in the schedule.
+  // In the order that they were added. An event's position here is its node in the engine.
   members: List<Event>,
   next_id: Size,
   // This is none once the rules contradict each other, which no later rule can undo.
-  schedule: Schedule?,
+  engine: Engine?,
 }
   // No id is used twice, and `find` can search by halves.
   claim are_in_order(@members) and every event in @members { event.id < @next_id }
@@ -54,7 +52,7 @@ pub type Network {
     @next_id >= old @next_id and if not (old self).is_possible() { not @is_possible() }
   }
 
-pub fn Network.new() -> Network { Network { members: [], next_id: 0, schedule: Schedule {} } }
+pub fn Network.new() -> Network { Network { members: [], next_id: 0, engine: Engine.new() } }
 
 // Adds an event, which may happen at any time until a rule says otherwise.
 pub fn Network.add_event(edit self) -> Event {
@@ -64,7 +62,7 @@ pub fn Network.add_event(edit self) -> Event {
   event = Event { id: @next_id }
   @next_id += 1
   @members.push(event)
-  if edit @schedule is some(schedule) { schedule.add_node() }
+  if edit @engine is some(engine) { engine.add_node() }
   event
 }
 
@@ -96,16 +94,14 @@ pub fn Network.between(edit self, earlier: Event, later: Event, least: Int, most
 }
 
 // Whether some schedule keeps to all of the rules. It takes constant time.
-pub fn Network.is_possible(self) -> Bool { @schedule is not none }
+pub fn Network.is_possible(self) -> Bool { @engine is not none }
 
 // Returns how soon and how long after `earlier` the rules let `later` be.
 pub fn Network.gap(self, earlier: Event, later: Event) -> Gap fails Impossible | UnknownEvent {
   from = @node(earlier)
   to = @node(later)
-  schedule = @schedule else fail Impossible {}
-  var search = Search.new()
-  greatest = search.distance(schedule.graph, schedule.times, from, to)
-  back = search.distance(schedule.graph, schedule.times, to, from)
+  engine = @engine else fail Impossible {}
+  (greatest, back) = engine.round_trip(from, to)
   Gap { least: back.map(weight => -weight), greatest }
 }
 
@@ -140,14 +136,14 @@ pub fn Network.collect(
   var is_held = List.filled(@members.size, false)
   for event in held { is_held[@node(event)] = true }
 
-  Network { members, next_id, schedule } = take self
-  match take schedule {
+  Network { members, next_id, engine } = take self
+  match take engine {
     some(possible) => {
-      (smaller, is_kept) = collector.collect(possible, is_held, max_growth, search_limit)
-      Network { members: chosen(members, is_kept), next_id, schedule: smaller }
+      (smaller, is_kept) = possible.collect(is_held, max_growth, search_limit)
+      Network { members: chosen(members, is_kept), next_id, engine: smaller }
     }
     // There are no constraints to join, so every dead event can go.
-    none => Network { members: chosen(members, is_held), next_id, schedule: none }
+    none => Network { members: chosen(members, is_held), next_id, engine: none }
   }
 }
 
@@ -158,18 +154,18 @@ pub fn Network.events(self) -> [Event] { @members }
 
 // A pair of events has at most one constraint in each direction, however many rules you gave. An
 // impossible network keeps none.
-pub fn Network.constraint_count(self) -> Size { @schedule?.graph.edge_count else 0 }
+pub fn Network.constraint_count(self) -> Size { @engine?.edge_count() else 0 }
 
 // Lists the constraints. It fails if they're impossible, since an empty list would look possible.
 pub fn Network.constraints(self) -> List<Constraint> fails Impossible {
-  schedule = @schedule else fail Impossible {}
-  schedule.graph.edges().map(edge => {
+  engine = @engine else fail Impossible {}
+  engine.edges().map(edge => {
     Constraint { from: @members[edge.from], to: @members[edge.to], most: edge.weight }
   })
 }
 
 fn Network.constrain(edit self, edge: Edge) {
-  if edit @schedule is some(schedule) and not schedule.constrain(edge) { @schedule = none }
+  if edit @engine is some(engine) and not engine.constrain(edge) { @engine = none }
 }
 
 fn Network.node(self, event: Event) -> Node { @find(event) else fail UnknownEvent { event } }

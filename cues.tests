@@ -1,11 +1,18 @@
 import random
-import ./tests/model { Model }
+import ./tests/model { Model, Rules }
 
 fn Network.add_events(edit self, count: Size) -> List<Event> {
   var events = List<Event>()
   for _ in 0..count { events.push(@add_event()) }
   events
 }
+
+// Makes a small network take the form that otherwise only a large one would.
+fn Network.lay_out(edit self, hub_count: Size) {
+  if edit @engine is some(engine) { engine.lay_out(hub_count) }
+}
+
+fn Network.is_laid_out(self) -> Bool { @engine?.is_laid_out() else false }
 
 test "limits add up along a chain" {
   var plan = Network.new()
@@ -62,6 +69,7 @@ type Pick = Int where 0 <= it < 5
 test "gaps agree with the model, for limits of any size" (rules: List<(Pick, Pick, Int, Bool)>) {
   var plan = Network.new(), model = Model.new(5)
   e = plan.add_events(5)
+  if each(false, true) { plan.lay_out(2) }
   for (a, b, limit, is_upper) in rules {
     if is_upper {
       plan.at_most(e[a], e[b], limit)
@@ -114,6 +122,7 @@ fn Rehearsal.extend(edit self, most_events: Size, may_contradict: Bool) {
     @model.add_event()
   }
 
+  @maybe_lay_out()
   events = copy @plan.events()
   (spread, lower_share) = (@rng.between(1, 30), @rng.below(4))
   for _ in 0..@rng.below(3 * events.size) {
@@ -122,6 +131,11 @@ fn Rehearsal.extend(edit self, most_events: Size, may_contradict: Bool) {
     @try_rule(a, b, most, may_contradict)
     if @rng.below(3) < lower_share { @try_rule(b, a, @rng.below(spread) - most, may_contradict) }
   }
+}
+
+// Every test that uses this runs in both of a network's forms.
+fn Rehearsal.maybe_lay_out(edit self) {
+  if each(false, true) { @plan.lay_out(@rng.between(0, @plan.events().size)) }
 }
 
 fn Rehearsal.try_rule(edit self, a: Event, b: Event, most: Int, may_contradict: Bool) {
@@ -239,6 +253,8 @@ test "a mesh of dead events goes, whatever the limits in it" (seed: u64) {
     run.model.add_event()
   }
 
+  run.maybe_lay_out()
+
   // Each event has four neighbors, which makes it too costly to remove alone.
   events = copy run.plan.events()
   for i in 0..16 {
@@ -263,4 +279,123 @@ test "with no limit on growth, every dead event goes" (seed: u64, search_limit: 
   run.add_hubs(3)
   plan = run.plan.collect(held, Size.largest(), search_limit)
   expect plan.events() == held and agrees(plan, run.model)
+}
+
+// A small version of bench/season.stet, which gives each rule to the plain version too.
+type Season {
+  rng: random.Rng,
+  tick: Int,
+  plan: Network = Network.new(),
+  rules: Rules = Rules.new(),
+  times: List<Int> = [],
+  show: List<Event> = [],
+}
+
+fn Season.new(seed: u64, tick: Int) -> Season {
+  var season = Season { rng: random.new(seed), tick }
+  for i in 0..season.rng.between(2, 40) {
+    season.show.push(season.add_event(100 * i))
+    if i > 0 { season.tie(season.show[i - 1], season.show[i]) }
+  }
+
+  season
+}
+
+fn Season.add_event(edit self, time: Int) -> Event {
+  @times.push(time * @tick)
+  @plan.add_event()
+}
+
+fn Season.tie(edit self, a: Event, b: Event) {
+  gap = @times[b.id] - @times[a.id]
+  least = gap - @rng.below(30) * @tick
+  @rules.at_most(b.id, a.id, -least)
+  if @rng.below(2) == 0 {
+    @plan.at_least(a, b, least)
+  } else {
+    most = gap + @rng.below(30) * @tick
+    @plan.between(a, b, least, most)
+    @rules.at_most(a.id, b.id, most)
+  }
+}
+
+// Adds enough scenes for the network to be laid out, and returns the events to hold.
+fn Season.plan_day(edit self) -> List<Event> {
+  var held = copy @show
+  for _ in 0..14 {
+    first = @rng.below(@show.size - 1)
+    var steps: List<Event> = [@show[first]]
+    for i in 1..=@rng.between(20, 40) {
+      step = @add_event(100 * first + 2 * i)
+      for _ in 0..@rng.between(1, 3) { @tie(steps[@rng.between(max(i - 6, 0), i - 1)], step) }
+      if @rng.below(12) == 0 { @tie(@show[@rng.below(@show.size)], step) }
+      if @rng.below(15) == 0 { held.push(step) }
+      steps.push(step)
+    }
+
+    @tie(steps[steps.size - 1], @show[first + 1])
+  }
+
+  held
+}
+
+fn Season.check_gaps(edit self) {
+  events = @plan.events()
+  from = events[@rng.below(events.size)]
+  greatest = @rules.most_after(from.id, @times.size)
+  for _ in 0..30 {
+    to = events[@rng.below(events.size)]
+    expect @plan.gap(from, to).greatest == greatest[to.id]
+    expect @plan.gap(to, from).least == greatest[to.id].map(most => -most)
+  }
+}
+
+fn Season.check_constraints(self) {
+  listed = @plan.constraints()
+  expect listed.size == @plan.constraint_count() == @rules.tightest.size
+  expect Map.of(listed, rule => ((rule.from.id, rule.to.id), rule.most)) == @rules.tightest
+}
+
+test "days of scenes are laid out unasked, and agree with the plain rules" (
+  seed: u64,
+  max_growth: Growth,
+) {
+  set_time_limit(120s)
+  var season = Season.new(seed, tick: 1)
+  for day in 0..2 {
+    held = season.plan_day()
+    if day == 0 {
+      expect season.plan.is_laid_out()
+      season.check_constraints()
+    }
+
+    season.check_gaps()
+    before = season.plan
+    season.plan = before.collect(held, max_growth)
+    season.check_gaps()
+    expect held.all(event => season.plan.has(event))
+    removed = before.events().size - season.plan.events().size
+    expect season.plan.constraint_count() <= before.constraint_count() + removed * max_growth
+  }
+}
+
+test "a rule that's too large for the tables is kept exactly, with all the others" {
+  var season = Season.new(1, tick: 1)
+  _ = season.plan_day()
+  expect season.plan.is_laid_out()
+  dawn = season.add_event(-(1 << 50))
+  season.tie(dawn, season.show[0])
+  expect not season.plan.is_laid_out()
+  season.check_constraints()
+  season.check_gaps()
+}
+
+test "gaps are exact where the rules fit the tables, but their sums may not" {
+  set_time_limit(120s)
+  var season = Season.new(u64(each(0..3)), tick: each(40_000, 100_000, 1_000_000))
+  held = season.plan_day()
+  season.check_constraints()
+  season.check_gaps()
+  season.plan = season.plan.collect(held)
+  season.check_gaps()
 }

@@ -61,7 +61,9 @@ pub inline fn shorten(edit distances: [Distance; lanes], first: Leg, seconds: [L
 // Outside the tables, distances are added up in Ints, where this stands for "there's no path".
 pub const far = 1 << 60
 
-pub inline fn widen(distance: Extended) -> Int { if is_limited(distance) { distance } else { far } }
+pub inline fn widen(distance: Extended) -> Int {
+  if is_limited(distance) { distance } else { far }
+}
 
 // Whether a sum of a few distances has no `far` in it.
 pub inline fn is_near(distance: Int) -> Bool { distance < far / 2 }

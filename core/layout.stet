@@ -7,7 +7,7 @@
 // Any call that fails with `Outgrown` leaves the tables useless, but `edges` is still right.
 
 import ./distances { Outgrown, Step, far, is_near, widen }
-import ./graph { Edge, Graph, Node, Weight }
+import ./graph { Direction, Edge, Graph, Node, Weight }
 import ./hub_table { Hub, HubTable }
 import ./local_table { Slot }
 import ./scene { Border, Link, RoundTrip, Scene }
@@ -44,6 +44,22 @@ pub type Layout {
 pub fn Layout.new(node_count: Size, hub_count: Size) -> Layout fails Outgrown {
   var layout = Layout { places: List.filled(node_count, Place.loose) }
   for node in 0..hub_count { layout.make_hub(node, layout.hubs.add_hub()) }
+  layout
+}
+
+// Lays out a possible graph, by adding each node's edges with older nodes as a planner would have.
+pub fn Layout.of(graph: Graph, hub_count: Size) -> Layout fails Outgrown {
+  var layout = Layout.new(graph.node_count(), hub_count)
+  for node in 0..graph.node_count() {
+    for direction in Direction.all {
+      for at, arc in graph.arcs(node, direction) {
+        if arc.other < node and not layout.constrain(graph.edge(node, direction, at)) {
+          panic("the graph is possible")
+        }
+      }
+    }
+  }
+
   layout
 }
 

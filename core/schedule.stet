@@ -1,7 +1,7 @@
 // A graph of constraints, together with times that keep to all of them. Those times are the
 // evidence that the constraints can be met, and they're what makes searching the graph fast.
 
-import ./graph { Edge, Graph, Weight }
+import ./graph { Edge, Graph, Node, Weight }
 import ./search { Search }
 
 pub data Schedule {
@@ -21,4 +21,10 @@ pub fn Schedule.constrain(edit self, edge: Edge) -> Bool {
   if not @search.make_room(@graph, edit @times, edge) { return false }
   @graph.tighten(edge)
   true
+}
+
+// Returns the weights of the shortest paths from one node to another, and back.
+pub fn Schedule.round_trip(self, from: Node, to: Node) -> (Weight?, Weight?) {
+  var search = Search.new()
+  (search.distance(@graph, @times, from, to), search.distance(@graph, @times, to, from))
 }

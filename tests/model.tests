@@ -44,7 +44,9 @@ pub type Rules { pub readonly tightest: Map<(Size, Size), i128> = Map() }
 pub fn Rules.new() -> Rules { Rules {} }
 
 pub fn Rules.at_most(edit self, from: Size, to: Size, most: i128) {
-  if from != to { @tightest[(from, to)] = min(most, @tightest.get((from, to)) else most) }
+  if from != to {
+    @tightest[(from, to)] = min(most, @tightest.get((from, to)) else most)
+  }
 }
 
 // The most that each event can be after `from`, with none for no limit. The rules must be possible.

@@ -1,0 +1,119 @@
+// Constraints that can all be met, in whichever of two forms suits them. Both answer alike.
+//
+// Any network can be a Schedule, which is a graph that's searched. One that turns out to be small
+// scenes around a few hubs becomes a Layout, which is far quicker, for as long as it keeps to that.
+
+import ./collector
+import ./graph { Edge, Node, Weight }
+import ./layout { Layout }
+import ./schedule { Schedule }
+import ./survey
+
+const first_survey = 1024
+
+type Form = searched(Schedule) | laid_out(Layout)
+
+pub type Engine {
+  form: Form,
+  // A graph's shape is looked at each time that its edges double, which costs little for each one.
+  next_survey: Size,
+}
+
+pub fn Engine.new() -> Engine { Engine.searching(Schedule {}) }
+
+fn Engine.searching(take schedule: Schedule) -> Engine {
+  next_survey = max(2 * schedule.graph.edge_count, first_survey)
+  Engine { form: :searched(schedule), next_survey }
+}
+
+pub fn Engine.is_laid_out(self) -> Bool { @form is :laid_out(_) }
+
+pub fn Engine.add_node(edit self) {
+  match edit @form {
+    :searched(schedule) => schedule.add_node()
+    :laid_out(layout) => layout.add_node()
+  }
+}
+
+// Adds a constraint. Returns false if it contradicts the others, and the engine is then of no use.
+pub fn Engine.constrain(edit self, edge: Edge) -> Bool {
+  if edit @form is :laid_out(layout) {
+    outcome: Bool? = layout.constrain(edge) catch _ { none }
+    if outcome is some(is_possible) { return is_possible }
+  }
+
+  @constrain_graph(edge)
+}
+
+fn Engine.constrain_graph(edit self, edge: Edge) -> Bool {
+  if @form is :laid_out(layout) { self = Engine.searching(schedule_of(layout)) }
+  :searched(schedule) = edit @form else panic("it has just been made a graph")
+  if not schedule.constrain(edge) { return false }
+
+  if schedule.graph.edge_count >= @next_survey {
+    @next_survey *= 2
+    if survey.count_hubs(schedule.graph) is some(hub_count) { @lay_out(hub_count) }
+  }
+
+  true
+}
+
+// Turns a graph into a layout whose first nodes are the hubs, unless it's too much for the tables.
+pub fn Engine.lay_out(edit self, hub_count: Size) {
+  :searched(schedule) = @form else return
+  layout = Layout.of(schedule.graph, hub_count) catch _ { return }
+  @form = :laid_out(layout)
+}
+
+fn schedule_of(layout: Layout) -> Schedule {
+  var schedule = Schedule {}
+  for _ in 0..layout.node_count() { schedule.add_node() }
+  for edge in layout.edges() {
+    if not schedule.constrain(edge) { panic("a layout's edges are possible") }
+  }
+
+  schedule
+}
+
+// Returns the weights of the shortest paths from one node to another, and back.
+pub fn Engine.round_trip(self, from: Node, to: Node) -> (Weight?, Weight?) {
+  match @form {
+    :searched(schedule) => schedule.round_trip(from, to)
+    :laid_out(layout) => layout.round_trip(from, to)
+  }
+}
+
+pub fn Engine.edge_count(self) -> Size {
+  match @form {
+    :searched(schedule) => schedule.graph.edge_count
+    :laid_out(layout) => layout.edge_count()
+  }
+}
+
+// Lists the edges, in order of the node that they leave.
+pub fn Engine.edges(self) -> List<Edge> {
+  match @form {
+    :searched(schedule) => schedule.graph.edges()
+    :laid_out(layout) => {
+      var edges = layout.edges()
+      edges.sort_by_int(edge => edge.from)
+      edges
+    }
+  }
+}
+
+// Returns the smaller engine, and which nodes it kept. They stay in the same order.
+pub fn Engine.collect(
+  take self,
+  is_held: [Bool],
+  max_growth: Size,
+  search_limit: Size,
+) -> (Engine, List<Bool>) {
+  schedule = match take @form {
+    :searched(searched) => searched
+    :laid_out(layout) => schedule_of(layout)
+  }
+
+  (smaller, is_kept) = collector.collect(schedule, is_held, max_growth, search_limit)
+  (Engine.searching(smaller), is_kept)
+}
