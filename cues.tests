@@ -169,6 +169,7 @@ test "a network that's collected again and again agrees with one that forgets no
     held = run.pick_held()
     before = run.plan
     run.plan = before.collect(held, max_growth, search_limit)
+    expect run.plan.is_laid_out() == before.is_laid_out()
 
     expect held.all(event => run.plan.has(event))
     expect agrees(run.plan, run.model)

@@ -5,6 +5,7 @@
 // schedule's times stay good throughout.
 
 import ./graph { Direction, Edge, Graph, Node, Weight }
+import ./guide { Guide }
 import ./regions
 import ./schedule { Schedule }
 import ./search { Search, slack }
@@ -21,10 +22,27 @@ fn is_cheaper(a: Candidate, b: Candidate) -> Bool {
   a.pair_count < b.pair_count or (a.pair_count == b.pair_count and a.node < b.node)
 }
 
+// How a redundant edge is recognized.
+type Judge = search(Search) | guide(Guide)
+
+fn Judge.finds_bypass(
+  edit self,
+  graph: Graph,
+  times: [Weight],
+  edge: Edge,
+  limit: Size,
+  avoiding: Node? = none,
+) -> Bool {
+  match edit self {
+    :search(search) => search.finds_bypass(graph, times, edge, limit, avoiding)
+    :guide(guide) => guide.finds_bypass(graph, edge, limit, avoiding)
+  }
+}
+
 type Collector {
   graph: Graph,
   times: List<Weight>,
-  search: Search,
+  judge: Judge,
   states: List<State>,
   queue: Heap<Candidate> = Heap(),
   // The edges that would stand in for the node that's being tried.
@@ -38,27 +56,43 @@ pub fn collect(
   max_growth: Size,
   search_limit: Size,
 ) -> (Schedule, List<Bool>) {
-  var collector = Collector {
-    graph: take schedule.graph,
-    times: take schedule.times,
-    search: take schedule.search,
-    states: is_held.map(held => if held { State.held } else { State.stuck }),
-  }
+  Schedule { graph, times, search } = take schedule
+  var collector = Collector { graph, times, judge: :search(search), states: states_of(is_held) }
+  collector.run(max_growth, search_limit)
+  collector.finish()
+}
 
+// Does the same for the edges between a layout's hubs, whose distances the guide knows.
+pub fn collect_hubs(
+  take graph: Graph,
+  take times: List<Weight>,
+  take guide: Guide,
+  is_held: [Bool],
+  max_growth: Size,
+  search_limit: Size,
+) -> (Graph, List<Bool>) {
+  var collector = Collector { graph, times, judge: :guide(guide), states: states_of(is_held) }
+  collector.run(max_growth, search_limit)
+  (schedule, is_kept) = collector.finish()
+  (take schedule.graph, is_kept)
+}
+
+fn states_of(is_held: [Bool]) -> List<State> {
+  is_held.map(held => if held { State.held } else { State.stuck })
+}
+
+fn Collector.run(edit self, max_growth: Size, search_limit: Size) {
   // A search that finds nothing runs to its limit, and most dead nodes can go with a short search
   // or none. So the limit rises in steps, and only the last step may grow the graph.
-  collector.sweep(Effort {})
-  collector.remove_regions(max_growth: 0)
-  for share in [16, 4] {
-    collector.sweep(Effort { search_limit: search_limit / share })
-  }
+  @sweep(Effort {})
+  @remove_regions(max_growth: 0)
+  for share in [16, 4] { @sweep(Effort { search_limit: search_limit / share }) }
 
   // A generous allowance would let the last sweep grind through a mesh that can go in one step.
-  if max_growth > 0 { collector.remove_regions(max_growth) }
-  collector.sweep(Effort { max_growth, search_limit })
-  collector.remove_regions(max_growth)
-  collector.prune_held(search_limit)
-  collector.finish()
+  if max_growth > 0 { @remove_regions(max_growth) }
+  @sweep(Effort { max_growth, search_limit })
+  @remove_regions(max_growth)
+  @prune_held(search_limit)
 }
 
 // Removes dead nodes, cheapest first, until all that are left are stuck.
@@ -121,7 +155,7 @@ fn Collector.plan_joins(edit self, node: Node, effort: Effort) -> Bool {
       join = Edge { from: first.other, to: second.other, weight: first.weight + second.weight }
       if @graph.weight(join.from, join.to) is none {
         if effort.search_limit > 0
-            and @search.finds_bypass(@graph, @times, join, effort.search_limit, avoiding: node) {
+            and @judge.finds_bypass(@graph, @times, join, effort.search_limit, avoiding: node) {
           continue
         }
 
@@ -144,7 +178,7 @@ fn Collector.find_anchor(edit self, node: Node, search_limit: Size) -> Edge? {
 
     back = Edge { from: link.to, to: node, weight: -link.weight }
     if @graph.weight(back.from, back.to) == back.weight { return link }
-    if search_limit > 0 and @search.finds_bypass(@graph, @times, back, search_limit) { return link }
+    if search_limit > 0 and @judge.finds_bypass(@graph, @times, back, search_limit) { return link }
   }
 
   none
@@ -215,8 +249,15 @@ fn Collector.prune(edit self, node: Node, direction: Direction, search_limit: Si
   // Going backward, neither the arc that fills a gap nor one that's put back is seen twice.
   for at in reverse 0..@graph.arcs(node, direction).size {
     edge = @graph.edge(node, direction, at)
-    @graph.remove(node, direction, at)
-    if not @search.finds_bypass(@graph, @times, edge, search_limit) { @graph.tighten(edge) }
+    match edit @judge {
+      :search(search) => {
+        @graph.remove(node, direction, at)
+        if not search.finds_bypass(@graph, @times, edge, search_limit) { @graph.tighten(edge) }
+      }
+      :guide(guide) => if guide.finds_bypass(@graph, edge, search_limit) {
+        @graph.remove(node, direction, at)
+      }
+    }
   }
 }
 

@@ -109,7 +109,13 @@ pub fn Engine.collect(
   max_growth: Size,
   search_limit: Size,
 ) -> (Engine, List<Bool>) {
-  schedule = match take @form {
+  var form = take @form
+  if edit form is :laid_out(layout) {
+    outcome: List<Bool>? = layout.collect(is_held, max_growth, search_limit) catch _ { none }
+    if outcome is some(is_kept) { return (Engine { form, next_survey: @next_survey }, is_kept) }
+  }
+
+  schedule = match take form {
     :searched(searched) => searched
     :laid_out(layout) => schedule_of(layout)
   }

@@ -6,8 +6,12 @@
 //
 // Any call that fails with `Outgrown` leaves the tables useless, but `edges` is still right.
 
+part layout_collecting
+
+import ./collector
 import ./distances { Outgrown, Step, far, is_near, widen }
 import ./graph { Direction, Edge, Graph, Node, Weight }
+import ./guide { Guide }
 import ./hub_table { Hub, HubTable }
 import ./local_table { Slot }
 import ./scene { Border, Link, RoundTrip, Scene }
