@@ -6,13 +6,19 @@ import ./hub_table { Hub, HubTable }
 
 pub type Guide {
   hubs: read HubTable,
+  // Where each hub has a shortest path to that isn't in the graph, since it leads through a scene.
+  detours: List<List<Hub>>,
   // The number of the last walk to reach each hub.
   visits: List<Int>,
   walk_count: Int = 0,
   pending: List<Hub> = [],
 }
 
-pub fn Guide.new(hubs: HubTable) -> Guide { Guide { hubs, visits: List.filled(hubs.size, 0) } }
+pub fn Guide.new(hubs: HubTable, detours: [Edge]) -> Guide {
+  var ends = List.filled(hubs.size, List<Hub>())
+  for detour in detours { ends[detour.from].push(Hub(detour.to)) }
+  Guide { hubs, detours: ends, visits: List.filled(hubs.size, 0) }
+}
 
 // Whether the edge is implied by something other than itself. Where it only ties with another path,
 // that path has to be found, with no more than `limit` edges scanned, and mustn't pass `avoiding`.
@@ -45,6 +51,15 @@ pub fn Guide.finds_bypass(
       rest = @hubs.distance(next, to)
       if arc.weight == left - rest and is_limited(rest) {
         if next != to { @visit(next) } else if hub != from { return true }
+      }
+    }
+
+    for at in 0..@detours[hub].size {
+      next = @detours[hub][at]
+      rest = @hubs.distance(next, to)
+      if @hubs.distance(hub, next) == left - rest and is_limited(rest) {
+        if next == to { return true }
+        @visit(next)
       }
     }
 

@@ -15,6 +15,7 @@ import ./guide { Guide }
 import ./hub_table { Hub, HubTable }
 import ./local_table { Slot }
 import ./scene { Border, Link, RoundTrip, Scene }
+import ./scene_collector { Remains, SceneCollector }
 import ./stage { Stage }
 
 // A scene's first few nodes may be tied only to hubs, which would look like the start of another.

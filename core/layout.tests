@@ -129,3 +129,95 @@ test "scenes that follow each other are told apart, so no hubs are added" {
 
   expect layout.scenes.size == 4 and layout.hubs.size == 2
 }
+
+// The shortest paths from a node, by some of a layout's edges.
+fn Layout.most_by(self, edges: [Edge], from: Node) -> List<i128?> {
+  var rules = Rules.new()
+  for edge in edges { rules.at_most(edge.from, edge.to, edge.weight) }
+  rules.most_after(from, @node_count())
+}
+
+fn implies(greatest: [i128?], to: Node, weight: Weight) -> Bool {
+  greatest[to] is some(most) and most <= weight
+}
+
+// How many edges the layout would gain if one node's were joined, and it was removed.
+fn Layout.growth_without(self, node: Node) -> Int {
+  all = @edges()
+  rest = all.filter(edge => edge.from != node and edge.to != node)
+  outgoing = all.filter(edge => edge.from == node)
+  needed = all.filter(edge => edge.to == node).sum(first => {
+    greatest = @most_by(rest, first.from)
+    outgoing.count(second => not implies(greatest, second.to, first.weight + second.weight))
+  })
+
+  needed - (all.size - rest.size)
+}
+
+// Collects the layout, checks what's left, and starts the plain rules again from that.
+fn Trial.collect(edit self, max_growth: Size) {
+  (cue_share, share) = (0.7 + @rng.float(), @rng.float() / 3.0)
+  var is_held = List<Bool>(), kept = List<Node>()
+  for node in 0..@times.size {
+    is_held.push(@rng.chance(if @cues.has(node) { cue_share } else { share }))
+  }
+
+  is_held[0] = true
+  edge_count = @layout.edge_count()
+  is_kept = @layout.collect(is_held, max_growth, Size.largest())
+  for node, held in is_held {
+    expect is_kept[node] or not held
+    if is_kept[node] { kept.push(node) }
+  }
+
+  edges = @layout.edges()
+  expect edges.size <= edge_count + max_growth * (is_held.size - kept.size)
+  for from, old_from in kept {
+    expect is_held[old_from] or @layout.growth_without(from) > max_growth
+    before = @rules.most_after(old_from, @times.size)
+    for to, most in @layout.most_by(edges, from) {
+      expect most == before[kept[to]] and @layout.round_trip(from, to).0 == most
+    }
+  }
+
+  @rules = Rules.new()
+  for edge in edges {
+    others = edges.filter(other => other != edge)
+    expect not implies(@layout.most_by(others, edge.from), edge.to, edge.weight)
+    @rules.at_most(edge.from, edge.to, edge.weight)
+  }
+
+  @times = kept.map(node => @times[node])
+  @cues = @cues.filter_map(cue => kept.find(cue))
+  @check_edges()
+}
+
+type Growth = Int where 0 <= it <= 3
+
+test "collecting scenes keeps every distance, and leaves nothing that could go" (
+  seed: u64,
+  max_growth: Growth,
+) {
+  set_time_limit(120s)
+  var trial = Trial.new(seed)
+  for _ in 0..2 {
+    for _ in 0..3 { trial.add_scene(trial.rng.between(1, 20)) }
+    trial.collect(max_growth)
+  }
+}
+
+test "a scene that fills the stage is collected" {
+  var trial = Trial.new(u64(each(0..4)))
+  trial.add_scene(140)
+  trial.collect(max_growth: 0)
+}
+
+test "an edge between hubs goes if a held node's scene only ties with it" {
+  var layout = Layout.new(4, 3)
+  for (from, to, weight) in [(0, 2, 7), (0, 3, 1), (3, 1, 2), (1, 2, 4)] {
+    expect layout.constrain(Edge { from, to, weight })
+  }
+
+  _ = layout.collect([true; 4], 0, 1000)
+  expect layout.hubs.size == 3 and layout.edge_count() == 3 and layout.round_trip(0, 2).0 == 7
+}

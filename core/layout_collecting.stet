@@ -12,12 +12,11 @@ pub fn Layout.collect(
   search_limit: Size,
 ) -> List<Bool> fails Outgrown {
   @end_scene(carrying: none)
-  for number in 0..@scenes.size { @dissolve(number) }
-
+  detours = @collect_scenes(is_held, max_growth)
   (hub_graph, is_hub_kept) = collector.collect_hubs(
     replace(edit @hub_graph, Graph.new()),
     @hubs.times(),
-    Guide.new(@hubs),
+    Guide.new(@hubs, detours),
     @hub_nodes.map(node => is_held[node]),
     max_growth,
     search_limit,
@@ -30,12 +29,29 @@ pub fn Layout.collect(
   is_kept
 }
 
+// Leaves only held nodes in the scenes, with no redundant links and no dead hubs. Whatever can't be
+// settled within its scene is handed to the hubs' graph. Returns the detours through the scenes.
+fn Layout.collect_scenes(edit self, is_held: [Bool], max_growth: Size) -> List<Edge>
+    fails Outgrown {
+  var scene_collector = SceneCollector.new(), all_detours = List<Edge>()
+  for number in 0..@scenes.size {
+    Remains { scene, hub_edges, detours, is_finished } =
+      take scene_collector.collect(@scenes[number], is_held, @hubs, max_growth)
+
+    for edge in hub_edges { @hub_graph.tighten(edge) }
+    @finished_link_count += scene.link_count() - @scenes[number].link_count()
+    can_stay = is_finished and scene.nodes.all(node => is_held[node])
+    @scenes[number] = scene
+    if can_stay { all_detours.extend(detours) } else { @dissolve(number) }
+  }
+
+  all_detours
+}
+
 // Makes a hub of each of a scene's nodes, which leaves it with no links.
 fn Layout.dissolve(edit self, number: Size) fails Outgrown {
   for slot in 0..@scenes[number].nodes.size {
-    if @places[@scenes[number].nodes[slot]] == :inside(u32(number), Slot(slot)) {
-      @promote(number, Slot(slot))
-    }
+    if @places[@scenes[number].nodes[slot]] is not :hub(_) { @promote(number, Slot(slot)) }
   }
 }
 
@@ -48,14 +64,23 @@ fn Layout.compact(edit self, is_kept: [Bool]) {
   }
 
   @places = List.filled(node_count, Place.loose)
-  var kept_hubs = List<Hub>()
+  var kept_hubs = List<Hub>(), new_hubs = List<Hub>.filled(@hubs.size, 0)
   for hub, node in replace(edit @hub_nodes, []) {
     if not is_kept[node] { continue }
-    @places[new_nodes[node]] = :hub(Hub(kept_hubs.size))
+    new_hubs[hub] = Hub(kept_hubs.size)
+    @places[new_nodes[node]] = :hub(new_hubs[hub])
     @hub_nodes.push(new_nodes[node])
     kept_hubs.push(Hub(hub))
   }
 
   @hubs.compact(kept_hubs)
-  @scenes.clear()
+  @scenes.retain(scene => not scene.links.is_empty())
+  for number in 0..@scenes.size {
+    edit scene = @scenes[number]
+    for edit border in scene.borders { border.hub = new_hubs[border.hub] }
+    for slot, edit node in scene.nodes {
+      node = new_nodes[node]
+      if @places[node] is :loose { @places[node] = :inside(u32(number), Slot(slot)) }
+    }
+  }
 }

@@ -1,0 +1,309 @@
+// Removes the dead nodes inside a scene, by joining their links as collector.stet joins edges. A
+// scene is small, so its links are held as a matrix, with a set of bits for each row and column.
+
+import ./distances { Outgrown, Step, is_limited }
+import ./graph { Edge }
+import ./hub_table { Hub, HubTable }
+import ./local_table { LocalTable, Slot, max_slots }
+import ./scene { Border, Link, Scene }
+import ./slots { Slots, no_slots }
+
+// What's left of a scene. The nodes of its edges and detours are hubs' numbers.
+pub data Remains {
+  scene: Scene = Scene {},
+  hub_edges: List<Edge> = [],
+  // The shortest ways from one hub to another that lead through the nodes that are left.
+  detours: List<Edge> = [],
+  // False if there's a dead node left, or a redundant link may be.
+  is_finished: Bool = true,
+}
+
+// The memory that's used for one scene after another.
+pub type SceneCollector {
+  outgoing: [Slots; max_slots] = [no_slots; max_slots],
+  incoming: [Slots; max_slots] = [no_slots; max_slots],
+  // A weight means nothing unless the sets above have its link.
+  weights: [[Step; max_slots]; max_slots] = [[Step(0); max_slots]; max_slots],
+  // The true distances between the nodes that the first joins leave, and their slots in that table.
+  known: Box<LocalTable> = LocalTable.new(),
+  known_slots: [Slot; max_slots] = [Slot(0); max_slots],
+}
+
+pub fn SceneCollector.new() -> Box<SceneCollector> { Box.of(SceneCollector {}) }
+
+pub simd fn SceneCollector.collect(
+  edit self,
+  scene: Scene,
+  is_held: [Bool],
+  hubs: HubTable,
+  max_growth: Size,
+) -> Remains fails Outgrown {
+  @load(scene)
+  var borders = no_slots, dead = no_slots, inner = no_slots
+  for border in scene.borders { borders = borders.plus(Slots.of(border.slot)) }
+  for at, node in scene.nodes {
+    slot = Slots.of(Slot(at))
+    if is_held[node] { inner = inner.plus(slot) } else { dead = dead.plus(slot) }
+  }
+
+  dead = @remove_cheap_nodes(dead.minus(borders))
+  inner = @linked(inner.plus(dead).minus(borders))
+  var remains = Remains {}
+  if not inner.is_empty() {
+    @find_distances(scene, inner, @linked(borders), hubs)
+    remains.is_finished = not @has_exact_gap(inner, @linked(borders))
+    if remains.is_finished {
+      @prune(inner)
+      remains.is_finished = @remove_costly_nodes(dead, inner, max_growth)
+    }
+  }
+
+  remains.hub_edges = @take_hub_edges(scene, borders, hubs)
+  inner = @linked(inner)
+  if inner.is_empty() { return remains }
+
+  remains.scene = @rebuild(scene, inner)
+  if remains.is_finished {
+    for slot in copy inner { @remove(slot, :shortest) }
+    remains.detours = @take_hub_edges(scene, borders, hubs)
+  }
+
+  remains
+}
+
+inline fn SceneCollector.load(edit self, scene: Scene) {
+  for slot in 0..scene.nodes.size {
+    @outgoing[slot] = no_slots
+    @incoming[slot] = no_slots
+  }
+
+  for link in scene.links {
+    @weights[link.from][link.to] = link.weight
+    @outgoing[link.from] = @outgoing[link.from].plus(Slots.of(link.to))
+    @incoming[link.to] = @incoming[link.to].plus(Slots.of(link.from))
+  }
+}
+
+// Those of the given slots that have any link.
+inline fn SceneCollector.linked(self, among: Slots) -> Slots {
+  var found = no_slots
+  for slot in copy among {
+    if not @outgoing[slot].plus(@incoming[slot]).is_empty() { found = found.plus(Slots.of(slot)) }
+  }
+
+  found
+}
+
+// Removes each node whose joins are no more than its links, and returns the others.
+inline fn SceneCollector.remove_cheap_nodes(edit self, dead: Slots) -> Slots fails Outgrown {
+  var left = dead
+  for most_pairs in [2, 4, 9, max_slots * max_slots] {
+    for slot in copy left {
+      (ins, outs) = (@incoming[slot].size(), @outgoing[slot].size())
+      if ins * outs <= most_pairs and (ins * outs <= ins + outs or @new_joins(slot) <= ins + outs) {
+        @remove(slot, :all)
+        left = left.minus(Slots.of(slot))
+      }
+    }
+  }
+
+  left
+}
+
+inline fn SceneCollector.new_joins(self, slot: Slot) -> Int {
+  var count = 0
+  for from in copy @incoming[slot] {
+    count += @outgoing[slot].minus(@outgoing[from]).minus(Slots.of(from)).size()
+  }
+
+  count
+}
+
+// Once the distances are known, a join that a shorter path beats can be left out.
+type Joins = all | shortest
+
+// Replaces a node's links by their joins.
+inline fn SceneCollector.remove(edit self, slot: Slot, joins: Joins) fails Outgrown {
+  (sources, targets) = (@incoming[slot], @outgoing[slot])
+  for from in copy sources {
+    first = @weights[from][slot]
+    for to in targets.minus(Slots.of(from)) {
+      weight = Int(first) + @weights[slot][to]
+      if joins == :all or weight == @distance(from, to) {
+        @tighten(from, to, distances.step(weight))
+      }
+    }
+
+    @outgoing[from] = @outgoing[from].minus(Slots.of(slot))
+  }
+
+  for to in copy targets { @incoming[to] = @incoming[to].minus(Slots.of(slot)) }
+  @incoming[slot] = no_slots
+  @outgoing[slot] = no_slots
+}
+
+inline fn SceneCollector.tighten(edit self, from: Slot, to: Slot, weight: Step) {
+  known = if @outgoing[from].has(to) { @weights[from][to] } else { weight }
+  @weights[from][to] = min(known, weight)
+  @outgoing[from] = @outgoing[from].plus(Slots.of(to))
+  @incoming[to] = @incoming[to].plus(Slots.of(from))
+}
+
+inline fn SceneCollector.unlink(edit self, from: Slot, to: Slot) {
+  @outgoing[from] = @outgoing[from].minus(Slots.of(to))
+  @incoming[to] = @incoming[to].minus(Slots.of(from))
+}
+
+inline fn SceneCollector.find_distances(
+  edit self,
+  scene: Scene,
+  inner: Slots,
+  borders: Slots,
+  hubs: HubTable,
+) fails Outgrown {
+  @known.clear()
+  for slot in inner.plus(borders) { @known_slots[slot] = @known.add_node() }
+  for from in scene.borders {
+    if not borders.has(from.slot) { continue }
+    for to in scene.borders {
+      distance = hubs.distance(from.hub, to.hub)
+      if borders.has(to.slot) and is_limited(distance) {
+        _ = @known.constrain(
+          @known_slots[from.slot],
+          @known_slots[to.slot],
+          distances.step(distance),
+        )
+      }
+    }
+  }
+
+  for from in inner.plus(borders) {
+    for to in copy @outgoing[from] {
+      _ = @known.constrain(@known_slots[from], @known_slots[to], @weights[from][to])
+    }
+  }
+}
+
+inline fn SceneCollector.distance(self, from: Slot, to: Slot) -> Int {
+  @known.distance(@known_slots[from], @known_slots[to])
+}
+
+// Whether an inner node is always exactly the same time from another node. Two of its links could
+// then each seem to imply the other, so they have to be judged by finding the paths.
+inline fn SceneCollector.has_exact_gap(self, inner: Slots, borders: Slots) -> Bool {
+  for a in copy inner {
+    for b in inner.plus(borders).minus(Slots.of(a)) {
+      if @distance(a, b) + @distance(b, a) == 0 { return true }
+    }
+  }
+
+  false
+}
+
+// Discards the inner nodes' links that other paths imply. Any such path begins or ends with another
+// link of the same node.
+inline fn SceneCollector.prune(edit self, inner: Slots) {
+  for slot in copy inner {
+    for to in copy @outgoing[slot] {
+      var best = distances.far
+      for next in @outgoing[slot].minus(Slots.of(to)) {
+        best = min(best, @weights[slot][next] + @distance(next, to))
+      }
+
+      if best <= @weights[slot][to] { @unlink(slot, to) }
+    }
+
+    for from in @incoming[slot].minus(inner) {
+      var best = distances.far
+      for last in @incoming[slot].minus(Slots.of(from)) {
+        best = min(best, @distance(from, last) + @weights[last][slot])
+      }
+
+      if best <= @weights[from][slot] { @unlink(from, slot) }
+    }
+  }
+}
+
+// Tries the dead nodes again, without the joins that a shorter path beats. The network may grow
+// only when there's no other way on. Returns whether they all went.
+inline fn SceneCollector.remove_costly_nodes(
+  edit self,
+  dead: Slots,
+  inner: Slots,
+  max_growth: Size,
+) -> Bool fails Outgrown {
+  var left = dead
+  while not left.is_empty() {
+    var cheapest: Slot = 0, least_growth = Int.max_value()
+    for slot in copy left {
+      growth = @growth(slot)
+      if growth < least_growth { (cheapest, least_growth) = (slot, growth) }
+    }
+
+    if least_growth > max_growth { return false }
+    @remove(cheapest, :shortest)
+    left = left.minus(Slots.of(cheapest))
+    @prune(inner)
+  }
+
+  true
+}
+
+inline fn SceneCollector.growth(self, slot: Slot) -> Int {
+  var growth = -@incoming[slot].size() - @outgoing[slot].size()
+  for from in copy @incoming[slot] {
+    for to in @outgoing[slot].minus(@outgoing[from]).minus(Slots.of(from)) {
+      growth += Int(Int(@weights[from][slot]) + @weights[slot][to] == @distance(from, to))
+    }
+  }
+
+  growth
+}
+
+// Removes the links that have a hub at each end, and returns those that no path beats.
+inline fn SceneCollector.take_hub_edges(
+  edit self,
+  scene: Scene,
+  borders: Slots,
+  hubs: HubTable,
+) -> List<Edge> {
+  var edges = List<Edge>()
+  for from in scene.borders {
+    for to in scene.borders {
+      weight = @weights[from.slot][to.slot]
+      if @outgoing[from.slot].has(to.slot) & (weight == hubs.distance(from.hub, to.hub)) {
+        edges.push(Edge { from: from.hub, to: to.hub, weight })
+      }
+    }
+
+    @outgoing[from.slot] = @outgoing[from.slot].minus(borders)
+    @incoming[from.slot] = @incoming[from.slot].minus(borders)
+  }
+
+  edges
+}
+
+// Makes a scene of the given nodes, their links and the hubs that those lead to.
+inline fn SceneCollector.rebuild(self, scene: Scene, inner: Slots) -> Scene {
+  var smaller = Scene {}, new_slots = [Slot(0); max_slots], kept = inner
+  for slot in copy inner { kept = kept.plus(@outgoing[slot]).plus(@incoming[slot]) }
+  for slot in copy kept {
+    new_slots[slot] = Slot(smaller.nodes.size)
+    smaller.nodes.push(scene.nodes[slot])
+  }
+
+  for border in scene.borders {
+    if kept.has(border.slot) {
+      smaller.borders.push(Border { ..border, slot: new_slots[border.slot] })
+    }
+  }
+
+  for from in copy kept {
+    for to in copy @outgoing[from] {
+      weight = @weights[from][to]
+      smaller.links.push(Link { from: new_slots[from], to: new_slots[to], weight })
+    }
+  }
+
+  smaller
+}
