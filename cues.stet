@@ -89,8 +89,9 @@ pub fn Network.between(edit self, earlier: Event, later: Event, least: Int, most
   claim fails == not ((old self).has(earlier) and (old self).has(later))
   claim if fails { identical(self, old self) }
 
-  @at_least(earlier, later, least)
-  @at_most(earlier, later, most)
+  (to, from) = (@node(later), @node(earlier))
+  @constrain(Edge { from: to, to: from, weight: -i128(least) })
+  @constrain(Edge { from, to, weight: most })
 }
 
 // Whether some schedule keeps to all of the rules. It takes constant time.
@@ -174,6 +175,9 @@ fn Network.find(self, event: Event) -> Node? {
   // The newest events have consecutive ids, so they're found without a search.
   guess = @members.size - (@next_id - event.id)
   if 0 <= guess < @members.size and @members[guess] == event { return guess }
+
+  // So are the oldest, for as long as none of them has been collected.
+  if event.id < @members.size and @members[event.id] == event { return event.id }
 
   at = @members.partition_point(member => member.id < event.id)
   if at < @members.size and @members[at] == event { at } else { none }

@@ -67,3 +67,6 @@ pub inline fn widen(distance: Extended) -> Int {
 
 // Whether a sum of a few distances has no `far` in it.
 pub inline fn is_near(distance: Int) -> Bool { distance < far / 2 }
+
+// The shortest distance to some node and back from it. Each is near `far` if there's no path.
+pub data RoundTrip { there: Int = far, back: Int = far }

@@ -1,7 +1,9 @@
 // The shortest distance from each of a few hundred nodes to each other one, kept up to date as
 // edges are added.
 
-import ./distances { Distance, Extended, Leg, Outgrown, Step, is_limited, lanes, unlimited }
+import ./distances {
+  Distance, Leg, Outgrown, RoundTrip, Step, is_limited, is_near, lanes, unlimited,
+}
 import ./graph { Weight }
 
 // A full table takes 4 MB. A larger one would be slower to keep up than the graph is to search.
@@ -10,7 +12,7 @@ pub const max_hubs = 1024
 pub type Hub = u16 where it < max_hubs
 
 // A hub that a new edge brings nearer to its far end, and how near.
-type Source { hub: Hub, distance: Leg }
+type Source { hub: u32, distance: Leg }
 
 pub type HubTable {
   // A strip has sixteen columns, and a row for each hub. An edge usually changes many rows of few
@@ -28,12 +30,37 @@ pub inline fn HubTable.distance(self, from: Hub, to: Hub) -> Distance {
   @strips[to / lanes][from][to % lanes]
 }
 
-// Adds a hub that has no edges.
-pub fn HubTable.add_hub(edit self) -> Hub fails Outgrown {
+// Adds a hub, given its trips to the hubs that it's tied to. The table must already allow for the
+// paths through it. If this fails, the table is of no more use.
+pub simd fn HubTable.add_hub(edit self, ties: [(Hub, RoundTrip)] = []) -> Hub fails Outgrown {
   hub = Hub.of(@size) else fail Outgrown {}
-  no_paths = [Distance(unlimited); lanes]
-  if hub % lanes == 0 { @strips.push(List.filled(@size, no_paths)) }
-  for edit strip in @strips { strip.push(no_paths) }
+  if hub % lanes == 0 {
+    @strips.push(List.filled(@size, [Distance(unlimited); lanes]))
+  }
+
+  var column = List<Distance>.filled(@size, unlimited)
+  for (other, trip) in ties {
+    if not is_near(trip.back) { continue }
+    last_step = distances.step(trip.back)
+    for at, row in @strips[other / lanes] {
+      column[at] = min(column[at], distances.leg(row[other % lanes]) + last_step)
+    }
+
+    @work += @size
+  }
+
+  for at, edit row in @strips[hub / lanes] { row[hub % lanes] = column[at] }
+  for edit strip in @strips {
+    var row = [Distance(unlimited); lanes]
+    for (other, trip) in ties {
+      if not is_near(trip.there) { continue }
+      beyond = strip[other]
+      distances.shorten(edit row, distances.step(trip.there), distances.legs(k => beyond[k]))
+    }
+
+    strip.push(row)
+  }
+
   @strips[hub / lanes][hub][hub % lanes] = 0
   @sources.push(Source { hub, distance: 0 })
   @size += 1
@@ -49,23 +76,27 @@ pub simd fn HubTable.tighten(edit self, from: Hub, to: Hub, weight: Step) fails 
   if weight >= @distance(from, to) { return }
 
   count = find_sources(@strips[from / lanes], @strips[to / lanes], from, to, weight, edit @sources)
+  sources = @sources[..count]
   @work += @size
   for edit strip in @strips {
     // If the edge doesn't bring a hub nearer to `from`, it brings it no nearer to anything else.
-    onward = distances.legs(k => strip[to][k])
-    known = strip[from]
+    (beyond, known) = (strip[to], strip[from])
+    onward = distances.legs(k => beyond[k])
     var gains: u32 = 0
     for k in 0..lanes {
       gains |= if weight + onward[k] < known[k] { u32(1) << k } else { 0 }
     }
 
-    if gains == 0 { continue }
-
-    for source in @sources[..count] {
-      distances.shorten(edit strip[source.hub], source.distance, onward)
+    if gains != 0 {
+      shorten_rows(edit strip, sources, onward)
+      @work += count
     }
+  }
+}
 
-    @work += count
+inline fn shorten_rows(edit rows: [[Distance; lanes]], sources: [Source], onward: [Leg; lanes]) {
+  for source in sources {
+    distances.shorten(edit rows[source.hub], source.distance, onward)
   }
 }
 
@@ -78,13 +109,21 @@ inline fn find_sources(
   weight: Step,
   edit sources: [Source],
 ) -> Size fails Outgrown {
-  require to_strip.size == from_strip.size <= max_hubs
+  require from_strip.size == to_strip.size == sources.size, sources.size <= max_hubs
 
-  var count: Size = 0
-  for hub, row in from_strip {
-    distance = row[from % lanes] + weight
-    if is_limited(distance) & (distance < to_strip[hub][to % lanes]) {
-      sources[count] = Source { hub: Hub(hub), distance: distances.step(distance) }
+  // Which hubs gain can't be predicted, so this pass has no branch on it.
+  (from_lane, to_lane) = (from % lanes, to % lanes)
+  var candidate_count: Size = 0, count: Size = 0
+  for hub in 0..sources.size {
+    sources[candidate_count].hub = u32(hub)
+    candidate_count += Int(from_strip[hub][from_lane] + weight < to_strip[hub][to_lane])
+  }
+
+  for at in 0..candidate_count {
+    hub = sources[at].hub
+    distance = from_strip[hub][from_lane] + weight
+    if is_limited(distance) {
+      sources[count] = Source { hub, distance: distances.step(distance) }
       count += 1
     }
   }

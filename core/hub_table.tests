@@ -43,6 +43,21 @@ test "a table agrees with the model as hubs come and go" (seed: u64) {
     }
 
     expect hubs.agrees(model, names)
+
+    // A hub that's a fixed time from one other, and loosely tied to a second, makes no short cut.
+    (twin, other) = (Hub(rng.below(names.size)), Hub(rng.below(names.size)))
+    var ties: List<(Hub, RoundTrip)> = [(twin, RoundTrip { there: -3, back: 3 })]
+    model.add_event()
+    model.at_most(event_count, names[twin], -3)
+    model.at_most(names[twin], event_count, 3)
+    if hubs.most(twin, other) is some(most) {
+      ties.insert(0, (other, RoundTrip { there: Int(most) }))
+    }
+
+    _ = hubs.add_hub(ties)
+    names.push(event_count)
+    event_count += 1
+    expect hubs.agrees(model, names)
     var kept = List<Hub>()
     for hub in 0..names.size {
       if rng.below(5) > 0 { kept.push(Hub(hub)) }

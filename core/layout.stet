@@ -9,12 +9,12 @@
 part layout_collecting
 
 import ./collector
-import ./distances { Outgrown, Step, far, is_near, widen }
+import ./distances { Outgrown, RoundTrip, Step, is_near, widen }
 import ./graph { Direction, Edge, Graph, Node, Weight }
 import ./guide { Guide }
 import ./hub_table { Hub, HubTable }
 import ./local_table { Slot }
-import ./scene { Border, Link, RoundTrip, Scene }
+import ./scene { Border, Link, Scene }
 import ./scene_collector { Remains, SceneCollector }
 import ./stage { Stage }
 
@@ -205,14 +205,8 @@ fn Layout.end_scene(edit self, carrying: Slot?) fails Outgrown {
 
 // Makes a hub of a node in a finished scene.
 fn Layout.promote(edit self, number: Size, slot: Slot) fails Outgrown {
-  hub = @hubs.add_hub()
   trips = @scenes[number].trips_from(slot)
-  for border in @scenes[number].borders {
-    RoundTrip { there, back } = trips[border.slot]
-    if is_near(there) { @hubs.tighten(hub, border.hub, distances.step(there)) }
-    if is_near(back) { @hubs.tighten(border.hub, hub, distances.step(back)) }
-  }
-
+  hub = @hubs.add_hub(@scenes[number].borders.map(border => (border.hub, trips[border.slot])))
   @check_work()
   @make_hub(@scenes[number].nodes[slot], hub)
   for edge in @scenes[number].add_border(Border { slot, hub }) {

@@ -4,6 +4,7 @@
 // column outside the table, and an edge to or from it changes only those. The paths through the
 // pivot are written into the table once, when another node takes its place.
 
+import cpu/simd
 import ./distances { Distance, Extended, Leg, Outgrown, Step, lanes, unlimited, widen }
 
 pub const max_slots = 128
@@ -35,27 +36,46 @@ pub inline fn LocalTable.distance(self, from: Slot, to: Slot) -> Int {
   min(widen(@strips[to / lanes][from][to % lanes]), there + onward)
 }
 
+// The same, but quicker, for a table that has had no edge added since `fill`.
+pub inline fn LocalTable.filled_distance(self, from: Slot, to: Slot) -> Int {
+  widen(@strips[to / lanes][from][to % lanes])
+}
+
+// Starts again with some nodes and no edges. `put` then adds edges, and `fill` finds the distances.
+pub inline fn LocalTable.reset(edit self, size: Size) {
+  require size <= max_slots
+
+  @size = size
+  for last in 0..@strip_count() { @open_strip(last) }
+  for slot in 0..size { @put(Slot(slot), Slot(slot), 0) }
+}
+
+pub inline fn LocalTable.put(edit self, from: Slot, to: Slot, weight: Distance) {
+  edit distance = @strips[to / lanes][from][to % lanes]
+  distance = min(distance, weight)
+}
+
+// This is Floyd and Warshall's method. The edges have to be possible.
+pub simd fn LocalTable.fill(edit self) fails Outgrown {
+  simd.enable_gathers()
+  for slot in 0..@size {
+    @read_pivot(Slot(slot))
+    @write_pivot()
+  }
+}
+
 // Adds a node that has no edges, as the pivot. If this fails, the table is of no more use.
 pub simd fn LocalTable.add_node(edit self) -> Slot fails Outgrown {
   require @size < max_slots
 
   @write_pivot()
   slot = Slot(@size)
-  if slot % lanes == 0 {
-    last = slot / lanes
-    for strip in 0..=last {
-      for k in 0..lanes {
-        @strips[last][strip * lanes + k] = [Distance(unlimited); lanes]
-        @strips[strip][slot + k] = [Distance(unlimited); lanes]
-      }
-    }
-  }
-
+  if slot % lanes == 0 { @open_strip(slot / lanes) }
   @size += 1
   @pivot = slot
-  for strip in 0..max_strips {
+  for strip in 0..@strip_count() {
     for k in 0..lanes {
-      distance: Extended = if strip * lanes + k == slot { 0 } else { unlimited }
+      distance: Extended = if i32(strip * lanes) + i32(k) == slot { 0 } else { unlimited }
       @from_pivot[strip][k] = distance
       @to_pivot[strip][k] = distance
     }
@@ -64,9 +84,22 @@ pub simd fn LocalTable.add_node(edit self) -> Slot fails Outgrown {
   slot
 }
 
+// Clears the rows and columns of sixteen more slots.
+inline fn LocalTable.open_strip(edit self, last: Size) {
+  require last < max_strips
+
+  for strip in 0..=last {
+    for k in 0..lanes {
+      @strips[last][strip * lanes + k] = [Distance(unlimited); lanes]
+      @strips[strip][last * lanes + k] = [Distance(unlimited); lanes]
+    }
+  }
+}
+
 // Adds an edge. Returns false, and changes no distance, if it contradicts the others.
 pub simd fn LocalTable.constrain(edit self, from: Slot, to: Slot, weight: Step) -> Bool
     fails Outgrown {
+  simd.enable_gathers()
   if from != @pivot and to != @pivot { @move_pivot(max(from, to)) }
   if from == @pivot {
     if @to_pivot[to / lanes][to % lanes] + weight < 0 { return false }
@@ -78,9 +111,9 @@ pub simd fn LocalTable.constrain(edit self, from: Slot, to: Slot, weight: Step) 
   } else {
     if @from_pivot[from / lanes][from % lanes] + weight < 0 { return false }
     for strip in 0..@strip_count() {
+      column = @column(from, strip)
       for k in 0..lanes {
-        distance = @strips[from / lanes][strip * lanes + k][from % lanes] + weight
-        @to_pivot[strip][k] = min(@to_pivot[strip][k], distance)
+        @to_pivot[strip][k] = min(@to_pivot[strip][k], column[k] + weight)
       }
     }
   }
@@ -88,14 +121,31 @@ pub simd fn LocalTable.constrain(edit self, from: Slot, to: Slot, weight: Step) 
   true
 }
 
+// The distances to a slot from one band of sixteen rows.
+inline fn LocalTable.column(self, slot: Slot, band: Size) -> [Distance; lanes] {
+  require band < max_strips
+
+  var rows = [u32(0); lanes], column = [Distance(0); lanes]
+  for k in 0..lanes { rows[k] = u32(band * lanes + k) }
+  for k in 0..lanes {
+    column[k] = @strips[slot / lanes][Int(rows[k])][slot % lanes]
+  }
+
+  column
+}
+
 simd fn LocalTable.move_pivot(edit self, slot: Slot) fails Outgrown {
+  simd.enable_gathers()
   @write_pivot()
+  @read_pivot(slot)
+}
+
+inline fn LocalTable.read_pivot(edit self, slot: Slot) {
   @pivot = slot
   for strip in 0..@strip_count() {
-    for k in 0..lanes {
-      @from_pivot[strip][k] = @strips[strip][slot][k]
-      @to_pivot[strip][k] = @strips[slot / lanes][strip * lanes + k][slot % lanes]
-    }
+    column = @column(slot, strip)
+    for k in 0..lanes { @from_pivot[strip][k] = @strips[strip][slot][k] }
+    for k in 0..lanes { @to_pivot[strip][k] = column[k] }
   }
 }
 

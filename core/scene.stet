@@ -1,6 +1,6 @@
 // A small group of nodes that the rest of the network can reach only through a few hubs.
 
-import ./distances { Step, far, is_near }
+import ./distances { RoundTrip, Step }
 import ./graph { Edge, Node }
 import ./hub_table { Hub }
 import ./local_table { Slot, max_slots }
@@ -32,9 +32,6 @@ pub fn Scene.list_edges(self, edit edges: List<Edge>) {
   for link in @beaten { edges.push(@edge(link)) }
 }
 
-// The shortest distance to some node and back from it. Each is near `far` if there's no path.
-pub data RoundTrip { there: Int = far, back: Int = far }
-
 // Returns the distances between one slot and each other one, by this scene's links alone.
 pub fn Scene.trips_from(self, start: Slot) -> [RoundTrip; max_slots] {
   var trips = [RoundTrip {}; max_slots]
@@ -43,25 +40,23 @@ pub fn Scene.trips_from(self, start: Slot) -> [RoundTrip; max_slots] {
   // This is Bellman and Ford's method. Links are in the order that they were made, and a path tends
   // to run with that order or against it, so sweeps that alternate soon settle.
   loop {
-    var has_changed = false
-    for link in @links { has_changed = relax(edit trips, link) | has_changed }
-    if not has_changed { return trips }
+    var gains = 0
+    for link in @links { gains |= relax(edit trips, link) }
+    if gains == 0 { return trips }
 
-    has_changed = false
-    for link in reverse @links { has_changed = relax(edit trips, link) | has_changed }
-    if not has_changed { return trips }
+    gains = 0
+    for link in reverse @links { gains |= relax(edit trips, link) }
+    if gains == 0 { return trips }
   }
 }
 
-inline fn relax(edit trips: [RoundTrip; max_slots], link: Link) -> Bool {
+// Returns 0 if the link shortened nothing.
+inline fn relax(edit trips: [RoundTrip; max_slots], link: Link) -> Int {
   Link { from, to, weight } = link
-  there = trips[from].there + weight
-  back = trips[to].back + weight
-  gains_there = there < min(trips[to].there, far / 2)
-  gains_back = back < min(trips[from].back, far / 2)
-  trips[to].there = if gains_there { there } else { trips[to].there }
-  trips[from].back = if gains_back { back } else { trips[from].back }
-  gains_there | gains_back
+  (there, back) = (trips[to].there, trips[from].back)
+  trips[to].there = min(there, trips[from].there + weight)
+  trips[from].back = min(back, trips[to].back + weight)
+  (there ^ trips[to].there) | (back ^ trips[from].back)
 }
 
 // Records that a slot's node has become a hub. Removes and returns its links with the other hubs.

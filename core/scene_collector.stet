@@ -1,7 +1,7 @@
 // Removes the dead nodes inside a scene, by joining their links as collector.stet joins edges. A
 // scene is small, so its links are held as a matrix, with a set of bits for each row and column.
 
-import ./distances { Outgrown, Step, is_limited }
+import ./distances { Outgrown, Step }
 import ./graph { Edge }
 import ./hub_table { Hub, HubTable }
 import ./local_table { LocalTable, Slot, max_slots }
@@ -161,31 +161,33 @@ inline fn SceneCollector.find_distances(
   borders: Slots,
   hubs: HubTable,
 ) fails Outgrown {
-  @known.clear()
-  for slot in inner.plus(borders) { @known_slots[slot] = @known.add_node() }
+  var count: Size = 0
+  for slot in inner.plus(borders) {
+    @known_slots[slot] = Slot(count)
+    count += 1
+  }
+
+  @known.reset(count)
   for from in scene.borders {
     if not borders.has(from.slot) { continue }
     for to in scene.borders {
-      distance = hubs.distance(from.hub, to.hub)
-      if borders.has(to.slot) and is_limited(distance) {
-        _ = @known.constrain(
-          @known_slots[from.slot],
-          @known_slots[to.slot],
-          distances.step(distance),
-        )
+      if borders.has(to.slot) {
+        @known.put(@known_slots[from.slot], @known_slots[to.slot], hubs.distance(from.hub, to.hub))
       }
     }
   }
 
   for from in inner.plus(borders) {
     for to in copy @outgoing[from] {
-      _ = @known.constrain(@known_slots[from], @known_slots[to], @weights[from][to])
+      @known.put(@known_slots[from], @known_slots[to], @weights[from][to])
     }
   }
+
+  @known.fill()
 }
 
 inline fn SceneCollector.distance(self, from: Slot, to: Slot) -> Int {
-  @known.distance(@known_slots[from], @known_slots[to])
+  @known.filled_distance(@known_slots[from], @known_slots[to])
 }
 
 // Whether an inner node is always exactly the same time from another node. Two of its links could

@@ -1,11 +1,11 @@
 // The scene that's being planned. Unlike a finished one, it knows all of its distances, including
 // those by way of the rest of the network, so each new rule is checked by a single lookup.
 
-import ./distances { Outgrown, Step, is_limited }
+import ./distances { Outgrown, RoundTrip, Step, is_limited }
 import ./graph { Node }
 import ./hub_table { Hub, HubTable }
 import ./local_table { LocalTable, Slot, max_slots }
-import ./scene { Border, Link, RoundTrip, Scene }
+import ./scene { Border, Link, Scene }
 
 // The work on a scene's hubs grows with the cube of their number.
 const max_borders = 24
