@@ -33,11 +33,15 @@ pub fn Layout.collect(
 // settled within its scene is handed to the hubs' graph. Returns the detours through the scenes.
 fn Layout.collect_scenes(edit self, is_held: [Bool], max_growth: Size) -> List<Edge>
     fails Outgrown {
-  var scene_collector = SceneCollector.new(), all_detours = List<Edge>()
+  var small = SceneCollector<1>.new(), large = SceneCollector<2>.new(), all_detours = List<Edge>()
   for number in 0..@scenes.size {
-    Remains { scene, hub_edges, detours, is_finished } =
-      take scene_collector.collect(@scenes[number], is_held, @hubs, max_growth)
+    remains = if @scenes[number].nodes.size <= 64 {
+      small.collect(@scenes[number], is_held, @hubs, max_growth)
+    } else {
+      large.collect(@scenes[number], is_held, @hubs, max_growth)
+    }
 
+    Remains { scene, hub_edges, detours, is_finished } = take remains
     for edge in hub_edges { @hub_graph.tighten(edge) }
     @finished_link_count += scene.link_count() - @scenes[number].link_count()
     can_stay = is_finished and scene.nodes.all(node => is_held[node])

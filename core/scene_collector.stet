@@ -6,7 +6,7 @@ import ./graph { Edge }
 import ./hub_table { Hub, HubTable }
 import ./local_table { LocalTable, Slot, max_slots }
 import ./scene { Border, Link, Scene }
-import ./slots { Slots, no_slots }
+import ./slots { Slots }
 
 // What's left of a scene. The nodes of its edges and detours are hubs' numbers.
 pub data Remains {
@@ -19,9 +19,9 @@ pub data Remains {
 }
 
 // The memory that's used for one scene after another.
-pub type SceneCollector {
-  outgoing: [Slots; max_slots] = [no_slots; max_slots],
-  incoming: [Slots; max_slots] = [no_slots; max_slots],
+pub type SceneCollector<words> {
+  outgoing: [Slots<words>; max_slots] = [Slots<words>.empty(); max_slots],
+  incoming: [Slots<words>; max_slots] = [Slots<words>.empty(); max_slots],
   // A weight means nothing unless the sets above have its link.
   weights: [[Step; max_slots]; max_slots] = [[Step(0); max_slots]; max_slots],
   // The true distances between the nodes that the first joins leave, and their slots in that table.
@@ -29,7 +29,7 @@ pub type SceneCollector {
   known_slots: [Slot; max_slots] = [Slot(0); max_slots],
 }
 
-pub fn SceneCollector.new() -> Box<SceneCollector> { Box.of(SceneCollector {}) }
+pub fn SceneCollector.new() -> Box<SceneCollector<words>> { Box.of(SceneCollector {}) }
 
 pub simd fn SceneCollector.collect(
   edit self,
@@ -38,18 +38,20 @@ pub simd fn SceneCollector.collect(
   hubs: HubTable,
   max_growth: Size,
 ) -> Remains fails Outgrown {
+  require scene.nodes.size <= 64 * words
+
   @load(scene)
-  var borders = no_slots, dead = no_slots, inner = no_slots
-  for border in scene.borders { borders = borders.plus(Slots.of(border.slot)) }
+  var borders = Slots<words>.empty(), dead = Slots<words>.empty(), inner = Slots<words>.empty()
+  for border in scene.borders { borders = borders.with_slot(border.slot) }
   for at, node in scene.nodes {
-    slot = Slots.of(Slot(at))
+    slot = Slots<words>.of(Slot(at))
     if is_held[node] { inner = inner.plus(slot) } else { dead = dead.plus(slot) }
   }
 
   dead = @remove_cheap_nodes(dead.minus(borders))
   inner = @linked(inner.plus(dead).minus(borders))
   var remains = Remains {}
-  if not inner.is_empty() {
+  if inner.has_any() {
     @find_distances(scene, inner, @linked(borders), hubs)
     remains.is_finished = not @has_exact_gap(inner, @linked(borders))
     if remains.is_finished {
@@ -60,7 +62,7 @@ pub simd fn SceneCollector.collect(
 
   remains.hub_edges = @take_hub_edges(scene, borders, hubs)
   inner = @linked(inner)
-  if inner.is_empty() { return remains }
+  if not inner.has_any() { return remains }
 
   remains.scene = @rebuild(scene, inner)
   if remains.is_finished {
@@ -73,47 +75,66 @@ pub simd fn SceneCollector.collect(
 
 inline fn SceneCollector.load(edit self, scene: Scene) {
   for slot in 0..scene.nodes.size {
-    @outgoing[slot] = no_slots
-    @incoming[slot] = no_slots
+    @outgoing[slot] = Slots<words>.empty()
+    @incoming[slot] = Slots<words>.empty()
   }
 
   for link in scene.links {
     @weights[link.from][link.to] = link.weight
-    @outgoing[link.from] = @outgoing[link.from].plus(Slots.of(link.to))
-    @incoming[link.to] = @incoming[link.to].plus(Slots.of(link.from))
+    @outgoing[link.from] = @outgoing[link.from].with_slot(link.to)
+    @incoming[link.to] = @incoming[link.to].with_slot(link.from)
   }
 }
 
 // Those of the given slots that have any link.
-inline fn SceneCollector.linked(self, among: Slots) -> Slots {
-  var found = no_slots
+inline fn SceneCollector.linked(self, among: Slots<words>) -> Slots<words> {
+  var found = Slots<words>.empty()
   for slot in copy among {
-    if not @outgoing[slot].plus(@incoming[slot]).is_empty() { found = found.plus(Slots.of(slot)) }
+    if @outgoing[slot].plus(@incoming[slot]).has_any() { found = found.with_slot(slot) }
   }
 
   found
 }
 
-// Removes each node whose joins are no more than its links, and returns the others.
-inline fn SceneCollector.remove_cheap_nodes(edit self, dead: Slots) -> Slots fails Outgrown {
-  var left = dead
-  for most_pairs in [2, 4, 9, max_slots * max_slots] {
+// Removes each node whose joins are no more than its links, and returns the others. Those with the
+// fewest joins go first, which leaves fewer for the rest.
+inline fn SceneCollector.remove_cheap_nodes(edit self, dead: Slots<words>) -> Slots<words>
+    fails Outgrown {
+  var left = dead, pass = 0
+  while left.has_any() {
+    most_pairs = [2, 4, 6, 12].get(pass) else Int.max_value()
+    pass += 1
+
+    // Finding the candidates first, with no branch, spares a misprediction for each of the others.
+    var candidates = Slots<words>.empty()
     for slot in copy left {
-      (ins, outs) = (@incoming[slot].size(), @outgoing[slot].size())
-      if ins * outs <= most_pairs and (ins * outs <= ins + outs or @new_joins(slot) <= ins + outs) {
+      candidates = candidates.plus(Slots<words>.of_if(slot, @pair_count(slot) <= most_pairs))
+    }
+
+    before = left
+    for slot in copy candidates {
+      (pair_count, link_count) =
+        (@pair_count(slot), @incoming[slot].size() + @outgoing[slot].size())
+      if pair_count <= most_pairs and (pair_count <= link_count or @new_joins(slot) <= link_count) {
         @remove(slot, :all)
-        left = left.minus(Slots.of(slot))
+        left = left.without(slot)
       }
     }
+
+    if left == before and most_pairs == Int.max_value() { break }
   }
 
   left
 }
 
+inline fn SceneCollector.pair_count(self, slot: Slot) -> Int {
+  @incoming[slot].size() * @outgoing[slot].size()
+}
+
 inline fn SceneCollector.new_joins(self, slot: Slot) -> Int {
   var count = 0
   for from in copy @incoming[slot] {
-    count += @outgoing[slot].minus(@outgoing[from]).minus(Slots.of(from)).size()
+    count += @outgoing[slot].minus(@outgoing[from]).without(from).size()
   }
 
   count
@@ -126,39 +147,36 @@ type Joins = all | shortest
 inline fn SceneCollector.remove(edit self, slot: Slot, joins: Joins) fails Outgrown {
   (sources, targets) = (@incoming[slot], @outgoing[slot])
   for from in copy sources {
-    first = @weights[from][slot]
-    for to in targets.minus(Slots.of(from)) {
+    (first, linked) = (@weights[from][slot], @outgoing[from])
+    var joined = linked.without(slot)
+    for to in targets.without(from) {
       weight = Int(first) + @weights[slot][to]
-      if joins == :all or weight == @distance(from, to) {
-        @tighten(from, to, distances.step(weight))
-      }
+      if joins == :shortest and weight != @distance(from, to) { continue }
+
+      known: Int = if linked.has(to) { @weights[from][to] } else { weight }
+      @weights[from][to] = distances.step(min(known, weight))
+      @incoming[to] = @incoming[to].with_slot(from)
+      joined = joined.with_slot(to)
     }
 
-    @outgoing[from] = @outgoing[from].minus(Slots.of(slot))
+    @outgoing[from] = joined
   }
 
-  for to in copy targets { @incoming[to] = @incoming[to].minus(Slots.of(slot)) }
-  @incoming[slot] = no_slots
-  @outgoing[slot] = no_slots
-}
-
-inline fn SceneCollector.tighten(edit self, from: Slot, to: Slot, weight: Step) {
-  known = if @outgoing[from].has(to) { @weights[from][to] } else { weight }
-  @weights[from][to] = min(known, weight)
-  @outgoing[from] = @outgoing[from].plus(Slots.of(to))
-  @incoming[to] = @incoming[to].plus(Slots.of(from))
+  for to in copy targets { @incoming[to] = @incoming[to].without(slot) }
+  @incoming[slot] = Slots<words>.empty()
+  @outgoing[slot] = Slots<words>.empty()
 }
 
 inline fn SceneCollector.unlink(edit self, from: Slot, to: Slot) {
-  @outgoing[from] = @outgoing[from].minus(Slots.of(to))
-  @incoming[to] = @incoming[to].minus(Slots.of(from))
+  @outgoing[from] = @outgoing[from].without(to)
+  @incoming[to] = @incoming[to].without(from)
 }
 
 inline fn SceneCollector.find_distances(
   edit self,
   scene: Scene,
-  inner: Slots,
-  borders: Slots,
+  inner: Slots<words>,
+  borders: Slots<words>,
   hubs: HubTable,
 ) fails Outgrown {
   var count: Size = 0
@@ -192,9 +210,9 @@ inline fn SceneCollector.distance(self, from: Slot, to: Slot) -> Int {
 
 // Whether an inner node is always exactly the same time from another node. Two of its links could
 // then each seem to imply the other, so they have to be judged by finding the paths.
-inline fn SceneCollector.has_exact_gap(self, inner: Slots, borders: Slots) -> Bool {
+inline fn SceneCollector.has_exact_gap(self, inner: Slots<words>, borders: Slots<words>) -> Bool {
   for a in copy inner {
-    for b in inner.plus(borders).minus(Slots.of(a)) {
+    for b in inner.plus(borders).without(a) {
       if @distance(a, b) + @distance(b, a) == 0 { return true }
     }
   }
@@ -204,11 +222,11 @@ inline fn SceneCollector.has_exact_gap(self, inner: Slots, borders: Slots) -> Bo
 
 // Discards the inner nodes' links that other paths imply. Any such path begins or ends with another
 // link of the same node.
-inline fn SceneCollector.prune(edit self, inner: Slots) {
+inline fn SceneCollector.prune(edit self, inner: Slots<words>) {
   for slot in copy inner {
     for to in copy @outgoing[slot] {
       var best = distances.far
-      for next in @outgoing[slot].minus(Slots.of(to)) {
+      for next in @outgoing[slot].without(to) {
         best = min(best, @weights[slot][next] + @distance(next, to))
       }
 
@@ -217,7 +235,7 @@ inline fn SceneCollector.prune(edit self, inner: Slots) {
 
     for from in @incoming[slot].minus(inner) {
       var best = distances.far
-      for last in @incoming[slot].minus(Slots.of(from)) {
+      for last in @incoming[slot].without(from) {
         best = min(best, @distance(from, last) + @weights[last][slot])
       }
 
@@ -230,12 +248,12 @@ inline fn SceneCollector.prune(edit self, inner: Slots) {
 // only when there's no other way on. Returns whether they all went.
 inline fn SceneCollector.remove_costly_nodes(
   edit self,
-  dead: Slots,
-  inner: Slots,
+  dead: Slots<words>,
+  inner: Slots<words>,
   max_growth: Size,
 ) -> Bool fails Outgrown {
   var left = dead
-  while not left.is_empty() {
+  while left.has_any() {
     var cheapest: Slot = 0, least_growth = Int.max_value()
     for slot in copy left {
       growth = @growth(slot)
@@ -244,17 +262,18 @@ inline fn SceneCollector.remove_costly_nodes(
 
     if least_growth > max_growth { return false }
     @remove(cheapest, :shortest)
-    left = left.minus(Slots.of(cheapest))
-    @prune(inner)
+    left = left.without(cheapest)
   }
 
+  // A join may tie with another path.
+  if dead.has_any() { @prune(inner) }
   true
 }
 
 inline fn SceneCollector.growth(self, slot: Slot) -> Int {
   var growth = -@incoming[slot].size() - @outgoing[slot].size()
   for from in copy @incoming[slot] {
-    for to in @outgoing[slot].minus(@outgoing[from]).minus(Slots.of(from)) {
+    for to in @outgoing[slot].minus(@outgoing[from]).without(from) {
       growth += Int(Int(@weights[from][slot]) + @weights[slot][to] == @distance(from, to))
     }
   }
@@ -266,7 +285,7 @@ inline fn SceneCollector.growth(self, slot: Slot) -> Int {
 inline fn SceneCollector.take_hub_edges(
   edit self,
   scene: Scene,
-  borders: Slots,
+  borders: Slots<words>,
   hubs: HubTable,
 ) -> List<Edge> {
   var edges = List<Edge>()
@@ -286,7 +305,7 @@ inline fn SceneCollector.take_hub_edges(
 }
 
 // Makes a scene of the given nodes, their links and the hubs that those lead to.
-inline fn SceneCollector.rebuild(self, scene: Scene, inner: Slots) -> Scene {
+inline fn SceneCollector.rebuild(self, scene: Scene, inner: Slots<words>) -> Scene {
   var smaller = Scene {}, new_slots = [Slot(0); max_slots], kept = inner
   for slot in copy inner { kept = kept.plus(@outgoing[slot]).plus(@incoming[slot]) }
   for slot in copy kept {
