@@ -23,7 +23,7 @@ const min_scene_size = 8
 
 // Each edge earns this much of the table's work, which is about what a search of the graph would
 // have cost, and only so much can be saved up. A network that needs more is better off as a graph.
-const work_per_edge = 400
+const work_per_edge = 200
 const max_saved_work = 4_000_000
 
 // A node with no edges is `loose`. The stage's scene has the number after the finished ones'.
