@@ -34,10 +34,7 @@ pub inline fn HubTable.distance(self, from: Hub, to: Hub) -> Distance {
 // paths through it. If this fails, the table is of no more use.
 pub simd fn HubTable.add_hub(edit self, ties: [(Hub, RoundTrip)] = []) -> Hub fails Outgrown {
   hub = Hub.of(@size) else fail Outgrown {}
-  if hub % lanes == 0 {
-    @strips.push(List.filled(@size, [Distance(unlimited); lanes]))
-  }
-
+  @make_room()
   var column = List<Distance>.filled(@size, unlimited)
   for (other, trip) in ties {
     if not is_near(trip.back) { continue }
@@ -65,6 +62,15 @@ pub simd fn HubTable.add_hub(edit self, ties: [(Hub, RoundTrip)] = []) -> Hub fa
   @sources.push(Source { hub, distance: 0 })
   @size += 1
   hub
+}
+
+// The table is most of a layout's memory, so its strips grow by a little at a time.
+fn HubTable.make_room(edit self) {
+  if @size % lanes == 0 { @strips.push([]) }
+  for edit strip in @strips {
+    strip.reserve_exact((@size + 1).round_up(2 * lanes) - strip.size)
+    strip.grow_to(@size, [Distance(unlimited); lanes])
+  }
 }
 
 pub fn HubTable.allows(self, from: Hub, to: Hub, weight: Step) -> Bool {

@@ -27,7 +27,7 @@ const work_per_edge = 200
 const max_saved_work = 4_000_000
 
 // A node with no edges is `loose`. The stage's scene has the number after the finished ones'.
-type Place = loose | hub(Hub) | inside(u32, Slot)
+type Place = loose | hub(Hub) | inside(Slot, u32)
 
 pub type Layout {
   places: List<Place> = [],
@@ -103,7 +103,7 @@ pub fn Layout.constrain(edit self, edge: Edge) -> Bool fails Outgrown {
 }
 
 inline fn Layout.staged_slot(self, node: Node) -> Slot? {
-  if @places[node] is :inside(scene, slot) and scene == @scenes.size { slot } else { none }
+  if @places[node] is :inside(slot, scene) and scene == @scenes.size { slot } else { none }
 }
 
 // Adds a constraint that has at least one end off the stage.
@@ -118,7 +118,7 @@ fn Layout.bring_in(edit self, from: Node, to: Node, weight: Step) -> Bool fails 
   }
 
   for node in [from, to] {
-    if @places[node] is :inside(scene, slot) and scene < @scenes.size { @promote(scene, slot) }
+    if @places[node] is :inside(slot, scene) and scene < @scenes.size { @promote(scene, slot) }
   }
 
   @place_edge(from, to, weight)
@@ -149,10 +149,10 @@ fn Layout.place_edge(edit self, from: Node, to: Node, weight: Step) -> Bool fail
 
 // Returns the slot of a node that's on the stage or loose.
 inline fn Layout.slot_for(edit self, node: Node) -> Slot fails Outgrown {
-  if @places[node] is :inside(_, slot) { return slot }
+  if @places[node] is :inside(slot, _) { return slot }
 
   slot = @stage.add_node(node)
-  @places[node] = :inside(u32.of(@scenes.size) else fail Outgrown {}, slot)
+  @places[node] = :inside(slot, u32.of(@scenes.size) else fail Outgrown {})
   slot
 }
 
@@ -261,8 +261,8 @@ fn Layout.gates(self, node: Node, other: Node, edit direct: RoundTrip) -> List<G
   match @places[node] {
     :loose => []
     :hub(hub) => [Gate { border: Border { slot: 0, hub }, trip: RoundTrip { there: 0, back: 0 } }]
-    :inside(number, slot) => {
-      mate: Slot? = if @places[other] is :inside(at, its) and at == number { its } else { none }
+    :inside(slot, number) => {
+      mate: Slot? = if @places[other] is :inside(its, at) and at == number { its } else { none }
       if number < @scenes.size {
         trips = @scenes[number].trips_from(slot)
         if mate is some(its) { direct = trips[its] }

@@ -12,7 +12,10 @@ pub fn Layout.collect(
   search_limit: Size,
 ) -> List<Bool> fails Outgrown {
   @end_scene(carrying: none)
-  detours = @collect_scenes(is_held, max_growth)
+  var detours = List<Edge>()
+  sizes: List<Size> = @scenes.map(scene => scene.nodes.size)
+  @collect_scenes<1>(sizes, is_held, max_growth, edit detours)
+  @collect_scenes<2>(sizes, is_held, max_growth, edit detours)
   (hub_graph, is_hub_kept) = collector.collect_hubs(
     replace(edit @hub_graph, Graph.new()),
     @hubs.times(),
@@ -29,27 +32,28 @@ pub fn Layout.collect(
   is_kept
 }
 
-// Leaves only held nodes in the scenes, with no redundant links and no dead hubs. Whatever can't be
-// settled within its scene is handed to the hubs' graph. Returns the detours through the scenes.
-fn Layout.collect_scenes(edit self, is_held: [Bool], max_growth: Size) -> List<Edge>
-    fails Outgrown {
-  var small = SceneCollector<1>.new(), large = SceneCollector<2>.new(), all_detours = List<Edge>()
-  for number in 0..@scenes.size {
-    remains = if @scenes[number].nodes.size <= 64 {
-      small.collect(@scenes[number], is_held, @hubs, max_growth)
-    } else {
-      large.collect(@scenes[number], is_held, @hubs, max_growth)
-    }
+// Collects the scenes whose sizes need that many words of bits. It leaves only held nodes in them,
+// with no redundant links and no dead hubs, and hands anything else to the hubs' graph.
+fn Layout.collect_scenes<words>(
+  edit self,
+  sizes: [Size],
+  is_held: [Bool],
+  max_growth: Size,
+  edit all_detours: List<Edge>,
+) fails Outgrown {
+  var scene_collector = SceneCollector<words>.new()
+  for number, size in sizes {
+    if size.ceil_div(64) != words { continue }
 
-    Remains { scene, hub_edges, detours, is_finished } = take remains
+    Remains { scene, hub_edges, detours, is_finished } =
+      take scene_collector.collect(@scenes[number], is_held, @hubs, max_growth)
+
     for edge in hub_edges { @hub_graph.tighten(edge) }
     @finished_link_count += scene.link_count() - @scenes[number].link_count()
     can_stay = is_finished and scene.nodes.all(node => is_held[node])
     @scenes[number] = scene
     if can_stay { all_detours.extend(detours) } else { @dissolve(number) }
   }
-
-  all_detours
 }
 
 // Makes a hub of each of a scene's nodes, which leaves it with no links.
@@ -84,7 +88,7 @@ fn Layout.compact(edit self, is_kept: [Bool]) {
     for edit border in scene.borders { border.hub = new_hubs[border.hub] }
     for slot, edit node in scene.nodes {
       node = new_nodes[node]
-      if @places[node] is :loose { @places[node] = :inside(u32(number), Slot(slot)) }
+      if @places[node] is :loose { @places[node] = :inside(Slot(slot), u32(number)) }
     }
   }
 }

@@ -151,13 +151,17 @@ inline fn LocalTable.read_pivot(edit self, slot: Slot) {
 
 inline fn LocalTable.write_pivot(edit self) fails Outgrown {
   strip_count = @strip_count()
-  var onward = [[Leg(0); lanes]; max_strips]
-  for strip in 0..strip_count { onward[strip] = distances.legs(k => @from_pivot[strip][k]) }
+  var there = [Leg(0); max_slots]
   for band in 0..strip_count {
-    there = distances.legs(k => @to_pivot[band][k])
-    for strip in 0..strip_count {
-      for k in 0..lanes {
-        distances.shorten(edit @strips[strip][band * lanes + k], there[k], onward[strip])
+    legs = distances.legs(k => @to_pivot[band][k])
+    for k in 0..lanes { there[band * lanes + k] = legs[k] }
+  }
+
+  for strip in 0..strip_count {
+    onward = distances.legs(k => @from_pivot[strip][k])
+    for four in 0..(@size + 3) / 4 {
+      for k in 0..4 {
+        distances.shorten(edit @strips[strip][4 * four + k], there[4 * four + k], onward)
       }
     }
   }

@@ -53,10 +53,11 @@ pub fn Scene.trips_from(self, start: Slot) -> [RoundTrip; max_slots] {
 // Returns 0 if the link shortened nothing.
 inline fn relax(edit trips: [RoundTrip; max_slots], link: Link) -> Int {
   Link { from, to, weight } = link
-  (there, back) = (trips[to].there, trips[from].back)
-  trips[to].there = min(there, trips[from].there + weight)
-  trips[from].back = min(back, trips[to].back + weight)
-  (there ^ trips[to].there) | (back ^ trips[from].back)
+  (start, end) = (trips[from], trips[to])
+  (there, back) = (min(end.there, start.there + weight), min(start.back, end.back + weight))
+  trips[to].there = there
+  trips[from].back = back
+  (there ^ end.there) | (back ^ start.back)
 }
 
 // Records that a slot's node has become a hub. Removes and returns its links with the other hubs.

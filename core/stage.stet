@@ -108,21 +108,20 @@ fn Stage.passes_a_hub(self, from: Slot, to: Slot) -> Bool {
 
 // Empties the stage, and returns its scene.
 pub fn Stage.strike(edit self) -> Scene {
-  var links = copy @scene.links, beaten = copy @scene.links
-  var link_count: Size = 0, beaten_count: Size = 0
-  for link in @scene.links {
-    is_beaten = @distance(link.from, link.to) < link.weight
-    links[link_count] = link
-    beaten[beaten_count] = link
-    link_count += Int(not is_beaten)
-    beaten_count += Int(is_beaten)
+  // The beaten links are moved to the back, with no branch, and the others keep their order.
+  edit links = @scene.links
+  var count: Size = 0
+  for at in 0..links.size {
+    link = links[at]
+    links.swap(at, count)
+    count += Int(@local.distance(link.from, link.to) >= link.weight)
   }
 
   scene = Scene {
     nodes: copy @scene.nodes,
     borders: copy @scene.borders,
-    links: copy links[..link_count],
-    beaten: copy beaten[..beaten_count],
+    links: copy @scene.links[..count],
+    beaten: copy @scene.links[count..],
   }
 
   @scene.nodes.clear()
