@@ -121,5 +121,5 @@ pub fn Engine.collect(
   }
 
   (smaller, is_kept) = collector.collect(schedule, is_held, max_growth, search_limit)
-  (Engine.searching(smaller), is_kept)
+  (Engine.searching(smaller.centered()), is_kept)
 }

@@ -4,6 +4,9 @@
 import ./graph { Edge, Graph, Node, Weight }
 import ./search { Search }
 
+// Centering a node takes a pass over its edges, which would add up for one that has thousands.
+const max_centered_edges = 64
+
 pub data Schedule {
   graph: Graph = Graph.new(),
   times: List<Weight> = [],
@@ -20,7 +23,31 @@ pub fn Schedule.constrain(edit self, edge: Edge) -> Bool {
   if edge.from == edge.to { return edge.weight >= 0 }
   if not @search.make_room(@graph, edit @times, edge) { return false }
   @graph.tighten(edge)
+  @center(max(edge.from, edge.to))
   true
+}
+
+// Moves a node's time to the middle of the range that its neighbors' times allow. An edge with no
+// slack costs a search nothing to cross, so the fewer there are, the sooner a search ends.
+fn Schedule.center(edit self, node: Node) {
+  (incoming, outgoing) = (@graph.arcs(node, :incoming), @graph.arcs(node, :outgoing))
+  if incoming.is_empty() or outgoing.is_empty() { return }
+  if incoming.size + outgoing.size > max_centered_edges { return }
+
+  var earliest = Weight.min_value(), latest = Weight.max_value()
+  for arc in incoming { latest = min(latest, @times[arc.other] + arc.weight) }
+  for arc in outgoing { earliest = max(earliest, @times[arc.other] - arc.weight) }
+  @times[node] = earliest + (latest - earliest) / 2
+}
+
+// Centers every node. Each move makes room for its neighbors', so a few passes are worthwhile.
+pub fn Schedule.centered(take self) -> Schedule {
+  var schedule = take self
+  for _ in 0..8 {
+    for node in 0..schedule.graph.node_count() { schedule.center(node) }
+  }
+
+  schedule
 }
 
 // Returns the weights of the shortest paths from one node to another, and back.
