@@ -169,7 +169,6 @@ test "a network that's collected again and again agrees with one that forgets no
     held = run.pick_held()
     before = run.plan
     run.plan = before.collect(held, max_growth, search_limit)
-    expect run.plan.is_laid_out() == before.is_laid_out()
 
     expect held.all(event => run.plan.has(event))
     expect agrees(run.plan, run.model)
@@ -399,4 +398,37 @@ test "gaps are exact where the rules fit the tables, but their sums may not" {
   season.check_gaps()
   season.plan = season.plan.collect(held)
   season.check_gaps()
+}
+
+test "a layout lasts through a collection, unless little is left" {
+  var season = Season.new(1, tick: 1)
+  held = season.plan_day()
+  season.plan = season.plan.collect(held)
+  expect season.plan.is_laid_out()
+  season.plan = season.plan.collect(held[..2])
+  expect not season.plan.is_laid_out()
+  season.check_gaps()
+}
+
+test "in a layout too, a costly dead event stays, whatever is saved beside it" {
+  var plan = Network.new()
+  e = plan.add_events(6)
+  hub = plan.add_event()
+  for i in 0..3 {
+    plan.at_least(e[i], hub, 1)
+    plan.at_least(hub, e[3 + i], 1)
+  }
+
+  var last = hub
+  for next in plan.add_events(20) {
+    plan.between(last, next, 1, 2)
+    last = next
+  }
+
+  plan.lay_out(each(0, 3, 6, 7))
+  expect plan.is_laid_out()
+
+  // Nine joins would replace six constraints.
+  expect plan.collect(e, max_growth: 2).events() == e + [hub]
+  expect plan.collect(e, max_growth: 3).events() == e
 }

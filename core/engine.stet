@@ -11,6 +11,9 @@ import ./survey
 
 const first_survey = 1024
 
+// A collection that leaves fewer edges than this gives up the layout, and the memory that it holds.
+const min_laid_out_edges = 64
+
 type Form = searched(Schedule) | laid_out(Layout)
 
 pub type Engine {
@@ -112,7 +115,13 @@ pub fn Engine.collect(
   var form = take @form
   if edit form is :laid_out(layout) {
     outcome: List<Bool>? = layout.collect(is_held, max_growth, search_limit) catch _ { none }
-    if outcome is some(is_kept) { return (Engine { form, next_survey: @next_survey }, is_kept) }
+    if outcome is some(is_kept) {
+      if layout.edge_count() < min_laid_out_edges {
+        return (Engine.searching(schedule_of(layout)), is_kept)
+      }
+
+      return (Engine { form, next_survey: @next_survey }, is_kept)
+    }
   }
 
   schedule = match take form {
