@@ -54,6 +54,11 @@ pub fn Layout.new(node_count: Size, hub_count: Size) -> Layout fails Outgrown {
 
 // Lays out a possible graph, by adding each node's edges with older nodes as a planner would have.
 pub fn Layout.of(graph: Graph, hub_count: Size) -> Layout fails Outgrown {
+  // Weights that are too large are found before any memory is spent on the tables.
+  for node in 0..graph.node_count() {
+    for arc in graph.arcs(node, :outgoing) { _ = distances.step(arc.weight) }
+  }
+
   var layout = Layout.new(graph.node_count(), hub_count)
   for node in 0..graph.node_count() {
     for direction in Direction.all {
