@@ -22,3 +22,7 @@
 - A dead event that was left in place works like any other, and may be held again.
 - `held` may be in any order, have repeats or be empty.
 - Two events have at most one constraint in each direction, so a `between` counts as two.
+- Which dead events stay depends on the order that they're tried in, which isn't promised. Nor is
+  the order in which one event's constraints are listed.
+- In a network that's answered from tables, a constraint that a tighter path beats may be discarded
+  even when `search_limit` is 0, since that takes no search.

@@ -55,20 +55,44 @@ with each that leaves it, and constraints that others imply are discarded.
   redundant constraint or a dead event that a longer search would remove. No gap ever changes.
 
 ## Speed
-These are from `stet build bench/main.stet -o tmp/bench && tmp/bench 5000`, with 5,000 events in
-each network. Adding all of a network's rules took about 1 ms.
+A network that's many small scenes around a few long-lived events is answered from tables, and any
+other by searching a graph. It changes between the two by itself, and the answers are the same.
+
+**Scenes.** bench/season.stet plans 20 days of 8,000 events around 500 cues, and asks for 400 gaps
+each day. These are from `stet build bench/season.stet -o tmp/season && tmp/season 20`.
+
+| For one season | From tables | Before there were tables |
+|-|-:|-:|
+| 350,000 rules, with the planner's own work | 96 ms | 110 ms |
+| 4,000 gaps before the collections | 10 ms | 2,790 ms |
+| 20 collections | 46 ms | 680 ms |
+| 4,000 gaps after them | 1.3 ms | 300 ms |
+| In all | 0.15 s and 3.5 MB | 3.9 s and 5.8 MB |
+
+The tables are used once a network has some hundreds of events in scenes, for as long as:
+- Each scene has up to about 100 events, which were added one after another, and its rules are given
+  before the next scene's.
+- No more than 1,024 events are hubs. Those are the ones that scenes are tied to, and any that get a
+  new rule after their scene has ended. Their table takes 4 bytes for each pair.
+- Limits and gaps are within 2²⁷, which is 37 hours in milliseconds. **So count in seconds or
+  milliseconds if you can.** In microseconds the season is searched, and takes 2.6 s.
+
+A network that outgrows the tables pays once to go back, which can take some tens of milliseconds.
+
+**Other shapes.** These are from `stet build bench/main.stet -o tmp/bench && tmp/bench 5000`, with
+5,000 events in each network. Adding all of a network's rules took 1 to 3 ms.
 
 | Shape | Held | Constraints | Collecting | One `gap`, before and after |
 |-|-:|-:|-:|-:|
-| A chain | 50 | 9,998 → 98 | under 1 ms | 190 → 2 µs |
-| A chain, all tied to its first event | 500 | 19,994 → 1,199 | 1 ms | 7 → under 1 µs |
-| Each event tied to two recent ones | 250 | 19,176 → 2,059 | 130 ms | 760 → 45 µs |
-| A grid | 100 | 19,716 → 5,001 | 130 ms | 670 → 44 µs |
-| Random ties | 25 | 19,984 → 529 | 20 ms | 110 → 3 µs |
-| Random ties, with `max_growth: 20` | 500 | 19,984 → 17,141 | 8 to 10 s | 130 → 85 µs |
+| A chain | 50 | 9,998 → 98 | 1 ms | 360 → 4 µs |
+| A chain, all tied to its first event | 500 | 19,994 → 1,199 | 1 ms | 9 → under 1 µs |
+| Each event tied to two recent ones | 250 | 19,176 → 1,964 | 100 ms | 1,400 → 56 µs |
+| A grid | 100 | 19,716 → 4,999 | 160 ms | 570 → 43 µs |
+| Random ties | 25 | 19,984 → 529 | 24 ms | 64 → 3 µs |
+| Random ties, with `max_growth: 20` | 500 | 19,984 → 16,729 | 11 s | 83 → 60 µs |
 
-With the defaults, a chain of a million events is collected in 0.3 s, and the worst of these shapes
-takes 20 s at 100,000. The slow case is a raised `max_growth` where many held events are tied at
+With the defaults, a chain of a million events is collected in 0.4 s, and the worst of these shapes
+takes 40 s at 100,000. The slow case is a raised `max_growth` where many held events are tied at
 random, since the result is dense. A lower `search_limit` is then quicker, and leaves more.
 
 ## What's proved, and what's tested
@@ -79,12 +103,17 @@ Proved, for calls that return:
 - A rule or a collection is refused exactly when `has` is false for an event that it names, and a
   refused rule changes nothing.
 
-Tested, on generated networks, against a plain table of all gaps that never forgets an event:
+Tested, on generated networks in both forms, against a plain table of all gaps that never forgets an
+event:
 - `is_possible` and every gap agree with that table, through repeated rounds of rules and collections.
 - Held events are kept, and the number of constraints keeps to both of the limits above.
 - In small networks, no constraint that's left is redundant, and a dead event is left only if it
   would add too much.
+- On days of several hundred events in scenes, a sample of gaps agrees with a plain list of the
+  rules, also when the numbers outgrow the tables.
+- A whole season's gaps are the same as before there were tables (test/season.sh).
 - On networks of 3,000 events, a sample of gaps is the same before and after (test/sizes.sh).
 
-Indexes and sums are checked at run time. Limits are added up in 128 bits, so a gap is exact even
+Indexes and sums are checked at run time. A number that's too large for the tables is never rounded:
+the network goes back to its graph, where limits are added up in 128 bits. So a gap is exact even
 when it doesn't fit in an Int.
