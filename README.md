@@ -56,7 +56,7 @@ with each that leaves it, and constraints that others imply are discarded.
 
 ## Speed
 A network that's many small scenes around a few long-lived events is answered from tables, and any
-other by searching a graph. It changes between the two by itself, and the answers are the same.
+other by searching a graph. It changes between the two by itself, and every gap is the same in both.
 
 **Scenes.** bench/season.stet plans 20 days of 8,000 events around 500 cues, and asks for 400 gaps
 each day. These are from `stet build bench/season.stet -o tmp/season && tmp/season 20`.
