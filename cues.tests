@@ -246,6 +246,49 @@ test "a dead event is left only if removing it would add too much" (seed: u64, m
   expect plan.constraint_count() <= before.constraint_count() + removed * max_growth
 }
 
+// The fewest constraints that joining one event's would add, less those that would go with it. A
+// join that only tightens a constraint adds nothing.
+fn Network.least_growth_without(self, event: Event) -> Int {
+  all = @constraints()
+  rest = all.filter(rule => rule.from != event and rule.to != event)
+  model = @model_of(rest)
+  added = all.filter(rule => rule.to == event).sum(first => {
+    all.count(second => {
+      second.from == event
+        and not model.implies(first.from, second.to, first.most + second.most)
+        and not rest.any(rule => rule.from == first.from and rule.to == second.to)
+    })
+  })
+
+  added - (all.size - rest.size)
+}
+
+// Such an event can hand its constraints to the other one, which needs no joins.
+fn Network.is_pinned(self, event: Event) -> Bool {
+  @events().any(other => {
+    gap = @gap(event, other)
+    other != event and gap.least is not none and gap.least == gap.greatest
+  })
+}
+
+// With one dead event and nothing redundant, there are no other savings to hide an excess.
+test "each removal by itself keeps to the allowance" (seed: u64, max_growth: Growth) {
+  var run = Rehearsal { rng: random.new(seed) }
+  run.extend(10, may_contradict: false)
+  run.add_hubs(2)
+  var tidy = run.plan.collect(run.plan.events())
+  if run.plan.is_laid_out() { tidy.lay_out(run.rng.below(tidy.events().size)) }
+  for dead in tidy.events().last_items(4) {
+    plan = tidy.collect(tidy.events().filter(event => event != dead), max_growth)
+    if plan.has(dead) {
+      expect plan.constraint_count() == tidy.constraint_count()
+    } else {
+      expect plan.constraint_count() <= tidy.constraint_count() + max_growth
+      expect tidy.least_growth_without(dead) <= max_growth or tidy.is_pinned(dead)
+    }
+  }
+}
+
 test "a mesh of dead events goes, whatever the limits in it" (seed: u64) {
   var run = Rehearsal { rng: random.new(seed) }
   for _ in 0..16 {
