@@ -3,6 +3,8 @@
 // An edge from a to b with weight w stands for "b is at most w after a". So a path's total weight
 // is a limit too, and the shortest path is the tightest one.
 
+part proofs/graph
+
 pub type Node = Size
 
 // A caller's limits are Ints. A path adds many of them up, so its weight needs more room.
@@ -31,32 +33,138 @@ pub fn Edge.along(direction: Direction, node: Node, other: Node, weight: Weight)
 // removing an edge never searches the list of a node that has thousands.
 pub type Arc { pub readonly weight: Weight, pub readonly other: Node, twin: Size }
 
-// No edge joins a node to itself, and no two have the same `from` and `to`.
 pub type Graph { lists: List<List<Arc>> = [], pub readonly edge_count: Size = 0 }
+  claim @lists.size % 2 == 0 and are_twinned(@lists) and are_distinct(@lists)
+
+// Each arc leads to another node, which has the same edge just where `twin` says.
+spec fn are_twinned(lists: [List<Arc>]) -> Bool {
+  every list in 0..lists.size {
+    every at in 0..lists[list].size { is_twinned(lists, list, at) }
+  }
+}
+
+spec fn is_twinned(lists: [List<Arc>], list: Int, at: Int) -> Bool {
+  require 0 <= list < lists.size, 0 <= at < lists[list].size
+
+  arc = lists[list][at]
+  far = 2 * arc.other + 1 - list % 2
+  arc.other != list / 2
+    and far < lists.size
+    and arc.twin < lists[far].size
+    and lists[far][arc.twin].other == list / 2
+    and lists[far][arc.twin].twin == at
+    and lists[far][arc.twin].weight == arc.weight
+}
+
+// No two edges have the same `from` and `to`.
+spec fn are_distinct(lists: [List<Arc>]) -> Bool {
+  every list in 0..lists.size {
+    every i in 0..lists[list].size {
+      every j in 0..lists[list].size { i == j or lists[list][i].other != lists[list][j].other }
+    }
+  }
+}
+
+// The weight of the edge from one node to another, if there is one.
+pub spec fn Graph.limit(self, from: Int, to: Int) -> Weight? { limit_in(@lists, from, to) }
+
+spec fn limit_in(lists: [List<Arc>], from: Int, to: Int) -> Weight? {
+  opaque
+  if not 0 <= 2 * from < lists.size { return none }
+  lists[2 * from][try lists[2 * from].find_where(arc => arc.other == to)].weight
+}
+
+pub spec fn Graph.limit_along(self, direction: Direction, node: Int, other: Int) -> Weight? {
+  if direction == :outgoing { @limit(node, other) } else { @limit(other, node) }
+}
+
+// How many edges leave a node, or come into it.
+pub spec fn Graph.degree(self, node: Int, direction: Direction) -> Int {
+  if 0 <= node < @node_count() { @lists[2 * node + Int(direction)].size } else { 0 }
+}
 
 // A node's two lists are side by side in `lists`.
 fn slot(node: Node, direction: Direction) -> Int { 2 * node + Int(direction) }
 
-pub fn Graph.new() -> Graph { Graph {} }
+pub fn Graph.new() -> Graph {
+  claim result.node_count() == 0 and result.edge_count == 0
+
+  Graph {}
+}
 
 pub fn Graph.node_count(self) -> Size { @lists.size / 2 }
 
 pub fn Graph.add_node(edit self) {
+  claim @node_count() == (old self).node_count() + 1 and @edge_count == old @edge_count
+  claim every from: Node {
+    every to: Node { @limit(from, to) == (old self).limit(from, to) }
+  }
+
   @lists.push([])
   @lists.push([])
 }
 
-pub fn Graph.arcs(self, node: Node, direction: Direction) -> [Arc] { @lists[slot(node, direction)] }
+pub fn Graph.arcs(self, node: Node, direction: Direction) -> [Arc] {
+  claim node < @node_count() and result.size == @degree(node, direction)
+  claim every arc in result { @limit_along(direction, node, arc.other) == arc.weight }
+  claim every other: Node {
+    if @limit_along(direction, node, other) is not none {
+      any arc in result { arc.other == other }
+    }
+  }
+
+  claim every j in 0..result.size {
+    every i in 0..j { result[i].other != result[j].other }
+  }
+
+  proof {
+    prove every list in 0..@lists.size {
+      every at in 0..@lists[list].size {
+        if list % 2 == 0 {
+          limit_in(@lists, list / 2, @lists[list][at].other) == @lists[list][at].weight
+        }
+      }
+    } by {
+      listed_is_limit(@lists, list / 2, at)
+    }
+  }
+
+  @lists[slot(node, direction)]
+}
 
 pub fn Graph.edge(self, node: Node, direction: Direction, at: Size) -> Edge {
+  claim @limit(result.from, result.to) == result.weight
+  claim node == if direction == :outgoing { result.from } else { result.to }
+
   Arc { weight, other, .. } = @arcs(node, direction)[at]
   Edge.along(direction, node, other, weight)
 }
 
 pub fn Graph.edges(self) -> List<Edge> {
+  claim every edge in result { @limit(edge.from, edge.to) == edge.weight }
+  claim every from: Node {
+    every to: Node {
+      if @limit(from, to) is some(weight) { result.has(Edge { from, to, weight }) }
+    }
+  }
+
   var edges = List<Edge>()
   for from in 0..@node_count() {
-    for arc in @arcs(from, :outgoing) {
+    invariant every edge in edges { @limit(edge.from, edge.to) == edge.weight }
+    invariant every done: Node {
+      every to: Node {
+        if done < from and @limit(done, to) is some(weight) {
+          edges.has(Edge { from: done, to, weight })
+        }
+      }
+    }
+
+    spec before = edges
+    for at, arc in @arcs(from, :outgoing) {
+      invariant edges
+        == before + @arcs(from, :outgoing)[..at]
+          .map(done => Edge { from, to: done.other, weight: done.weight })
+
       edges.push(Edge { from, to: arc.other, weight: arc.weight })
     }
   }
@@ -66,6 +174,12 @@ pub fn Graph.edges(self) -> List<Edge> {
 
 // Returns the edge's position among from's outgoing arcs. It scans whichever end has fewer.
 fn Graph.find(self, from: Node, to: Node) -> Size? {
+  claim from < @node_count() and to < @node_count()
+  claim (result is none) == (@limit(from, to) is none)
+  claim if result is some(at) {
+    at < @lists[2 * from].size and @lists[2 * from][at].other == to
+  }
+
   outgoing = @arcs(from, :outgoing)
   incoming = @arcs(to, :incoming)
   if outgoing.size <= incoming.size { return outgoing.find_where(arc => arc.other == to) }
@@ -73,12 +187,23 @@ fn Graph.find(self, from: Node, to: Node) -> Size? {
 }
 
 pub fn Graph.weight(self, from: Node, to: Node) -> Weight? {
+  claim result == @limit(from, to)
+
   @arcs(from, :outgoing)[try @find(from, to)].weight
 }
 
 // Adds an edge. If there's one between those nodes already, it keeps the lower weight.
 pub fn Graph.tighten(edit self, edge: Edge) {
   require edge.from != edge.to
+  spec before = (old self).limit(edge.from, edge.to)
+  claim @node_count() == (old self).node_count()
+  claim @edge_count == old @edge_count + Int(before is none)
+  claim @limit(edge.from, edge.to) == min(edge.weight, before else edge.weight)
+  claim every from: Node {
+    every to: Node {
+      (from == edge.from and to == edge.to) or @limit(from, to) == (old self).limit(from, to)
+    }
+  }
 
   Edge { from, to, weight } = edge
   outgoing = slot(from, :outgoing)
@@ -102,46 +227,137 @@ pub fn Graph.tighten(edit self, edge: Edge) {
 
 // Removes the edge that's at a position among a node's arcs. The last arc takes its place.
 pub fn Graph.remove(edit self, node: Node, direction: Direction, at: Size) {
+  spec edge = (old self).edge(node, direction, at)
+  claim @node_count() == (old self).node_count() and @edge_count == old @edge_count - 1
+  claim @degree(node, direction) == (old self).degree(node, direction) - 1
+  claim @degree(node, direction.opposite()) == (old self).degree(node, direction.opposite())
+  claim @limit(edge.from, edge.to) is none
+  claim every from: Node {
+    every to: Node {
+      (from == edge.from and to == edge.to) or @limit(from, to) == (old self).limit(from, to)
+    }
+  }
+
   arc = @arcs(node, direction)[at]
-  @drop_arc(arc.other, direction.opposite(), arc.twin)
-  @drop_arc(node, direction, at)
+  drop_arc(edit @lists, slot(arc.other, direction.opposite()), arc.twin)
+  drop_arc(edit @lists, slot(node, direction), at)
   @edge_count -= 1
 }
 
 // Removes all of a node's edges.
 pub fn Graph.isolate(edit self, node: Node) {
-  for direction in Direction.all {
-    for at in reverse 0..@arcs(node, direction).size { @remove(node, direction, at) }
+  claim node < @node_count() and @node_count() == (old self).node_count()
+  claim @edge_count
+    == old @edge_count - (old self).degree(node, :outgoing) - (old self).degree(node, :incoming)
+  claim every from: Node {
+    every to: Node {
+      @limit(from, to) == if from == node or to == node { none } else { (old self).limit(from, to) }
+    }
+  }
+
+  @remove_all(node, :outgoing)
+  @remove_all(node, :incoming)
+  prove @arcs(node, :outgoing).size == 0 and @arcs(node, :incoming).size == 0
+}
+
+inline fn Graph.remove_all(edit self, node: Node, direction: Direction) {
+  claim node < @node_count() and @node_count() == (old self).node_count()
+  claim @edge_count == old @edge_count - (old self).degree(node, direction)
+    and @degree(node, direction) == 0
+  claim @degree(node, direction.opposite()) == (old self).degree(node, direction.opposite())
+  claim every from: Node {
+    every to: Node {
+      from == node or to == node or @limit(from, to) == (old self).limit(from, to)
+    }
+  }
+
+  for at in reverse 0..@arcs(node, direction).size {
+    invariant @degree(node, direction) == at and @node_count() == (old self).node_count()
+    invariant @edge_count == old @edge_count - (old self).degree(node, direction) + at
+    invariant @degree(node, direction.opposite()) == (old self).degree(node, direction.opposite())
+    invariant every from: Node {
+      every to: Node {
+        from == node or to == node or @limit(from, to) == (old self).limit(from, to)
+      }
+    }
+
+    @remove(node, direction, at)
   }
 }
 
 // Keeps only the given nodes, which are numbered from 0 in that order. The others must be isolated.
 pub fn Graph.compact(edit self, kept: [Node]) {
-  var new_numbers: List<Node?> = List.filled(@node_count(), none)
-  for number, node in kept { new_numbers[node] = number }
-
-  var lists = List<List<Arc>>()
-  for node in kept {
-    for direction in Direction.all {
-      var arcs = replace(edit @lists[slot(node, direction)], [])
-      for edit arc in arcs {
-        arc.other = new_numbers[arc.other] else panic("a dropped node has an edge")
-      }
-
-      arcs.shrink_to_fit()
-      lists.push(arcs)
-    }
+  proved require are_rising(kept)
+  claim @node_count() == kept.size and @edge_count == old @edge_count
+  claim every from in 0..kept.size {
+    every to in 0..kept.size { @limit(from, to) == (old self).limit(kept[from], kept[to]) }
   }
 
+  var new_numbers: List<Node?> = List.filled(@node_count(), none)
+  for number, node in kept {
+    invariant new_numbers.size == (old self).node_count()
+    invariant every done in 0..number {
+      kept[done] < new_numbers.size and new_numbers[kept[done]] == done
+    }
+
+    invariant every at in 0..new_numbers.size {
+      if new_numbers[at] is some(done) { done < number and kept[done] == at }
+    }
+
+    new_numbers[node] = number
+  }
+
+  var lists = List<List<Arc>>()
+  for number, node in kept {
+    invariant lists.size == 2 * number and @lists.size == old @lists.size
+    invariant every list in 0..@lists.size {
+      if number < kept.size and list >= 2 * kept[number] { @lists[list] == (old @lists)[list] }
+    }
+
+    invariant every list in 0..lists.size {
+      is_renumbered((old @lists)[2 * kept[list / 2] + list % 2], lists[list], new_numbers)
+    }
+
+    lists.push(renumbered(replace(edit @lists[slot(node, :outgoing)], []), new_numbers))
+    lists.push(renumbered(replace(edit @lists[slot(node, :incoming)], []), new_numbers))
+  }
+
+  proof compacting_keeps_edges(old @lists, lists, kept, new_numbers)
   @lists = lists
 }
 
+pub spec fn are_rising(nodes: [Node]) -> Bool {
+  every j in 0..nodes.size {
+    every i in 0..j { nodes[i] < nodes[j] }
+  }
+}
+
+spec fn is_renumbered(before: [Arc], after: [Arc], new_numbers: [Node?]) -> Bool {
+  after.size == before.size and every at in 0..before.size {
+    before[at].other < new_numbers.size
+      and new_numbers[before[at].other] == after[at].other
+      and after[at].weight == before[at].weight
+      and after[at].twin == before[at].twin
+  }
+}
+
+inline fn renumbered(take arcs: List<Arc>, new_numbers: [Node?]) -> List<Arc> {
+  claim is_renumbered(arcs, result, new_numbers)
+
+  var moved = take arcs
+  for edit arc in moved {
+    arc.other = new_numbers[arc.other] else panic("a dropped node has an edge")
+  }
+
+  moved.shrink_to_fit()
+  moved
+}
+
 // Removes one end of an edge, by moving the list's last arc into its place.
-fn Graph.drop_arc(edit self, node: Node, direction: Direction, at: Size) {
-  list = slot(node, direction)
-  _ = @lists[list].swap_remove(at)
-  if at < @lists[list].size {
-    moved = @lists[list][at]
-    @lists[slot(moved.other, direction.opposite())][moved.twin].twin = at
+fn drop_arc(edit lists: List<List<Arc>>, list: Int, at: Size) {
+  _ = lists[list].swap_remove(at)
+  if at < lists[list].size {
+    moved = lists[list][at]
+    lists[2 * moved.other + 1 - list % 2][moved.twin].twin = at
   }
 }
