@@ -33,6 +33,8 @@ fn Judge.finds_bypass(
   limit: Size,
   avoiding: Node? = none,
 ) -> Bool {
+  proved require avoiding != edge.from and avoiding != edge.to
+
   match edit self {
     :search(search) => search.finds_bypass(graph, times, edge, limit, avoiding)
     :guide(guide) => guide.finds_bypass(graph, edge, limit, avoiding)
