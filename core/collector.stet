@@ -228,13 +228,8 @@ fn Collector.remove_regions(edit self, max_growth: Size) {
 }
 
 fn Collector.remove_together(edit self, nodes: [Node], max_growth: Size) -> Bool {
-  edges = regions.replacement(@graph, @times, nodes, max_growth) else return false
-  for node in nodes {
-    @graph.isolate(node)
-    @states[node] = :removed
-  }
-
-  for edge in edges { @graph.tighten(edge) }
+  if not regions.remove(edit @graph, @times, nodes, max_growth) { return false }
+  for node in nodes { @states[node] = :removed }
   true
 }
 

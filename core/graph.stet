@@ -257,17 +257,18 @@ pub fn Graph.isolate(edit self, node: Node) {
 
   @remove_all(node, :outgoing)
   @remove_all(node, :incoming)
-  prove @arcs(node, :outgoing).size == 0 and @arcs(node, :incoming).size == 0
 }
 
-inline fn Graph.remove_all(edit self, node: Node, direction: Direction) {
+// Removes the edges that leave a node, or those that come into it.
+pub inline fn Graph.remove_all(edit self, node: Node, direction: Direction) {
   claim node < @node_count() and @node_count() == (old self).node_count()
   claim @edge_count == old @edge_count - (old self).degree(node, direction)
     and @degree(node, direction) == 0
   claim @degree(node, direction.opposite()) == (old self).degree(node, direction.opposite())
   claim every from: Node {
     every to: Node {
-      from == node or to == node or @limit(from, to) == (old self).limit(from, to)
+      node == (if direction == :outgoing { from } else { to })
+        or @limit(from, to) == (old self).limit(from, to)
     }
   }
 
@@ -283,6 +284,8 @@ inline fn Graph.remove_all(edit self, node: Node, direction: Direction) {
 
     @remove(node, direction, at)
   }
+
+  prove @arcs(node, direction).size == 0
 }
 
 // Keeps only the given nodes, which are numbered from 0 in that order. The others must be isolated.

@@ -56,3 +56,11 @@ proof fn compacting_keeps_edges(
     }
   }
 }
+
+pub proof fn degree_is_at_least(graph: Graph, node: Node, direction: Direction, arcs: [Arc]) {
+  require node < graph.node_count(), arcs.all_distinct(arc => arc.other)
+  require every arc in arcs { graph.limit_along(direction, node, arc.other) is not none }
+  claim graph.degree(node, direction) >= arcs.size
+
+  pigeonhole(arcs, arc => arc.other, graph.arcs(node, direction).map(arc => arc.other))
+}
