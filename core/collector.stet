@@ -4,11 +4,18 @@
 // such pair has been joined into one edge. A join's slack is the sum of its parts' slacks, so the
 // schedule's times stay good throughout.
 
-import ./graph { Direction, Edge, Graph, Node, Weight }
+part proofs/collector
+
+import ./graph { Arc, Direction, Edge, Graph, Node, Weight, are_rising }
 import ./guide { Guide }
 import ./regions
+import ./removal {
+  allows_rest, are_implied, avoid, has_edges, have_gone, have_same_gap, keeps_all, keeps_gaps,
+  keeps_joins, new_count, stand_in,
+}
 import ./schedule { Schedule }
 import ./search { Search, slack }
+import ./timing { Bound, Timing, allows, allows_around, are_good, implies, implies_around }
 
 // A dead node is `queued` until it has been tried, and `stuck` if that would have added too much.
 type State = held | queued | stuck | removed
@@ -34,6 +41,10 @@ fn Judge.finds_bypass(
   avoiding: Node? = none,
 ) -> Bool {
   proved require avoiding != edge.from and avoiding != edge.to
+  claim (self is :search(_)) == (old self is :search(_))
+  claim if result and self is :search(_) {
+    implies_around(graph, edge.from, edge.to, edge.weight, avoiding)
+  }
 
   match edit self {
     :search(search) => search.finds_bypass(graph, times, edge, limit, avoiding)
@@ -49,6 +60,56 @@ type Collector {
   queue: Heap<Candidate> = Heap(),
   // The edges that would stand in for the node that's being tried.
   joins: List<Edge> = [],
+  job: ProofOnly<Job>,
+}
+  claim @states.size == @graph.node_count() == @job.graph.node_count() == @job.is_held.size
+  claim every node in 0..@states.size { (@states[node] == :held) == @job.is_held[node] }
+  claim every node in 0..@states.size {
+    if @states[node] == :removed { not has_edges(@graph, node) }
+  }
+  claim every node: Node {
+    queued_count(@queue, node) <= Int(@states.get(node) == State.queued)
+  }
+  claim @graph.edge_count <= @job.graph.edge_count + @job.max_growth * removed_count(@states)
+
+  // The gaps between the nodes that are left are what they were at the start.
+  claim if @job.is_proved {
+    @judge is :search(_) and are_good(@graph, @times) and keeps_gaps_of(@job.graph, @graph, @states)
+  }
+
+// What the collector was asked to do. The claims about gaps leave out a guide, whose table they
+// know nothing about.
+spec data Job { graph: Graph, is_held: List<Bool>, max_growth: Size, is_proved: Bool }
+
+// A kept node's number, once the others have gone.
+pub spec fn new_number(is_kept: [Bool], node: Int) -> Int {
+  is_kept[..node.clamp(0, is_kept.size)].count(kept => kept)
+}
+
+pub spec fn keeps_held(is_held: [Bool], is_kept: [Bool]) -> Bool {
+  is_kept.size == is_held.size
+    and every node in 0..is_held.size { is_kept[node] or not is_held[node] }
+}
+
+// Whether the graph has a node for each that's kept, and no more edges than the others allow for.
+pub spec fn keeps_allowance(before: Graph, after: Graph, is_kept: [Bool], max_growth: Int) -> Bool {
+  after.node_count() == is_kept.count(kept => kept)
+    and after.edge_count
+      <= before.edge_count + max_growth * (before.node_count() - after.node_count())
+}
+
+// Whether the two graphs put the same limits on the gap between any two kept nodes.
+pub spec fn have_same_gaps(before: Graph, after: Graph, is_kept: [Bool]) -> Bool {
+  every from in 0..is_kept.size {
+    every to in 0..is_kept.size {
+      every bound: Bound {
+        if is_kept[from] and is_kept[to] {
+          implies(before, from, to, bound.most)
+            == implies(after, new_number(is_kept, from), new_number(is_kept, to), bound.most)
+        }
+      }
+    }
+  }
 }
 
 // Returns the smaller schedule, and which nodes it kept. They stay in the same order.
@@ -58,8 +119,14 @@ pub fn collect(
   max_growth: Size,
   search_limit: Size,
 ) -> (Schedule, List<Bool>) {
+  claim keeps_held(is_held, result.1)
+  claim keeps_allowance(schedule.graph, result.0.graph, result.1, max_growth)
+  claim if schedule.is_good() {
+    result.0.is_good() and have_same_gaps(schedule.graph, result.0.graph, result.1)
+  }
+
   Schedule { graph, times, search } = take schedule
-  var collector = Collector { graph, times, judge: :search(search), states: states_of(is_held) }
+  var collector = Collector.new(graph, times, :search(search), is_held, max_growth)
   collector.run(max_growth, search_limit)
   collector.finish()
 }
@@ -73,17 +140,38 @@ pub fn collect_hubs(
   max_growth: Size,
   search_limit: Size,
 ) -> (Graph, List<Bool>) {
-  var collector = Collector { graph, times, judge: :guide(guide), states: states_of(is_held) }
+  claim keeps_held(is_held, result.1) and keeps_allowance(graph, result.0, result.1, max_growth)
+
+  var collector = Collector.new(graph, times, :guide(guide), is_held, max_growth)
   collector.run(max_growth, search_limit)
   (schedule, is_kept) = collector.finish()
   (take schedule.graph, is_kept)
 }
 
-fn states_of(is_held: [Bool]) -> List<State> {
-  is_held.map(held => if held { State.held } else { State.stuck })
+inline fn Collector.new(
+  take graph: Graph,
+  take times: List<Weight>,
+  take judge: Judge,
+  is_held: [Bool],
+  _max_growth: Size,
+) -> Collector {
+  require is_held.size == graph.node_count()
+  claim identical(result.job, Job {
+    graph,
+    is_held,
+    max_growth: _max_growth,
+    is_proved: judge is :search(_) and are_good(graph, times),
+  })
+
+  spec is_proved = judge is :search(_) and are_good(graph, times)
+  job: ProofOnly<Job> = proof_only(Job { graph, is_held, max_growth: _max_growth, is_proved })
+  states = is_held.map(held => if held { State.held } else { State.stuck })
+  Collector { graph, times, judge, states, job }
 }
 
 fn Collector.run(edit self, max_growth: Size, search_limit: Size) {
+  proved require @job.max_growth == max_growth
+
   // A search that finds nothing runs to its limit, and most dead nodes can go with a short search
   // or none. So the limit rises in steps, and only the last step may grow the graph.
   @sweep(Effort {})
@@ -99,6 +187,8 @@ fn Collector.run(edit self, max_growth: Size, search_limit: Size) {
 
 // Removes dead nodes, cheapest first, until all that are left are stuck.
 fn Collector.sweep(edit self, effort: Effort) {
+  proved require effort.max_growth <= @job.max_growth
+
   for node in 0..@states.size { @wake(node) }
   while @queue.pop(is_cheaper) is some(candidate) {
     node = candidate.node
@@ -115,6 +205,12 @@ fn Collector.sweep(edit self, effort: Effort) {
 
 // Gives a stuck node another try. Only a change to its own edges can make it cheaper to remove.
 fn Collector.wake(edit self, node: Node) {
+  claim every other: Node {
+    if (old self).is_being_tried(other) { @is_being_tried(other) }
+  }
+
+  claim removed_count(@states) == removed_count(old @states)
+
   if @states[node] != :stuck { return }
   @states[node] = :queued
   @queue.push(@candidate(node), is_cheaper)
@@ -129,6 +225,9 @@ fn Collector.candidate(self, node: Node) -> Candidate {
 
 // Returns whether the node can be removed, and if so, leaves its replacements in `joins`.
 fn Collector.plan_removal(edit self, node: Node, effort: Effort) -> Bool {
+  proved require effort.max_growth <= @job.max_growth
+  claim if result { @has_plan(node) }
+
   if @plan_joins(node, Effort {}) { return true }
   if @find_anchor(node, effort.search_limit) is some(link) {
     @plan_merge(link)
@@ -145,12 +244,38 @@ fn Collector.plan_removal(edit self, node: Node, effort: Effort) -> Bool {
 
 // Lists the edges that would replace the node. Returns false as soon as too many of them are new.
 fn Collector.plan_joins(edit self, node: Node, effort: Effort) -> Bool {
+  proved require effort.max_growth <= @job.max_growth
+  claim if result { @has_plan(node) }
+
   @joins.clear()
   incoming = @graph.arcs(node, :incoming)
   outgoing = @graph.arcs(node, :outgoing)
   var room = incoming.size + outgoing.size + effort.max_growth
-  for first in incoming {
-    for second in outgoing {
+  for i, first in incoming {
+    invariant room >= 0
+      and new_count(@graph, @joins) + room <= incoming.size + outgoing.size + effort.max_growth
+    invariant are_joins(@graph, node, @joins) and if @job.is_proved { @judge is :search(_) }
+    invariant if @job.is_proved {
+      every a in incoming[..i] {
+        every b in outgoing {
+          is_covered(@graph, node, @joins, a.other, b.other, a.weight + b.weight)
+        }
+      }
+    }
+
+    spec before = @joins
+    for j, second in outgoing {
+      invariant room >= 0
+        and new_count(@graph, @joins) + room <= incoming.size + outgoing.size + effort.max_growth
+      invariant are_joins(@graph, node, @joins)
+        and before.is_prefix_of(@joins)
+        and if @job.is_proved { @judge is :search(_) }
+      invariant if @job.is_proved {
+        every b in outgoing[..j] {
+          is_covered(@graph, node, @joins, first.other, b.other, first.weight + b.weight)
+        }
+      }
+
       // The schedule is possible, so a cycle can't have a negative weight, and says nothing.
       if first.other == second.other { continue }
 
@@ -169,11 +294,18 @@ fn Collector.plan_joins(edit self, node: Node, effort: Effort) -> Bool {
     }
   }
 
+  proof if @job.is_proved { joins_stand_in(@graph, @times, node, @joins) }
   true
 }
 
 // An anchor is a neighbor that's always exactly the same time away. Returns the edge to one.
 fn Collector.find_anchor(edit self, node: Node, search_limit: Size) -> Edge? {
+  claim if result is some(link) {
+    link.from == node
+      and @graph.limit(node, link.to) == link.weight
+      and if @job.is_proved { implies(@graph, link.to, node, -link.weight) }
+  }
+
   for at in 0..@graph.arcs(node, :outgoing).size {
     link = @graph.edge(node, :outgoing, at)
     if slack(@times, link) > 0 { continue }
@@ -189,37 +321,79 @@ fn Collector.find_anchor(edit self, node: Node, search_limit: Size) -> Edge? {
 // Lists the edges that hand a node's limits to its anchor. That never grows the graph, and spares
 // a search for each of the node's many joins, which would mostly imply each other.
 fn Collector.plan_merge(edit self, link: Edge) {
+  proved require @graph.limit(link.from, link.to) == link.weight
+  proved require if @job.is_proved { implies(@graph, link.to, link.from, -link.weight) }
+  claim @has_plan(link.from)
+
   Edge { from: node, to: anchor, weight: offset } = link
   @joins.clear()
-  for arc in @graph.arcs(node, :incoming) {
+  for at, arc in @graph.arcs(node, :incoming) {
+    invariant @joins.size <= at and are_handed_over(@graph, link, @joins)
+    invariant every done in @graph.arcs(node, :incoming)[..at] {
+      has_edge(@joins, done.other, anchor, done.weight + offset)
+    }
+
     if arc.other != anchor {
       @joins.push(Edge { from: arc.other, to: anchor, weight: arc.weight + offset })
     }
   }
 
-  for arc in @graph.arcs(node, :outgoing) {
+  spec before = @joins
+  for at, arc in @graph.arcs(node, :outgoing) {
+    invariant @joins.size <= before.size + at
+      and before.is_prefix_of(@joins)
+      and are_handed_over(@graph, link, @joins)
+    invariant every done in @graph.arcs(node, :outgoing)[..at] {
+      has_edge(@joins, anchor, done.other, done.weight - offset)
+    }
+
     if arc.other != anchor {
       @joins.push(Edge { from: anchor, to: arc.other, weight: arc.weight - offset })
     }
   }
+
+  proof if @job.is_proved { merge_stands_in(@graph, @times, link, @joins) }
 }
 
 fn Collector.replace_by_joins(edit self, node: Node) {
-  for direction in Direction.all {
-    for at in 0..@graph.arcs(node, direction).size { @wake(@graph.arcs(node, direction)[at].other) }
-  }
+  proved require @is_being_tried(node), @has_plan(node)
+  claim removed_count(@states) == removed_count(old @states) + 1
 
+  // Each removal keeps to the allowance by itself.
+  claim @graph.edge_count <= old @graph.edge_count + @job.max_growth
+
+  @wake_neighbors(node, :outgoing)
+  @wake_neighbors(node, :incoming)
+  spec states = @states
   @graph.isolate(node)
   @states[node] = :removed
-  for join in @joins { @graph.tighten(join) }
+  removal.bridge(edit @graph, @joins, proof_only(old @graph), proof_only([node]))
+  proof if @job.is_proved {
+    gaps_stay_kept(@job.graph, old @graph, @graph, states, @states, [node])
+  }
+}
+
+inline fn Collector.wake_neighbors(edit self, node: Node, direction: Direction) {
+  claim if (old self).is_being_tried(node) { @is_being_tried(node) }
+  claim removed_count(@states) == removed_count(old @states)
+
+  for at in 0..@graph.arcs(node, direction).size { @wake(@graph.arcs(node, direction)[at].other) }
 }
 
 // Stuck nodes may be cheap to remove together, and would otherwise pile up from one collection to
 // the next. This tries each connected group of them, and then all that are left at once.
 fn Collector.remove_regions(edit self, max_growth: Size) {
+  proved require max_growth <= @job.max_growth
+
   groups = regions.connected(@graph, @states.map(state => state == :stuck))
   var left = List<Node>()
-  for group in groups {
+  for at, group in groups {
+    invariant every waiting in at..groups.size {
+      every node in groups[waiting] { @states.get(node) == State.stuck and not left.has(node) }
+    }
+
+    invariant every node in left { @states.get(node) == State.stuck }
+
     if not @remove_together(group, max_growth) { left.extend(group) }
   }
 
@@ -228,8 +402,27 @@ fn Collector.remove_regions(edit self, max_growth: Size) {
 }
 
 fn Collector.remove_together(edit self, nodes: [Node], max_growth: Size) -> Bool {
+  proved require max_growth <= @job.max_growth
+  proved require every node in nodes { @states.get(node) == State.stuck }
+  claim @states.size == old @states.size and every node in 0..@states.size {
+    @states[node] == if result and nodes.has(node) { State.removed } else { (old @states)[node] }
+  }
+
   if not regions.remove(edit @graph, @times, nodes, max_growth) { return false }
-  for node in nodes { @states[node] = :removed }
+  for at, node in nodes {
+    invariant @states.size == old @states.size and every other in 0..@states.size {
+      @states[other] == if nodes[..at].has(other) { State.removed } else { (old @states)[other] }
+    }
+
+    invariant removed_count(@states) >= removed_count(old @states) + min(at, 1)
+
+    @states[node] = :removed
+  }
+
+  proof if @job.is_proved {
+    gaps_stay_kept(@job.graph, old @graph, @graph, old @states, @states, nodes)
+  }
+
   true
 }
 
@@ -245,29 +438,93 @@ fn Collector.prune_held(edit self, search_limit: Size) {
 fn Collector.prune(edit self, node: Node, direction: Direction, search_limit: Size) {
   // Going backward, neither the arc that fills a gap nor one that's put back is seen twice.
   for at in reverse 0..@graph.arcs(node, direction).size {
-    edge = @graph.edge(node, direction, at)
-    match edit @judge {
-      :search(search) => {
-        @graph.remove(node, direction, at)
-        if not search.finds_bypass(@graph, @times, edge, search_limit) { @graph.tighten(edge) }
-      }
-      :guide(guide) => if guide.finds_bypass(@graph, edge, search_limit) {
-        @graph.remove(node, direction, at)
-      }
+    @prune_edge(node, direction, at, search_limit)
+  }
+}
+
+inline fn Collector.prune_edge(
+  edit self,
+  node: Node,
+  direction: Direction,
+  at: Size,
+  search_limit: Size,
+) {
+  claim @graph.edge_count <= old @graph.edge_count
+
+  edge = @graph.edge(node, direction, at)
+  match edit @judge {
+    :search(search) => {
+      @graph.remove(node, direction, at)
+      if not search.finds_bypass(@graph, @times, edge, search_limit) { @graph.tighten(edge) }
     }
+    :guide(guide) => if guide.finds_bypass(@graph, edge, search_limit) {
+      @graph.remove(node, direction, at)
+    }
+  }
+
+  prove have_gone(old @graph, @graph, [])
+  proof if @job.is_proved {
+    prove every timing: Timing { allows(@graph, timing) == allows(old @graph, timing) }
+    removal.same_timings_keep_gaps(old @graph, @graph)
+    gaps_stay_kept(@job.graph, old @graph, @graph, @states, @states, [])
   }
 }
 
 fn Collector.finish(take self) -> (Schedule, List<Bool>) {
-  var kept = List<Node>()
-  for node, state in @states {
-    if state != :removed { kept.push(node) }
+  claim keeps_held(@job.is_held, result.1)
+  claim keeps_allowance(@job.graph, result.0.graph, result.1, @job.max_growth)
+  claim if @job.is_proved {
+    result.0.is_good() and have_same_gaps(@job.graph, result.0.graph, result.1)
   }
 
+  is_kept = @states.map(state => state != :removed)
+  kept = kept_nodes(is_kept)
+  times = kept.map(node => @times[node])
+  spec before = self
+  prove is_kept.count(it_is => it_is) == @states.size - removed_count(@states)
   var graph = take @graph
   graph.compact(kept)
-  (
-    Schedule { graph, times: kept.map(node => @times[node]) },
-    @states.map(state => state != :removed),
-  )
+  proof if before.job.is_proved {
+    renumbering_keeps_gaps(before.graph, graph, is_kept, kept)
+    renumbered_is_allowed(
+      before.graph,
+      graph,
+      kept,
+      Timing { times: before.times },
+      Timing { times },
+    )
+  }
+
+  (Schedule { graph, times }, is_kept)
+}
+
+// Lists the nodes that are kept, in order.
+pub fn kept_nodes(is_kept: [Bool]) -> List<Node> {
+  claim are_rising(result) and lists_kept(is_kept, result)
+
+  var kept = List<Node>()
+  for node, stays in is_kept {
+    invariant are_rising(kept) and kept.size == new_number(is_kept, node)
+    invariant every number, done in kept {
+      done < node and is_kept[done] and new_number(is_kept, done) == number
+    }
+
+    invariant every done in 0..node {
+      if is_kept[done] { kept.get(new_number(is_kept, done)) == done }
+    }
+
+    if stays { kept.push(node) }
+  }
+
+  kept
+}
+
+pub spec fn lists_kept(is_kept: [Bool], kept: [Node]) -> Bool {
+  kept.size == is_kept.count(stays => stays)
+    and (every number, node in kept {
+      is_kept.get(node) == true and new_number(is_kept, node) == number
+    })
+    and every node in 0..is_kept.size {
+      if is_kept[node] { kept.get(new_number(is_kept, node)) == node }
+    }
 }

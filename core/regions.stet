@@ -19,19 +19,36 @@ pub fn connected(graph: Graph, is_chosen: [Bool]) -> List<List<Node>> {
     every node in group { is_chosen.get(node) == true }
   }
 
+  claim every j in 0..result.size {
+    every i in 0..j {
+      every node in result[i] { not result[j].has(node) }
+    }
+  }
+
   var groups = List<List<Node>>(), is_waiting = copy is_chosen
   for first in 0..is_waiting.size {
     invariant are_among(is_waiting, is_chosen)
       and every done in groups { are_chosen(done, is_chosen) }
 
+    invariant every done in groups {
+      every node in done { is_waiting.get(node) == false }
+    }
+
+    invariant every j in 0..groups.size {
+      every i in 0..j {
+        every node in groups[i] { not groups[j].has(node) }
+      }
+    }
+
+    spec was_waiting = is_waiting
     if not replace(edit is_waiting[first], false) { continue }
 
     var group = List<Node>(), found: List<Node> = [first]
     while found.pop() is some(node) {
       decreases found.size + is_waiting.count(waits => waits)
-      invariant are_among(is_waiting, is_chosen)
-        and are_chosen(group, is_chosen)
-        and are_chosen(found, is_chosen)
+      invariant are_among(is_waiting, was_waiting)
+        and are_taken(group, was_waiting, is_waiting)
+        and are_taken(found, was_waiting, is_waiting)
 
       group.push(node)
       find_waiting(graph.arcs(node, :outgoing), edit is_waiting, edit found)
@@ -48,7 +65,9 @@ inline fn find_waiting(arcs: [Arc], edit is_waiting: [Bool], edit found: List<No
   claim found.size + is_waiting.count(waits => waits)
     == old found.size + (old is_waiting).count(waits => waits)
   claim are_among(is_waiting, old is_waiting)
-  claim every node in found { (old found).has(node) or (old is_waiting).get(node) == true }
+  claim every node in found {
+    (old found).has(node) or ((old is_waiting).get(node) == true and is_waiting.get(node) == false)
+  }
 
   for arc in arcs {
     if replace(edit is_waiting[arc.other], false) { found.push(arc.other) }

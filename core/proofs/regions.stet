@@ -10,6 +10,12 @@ spec fn are_chosen(nodes: [Node], is_chosen: [Bool]) -> Bool {
   every node in nodes { is_chosen.get(node) == true }
 }
 
+spec fn are_taken(nodes: [Node], was_waiting: [Bool], is_waiting: [Bool]) -> Bool {
+  every node in nodes {
+    was_waiting.get(node) == true and is_waiting.get(node) == false
+  }
+}
+
 // A node's edges from outside a region.
 spec fn entering(whole: Graph, members: [Node], node: Node) -> [Arc] {
   if node < whole.node_count() {

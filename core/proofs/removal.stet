@@ -224,3 +224,8 @@ pub proof fn pairs_fit_together(
     }
   }
 }
+
+pub proof fn same_timings_keep_gaps(before: Graph, after: Graph) {
+  require every timing: Timing { allows(after, timing) == allows(before, timing) }
+  claim keeps_gaps(before, after, [])
+}
