@@ -5,8 +5,12 @@
 
 pub module
 
-import ./core/engine { Engine }
-import ./core/graph { Edge, Node }
+import ./core/collector
+import ./core/engine { Engine, first_survey }
+import ./core/graph { Edge, Node, Weight }
+import ./core/history { can_be_met, is_most, stands_for }
+import ./core/numbering { kept_nodes, lists_kept, new_number }
+import ./core/timing { is_greatest_gap }
 
 // Enough to be exact in a small network, and to keep the work in proportion to a large one's size.
 pub const default_search_limit = 1000
@@ -43,26 +47,53 @@ pub type Network {
   next_id: Size,
   // This is none once the rules contradict each other, which no later rule can undo.
   engine: Engine?,
+  // These two are only for the claims, and take no time or memory. The rules are all that were ever
+  // given, each as an edge from one event's id to another's.
+  rules: ProofOnly<List<Edge>> = proof_only([]),
+  has_used_tables: ProofOnly<Bool> = proof_only(false),
 }
   // No id is used twice, and `find` can search by halves.
   claim are_in_order(@members) and every event in @members { event.id < @next_id }
+
+  // The graph means just what the rules do, however much has been collected.
+  claim every rule in @rules { rule.from < @next_id and rule.to < @next_id }
+  claim @has_used_tables
+    or if @engine is some(engine) {
+      engine.graph() is some(graph) and stands_for(graph, ids(@members), @rules)
+    } else {
+      not can_be_met(@rules)
+    }
 
   // An impossible network stays impossible, and ids only count up.
   claim every pub method {
     @next_id >= old @next_id and if not (old self).is_possible() { not @is_possible() }
   }
 
-pub fn Network.new() -> Network { Network { members: [], next_id: 0, engine: Engine.new() } }
+pub fn Network.new() -> Network {
+  claim result.rules.is_empty() and result.members.is_empty() and not result.has_used_tables
+
+  engine = Engine.new()
+  proof if engine.graph() is some(graph) { history.nothing_stands_for_nothing(graph) }
+  Network { members: [], next_id: 0, engine }
+}
 
 // Adds an event, which may happen at any time until a rule says otherwise.
 pub fn Network.add_event(edit self) -> Event {
   claim result.id == old @next_id and @next_id > result.id
-  claim @has(result)
+  claim @has(result) and @members == old @members + [result]
+  claim @rules == old @rules and @has_used_tables == old @has_used_tables
 
   event = Event { id: @next_id }
   @next_id += 1
   @members.push(event)
   if edit @engine is some(engine) { engine.add_node() }
+  prove ids(@members) == ids(old @members) + [event.id]
+  proof if not @has_used_tables
+      and (old @engine)?.graph() is some(before)
+      and @engine?.graph() is some(after) {
+    history.node_is_added(before, after, ids(old @members), @rules, event.id)
+  }
+
   event
 }
 
@@ -71,6 +102,7 @@ pub fn Network.add_event(edit self) -> Event {
 pub fn Network.at_least(edit self, earlier: Event, later: Event, least: Int) fails UnknownEvent {
   claim fails == not ((old self).has(earlier) and (old self).has(later))
   claim if fails { identical(self, old self) }
+  claim if succeeds { @has_added(old self, [at_least_rule(earlier, later, least)]) }
 
   @constrain(Edge { from: @node(later), to: @node(earlier), weight: -i128(least) })
 }
@@ -79,6 +111,7 @@ pub fn Network.at_least(edit self, earlier: Event, later: Event, least: Int) fai
 pub fn Network.at_most(edit self, earlier: Event, later: Event, most: Int) fails UnknownEvent {
   claim fails == not ((old self).has(earlier) and (old self).has(later))
   claim if fails { identical(self, old self) }
+  claim if succeeds { @has_added(old self, [at_most_rule(earlier, later, most)]) }
 
   @constrain(Edge { from: @node(earlier), to: @node(later), weight: most })
 }
@@ -88,6 +121,9 @@ pub fn Network.between(edit self, earlier: Event, later: Event, least: Int, most
     fails UnknownEvent {
   claim fails == not ((old self).has(earlier) and (old self).has(later))
   claim if fails { identical(self, old self) }
+  claim if succeeds {
+    @has_added(old self, [at_least_rule(earlier, later, least), at_most_rule(earlier, later, most)])
+  }
 
   (to, from) = (@node(later), @node(earlier))
   @constrain(Edge { from: to, to: from, weight: -i128(least) })
@@ -95,14 +131,40 @@ pub fn Network.between(edit self, earlier: Event, later: Event, least: Int, most
 }
 
 // Whether some schedule keeps to all of the rules. It takes constant time.
-pub fn Network.is_possible(self) -> Bool { @engine is not none }
+pub fn Network.is_possible(self) -> Bool {
+  claim @has_used_tables or result == can_be_met(@rules)
+
+  proof if not @has_used_tables and @engine is some(engine) and engine.graph() is some(graph) {
+    history.rules_can_be_met(graph, ids(@members), @rules, engine.evidence())
+  }
+
+  @engine is not none
+}
 
 // Returns how soon and how long after `earlier` the rules let `later` be.
 pub fn Network.gap(self, earlier: Event, later: Event) -> Gap fails Impossible | UnknownEvent {
+  claim succeeds == (@has(earlier) and @has(later) and @is_possible())
+  claim if succeeds and not @has_used_tables {
+    is_most(@rules, earlier.id, later.id, result.greatest)
+      and is_most(@rules, later.id, earlier.id, result.most_back())
+  }
+
+  claim if succeeds and @engine?.graph() is some(graph) and graph.node_count() == @members.size {
+    @find(earlier) is some(from)
+      and @find(later) is some(to)
+      and is_greatest_gap(graph, from, to, result.greatest)
+      and is_greatest_gap(graph, to, from, result.most_back())
+  }
+
   from = @node(earlier)
   to = @node(later)
   engine = @engine else fail Impossible {}
   (greatest, back) = engine.round_trip(from, to)
+  proof if not @has_used_tables and engine.graph() is some(graph) {
+    history.gap_is_the_rules(graph, ids(@members), @rules, from, to, greatest)
+    history.gap_is_the_rules(graph, ids(@members), @rules, to, from, back)
+  }
+
   Gap { least: back.map(weight => -weight), greatest }
 }
 
@@ -128,27 +190,98 @@ pub fn Network.collect(
   // A collected event's id is never given out again.
   claim if succeeds { result.next_id == (old self).next_id }
 
-  tested claim if succeeds { held.all(event => result.has(event)) }
+  claim if succeeds { held.all(event => result.has(event)) }
+  claim if succeeds {
+    every event in result.members { (old self).has(event) }
+  }
+
+  // The rules are the same, and `gap` and `is_possible` answer for those.
+  claim if succeeds {
+    result.rules == old @rules and result.has_used_tables == old @has_used_tables
+  }
+
+  claim if succeeds and (old self).is_searched() {
+    every a in result.members {
+      every b in result.members {
+        if (old self).gap(a, b) returns was and result.gap(a, b) returns now { now == was }
+      }
+    }
+  }
+
+  claim if succeeds and (old self).is_searched() {
+    result.constraint_count() - (old self).constraint_count()
+      <= max_growth * ((old self).events().size - result.events().size)
+  }
+
   tested claim if succeeds {
     result.constraint_count() - (old self).constraint_count()
       <= max_growth * ((old self).events().size - result.events().size)
   }
 
   var is_held = List.filled(@members.size, false)
-  for event in held { is_held[@node(event)] = true }
+  for at, event in held {
+    invariant is_held.size == @members.size
+    invariant every done in held[..at] { @find(done) is some(node) and is_held[node] }
 
-  Network { members, next_id, engine } = take self
-  match take engine {
-    some(possible) => {
-      (smaller, is_kept) = possible.collect(is_held, max_growth, search_limit)
-      Network { members: chosen(members, is_kept), next_id, engine: smaller }
-    }
-    // There are no constraints to join, so every dead event can go.
-    none => Network { members: chosen(members, is_held), next_id, engine: none }
+    is_held[@node(event)] = true
   }
+
+  spec before = self
+  Network { members, next_id, engine, rules, has_used_tables } = take self
+  (smaller, is_kept): (Engine?, List<Bool>) = match take engine {
+    some(possible) => possible.collect(is_held, max_growth, search_limit)
+    // There are no constraints to join, so every dead event can go.
+    none => (none, is_held)
+  }
+
+  kept = kept_nodes(is_kept)
+  remaining = kept.map(node => members[node])
+  proof if not has_used_tables
+      and before.engine is some(larger)
+      and larger.graph() is some(graph)
+      and smaller?.graph() is some(after) {
+    history.nodes_are_collected(
+      graph,
+      after,
+      larger.evidence(),
+      ids(members),
+      rules,
+      is_kept,
+      kept,
+      ids(remaining),
+    )
+  }
+
+  collected = Network { members: remaining, next_id, engine: smaller, rules, has_used_tables }
+  prove every number, node in kept {
+    before.find(collected.members[number]) == node
+      and collected.find(collected.members[number]) == number
+  }
+
+  prove every event in held {
+    before.find(event) is some(node)
+      and is_kept[node]
+      and collected.members[new_number(is_kept, node)] == event
+  }
+
+  proof if before.is_searched() {
+    prove every a in collected.members {
+      every b in collected.members {
+        if before.gap(a, b) returns was and collected.gap(a, b) returns now { now == was }
+      }
+    } by {
+      gap_is_kept(before, collected, is_kept, a, b)
+    }
+  }
+
+  collected
 }
 
-pub fn Network.has(self, event: Event) -> Bool { @find(event) is not none }
+pub fn Network.has(self, event: Event) -> Bool {
+  claim result == @members.has(event)
+
+  @find(event) is not none
+}
 
 // The network's events, oldest first.
 pub fn Network.events(self) -> [Event] { @members }
@@ -166,12 +299,32 @@ pub fn Network.constraints(self) -> List<Constraint> fails Impossible {
 }
 
 fn Network.constrain(edit self, edge: Edge) {
-  if edit @engine is some(engine) and not engine.constrain(edge) { @engine = none }
+  proved require edge.from < @members.size and edge.to < @members.size
+  spec rule = Edge { ..edge, from: (old @members)[edge.from].id, to: (old @members)[edge.to].id }
+  claim @has_added(old self, [rule])
+  claim (old self).is_possible() or not @is_possible()
+  claim if (old self).is_small(1) { @constraint_count() <= (old self).constraint_count() + 1 }
+
+  if edit @engine is some(engine) {
+    is_possible = engine.constrain(edge)
+    @has_used_tables = proof_only(@has_used_tables or engine.is_laid_out())
+    proof if not @has_used_tables
+        and (old @engine)?.graph() is some(before)
+        and engine.graph() is some(after) {
+      history.rule_is_added(before, after, ids(@members), @rules, edge, rule, is_possible)
+    }
+
+    if not is_possible { @engine = none }
+  }
+
+  @rules = proof_only(@rules + [rule])
 }
 
 fn Network.node(self, event: Event) -> Node { @find(event) else fail UnknownEvent { event } }
 
 fn Network.find(self, event: Event) -> Node? {
+  claim if result is some(at) { @members.get(at) == event } else { not @members.has(event) }
+
   // The newest events have consecutive ids, so they're found without a search.
   guess = @members.size - (@next_id - event.id)
   if 0 <= guess < @members.size and @members[guess] == event { return guess }
@@ -183,20 +336,74 @@ fn Network.find(self, event: Event) -> Node? {
   if at < @members.size and @members[at] == event { at } else { none }
 }
 
-fn chosen(events: [Event], is_chosen: [Bool]) -> List<Event> {
-  claim if are_in_order(events) { are_in_order(result) }
-  claim every event in result { events.has(event) }
-
-  var kept = List<Event>()
-  for at, event in events {
-    if is_chosen[at] { kept.push(event) }
-  }
-
-  kept
-}
-
 spec fn are_in_order(events: [Event]) -> Bool {
   every i in 0..events.size {
     every j in 0..i { events[j].id < events[i].id }
+  }
+}
+
+// The most that the earlier event can be after the later one.
+spec fn Gap.most_back(self) -> Int? {
+  if @least is some(least) { -least } else { none }
+}
+
+spec fn ids(events: [Event]) -> [Node] { events.map(event => event.id) }
+
+// `later - earlier <= most`
+spec fn at_most_rule(earlier: Event, later: Event, most: Weight) -> Edge {
+  Edge { from: earlier.id, to: later.id, weight: most }
+}
+
+// `earlier - later <= -least`
+spec fn at_least_rule(earlier: Event, later: Event, least: Int) -> Edge {
+  Edge { from: later.id, to: earlier.id, weight: -least }
+}
+
+// Whether the network is possible, and in the form of a graph.
+spec fn Network.is_searched(self) -> Bool { @engine is some(engine) and not engine.is_laid_out() }
+
+// Whether the network has never used the tables, and won't for that many more constraints.
+spec fn Network.is_small(self, more: Int) -> Bool {
+  not @has_used_tables and @constraint_count() + more < first_survey
+}
+
+spec fn Network.has_added(self, before: Network, rules: [Edge]) -> Bool {
+  @rules == before.rules + rules
+    and @members == before.members
+    and @next_id == before.next_id
+    and if before.is_small(rules.size) { not @has_used_tables }
+}
+
+proof fn gap_is_kept(before: Network, after: Network, is_kept: [Bool], a: Event, b: Event) {
+  require before.engine?.graph() is some(graph)
+    and after.engine?.graph() is some(smaller)
+    and collector.have_same_gaps(graph, smaller, is_kept)
+    and graph.node_count() == before.members.size == is_kept.size
+    and smaller.node_count() == after.members.size
+  require every event in [a, b] {
+    before.find(event) is some(node)
+      and is_kept[node]
+      and after.find(event) == new_number(is_kept, node)
+  }
+
+  claim if before.gap(a, b) returns was and after.gap(a, b) returns now { now == was }
+
+  (graph, collected) = (before.engine?.graph() else never, after.engine?.graph() else never)
+  (from, to) = (before.find(a) else never, before.find(b) else never)
+  (new_from, new_to) = (after.find(a) else never, after.find(b) else never)
+  if before.gap(a, b) returns was and after.gap(a, b) returns now {
+    timing.greatest_gap_is_unique(
+      graph, from, to, was.greatest, collected, new_from, new_to, now.greatest,
+    )
+    timing.greatest_gap_is_unique(
+      graph,
+      to,
+      from,
+      was.most_back(),
+      collected,
+      new_to,
+      new_from,
+      now.most_back(),
+    )
   }
 }

@@ -8,6 +8,7 @@ part proofs/collector
 
 import ./graph { Arc, Direction, Edge, Graph, Node, Weight, are_rising }
 import ./guide { Guide }
+import ./numbering { keeps_held, kept_nodes, lists_kept, new_number }
 import ./regions
 import ./removal {
   allows_rest, are_implied, avoid, has_edges, have_gone, have_same_gap, keeps_all, keeps_gaps,
@@ -81,16 +82,6 @@ type Collector {
 // know nothing about.
 spec data Job { graph: Graph, is_held: List<Bool>, max_growth: Size, is_proved: Bool }
 
-// A kept node's number, once the others have gone.
-pub spec fn new_number(is_kept: [Bool], node: Int) -> Int {
-  is_kept[..node.clamp(0, is_kept.size)].count(kept => kept)
-}
-
-pub spec fn keeps_held(is_held: [Bool], is_kept: [Bool]) -> Bool {
-  is_kept.size == is_held.size
-    and every node in 0..is_held.size { is_kept[node] or not is_held[node] }
-}
-
 // Whether the graph has a node for each that's kept, and no more edges than the others allow for.
 pub spec fn keeps_allowance(before: Graph, after: Graph, is_kept: [Bool], max_growth: Int) -> Bool {
   after.node_count() == is_kept.count(kept => kept)
@@ -119,7 +110,7 @@ pub fn collect(
   max_growth: Size,
   search_limit: Size,
 ) -> (Schedule, List<Bool>) {
-  claim keeps_held(is_held, result.1)
+  claim keeps_held(is_held, result.1) and is_held.size == schedule.graph.node_count()
   claim keeps_allowance(schedule.graph, result.0.graph, result.1, max_growth)
   claim if schedule.is_good() {
     result.0.is_good() and have_same_gaps(schedule.graph, result.0.graph, result.1)
@@ -496,35 +487,4 @@ fn Collector.finish(take self) -> (Schedule, List<Bool>) {
   }
 
   (Schedule { graph, times }, is_kept)
-}
-
-// Lists the nodes that are kept, in order.
-pub fn kept_nodes(is_kept: [Bool]) -> List<Node> {
-  claim are_rising(result) and lists_kept(is_kept, result)
-
-  var kept = List<Node>()
-  for node, stays in is_kept {
-    invariant are_rising(kept) and kept.size == new_number(is_kept, node)
-    invariant every number, done in kept {
-      done < node and is_kept[done] and new_number(is_kept, done) == number
-    }
-
-    invariant every done in 0..node {
-      if is_kept[done] { kept.get(new_number(is_kept, done)) == done }
-    }
-
-    if stays { kept.push(node) }
-  }
-
-  kept
-}
-
-pub spec fn lists_kept(is_kept: [Bool], kept: [Node]) -> Bool {
-  kept.size == is_kept.count(stays => stays)
-    and (every number, node in kept {
-      is_kept.get(node) == true and new_number(is_kept, node) == number
-    })
-    and every node in 0..is_kept.size {
-      if is_kept[node] { kept.get(new_number(is_kept, node)) == node }
-    }
 }

@@ -3,13 +3,16 @@
 // Any network can be a Schedule, which is a graph that's searched. One that turns out to be small
 // scenes around a few hubs becomes a Layout, which is far quicker, for as long as it keeps to that.
 
-import ./collector
-import ./graph { Edge, Node, Weight }
+import ./collector { have_same_gaps, keeps_allowance }
+import ./graph { Edge, Graph, Node, Weight }
 import ./layout { Layout }
+import ./numbering { keeps_held }
 import ./schedule { Schedule }
 import ./survey
+import ./timing { Timing, allows, is_greatest_gap }
 
-const first_survey = 1024
+// A graph with fewer edges than this is never laid out.
+pub const first_survey = 1024
 
 // A collection that leaves fewer edges than this gives up the layout, and the memory that it holds.
 const min_laid_out_edges = 64
@@ -21,10 +24,28 @@ pub type Engine {
   // A graph's shape is looked at each time that its edges double, which costs little for each one.
   next_survey: Size,
 }
+  claim @next_survey >= first_survey
+  claim if @form is :searched(schedule) { schedule.is_good() }
 
-pub fn Engine.new() -> Engine { Engine.searching(Schedule {}) }
+// The engine's graph, or none while it's laid out.
+pub spec fn Engine.graph(self) -> Graph? {
+  if @form is :searched(schedule) { schedule.graph } else { none }
+}
+
+// A timing that the graph allows.
+pub spec fn Engine.evidence(self) -> Timing {
+  Timing { times: if @form is :searched(schedule) { schedule.times } else { [] } }
+}
+
+pub fn Engine.new() -> Engine {
+  claim result.graph() is some(graph) and graph.node_count() == 0
+
+  Engine.searching(Schedule {})
+}
 
 fn Engine.searching(take schedule: Schedule) -> Engine {
+  proved require schedule.is_good()
+
   next_survey = max(2 * schedule.graph.edge_count, first_survey)
   Engine { form: :searched(schedule), next_survey }
 }
@@ -32,6 +53,12 @@ fn Engine.searching(take schedule: Schedule) -> Engine {
 pub fn Engine.is_laid_out(self) -> Bool { @form is :laid_out(_) }
 
 pub fn Engine.add_node(edit self) {
+  claim @is_laid_out() == (old self).is_laid_out()
+  claim if (old self).graph() is some(before) and @graph() is some(after) {
+    after.node_count() == before.node_count() + 1
+      and every timing: Timing { allows(after, timing) == allows(before, timing) }
+  }
+
   match edit @form {
     :searched(schedule) => schedule.add_node()
     :laid_out(layout) => layout.add_node()
@@ -40,6 +67,18 @@ pub fn Engine.add_node(edit self) {
 
 // Adds a constraint. Returns false if it contradicts the others, and the engine is then of no use.
 pub fn Engine.constrain(edit self, edge: Edge) -> Bool {
+  claim if (old self).graph() is some(before) and @graph() is some(after) {
+    after.node_count() == before.node_count() and every timing: Timing {
+      (result and allows(after, timing))
+        == (allows(before, timing) and timing.gap(edge.from, edge.to) <= edge.weight)
+    }
+  }
+
+  claim if not (old self).is_laid_out()
+      and (not result or (old self).edge_count() + 1 < first_survey) {
+    not @is_laid_out() and @edge_count() <= (old self).edge_count() + 1
+  }
+
   if edit @form is :laid_out(layout) {
     outcome: Bool? = layout.constrain(edge) catch _ { none }
     if outcome is some(is_possible) { return is_possible }
@@ -49,6 +88,18 @@ pub fn Engine.constrain(edit self, edge: Edge) -> Bool {
 }
 
 fn Engine.constrain_graph(edit self, edge: Edge) -> Bool {
+  claim if (old self).graph() is some(before) and @graph() is some(after) {
+    after.node_count() == before.node_count() and every timing: Timing {
+      (result and allows(after, timing))
+        == (allows(before, timing) and timing.gap(edge.from, edge.to) <= edge.weight)
+    }
+  }
+
+  claim if not (old self).is_laid_out()
+      and (not result or (old self).edge_count() + 1 < first_survey) {
+    not @is_laid_out() and @edge_count() <= (old self).edge_count() + 1
+  }
+
   if @form is :laid_out(layout) { self = Engine.searching(schedule_of(layout)) }
   :searched(schedule) = edit @form else panic("it has just been made a graph")
   if not schedule.constrain(edge) { return false }
@@ -69,6 +120,8 @@ pub fn Engine.lay_out(edit self, hub_count: Size) {
 }
 
 fn schedule_of(layout: Layout) -> Schedule {
+  claim result.is_good()
+
   var schedule = Schedule {}
   for _ in 0..layout.node_count() { schedule.add_node() }
   for edge in layout.edges() {
@@ -80,6 +133,10 @@ fn schedule_of(layout: Layout) -> Schedule {
 
 // Returns the weights of the shortest paths from one node to another, and back.
 pub fn Engine.round_trip(self, from: Node, to: Node) -> (Weight?, Weight?) {
+  claim if @graph() is some(graph) and from < graph.node_count() and to < graph.node_count() {
+    is_greatest_gap(graph, from, to, result.0) and is_greatest_gap(graph, to, from, result.1)
+  }
+
   match @form {
     :searched(schedule) => schedule.round_trip(from, to)
     :laid_out(layout) => layout.round_trip(from, to)
@@ -112,6 +169,14 @@ pub fn Engine.collect(
   max_growth: Size,
   search_limit: Size,
 ) -> (Engine, List<Bool>) {
+  claim keeps_held(is_held, result.1)
+  claim if @graph() is some(before) {
+    result.0.graph() is some(after)
+      and before.node_count() == is_held.size
+      and have_same_gaps(before, after, result.1)
+      and keeps_allowance(before, after, result.1, max_growth)
+  }
+
   var form = take @form
   if edit form is :laid_out(layout) {
     outcome: List<Bool>? = layout.collect(is_held, max_growth, search_limit) catch _ { none }

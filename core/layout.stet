@@ -14,6 +14,7 @@ import ./graph { Direction, Edge, Graph, Node, Weight }
 import ./guide { Guide }
 import ./hub_table { Hub, HubTable }
 import ./local_table { Slot }
+import ./numbering { keeps_held }
 import ./scene { Border, Link, Scene }
 import ./scene_collector { Remains, SceneCollector }
 import ./stage { Stage }

@@ -11,6 +11,8 @@ pub fn Layout.collect(
   max_growth: Size,
   search_limit: Size,
 ) -> List<Bool> fails Outgrown {
+  claim if succeeds { keeps_held(is_held, result) }
+
   @end_scene(carrying: none)
   var detours = List<Edge>()
   sizes: List<Size> = @scenes.map(scene => scene.nodes.size)
@@ -27,7 +29,12 @@ pub fn Layout.collect(
 
   @hub_graph = hub_graph
   var is_kept = copy is_held
-  for hub, node in @hub_nodes { is_kept[node] = is_hub_kept[hub] }
+  for hub, node in @hub_nodes {
+    invariant keeps_held(is_held, is_kept)
+
+    is_kept[node] = is_hub_kept[hub]
+  }
+
   @compact(is_kept)
   is_kept
 }

@@ -29,6 +29,7 @@ pub fn Schedule.add_node(edit self) {
 pub fn Schedule.constrain(edit self, edge: Edge) -> Bool {
   claim if (old self).is_good() { @is_good() }
   claim @graph.node_count() == (old @graph).node_count()
+  claim @graph.edge_count <= old @graph.edge_count + 1
   claim every timing: Timing {
     (result and allows(@graph, timing))
       == (allows(old @graph, timing) and timing.gap(edge.from, edge.to) <= edge.weight)

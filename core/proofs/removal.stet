@@ -66,16 +66,7 @@ pub proof fn joins_leave_room(graph: Graph, timing: Timing, node: Node) {
 
   count = graph.node_count()
   time = late_time(graph, timing, node, early_time(graph, timing, node, count), count)
-  whole = Timing {
-    times: range_list(0, max(timing.times.size, node + 1))
-      .map(at => if at == node { time } else { timing.at(at) }),
-  }
-
-  prove every other: Node {
-    whole.at(other) == if other == node { time } else { timing.at(other) }
-  }
-
-  prove allows(graph, whole)
+  prove allows(graph, timing.with_time(node, time))
   unfold can_place(graph, timing, [node])
 }
 
