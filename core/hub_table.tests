@@ -2,7 +2,7 @@ import random
 import ../tests/model { Model }
 import ./distances { longest_step }
 
-fn HubTable.most(self, from: Size, to: Size) -> i128? {
+fn HubTable.greatest(self, from: Size, to: Size) -> i128? {
   distance = @distance(Hub(from), Hub(to))
   if is_limited(distance) { i128(distance) } else { none }
 }
@@ -12,8 +12,8 @@ fn HubTable.agrees(self, model: Model, names: [Size]) -> Bool {
   times = @times()
   for from, from_name in names {
     for to, to_name in names {
-      if @most(from, to) != model.most(from_name, to_name) { return false }
-      if @most(from, to) is some(most) and times[to] - times[from] > most { return false }
+      if @greatest(from, to) != model.most(from_name, to_name) { return false }
+      if @greatest(from, to) is some(most) and times[to] - times[from] > most { return false }
     }
   }
 
@@ -50,7 +50,7 @@ test "a table agrees with the model as hubs come and go" (seed: u64) {
     model.add_event()
     model.at_most(event_count, names[twin], -3)
     model.at_most(names[twin], event_count, 3)
-    if hubs.most(twin, other) is some(most) {
+    if hubs.greatest(twin, other) is some(most) {
       ties.insert(0, (other, RoundTrip { there: Int(most) }))
     }
 
