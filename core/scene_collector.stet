@@ -66,7 +66,7 @@ pub simd fn SceneCollector.collect(
 
   remains.scene = @rebuild(scene, inner)
   if remains.is_finished {
-    for slot in copy inner { @remove(slot, :shortest) }
+    for slot in inner.iter() { @remove(slot, :shortest) }
     remains.detours = @take_hub_edges(scene, borders, hubs)
   }
 
@@ -89,7 +89,7 @@ inline fn SceneCollector.load(edit self, scene: Scene) {
 // Those of the given slots that have any link.
 inline fn SceneCollector.linked(self, among: Slots<words>) -> Slots<words> {
   var found = Slots<words>.empty()
-  for slot in copy among {
+  for slot in among.iter() {
     if @outgoing[slot].plus(@incoming[slot]).has_any() { found = found.with_slot(slot) }
   }
 
@@ -107,12 +107,12 @@ inline fn SceneCollector.remove_cheap_nodes(edit self, dead: Slots<words>) -> Sl
 
     // Finding the candidates first, with no branch, spares a misprediction for each of the others.
     var candidates = Slots<words>.empty()
-    for slot in copy left {
+    for slot in left.iter() {
       candidates = candidates.plus(Slots<words>.of_if(slot, @pair_count(slot) <= most_pairs))
     }
 
     before = left
-    for slot in copy candidates {
+    for slot in candidates.iter() {
       (pair_count, link_count) =
         (@pair_count(slot), @incoming[slot].size() + @outgoing[slot].size())
       if pair_count <= most_pairs and (pair_count <= link_count or @new_joins(slot) <= link_count) {
@@ -133,7 +133,7 @@ inline fn SceneCollector.pair_count(self, slot: Slot) -> Int {
 
 inline fn SceneCollector.new_joins(self, slot: Slot) -> Int {
   var count = 0
-  for from in copy @incoming[slot] {
+  for from in @incoming[slot].iter() {
     count += @outgoing[slot].minus(@outgoing[from]).without(from).size()
   }
 
@@ -146,10 +146,10 @@ type Joins = all | shortest
 // Replaces a node's links by their joins.
 inline fn SceneCollector.remove(edit self, slot: Slot, joins: Joins) fails Outgrown {
   (sources, targets) = (@incoming[slot], @outgoing[slot])
-  for from in copy sources {
+  for from in sources.iter() {
     (first, linked) = (@weights[from][slot], @outgoing[from])
     var joined = linked.without(slot)
-    for to in targets.without(from) {
+    for to in targets.without(from).iter() {
       weight = Int(first) + @weights[slot][to]
       if joins == :shortest and weight != @distance(from, to) { continue }
 
@@ -162,7 +162,7 @@ inline fn SceneCollector.remove(edit self, slot: Slot, joins: Joins) fails Outgr
     @outgoing[from] = joined
   }
 
-  for to in copy targets { @incoming[to] = @incoming[to].without(slot) }
+  for to in targets.iter() { @incoming[to] = @incoming[to].without(slot) }
   @incoming[slot] = Slots<words>.empty()
   @outgoing[slot] = Slots<words>.empty()
 }
@@ -180,7 +180,7 @@ inline fn SceneCollector.find_distances(
   hubs: HubTable,
 ) fails Outgrown {
   var count: Size = 0
-  for slot in inner.plus(borders) {
+  for slot in inner.plus(borders).iter() {
     @known_slots[slot] = Slot(count)
     count += 1
   }
@@ -195,8 +195,8 @@ inline fn SceneCollector.find_distances(
     }
   }
 
-  for from in inner.plus(borders) {
-    for to in copy @outgoing[from] {
+  for from in inner.plus(borders).iter() {
+    for to in @outgoing[from].iter() {
       @known.put(@known_slots[from], @known_slots[to], @weights[from][to])
     }
   }
@@ -211,8 +211,8 @@ inline fn SceneCollector.distance(self, from: Slot, to: Slot) -> Int {
 // Whether an inner node is always exactly the same time from another node. Two of its links could
 // then each seem to imply the other, so they have to be judged by finding the paths.
 inline fn SceneCollector.has_exact_gap(self, inner: Slots<words>, borders: Slots<words>) -> Bool {
-  for a in copy inner {
-    for b in inner.plus(borders).without(a) {
+  for a in inner.iter() {
+    for b in inner.plus(borders).without(a).iter() {
       if @distance(a, b) + @distance(b, a) == 0 { return true }
     }
   }
@@ -223,19 +223,19 @@ inline fn SceneCollector.has_exact_gap(self, inner: Slots<words>, borders: Slots
 // Discards the inner nodes' links that other paths imply. Any such path begins or ends with another
 // link of the same node.
 inline fn SceneCollector.prune(edit self, inner: Slots<words>) {
-  for slot in copy inner {
-    for to in copy @outgoing[slot] {
+  for slot in inner.iter() {
+    for to in @outgoing[slot].iter() {
       var best = distances.far
-      for next in @outgoing[slot].without(to) {
+      for next in @outgoing[slot].without(to).iter() {
         best = min(best, @weights[slot][next] + @distance(next, to))
       }
 
       if best <= @weights[slot][to] { @unlink(slot, to) }
     }
 
-    for from in @incoming[slot].minus(inner) {
+    for from in @incoming[slot].minus(inner).iter() {
       var best = distances.far
-      for last in @incoming[slot].without(from) {
+      for last in @incoming[slot].without(from).iter() {
         best = min(best, @distance(from, last) + @weights[last][slot])
       }
 
@@ -255,7 +255,7 @@ inline fn SceneCollector.remove_costly_nodes(
   var left = dead
   while left.has_any() {
     var cheapest: Slot = 0, least_growth = Int.max_value()
-    for slot in copy left {
+    for slot in left.iter() {
       growth = @growth(slot)
       if growth < least_growth { (cheapest, least_growth) = (slot, growth) }
     }
@@ -272,8 +272,8 @@ inline fn SceneCollector.remove_costly_nodes(
 
 inline fn SceneCollector.growth(self, slot: Slot) -> Int {
   var growth = -@incoming[slot].size() - @outgoing[slot].size()
-  for from in copy @incoming[slot] {
-    for to in @outgoing[slot].minus(@outgoing[from]).without(from) {
+  for from in @incoming[slot].iter() {
+    for to in @outgoing[slot].minus(@outgoing[from]).without(from).iter() {
       growth += Int(Int(@weights[from][slot]) + @weights[slot][to] == @distance(from, to))
     }
   }
@@ -307,8 +307,8 @@ inline fn SceneCollector.take_hub_edges(
 // Makes a scene of the given nodes, their links and the hubs that those lead to.
 inline fn SceneCollector.rebuild(self, scene: Scene, inner: Slots<words>) -> Scene {
   var smaller = Scene {}, new_slots = [Slot(0); max_slots], kept = inner
-  for slot in copy inner { kept = kept.plus(@outgoing[slot]).plus(@incoming[slot]) }
-  for slot in copy kept {
+  for slot in inner.iter() { kept = kept.plus(@outgoing[slot]).plus(@incoming[slot]) }
+  for slot in kept.iter() {
     new_slots[slot] = Slot(smaller.nodes.size)
     smaller.nodes.push(scene.nodes[slot])
   }
@@ -319,8 +319,8 @@ inline fn SceneCollector.rebuild(self, scene: Scene, inner: Slots<words>) -> Sce
     }
   }
 
-  for from in copy kept {
-    for to in copy @outgoing[from] {
+  for from in kept.iter() {
+    for to in @outgoing[from].iter() {
       weight = @weights[from][to]
       smaller.links.push(Link { from: new_slots[from], to: new_slots[to], weight })
     }
