@@ -5,12 +5,13 @@
 
 pub module
 
-import ./core/collector
 import ./core/engine { Engine, first_survey }
 import ./core/graph { Edge, Node, Weight }
-import ./core/history { can_be_met, is_most, stands_for }
+import ./core/history { stand_for }
 import ./core/numbering { kept_nodes, lists_kept, new_number }
-import ./core/timing { is_greatest_gap }
+import ./core/rules {
+  can_be_met, greatest_gap_is_most, is_most, keeps_all, most_is_unique, rules_of,
+}
 
 // Enough to be exact in a small network, and to keep the work in proportion to a large one's size.
 pub const default_search_limit = 1000
@@ -59,7 +60,9 @@ pub type Network {
   claim every rule in @rules { rule.from < @next_id and rule.to < @next_id }
   claim @has_used_tables
     or if @engine is some(engine) {
-      engine.graph() is some(graph) and stands_for(graph, ids(@members), @rules)
+      engine.graph() is some(graph)
+        and graph.node_count() == @members.size
+        and stand_for(rules_of(graph), ids(@members), @rules)
     } else {
       not can_be_met(@rules)
     }
@@ -73,7 +76,7 @@ pub fn Network.new() -> Network {
   claim result.rules.is_empty() and result.members.is_empty() and not result.has_used_tables
 
   engine = Engine.new()
-  proof if engine.graph() is some(graph) { history.nothing_stands_for_nothing(graph) }
+  proof if engine.graph() is some(graph) { history.nothing_stands_for_nothing(rules_of(graph)) }
   Network { members: [], next_id: 0, engine }
 }
 
@@ -91,7 +94,7 @@ pub fn Network.add_event(edit self) -> Event {
   proof if not @has_used_tables
       and (old @engine)?.graph() is some(before)
       and @engine?.graph() is some(after) {
-    history.node_is_added(before, after, ids(old @members), @rules, event.id)
+    history.node_is_added(rules_of(before), rules_of(after), ids(old @members), @rules, event.id)
   }
 
   event
@@ -135,7 +138,8 @@ pub fn Network.is_possible(self) -> Bool {
   claim @has_used_tables or result == can_be_met(@rules)
 
   proof if not @has_used_tables and @engine is some(engine) and engine.graph() is some(graph) {
-    history.rules_can_be_met(graph, ids(@members), @rules, engine.evidence())
+    prove keeps_all(engine.evidence(), rules_of(graph))
+    history.given_can_be_met(rules_of(graph), ids(@members), @rules)
   }
 
   @engine is not none
@@ -149,20 +153,15 @@ pub fn Network.gap(self, earlier: Event, later: Event) -> Gap fails Impossible |
       and is_most(@rules, later.id, earlier.id, result.most_back())
   }
 
-  claim if succeeds and @engine?.graph() is some(graph) and graph.node_count() == @members.size {
-    @find(earlier) is some(from)
-      and @find(later) is some(to)
-      and is_greatest_gap(graph, from, to, result.greatest)
-      and is_greatest_gap(graph, to, from, result.most_back())
-  }
-
   from = @node(earlier)
   to = @node(later)
   engine = @engine else fail Impossible {}
   (greatest, back) = engine.round_trip(from, to)
   proof if not @has_used_tables and engine.graph() is some(graph) {
-    history.gap_is_the_rules(graph, ids(@members), @rules, from, to, greatest)
-    history.gap_is_the_rules(graph, ids(@members), @rules, to, from, back)
+    greatest_gap_is_most(graph, from, to, greatest)
+    history.gap_is_as_given(rules_of(graph), ids(@members), @rules, from, to, greatest)
+    greatest_gap_is_most(graph, to, from, back)
+    history.gap_is_as_given(rules_of(graph), ids(@members), @rules, to, from, back)
   }
 
   Gap { least: back.map(weight => -weight), greatest }
@@ -200,7 +199,7 @@ pub fn Network.collect(
     result.rules == old @rules and result.has_used_tables == old @has_used_tables
   }
 
-  claim if succeeds and (old self).is_searched() {
+  claim if succeeds and not result.has_used_tables {
     every a in result.members {
       every b in result.members {
         if (old self).gap(a, b) returns was and result.gap(a, b) returns now { now == was }
@@ -241,9 +240,8 @@ pub fn Network.collect(
       and larger.graph() is some(graph)
       and smaller?.graph() is some(after) {
     history.nodes_are_collected(
-      graph,
-      after,
-      larger.evidence(),
+      rules_of(graph),
+      rules_of(after),
       ids(members),
       rules,
       is_kept,
@@ -264,14 +262,16 @@ pub fn Network.collect(
       and collected.members[new_number(is_kept, node)] == event
   }
 
-  proof if before.is_searched() {
-    prove every a in collected.members {
-      every b in collected.members {
-        if before.gap(a, b) returns was and collected.gap(a, b) returns now { now == was }
+  prove every a in collected.members {
+    every b in collected.members {
+      if not before.has_used_tables
+          and before.gap(a, b) returns was
+          and collected.gap(a, b) returns now {
+        now == was
       }
-    } by {
-      gap_is_kept(before, collected, is_kept, a, b)
     }
+  } by {
+    gap_is_kept(before, collected, a, b)
   }
 
   collected
@@ -311,7 +311,15 @@ fn Network.constrain(edit self, edge: Edge) {
     proof if not @has_used_tables
         and (old @engine)?.graph() is some(before)
         and engine.graph() is some(after) {
-      history.rule_is_added(before, after, ids(@members), @rules, edge, rule, is_possible)
+      history.rule_is_added(
+        rules_of(before),
+        rules_of(after),
+        ids(@members),
+        @rules,
+        edge,
+        rule,
+        is_possible,
+      )
     }
 
     if not is_possible { @engine = none }
@@ -374,36 +382,12 @@ spec fn Network.has_added(self, before: Network, rules: [Edge]) -> Bool {
     and if before.is_small(rules.size) { not @has_used_tables }
 }
 
-proof fn gap_is_kept(before: Network, after: Network, is_kept: [Bool], a: Event, b: Event) {
-  require before.engine?.graph() is some(graph)
-    and after.engine?.graph() is some(smaller)
-    and collector.have_same_gaps(graph, smaller, is_kept)
-    and graph.node_count() == before.members.size == is_kept.size
-    and smaller.node_count() == after.members.size
-  require every event in [a, b] {
-    before.find(event) is some(node)
-      and is_kept[node]
-      and after.find(event) == new_number(is_kept, node)
-  }
-
+proof fn gap_is_kept(before: Network, after: Network, a: Event, b: Event) {
+  require after.rules == before.rules, not before.has_used_tables, not after.has_used_tables
   claim if before.gap(a, b) returns was and after.gap(a, b) returns now { now == was }
 
-  (graph, collected) = (before.engine?.graph() else never, after.engine?.graph() else never)
-  (from, to) = (before.find(a) else never, before.find(b) else never)
-  (new_from, new_to) = (after.find(a) else never, after.find(b) else never)
   if before.gap(a, b) returns was and after.gap(a, b) returns now {
-    timing.greatest_gap_is_unique(
-      graph, from, to, was.greatest, collected, new_from, new_to, now.greatest,
-    )
-    timing.greatest_gap_is_unique(
-      graph,
-      to,
-      from,
-      was.most_back(),
-      collected,
-      new_to,
-      new_from,
-      now.most_back(),
-    )
+    most_is_unique(before.rules, a.id, b.id, was.greatest, now.greatest)
+    most_is_unique(before.rules, b.id, a.id, was.most_back(), now.most_back())
   }
 }

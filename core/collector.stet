@@ -6,17 +6,21 @@
 
 part proofs/collector
 
-import ./graph { Arc, Direction, Edge, Graph, Node, Weight, are_rising }
-import ./guide { Guide }
-import ./numbering { keeps_held, kept_nodes, lists_kept, new_number }
+import ./distances { is_within }
+import ./graph { Arc, Direction, Edge, Graph, Node, Weight, are_rising, has_edges }
+import ./guide { Guide, keeps_detours }
+import ./numbering {
+  brings_back, is_collected, is_renumbered, keeps_held, kept_nodes, lists_kept, new_number,
+}
 import ./regions
-import ./removal {
-  allows_rest, are_implied, avoid, has_edges, have_gone, have_same_gap, keeps_all, keeps_gaps,
-  keeps_joins, new_count, stand_in,
+import ./removal { allows_rest, avoid, can_place, have_gone, is_replaced, keeps_timings, new_count }
+import ./rules {
+  are_spared, blend, implies_all, keeps_all, mention, remains, restores, rules_imply, rules_of,
+  shrinks,
 }
 import ./schedule { Schedule }
 import ./search { Search, slack }
-import ./timing { Bound, Timing, allows, allows_around, are_good, implies, implies_around }
+import ./timing { Timing, allows, allows_around, are_good }
 
 // A dead node is `queued` until it has been tried, and `stuck` if that would have added too much.
 type State = held | queued | stuck | removed
@@ -35,6 +39,7 @@ type Judge = search(Search) | guide(Guide)
 
 fn Judge.finds_bypass(
   edit self,
+  _job: ProofOnly<Job>,
   graph: Graph,
   times: [Weight],
   edge: Edge,
@@ -42,14 +47,24 @@ fn Judge.finds_bypass(
   avoiding: Node? = none,
 ) -> Bool {
   proved require avoiding != edge.from and avoiding != edge.to
-  claim (self is :search(_)) == (old self is :search(_))
-  claim if result and self is :search(_) {
-    implies_around(graph, edge.from, edge.to, edge.weight, avoiding)
+  claim if (old self).suits(_job) { @suits(_job) }
+  claim if result
+      and @suits(_job)
+      and _job.is_under_way(graph)
+      and has_edges(graph, edge.from)
+      and has_edges(graph, edge.to) {
+    _job.makes_redundant(graph, edge.from, edge.to, edge.weight, avoiding)
   }
 
   match edit self {
     :search(search) => search.finds_bypass(graph, times, edge, limit, avoiding)
-    :guide(guide) => guide.finds_bypass(graph, edge, limit, avoiding)
+    :guide(guide) => {
+      proof if guide_suits(guide, _job) and _job.is_under_way(graph) {
+        table_is_implied(guide, _job, graph, edge)
+      }
+
+      guide.finds_bypass(graph, edge, limit, avoiding)
+    }
   }
 }
 
@@ -73,34 +88,27 @@ type Collector {
   }
   claim @graph.edge_count <= @job.graph.edge_count + @job.max_growth * removed_count(@states)
 
-  // The gaps between the nodes that are left are what they were at the start.
-  claim if @job.is_proved {
-    @judge is :search(_) and are_good(@graph, @times) and keeps_gaps_of(@job.graph, @graph, @states)
+  // The nodes that are left can have just the same times as they could at the start.
+  claim if @job.is_valid {
+    @judge.suits(@job) and @job.is_under_way(@graph) and @job.has_evidence(@times)
   }
 
-// What the collector was asked to do. The claims about gaps leave out a guide, whose table they
-// know nothing about.
-spec data Job { graph: Graph, is_held: List<Bool>, max_growth: Size, is_proved: Bool }
+// What the collector was asked to do. `others` are the rules that aren't in its graph, which a
+// layout's scenes have. They name only held nodes, and numbers past the graph's last.
+spec data Job {
+  graph: Graph,
+  others: List<Edge>,
+  is_held: List<Bool>,
+  max_growth: Size,
+  is_valid: Bool,
+  evidence: Timing,
+}
 
 // Whether the graph has a node for each that's kept, and no more edges than the others allow for.
 pub spec fn keeps_allowance(before: Graph, after: Graph, is_kept: [Bool], max_growth: Int) -> Bool {
   after.node_count() == is_kept.count(kept => kept)
     and after.edge_count
       <= before.edge_count + max_growth * (before.node_count() - after.node_count())
-}
-
-// Whether the two graphs put the same limits on the gap between any two kept nodes.
-pub spec fn have_same_gaps(before: Graph, after: Graph, is_kept: [Bool]) -> Bool {
-  every from in 0..is_kept.size {
-    every to in 0..is_kept.size {
-      every bound: Bound {
-        if is_kept[from] and is_kept[to] {
-          implies(before, from, to, bound.most)
-            == implies(after, new_number(is_kept, from), new_number(is_kept, to), bound.most)
-        }
-      }
-    }
-  }
 }
 
 // Returns the smaller schedule, and which nodes it kept. They stay in the same order.
@@ -113,11 +121,22 @@ pub fn collect(
   claim keeps_held(is_held, result.1) and is_held.size == schedule.graph.node_count()
   claim keeps_allowance(schedule.graph, result.0.graph, result.1, max_growth)
   claim if schedule.is_good() {
-    result.0.is_good() and have_same_gaps(schedule.graph, result.0.graph, result.1)
+    result.0.is_good()
+      and is_collected(rules_of(schedule.graph), rules_of(result.0.graph), [], result.1)
   }
 
   Schedule { graph, times, search } = take schedule
-  var collector = Collector.new(graph, times, :search(search), is_held, max_growth)
+  job: ProofOnly<Job> = proof_only(
+    Job {
+      graph,
+      others: [],
+      is_held,
+      max_growth,
+      is_valid: are_good(graph, times),
+      evidence: Timing { times },
+    }
+  )
+  var collector = Collector.new(graph, times, :search(search), is_held, job)
   collector.run(max_growth, search_limit)
   collector.finish()
 }
@@ -130,13 +149,34 @@ pub fn collect_hubs(
   is_held: [Bool],
   max_growth: Size,
   search_limit: Size,
+  _others: ProofOnly<List<Edge>>,
+  _evidence: ProofOnly<Timing>,
 ) -> (Graph, List<Bool>) {
+  spec is_valid = can_guide(old guide, old graph, old times, is_held, _others, _evidence)
   claim keeps_held(is_held, result.1) and keeps_allowance(graph, result.0, result.1, max_growth)
+  claim if is_valid {
+    is_collected(rules_of(graph), rules_of(result.0), _others, result.1)
+  }
 
-  var collector = Collector.new(graph, times, :guide(guide), is_held, max_growth)
+  job: ProofOnly<Job> =
+    proof_only(Job { graph, others: _others, is_held, max_growth, is_valid, evidence: _evidence })
+  var collector = Collector.new(graph, times, :guide(guide), is_held, job)
   collector.run(max_growth, search_limit)
   (schedule, is_kept) = collector.finish()
   (take schedule.graph, is_kept)
+}
+
+// Whether all that the guide says is implied by the graph and the other rules.
+pub spec fn can_guide(
+  guide: Guide,
+  graph: Graph,
+  times: [Weight],
+  is_held: [Bool],
+  others: [Edge],
+  evidence: Timing,
+) -> Bool {
+  job = Job { graph, others, is_held, max_growth: 0, is_valid: true, evidence }
+  guide_suits(guide, job) and job.has_evidence(times) and job.holds_others()
 }
 
 inline fn Collector.new(
@@ -144,18 +184,17 @@ inline fn Collector.new(
   take times: List<Weight>,
   take judge: Judge,
   is_held: [Bool],
-  _max_growth: Size,
+  job: ProofOnly<Job>,
 ) -> Collector {
   require is_held.size == graph.node_count()
-  claim identical(result.job, Job {
-    graph,
-    is_held,
-    max_growth: _max_growth,
-    is_proved: judge is :search(_) and are_good(graph, times),
-  })
+  proved require identical(job.graph, graph), job.is_held == is_held
+  proved require if job.is_valid {
+    judge.suits(job) and job.has_evidence(times) and job.holds_others()
+  }
 
-  spec is_proved = judge is :search(_) and are_good(graph, times)
-  job: ProofOnly<Job> = proof_only(Job { graph, is_held, max_growth: _max_growth, is_proved })
+  claim identical(result.job, job)
+
+  proof rules.same_timings_shrink(job.rules(graph), job.rules(graph), job.is_held)
   states = is_held.map(held => if held { State.held } else { State.stuck })
   Collector { graph, times, judge, states, job }
 }
@@ -245,11 +284,11 @@ fn Collector.plan_joins(edit self, node: Node, effort: Effort) -> Bool {
   for i, first in incoming {
     invariant room >= 0
       and new_count(@graph, @joins) + room <= incoming.size + outgoing.size + effort.max_growth
-    invariant are_joins(@graph, node, @joins) and if @job.is_proved { @judge is :search(_) }
-    invariant if @job.is_proved {
+    invariant are_joins(@graph, node, @joins) and if @job.is_valid { @judge.suits(@job) }
+    invariant if @job.is_valid {
       every a in incoming[..i] {
         every b in outgoing {
-          is_covered(@graph, node, @joins, a.other, b.other, a.weight + b.weight)
+          is_covered(@job, @graph, node, @joins, a.other, b.other, a.weight + b.weight)
         }
       }
     }
@@ -260,10 +299,10 @@ fn Collector.plan_joins(edit self, node: Node, effort: Effort) -> Bool {
         and new_count(@graph, @joins) + room <= incoming.size + outgoing.size + effort.max_growth
       invariant are_joins(@graph, node, @joins)
         and before.is_prefix_of(@joins)
-        and if @job.is_proved { @judge is :search(_) }
-      invariant if @job.is_proved {
+        and if @job.is_valid { @judge.suits(@job) }
+      invariant if @job.is_valid {
         every b in outgoing[..j] {
-          is_covered(@graph, node, @joins, first.other, b.other, first.weight + b.weight)
+          is_covered(@job, @graph, node, @joins, first.other, b.other, first.weight + b.weight)
         }
       }
 
@@ -273,7 +312,14 @@ fn Collector.plan_joins(edit self, node: Node, effort: Effort) -> Bool {
       join = Edge { from: first.other, to: second.other, weight: first.weight + second.weight }
       if @graph.weight(join.from, join.to) is none {
         if effort.search_limit > 0
-            and @judge.finds_bypass(@graph, @times, join, effort.search_limit, avoiding: node) {
+            and @judge.finds_bypass(
+              @job,
+              @graph,
+              @times,
+              join,
+              effort.search_limit,
+              avoiding: node,
+            ) {
           continue
         }
 
@@ -285,7 +331,7 @@ fn Collector.plan_joins(edit self, node: Node, effort: Effort) -> Bool {
     }
   }
 
-  proof if @job.is_proved { joins_stand_in(@graph, @times, node, @joins) }
+  proof if @job.is_valid { joins_stand_in(@job, @graph, node, @joins) }
   true
 }
 
@@ -294,7 +340,7 @@ fn Collector.find_anchor(edit self, node: Node, search_limit: Size) -> Edge? {
   claim if result is some(link) {
     link.from == node
       and @graph.limit(node, link.to) == link.weight
-      and if @job.is_proved { implies(@graph, link.to, node, -link.weight) }
+      and if @job.is_valid { rules_imply(@job.rules(@graph), link.to, node, -link.weight) }
   }
 
   for at in 0..@graph.arcs(node, :outgoing).size {
@@ -303,7 +349,9 @@ fn Collector.find_anchor(edit self, node: Node, search_limit: Size) -> Edge? {
 
     back = Edge { from: link.to, to: node, weight: -link.weight }
     if @graph.weight(back.from, back.to) == back.weight { return link }
-    if search_limit > 0 and @judge.finds_bypass(@graph, @times, back, search_limit) { return link }
+    if search_limit > 0 and @judge.finds_bypass(@job, @graph, @times, back, search_limit) {
+      return link
+    }
   }
 
   none
@@ -313,7 +361,10 @@ fn Collector.find_anchor(edit self, node: Node, search_limit: Size) -> Edge? {
 // a search for each of the node's many joins, which would mostly imply each other.
 fn Collector.plan_merge(edit self, link: Edge) {
   proved require @graph.limit(link.from, link.to) == link.weight
-  proved require if @job.is_proved { implies(@graph, link.to, link.from, -link.weight) }
+  proved require if @job.is_valid {
+    rules_imply(@job.rules(@graph), link.to, link.from, -link.weight)
+  }
+
   claim @has_plan(link.from)
 
   Edge { from: node, to: anchor, weight: offset } = link
@@ -343,7 +394,7 @@ fn Collector.plan_merge(edit self, link: Edge) {
     }
   }
 
-  proof if @job.is_proved { merge_stands_in(@graph, @times, link, @joins) }
+  proof if @job.is_valid { merge_stands_in(@job, @graph, link, @joins) }
 }
 
 fn Collector.replace_by_joins(edit self, node: Node) {
@@ -355,13 +406,10 @@ fn Collector.replace_by_joins(edit self, node: Node) {
 
   @wake_neighbors(node, :outgoing)
   @wake_neighbors(node, :incoming)
-  spec states = @states
   @graph.isolate(node)
   @states[node] = :removed
   removal.bridge(edit @graph, @joins, proof_only(old @graph), proof_only([node]))
-  proof if @job.is_proved {
-    gaps_stay_kept(@job.graph, old @graph, @graph, states, @states, [node])
-  }
+  proof if @job.is_valid { joins_replace_node(@job, old @graph, @graph, node, @joins) }
 }
 
 inline fn Collector.wake_neighbors(edit self, node: Node, direction: Direction) {
@@ -399,6 +447,7 @@ fn Collector.remove_together(edit self, nodes: [Node], max_growth: Size) -> Bool
     @states[node] == if result and nodes.has(node) { State.removed } else { (old @states)[node] }
   }
 
+  proof if @job.is_valid { times_are_good(@job, @graph, @times) }
   if not regions.remove(edit @graph, @times, nodes, max_growth) { return false }
   for at, node in nodes {
     invariant @states.size == old @states.size and every other in 0..@states.size {
@@ -410,9 +459,7 @@ fn Collector.remove_together(edit self, nodes: [Node], max_growth: Size) -> Bool
     @states[node] = :removed
   }
 
-  proof if @job.is_proved {
-    gaps_stay_kept(@job.graph, old @graph, @graph, old @states, @states, nodes)
-  }
+  proof if @job.is_valid { edges_replace_region(@job, old @graph, @graph, nodes) }
 
   true
 }
@@ -447,39 +494,41 @@ inline fn Collector.prune_edge(
     :search(search) => {
       @graph.remove(node, direction, at)
       if not search.finds_bypass(@graph, @times, edge, search_limit) { @graph.tighten(edge) }
+      prove every timing: Timing { allows(@graph, timing) == allows(old @graph, timing) }
     }
-    :guide(guide) => if guide.finds_bypass(@graph, edge, search_limit) {
-      @graph.remove(node, direction, at)
+    :guide(guide) => {
+      proof if @job.is_valid { table_is_implied(guide, @job, @graph, edge) }
+      if guide.finds_bypass(@graph, edge, search_limit) { @graph.remove(node, direction, at) }
     }
   }
 
   prove have_gone(old @graph, @graph, [])
-  proof if @job.is_proved {
-    prove every timing: Timing { allows(@graph, timing) == allows(old @graph, timing) }
-    removal.same_timings_keep_gaps(old @graph, @graph)
-    gaps_stay_kept(@job.graph, old @graph, @graph, @states, @states, [])
-  }
+  proof if @job.is_valid { redundant_edge_can_go(@job, old @graph, @graph, edge) }
 }
 
 fn Collector.finish(take self) -> (Schedule, List<Bool>) {
   claim keeps_held(@job.is_held, result.1)
   claim keeps_allowance(@job.graph, result.0.graph, result.1, @job.max_growth)
-  claim if @job.is_proved {
-    result.0.is_good() and have_same_gaps(@job.graph, result.0.graph, result.1)
+  claim if @job.is_valid {
+    result.0.is_good()
+      and is_collected(rules_of(@job.graph), rules_of(result.0.graph), @job.others, result.1)
   }
 
-  is_kept = @states.map(state => state != :removed)
+  is_kept =
+    List.filled_by(@states.size, node => @states[node] == :held or not @graph.is_isolated(node))
   kept = kept_nodes(is_kept)
   times = kept.map(node => @times[node])
   spec before = self
-  prove is_kept.count(it_is => it_is) == @states.size - removed_count(@states)
+  proof removed_are_not_kept(@states, is_kept)
   var graph = take @graph
   graph.compact(kept)
-  proof if before.job.is_proved {
-    renumbering_keeps_gaps(before.graph, graph, is_kept, kept)
+  proof if before.job.is_valid {
+    times_are_good(before.job, before.graph, before.times)
+    renumbering_keeps_timings(before.job, before.graph, graph, is_kept, kept)
     renumbered_is_allowed(
       before.graph,
       graph,
+      is_kept,
       kept,
       Timing { times: before.times },
       Timing { times },

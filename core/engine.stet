@@ -3,10 +3,11 @@
 // Any network can be a Schedule, which is a graph that's searched. One that turns out to be small
 // scenes around a few hubs becomes a Layout, which is far quicker, for as long as it keeps to that.
 
-import ./collector { have_same_gaps, keeps_allowance }
+import ./collector { keeps_allowance }
 import ./graph { Edge, Graph, Node, Weight }
 import ./layout { Layout }
-import ./numbering { keeps_held }
+import ./numbering { is_collected, keeps_held }
+import ./rules { can_be_met, is_most, keeps_all, rules_of }
 import ./schedule { Schedule }
 import ./survey
 import ./timing { Timing, allows, is_greatest_gap }
@@ -173,7 +174,7 @@ pub fn Engine.collect(
   claim if @graph() is some(before) {
     result.0.graph() is some(after)
       and before.node_count() == is_held.size
-      and have_same_gaps(before, after, result.1)
+      and is_collected(rules_of(before), rules_of(after), [], result.1)
       and keeps_allowance(before, after, result.1, max_growth)
   }
 

@@ -244,6 +244,21 @@ pub fn Graph.remove(edit self, node: Node, direction: Direction, at: Size) {
   @edge_count -= 1
 }
 
+pub spec fn has_edges(graph: Graph, node: Node) -> Bool {
+  any other: Node {
+    graph.limit(node, other) is not none or graph.limit(other, node) is not none
+  }
+}
+
+pub inline fn Graph.is_isolated(self, node: Node) -> Bool {
+  claim result == not has_edges(self, node)
+
+  (outgoing, incoming) = (@arcs(node, :outgoing), @arcs(node, :incoming))
+  prove if outgoing.size > 0 { @limit(node, outgoing[0].other) is not none }
+  prove if incoming.size > 0 { @limit(incoming[0].other, node) is not none }
+  outgoing.is_empty() and incoming.is_empty()
+}
+
 // Removes all of a node's edges.
 pub fn Graph.isolate(edit self, node: Node) {
   claim node < @node_count() and @node_count() == (old self).node_count()

@@ -1,56 +1,198 @@
-// Ties a graph to every rule that its network was ever given, including those about events that
-// have been collected. A rule names events by their ids, and `ids` has the id of each node.
+// Ties an engine's rules to every rule that its network was ever given, including those about
+// events that have been collected. A given rule names events by their ids, and `ids` has each
+// node's id.
 
-part proofs/history
+import ./graph { Edge, Node }
+import ./numbering { brings_back, is_collected, is_renumbered, lists_kept, spread_out }
+import ./rules { can_be_met, is_most, keeps_all, picked, rules_imply }
+import ./timing { Bound, Timing }
 
-import ./collector { have_same_gaps }
-import ./graph { Edge, Graph, Node, Weight, are_rising }
-import ./numbering { lists_kept, new_number }
-import ./removal { fits_between, keeps_all }
-import ./timing { Bound, Timing, allows, implies, is_greatest_gap }
-
-// Whether some timing keeps to all of the rules.
-pub spec fn can_be_met(rules: [Edge]) -> Bool {
-  any timing: Timing { keeps_all(timing, rules) }
-}
-
-// Whether `to` is at most `most` after `from`, in every timing that keeps to the rules.
-pub spec fn rules_imply(rules: [Edge], from: Int, to: Int, most: Int) -> Bool {
+// Whether the timings that the engine's rules allow are just those that the given ones allow its
+// events.
+pub spec fn stand_for(rules: [Edge], ids: [Node], given: [Edge]) -> Bool {
   opaque
-  every timing: Timing {
-    if keeps_all(timing, rules) { timing.gap(from, to) <= most }
-  }
-}
-
-// Whether this is the most that the rules let `to` be after `from`. None says that there's no most.
-pub spec fn is_most(rules: [Edge], from: Int, to: Int, gap: Int?) -> Bool {
-  every bound: Bound {
-    rules_imply(rules, from, to, bound.most) == (gap is some(most) and most <= bound.most)
-  }
-}
-
-// Whether the timings that the graph allows are just those that the rules allow its events.
-pub spec fn stands_for(graph: Graph, ids: [Node], rules: [Edge]) -> Bool {
-  opaque
-  graph.node_count() == ids.size
-    and (every timing: Timing {
-      if keeps_all(timing, rules) { allows(graph, picked(timing, ids)) }
-    })
-    and every timing: Timing {
-      if allows(graph, timing) { can_extend(timing, ids, rules) }
+  (every timing: Timing {
+    every own: Timing {
+      if keeps_all(timing, given) and agree(timing, own, ids) { keeps_all(own, rules) }
+    }
+  })
+    and every own: Timing {
+      if keeps_all(own, rules) { can_extend(own, ids, given) }
     }
 }
 
-spec fn picked(timing: Timing, ids: [Node]) -> Timing {
-  claim every node, id in ids { result.at(node) == timing.at(id) }
-
-  Timing { times: ids.map(id => timing.at(id)) }
+spec fn agree(timing: Timing, own: Timing, ids: [Node]) -> Bool {
+  every node, id in ids { timing.at(id) == own.at(node) }
 }
 
-spec fn can_extend(timing: Timing, ids: [Node], rules: [Edge]) -> Bool {
-  any whole: Timing { is_extension(whole, timing, ids, rules) }
+spec fn can_extend(own: Timing, ids: [Node], given: [Edge]) -> Bool {
+  any timing: Timing { keeps_all(timing, given) and agree(timing, own, ids) }
 }
 
-spec fn is_extension(whole: Timing, timing: Timing, ids: [Node], rules: [Edge]) -> Bool {
-  keeps_all(whole, rules) and every node, id in ids { whole.at(id) == timing.at(node) }
+pub proof fn nothing_stands_for_nothing(rules: [Edge]) {
+  require every timing: Timing { keeps_all(timing, rules) }
+  claim stand_for(rules, [], [])
+
+  prove every timing: Timing { keeps_all(timing, []) and agree(timing, timing, []) }
+
+  unfold stand_for(rules, [], [])
+}
+
+pub proof fn node_is_added(before: [Edge], after: [Edge], ids: [Node], given: [Edge], id: Node) {
+  require stand_for(before, ids, given),
+    every timing: Timing { keeps_all(timing, after) == keeps_all(timing, before) }
+  require not ids.has(id), every rule in given { rule.from != id and rule.to != id }
+  claim stand_for(after, ids + [id], given)
+
+  unfold stand_for(before, ids, given)
+  unfold stand_for(after, ids + [id], given)
+  prove every timing: Timing {
+    every own: Timing {
+      if agree(timing, own, ids + [id]) { agree(timing, own, ids) }
+    }
+  }
+
+  prove every own: Timing {
+    every timing: Timing {
+      if keeps_all(timing, given) and agree(timing, own, ids) { can_extend(own, ids + [id], given) }
+    }
+  } by {
+    moved = timing.with_time(id, own.at(ids.size))
+    prove keeps_all(moved, given) and agree(moved, own, ids + [id])
+  }
+}
+
+// `is_possible` is what the engine said of the new edge.
+pub proof fn rule_is_added(
+  before: [Edge],
+  after: [Edge],
+  ids: [Node],
+  given: [Edge],
+  edge: Edge,
+  rule: Edge,
+  is_possible: Bool,
+) {
+  require stand_for(before, ids, given)
+  require ids.get(edge.from) == rule.from, ids.get(edge.to) == rule.to, edge.weight == rule.weight
+  require every timing: Timing {
+    (is_possible and keeps_all(timing, after))
+      == (keeps_all(timing, before) and timing.gap(edge.from, edge.to) <= edge.weight)
+  }
+
+  claim if is_possible {
+    stand_for(after, ids, given + [rule])
+  } else {
+    not can_be_met(given + [rule])
+  }
+
+  unfold stand_for(before, ids, given)
+  unfold stand_for(after, ids, given + [rule])
+  prove every timing: Timing {
+    keeps_all(timing, given + [rule])
+      == (keeps_all(timing, given) and timing.gap(rule.from, rule.to) <= rule.weight)
+  }
+
+  prove every timing: Timing {
+    if keeps_all(timing, given + [rule]) {
+      agree(timing, picked(timing, ids), ids)
+        and keeps_all(picked(timing, ids), after)
+        and is_possible
+    }
+  }
+
+  prove every own: Timing {
+    every timing: Timing {
+      if is_possible
+          and keeps_all(own, after)
+          and keeps_all(timing, given)
+          and agree(timing, own, ids) {
+        keeps_all(timing, given + [rule])
+      }
+    }
+  }
+}
+
+pub proof fn given_can_be_met(rules: [Edge], ids: [Node], given: [Edge]) {
+  require stand_for(rules, ids, given), can_be_met(rules)
+  claim can_be_met(given)
+
+  unfold stand_for(rules, ids, given)
+}
+
+pub proof fn gap_is_as_given(
+  rules: [Edge],
+  ids: [Node],
+  given: [Edge],
+  from: Node,
+  to: Node,
+  gap: Int?,
+) {
+  require stand_for(rules, ids, given),
+    is_most(rules, from, to, gap),
+    from < ids.size,
+    to < ids.size
+  claim is_most(given, ids[from], ids[to], gap)
+
+  unfold stand_for(rules, ids, given)
+  prove every timing: Timing {
+    if keeps_all(timing, given) {
+      agree(timing, picked(timing, ids), ids) and keeps_all(picked(timing, ids), rules)
+    }
+  }
+
+  prove every bound: Bound {
+    if rules_imply(rules, from, to, bound.most) {
+      rules_imply(given, ids[from], ids[to], bound.most)
+    }
+  }
+
+  prove every bound: Bound {
+    if rules_imply(given, ids[from], ids[to], bound.most) {
+      rules_imply(rules, from, to, bound.most)
+    }
+  }
+}
+
+pub proof fn nodes_are_collected(
+  before: [Edge],
+  after: [Edge],
+  ids: [Node],
+  given: [Edge],
+  is_kept: [Bool],
+  kept: [Node],
+  new_ids: [Node],
+) {
+  require stand_for(before, ids, given), is_collected(before, after, [], is_kept)
+  require is_kept.size == ids.size, lists_kept(is_kept, kept)
+  require new_ids.size == kept.size, every number, node in kept { new_ids[number] == ids[node] }
+  claim stand_for(after, new_ids, given)
+
+  unfold stand_for(before, ids, given)
+  unfold is_collected(before, after, [], is_kept)
+  prove every timing: Timing {
+    every own: Timing {
+      if keeps_all(timing, given) and agree(timing, own, new_ids) { keeps_all(own, after) }
+    }
+  } by {
+    prove agree(timing, picked(timing, ids), ids)
+      and is_renumbered(picked(timing, ids), own, is_kept)
+      and keeps_all(picked(timing, ids), [])
+  }
+
+  prove every own: Timing {
+    if keeps_all(own, after) { can_extend(own, new_ids, given) }
+  } by {
+    spread = spread_out(own, is_kept)
+    prove keeps_all(spread, [])
+      and any middle: Timing { brings_back(middle, spread, before, [], is_kept) }
+    prove every middle: Timing {
+      every timing: Timing {
+        if brings_back(middle, spread, before, [], is_kept) and agree(timing, middle, ids) {
+          agree(timing, own, new_ids)
+        }
+      }
+    }
+  }
+
+  unfold stand_for(after, new_ids, given)
 }

@@ -8,6 +8,7 @@ import ./distances {
   is_within, lanes, near, plus, shorter, unlimited,
 }
 import ./graph { Weight }
+import ./timing { Timing }
 
 // A full table takes 4 MB. A larger one would be slower to keep up than the graph is to search.
 pub const max_hubs = 1024
@@ -63,12 +64,19 @@ pub spec fn HubTable.is_closed(self) -> Bool {
   }
 }
 
+// Whether a timing of the hubs keeps to every distance.
+pub spec fn HubTable.keeps(self, timing: Timing) -> Bool {
+  every a in 0..@size {
+    every b in 0..@size { is_within(timing.gap(a, b), @most(a, b)) }
+  }
+}
+
 // This holds until a call fails with `Outgrown`.
 pub spec fn HubTable.is_exact(self) -> Bool { @is_whole() and @is_closed() }
 
 pub inline fn HubTable.distance(self, from: Hub, to: Hub) -> Distance {
   claim exact(result) == @most(from, to)
-  claim if @is_exact() and from < @size and to < @size { is_distance(result) }
+  claim if @is_exact() and to < @size { from < @size and is_distance(result) }
 
   @strips[to / lanes][from][to % lanes]
 }
@@ -386,17 +394,32 @@ inline fn find_sources(
 
 // Returns a time for each hub, such that no two are further apart than their distance allows.
 pub simd fn HubTable.times(self) -> List<Weight> {
+  claim if @is_exact() { result.size == @size and @keeps(Timing { times: result }) }
+
   var times = List<Weight>()
-  for strip in @strips {
+  for at, strip in @strips {
+    invariant times.size == at * lanes
+      and every hub in 0..times.size { times[hub] == earliest(@strips[hub / lanes], hub % lanes) }
+
     var least = [Distance(0); lanes]
-    for row in strip {
+    for done, row in strip {
+      invariant every k in 0..lanes { least[k] == earliest(strip[..done], k) }
+
       for k in 0..lanes { least[k] = min(least[k], row[k]) }
     }
 
-    for time in least { times.push(time) }
+    spec before = times
+    for k, time in least {
+      invariant times.size == at * lanes + k
+        and before.is_prefix_of(times)
+        and every done in 0..k { times[at * lanes + done] == least[done] }
+
+      times.push(time)
+    }
   }
 
   times.truncate(@size)
+  proof if @is_exact() { earliest_times_fit(self, times) }
   times
 }
 

@@ -18,6 +18,7 @@ import ./numbering { keeps_held }
 import ./scene { Border, Link, Scene }
 import ./scene_collector { Remains, SceneCollector }
 import ./stage { Stage }
+import ./timing { Timing }
 
 // A scene's first few nodes may be tied only to hubs, which would look like the start of another.
 const min_scene_size = 8

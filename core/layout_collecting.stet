@@ -25,6 +25,8 @@ pub fn Layout.collect(
     @hub_nodes.map(node => is_held[node]),
     max_growth,
     search_limit,
+    proof_only([]),
+    proof_only(Timing { times: [] }),
   )
 
   @hub_graph = hub_graph

@@ -1,6 +1,8 @@
 // The nodes that a collection keeps stay in order, and are numbered from 0 again.
 
-import ./graph { Node, are_rising }
+import ./graph { Edge, Node, are_rising }
+import ./rules { keeps_all }
+import ./timing { Timing }
 
 // A kept node's number, once the others have gone.
 pub spec fn new_number(is_kept: [Bool], node: Int) -> Int {
@@ -41,4 +43,46 @@ pub spec fn lists_kept(is_kept: [Bool], kept: [Node]) -> Bool {
     and every node in 0..is_kept.size {
       if is_kept[node] { kept.get(new_number(is_kept, node)) == node }
     }
+}
+
+// Whether two timings agree on each kept node, which the second knows by its new number.
+pub spec fn is_renumbered(timing: Timing, smaller: Timing, is_kept: [Bool]) -> Bool {
+  every node in 0..is_kept.size {
+    if is_kept[node] { smaller.at(new_number(is_kept, node)) == timing.at(node) }
+  }
+}
+
+// Whether the kept nodes can have just the same times under the new rules as under the old. Any
+// rules that stay as they are, with the old numbers, are in `others`.
+pub spec fn is_collected(before: [Edge], after: [Edge], others: [Edge], is_kept: [Bool]) -> Bool {
+  opaque
+  every timing: Timing {
+    every smaller: Timing {
+      if is_renumbered(timing, smaller, is_kept) and keeps_all(timing, others) {
+        (if keeps_all(timing, before) { keeps_all(smaller, after) })
+          and if keeps_all(smaller, after) {
+            any whole: Timing { brings_back(whole, timing, before, others, is_kept) }
+          }
+      }
+    }
+  }
+}
+
+pub spec fn brings_back(
+  whole: Timing,
+  timing: Timing,
+  before: [Edge],
+  others: [Edge],
+  is_kept: [Bool],
+) -> Bool {
+  keeps_all(whole, before) and keeps_all(whole, others) and every node: Node {
+    is_kept.get(node) == false or whole.at(node) == timing.at(node)
+  }
+}
+
+// Gives each kept node the time that its new number has.
+pub spec fn spread_out(smaller: Timing, is_kept: [Bool]) -> Timing {
+  claim is_renumbered(result, smaller, is_kept)
+
+  Timing { times: range_list(0, is_kept.size).map(node => smaller.at(new_number(is_kept, node))) }
 }

@@ -5,11 +5,9 @@
 
 part proofs/regions
 
-import ./graph { Arc, Direction, Edge, Graph, Node, Weight, degree_is_at_least }
-import ./removal {
-  allows_rest, are_implied, avoid, can_place, has_edges, have_gone, is_cut, keeps_all, keeps_gaps,
-  stand_in,
-}
+import ./graph { Arc, Direction, Edge, Graph, Node, Weight, degree_is_at_least, has_edges }
+import ./removal { allows_rest, are_implied, can_place, have_gone, is_cut, keeps_timings, stand_in }
+import ./rules { fits_between, keeps_all, pairs_fit_together, rules_imply, rules_of }
 import ./search
 import ./timing { Bound, Timing, allows, are_good, implies, is_greatest_gap }
 
@@ -79,7 +77,7 @@ inline fn find_waiting(arcs: [Arc], edit is_waiting: [Bool], edit found: List<No
 pub fn remove(edit graph: Graph, times: [Weight], nodes: [Node], max_growth: Size) -> Bool {
   claim if result { have_gone(old graph, graph, nodes) } else { identical(graph, old graph) }
   claim graph.edge_count <= old graph.edge_count + if nodes.is_empty() { 0 } else { max_growth }
-  claim if result and are_good(old graph, times) { keeps_gaps(old graph, graph, nodes) }
+  claim if result and are_good(old graph, times) { keeps_timings(old graph, graph, nodes) }
 
   region = Region.new(graph, nodes)
 

@@ -1,26 +1,8 @@
 // What it takes to replace some nodes by edges, without changing a gap between the others.
 
-part proofs/removal
-
-import ./graph { Direction, Edge, Graph, Node }
-import ./timing { Bound, Timing, allows, implies, implies_around }
-
-// Whether the two graphs put the same limits on how long after `from` `to` can be.
-pub spec fn have_same_gap(a: Graph, b: Graph, from: Int, to: Int) -> Bool {
-  every bound: Bound {
-    implies(a, from, to, bound.most) == implies(b, from, to, bound.most)
-  }
-}
-
-pub spec fn has_edges(graph: Graph, node: Node) -> Bool {
-  any other: Node {
-    graph.limit(node, other) is not none or graph.limit(other, node) is not none
-  }
-}
-
-pub spec fn keeps_all(timing: Timing, edges: [Edge]) -> Bool {
-  every edge in edges { timing.gap(edge.from, edge.to) <= edge.weight }
-}
+import ./graph { Direction, Edge, Graph, Node, has_edges }
+import ./rules { keeps_all }
+import ./timing { Timing, allows, implies }
 
 // How many of the edges the graph would have to add, and not just tighten.
 pub spec fn new_count(graph: Graph, edges: [Edge]) -> Int {
@@ -99,16 +81,20 @@ pub spec fn have_gone(before: Graph, after: Graph, gone: [Node]) -> Bool {
   }
 }
 
-// Whether no timing has been ruled out, and every gap between the nodes that stay is the same.
-pub spec fn keeps_gaps(before: Graph, after: Graph, gone: [Node]) -> Bool {
-  (every timing: Timing {
-    if allows(before, timing) { allows(after, timing) }
-  })
-    and every from: Node {
-      every to: Node {
-        gone.has(from) or gone.has(to) or have_same_gap(before, after, from, to)
-      }
-    }
+// Whether `after` means just what's left of `before` without some nodes, and the new edges.
+pub spec fn is_replaced(before: Graph, after: Graph, gone: [Node], edges: [Edge]) -> Bool {
+  every timing: Timing {
+    allows(after, timing) == (allows_rest(before, timing, gone) and keeps_all(timing, edges))
+  }
+}
+
+// Whether no timing has been ruled out, and any that's allowed now has room for the nodes that
+// went.
+pub spec fn keeps_timings(before: Graph, after: Graph, gone: [Node]) -> Bool {
+  every timing: Timing {
+    (if allows(before, timing) { allows(after, timing) })
+      and if allows(after, timing) { can_place(before, timing, gone) }
+  }
 }
 
 // Adds the edges that replace some nodes, to a graph that has just lost those nodes' own.
@@ -121,7 +107,7 @@ pub inline fn bridge(
   proved require is_cut(before, graph, gone), avoid(before, gone, edges)
   claim have_gone(before, graph, gone)
   claim graph.edge_count <= old graph.edge_count + new_count(before, edges)
-  claim if stand_in(before, gone, edges) { keeps_gaps(before, graph, gone) }
+  claim is_replaced(before, graph, gone, edges)
 
   for at, edge in edges {
     invariant have_gone(before, graph, gone)
@@ -142,19 +128,6 @@ pub inline fn bridge(
     prove every timing: Timing {
       allows(graph, timing)
         == (allows(previous, timing) and timing.gap(edge.from, edge.to) <= edge.weight)
-    }
-  }
-
-  proof if stand_in(before, gone, edges) { standing_in_keeps_gaps(before, graph, gone, edges) }
-}
-
-// Whether a timing keeps to each join of an edge into a node with one that leaves it.
-pub spec fn keeps_joins(graph: Graph, timing: Timing, node: Node) -> Bool {
-  every from: Node {
-    every to: Node {
-      if graph.limit(from, node) is some(first) and graph.limit(node, to) is some(second) {
-        timing.gap(from, to) <= first + second
-      }
     }
   }
 }

@@ -5,22 +5,23 @@
 
 import ./graph { Direction, Graph, Node, Weight }
 
-// A time for every node. The times have no limit on their size.
-pub spec data Timing { times: List<Int> }
+// A time for every node, with no limit on its size. Those past the end of the list are at `beyond`.
+pub spec data Timing { times: List<Int>, beyond: Int = 0 }
 
-pub spec fn Timing.at(self, node: Int) -> Int { @times.get(node) else 0 }
+pub spec fn Timing.at(self, node: Int) -> Int { @times.get(node) else @beyond }
 
 pub spec fn Timing.gap(self, from: Int, to: Int) -> Int { @at(to) - @at(from) }
 
 pub spec fn Timing.with_time(self, node: Node, time: Int) -> Timing {
+  opaque
+
   claim every other: Node {
     result.at(other) == if other == node { time } else { @at(other) }
   }
 
-  Timing {
-    times: range_list(0, max(@times.size, node + 1))
-      .map(at => if at == node { time } else { @at(at) }),
-  }
+  times =
+    range_list(0, max(@times.size, node + 1)).map(at => if at == node { time } else { @at(at) })
+  Timing { times, beyond: @beyond }
 }
 
 // Whether a timing keeps to every edge.
@@ -129,27 +130,4 @@ pub proof fn own_gap_is_zero(graph: Graph, timing: Timing, node: Int) {
 
   gap_to_itself(graph, node, none)
   reached_is_greatest(graph, timing, node, node, 0)
-}
-
-// Two graphs that put the same limits on a gap give the same answer for it.
-pub proof fn greatest_gap_is_unique(
-  a: Graph,
-  from: Int,
-  to: Int,
-  gap: Int?,
-  b: Graph,
-  b_from: Int,
-  b_to: Int,
-  b_gap: Int?,
-) {
-  require is_greatest_gap(a, from, to, gap), is_greatest_gap(b, b_from, b_to, b_gap)
-  require every bound: Bound {
-    implies(a, from, to, bound.most) == implies(b, b_from, b_to, bound.most)
-  }
-
-  claim gap == b_gap
-
-  (first, second) = (Bound { most: gap else 0 }, Bound { most: b_gap else 0 })
-  prove implies(a, from, to, first.most) == implies(b, b_from, b_to, first.most)
-  prove implies(a, from, to, second.most) == implies(b, b_from, b_to, second.most)
 }

@@ -182,3 +182,28 @@ spec fn HubTable.has_columns(self, before: HubTable, kept: [Hub], column: Int, r
     }
   }
 }
+
+spec fn earliest(rows: [[Distance; lanes]], lane: Lane) -> Int {
+  claim result <= 0 and every row in rows { result <= row[lane] }
+  claim result == 0 or any row in rows { result == row[lane] }
+
+  row = rows.last() else return 0
+  min(earliest(rows[..rows.size - 1], lane), row[lane])
+}
+
+proof fn earliest_times_fit(hubs: HubTable, times: [Weight]) {
+  require hubs.is_exact(), times.size == hubs.size
+  require every hub in 0..hubs.size {
+    times[hub] == earliest(hubs.strips[hub / lanes], hub % lanes)
+  }
+
+  claim hubs.keeps(Timing { times })
+
+  prove every a in 0..hubs.size {
+    every b in 0..hubs.size { times[b] <= hubs.cell(a, b) }
+  }
+
+  prove every b in 0..hubs.size {
+    times[b] == 0 or any a in 0..hubs.size { times[b] == hubs.cell(a, b) }
+  }
+}

@@ -175,21 +175,16 @@ proof fn crossings_leave_room(
     prove not implies(region.graph, a, b, bound.most)
   }
 
-  removal.pairs_fit_together(
-    region.graph,
-    possible,
-    target,
-    region.entries.values(),
-    region.exits.values(),
-  )
+  (rules, entries, exits) = (rules_of(region.graph), region.entries.values(), region.exits.values())
+  prove every a in entries {
+    every b in exits { not rules_imply(rules, a, b, target.gap(a, b) - 1) }
+  } by {
+    prove not implies(region.graph, a, b, target.gap(a, b) - 1)
+  }
+
+  pairs_fit_together(rules, possible, entries, target, exits, target)
   prove every inner: Timing {
-    if removal.fits_between(
-      region.graph,
-      inner,
-      target,
-      region.entries.values(),
-      region.exits.values(),
-    ) {
+    if fits_between(rules, inner, entries, target, exits, target) {
       can_place(whole, outside, nodes)
     }
   } by {
@@ -215,6 +210,7 @@ proof fn inner_times_fit(
     times: range_list(0, max(outside.times.size, whole.node_count())).map(node => {
       if region.inside.get(node) is some(local) { inner.at(local) } else { outside.at(node) }
     }),
+    beyond: outside.beyond,
   }
 
   prove every node: Node { nodes.has(node) or joined.at(node) == outside.at(node) }
