@@ -116,5 +116,10 @@ pub spec fn near(distance: Int) -> Int? {
   if distance < far / 2 { distance } else { none }
 }
 
+// Whether a number could be the sum of that many distances. It's then nowhere near `far / 2`.
+pub spec fn is_sum(distance: Int, count: Int) -> Bool {
+  -(count << 40) <= distance <= count << 40 or distance >= far - (count << 40)
+}
+
 // The shortest distance to some node and back from it. Each is near `far` if there's no path.
 pub data RoundTrip { there: Int = far, back: Int = far }

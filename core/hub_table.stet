@@ -8,6 +8,7 @@ import ./distances {
   is_within, lanes, near, plus, shorter, unlimited,
 }
 import ./graph { Weight }
+import ./matrix { Matrix }
 import ./timing { Timing }
 
 // A full table takes 4 MB. A larger one would be slower to keep up than the graph is to search.

@@ -11,6 +11,7 @@ import ./distances {
   Distance, Extended, Leg, Outgrown, Step, exact, is_distance, is_leg, is_within, lanes,
   longest_step, near, plus, shorter, unlimited, widen,
 }
+import ./matrix { Matrix }
 
 pub const max_slots = 128
 const max_strips = max_slots / lanes

@@ -4,7 +4,7 @@ import ./distances { is_near }
 
 const hub_count = 4
 
-fn near(distance: Int) -> i128? {
+fn limited(distance: Int) -> i128? {
   if is_near(distance) { i128(distance) } else { none }
 }
 
@@ -38,14 +38,14 @@ test "a scene's distances agree with the model, on the stage and after it" (seed
     for from, a in stage.scene.nodes {
       alone.add_event()
       for to, b in stage.scene.nodes {
-        expect near(stage.distance(Slot(from), Slot(to))) == model.most(a, b)
+        expect limited(stage.distance(Slot(from), Slot(to))) == model.most(a, b)
       }
     }
 
     stage.publish(edit hubs)
     for from in 0..hub_count {
       for to in 0..hub_count {
-        expect near(distances.widen(hubs.distance(Hub(from), Hub(to)))) == model.most(from, to)
+        expect limited(distances.widen(hubs.distance(Hub(from), Hub(to)))) == model.most(from, to)
       }
     }
 
@@ -58,7 +58,8 @@ test "a scene's distances agree with the model, on the stage and after it" (seed
     }
 
     for slot, trip in scene.trips_from(0)[..scene.nodes.size] {
-      expect near(trip.there) == alone.most(0, slot) and near(trip.back) == alone.most(slot, 0)
+      expect limited(trip.there) == alone.most(0, slot)
+        and limited(trip.back) == alone.most(slot, 0)
     }
   }
 }

@@ -207,3 +207,18 @@ proof fn earliest_times_fit(hubs: HubTable, times: [Weight]) {
     times[b] == 0 or any a in 0..hubs.size { times[b] == hubs.cell(a, b) }
   }
 }
+
+pub spec fn HubTable.matrix(self) -> Matrix {
+  opaque
+
+  claim result.size == @size and every a in 0..@size {
+    every b in 0..@size { result.most(a, b) == @most(a, b) }
+  }
+
+  claim if @is_closed() { result.is_closed() }
+
+  Matrix {
+    size: @size,
+    rows: range_list(0, @size).map(a => range_list(0, @size).map(b => @most(a, b))),
+  }
+}

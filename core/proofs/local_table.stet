@@ -148,3 +148,18 @@ proof fn edge_keeps_it_closed(
     after.has_edge(before, from, to, weight)
   claim after.is_closed()
 }
+
+pub spec fn LocalTable.matrix(self) -> Matrix {
+  opaque
+
+  claim result.size == @size and every a in 0..@size {
+    every b in 0..@size { result.most(a, b) == @most(a, b) }
+  }
+
+  claim if @is_closed() { result.is_closed() }
+
+  Matrix {
+    size: @size,
+    rows: range_list(0, @size).map(a => range_list(0, @size).map(b => @most(a, b))),
+  }
+}
