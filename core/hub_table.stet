@@ -88,7 +88,11 @@ pub simd fn HubTable.add_hub(edit self, ties: [(Hub, RoundTrip)] = []) -> Hub fa
   spec is_valid = (old self).is_exact() and every tie in ties { tie.0 < old @size }
   claim if succeeds { result == old @size and @size == old @size + 1 }
   claim if succeeds and is_valid { @is_whole() and @has_hub(old self, ties) }
-  claim if succeeds and is_valid and ties.is_empty() { @is_exact() }
+  claim if succeeds and is_valid and (old self).allows_ties(ties) {
+    @is_exact() and every timing: Timing {
+      @keeps(timing) == ((old self).keeps(timing) and keeps_ties(timing, result, ties))
+    }
+  }
 
   hub = Hub.of(@size) else fail Outgrown {}
   @make_room()
@@ -127,9 +131,27 @@ pub simd fn HubTable.add_hub(edit self, ties: [(Hub, RoundTrip)] = []) -> Hub fa
     prove every a in 0..hub { roomy.way_in(ties, a) == (old self).way_in(ties, a) } by {
       ways_in_agree(roomy, old self, ties, a)
     }
+
+    if (old self).allows_ties(ties) { hub_keeps_it_closed(old self, self, ties) }
   }
 
   hub
+}
+
+// Whether the table already allows for each path through a hub with these ties.
+pub spec fn HubTable.allows_ties(self, ties: [(Hub, RoundTrip)]) -> Bool {
+  every a in ties {
+    every b in ties {
+      is_within(@most(a.0, b.0), plus(near(a.1.back), near(b.1.there)))
+    }
+  }
+}
+
+pub spec fn keeps_ties(timing: Timing, hub: Hub, ties: [(Hub, RoundTrip)]) -> Bool {
+  every tie in ties {
+    is_within(timing.gap(hub, tie.0), near(tie.1.there))
+      and is_within(timing.gap(tie.0, hub), near(tie.1.back))
+  }
 }
 
 // Whether the newest hub's distances are the shortest by way of its ties, and no other has changed.
@@ -146,11 +168,20 @@ pub spec fn HubTable.has_hub(self, before: HubTable, ties: [(Hub, RoundTrip)]) -
 }
 
 pub spec fn HubTable.way_in(self, ties: [(Hub, RoundTrip)], from: Int) -> Int? {
+  claim every tie in ties {
+    is_within(result, plus(@most(from, tie.0), near(tie.1.back)))
+  }
+
+  claim result is none or any tie in ties { result == plus(@most(from, tie.0), near(tie.1.back)) }
+
   (other, trip) = ties.last() else return none
   shorter(@way_in(ties[..ties.size - 1], from), plus(@most(from, other), near(trip.back)))
 }
 
 pub spec fn HubTable.way_out(self, ties: [(Hub, RoundTrip)], to: Int) -> Int? {
+  claim every tie in ties { is_within(result, plus(near(tie.1.there), @most(tie.0, to))) }
+  claim result is none or any tie in ties { result == plus(near(tie.1.there), @most(tie.0, to)) }
+
   (other, trip) = ties.last() else return none
   shorter(@way_out(ties[..ties.size - 1], to), plus(near(trip.there), @most(other, to)))
 }

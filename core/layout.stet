@@ -6,19 +6,24 @@
 //
 // Any call that fails with `Outgrown` leaves the tables useless, but `edges` is still right.
 
-part layout_collecting
+part layout_collecting, proofs/layout, proofs/layout_timings
 
 import ./collector
-import ./distances { Outgrown, RoundTrip, Step, is_near, widen }
-import ./graph { Direction, Edge, Graph, Node, Weight }
+import ./distances { Outgrown, RoundTrip, Step, is_near, is_sum, is_within, near, plus, widen }
+import ./graph { Edge, Graph, Direction, Node, Weight }
 import ./guide { Guide }
-import ./hub_table { Hub, HubTable }
-import ./local_table { Slot }
+import ./hub_table { Hub, HubTable, keeps_ties, max_hubs }
+import ./local_table { Slot, max_slots }
+import ./matrix { Matrix, distance_is_most, longest, lowered_is_kept }
 import ./numbering { keeps_held }
-import ./scene { Border, Link, Scene }
+import ./rules {
+  can_be_met, fits_between, implies_all, is_most, keeps_all, pairs_fit_together, picked,
+  rules_imply, rules_of, slack_rules_can_go,
+}
+import ./scene { Border, Link, Scene, are_distinct, is_shortest }
 import ./scene_collector { Remains, SceneCollector }
 import ./stage { Stage }
-import ./timing { Timing }
+import ./timing { Bound, Timing, allows }
 
 // A scene's first few nodes may be tied only to hubs, which would look like the start of another.
 const min_scene_size = 8
@@ -49,13 +54,32 @@ pub type Layout {
 
 // Makes a layout with no edges, whose first nodes are hubs.
 pub fn Layout.new(node_count: Size, hub_count: Size) -> Layout fails Outgrown {
+  claim if succeeds {
+    result.is_ready()
+      and result.node_count() == node_count
+      and every timing: Timing { result.allows(timing) }
+  }
+
   var layout = Layout { places: List.filled(node_count, Place.loose) }
-  for node in 0..hub_count { layout.make_hub(node, layout.hubs.add_hub()) }
+  for node in 0..hub_count {
+    invariant layout.places.size == node_count and layout.has_only_hubs(node)
+
+    spec before = layout
+    layout.make_hub(node, layout.hubs.add_hub())
+    prove every timing: Timing { layout.hubs.keeps(timing) == before.hubs.keeps(timing) }
+  }
+
   layout
 }
 
 // Lays out a possible graph, by adding each node's edges with older nodes as a planner would have.
 pub fn Layout.of(graph: Graph, hub_count: Size) -> Layout fails Outgrown {
+  claim if succeeds {
+    result.is_ready()
+      and result.node_count() == graph.node_count()
+      and every timing: Timing { result.allows(timing) == allows(graph, timing) }
+  }
+
   // Weights that are too large are found before any memory is spent on the tables.
   for node in 0..graph.node_count() {
     for arc in graph.arcs(node, :outgoing) { _ = distances.step(arc.weight) }
@@ -63,33 +87,70 @@ pub fn Layout.of(graph: Graph, hub_count: Size) -> Layout fails Outgrown {
 
   var layout = Layout.new(graph.node_count(), hub_count)
   for node in 0..graph.node_count() {
-    for direction in Direction.all {
-      for at, arc in graph.arcs(node, direction) {
-        if arc.other < node and not layout.constrain(graph.edge(node, direction, at)) {
-          panic("the graph is possible")
-        }
-      }
-    }
+    invariant layout.is_ready() and layout.node_count() == graph.node_count()
+    invariant every timing: Timing { layout.allows(timing) == allows_first(graph, node, timing) }
+
+    layout.add_older_edges(graph, node, :outgoing)
+    layout.add_older_edges(graph, node, :incoming)
   }
 
   layout
 }
 
+fn Layout.add_older_edges(edit self, graph: Graph, node: Node, direction: Direction)
+    fails Outgrown {
+  proved require @is_ready(), @node_count() == graph.node_count()
+  claim if succeeds {
+    @is_ready() and @node_count() == graph.node_count() and every timing: Timing {
+      @allows(timing)
+        == ((old self).allows(timing)
+          and every other in 0..node { keeps_along(graph, direction, node, other, timing) })
+    }
+  }
+
+  for at, arc in graph.arcs(node, direction) {
+    invariant @is_ready() and @node_count() == graph.node_count()
+    invariant every timing: Timing {
+      @allows(timing)
+        == ((old self).allows(timing) and every done in graph.arcs(node, direction)[..at] {
+          done.other >= node or keeps_along(graph, direction, node, done.other, timing)
+        })
+    }
+
+    if arc.other < node and not @constrain(Edge.along(direction, node, arc.other, arc.weight)) {
+      panic("the graph is possible")
+    }
+  }
+}
+
 pub fn Layout.node_count(self) -> Size { @places.size }
 
-pub fn Layout.add_node(edit self) { @places.push(:loose) }
+pub fn Layout.add_node(edit self) {
+  proved require @is_ready()
+  claim @is_ready() and @node_count() == (old self).node_count() + 1
+  claim every timing: Timing { @allows(timing) == (old self).allows(timing) }
+
+  @places.push(:loose)
+}
 
 pub fn Layout.edge_count(self) -> Size {
   @hub_graph.edge_count + @finished_link_count + @stage.scene.link_count()
 }
 
 pub fn Layout.edges(self) -> List<Edge> {
+  claim every edge: Edge { result.has(edge) == @has_rule(edge) }
+
   var edges = @hub_graph.edges()
-  for edit edge in edges {
-    (edge.from, edge.to) = (@hub_nodes[edge.from], @hub_nodes[edge.to])
+    .map(edge => Edge { ..edge, from: @hub_nodes[edge.from], to: @hub_nodes[edge.to] })
+  prove every edge: Edge { edges.has(edge) == @has_hub_rule(edge) }
+  for at, scene in @scenes {
+    invariant every edge: Edge {
+      edges.has(edge) == (@has_hub_rule(edge) or any done in @scenes[..at] { done.has_rule(edge) })
+    }
+
+    scene.list_edges(edit edges)
   }
 
-  for scene in @scenes { scene.list_edges(edit edges) }
   @stage.scene.list_edges(edit edges)
   edges.extend(@carried)
   edges
@@ -97,13 +158,16 @@ pub fn Layout.edges(self) -> List<Edge> {
 
 // Adds a constraint. Returns false if it contradicts the others.
 pub fn Layout.constrain(edit self, edge: Edge) -> Bool fails Outgrown {
+  proved require @is_ready()
+  claim if succeeds { @has_rule_added(old self, edge, result) } else { @means_same(old self) }
+
   if edge.from == edge.to { return edge.weight >= 0 }
 
   weight = distances.step(edge.weight)
   @work_allowed += work_per_edge
   if @staged_slot(edge.from) is some(from) and @staged_slot(edge.to) is some(to) {
     @stranger = none
-    return @stage.link(Link { from, to, weight })
+    return @link(from, to, weight)
   }
 
   @bring_in(edge.from, edge.to, weight)
@@ -115,6 +179,13 @@ inline fn Layout.staged_slot(self, node: Node) -> Slot? {
 
 // Adds a constraint that has at least one end off the stage.
 fn Layout.bring_in(edit self, from: Node, to: Node, weight: Step) -> Bool fails Outgrown {
+  proved require @is_ready(), from != to
+  claim if succeeds {
+    @has_rule_added(old self, Edge { from, to, weight }, result)
+  } else {
+    @means_same(old self)
+  }
+
   // A carried node's hubs all have to fit on the next stage, so a full one carries nothing.
   if not @stage.has_room() {
     @end_scene(carrying: none)
@@ -124,46 +195,127 @@ fn Layout.bring_in(edit self, from: Node, to: Node, weight: Step) -> Bool fails 
     @end_scene_before(from)
   }
 
-  for node in [from, to] {
-    if @places[node] is :inside(slot, scene) and scene < @scenes.size { @promote(scene, slot) }
+  @make_available(from)
+  @make_available(to)
+  @place_edge(from, to, weight)
+}
+
+// Makes a hub of a node, if it's in a finished scene.
+inline fn Layout.make_available(edit self, node: Node) fails Outgrown {
+  proved require @is_ready()
+  claim @means_same(old self)
+  claim if succeeds {
+    @is_ready() and @is_available(node) and every other: Node {
+      if (old self).is_available(other) { @is_available(other) }
+    }
   }
 
-  @place_edge(from, to, weight)
+  if @places[node] is :inside(slot, scene) and scene < @scenes.size { @promote(scene, slot) }
 }
 
 // Adds a constraint that has neither end in a finished scene, and that the stage has room for.
 fn Layout.place_edge(edit self, from: Node, to: Node, weight: Step) -> Bool fails Outgrown {
+  proved require @is_exact(), from != to, @is_available(from), @is_available(to)
+  claim @is_on_same_scene(old self)
+  claim if succeeds {
+    @has_gained(old self, from, to, weight, result)
+  } else {
+    @has_same_rules(old self)
+  }
+
   match (@places[from], @places[to]) {
     (:hub(from_hub), :hub(to_hub)) => @constrain_hubs(from_hub, to_hub, weight)
     (:hub(hub), other) => {
-      from_slot = @stage.border_slot(hub, from, @hubs)
+      from_slot = @border_slot(hub, from)
       to_slot = @slot_for(to)
       if other is :loose { @stranger = to_slot }
-      @stage.link(Link { from: from_slot, to: to_slot, weight })
+      @link(from_slot, to_slot, weight)
     }
     (other, :hub(hub)) => {
-      to_slot = @stage.border_slot(hub, to, @hubs)
+      to_slot = @border_slot(hub, to)
       from_slot = @slot_for(from)
       if other is :loose { @stranger = from_slot }
-      @stage.link(Link { from: from_slot, to: to_slot, weight })
+      @link(from_slot, to_slot, weight)
     }
     else => {
       @stranger = none
-      @stage.link(Link { from: @slot_for(from), to: @slot_for(to), weight })
+      from_slot = @slot_for(from)
+      to_slot = @slot_for(to)
+      @link(from_slot, to_slot, weight)
     }
   }
 }
 
+inline fn Layout.link(edit self, from: Slot, to: Slot, weight: Step) -> Bool fails Outgrown {
+  proved require @is_exact(), from != to, max(from, to) < @stage.scene.nodes.size
+  proved require (@stranger != from or @stage.scene.is_border(to))
+    and (@stranger != to or @stage.scene.is_border(from))
+  claim @is_on_same_scene(old self)
+  claim if succeeds {
+    @has_gained(
+      old self,
+      (old @stage).scene.node(from),
+      (old @stage).scene.node(to),
+      weight,
+      result,
+    )
+  } else {
+    @has_same_rules(old self)
+  }
+
+  is_possible = @stage.link(Link { from, to, weight })
+  proof if is_possible {
+    stage_has_changed(old self, self, @stage.scene.node(from), @stage.scene.node(to), weight)
+  }
+
+  is_possible
+}
+
+inline fn Layout.border_slot(edit self, hub: Hub, node: Node) -> Slot fails Outgrown {
+  proved require @is_exact(), @hub_nodes.get(hub) == node
+  claim @is_on_same_scene(old self) and @has_same_rules(old self)
+  claim if succeeds {
+    @has_staged(old self, node, result) and @stage.scene.borders.has(Border { slot: result, hub })
+  }
+
+  slot = @stage.border_slot(hub, node, @hubs)
+  proof stage_has_changed(old self, self, 0, 0, 0)
+  slot
+}
+
 // Returns the slot of a node that's on the stage or loose.
 inline fn Layout.slot_for(edit self, node: Node) -> Slot fails Outgrown {
+  proved require @is_exact(), @is_available(node), @places.get(node) is not some(:hub(_))
+  claim @is_on_same_scene(old self) and @has_same_rules(old self)
+  claim if succeeds {
+    @has_staged(old self, node, result)
+      and @staged(node) == result
+      and (every other: Node {
+        other == node or @places.get(other) == (old @places).get(other)
+      })
+      and if (old @places).get(node) is some(:loose) {
+        every link in @stage.scene.links { link.from != result and link.to != result }
+      }
+  }
+
   if @places[node] is :inside(slot, _) { return slot }
 
   slot = @stage.add_node(node)
   @places[node] = :inside(slot, u32.of(@scenes.size) else fail Outgrown {})
+  proof stage_has_changed(old self, self, 0, 0, 0)
   slot
 }
 
 fn Layout.constrain_hubs(edit self, from: Hub, to: Hub, weight: Step) -> Bool fails Outgrown {
+  proved require @is_exact(), from != to, max(from, to) < @hubs.size
+  claim @is_on_same_scene(old self)
+  claim if succeeds {
+    @has_gained(old self, (old self).hub_node(from), (old self).hub_node(to), weight, result)
+  } else {
+    @has_same_rules(old self)
+  }
+
+  spec var before = self
   if weight >= @hubs.distance(from, to) {
     // It's implied, so it changes no distance.
   } else if @stage.scene.nodes.is_empty() {
@@ -171,18 +323,23 @@ fn Layout.constrain_hubs(edit self, from: Hub, to: Hub, weight: Step) -> Bool fa
     @hubs.tighten(from, to, weight)
     @check_work()
   } else {
-    from_slot = @stage.border_slot(from, @hub_nodes[from], @hubs)
-    to_slot = @stage.border_slot(to, @hub_nodes[to], @hubs)
+    from_slot = @border_slot(from, @hub_nodes[from])
+    to_slot = @border_slot(to, @hub_nodes[to])
+    spec before = self
     if not @stage.limit(from_slot, to_slot, weight) { return false }
   }
 
   @hub_graph.tighten(Edge { from, to, weight })
+  proof hub_edge_is_added(before, self, from, to, weight)
   true
 }
 
 // A loose node is about to be tied to `neighbor`. This ends the scene if the two seem to belong to
 // a new one. A wrong guess costs only time, since a finished scene's node can be made a hub.
 inline fn Layout.end_scene_before(edit self, neighbor: Node) fails Outgrown {
+  proved require @is_ready()
+  claim @means_same(old self) and if succeeds { @is_ready() }
+
   if @stranger is none and @places[neighbor] is not :loose { return }
   if @stage.scene.nodes.size - @stage.scene.borders.size <= min_scene_size { return }
   if @staged_slot(neighbor) is some(slot) and slot != @stranger { return }
@@ -191,6 +348,43 @@ inline fn Layout.end_scene_before(edit self, neighbor: Node) fails Outgrown {
 
 // Finishes the stage's scene. A node that's tied only to hubs may be carried into the next one.
 fn Layout.end_scene(edit self, carrying: Slot?) fails Outgrown {
+  proved require @is_ready(), carrying is none or carrying == @stranger
+  claim @means_same(old self)
+  claim if succeeds {
+    @is_ready() and if carrying is none { @stage.is_empty() }
+  }
+
+  @strike_stage(carrying)
+  spec struck = self
+  for at in 0..@carried.size {
+    invariant @is_exact() and @is_on_same_scene(struck) and (at > 0 or identical(self, struck))
+    invariant every timing: Timing {
+      (@has_placed(timing) == (struck.has_placed(timing) and keeps_all(timing, @carried[..at])))
+        and if @knows(timing) { keeps_all(timing, @carried[..at]) }
+    }
+
+    Edge { from, to, weight } = @carried[at]
+    if not @place_edge(from, to, Step(weight)) { panic("a carried edge was possible before") }
+  }
+
+  spec placed = self
+  @carried.clear()
+  proof carried_edges_are_placed(placed, self)
+}
+
+// Moves the stage's scene to the finished ones, and the carried node's edges to `carried`.
+inline fn Layout.strike_stage(edit self, carrying: Slot?) fails Outgrown {
+  proved require @is_ready(), carrying is none or carrying == @stranger
+  claim @means_same(old self)
+  claim if succeeds {
+    @is_exact()
+      and @stage.is_empty()
+      and (carrying is not none or @carried.is_empty())
+      and every edge in @carried {
+        edge.from != edge.to and @is_available(edge.from) and @is_available(edge.to)
+      }
+  }
+
   @stage.publish(edit @hubs)
   @check_work()
   var scene = @stage.strike()
@@ -202,24 +396,37 @@ fn Layout.end_scene(edit self, carrying: Slot?) fails Outgrown {
   @finished_link_count += scene.link_count()
   @scenes.push(scene)
   @stranger = none
-  for at in 0..@carried.size {
-    Edge { from, to, weight } = @carried[at]
-    if not @place_edge(from, to, Step(weight)) { panic("a carried edge was possible before") }
-  }
-
-  @carried.clear()
+  proof scene_is_finished(old self, self, carrying)
 }
 
 // Makes a hub of a node in a finished scene.
 fn Layout.promote(edit self, number: Size, slot: Slot) fails Outgrown {
+  proved require @is_ready(),
+    number < @scenes.size,
+    @is_at(@scenes[number].node(slot), slot, number)
+  claim @means_same(old self)
+  claim if succeeds { @is_ready() and @has_promoted(old self, number, slot) }
+
   trips = @scenes[number].trips_from(slot)
-  hub = @hubs.add_hub(@scenes[number].borders.map(border => (border.hub, trips[border.slot])))
+  ties = @scenes[number].borders.map(border => (border.hub, trips[border.slot]))
+  proof ties_are_allowed(self, number, slot, ties)
+  hub = @hubs.add_hub(ties)
   @check_work()
   @make_hub(@scenes[number].nodes[slot], hub)
-  for edge in @scenes[number].add_border(Border { slot, hub }) {
+  edges = @scenes[number].add_border(Border { slot, hub })
+  spec parted = self
+  for at, edge in edges {
+    invariant @hub_graph.node_count() == parted.hub_graph.node_count()
+    invariant every timing: Timing {
+      @keeps_hub_rules(timing)
+        == (parted.keeps_hub_rules(timing) and keeps_all(timing, edges[..at]))
+    }
+
     @hub_graph.tighten(Edge { ..edge, from: @hub_of(edge.from), to: @hub_of(edge.to) })
     @finished_link_count -= 1
   }
+
+  proof node_is_promoted(old self, self, number, slot, ties, edges)
 }
 
 fn Layout.make_hub(edit self, node: Node, hub: Hub) {

@@ -34,6 +34,18 @@ pub spec fn Scene.rule(self, link: Link) -> Edge {
   Edge { from: @node(link.from), to: @node(link.to), weight: link.weight }
 }
 
+pub spec fn Scene.rules(self, links: [Link]) -> [Edge] {
+  opaque
+
+  claim every edge: Edge {
+    result.has(edge) == any link in links { @rule(link) == edge }
+  }
+
+  claim every timing: Timing { keeps_all(timing, result) == @keeps(timing, links) }
+
+  links.map(link => @rule(link))
+}
+
 // Whether a timing of the whole network keeps to some of the scene's links.
 pub spec fn Scene.keeps(self, timing: Timing, links: [Link]) -> Bool {
   every link in links { timing.gap(@node(link.from), @node(link.to)) <= link.weight }
@@ -49,6 +61,12 @@ pub spec fn Scene.slot_rules(self) -> [Edge] { rules_between(@links) }
 
 pub spec fn rules_between(links: [Link]) -> [Edge] {
   opaque
+
+  claim every rule in result {
+    any link in links {
+      rule.from == link.from and rule.to == link.to and rule.weight == link.weight
+    }
+  }
 
   claim every timing: Timing {
     keeps_all(timing, result)
@@ -68,6 +86,10 @@ pub spec fn Scene.has_evidence(self) -> Bool {
 
 pub spec fn Scene.is_border(self, slot: Int) -> Bool {
   any border in @borders { border.slot == slot }
+}
+
+pub spec fn Scene.is_between_hubs(self, link: Link) -> Bool {
+  @is_border(link.from) and @is_border(link.to)
 }
 
 pub spec fn are_distinct(links: [Link]) -> Bool { links.all_distinct(link => (link.from, link.to)) }
@@ -205,7 +227,7 @@ pub fn Scene.add_border(edit self, border: Border) -> List<Edge> {
   claim @nodes == old @nodes
     and @borders == old @borders + [border]
     and identical(@evidence, old @evidence)
-  claim @has_lost(old self, result, link => @is_border(link.from) and @is_border(link.to))
+  claim @has_lost(old self, result, link => @is_between_hubs(link))
 
   @borders.push(border)
   var is_hub = [false; max_slots]

@@ -222,3 +222,38 @@ pub spec fn HubTable.matrix(self) -> Matrix {
     rows: range_list(0, @size).map(a => range_list(0, @size).map(b => @most(a, b))),
   }
 }
+
+proof fn hub_keeps_it_closed(before: HubTable, after: HubTable, ties: [(Hub, RoundTrip)]) {
+  hub = before.size
+
+  require before.is_closed(), before.allows_ties(ties), every tie in ties { tie.0 < hub }
+  require after.size == hub + 1, hub < max_hubs, after.has_hub(before, ties)
+
+  claim after.is_closed()
+  claim every timing: Timing {
+    after.keeps(timing) == (before.keeps(timing) and keeps_ties(timing, Hub(hub), ties))
+  }
+
+  prove every a in 0..hub {
+    every b in 0..hub {
+      is_within(before.most(a, b), plus(before.way_in(ties, a), before.way_out(ties, b)))
+    }
+  }
+
+  prove every a in 0..hub {
+    every b in 0..hub {
+      is_within(before.way_in(ties, a), plus(before.most(a, b), before.way_in(ties, b)))
+    }
+  }
+
+  prove every a in 0..hub {
+    every b in 0..hub {
+      is_within(before.way_out(ties, b), plus(before.way_out(ties, a), before.most(a, b)))
+    }
+  }
+
+  prove every tie in ties {
+    is_within(after.most(hub, tie.0), near(tie.1.there))
+      and is_within(after.most(tie.0, hub), near(tie.1.back))
+  }
+}
