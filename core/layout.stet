@@ -6,7 +6,7 @@
 //
 // Any call that fails with `Outgrown` leaves the tables useless, but `edges` is still right.
 
-part layout_collecting, proofs/layout, proofs/layout_timings
+part layout_collecting, proofs/layout, proofs/layout_gaps, proofs/layout_timings
 
 import ./collector
 import ./distances { Outgrown, RoundTrip, Step, is_near, is_sum, is_within, near, plus, widen }
@@ -450,18 +450,50 @@ data Gate { border: Border, trip: RoundTrip }
 
 // Returns the weights of the shortest paths from one node to another, and back.
 pub fn Layout.round_trip(self, from: Node, to: Node) -> (Weight?, Weight?) {
-  if from == to { return (0, 0) }
+  proved require @is_ready()
+  claim is_most(@rules(), from, to, result.0) and is_most(@rules(), to, from, result.1)
+
+  if from == to {
+    proof own_gap_is_zero(self, from)
+    return (0, 0)
+  }
 
   var best = RoundTrip {}
   starts = @gates(from, to, edit best)
   var unused = RoundTrip {}
   ends = @gates(to, from, edit unused)
-  improve(edit best, starts, ends, (a, b) => widen(@hubs.distance(a.hub, b.hub)))
+  spec direct = best
+  @improve(edit best, starts, ends, :hubs)
+  spec by_hubs = best
 
   // The table doesn't have the stage's short cuts yet.
-  improve(edit best, @stage_gates(starts), @stage_gates(ends), (a, b) => {
-    @stage.distance(a.slot, b.slot)
-  })
+  (entries, exits) = (@stage_gates(starts), @stage_gates(ends))
+  @improve(edit best, entries, exits, :stage)
+  proof {
+    way_is_most(self, Route {
+      from,
+      to,
+      starts,
+      ends,
+      entries,
+      exits,
+      direct: near(direct.there),
+      by_hubs: near(by_hubs.there),
+      best: near(best.there),
+    })
+
+    way_is_most(self, Route {
+      from: to,
+      to: from,
+      starts: ends,
+      ends: starts,
+      entries: exits,
+      exits: entries,
+      direct: near(direct.back),
+      by_hubs: near(by_hubs.back),
+      best: near(best.back),
+    })
+  }
 
   (path_weight(best.there), path_weight(best.back))
 }
@@ -472,6 +504,12 @@ fn path_weight(distance: Int) -> Weight? {
 
 // Returns a node's gates. If `other` is in the same scene, `direct` is set to the trip to it there.
 fn Layout.gates(self, node: Node, other: Node, edit direct: RoundTrip) -> List<Gate> {
+  proved require @is_ready(), direct == RoundTrip {}
+  claim @are_gates(node, result) and are_sums(result, 1)
+  claim is_trip(direct, 1)
+    and @is_direct(node, other, near(direct.there))
+    and @is_direct(other, node, near(direct.back))
+
   match @places[node] {
     :loose => []
     :hub(hub) => [Gate { border: Border { slot: 0, hub }, trip: RoundTrip { there: 0, back: 0 } }]
@@ -482,37 +520,87 @@ fn Layout.gates(self, node: Node, other: Node, edit direct: RoundTrip) -> List<G
         if mate is some(its) { direct = trips[its] }
         @scenes[number].borders.map(border => Gate { border, trip: trips[border.slot] })
       } else {
-        if mate is some(its) { direct = @stage.round_trip(slot, its) }
+        if mate is some(its) { direct = @staged_trip(slot, its) }
         @stage.scene.borders.map(border => {
-          Gate { border, trip: @stage.round_trip(slot, border.slot) }
+          Gate { border, trip: @staged_trip(slot, border.slot) }
         })
       }
     }
   }
 }
 
-// Goes on from a node's own gates to each of the stage's hubs.
-fn Layout.stage_gates(self, gates: [Gate]) -> List<Gate> {
-  @stage.scene.borders.map(border => {
-    var trip = RoundTrip {}
-    end = Gate { border, trip: RoundTrip { there: 0, back: 0 } }
-    improve(edit trip, gates, [end], (a, b) => widen(@hubs.distance(a.hub, b.hub)))
-    Gate { border, trip }
-  })
+inline fn Layout.staged_trip(self, from: Slot, to: Slot) -> RoundTrip {
+  claim if @stage.is_exact() and max(from, to) < @stage.scene.nodes.size {
+    is_shortest(result, @scene_rules(@scenes.size), from, to)
+  }
+
+  proof if @stage.is_exact() and max(from, to) < @stage.scene.nodes.size {
+    distance_is_most(@stage.matrix(), from, to)
+    distance_is_most(@stage.matrix(), to, from)
+  }
+
+  @stage.round_trip(from, to)
 }
 
+// Goes on from a node's own gates to each of the stage's hubs.
+fn Layout.stage_gates(self, gates: [Gate]) -> List<Gate> {
+  proved require are_sums(gates, 1)
+  claim @are_stage_gates(gates, result) and are_sums(result, 3)
+
+  var found = List<Gate>()
+  found.reserve(@stage.scene.borders.size)
+  for at, border in @stage.scene.borders {
+    invariant found.size == at and are_sums(found, 3) and every done in 0..at {
+      @is_stage_gate(gates, @stage.scene.borders[done], found[done])
+    }
+
+    var trip = RoundTrip {}
+    @improve(edit trip, gates, [Gate { border, trip: RoundTrip { there: 0, back: 0 } }], :hubs)
+    found.push(Gate { border, trip })
+  }
+
+  found
+}
+
+// Which table a trip goes by, from one gate to another.
+type Via = hubs | stage
+
 // Tries each trip that leaves by one node's gate and arrives by the other's.
-inline fn improve(
-  edit best: RoundTrip,
-  starts: [Gate],
-  ends: [Gate],
-  distance: fn(Border, Border) -> Int,
-) {
-  for start in starts {
-    for end in ends {
-      there = start.trip.there + distance(start.border, end.border) + end.trip.back
-      back = end.trip.there + distance(end.border, start.border) + start.trip.back
-      best = RoundTrip { there: min(best.there, there), back: min(best.back, back) }
+inline fn Layout.improve(self, edit best: RoundTrip, starts: [Gate], ends: [Gate], via: Via) {
+  spec count = if via == :hubs { 1 } else { 3 }
+  proved require are_sums(starts, count), are_sums(ends, count), is_trip(best, 2 * count + 1)
+  claim is_trip(best, 2 * count + 1)
+  claim @is_least(via, near(best.there), near(old best.there), starts, ends)
+  claim @is_least(via, near(best.back), near(old best.back), ends, starts)
+
+  for i, start in starts {
+    invariant is_trip(best, 2 * count + 1)
+    invariant @is_least(via, near(best.there), near(old best.there), starts[..i], ends)
+    invariant @is_least(via, near(best.back), near(old best.back), ends, starts[..i])
+
+    spec before = best
+    for j, end in ends {
+      invariant is_trip(best, 2 * count + 1)
+      invariant @is_least(via, near(best.there), near(before.there), [start], ends[..j])
+      invariant @is_least(via, near(best.back), near(before.back), ends[..j], [start])
+
+      best = RoundTrip {
+        there: min(best.there, @through(via, start, end)),
+        back: min(best.back, @through(via, end, start)),
+      }
     }
   }
+}
+
+inline fn Layout.through(self, via: Via, start: Gate, end: Gate) -> Int {
+  spec count = if via == :hubs { 1 } else { 3 }
+  proved require is_trip(start.trip, count), is_trip(end.trip, count)
+  claim is_sum(result, 2 * count + 1) and near(result) == @way(via, start, end)
+
+  distance = match via {
+    :hubs => widen(@hubs.distance(start.border.hub, end.border.hub))
+    :stage => @stage.distance(start.border.slot, end.border.slot)
+  }
+
+  start.trip.there + distance + end.trip.back
 }
