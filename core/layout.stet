@@ -21,7 +21,7 @@ import ./rules {
   rules_imply, rules_of, slack_rules_can_go,
 }
 import ./scene { Border, Link, Scene, are_distinct, is_shortest }
-import ./scene_collector { Remains, SceneCollector }
+import ./scene_collector { Remains, SceneCollector, Task }
 import ./stage { Stage }
 import ./timing { Bound, Timing, allows }
 

@@ -54,8 +54,8 @@ fn Layout.collect_scenes<words>(
   for number, size in sizes {
     if size.ceil_div(64) != words { continue }
 
-    Remains { scene, hub_edges, detours, is_finished } =
-      take scene_collector.collect(@scenes[number], is_held, @hubs, max_growth)
+    Remains { scene, hub_edges, detours, is_finished, .. } =
+      take scene_collector.collect(@scenes[number], is_held, @hubs, max_growth, proof_only(Task {}))
 
     for edge in hub_edges { @hub_graph.tighten(edge) }
     @finished_link_count += scene.link_count() - @scenes[number].link_count()

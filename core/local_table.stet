@@ -12,6 +12,7 @@ import ./distances {
   longest_step, near, plus, shorter, unlimited, widen,
 }
 import ./matrix { Matrix }
+import ./timing { Timing }
 
 pub const max_slots = 128
 const max_strips = max_slots / lanes
@@ -113,6 +114,19 @@ pub inline fn LocalTable.reset(edit self, size: Size) {
 }
 
 pub inline fn LocalTable.put(edit self, from: Slot, to: Slot, weight: Distance) {
+  claim if (old self).is_whole() and max(from, to) < @size and is_distance(weight) {
+    @is_whole() and every a in 0..@size {
+      every b in 0..@size {
+        @filled(a, b)
+          == if a == from and b == to {
+            shorter((old self).filled(a, b), exact(weight))
+          } else {
+            (old self).filled(a, b)
+          }
+      }
+    }
+  }
+
   claim every a in 0..max_slots {
     every b in 0..max_slots {
       @cell(a, b)

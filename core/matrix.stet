@@ -71,7 +71,18 @@ pub proof fn lowered_is_kept(matrix: Matrix, start: Timing) {
 pub spec fn Matrix.rules(self) -> [Edge] {
   opaque
 
-  claim every rule in result { rule.from < @size and rule.to < @size }
+  claim every rule in result {
+    rule.from < @size and rule.to < @size and @most(rule.from, rule.to) == Int(rule.weight)
+  }
+
+  claim every a in 0..@size {
+    every b in 0..@size {
+      if @most(a, b) is some(most) and -longest <= most <= longest {
+        any rule in result { rule.from == a and rule.to == b }
+      }
+    }
+  }
+
   claim if @is_closed() {
     every timing: Timing { keeps_all(timing, result) == @keeps(timing) }
   }

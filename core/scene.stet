@@ -7,7 +7,7 @@ import ./graph { Edge, Node }
 import ./hub_table { Hub }
 import ./local_table { Slot, max_slots }
 import ./matrix { longest }
-import ./rules { is_most, keeps_all, rules_imply }
+import ./rules { is_most, keeps_all, mention, rules_imply }
 import ./timing { Bound, Timing }
 
 // An edge within a scene. At least one of its ends isn't a hub.
@@ -61,6 +61,10 @@ pub spec fn Scene.slot_rules(self) -> [Edge] { rules_between(@links) }
 
 pub spec fn rules_between(links: [Link]) -> [Edge] {
   opaque
+
+  claim every node: Node {
+    mention(result, node) == any link in links { link.from == node or link.to == node }
+  }
 
   claim every rule in result {
     any link in links {

@@ -163,3 +163,74 @@ pub spec fn LocalTable.matrix(self) -> Matrix {
     rows: range_list(0, @size).map(a => range_list(0, @size).map(b => @most(a, b))),
   }
 }
+
+pub spec fn LocalTable.filled_matrix(self) -> Matrix {
+  opaque
+
+  claim result.size == @size and every a in 0..@size {
+    every b in 0..@size { result.most(a, b) == @filled(a, b) }
+  }
+
+  Matrix {
+    size: @size,
+    rows: range_list(0, @size).map(a => range_list(0, @size).map(b => @filled(a, b))),
+  }
+}
+
+proof fn shortest_is_kept(local: LocalTable, timing: Timing, count: Size) {
+  require count <= local.size, local.filled_matrix().keeps(timing)
+  decreases count
+  claim every a in 0..local.size {
+    every b in 0..local.size { is_within(timing.gap(a, b), local.shortest(a, b, count)) }
+  }
+
+  if count > 0 { shortest_is_kept(local, timing, count - 1) }
+}
+
+proof fn shortest_is_closed(local: LocalTable, possible: Timing, count: Size) {
+  require count <= local.size, local.filled_matrix().keeps(possible)
+  decreases count
+  claim every a in 0..local.size {
+    every b in 0..local.size {
+      is_within(local.shortest(a, b, count), local.filled(a, b)) and every via in 0..count {
+        is_within(
+          local.shortest(a, b, count),
+          plus(local.shortest(a, via, count), local.shortest(via, b, count)),
+        )
+      }
+    }
+  }
+
+  if count > 0 {
+    last = Size(count - 1)
+    shortest_is_closed(local, possible, last)
+    shortest_is_kept(local, possible, last)
+    prove every via in 0..local.size {
+      is_within(0, plus(local.shortest(last, via, last), local.shortest(via, last, last)))
+    }
+
+    prove is_within(0, local.shortest(last, last, last))
+  }
+}
+
+// Once it's filled, a table allows the same timings as its edges did, and has their shortest paths.
+pub proof fn filling_closes(before: LocalTable, after: LocalTable, possible: Timing) {
+  require before.filled_matrix().keeps(possible),
+    every a in 0..before.size { is_within(before.filled(a, a), 0) }
+  require after.size == before.size,
+    every a in 0..after.size {
+      every b in 0..after.size { after.filled(a, b) == before.shortest(a, b, after.size) }
+    }
+
+  claim after.filled_matrix().is_closed()
+  claim every timing: Timing {
+    after.filled_matrix().keeps(timing) == before.filled_matrix().keeps(timing)
+  }
+
+  shortest_is_closed(before, possible, before.size)
+  prove every timing: Timing {
+    if before.filled_matrix().keeps(timing) { after.filled_matrix().keeps(timing) }
+  } by {
+    shortest_is_kept(before, timing, before.size)
+  }
+}

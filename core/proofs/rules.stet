@@ -413,3 +413,51 @@ pub proof fn greatest_gap_is_most(graph: Graph, from: Int, to: Int, gap: Int?) {
     rules_imply(rules_of(graph), from, to, bound.most) == implies(graph, from, to, bound.most)
   }
 }
+
+// An edge can go if another that shares an end, with a limit on the rest of the way, implies it.
+// That limit may itself rest on the edge, but only if the other one could never be slack.
+pub proof fn tie_can_go(before: [Edge], after: [Edge], edge: Edge, other: Edge, slack: Timing) {
+  rest = edge.weight - other.weight
+
+  require every timing: Timing {
+    keeps_all(timing, before)
+      == (keeps_all(timing, after) and timing.gap(edge.from, edge.to) <= edge.weight)
+  }
+
+  require after.has(other), keeps_all(slack, before), slack.gap(other.from, other.to) < other.weight
+  require (other.from == edge.from and rules_imply(before, other.to, edge.to, rest))
+    or (other.to == edge.to and rules_imply(before, edge.from, other.from, rest))
+
+  claim implies_all(after, before)
+
+  prove every timing: Timing {
+    if keeps_all(timing, after) { timing.gap(edge.from, edge.to) <= edge.weight }
+  } by {
+    later = blend(timing, 0, slack, timing.at(edge.to) - edge.weight - slack.at(edge.from), true)
+    earlier = blend(timing, 0, slack, timing.at(edge.from) + edge.weight - slack.at(edge.to), false)
+    prove keeps_all(later, after) and keeps_all(earlier, after)
+    prove if timing.gap(edge.from, edge.to) > edge.weight {
+      keeps_all(later, before) and keeps_all(earlier, before)
+    }
+  }
+}
+
+pub proof fn shrinking_keeps_most(
+  before: [Edge],
+  after: [Edge],
+  is_held: [Bool],
+  from: Node,
+  to: Node,
+  gap: Int?,
+) {
+  require shrinks(before, after, is_held),
+    remains(after, is_held, from),
+    remains(after, is_held, to)
+  claim is_most(after, from, to, gap) == is_most(before, from, to, gap)
+
+  prove every bound: Bound {
+    rules_imply(after, from, to, bound.most) == rules_imply(before, from, to, bound.most)
+  } by {
+    shrinking_keeps_limit(before, after, is_held, from, to, bound.most)
+  }
+}
