@@ -15,8 +15,8 @@ import ./numbering {
 import ./regions
 import ./removal { allows_rest, avoid, can_place, have_gone, is_replaced, keeps_timings, new_count }
 import ./rules {
-  are_spared, blend, implies_all, keeps_all, mention, remains, restores, rules_imply, rules_of,
-  shrinks,
+  can_be_met, are_spared, blend, implies_all, keeps_all, mention, remains, restores, rules_imply,
+  rules_of, shrinks,
 }
 import ./schedule { Schedule }
 import ./search { Search, slack }
@@ -101,7 +101,6 @@ spec data Job {
   is_held: List<Bool>,
   max_growth: Size,
   is_valid: Bool,
-  evidence: Timing,
 }
 
 // Whether the graph has a node for each that's kept, and no more edges than the others allow for.
@@ -126,16 +125,9 @@ pub fn collect(
   }
 
   Schedule { graph, times, search } = take schedule
-  job: ProofOnly<Job> = proof_only(
-    Job {
-      graph,
-      others: [],
-      is_held,
-      max_growth,
-      is_valid: are_good(graph, times),
-      evidence: Timing { times },
-    }
-  )
+  job: ProofOnly<Job> =
+    proof_only(Job { graph, others: [], is_held, max_growth, is_valid: are_good(graph, times) })
+  prove if job.is_valid { is_evidence(Timing { times }, graph, [], times) }
   var collector = Collector.new(graph, times, :search(search), is_held, job)
   collector.run(max_growth, search_limit)
   collector.finish()
@@ -150,16 +142,14 @@ pub fn collect_hubs(
   max_growth: Size,
   search_limit: Size,
   _others: ProofOnly<List<Edge>>,
-  _evidence: ProofOnly<Timing>,
 ) -> (Graph, List<Bool>) {
-  spec is_valid = can_guide(old guide, old graph, old times, is_held, _others, _evidence)
+  spec is_valid = can_guide(old guide, old graph, old times, is_held, _others)
   claim keeps_held(is_held, result.1) and keeps_allowance(graph, result.0, result.1, max_growth)
   claim if is_valid {
     is_collected(rules_of(graph), rules_of(result.0), _others, result.1)
   }
 
-  job: ProofOnly<Job> =
-    proof_only(Job { graph, others: _others, is_held, max_growth, is_valid, evidence: _evidence })
+  job: ProofOnly<Job> = proof_only(Job { graph, others: _others, is_held, max_growth, is_valid })
   var collector = Collector.new(graph, times, :guide(guide), is_held, job)
   collector.run(max_growth, search_limit)
   (schedule, is_kept) = collector.finish()
@@ -173,9 +163,8 @@ pub spec fn can_guide(
   times: [Weight],
   is_held: [Bool],
   others: [Edge],
-  evidence: Timing,
 ) -> Bool {
-  job = Job { graph, others, is_held, max_growth: 0, is_valid: true, evidence }
+  job = Job { graph, others, is_held, max_growth: 0, is_valid: true }
   guide_suits(guide, job) and job.has_evidence(times) and job.holds_others()
 }
 

@@ -6,22 +6,34 @@
 //
 // Any call that fails with `Outgrown` leaves the tables useless, but `edges` is still right.
 
-part layout_collecting, proofs/layout, proofs/layout_gaps, proofs/layout_timings
+part layout_collecting
+part proofs/layout
+part proofs/layout_codes
+part proofs/layout_collecting
+part proofs/layout_gaps
+part proofs/layout_hubs
+part proofs/layout_timings
 
 import ./collector
 import ./distances { Outgrown, RoundTrip, Step, is_near, is_sum, is_within, near, plus, widen }
 import ./graph { Edge, Graph, Direction, Node, Weight }
-import ./guide { Guide }
+import ./guide { Guide, keeps_detours }
 import ./hub_table { Hub, HubTable, keeps_ties, max_hubs }
 import ./local_table { Slot, max_slots }
 import ./matrix { Matrix, distance_is_most, longest, lowered_is_kept }
-import ./numbering { keeps_held }
+import ./numbering {
+  brings_back, can_restore, is_collected, is_renumbered, is_thinned, keeps_held, kept_nodes,
+  lists_kept, new_number, new_numbers,
+}
 import ./rules {
   can_be_met, fits_between, implies_all, is_most, keeps_all, pairs_fit_together, picked,
-  rules_imply, rules_of, slack_rules_can_go,
+  rules_imply, rules_of, slack_rules_can_go, mention, shrinks,
 }
 import ./scene { Border, Link, Scene, are_distinct, is_shortest }
-import ./scene_collector { Remains, SceneCollector, Task }
+import ./scene_collector {
+  Remains, SceneCollector, Task, is_between_borders, is_part_of, keeps_hub_edges, keeps_moved,
+  slot_of,
+}
 import ./stage { Stage }
 import ./timing { Bound, Timing, allows }
 
@@ -351,8 +363,10 @@ fn Layout.end_scene(edit self, carrying: Slot?) fails Outgrown {
   proved require @is_ready(), carrying is none or carrying == @stranger
   claim @means_same(old self)
   claim if succeeds {
-    @is_ready() and if carrying is none { @stage.is_empty() }
+    @is_ready() and if carrying is none { @stage.is_empty() and @places == old @places }
   }
+
+  claim if fails and carrying is none { @has_same_edges(old self) }
 
   @strike_stage(carrying)
   spec struck = self
@@ -376,10 +390,11 @@ fn Layout.end_scene(edit self, carrying: Slot?) fails Outgrown {
 inline fn Layout.strike_stage(edit self, carrying: Slot?) fails Outgrown {
   proved require @is_ready(), carrying is none or carrying == @stranger
   claim @means_same(old self)
+  claim if fails { @has_same_edges(old self) }
   claim if succeeds {
     @is_exact()
       and @stage.is_empty()
-      and (carrying is not none or @carried.is_empty())
+      and (carrying is not none or (@carried.is_empty() and @places == old @places))
       and every edge in @carried {
         edge.from != edge.to and @is_available(edge.from) and @is_available(edge.to)
       }
@@ -405,7 +420,11 @@ fn Layout.promote(edit self, number: Size, slot: Slot) fails Outgrown {
     number < @scenes.size,
     @is_at(@scenes[number].node(slot), slot, number)
   claim @means_same(old self)
-  claim if succeeds { @is_ready() and @has_promoted(old self, number, slot) }
+  claim if succeeds {
+    @is_ready() and @has_promoted(old self, number, slot)
+  } else {
+    @has_same_edges(old self)
+  }
 
   trips = @scenes[number].trips_from(slot)
   ties = @scenes[number].borders.map(border => (border.hub, trips[border.slot]))

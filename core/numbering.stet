@@ -1,8 +1,10 @@
 // The nodes that a collection keeps stay in order, and are numbered from 0 again.
 
+part proofs/numbering
+
 import ./graph { Edge, Node, are_rising }
-import ./rules { keeps_all }
-import ./timing { Timing }
+import ./rules { can_be_met, implies_all, is_most, keeps_all, picked, rules_imply }
+import ./timing { Bound, Timing }
 
 // A kept node's number, once the others have gone.
 pub spec fn new_number(is_kept: [Bool], node: Int) -> Int {
@@ -12,6 +14,23 @@ pub spec fn new_number(is_kept: [Bool], node: Int) -> Int {
 pub spec fn keeps_held(is_held: [Bool], is_kept: [Bool]) -> Bool {
   is_kept.size == is_held.size
     and every node in 0..is_held.size { is_kept[node] or not is_held[node] }
+}
+
+// Lists each node's new number, which means nothing for one that isn't kept.
+pub fn new_numbers(is_kept: [Bool]) -> List<Node> {
+  claim result.size == is_kept.size
+    and every node, number in result { number == new_number(is_kept, node) }
+
+  var numbers = List<Node>.filled(is_kept.size, 0), count: Size = 0
+  for node, kept in is_kept {
+    invariant numbers.size == is_kept.size and count == new_number(is_kept, node)
+    invariant every done in 0..node { numbers[done] == new_number(is_kept, done) }
+
+    numbers[node] = count
+    count += Int(kept)
+  }
+
+  numbers
 }
 
 // Lists the nodes that are kept, in order.
@@ -85,4 +104,16 @@ pub spec fn spread_out(smaller: Timing, is_kept: [Bool]) -> Timing {
   claim is_renumbered(result, smaller, is_kept)
 
   Timing { times: range_list(0, is_kept.size).map(node => smaller.at(new_number(is_kept, node))) }
+}
+
+// Whether some nodes can have just the same times as before, and still have their old numbers.
+pub spec fn is_thinned(before: [Edge], after: [Edge], lives: [Bool]) -> Bool {
+  implies_all(before, after) and every timing: Timing {
+    if keeps_all(timing, after) { can_restore(before, timing, lives) }
+  }
+}
+
+pub spec fn can_restore(before: [Edge], timing: Timing, lives: [Bool]) -> Bool {
+  opaque
+  any whole: Timing { brings_back(whole, timing, before, [], lives) }
 }

@@ -112,6 +112,36 @@ pub fn Scene.edge(self, link: Link) -> Edge {
   Edge { from: @nodes[link.from], to: @nodes[link.to], weight: link.weight }
 }
 
+pub fn Scene.renumber(edit self, new_nodes: [Node], new_hubs: [Node]) {
+  claim @links == old @links and @beaten == old @beaten and identical(@evidence, old @evidence)
+  claim @nodes.size == old @nodes.size
+    and every slot, node in old @nodes { new_nodes.get(node) == @nodes[slot] }
+  claim @borders.size == old @borders.size and every at, border in old @borders {
+    @borders[at].slot == border.slot and new_hubs.get(border.hub) == Node(@borders[at].hub)
+  }
+
+  for at, edit border in @borders {
+    invariant @borders.size == old @borders.size and every other, was in old @borders {
+      @borders[other].slot == was.slot
+        and if other < at {
+          new_hubs.get(was.hub) == Node(@borders[other].hub)
+        } else {
+          @borders[other] == was
+        }
+    }
+
+    border.hub = Hub(new_hubs[border.hub])
+  }
+
+  for slot, edit node in @nodes {
+    invariant @nodes.size == old @nodes.size and every other, was in old @nodes {
+      if other < slot { new_nodes.get(was) == @nodes[other] } else { @nodes[other] == was }
+    }
+
+    node = new_nodes[node]
+  }
+}
+
 pub fn Scene.list_edges(self, edit edges: List<Edge>) {
   claim every edge: Edge {
     edges.has(edge) == ((old edges).has(edge) or @has_rule(edge))

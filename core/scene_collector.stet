@@ -9,8 +9,8 @@ import ./hub_table { Hub, HubTable }
 import ./local_table { LocalTable, Slot, filling_closes, max_slots }
 import ./matrix { Matrix }
 import ./rules {
-  are_spared, fits_between, implies_all, is_most, keeps_all, mention, pairs_fit_together, picked,
-  remains, rules_imply, shrinks,
+  can_be_met, are_spared, fits_between, implies_all, is_most, keeps_all, mention,
+  pairs_fit_together, picked, remains, rules_imply, shrinks,
 }
 import ./scene { Border, Link, Scene, are_distinct, is_modest }
 import ./slots { Slots }

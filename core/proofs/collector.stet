@@ -38,15 +38,22 @@ spec fn Job.holds_others(self) -> Bool {
 }
 
 spec fn Job.has_evidence(self, times: [Weight]) -> Bool {
-  keeps_all(@evidence, @rules(@graph))
-    and times.size == @graph.node_count()
-    and every node, time in times { @evidence.at(node) == time }
+  times.size == @graph.node_count()
+    and any evidence: Timing { is_evidence(evidence, @graph, @others, times) }
+}
+
+// Whether a timing keeps to a graph and to the other rules, and gives the graph's nodes their
+// times.
+pub spec fn is_evidence(evidence: Timing, graph: Graph, others: [Edge], times: [Weight]) -> Bool {
+  allows(graph, evidence)
+    and keeps_all(evidence, others)
+    and every node, time in times { evidence.at(node) == time }
 }
 
 spec fn Job.is_under_way(self, graph: Graph) -> Bool {
   graph.node_count() == @graph.node_count()
     and @holds_others()
-    and keeps_all(@evidence, @rules(@graph))
+    and can_be_met(@rules(@graph))
     and shrinks(@rules(@graph), @rules(graph), @is_held)
 }
 
@@ -152,7 +159,7 @@ spec fn is_compacted(before: Graph, after: Graph, kept: [Node]) -> Bool {
 
 proof fn evidence_is_allowed(job: Job, graph: Graph) {
   require job.is_under_way(graph)
-  claim keeps_all(job.evidence, job.rules(graph))
+  claim can_be_met(job.rules(graph)) and implies_all(job.rules(job.graph), job.rules(graph))
 
   rules.shrinking_keeps_timings(job.rules(job.graph), job.rules(graph), job.is_held)
 }
@@ -241,7 +248,7 @@ proof fn joins_replace_node(job: Job, before: Graph, after: Graph, node: Node, j
 
   prove are_spared(was, now, node)
   prove every rule in now { mention(now, rule.from) and mention(now, rule.to) }
-  rules.node_can_go(was, now, node, job.is_held, job.evidence)
+  rules.node_can_go(was, now, node, job.is_held)
   rules.shrinking_adds_up(job.rules(job.graph), was, now, job.is_held)
 }
 
@@ -284,11 +291,15 @@ proof fn redundant_edge_can_go(job: Job, before: Graph, after: Graph, edge: Edge
 
   evidence_is_allowed(job, before)
   prove implies_all(now, was) by {
-    prove every timing: Timing {
-      if keeps_all(timing, now) { timing.gap(edge.from, edge.to) <= edge.weight }
+    prove every possible: Timing {
+      every timing: Timing {
+        if keeps_all(possible, was) and keeps_all(timing, now) {
+          timing.gap(edge.from, edge.to) <= edge.weight
+        }
+      }
     } by {
-      shift = timing.at(edge.to) - edge.weight - job.evidence.at(edge.from)
-      reaching = blend(timing, 0, job.evidence, shift, true)
+      shift = timing.at(edge.to) - edge.weight - possible.at(edge.from)
+      reaching = blend(timing, 0, possible, shift, true)
       prove keeps_all(reaching, now)
       prove if timing.gap(edge.from, edge.to) > edge.weight {
         keeps_all(reaching, was) and reaching.gap(edge.from, edge.to) == edge.weight

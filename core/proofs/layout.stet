@@ -514,11 +514,7 @@ proof fn scene_is_finished(before: Layout, after: Layout, carrying: Slot?) {
   }
 
   some_timing_is_allowed(before)
-  prove every possible: Timing {
-    if before.allows(possible) { after.is_complete() }
-  } by {
-    beaten_links_add_nothing(after, possible, scene)
-  }
+  beaten_links_add_nothing(after)
 }
 
 proof fn struck_is_tidy(before: Layout, after: Layout, carrying: Slot?) {
@@ -599,18 +595,17 @@ proof fn stage_is_told(stage: Stage, scene: Scene, hubs: HubTable) {
   }
 }
 
-// If a layout is complete given one scene's beaten links, it's complete without them.
-proof fn beaten_links_add_nothing(layout: Layout, possible: Timing, scene: Scene) {
+// If a layout is complete given its beaten links, it's complete without them.
+proof fn beaten_links_add_nothing(layout: Layout) {
   require layout.hubs.is_exact(),
     layout.hubs.size == layout.hub_nodes.size,
     layout.stage.is_empty(),
     layout.is_sound(),
-    layout.allows(possible)
-  require any finished in layout.scenes { identical(finished, scene) }
+    any timing: Timing { layout.allows(timing) }
   require every timing: Timing {
     if layout.knows(timing)
         and keeps_all(timing, layout.carried)
-        and scene.keeps(timing, scene.beaten) {
+        and keeps_beaten(layout.scenes, timing, 0) {
       layout.allows(timing)
     }
   }
@@ -620,7 +615,7 @@ proof fn beaten_links_add_nothing(layout: Layout, possible: Timing, scene: Scene
   known = renamed(layout.hubs.matrix().rules(), layout.hub_nodes)
     + rules_in(layout.scenes, false)
     + layout.carried
-  beaten = scene.rules(scene.beaten)
+  beaten = rules_in(layout.scenes, true)
   prove every timing: Timing {
     layout.hubs.matrix().keeps(timing) == layout.hubs.keeps(timing)
   }
@@ -631,15 +626,17 @@ proof fn beaten_links_add_nothing(layout: Layout, possible: Timing, scene: Scene
 
   prove every timing: Timing {
     keeps_all(timing, known + beaten)
-      == (keeps_all(timing, known) and scene.keeps(timing, scene.beaten))
+      == (keeps_all(timing, known) and keeps_beaten(layout.scenes, timing, 0))
   }
 
   prove every rule in beaten {
     rules_imply(known + beaten, rule.from, rule.to, rule.weight - 1)
+  } by {
+    prove beaten.has(rule)
   }
 
   prove every rule in known { rules_imply(known, rule.from, rule.to, rule.weight) }
-  slack_rules_can_go(known + beaten, known, possible)
+  slack_rules_can_go(known + beaten, known)
 }
 
 spec fn are_ties(scene: Scene, slot: Slot, ties: [(Hub, RoundTrip)]) -> Bool {

@@ -297,12 +297,14 @@ pub spec fn implies_all(before: [Edge], after: [Edge]) -> Bool {
 }
 
 // Limits that are never reached can all be dropped at once.
-pub proof fn slack_rules_can_go(before: [Edge], after: [Edge], possible: Timing) {
-  require keeps_all(possible, before), implies_all(before, after), are_spared(before, after, none)
+pub proof fn slack_rules_can_go(before: [Edge], after: [Edge]) {
+  require can_be_met(before), implies_all(before, after), are_spared(before, after, none)
   claim implies_all(after, before)
 
-  prove every timing: Timing {
-    if keeps_all(timing, after) { keeps_all(timing, before) }
+  prove every possible: Timing {
+    every timing: Timing {
+      if keeps_all(possible, before) and keeps_all(timing, after) { keeps_all(timing, before) }
+    }
   } by {
     creep(before, after, none, possible, timing, 2 * spread(timing, possible))
   }
@@ -315,22 +317,18 @@ pub spec fn names_no_more(before: [Edge], after: [Edge], is_held: [Bool]) -> Boo
 }
 
 // A node can go if each of its joins is still implied, or was never reached.
-pub proof fn node_can_go(
-  before: [Edge],
-  after: [Edge],
-  node: Node,
-  is_held: [Bool],
-  possible: Timing,
-) {
-  require keeps_all(possible, before), implies_all(before, after), are_spared(before, after, node)
+pub proof fn node_can_go(before: [Edge], after: [Edge], node: Node, is_held: [Bool]) {
+  require can_be_met(before), implies_all(before, after), are_spared(before, after, node)
   require has_no_loop(before, node),
     not remains(after, is_held, node),
     names_no_more(before, after, is_held)
   claim shrinks(before, after, is_held)
 
-  prove every timing: Timing {
-    if keeps_all(timing, after) {
-      restores(placed(timing, before, node), timing, before, after, is_held)
+  prove every possible: Timing {
+    every timing: Timing {
+      if keeps_all(possible, before) and keeps_all(timing, after) {
+        restores(placed(timing, before, node), timing, before, after, is_held)
+      }
     }
   } by {
     creep(before, after, node, possible, timing, 2 * spread(timing, possible))

@@ -11,7 +11,6 @@ pub spec data Task {
   others: List<Edge> = [],
   is_fixed: List<Bool> = [],
   evidence: Timing = Timing { times: [] },
-  possible: Timing = Timing { times: [] },
 }
 
 pub spec fn Task.is_for(self, scene: Scene, is_held: [Bool], hubs: HubTable) -> Bool {
@@ -26,7 +25,7 @@ pub spec fn Task.has_scene(self, scene: Scene) -> Bool {
     and identical(@evidence, scene.evidence)
     and scene.has_evidence()
     and are_distinct(scene.links)
-    and keeps_all(@possible, @links + @others)
+    and can_be_met(@links + @others)
     and (every link in scene.links { link.from != link.to and max(link.from, link.to) < @size })
     and (every a in scene.borders {
       a.slot < @size
@@ -254,7 +253,7 @@ spec fn SceneCollector.rules(self) -> [Edge] {
 spec fn SceneCollector.is_under_way(self) -> Bool {
   @is_tidy()
     and @keeps(@task.evidence)
-    and keeps_all(@task.possible, @task.links + @task.others)
+    and can_be_met(@task.links + @task.others)
     and (every node: Node {
       if mention(@task.others, node) { @task.is_fixed.get(node) != false }
     })
@@ -299,7 +298,7 @@ proof fn scene_is_loaded<words>(loaded: SceneCollector<words>, scene: Scene) {
 
 proof fn possible_is_kept<words>(now: SceneCollector<words>) {
   require now.is_under_way()
-  claim keeps_all(now.task.possible, now.rules())
+  claim can_be_met(now.rules())
 
   rules.shrinking_keeps_timings(now.task.links + now.task.others, now.rules(), now.task.is_fixed)
 }
@@ -465,7 +464,7 @@ proof fn joins_replace_slot<words>(
 
   prove are_spared(was, now, Node(slot))
   prove every rule in now { mention(now, rule.from) and mention(now, rule.to) }
-  rules.node_can_go(was, now, slot, task.is_fixed, task.possible)
+  rules.node_can_go(was, now, slot, task.is_fixed)
   rules.shrinking_adds_up(task.links + task.others, was, now, task.is_fixed)
 }
 
@@ -721,7 +720,16 @@ proof fn slot_times_extend<words>(
     prove gates.has(a) and gates.has(b)
   }
 
-  pairs_fit_together(task.others, task.possible, gates, times, gates, times)
+  prove every possible: Timing {
+    if keeps_all(possible, task.links + task.others) {
+      any outside: Timing {
+        fits_between(task.others, outside, gates, times, gates, times)
+      }
+    }
+  } by {
+    pairs_fit_together(task.others, possible, gates, times, gates, times)
+  }
+
   prove every outside: Timing {
     if fits_between(task.others, outside, gates, times, gates, times) {
       any whole: Timing {
@@ -799,9 +807,18 @@ proof fn distances_are_exact<words>(
   prove every slot: Slot { after.is_linked(slot) == before.is_linked(slot) }
   prove after.is_order(order)
   possible_is_kept(before)
-  table_is_kept(task, scene, hubs, task.possible)
-  known_is_kept(before, order, task.possible, picked(task.possible, order))
-  filling_closes(before.known, after.known, picked(task.possible, order))
+  prove every possible: Timing {
+    if keeps_all(possible, before.rules()) {
+      after.known.filled_matrix().is_closed() and every timing: Timing {
+        after.known.filled_matrix().keeps(timing) == before.known.filled_matrix().keeps(timing)
+      }
+    }
+  } by {
+    current_table_is_kept(before, scene, hubs, possible)
+    known_is_kept(before, order, possible, picked(possible, order))
+    filling_closes(before.known, after.known, picked(possible, order))
+  }
+
   prove every timing: Timing { after.keeps_known(timing) == before.keeps_known(timing) } by {
     known_is_kept(before, order, timing, picked(timing, order))
     known_is_kept(after, order, timing, picked(timing, order))
@@ -1004,7 +1021,7 @@ proof fn beaten_hub_links_can_go<words>(
     cases after.rules().has(rule)
   }
 
-  rules.slack_rules_can_go(was, now, task.possible)
+  rules.slack_rules_can_go(was, now)
   prove every node: Node {
     if mention(now, node) { remains(was, task.is_fixed, node) }
   }
