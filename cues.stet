@@ -5,13 +5,11 @@
 
 pub module
 
-import ./core/engine { Engine, first_survey }
+import ./core/engine { Engine, rules_can_be_met }
 import ./core/graph { Edge, Node, Weight }
 import ./core/history { stand_for }
 import ./core/numbering { kept_nodes, lists_kept, new_number }
-import ./core/rules {
-  can_be_met, greatest_gap_is_most, is_most, keeps_all, most_is_unique, rules_of,
-}
+import ./core/rules { can_be_met, is_most, most_is_unique }
 
 // Enough to be exact in a small network, and to keep the work in proportion to a large one's size.
 pub const default_search_limit = 1000
@@ -48,24 +46,20 @@ pub type Network {
   next_id: Size,
   // This is none once the rules contradict each other, which no later rule can undo.
   engine: Engine?,
-  // These two are only for the claims, and take no time or memory. The rules are all that were ever
-  // given, each as an edge from one event's id to another's.
+  // All the rules that were ever given, each as an edge from one event's id to another's. They're
+  // only for the claims, and take no time or memory.
   rules: ProofOnly<List<Edge>> = proof_only([]),
-  has_used_tables: ProofOnly<Bool> = proof_only(false),
 }
   // No id is used twice, and `find` can search by halves.
   claim are_in_order(@members) and every event in @members { event.id < @next_id }
 
-  // The graph means just what the rules do, however much has been collected.
+  // The engine means just what the rules do, however much has been collected.
   claim every rule in @rules { rule.from < @next_id and rule.to < @next_id }
-  claim @has_used_tables
-    or if @engine is some(engine) {
-      engine.graph() is some(graph)
-        and graph.node_count() == @members.size
-        and stand_for(rules_of(graph), ids(@members), @rules)
-    } else {
-      not can_be_met(@rules)
-    }
+  claim if @engine is some(engine) {
+    engine.node_count() == @members.size and stand_for(engine.rules(), ids(@members), @rules)
+  } else {
+    not can_be_met(@rules)
+  }
 
   // An impossible network stays impossible, and ids only count up.
   claim every pub method {
@@ -73,10 +67,10 @@ pub type Network {
   }
 
 pub fn Network.new() -> Network {
-  claim result.rules.is_empty() and result.members.is_empty() and not result.has_used_tables
+  claim result.rules.is_empty() and result.members.is_empty()
 
   engine = Engine.new()
-  proof if engine.graph() is some(graph) { history.nothing_stands_for_nothing(rules_of(graph)) }
+  proof history.nothing_stands_for_nothing(engine.rules())
   Network { members: [], next_id: 0, engine }
 }
 
@@ -84,17 +78,15 @@ pub fn Network.new() -> Network {
 pub fn Network.add_event(edit self) -> Event {
   claim result.id == old @next_id and @next_id > result.id
   claim @has(result) and @members == old @members + [result]
-  claim @rules == old @rules and @has_used_tables == old @has_used_tables
+  claim @rules == old @rules
 
   event = Event { id: @next_id }
   @next_id += 1
   @members.push(event)
   if edit @engine is some(engine) { engine.add_node() }
   prove ids(@members) == ids(old @members) + [event.id]
-  proof if not @has_used_tables
-      and (old @engine)?.graph() is some(before)
-      and @engine?.graph() is some(after) {
-    history.node_is_added(rules_of(before), rules_of(after), ids(old @members), @rules, event.id)
+  proof if (old @engine) is some(before) and @engine is some(after) {
+    history.node_is_added(before.rules(), after.rules(), ids(old @members), @rules, event.id)
   }
 
   event
@@ -135,11 +127,11 @@ pub fn Network.between(edit self, earlier: Event, later: Event, least: Int, most
 
 // Whether some schedule keeps to all of the rules. It takes constant time.
 pub fn Network.is_possible(self) -> Bool {
-  claim @has_used_tables or result == can_be_met(@rules)
+  claim result == can_be_met(@rules)
 
-  proof if not @has_used_tables and @engine is some(engine) and engine.graph() is some(graph) {
-    prove keeps_all(engine.evidence(), rules_of(graph))
-    history.given_can_be_met(rules_of(graph), ids(@members), @rules)
+  proof if @engine is some(engine) {
+    rules_can_be_met(engine)
+    history.given_can_be_met(engine.rules(), ids(@members), @rules)
   }
 
   @engine is not none
@@ -148,7 +140,7 @@ pub fn Network.is_possible(self) -> Bool {
 // Returns how soon and how long after `earlier` the rules let `later` be.
 pub fn Network.gap(self, earlier: Event, later: Event) -> Gap fails Impossible | UnknownEvent {
   claim succeeds == (@has(earlier) and @has(later) and @is_possible())
-  claim if succeeds and not @has_used_tables {
+  claim if succeeds {
     is_most(@rules, earlier.id, later.id, result.greatest)
       and is_most(@rules, later.id, earlier.id, result.most_back())
   }
@@ -157,11 +149,9 @@ pub fn Network.gap(self, earlier: Event, later: Event) -> Gap fails Impossible |
   to = @node(later)
   engine = @engine else fail Impossible {}
   (greatest, back) = engine.round_trip(from, to)
-  proof if not @has_used_tables and engine.graph() is some(graph) {
-    greatest_gap_is_most(graph, from, to, greatest)
-    history.gap_is_as_given(rules_of(graph), ids(@members), @rules, from, to, greatest)
-    greatest_gap_is_most(graph, to, from, back)
-    history.gap_is_as_given(rules_of(graph), ids(@members), @rules, to, from, back)
+  proof {
+    history.gap_is_as_given(engine.rules(), ids(@members), @rules, from, to, greatest)
+    history.gap_is_as_given(engine.rules(), ids(@members), @rules, to, from, back)
   }
 
   Gap { least: back.map(weight => -weight), greatest }
@@ -195,11 +185,9 @@ pub fn Network.collect(
   }
 
   // The rules are the same, and `gap` and `is_possible` answer for those.
-  claim if succeeds {
-    result.rules == old @rules and result.has_used_tables == old @has_used_tables
-  }
+  claim if succeeds { result.rules == old @rules }
 
-  claim if succeeds and not result.has_used_tables {
+  claim if succeeds {
     every a in result.members {
       every b in result.members {
         if (old self).gap(a, b) returns was and result.gap(a, b) returns now { now == was }
@@ -226,7 +214,7 @@ pub fn Network.collect(
   }
 
   spec before = self
-  Network { members, next_id, engine, rules, has_used_tables } = take self
+  Network { members, next_id, engine, rules } = take self
   (smaller, is_kept): (Engine?, List<Bool>) = match take engine {
     some(possible) => possible.collect(is_held, max_growth, search_limit)
     // There are no constraints to join, so every dead event can go.
@@ -235,13 +223,10 @@ pub fn Network.collect(
 
   kept = kept_nodes(is_kept)
   remaining = kept.map(node => members[node])
-  proof if not has_used_tables
-      and before.engine is some(larger)
-      and larger.graph() is some(graph)
-      and smaller?.graph() is some(after) {
+  proof if before.engine is some(larger) and smaller is some(after) {
     history.nodes_are_collected(
-      rules_of(graph),
-      rules_of(after),
+      larger.rules(),
+      after.rules(),
       ids(members),
       rules,
       is_kept,
@@ -250,7 +235,7 @@ pub fn Network.collect(
     )
   }
 
-  collected = Network { members: remaining, next_id, engine: smaller, rules, has_used_tables }
+  collected = Network { members: remaining, next_id, engine: smaller, rules }
   prove every number, node in kept {
     before.find(collected.members[number]) == node
       and collected.find(collected.members[number]) == number
@@ -264,11 +249,7 @@ pub fn Network.collect(
 
   prove every a in collected.members {
     every b in collected.members {
-      if not before.has_used_tables
-          and before.gap(a, b) returns was
-          and collected.gap(a, b) returns now {
-        now == was
-      }
+      if before.gap(a, b) returns was and collected.gap(a, b) returns now { now == was }
     }
   } by {
     gap_is_kept(before, collected, a, b)
@@ -303,17 +284,13 @@ fn Network.constrain(edit self, edge: Edge) {
   spec rule = Edge { ..edge, from: (old @members)[edge.from].id, to: (old @members)[edge.to].id }
   claim @has_added(old self, [rule])
   claim (old self).is_possible() or not @is_possible()
-  claim if (old self).is_small(1) { @constraint_count() <= (old self).constraint_count() + 1 }
 
   if edit @engine is some(engine) {
     is_possible = engine.constrain(edge)
-    @has_used_tables = proof_only(@has_used_tables or engine.is_laid_out())
-    proof if not @has_used_tables
-        and (old @engine)?.graph() is some(before)
-        and engine.graph() is some(after) {
+    proof if (old @engine) is some(before) {
       history.rule_is_added(
-        rules_of(before),
-        rules_of(after),
+        before.rules(),
+        engine.rules(),
         ids(@members),
         @rules,
         edge,
@@ -370,20 +347,12 @@ spec fn at_least_rule(earlier: Event, later: Event, least: Int) -> Edge {
 // Whether the network is possible, and in the form of a graph.
 spec fn Network.is_searched(self) -> Bool { @engine is some(engine) and not engine.is_laid_out() }
 
-// Whether the network has never used the tables, and won't for that many more constraints.
-spec fn Network.is_small(self, more: Int) -> Bool {
-  not @has_used_tables and @constraint_count() + more < first_survey
-}
-
 spec fn Network.has_added(self, before: Network, rules: [Edge]) -> Bool {
-  @rules == before.rules + rules
-    and @members == before.members
-    and @next_id == before.next_id
-    and if before.is_small(rules.size) { not @has_used_tables }
+  @rules == before.rules + rules and @members == before.members and @next_id == before.next_id
 }
 
 proof fn gap_is_kept(before: Network, after: Network, a: Event, b: Event) {
-  require after.rules == before.rules, not before.has_used_tables, not after.has_used_tables
+  require after.rules == before.rules
   claim if before.gap(a, b) returns was and after.gap(a, b) returns now { now == was }
 
   if before.gap(a, b) returns was and after.gap(a, b) returns now {

@@ -110,6 +110,13 @@ pub spec fn keeps_allowance(before: Graph, after: Graph, is_kept: [Bool], max_gr
       <= before.edge_count + max_growth * (before.node_count() - after.node_count())
 }
 
+// A dead node that had no edges is never kept.
+pub spec fn keeps_only_linked(before: Graph, is_held: [Bool], is_kept: [Bool]) -> Bool {
+  every node, kept in is_kept {
+    if kept { is_held.get(node) == true or has_edges(before, node) }
+  }
+}
+
 // Returns the smaller schedule, and which nodes it kept. They stay in the same order.
 pub fn collect(
   take schedule: Schedule,
@@ -121,6 +128,7 @@ pub fn collect(
   claim keeps_allowance(schedule.graph, result.0.graph, result.1, max_growth)
   claim if schedule.is_good() {
     result.0.is_good()
+      and keeps_only_linked(schedule.graph, is_held, result.1)
       and is_collected(rules_of(schedule.graph), rules_of(result.0.graph), [], result.1)
   }
 
@@ -500,6 +508,7 @@ fn Collector.finish(take self) -> (Schedule, List<Bool>) {
   claim keeps_allowance(@job.graph, result.0.graph, result.1, @job.max_growth)
   claim if @job.is_valid {
     result.0.is_good()
+      and keeps_only_linked(@job.graph, @job.is_held, result.1)
       and is_collected(rules_of(@job.graph), rules_of(result.0.graph), @job.others, result.1)
   }
 

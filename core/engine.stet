@@ -4,13 +4,13 @@
 // scenes around a few hubs becomes a Layout, which is far quicker, for as long as it keeps to that.
 
 import ./collector { keeps_allowance }
-import ./graph { Edge, Graph, Node, Weight }
-import ./layout { Layout }
+import ./graph { Edge, Graph, Node, Weight, has_edges }
+import ./layout { Layout, collection_follows, some_timing_is_allowed }
 import ./numbering { is_collected, keeps_held }
-import ./rules { can_be_met, is_most, keeps_all, rules_of }
+import ./rules { can_be_met, is_most, greatest_gap_is_most, keeps_all, mention, rules_of }
 import ./schedule { Schedule }
 import ./survey
-import ./timing { Timing, allows, is_greatest_gap }
+import ./timing { Timing, allows }
 
 // A graph with fewer edges than this is never laid out.
 pub const first_survey = 1024
@@ -26,20 +26,56 @@ pub type Engine {
   next_survey: Size,
 }
   claim @next_survey >= first_survey
-  claim if @form is :searched(schedule) { schedule.is_good() }
+  claim match @form {
+    :searched(schedule) => schedule.is_good()
+    :laid_out(layout) => layout.is_ready()
+  }
 
 // The engine's graph, or none while it's laid out.
 pub spec fn Engine.graph(self) -> Graph? {
   if @form is :searched(schedule) { schedule.graph } else { none }
 }
 
-// A timing that the graph allows.
-pub spec fn Engine.evidence(self) -> Timing {
-  Timing { times: if @form is :searched(schedule) { schedule.times } else { [] } }
+pub fn Engine.node_count(self) -> Size {
+  match @form {
+    :searched(schedule) => schedule.graph.node_count()
+    :laid_out(layout) => layout.node_count()
+  }
+}
+
+// The engine's edges, in whichever form they are.
+pub spec fn Engine.rules(self) -> [Edge] {
+  match @form {
+    :searched(schedule) => rules_of(schedule.graph)
+    :laid_out(layout) => layout.rules()
+  }
+}
+
+pub spec fn Engine.means_same(self, before: Engine) -> Bool {
+  every timing: Timing {
+    keeps_all(timing, @rules()) == keeps_all(timing, before.rules())
+  }
+}
+
+// Whether an engine has taken on one more edge, or has rightly found that no timing keeps to it.
+pub spec fn Engine.has_added(self, before: Engine, edge: Edge, is_possible: Bool) -> Bool {
+  (if is_possible { @node_count() == before.node_count() }) and every timing: Timing {
+    (is_possible and keeps_all(timing, @rules()))
+      == (keeps_all(timing, before.rules()) and timing.gap(edge.from, edge.to) <= edge.weight)
+  }
+}
+
+pub proof fn rules_can_be_met(engine: Engine) {
+  claim can_be_met(engine.rules())
+
+  match engine.form {
+    :searched(schedule) => prove keeps_all(Timing { times: schedule.times }, engine.rules())
+    :laid_out(layout) => some_timing_is_allowed(layout)
+  }
 }
 
 pub fn Engine.new() -> Engine {
-  claim result.graph() is some(graph) and graph.node_count() == 0
+  claim result.node_count() == 0 and every timing: Timing { keeps_all(timing, result.rules()) }
 
   Engine.searching(Schedule {})
 }
@@ -54,11 +90,7 @@ fn Engine.searching(take schedule: Schedule) -> Engine {
 pub fn Engine.is_laid_out(self) -> Bool { @form is :laid_out(_) }
 
 pub fn Engine.add_node(edit self) {
-  claim @is_laid_out() == (old self).is_laid_out()
-  claim if (old self).graph() is some(before) and @graph() is some(after) {
-    after.node_count() == before.node_count() + 1
-      and every timing: Timing { allows(after, timing) == allows(before, timing) }
-  }
+  claim @node_count() == (old self).node_count() + 1 and @means_same(old self)
 
   match edit @form {
     :searched(schedule) => schedule.add_node()
@@ -68,41 +100,26 @@ pub fn Engine.add_node(edit self) {
 
 // Adds a constraint. Returns false if it contradicts the others, and the engine is then of no use.
 pub fn Engine.constrain(edit self, edge: Edge) -> Bool {
-  claim if (old self).graph() is some(before) and @graph() is some(after) {
-    after.node_count() == before.node_count() and every timing: Timing {
-      (result and allows(after, timing))
-        == (allows(before, timing) and timing.gap(edge.from, edge.to) <= edge.weight)
-    }
-  }
-
-  claim if not (old self).is_laid_out()
-      and (not result or (old self).edge_count() + 1 < first_survey) {
-    not @is_laid_out() and @edge_count() <= (old self).edge_count() + 1
-  }
+  claim @has_added(old self, edge, result)
 
   if edit @form is :laid_out(layout) {
     outcome: Bool? = layout.constrain(edge) catch _ { none }
-    if outcome is some(is_possible) { return is_possible }
+    if outcome == true { return true }
+    if outcome == false {
+      self = Engine.new()
+      return false
+    }
+
+    self = Engine.searching(schedule_of(layout))
   }
 
   @constrain_graph(edge)
 }
 
 fn Engine.constrain_graph(edit self, edge: Edge) -> Bool {
-  claim if (old self).graph() is some(before) and @graph() is some(after) {
-    after.node_count() == before.node_count() and every timing: Timing {
-      (result and allows(after, timing))
-        == (allows(before, timing) and timing.gap(edge.from, edge.to) <= edge.weight)
-    }
-  }
+  claim @has_added(old self, edge, result)
 
-  claim if not (old self).is_laid_out()
-      and (not result or (old self).edge_count() + 1 < first_survey) {
-    not @is_laid_out() and @edge_count() <= (old self).edge_count() + 1
-  }
-
-  if @form is :laid_out(layout) { self = Engine.searching(schedule_of(layout)) }
-  :searched(schedule) = edit @form else panic("it has just been made a graph")
+  :searched(schedule) = edit @form else panic("a layout has been made a graph by now")
   if not schedule.constrain(edge) { return false }
 
   if schedule.graph.edge_count >= @next_survey {
@@ -115,31 +132,70 @@ fn Engine.constrain_graph(edit self, edge: Edge) -> Bool {
 
 // Turns a graph into a layout whose first nodes are the hubs, unless it's too much for the tables.
 pub fn Engine.lay_out(edit self, hub_count: Size) {
+  claim @node_count() == (old self).node_count() and @means_same(old self)
+
   :searched(schedule) = @form else return
   layout = Layout.of(schedule.graph, hub_count) catch _ { return }
   @form = :laid_out(layout)
 }
 
 fn schedule_of(layout: Layout) -> Schedule {
-  claim result.is_good()
+  claim result.is_good() and result.graph.node_count() == layout.node_count()
+  claim every timing: Timing {
+    allows(result.graph, timing) == keeps_all(timing, layout.rules())
+  }
+
+  claim every node: Node {
+    if has_edges(result.graph, node) { mention(layout.rules(), node) }
+  }
 
   var schedule = Schedule {}
-  for _ in 0..layout.node_count() { schedule.add_node() }
-  for edge in layout.edges() {
+  for count in 0..layout.node_count() {
+    invariant schedule.is_good() and schedule.graph.node_count() == count
+    invariant every from: Node {
+      every to: Node { schedule.graph.limit(from, to) is none }
+    }
+
+    schedule.add_node()
+  }
+
+  edges = layout.edges()
+  for at, edge in edges {
+    invariant schedule.is_good() and schedule.graph.node_count() == layout.node_count()
+    invariant every timing: Timing {
+      allows(schedule.graph, timing) == keeps_all(timing, edges[..at])
+    }
+
+    invariant every from: Node {
+      every to: Node {
+        schedule.graph.limit(from, to) is none or (mention(edges, from) and mention(edges, to))
+      }
+    }
+
     if not schedule.constrain(edge) { panic("a layout's edges are possible") }
   }
 
+  prove every edge in edges { layout.rules().has(edge) } by { prove edges.has(edge) }
+  prove every rule in layout.rules() { edges.has(rule) } by { prove layout.rules().has(rule) }
   schedule
 }
 
 // Returns the weights of the shortest paths from one node to another, and back.
 pub fn Engine.round_trip(self, from: Node, to: Node) -> (Weight?, Weight?) {
-  claim if @graph() is some(graph) and from < graph.node_count() and to < graph.node_count() {
-    is_greatest_gap(graph, from, to, result.0) and is_greatest_gap(graph, to, from, result.1)
+  claim if max(from, to) < @node_count() {
+    is_most(@rules(), from, to, result.0) and is_most(@rules(), to, from, result.1)
   }
 
   match @form {
-    :searched(schedule) => schedule.round_trip(from, to)
+    :searched(schedule) => {
+      (there, back) = schedule.round_trip(from, to)
+      proof if max(from, to) < @node_count() {
+        greatest_gap_is_most(schedule.graph, from, to, there)
+        greatest_gap_is_most(schedule.graph, to, from, back)
+      }
+
+      (there, back)
+    }
     :laid_out(layout) => layout.round_trip(from, to)
   }
 }
@@ -170,31 +226,65 @@ pub fn Engine.collect(
   max_growth: Size,
   search_limit: Size,
 ) -> (Engine, List<Bool>) {
-  claim keeps_held(is_held, result.1)
+  require is_held.size == @node_count()
+  claim keeps_held(is_held, result.1) and result.0.node_count() == result.1.count(kept => kept)
+  claim is_collected(@rules(), result.0.rules(), [], result.1)
   claim if @graph() is some(before) {
-    result.0.graph() is some(after)
-      and before.node_count() == is_held.size
-      and is_collected(rules_of(before), rules_of(after), [], result.1)
-      and keeps_allowance(before, after, result.1, max_growth)
+    result.0.graph() is some(after) and keeps_allowance(before, after, result.1, max_growth)
   }
 
-  var form = take @form
-  if edit form is :laid_out(layout) {
-    outcome: List<Bool>? = layout.collect(is_held, max_growth, search_limit) catch _ { none }
-    if outcome is some(is_kept) {
-      if layout.edge_count() < min_laid_out_edges {
-        return (Engine.searching(schedule_of(layout)), is_kept)
-      }
-
-      return (Engine { form, next_survey: @next_survey }, is_kept)
-    }
+  Engine { form, next_survey } = take self
+  match take form {
+    :searched(schedule) => collect_graph(schedule, is_held, max_growth, search_limit)
+    :laid_out(layout) => collect_layout(layout, next_survey, is_held, max_growth, search_limit)
   }
+}
 
-  schedule = match take form {
-    :searched(searched) => searched
-    :laid_out(layout) => schedule_of(layout)
-  }
+fn collect_graph(
+  take schedule: Schedule,
+  is_held: [Bool],
+  max_growth: Size,
+  search_limit: Size,
+) -> (Engine, List<Bool>) {
+  proved require schedule.is_good()
+  claim keeps_held(is_held, result.1)
+    and collector.keeps_only_linked(schedule.graph, is_held, result.1)
+  claim result.0.graph() is some(after)
+    and keeps_allowance(schedule.graph, after, result.1, max_growth)
+  claim is_collected(rules_of(schedule.graph), result.0.rules(), [], result.1)
 
   (smaller, is_kept) = collector.collect(schedule, is_held, max_growth, search_limit)
   (Engine.searching(smaller.centered()), is_kept)
+}
+
+fn collect_layout(
+  take before: Layout,
+  next_survey: Size,
+  is_held: [Bool],
+  max_growth: Size,
+  search_limit: Size,
+) -> (Engine, List<Bool>) {
+  proved require before.is_ready(), is_held.size == before.node_count(), next_survey >= first_survey
+  claim keeps_held(is_held, result.1) and result.0.node_count() == result.1.count(kept => kept)
+  claim is_collected(before.rules(), result.0.rules(), [], result.1)
+
+  spec first = before.rules()
+  var layout = take before
+  outcome: List<Bool>? = layout.collect(is_held, max_growth, search_limit) catch _ { none }
+  if outcome is some(is_kept) {
+    if layout.edge_count() >= min_laid_out_edges {
+      return (Engine { form: :laid_out(layout), next_survey }, is_kept)
+    }
+
+    engine = Engine.searching(schedule_of(layout))
+    proof numbering.same_timings_are_collected(first, layout.rules(), engine.rules(), is_kept)
+    return (engine, is_kept)
+  }
+
+  // The graph takes over from wherever the tables gave up.
+  schedule = schedule_of(layout)
+  spec middle = rules_of(schedule.graph)
+  (engine, is_kept) = collect_graph(schedule, is_held, max_growth, search_limit)
+  proof collection_follows(layout, first, is_held, middle, engine.rules(), is_kept)
+  (engine, is_kept)
 }

@@ -20,6 +20,9 @@ pub fn Schedule.add_node(edit self) {
   claim if (old self).is_good() { @is_good() }
   claim @graph.node_count() == (old @graph).node_count() + 1
   claim every timing: Timing { allows(@graph, timing) == allows(old @graph, timing) }
+  claim every from: Node {
+    every to: Node { @graph.limit(from, to) == (old @graph).limit(from, to) }
+  }
 
   @graph.add_node()
   @times.push(0)
@@ -33,6 +36,13 @@ pub fn Schedule.constrain(edit self, edge: Edge) -> Bool {
   claim every timing: Timing {
     (result and allows(@graph, timing))
       == (allows(old @graph, timing) and timing.gap(edge.from, edge.to) <= edge.weight)
+  }
+
+  claim every from: Node {
+    every to: Node {
+      (from == edge.from and to == edge.to)
+        or @graph.limit(from, to) == (old @graph).limit(from, to)
+    }
   }
 
   claim if not result { identical(@graph, old @graph) and @times == old @times }

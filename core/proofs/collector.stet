@@ -364,9 +364,16 @@ proof fn renumbering_keeps_timings(
   }
 
   claim is_collected(rules_of(job.graph), rules_of(after), job.others, is_kept)
+  claim keeps_only_linked(job.graph, job.is_held, is_kept)
 
   (first, last) = (job.rules(job.graph), job.rules(before))
   unfold shrinks(first, last, job.is_held)
+  prove every node, stays in is_kept {
+    if stays {
+      rules.remains(last, job.is_held, node) and rules.remains(first, job.is_held, node)
+    }
+  }
+
   prove every timing: Timing {
     every smaller: Timing {
       if is_renumbered(timing, smaller, is_kept) {

@@ -195,3 +195,17 @@ pub proof fn thinned_is_collected(
 
   unfold is_collected(first, last, [], is_kept)
 }
+
+pub proof fn same_timings_are_collected(
+  before: [Edge],
+  after: [Edge],
+  same: [Edge],
+  is_kept: [Bool],
+) {
+  require is_collected(before, after, [], is_kept),
+    every timing: Timing { keeps_all(timing, same) == keeps_all(timing, after) }
+  claim is_collected(before, same, [], is_kept)
+
+  unfold is_collected(before, after, [], is_kept)
+  unfold is_collected(before, same, [], is_kept)
+}
