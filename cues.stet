@@ -76,6 +76,7 @@ pub fn Network.new() -> Network {
 
 // Adds an event, which may happen at any time until a rule says otherwise.
 pub fn Network.add_event(edit self) -> Event {
+  claim terminates
   claim result.id == old @next_id and @next_id > result.id
   claim @has(result) and @members == old @members + [result]
   claim @rules == old @rules
@@ -95,6 +96,7 @@ pub fn Network.add_event(edit self) -> Event {
 // Adds the rule that `later` is at least `least` after `earlier`. Like any rule, it's accepted even
 // if it contradicts the others, and `is_possible` is false from then on.
 pub fn Network.at_least(edit self, earlier: Event, later: Event, least: Int) fails UnknownEvent {
+  claim terminates
   claim fails == not ((old self).has(earlier) and (old self).has(later))
   claim if fails { identical(self, old self) }
   claim if succeeds { @has_added(old self, [at_least_rule(earlier, later, least)]) }
@@ -104,6 +106,7 @@ pub fn Network.at_least(edit self, earlier: Event, later: Event, least: Int) fai
 
 // Adds the rule that `later` is at most `most` after `earlier`. It may also come before it.
 pub fn Network.at_most(edit self, earlier: Event, later: Event, most: Int) fails UnknownEvent {
+  claim terminates
   claim fails == not ((old self).has(earlier) and (old self).has(later))
   claim if fails { identical(self, old self) }
   claim if succeeds { @has_added(old self, [at_most_rule(earlier, later, most)]) }
@@ -114,6 +117,7 @@ pub fn Network.at_most(edit self, earlier: Event, later: Event, most: Int) fails
 // Adds the rule that `later` is from `least` to `most` after `earlier`, inclusive.
 pub fn Network.between(edit self, earlier: Event, later: Event, least: Int, most: Int)
     fails UnknownEvent {
+  claim terminates
   claim fails == not ((old self).has(earlier) and (old self).has(later))
   claim if fails { identical(self, old self) }
   claim if succeeds {
@@ -139,6 +143,7 @@ pub fn Network.is_possible(self) -> Bool {
 
 // Returns how soon and how long after `earlier` the rules let `later` be.
 pub fn Network.gap(self, earlier: Event, later: Event) -> Gap fails Impossible | UnknownEvent {
+  claim terminates
   claim succeeds == (@has(earlier) and @has(later) and @is_possible())
   claim if succeeds {
     is_most(@rules, earlier.id, later.id, result.greatest)
@@ -173,6 +178,7 @@ pub fn Network.collect(
   max_growth: Size = 0,
   search_limit: Size = default_search_limit,
 ) -> Network fails UnknownEvent {
+  claim terminates
   claim fails == held.any(event => not (old self).has(event))
   claim if succeeds { result.is_possible() == (old self).is_possible() }
 
@@ -273,6 +279,8 @@ pub fn Network.constraint_count(self) -> Size { @engine?.edge_count() else 0 }
 
 // Lists the constraints. It fails if they're impossible, since an empty list would look possible.
 pub fn Network.constraints(self) -> List<Constraint> fails Impossible {
+  claim terminates
+
   engine = @engine else fail Impossible {}
   engine.edges().map(edge => {
     Constraint { from: @members[edge.from], to: @members[edge.to], most: edge.weight }

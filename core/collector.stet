@@ -89,19 +89,11 @@ type Collector {
   claim @graph.edge_count <= @job.graph.edge_count + @job.max_growth * removed_count(@states)
 
   // The nodes that are left can have just the same times as they could at the start.
-  claim if @job.is_valid {
-    @judge.suits(@job) and @job.is_under_way(@graph) and @job.has_evidence(@times)
-  }
+  claim @judge.suits(@job) and @job.is_under_way(@graph) and @job.has_evidence(@times)
 
 // What the collector was asked to do. `others` are the rules that aren't in its graph, which a
 // layout's scenes have. They name only held nodes, and numbers past the graph's last.
-spec data Job {
-  graph: Graph,
-  others: List<Edge>,
-  is_held: List<Bool>,
-  max_growth: Size,
-  is_valid: Bool,
-}
+spec data Job { graph: Graph, others: List<Edge>, is_held: List<Bool>, max_growth: Size }
 
 // Whether the graph has a node for each that's kept, and no more edges than the others allow for.
 pub spec fn keeps_allowance(before: Graph, after: Graph, is_kept: [Bool], max_growth: Int) -> Bool {
@@ -124,18 +116,16 @@ pub fn collect(
   max_growth: Size,
   search_limit: Size,
 ) -> (Schedule, List<Bool>) {
+  proved require schedule.is_good()
   claim keeps_held(is_held, result.1) and is_held.size == schedule.graph.node_count()
   claim keeps_allowance(schedule.graph, result.0.graph, result.1, max_growth)
-  claim if schedule.is_good() {
-    result.0.is_good()
-      and keeps_only_linked(schedule.graph, is_held, result.1)
-      and is_collected(rules_of(schedule.graph), rules_of(result.0.graph), [], result.1)
-  }
+  claim result.0.is_good()
+    and keeps_only_linked(schedule.graph, is_held, result.1)
+    and is_collected(rules_of(schedule.graph), rules_of(result.0.graph), [], result.1)
 
   Schedule { graph, times, search } = take schedule
-  job: ProofOnly<Job> =
-    proof_only(Job { graph, others: [], is_held, max_growth, is_valid: are_good(graph, times) })
-  prove if job.is_valid { is_evidence(Timing { times }, graph, [], times) }
+  job: ProofOnly<Job> = proof_only(Job { graph, others: [], is_held, max_growth })
+  prove is_evidence(Timing { times }, graph, [], times)
   var collector = Collector.new(graph, times, :search(search), is_held, job)
   collector.run(max_growth, search_limit)
   collector.finish()
@@ -151,13 +141,11 @@ pub fn collect_hubs(
   search_limit: Size,
   _others: ProofOnly<List<Edge>>,
 ) -> (Graph, List<Bool>) {
-  spec is_valid = can_guide(old guide, old graph, old times, is_held, _others)
+  proved require can_guide(guide, graph, times, is_held, _others)
   claim keeps_held(is_held, result.1) and keeps_allowance(graph, result.0, result.1, max_growth)
-  claim if is_valid {
-    is_collected(rules_of(graph), rules_of(result.0), _others, result.1)
-  }
+  claim is_collected(rules_of(graph), rules_of(result.0), _others, result.1)
 
-  job: ProofOnly<Job> = proof_only(Job { graph, others: _others, is_held, max_growth, is_valid })
+  job: ProofOnly<Job> = proof_only(Job { graph, others: _others, is_held, max_growth })
   var collector = Collector.new(graph, times, :guide(guide), is_held, job)
   collector.run(max_growth, search_limit)
   (schedule, is_kept) = collector.finish()
@@ -172,7 +160,7 @@ pub spec fn can_guide(
   is_held: [Bool],
   others: [Edge],
 ) -> Bool {
-  job = Job { graph, others, is_held, max_growth: 0, is_valid: true }
+  job = Job { graph, others, is_held, max_growth: 0 }
   guide_suits(guide, job) and job.has_evidence(times) and job.holds_others()
 }
 
@@ -185,9 +173,7 @@ inline fn Collector.new(
 ) -> Collector {
   require is_held.size == graph.node_count()
   proved require identical(job.graph, graph), job.is_held == is_held
-  proved require if job.is_valid {
-    judge.suits(job) and job.has_evidence(times) and job.holds_others()
-  }
+  proved require judge.suits(job) and job.has_evidence(times) and job.holds_others()
 
   claim identical(result.job, job)
 
@@ -217,15 +203,23 @@ fn Collector.sweep(edit self, effort: Effort) {
   proved require effort.max_growth <= @job.max_growth
 
   for node in 0..@states.size { @wake(node) }
-  while @queue.pop(is_cheaper) is some(candidate) {
+  loop {
+    decreases (@states.size - removed_count(@states), @queue.size, @stale_count())
+
+    spec before = self
+    candidate = @queue.pop(is_cheaper) else break
     node = candidate.node
     current = @candidate(node)
     if current.pair_count > candidate.pair_count {
       @queue.push(current, is_cheaper)  // It has gained edges while it waited.
+      prove is_stale(@graph, candidate) and not is_stale(@graph, current)
+      prove @stale_count() < before.stale_count()
     } else if @plan_removal(node, effort) {
       @replace_by_joins(node)
     } else {
       @states[node] = :stuck
+      prove removed_count(@states) == removed_count(before.states)
+        and @queue.size < before.queue.size
     }
   }
 }
@@ -281,12 +275,10 @@ fn Collector.plan_joins(edit self, node: Node, effort: Effort) -> Bool {
   for i, first in incoming {
     invariant room >= 0
       and new_count(@graph, @joins) + room <= incoming.size + outgoing.size + effort.max_growth
-    invariant are_joins(@graph, node, @joins) and if @job.is_valid { @judge.suits(@job) }
-    invariant if @job.is_valid {
-      every a in incoming[..i] {
-        every b in outgoing {
-          is_covered(@job, @graph, node, @joins, a.other, b.other, a.weight + b.weight)
-        }
+    invariant are_joins(@graph, node, @joins) and @judge.suits(@job)
+    invariant every a in incoming[..i] {
+      every b in outgoing {
+        is_covered(@job, @graph, node, @joins, a.other, b.other, a.weight + b.weight)
       }
     }
 
@@ -296,11 +288,9 @@ fn Collector.plan_joins(edit self, node: Node, effort: Effort) -> Bool {
         and new_count(@graph, @joins) + room <= incoming.size + outgoing.size + effort.max_growth
       invariant are_joins(@graph, node, @joins)
         and before.is_prefix_of(@joins)
-        and if @job.is_valid { @judge.suits(@job) }
-      invariant if @job.is_valid {
-        every b in outgoing[..j] {
-          is_covered(@job, @graph, node, @joins, first.other, b.other, first.weight + b.weight)
-        }
+        and @judge.suits(@job)
+      invariant every b in outgoing[..j] {
+        is_covered(@job, @graph, node, @joins, first.other, b.other, first.weight + b.weight)
       }
 
       // The schedule is possible, so a cycle can't have a negative weight, and says nothing.
@@ -328,7 +318,7 @@ fn Collector.plan_joins(edit self, node: Node, effort: Effort) -> Bool {
     }
   }
 
-  proof if @job.is_valid { joins_stand_in(@job, @graph, node, @joins) }
+  proof joins_stand_in(@job, @graph, node, @joins)
   true
 }
 
@@ -337,7 +327,7 @@ fn Collector.find_anchor(edit self, node: Node, search_limit: Size) -> Edge? {
   claim if result is some(link) {
     link.from == node
       and @graph.limit(node, link.to) == link.weight
-      and if @job.is_valid { rules_imply(@job.rules(@graph), link.to, node, -link.weight) }
+      and rules_imply(@job.rules(@graph), link.to, node, -link.weight)
   }
 
   for at in 0..@graph.arcs(node, :outgoing).size {
@@ -358,9 +348,7 @@ fn Collector.find_anchor(edit self, node: Node, search_limit: Size) -> Edge? {
 // a search for each of the node's many joins, which would mostly imply each other.
 fn Collector.plan_merge(edit self, link: Edge) {
   proved require @graph.limit(link.from, link.to) == link.weight
-  proved require if @job.is_valid {
-    rules_imply(@job.rules(@graph), link.to, link.from, -link.weight)
-  }
+  proved require rules_imply(@job.rules(@graph), link.to, link.from, -link.weight)
 
   claim @has_plan(link.from)
 
@@ -391,7 +379,7 @@ fn Collector.plan_merge(edit self, link: Edge) {
     }
   }
 
-  proof if @job.is_valid { merge_stands_in(@job, @graph, link, @joins) }
+  proof merge_stands_in(@job, @graph, link, @joins)
 }
 
 fn Collector.replace_by_joins(edit self, node: Node) {
@@ -406,7 +394,7 @@ fn Collector.replace_by_joins(edit self, node: Node) {
   @graph.isolate(node)
   @states[node] = :removed
   removal.bridge(edit @graph, @joins, proof_only(old @graph), proof_only([node]))
-  proof if @job.is_valid { joins_replace_node(@job, old @graph, @graph, node, @joins) }
+  proof joins_replace_node(@job, old @graph, @graph, node, @joins)
 }
 
 inline fn Collector.wake_neighbors(edit self, node: Node, direction: Direction) {
@@ -444,7 +432,7 @@ fn Collector.remove_together(edit self, nodes: [Node], max_growth: Size) -> Bool
     @states[node] == if result and nodes.has(node) { State.removed } else { (old @states)[node] }
   }
 
-  proof if @job.is_valid { times_are_good(@job, @graph, @times) }
+  proof times_are_good(@job, @graph, @times)
   if not regions.remove(edit @graph, @times, nodes, max_growth) { return false }
   for at, node in nodes {
     invariant @states.size == old @states.size and every other in 0..@states.size {
@@ -456,7 +444,7 @@ fn Collector.remove_together(edit self, nodes: [Node], max_growth: Size) -> Bool
     @states[node] = :removed
   }
 
-  proof if @job.is_valid { edges_replace_region(@job, old @graph, @graph, nodes) }
+  proof edges_replace_region(@job, old @graph, @graph, nodes)
 
   true
 }
@@ -494,23 +482,21 @@ inline fn Collector.prune_edge(
       prove every timing: Timing { allows(@graph, timing) == allows(old @graph, timing) }
     }
     :guide(guide) => {
-      proof if @job.is_valid { table_is_implied(guide, @job, @graph, edge) }
+      proof table_is_implied(guide, @job, @graph, edge)
       if guide.finds_bypass(@graph, edge, search_limit) { @graph.remove(node, direction, at) }
     }
   }
 
   prove have_gone(old @graph, @graph, [])
-  proof if @job.is_valid { redundant_edge_can_go(@job, old @graph, @graph, edge) }
+  proof redundant_edge_can_go(@job, old @graph, @graph, edge)
 }
 
 fn Collector.finish(take self) -> (Schedule, List<Bool>) {
   claim keeps_held(@job.is_held, result.1)
   claim keeps_allowance(@job.graph, result.0.graph, result.1, @job.max_growth)
-  claim if @job.is_valid {
-    result.0.is_good()
-      and keeps_only_linked(@job.graph, @job.is_held, result.1)
-      and is_collected(rules_of(@job.graph), rules_of(result.0.graph), @job.others, result.1)
-  }
+  claim result.0.is_good()
+    and keeps_only_linked(@job.graph, @job.is_held, result.1)
+    and is_collected(rules_of(@job.graph), rules_of(result.0.graph), @job.others, result.1)
 
   is_kept =
     List.filled_by(@states.size, node => @states[node] == :held or not @graph.is_isolated(node))
@@ -520,7 +506,7 @@ fn Collector.finish(take self) -> (Schedule, List<Bool>) {
   proof removed_are_not_kept(@states, is_kept)
   var graph = take @graph
   graph.compact(kept)
-  proof if before.job.is_valid {
+  proof {
     times_are_good(before.job, before.graph, before.times)
     renumbering_keeps_timings(before.job, before.graph, graph, is_kept, kept)
     renumbered_is_allowed(

@@ -264,7 +264,7 @@ fn collect_layout(
   max_growth: Size,
   search_limit: Size,
 ) -> (Engine, List<Bool>) {
-  proved require before.is_ready(), is_held.size == before.node_count(), next_survey >= first_survey
+  proved require before.is_ready(), before.has_nodes(is_held.size), next_survey >= first_survey
   claim keeps_held(is_held, result.1) and result.0.node_count() == result.1.count(kept => kept)
   claim is_collected(before.rules(), result.0.rules(), [], result.1)
 

@@ -137,6 +137,8 @@ fn Layout.add_older_edges(edit self, graph: Graph, node: Node, direction: Direct
 
 pub fn Layout.node_count(self) -> Size { @places.size }
 
+pub spec fn Layout.has_nodes(self, count: Int) -> Bool { @places.size == count }
+
 pub fn Layout.add_node(edit self) {
   proved require @is_ready()
   claim @is_ready() and @node_count() == (old self).node_count() + 1

@@ -11,7 +11,7 @@ pub fn Layout.collect(
   max_growth: Size,
   search_limit: Size,
 ) -> List<Bool> fails Outgrown {
-  proved require @is_ready(), is_held.size == @node_count()
+  proved require @is_ready(), @has_nodes(is_held.size)
   claim if succeeds {
     keeps_held(is_held, result)
       and @is_ready()
@@ -245,12 +245,7 @@ fn Layout.collect_hubs(
 
 // Numbers the nodes and hubs that are kept from 0.
 fn Layout.compact(edit self, is_kept: [Bool], is_hub_kept: [Bool]) {
-  proved require @hubs.is_exact(),
-    @hubs.size == is_hub_kept.size,
-    @stage.is_empty(),
-    @stage.is_exact()
-  proved require @hub_graph.node_count() == is_hub_kept.count(kept => kept),
-    can_renumber(linked_scenes(@scenes), @hub_nodes, is_kept, is_hub_kept)
+  proved require @can_compact(is_kept, is_hub_kept)
   claim @is_tidy() and @has_compacted(old self, is_kept, is_hub_kept)
 
   (new_nodes, new_hubs) = (new_numbers(is_kept), new_numbers(is_hub_kept))

@@ -8,6 +8,17 @@ spec fn queued_count(queue: Heap<Candidate>, node: Node) -> Int {
   queue.items().count(candidate => candidate.node == node)
 }
 
+// How many of the queue's nodes have gained edges while they waited.
+spec fn Collector.stale_count(self) -> Int {
+  @queue.items().count(waiting => is_stale(@graph, waiting))
+}
+
+spec fn is_stale(graph: Graph, waiting: Candidate) -> Bool {
+  waiting.node < graph.node_count()
+    and graph.arcs(waiting.node, :incoming).size * graph.arcs(waiting.node, :outgoing).size
+      > waiting.pair_count
+}
+
 // The node has been taken from the queue, and not yet put anywhere else.
 spec fn Collector.is_being_tried(self, node: Node) -> Bool {
   @states.get(node) == State.queued and queued_count(@queue, node) == 0
@@ -93,7 +104,7 @@ spec fn Collector.has_plan(self, node: Node) -> Bool {
   avoid(@graph, [node], @joins)
     and new_count(@graph, @joins)
       <= @graph.degree(node, :incoming) + @graph.degree(node, :outgoing) + @job.max_growth
-    and if @job.is_valid { stand_in(@job, @graph, node, @joins) }
+    and stand_in(@job, @graph, node, @joins)
 }
 
 // Whether the joins say nothing new, and leave out no limit through the node that's ever reached.

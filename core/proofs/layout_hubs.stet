@@ -391,6 +391,16 @@ proof fn scene_has_places(before: Layout, after: Layout, number: Size) {
   prove every slot in 0..scene.nodes.size { after.is_member(scene, number, slot) }
 }
 
+// The hubs' graph has its new numbers already.
+spec fn Layout.can_compact(self, is_kept: [Bool], is_hub_kept: [Bool]) -> Bool {
+  @hubs.is_exact()
+    and @hubs.size == is_hub_kept.size
+    and @stage.is_empty()
+    and @stage.is_exact()
+    and @hub_graph.node_count() == is_hub_kept.count(kept => kept)
+    and can_renumber(linked_scenes(@scenes), @hub_nodes, is_kept, is_hub_kept)
+}
+
 spec fn Layout.has_compacted(self, before: Layout, is_kept: [Bool], is_hub_kept: [Bool]) -> Bool {
   (linked, kept_hubs) = (linked_scenes(before.scenes), kept_nodes(is_hub_kept))
   @places.size == is_kept.count(kept => kept)
