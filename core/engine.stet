@@ -102,6 +102,7 @@ pub fn Engine.add_node(edit self) {
 pub fn Engine.constrain(edit self, edge: Edge) -> Bool {
   claim @has_added(old self, edge, result)
 
+  proof rules_can_be_met(self)
   if edit @form is :laid_out(layout) {
     outcome: Bool? = layout.constrain(edge) catch _ { none }
     if outcome == true { return true }
@@ -117,6 +118,7 @@ pub fn Engine.constrain(edit self, edge: Edge) -> Bool {
 }
 
 fn Engine.constrain_graph(edit self, edge: Edge) -> Bool {
+  proved require @form is :searched(_)
   claim @has_added(old self, edge, result)
 
   :searched(schedule) = edit @form else panic("a layout has been made a graph by now")
@@ -135,11 +137,13 @@ pub fn Engine.lay_out(edit self, hub_count: Size) {
   claim @node_count() == (old self).node_count() and @means_same(old self)
 
   :searched(schedule) = @form else return
+  prove allows(schedule.graph, Timing { times: schedule.times })
   layout = Layout.of(schedule.graph, hub_count) catch _ { return }
   @form = :laid_out(layout)
 }
 
 fn schedule_of(layout: Layout) -> Schedule {
+  proved require can_be_met(layout.rules())
   claim result.is_good() and result.graph.node_count() == layout.node_count()
   claim every timing: Timing {
     allows(result.graph, timing) == keeps_all(timing, layout.rules())
@@ -160,6 +164,9 @@ fn schedule_of(layout: Layout) -> Schedule {
   }
 
   edges = layout.edges()
+  prove every edge in edges { layout.rules().has(edge) } by { prove edges.has(edge) }
+  prove every rule in layout.rules() { edges.has(rule) } by { prove layout.rules().has(rule) }
+  prove can_be_met(edges)
   for at, edge in edges {
     invariant schedule.is_good() and schedule.graph.node_count() == layout.node_count()
     invariant every timing: Timing {
@@ -172,11 +179,9 @@ fn schedule_of(layout: Layout) -> Schedule {
       }
     }
 
-    if not schedule.constrain(edge) { panic("a layout's edges are possible") }
+    _ = schedule.constrain(edge)  // A layout's edges can't contradict each other.
   }
 
-  prove every edge in edges { layout.rules().has(edge) } by { prove edges.has(edge) }
-  prove every rule in layout.rules() { edges.has(rule) } by { prove layout.rules().has(rule) }
   schedule
 }
 
@@ -269,6 +274,7 @@ fn collect_layout(
   claim is_collected(before.rules(), result.0.rules(), [], result.1)
 
   spec first = before.rules()
+  proof some_timing_is_allowed(before)
   var layout = take before
   outcome: List<Bool>? = layout.collect(is_held, max_growth, search_limit) catch _ { none }
   if outcome is some(is_kept) {
@@ -276,6 +282,7 @@ fn collect_layout(
       return (Engine { form: :laid_out(layout), next_survey }, is_kept)
     }
 
+    proof some_timing_is_allowed(layout)
     engine = Engine.searching(schedule_of(layout))
     proof numbering.same_timings_are_collected(first, layout.rules(), engine.rules(), is_kept)
     return (engine, is_kept)

@@ -86,6 +86,7 @@ pub fn Layout.new(node_count: Size, hub_count: Size) -> Layout fails Outgrown {
 
 // Lays out a possible graph, by adding each node's edges with older nodes as a planner would have.
 pub fn Layout.of(graph: Graph, hub_count: Size) -> Layout fails Outgrown {
+  proved require any timing: Timing { allows(graph, timing) }
   claim if succeeds {
     result.is_ready()
       and result.node_count() == graph.node_count()
@@ -112,6 +113,7 @@ pub fn Layout.of(graph: Graph, hub_count: Size) -> Layout fails Outgrown {
 fn Layout.add_older_edges(edit self, graph: Graph, node: Node, direction: Direction)
     fails Outgrown {
   proved require @is_ready(), @node_count() == graph.node_count()
+  proved require any timing: Timing { allows(graph, timing) and @allows(timing) }
   claim if succeeds {
     @is_ready() and @node_count() == graph.node_count() and every timing: Timing {
       @allows(timing)
@@ -129,8 +131,8 @@ fn Layout.add_older_edges(edit self, graph: Graph, node: Node, direction: Direct
         })
     }
 
-    if arc.other < node and not @constrain(Edge.along(direction, node, arc.other, arc.weight)) {
-      panic("the graph is possible")
+    if arc.other < node {
+      _ = @constrain(Edge.along(direction, node, arc.other, arc.weight))
     }
   }
 }
@@ -292,6 +294,7 @@ inline fn Layout.border_slot(edit self, hub: Hub, node: Node) -> Slot fails Outg
     @has_staged(old self, node, result) and @stage.scene.borders.has(Border { slot: result, hub })
   }
 
+  proof tables_agree(self, hub)
   slot = @stage.border_slot(hub, node, @hubs)
   proof stage_has_changed(old self, self, 0, 0, 0)
   slot
@@ -370,6 +373,7 @@ fn Layout.end_scene(edit self, carrying: Slot?) fails Outgrown {
 
   claim if fails and carrying is none { @has_same_edges(old self) }
 
+  proof some_timing_is_allowed(self)
   @strike_stage(carrying)
   spec struck = self
   for at in 0..@carried.size {
@@ -380,7 +384,7 @@ fn Layout.end_scene(edit self, carrying: Slot?) fails Outgrown {
     }
 
     Edge { from, to, weight } = @carried[at]
-    if not @place_edge(from, to, Step(weight)) { panic("a carried edge was possible before") }
+    _ = @place_edge(from, to, Step(weight))  // It was possible before, so it still is.
   }
 
   spec placed = self

@@ -122,6 +122,10 @@ pub fn Stage.add_node(edit self, node: Node) -> Slot fails Outgrown {
 pub fn Stage.border_slot(edit self, hub: Hub, node: Node, hubs: HubTable) -> Slot fails Outgrown {
   spec is_valid =
     (old self).is_exact() and (old self).knows(hubs) and hubs.is_exact() and hub < hubs.size
+  proved require if is_valid {
+    any timing: Timing { @has_room_for(hubs, hub, node, timing) }
+  }
+
   claim (old @scene.nodes).is_prefix_of(@scene.nodes)
   claim if succeeds and is_valid {
     @is_exact()
@@ -148,6 +152,12 @@ pub fn Stage.border_slot(edit self, hub: Hub, node: Node, hubs: HubTable) -> Slo
 
   slot = @add_node(node)
   @scene.borders.push(Border { slot, hub })
+  prove if is_valid {
+    every timing: Timing {
+      if (old self).has_room_for(hubs, hub, node, timing) { @keeps_table(hubs, timing) }
+    }
+  }
+
   for at in 0..@scene.borders.size - 1 {
     invariant if is_valid {
       @is_exact()
@@ -179,14 +189,31 @@ pub spec fn Stage.keeps_table(self, hubs: HubTable, timing: Timing) -> Bool {
   }
 }
 
+// Whether a timing keeps to the stage, and to the table's distances between its hubs and one more.
+pub spec fn Stage.has_room_for(self, hubs: HubTable, hub: Hub, node: Node, timing: Timing) -> Bool {
+  @keeps(timing) and @keeps_table(hubs, timing) and every border in @scene.borders {
+    is_within(timing.gap(node, @scene.node(border.slot)), hubs.most(hub, border.hub))
+      and is_within(timing.gap(@scene.node(border.slot), node), hubs.most(border.hub, hub))
+  }
+}
+
+// Counts a limit that some timing of the stage keeps to.
 fn Stage.assume(edit self, from: Slot, to: Slot, weight: Step) fails Outgrown {
-  claim if succeeds and (old self).is_exact() and max(from, to) < @scene.nodes.size {
+  spec is_possible = any timing: Timing {
+    (old self).keeps(timing)
+      and timing.gap((old @scene).node(from), (old @scene).node(to)) <= weight
+  }
+
+  claim if succeeds
+      and (old self).is_exact()
+      and max(from, to) < @scene.nodes.size
+      and is_possible {
     @is_exact()
       and @has_limit(old self, from, to, weight, true)
       and is_within(@most(from, to), weight)
   }
 
-  if not @limit(from, to, weight) { panic("the stage already keeps to the hubs' table") }
+  _ = @limit(from, to, weight)
 }
 
 // Counts an edge in the distances, without making it a link. Returns false if it's a contradiction.

@@ -566,3 +566,28 @@ pub proof fn some_timing_is_allowed(layout: Layout) {
   lowered_suits_hubs(layout, start)
   hub_times_extend(layout, layout.lowered(start), layout.places.size, layout.places.size + 1, 0)
 }
+
+// The stage leaves room for the hubs' distances to one more of them.
+proof fn tables_agree(layout: Layout, hub: Hub) {
+  require layout.is_exact(), hub < layout.hubs.size
+  claim any timing: Timing {
+    layout.stage.has_room_for(layout.hubs, hub, layout.hub_node(hub), timing)
+  }
+
+  (start, count, size) = (Timing { times: [] }, layout.scenes.size, layout.places.size)
+  hub_times = layout.lowered(start)
+  lowered_suits_hubs(layout, start)
+  scenes_extend(layout, hub_times, size, size + 1, 0, count + 1)
+  prove every timing: Timing {
+    if layout.is_extended(timing, hub_times, size, size + 1, 0, count + 1) {
+      layout.stage.has_room_for(layout.hubs, hub, layout.hub_node(hub), timing)
+    }
+  } by {
+    scene_keeps_its_rules(layout, count, timing)
+    prove timing.at(layout.hub_node(hub)) == hub_times.at(hub)
+    prove every border in layout.stage.scene.borders {
+      border.hub < layout.hubs.size
+        and timing.at(layout.stage.scene.node(border.slot)) == hub_times.at(border.hub)
+    }
+  }
+}
