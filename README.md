@@ -96,24 +96,39 @@ takes 40 s at 100,000. The slow case is a raised `max_growth` where many held ev
 random, since the result is dense. A lower `search_limit` is then quicker, and leaves more.
 
 ## What's proved, and what's tested
-Proved, for calls that return:
-- A collection never changes what `is_possible` says, and no later call makes it true again. That it
-  gives the right answer in the first place is only tested.
-- A new event never gets the id of an earlier one, even one that was collected.
+Proved, for calls that return. It holds from the tables and from the graph alike, and whenever a
+network changes between the two, even part of the way through a collection.
+- `is_possible` is true exactly when some schedule keeps to every rule that the network was ever
+  given. That includes the rules about events that have been collected.
+- `gap` is exactly the range that those rules allow. Nothing is rounded, and an end is none only if
+  nothing limits it.
+- So a collection changes neither `is_possible` nor the gap between any two events that remain.
+- A collection keeps every held event, and brings none back. A new event never gets the id of an
+  earlier one, even one that was collected.
 - A rule or a collection is refused exactly when `has` is false for an event that it names, and a
   refused rule changes nothing.
+- Removing one dead event adds no more than `max_growth` constraints. For dead events that go
+  together, that's checked on every call, by counting before anything is changed.
+- A network that isn't answered from tables grows by no more than `max_growth` for each event that a
+  collection removes. From tables, that total is only tested.
+
+It's also proved that no call runs forever, though not how long it takes.
 
 Tested, on generated networks in both forms, against a plain table of all gaps that never forgets an
 event:
 - `is_possible` and every gap agree with that table, through repeated rounds of rules and collections.
-- Held events are kept, and the number of constraints keeps to both of the limits above.
+- The number of constraints keeps to both of the limits above, and each removal to the allowance.
 - In small networks, no constraint that's left is redundant, and a dead event is left only if it
-  would add too much.
+  would add too much. **That a collection removes anything at all is only tested**, and so is what
+  `constraints` lists.
 - On days of several hundred events in scenes, a sample of gaps agrees with a plain list of the
-  rules, also when the numbers outgrow the tables.
+  rules, also when a rule or a collection outgrows the tables.
 - A whole season's gaps are the same as before there were tables (test/season.sh).
 - On networks of 3,000 events, a sample of gaps is the same before and after (test/sizes.sh).
 
-Indexes and sums are checked at run time. A number that's too large for the tables is never rounded:
-the network goes back to its graph, where limits are added up in 128 bits. So a gap is exact even
-when it doesn't fit in an Int.
+**That no call panics is only tested.** Most indexes and sums are checked at run time, so `stet add`
+tells you of 4 calls of `panic` and about 170 guards. It also lists 6 loops, whose ends take
+`stet prove` to show. A number that's too large for the tables sends the network back to its graph,
+where limits are added up in 128 bits. So a gap is exact even when it doesn't fit in an Int.
+
+The claims are in cues.stet. core/rules.stet defines their words, and core/proofs/ has the proofs.
