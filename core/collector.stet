@@ -8,7 +8,7 @@ part proofs/collector
 
 import ./distances { is_within }
 import ./graph { Arc, Direction, Edge, Graph, Node, Weight, are_rising, has_edges }
-import ./guide { Guide, keeps_detours }
+import ./guide { Guide, allows_others, has_way, keeps_detours }
 import ./numbering {
   brings_back, is_collected, is_renumbered, keeps_held, kept_nodes, lists_kept, new_number,
 }
@@ -207,12 +207,16 @@ fn Collector.sweep(edit self, effort: Effort) {
     decreases (@states.size - removed_count(@states), @queue.size, @stale_count())
 
     spec before = self
-    candidate = @queue.pop(is_cheaper) else break
+    candidate = @take_cheapest() else break
     node = candidate.node
     current = @candidate(node)
     if current.pair_count > candidate.pair_count {
       @queue.push(current, is_cheaper)  // It has gained edges while it waited.
-      prove is_stale(@graph, candidate) and not is_stale(@graph, current)
+      prove is_stale(@graph, candidate) and not is_stale(@graph, current) by {
+        unfold is_stale(@graph, candidate)
+        unfold is_stale(@graph, current)
+      }
+
       prove @stale_count() < before.stale_count()
     } else if @plan_removal(node, effort) {
       @replace_by_joins(node)
@@ -222,6 +226,16 @@ fn Collector.sweep(edit self, effort: Effort) {
         and @queue.size < before.queue.size
     }
   }
+}
+
+inline fn Collector.take_cheapest(edit self) -> Candidate? {
+  claim if result is some(taken) {
+    @is_being_tried(taken.node)
+      and @queue.size == old @queue.size - 1
+      and @stale_count() + Int(is_stale(@graph, taken)) == (old self).stale_count()
+  }
+
+  @queue.pop(is_cheaper)
 }
 
 // Gives a stuck node another try. Only a change to its own edges can make it cheaper to remove.
@@ -483,7 +497,10 @@ inline fn Collector.prune_edge(
     }
     :guide(guide) => {
       proof table_is_implied(guide, @job, @graph, edge)
-      if guide.finds_bypass(@graph, edge, search_limit) { @graph.remove(node, direction, at) }
+      if guide.finds_bypass(@graph, edge, search_limit) {
+        @graph.remove(node, direction, at)
+        proof way_implies_edge(guide, @job, old @graph, @graph, edge)
+      }
     }
   }
 

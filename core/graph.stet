@@ -240,7 +240,9 @@ pub fn Graph.remove(edit self, node: Node, direction: Direction, at: Size) {
 
   arc = @arcs(node, direction)[at]
   drop_arc(edit @lists, slot(arc.other, direction.opposite()), arc.twin)
+  spec halfway = @lists
   drop_arc(edit @lists, slot(node, direction), at)
+  proof dropping_keeps_others(old @lists, halfway, @lists, 2 * node + Int(direction), at)
   @edge_count -= 1
 }
 
@@ -373,6 +375,8 @@ inline fn renumbered(take arcs: List<Arc>, new_numbers: [Node?]) -> List<Arc> {
 
 // Removes one end of an edge, by moving the list's last arc into its place.
 fn drop_arc(edit lists: List<List<Arc>>, list: Int, at: Size) {
+  claim has_dropped(old lists, lists, list, at)
+
   _ = lists[list].swap_remove(at)
   if at < lists[list].size {
     moved = lists[list][at]

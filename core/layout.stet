@@ -414,6 +414,22 @@ inline fn Layout.strike_stage(edit self, carrying: Slot?) fails Outgrown {
     @carried = scene.remove_links(link => link.from == slot or link.to == slot)
   }
 
+  prove every link: Link {
+    (scene.links.has(link) or scene.beaten.has(link))
+      == ((old @stage).scene.links.has(link) and carrying != link.from and carrying != link.to)
+  }
+
+  prove every edge: Edge {
+    @carried.has(edge) == any link in (old @stage).scene.links {
+      (carrying == link.from or carrying == link.to) and (old @stage).scene.rule(link) == edge
+    }
+  }
+
+  prove scene.has_evidence()
+  prove every link in scene.beaten {
+    is_within((old @stage).most(link.from, link.to), link.weight - 1)
+  }
+
   @finished_link_count += scene.link_count()
   @scenes.push(scene)
   @stranger = none

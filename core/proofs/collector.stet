@@ -14,6 +14,7 @@ spec fn Collector.stale_count(self) -> Int {
 }
 
 spec fn is_stale(graph: Graph, waiting: Candidate) -> Bool {
+  opaque
   waiting.node < graph.node_count()
     and graph.arcs(waiting.node, :incoming).size * graph.arcs(waiting.node, :outgoing).size
       > waiting.pair_count
@@ -283,6 +284,27 @@ proof fn edges_replace_region(job: Job, before: Graph, after: Graph, gone: [Node
 
   prove shrinks(was, now, job.is_held) by { unfold shrinks(was, now, job.is_held) }
   rules.shrinking_adds_up(job.rules(job.graph), was, now, job.is_held)
+}
+
+proof fn way_implies_edge(guide: Guide, job: Job, before: Graph, after: Graph, edge: Edge) {
+  require guide_suits(guide, job)
+  require every from: Node {
+    every to: Node {
+      (from == edge.from and to == edge.to) or after.limit(from, to) == before.limit(from, to)
+    }
+  }
+
+  claim if has_way(guide.hubs, guide.detours, before, edge, none, edge.to, edge.weight) {
+    every timing: Timing {
+      if keeps_all(timing, job.rules(after)) { timing.gap(edge.from, edge.to) <= edge.weight }
+    }
+  }
+
+  prove every timing: Timing {
+    if allows(after, timing) { allows_others(before, edge, none, timing) }
+  }
+
+  unfold has_way(guide.hubs, guide.detours, before, edge, none, edge.to, edge.weight)
 }
 
 proof fn redundant_edge_can_go(job: Job, before: Graph, after: Graph, edge: Edge) {
