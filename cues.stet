@@ -70,7 +70,6 @@ pub fn Network.new() -> Network {
   claim result.rules.is_empty() and result.members.is_empty()
 
   engine = Engine.new()
-  proof history.nothing_stands_for_nothing(engine.rules())
   Network { members: [], next_id: 0, engine }
 }
 
@@ -133,6 +132,8 @@ pub fn Network.between(edit self, earlier: Event, later: Event, least: Int, most
 pub fn Network.is_possible(self) -> Bool {
   claim result == can_be_met(@rules)
 
+  // An engine's rules can always be met, and a timing of its events extends to those that have
+  // gone.
   proof if @engine is some(engine) {
     rules_can_be_met(engine)
     history.given_can_be_met(engine.rules(), ids(@members), @rules)
@@ -213,7 +214,6 @@ pub fn Network.collect(
 
   var is_held = List.filled(@members.size, false)
   for at, event in held {
-    invariant is_held.size == @members.size
     invariant every done in held[..at] { @find(done) is some(node) and is_held[node] }
 
     is_held[@node(event)] = true

@@ -125,7 +125,6 @@ pub fn collect(
 
   Schedule { graph, times, search } = take schedule
   job: ProofOnly<Job> = proof_only(Job { graph, others: [], is_held, max_growth })
-  prove is_evidence(Timing { times }, graph, [], times)
   var collector = Collector.new(graph, times, :search(search), is_held, job)
   collector.run(max_growth, search_limit)
   collector.finish()
@@ -177,7 +176,6 @@ inline fn Collector.new(
 
   claim identical(result.job, job)
 
-  proof rules.same_timings_shrink(job.rules(graph), job.rules(graph), job.is_held)
   states = is_held.map(held => if held { State.held } else { State.stuck })
   Collector { graph, times, judge, states, job }
 }
@@ -204,6 +202,7 @@ fn Collector.sweep(edit self, effort: Effort) {
 
   for node in 0..@states.size { @wake(node) }
   loop {
+    // Each round removes a node, gives one up, or brings one's cost up to date.
     decreases (@states.size - removed_count(@states), @queue.size, @stale_count())
 
     spec before = self
@@ -216,8 +215,6 @@ fn Collector.sweep(edit self, effort: Effort) {
         unfold is_stale(@graph, candidate)
         unfold is_stale(@graph, current)
       }
-
-      prove @stale_count() < before.stale_count()
     } else if @plan_removal(node, effort) {
       @replace_by_joins(node)
     } else {
@@ -369,7 +366,6 @@ fn Collector.plan_merge(edit self, link: Edge) {
   Edge { from: node, to: anchor, weight: offset } = link
   @joins.clear()
   for at, arc in @graph.arcs(node, :incoming) {
-    invariant @joins.size <= at and are_handed_over(@graph, link, @joins)
     invariant every done in @graph.arcs(node, :incoming)[..at] {
       has_edge(@joins, done.other, anchor, done.weight + offset)
     }
@@ -429,8 +425,6 @@ fn Collector.remove_regions(edit self, max_growth: Size) {
     invariant every waiting in at..groups.size {
       every node in groups[waiting] { @states.get(node) == State.stuck and not left.has(node) }
     }
-
-    invariant every node in left { @states.get(node) == State.stuck }
 
     if not @remove_together(group, max_growth) { left.extend(group) }
   }

@@ -137,7 +137,6 @@ pub fn Engine.lay_out(edit self, hub_count: Size) {
   claim @node_count() == (old self).node_count() and @means_same(old self)
 
   :searched(schedule) = @form else return
-  prove allows(schedule.graph, Timing { times: schedule.times })
   layout = Layout.of(schedule.graph, hub_count) catch _ { return }
   @form = :laid_out(layout)
 }
@@ -168,15 +167,8 @@ fn schedule_of(layout: Layout) -> Schedule {
   prove every rule in layout.rules() { edges.has(rule) } by { prove layout.rules().has(rule) }
   prove can_be_met(edges)
   for at, edge in edges {
-    invariant schedule.is_good() and schedule.graph.node_count() == layout.node_count()
     invariant every timing: Timing {
       allows(schedule.graph, timing) == keeps_all(timing, edges[..at])
-    }
-
-    invariant every from: Node {
-      every to: Node {
-        schedule.graph.limit(from, to) is none or (mention(edges, from) and mention(edges, to))
-      }
     }
 
     _ = schedule.constrain(edge)  // A layout's edges can't contradict each other.
@@ -194,6 +186,8 @@ pub fn Engine.round_trip(self, from: Node, to: Node) -> (Weight?, Weight?) {
   match @form {
     :searched(schedule) => {
       (there, back) = schedule.round_trip(from, to)
+
+      // A graph's greatest gaps are those of its list of edges.
       proof if max(from, to) < @node_count() {
         greatest_gap_is_most(schedule.graph, from, to, there)
         greatest_gap_is_most(schedule.graph, to, from, back)
@@ -284,7 +278,6 @@ fn collect_layout(
 
     proof some_timing_is_allowed(layout)
     engine = Engine.searching(schedule_of(layout))
-    proof numbering.same_timings_are_collected(first, layout.rules(), engine.rules(), is_kept)
     return (engine, is_kept)
   }
 

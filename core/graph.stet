@@ -117,18 +117,6 @@ pub fn Graph.arcs(self, node: Node, direction: Direction) -> [Arc] {
     every i in 0..j { result[i].other != result[j].other }
   }
 
-  proof {
-    prove every list in 0..@lists.size {
-      every at in 0..@lists[list].size {
-        if list % 2 == 0 {
-          limit_in(@lists, list / 2, @lists[list][at].other) == @lists[list][at].weight
-        }
-      }
-    } by {
-      listed_is_limit(@lists, list / 2, at)
-    }
-  }
-
   @lists[slot(node, direction)]
 }
 
@@ -150,7 +138,6 @@ pub fn Graph.edges(self) -> List<Edge> {
 
   var edges = List<Edge>()
   for from in 0..@node_count() {
-    invariant every edge in edges { @limit(edge.from, edge.to) == edge.weight }
     invariant every done: Node {
       every to: Node {
         if done < from and @limit(done, to) is some(weight) {
@@ -256,8 +243,6 @@ pub inline fn Graph.is_isolated(self, node: Node) -> Bool {
   claim result == not has_edges(self, node)
 
   (outgoing, incoming) = (@arcs(node, :outgoing), @arcs(node, :incoming))
-  prove if outgoing.size > 0 { @limit(node, outgoing[0].other) is not none }
-  prove if incoming.size > 0 { @limit(incoming[0].other, node) is not none }
   outgoing.is_empty() and incoming.is_empty()
 }
 
@@ -291,18 +276,9 @@ pub inline fn Graph.remove_all(edit self, node: Node, direction: Direction) {
 
   for at in reverse 0..@arcs(node, direction).size {
     invariant @degree(node, direction) == at and @node_count() == (old self).node_count()
-    invariant @edge_count == old @edge_count - (old self).degree(node, direction) + at
-    invariant @degree(node, direction.opposite()) == (old self).degree(node, direction.opposite())
-    invariant every from: Node {
-      every to: Node {
-        from == node or to == node or @limit(from, to) == (old self).limit(from, to)
-      }
-    }
 
     @remove(node, direction, at)
   }
-
-  prove @arcs(node, direction).size == 0
 }
 
 // Keeps only the given nodes, which are numbered from 0 in that order. The others must be isolated.
@@ -314,28 +290,12 @@ pub fn Graph.compact(edit self, kept: [Node]) {
   }
 
   var new_numbers: List<Node?> = List.filled(@node_count(), none)
-  for number, node in kept {
-    invariant new_numbers.size == (old self).node_count()
-    invariant every done in 0..number {
-      kept[done] < new_numbers.size and new_numbers[kept[done]] == done
-    }
-
-    invariant every at in 0..new_numbers.size {
-      if new_numbers[at] is some(done) { done < number and kept[done] == at }
-    }
-
-    new_numbers[node] = number
-  }
+  for number, node in kept { new_numbers[node] = number }
 
   var lists = List<List<Arc>>()
   for number, node in kept {
-    invariant lists.size == 2 * number and @lists.size == old @lists.size
     invariant every list in 0..@lists.size {
       if number < kept.size and list >= 2 * kept[number] { @lists[list] == (old @lists)[list] }
-    }
-
-    invariant every list in 0..lists.size {
-      is_renumbered((old @lists)[2 * kept[list / 2] + list % 2], lists[list], new_numbers)
     }
 
     lists.push(renumbered(replace(edit @lists[slot(node, :outgoing)], []), new_numbers))

@@ -64,15 +64,7 @@ pub fn Guide.new(hubs: HubTable, detours: [Edge]) -> Guide {
   }
 
   var ends = List.filled(hubs.size, List<Hub>())
-  for detour in detours {
-    invariant every hub, listed in ends {
-      every end in listed {
-        any known in detours { known.from == hub and known.to == end }
-      }
-    }
-
-    ends[detour.from].push(Hub(detour.to))
-  }
+  for detour in detours { ends[detour.from].push(Hub(detour.to)) }
 
   Guide { hubs, detours: ends, visits: List.filled(hubs.size, 0) }
 }
@@ -104,7 +96,6 @@ pub fn Guide.finds_bypass(
   if avoiding is some(node) { @visits[node] = @walk_count }
   @pending.clear()
   spec is_valid = @hubs.is_exact() and edge.to < @hubs.size
-  prove has_way(@hubs, @detours, graph, edge, avoiding, from, 0)
   var hub = from, scanned: Size = 0
   loop {
     decreases @work_left()
@@ -196,12 +187,4 @@ proof fn way_goes_on(
   require hubs.most(hub, edge.to) is some(left) and hubs.most(next, edge.to) == left - weight
 
   claim if is_edge or is_detour { guide.is_on_the_way(graph, edge, avoiding, next) }
-
-  so_far = edge.weight - (hubs.most(hub, edge.to) else 0)
-  unfold has_way(hubs, detours, graph, edge, avoiding, hub, so_far)
-  prove if is_edge or is_detour {
-    has_way(hubs, detours, graph, edge, avoiding, next, so_far + weight)
-  } by {
-    unfold has_way(hubs, detours, graph, edge, avoiding, next, so_far + weight)
-  }
 }

@@ -29,28 +29,11 @@ spec fn can_extend(own: Timing, ids: [Node], given: [Edge]) -> Bool {
   any timing: Timing { keeps_all(timing, given) and agree(timing, own, ids) }
 }
 
-pub proof fn nothing_stands_for_nothing(rules: [Edge]) {
-  require every timing: Timing { keeps_all(timing, rules) }
-  claim stand_for(rules, [], [])
-
-  prove every timing: Timing { keeps_all(timing, []) and agree(timing, timing, []) }
-
-  unfold stand_for(rules, [], [])
-}
-
 pub proof fn node_is_added(before: [Edge], after: [Edge], ids: [Node], given: [Edge], id: Node) {
   require stand_for(before, ids, given),
     every timing: Timing { keeps_all(timing, after) == keeps_all(timing, before) }
   require not ids.has(id), every rule in given { rule.from != id and rule.to != id }
   claim stand_for(after, ids + [id], given)
-
-  unfold stand_for(before, ids, given)
-  unfold stand_for(after, ids + [id], given)
-  prove every timing: Timing {
-    every own: Timing {
-      if agree(timing, own, ids + [id]) { agree(timing, own, ids) }
-    }
-  }
 
   prove every own: Timing {
     every timing: Timing {
@@ -85,13 +68,6 @@ pub proof fn rule_is_added(
     not can_be_met(given + [rule])
   }
 
-  unfold stand_for(before, ids, given)
-  unfold stand_for(after, ids, given + [rule])
-  prove every timing: Timing {
-    keeps_all(timing, given + [rule])
-      == (keeps_all(timing, given) and timing.gap(rule.from, rule.to) <= rule.weight)
-  }
-
   prove every timing: Timing {
     if keeps_all(timing, given + [rule]) {
       agree(timing, picked(timing, ids), ids)
@@ -99,24 +75,11 @@ pub proof fn rule_is_added(
         and is_possible
     }
   }
-
-  prove every own: Timing {
-    every timing: Timing {
-      if is_possible
-          and keeps_all(own, after)
-          and keeps_all(timing, given)
-          and agree(timing, own, ids) {
-        keeps_all(timing, given + [rule])
-      }
-    }
-  }
 }
 
 pub proof fn given_can_be_met(rules: [Edge], ids: [Node], given: [Edge]) {
   require stand_for(rules, ids, given), can_be_met(rules)
   claim can_be_met(given)
-
-  unfold stand_for(rules, ids, given)
 }
 
 pub proof fn gap_is_as_given(
@@ -133,22 +96,9 @@ pub proof fn gap_is_as_given(
     to < ids.size
   claim is_most(given, ids[from], ids[to], gap)
 
-  unfold stand_for(rules, ids, given)
   prove every timing: Timing {
     if keeps_all(timing, given) {
       agree(timing, picked(timing, ids), ids) and keeps_all(picked(timing, ids), rules)
-    }
-  }
-
-  prove every bound: Bound {
-    if rules_imply(rules, from, to, bound.most) {
-      rules_imply(given, ids[from], ids[to], bound.most)
-    }
-  }
-
-  prove every bound: Bound {
-    if rules_imply(given, ids[from], ids[to], bound.most) {
-      rules_imply(rules, from, to, bound.most)
     }
   }
 }
@@ -167,8 +117,6 @@ pub proof fn nodes_are_collected(
   require new_ids.size == kept.size, every number, node in kept { new_ids[number] == ids[node] }
   claim stand_for(after, new_ids, given)
 
-  unfold stand_for(before, ids, given)
-  unfold is_collected(before, after, [], is_kept)
   prove every timing: Timing {
     every own: Timing {
       if keeps_all(timing, given) and agree(timing, own, new_ids) { keeps_all(own, after) }
@@ -183,8 +131,6 @@ pub proof fn nodes_are_collected(
     if keeps_all(own, after) { can_extend(own, new_ids, given) }
   } by {
     spread = spread_out(own, is_kept)
-    prove keeps_all(spread, [])
-      and any middle: Timing { brings_back(middle, spread, before, [], is_kept) }
     prove every middle: Timing {
       every timing: Timing {
         if brings_back(middle, spread, before, [], is_kept) and agree(timing, middle, ids) {
@@ -193,6 +139,4 @@ pub proof fn nodes_are_collected(
       }
     }
   }
-
-  unfold stand_for(after, new_ids, given)
 }

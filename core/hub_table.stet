@@ -231,9 +231,7 @@ inline fn row_for(strip: [[Distance; lanes]], ties: [(Hub, RoundTrip)]) -> [Dist
   claim if succeeds { is_row_for(strip, ties, result) }
 
   var row = [Distance(unlimited); lanes]
-  for done, (other, trip) in ties {
-    invariant is_row_for(strip, ties[..done], row)
-
+  for (other, trip) in ties {
     if not is_near(trip.there) { continue }
     beyond = strip[other]
     distances.shorten(edit row, distances.step(trip.there), distances.legs(k => beyond[k]))
@@ -253,15 +251,7 @@ fn HubTable.make_room(edit self) {
   }
 
   if @size % lanes == 0 { @strips.push([]) }
-  spec before = @strips
-  for at, edit strip in @strips {
-    invariant @strips.size == before.size
-      and every other in at..@strips.size { @strips[other] == before[other] }
-    invariant every done in 0..at {
-      @strips[done].size == max(@size, before[done].size)
-        and before[done].is_prefix_of(@strips[done])
-    }
-
+  for edit strip in @strips {
     strip.reserve_exact((@size + 1).round_up(2 * lanes) - strip.size)
     strip.grow_to(@size, [Distance(unlimited); lanes])
   }
@@ -291,8 +281,6 @@ pub simd fn HubTable.tighten(edit self, from: Hub, to: Hub, weight: Step) fails 
   @work += @size
   spec before = old self
   for at, edit strip in @strips {
-    invariant @strips.size == before.strips.size
-      and every other in at..@strips.size { @strips[other] == before.strips[other] }
     invariant every done in 0..at {
       is_shortened(before.strips[done], @strips[done], sources, from, to, weight)
     }
@@ -341,7 +329,6 @@ inline fn shorten_strip(
 
   if gains == 0 { return false }
   for at, source in sources {
-    invariant rows.size == old rows.size
     invariant every hub in 0..rows.size {
       rows[hub] == (old rows)[hub] or sources[..at].any(done => done.hub == hub)
     }
@@ -400,7 +387,6 @@ inline fn find_sources(
   }
 
   for at in 0..candidate_count {
-    invariant count <= at and are_sources(sources[..count])
     invariant every later in at..candidates.size { sources[later].hub == candidates[later] }
     invariant every source in sources[..count] {
       source.hub < sources.size
@@ -467,11 +453,8 @@ pub fn HubTable.compact(edit self, kept: [Hub]) {
 
   var unmoved: Size = 0
   while unmoved < kept.size and kept[unmoved] == unmoved { unmoved += 1 }
-  prove every at in 0..unmoved { kept[at] == at }
   proof if is_valid { hubs_move_down(kept, @size) }
   for number, edit strip in @strips {
-    invariant @strips.size == old @strips.size
-      and every other in number..@strips.size { @strips[other] == (old @strips)[other] }
     invariant if is_valid {
       every done in 0..number { has_rows((old @strips)[done], @strips[done], kept) }
     }
@@ -513,16 +496,7 @@ inline fn keep_rows(edit rows: List<[Distance; lanes]>, kept: [Hub], unmoved: Si
   spec is_valid = every at in 0..kept.size { at <= kept[at] < old rows.size }
   claim if is_valid { has_rows(old rows, rows, kept) }
 
-  for at in unmoved..kept.size {
-    invariant rows.size == old rows.size
-      and if is_valid {
-        every row in 0..rows.size {
-          rows[row] == (old rows)[if row < at { kept[row] } else { row }]
-        }
-      }
-
-    rows[at] = rows[kept[at]]
-  }
+  for at in unmoved..kept.size { rows[at] = rows[kept[at]] }
 
   rows.truncate(kept.size)
 }

@@ -76,9 +76,7 @@ pub fn Layout.new(node_count: Size, hub_count: Size) -> Layout fails Outgrown {
   for node in 0..hub_count {
     invariant layout.places.size == node_count and layout.has_only_hubs(node)
 
-    spec before = layout
     layout.make_hub(node, layout.hubs.add_hub())
-    prove every timing: Timing { layout.hubs.keeps(timing) == before.hubs.keeps(timing) }
   }
 
   layout
@@ -100,7 +98,6 @@ pub fn Layout.of(graph: Graph, hub_count: Size) -> Layout fails Outgrown {
 
   var layout = Layout.new(graph.node_count(), hub_count)
   for node in 0..graph.node_count() {
-    invariant layout.is_ready() and layout.node_count() == graph.node_count()
     invariant every timing: Timing { layout.allows(timing) == allows_first(graph, node, timing) }
 
     layout.add_older_edges(graph, node, :outgoing)
@@ -158,7 +155,6 @@ pub fn Layout.edges(self) -> List<Edge> {
 
   var edges = @hub_graph.edges()
     .map(edge => Edge { ..edge, from: @hub_nodes[edge.from], to: @hub_nodes[edge.to] })
-  prove every edge: Edge { edges.has(edge) == @has_hub_rule(edge) }
   for at, scene in @scenes {
     invariant every edge: Edge {
       edges.has(edge) == (@has_hub_rule(edge) or any done in @scenes[..at] { done.has_rule(edge) })
@@ -457,7 +453,6 @@ fn Layout.promote(edit self, number: Size, slot: Slot) fails Outgrown {
   edges = @scenes[number].add_border(Border { slot, hub })
   spec parted = self
   for at, edge in edges {
-    invariant @hub_graph.node_count() == parted.hub_graph.node_count()
     invariant every timing: Timing {
       @keeps_hub_rules(timing)
         == (parted.keeps_hub_rules(timing) and keeps_all(timing, edges[..at]))
@@ -577,7 +572,6 @@ inline fn Layout.staged_trip(self, from: Slot, to: Slot) -> RoundTrip {
 
   proof if @stage.is_exact() and max(from, to) < @stage.scene.nodes.size {
     distance_is_most(@stage.matrix(), from, to)
-    distance_is_most(@stage.matrix(), to, from)
   }
 
   @stage.round_trip(from, to)
@@ -590,11 +584,7 @@ fn Layout.stage_gates(self, gates: [Gate]) -> List<Gate> {
 
   var found = List<Gate>()
   found.reserve(@stage.scene.borders.size)
-  for at, border in @stage.scene.borders {
-    invariant found.size == at and are_sums(found, 3) and every done in 0..at {
-      @is_stage_gate(gates, @stage.scene.borders[done], found[done])
-    }
-
+  for border in @stage.scene.borders {
     var trip = RoundTrip {}
     @improve(edit trip, gates, [Gate { border, trip: RoundTrip { there: 0, back: 0 } }], :hubs)
     found.push(Gate { border, trip })
@@ -615,9 +605,7 @@ inline fn Layout.improve(self, edit best: RoundTrip, starts: [Gate], ends: [Gate
   claim @is_least(via, near(best.back), near(old best.back), ends, starts)
 
   for i, start in starts {
-    invariant is_trip(best, 2 * count + 1)
     invariant @is_least(via, near(best.there), near(old best.there), starts[..i], ends)
-    invariant @is_least(via, near(best.back), near(old best.back), ends, starts[..i])
 
     spec before = best
     for j, end in ends {

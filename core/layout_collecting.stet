@@ -110,12 +110,8 @@ fn Layout.replace_scene(edit self, number: Size, take scene: Scene, hub_edges: [
   proved require @is_tidy(), number < @scenes.size
   claim @has_replaced(old self, number, scene, hub_edges)
 
-  for at, edge in hub_edges {
+  for edge in hub_edges {
     invariant @hub_graph.node_count() == (old @hub_graph).node_count()
-    invariant every timing: Timing {
-      allows(@hub_graph, timing)
-        == (allows(old @hub_graph, timing) and keeps_all(timing, hub_edges[..at]))
-    }
 
     @hub_graph.tighten(edge)
   }
@@ -151,14 +147,6 @@ fn Layout.place_nodes(edit self, number: Size) {
   }
 
   for slot, node in @scenes[number].nodes {
-    invariant @places.size == old @places.size and every other, was in old @places {
-      if was is :loose {
-        is_placed_in(@places[other], other, @scenes[number].nodes[..slot], number)
-      } else {
-        @places[other] == was
-      }
-    }
-
     if @places[node] is :loose { @places[node] = :inside(Slot(slot), u32(number)) }
   }
 }
@@ -236,7 +224,6 @@ fn Layout.collect_hubs(
     is_kept[node] = is_hub_kept[hub]
   }
 
-  prove (old self).are_kept(is_held, is_hub_kept, is_kept)
   proof kept_scenes_have_shape(old self, is_held, is_hub_kept, is_kept)
   @compact(is_kept, is_hub_kept)
   proof hubs_are_collected(old self, self, is_held, is_hub_kept, is_kept)
@@ -292,8 +279,6 @@ fn Layout.find_places(edit self, node_count: Size) {
   for number in 0..@scenes.size {
     invariant @places.size == node_count and @has_places(@hub_nodes.size, number)
 
-    spec before = self
     @place_nodes(number)
-    proof scene_has_places(before, self, number)
   }
 }

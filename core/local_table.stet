@@ -223,8 +223,6 @@ inline fn LocalTable.open_strip(edit self, last: Size) {
   }
 
   for strip in 0..last + 1 {
-    invariant @is_opened(old self, last, strip * lanes)
-
     for k in 0..lanes {
       invariant @is_opened(old self, last, strip * lanes + k)
 
@@ -261,8 +259,6 @@ pub simd fn LocalTable.constrain(edit self, from: Slot, to: Slot, weight: Step) 
   if from == @pivot {
     if @to_pivot[to / lanes][to % lanes] + weight < 0 { return false }
     for strip in 0..@strip_count() {
-      invariant @has_left(before, to, weight, strip * lanes)
-
       for k in 0..lanes {
         invariant @has_left(before, to, weight, strip * lanes + k)
 
@@ -274,8 +270,6 @@ pub simd fn LocalTable.constrain(edit self, from: Slot, to: Slot, weight: Step) 
   } else {
     if @from_pivot[from / lanes][from % lanes] + weight < 0 { return false }
     for strip in 0..@strip_count() {
-      invariant @has_entered(before, from, weight, strip * lanes)
-
       column = @column(from, strip)
       for k in 0..lanes {
         invariant @has_entered(before, from, weight, strip * lanes + k)
@@ -354,18 +348,10 @@ inline fn LocalTable.write_pivot(edit self) fails Outgrown {
     }
 
     legs = distances.legs(k => @to_pivot[band][k])
-    for k in 0..lanes {
-      invariant every done in 0..band * lanes + k {
-        is_leg(there[done]) and exact(there[done]) == @way_in(done)
-      }
-
-      there[band * lanes + k] = legs[k]
-    }
+    for k in 0..lanes { there[band * lanes + k] = legs[k] }
   }
 
   for strip in 0..strip_count {
-    invariant if is_valid { @is_written(old self, strip, 0) }
-
     onward = distances.legs(k => @from_pivot[strip][k])
     for four in 0..(@size + 3) / 4 {
       invariant if is_valid { @is_written(old self, strip, 4 * four) }

@@ -24,7 +24,6 @@ pub fn new_numbers(is_kept: [Bool]) -> List<Node> {
   var numbers = List<Node>.filled(is_kept.size, 0), count: Size = 0
   for node, kept in is_kept {
     invariant numbers.size == is_kept.size and count == new_number(is_kept, node)
-    invariant every done in 0..node { numbers[done] == new_number(is_kept, done) }
 
     numbers[node] = count
     count += Int(kept)
@@ -42,10 +41,6 @@ pub fn kept_nodes(is_kept: [Bool]) -> List<Node> {
     invariant are_rising(kept) and kept.size == new_number(is_kept, node)
     invariant every number, done in kept {
       done < node and is_kept[done] and new_number(is_kept, done) == number
-    }
-
-    invariant every done in 0..node {
-      if is_kept[done] { kept.get(new_number(is_kept, done)) == done }
     }
 
     if stays { kept.push(node) }

@@ -32,12 +32,6 @@ pub fn connected(graph: Graph, is_chosen: [Bool]) -> List<List<Node>> {
       every node in done { is_waiting.get(node) == false }
     }
 
-    invariant every j in 0..groups.size {
-      every i in 0..j {
-        every node in groups[i] { not groups[j].has(node) }
-      }
-    }
-
     spec was_waiting = is_waiting
     if not replace(edit is_waiting[first], false) { continue }
 
@@ -108,7 +102,6 @@ fn cut_out(edit graph: Graph, nodes: [Node]) {
 
   spec whole = graph
   for at, node in nodes {
-    invariant graph.node_count() == whole.node_count()
     invariant graph.edge_count
       <= whole.edge_count - nodes[..at].sum(done => whole.degree(done, :outgoing))
     invariant every from: Node {
@@ -126,7 +119,6 @@ fn cut_out(edit graph: Graph, nodes: [Node]) {
 
   spec half_cut = graph
   for at, node in nodes {
-    invariant graph.node_count() == whole.node_count()
     invariant graph.edge_count
       <= half_cut.edge_count - nodes[..at].sum(done => entering(whole, nodes, done).size)
     invariant every from: Node {

@@ -13,9 +13,7 @@ pub fn count_new(graph: Graph, edges: [Edge]) -> Size {
   claim result == new_count(graph, edges)
 
   var count: Size = 0
-  for at, edge in edges {
-    invariant count == new_count(graph, edges[..at])
-
+  for edge in edges {
     if graph.weight(edge.from, edge.to) is none { count += 1 }
   }
 
@@ -110,7 +108,6 @@ pub inline fn bridge(
   claim is_replaced(before, graph, gone, edges)
 
   for at, edge in edges {
-    invariant have_gone(before, graph, gone)
     invariant graph.edge_count <= old graph.edge_count + new_count(before, edges[..at])
     invariant every from: Node {
       every to: Node {

@@ -120,26 +120,9 @@ pub fn Scene.renumber(edit self, new_nodes: [Node], new_hubs: [Node]) {
     @borders[at].slot == border.slot and new_hubs.get(border.hub) == Node(@borders[at].hub)
   }
 
-  for at, edit border in @borders {
-    invariant @borders.size == old @borders.size and every other, was in old @borders {
-      @borders[other].slot == was.slot
-        and if other < at {
-          new_hubs.get(was.hub) == Node(@borders[other].hub)
-        } else {
-          @borders[other] == was
-        }
-    }
+  for edit border in @borders { border.hub = Hub(new_hubs[border.hub]) }
 
-    border.hub = Hub(new_hubs[border.hub])
-  }
-
-  for slot, edit node in @nodes {
-    invariant @nodes.size == old @nodes.size and every other, was in old @nodes {
-      if other < slot { new_nodes.get(was) == @nodes[other] } else { @nodes[other] == was }
-    }
-
-    node = new_nodes[node]
-  }
+  for edit node in @nodes { node = new_nodes[node] }
 }
 
 pub fn Scene.list_edges(self, edit edges: List<Edge>) {
@@ -162,13 +145,7 @@ inline fn Scene.list_some(
       == ((old edges).has(edge) or any link in links { is_chosen(link) and @rule(link) == edge })
   }
 
-  for at, link in links {
-    invariant every edge: Edge {
-      edges.has(edge)
-        == ((old edges).has(edge)
-          or any done in links[..at] { is_chosen(done) and @rule(done) == edge })
-    }
-
+  for link in links {
     if is_chosen(link) { edges.push(@edge(link)) }
   }
 }
@@ -180,7 +157,6 @@ pub fn Scene.trips_from(self, start: Slot) -> [RoundTrip; max_slots] {
 
   var trips = [RoundTrip {}; max_slots]
   trips[start] = RoundTrip { there: 0, back: 0 }
-  prove rules_imply(@slot_rules(), start, start, 0)
 
   // This is Bellman and Ford's method. Links are in the order that they were made, and a path tends
   // to run with that order or against it, so sweeps that alternate soon settle.
@@ -245,7 +221,6 @@ inline fn Scene.relax(
   proof link_is_followed(self, old trips, trips, _start, link)
   prove way(trips[to], true) == there + 2 * longest
     and way(trips[from], false) == back + 2 * longest
-  prove length(trips) == length(old trips) - (end.there - there) - (start.back - back)
   difference(there, end.there, back, start.back)
 }
 

@@ -126,13 +126,7 @@ inline fn SceneCollector.sort_slots(
   }
 
   var borders = Slots<words>.empty(), all = Slots<words>.empty(), dead = Slots<words>.empty()
-  for at, border in scene.borders {
-    invariant every slot: Slot {
-      borders.holds(slot) == any done in scene.borders[..at] { done.slot == slot }
-    }
-
-    borders = borders.with_slot(border.slot)
-  }
+  for border in scene.borders { borders = borders.with_slot(border.slot) }
 
   for at, node in scene.nodes {
     invariant every slot: Slot {
@@ -181,16 +175,10 @@ inline fn SceneCollector.remove_cheap_nodes(edit self, dead: Slots<words>) -> Sl
   }
 
   var left = dead
-  for most_pairs in [2, 4, 6, 12] {
-    invariant @is_under_way() and @links_no_more(old self) and is_part(left, dead)
-
-    left = @remove_some(left, most_pairs)
-  }
+  for most_pairs in [2, 4, 6, 12] { left = @remove_some(left, most_pairs) }
 
   // Each pass but the last removes a node.
   for _ in 0..left.size() {
-    invariant @is_under_way() and @links_no_more(old self) and is_part(left, dead)
-
     before = left
     left = @remove_some(left, Int.max_value())
     if left == before { break }
@@ -241,7 +229,6 @@ inline fn SceneCollector.new_joins(self, slot: Slot) -> Int {
   claim result == @added(slot, :all, @incoming[slot])
 
   var count = 0
-  proof nothing_is_added(self, slot, :all)
   for from in @incoming[slot].iter() {
     invariant is_part(_rest.slots, @incoming[slot])
       and count + @added(slot, :all, _rest.slots) == @added(slot, :all, @incoming[slot])
@@ -439,22 +426,11 @@ inline fn SceneCollector.put_hubs(
       every b in scene.borders { @has_hub_distance(hubs, a, b) }
     }
 
-    invariant every timing: Timing {
-      if (old self).keeps_known(timing) and keeps_table(scene, hubs, timing) {
-        @keeps_known(timing)
-      }
-    }
-
     if not borders.has(from.slot) { continue }
     spec before = self
     for j, to in scene.borders {
       invariant @has_put_more(before)
         and every b in scene.borders[..j] { @has_hub_distance(hubs, from, b) }
-      invariant every timing: Timing {
-        if (old self).keeps_known(timing) and keeps_table(scene, hubs, timing) {
-          @keeps_known(timing)
-        }
-      }
 
       if borders.has(to.slot) {
         @put(from.slot, to.slot, hubs.distance(from.hub, to.hub), order)
@@ -482,10 +458,6 @@ inline fn SceneCollector.put_links(edit self, all: Slots<words>, order: ProofOnl
       every b: Slot {
         _rest.slots.holds(a) or is_within(@known_most(a, b), @limit(a, b))
       }
-    }
-
-    invariant every timing: Timing {
-      if (old self).keeps_known(timing) and @keeps(timing) { @keeps_known(timing) }
     }
 
     spec before = self
@@ -836,26 +808,13 @@ inline fn SceneCollector.rebuild(
       }
     }
 
-    prove every other: Slot {
-      @outgoing[slot].holds(other) == (@limit(slot, other) is not none)
-        and @incoming[slot].holds(other) == (@limit(other, slot) is not none)
-    }
-
     kept = kept.plus(@outgoing[slot]).plus(@incoming[slot])
-  }
-
-  prove every a: Slot {
-    every b: Slot {
-      if @limit(a, b) is not none { @is_linked(a) and @is_linked(b) }
-    }
   }
 
   prove every a: Slot {
     every b: Slot {
       if @limit(a, b) is not none { kept.holds(a) and kept.holds(b) }
     }
-  } by {
-    prove inner.holds(a) or inner.holds(b)
   }
 
   prove every slot: Slot { kept.holds(slot) == @is_linked(slot) }
@@ -883,12 +842,6 @@ inline fn SceneCollector.rebuild(
 
   var borders = List<Border>()
   for at, border in scene.borders {
-    invariant every new in borders {
-      any was in scene.borders {
-        kept.holds(was.slot) and new == Border { ..was, slot: new_slots[was.slot] }
-      }
-    }
-
     invariant every was in scene.borders[..at] {
       if kept.holds(was.slot) { borders.has(Border { ..was, slot: new_slots[was.slot] }) }
     }
@@ -949,7 +902,6 @@ inline fn SceneCollector.list_links(
         _rest.slots.holds(b) or @is_listed_link(links, new_slots, from, b)
       }
 
-      prove @limit(from, to) == Int(@weights[from][to])
       links.push(Link { from: new_slots[from], to: new_slots[to], weight: @weights[from][to] })
     }
   }

@@ -98,12 +98,7 @@ pub fn Schedule.centered(take self) -> Schedule {
     invariant identical(schedule.graph, (old self).graph)
       and if (old self).is_good() { schedule.is_good() }
 
-    for node in 0..schedule.graph.node_count() {
-      invariant identical(schedule.graph, (old self).graph)
-        and if (old self).is_good() { schedule.is_good() }
-
-      schedule.center(node)
-    }
+    for node in 0..schedule.graph.node_count() { schedule.center(node) }
   }
 
   schedule

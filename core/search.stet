@@ -62,7 +62,6 @@ fn Frontier.restart(edit self, node_count: Size, origin: Node) {
   claim @is_waiting(origin)
 
   for at, node in @reached {
-    invariant @distances.size == old @distances.size
     invariant every other in 0..@distances.size {
       @distances[other] == unreached
         or (@distances[other] == (old @distances)[other] and not @reached[..at].has(other))
@@ -119,7 +118,6 @@ fn Frontier.radius(self) -> Weight {
     if @is_waiting(node) { result <= @distance(node) }
   }
 
-  proof heap_root_is_minimum(@queue.items(), is_sooner)
   @queue.peek()?.distance else unreached
 }
 
@@ -145,9 +143,7 @@ fn Frontier.advance(
   @arcs_scanned += arcs.size
   var shortest = best
   for at, arc in arcs {
-    invariant @is_same_half(old self) and @work_left() < (old self).work_left()
     invariant @distance(node) == distance
-    invariant if (old self).is_sound(graph, times) { @is_sound(graph, times) }
     invariant @has_met(old self, other_half, best, shortest)
     invariant every other: Node {
       other == node
@@ -205,14 +201,11 @@ pub fn distances(
 
   var frontier = Frontier { direction }
   frontier.restart(graph.node_count(), start)
-  proof timing.gap_to_itself(graph, start, none)
   no_other_half = List.filled(graph.node_count(), unreached)
   while not frontier.queue.is_empty() {
     decreases frontier.work_left()
-    invariant frontier.direction == direction
-      and frontier.origin == start
-      and frontier.avoiding is none
-    invariant frontier.distance(start) == 0
+
+    // Each distance is that of some path, and each node that has left the queue has been scanned.
     invariant frontier.is_sound(graph, times) and frontier.is_thorough(graph, times, unreached)
 
     _ = frontier.advance(graph, times, no_other_half, unreached)
@@ -220,7 +213,6 @@ pub fn distances(
 
   var weights: List<Weight?> = List.filled(graph.node_count(), none)
   for at, node in frontier.reached {
-    invariant weights.size == graph.node_count()
     invariant every other in 0..weights.size {
       if frontier.reached[..at].has(other) {
         weights[other] is some(weight)
@@ -304,10 +296,7 @@ pub fn Search.distance(edit self, graph: Graph, times: [Weight], from: Node, to:
   spec is_valid = are_good(graph, times) and from < times.size and to < times.size
   claim if is_valid { is_greatest_gap(graph, from, to, result) }
 
-  if from == to {
-    proof if is_valid { timing.own_gap_is_zero(graph, Timing { times }, from) }
-    return 0
-  }
+  if from == to { return 0 }
 
   @start(graph, from, to)
   least_slack = @run(graph, times, below: unreached, goal: :shortest) else {
@@ -377,13 +366,9 @@ fn Search.run(
       and @forward.radius() + @backward.radius() >= (result else below)
   }
 
-  proof timing.gap_to_itself(graph, @forward.origin, @forward.avoiding)
-  proof timing.gap_to_itself(graph, @backward.origin, @backward.avoiding)
   var best = below
   while goal == :shortest or best == below {
     decreases @forward.work_left() + @backward.work_left()
-    invariant @forward.is_same_half(old @forward) and @backward.is_same_half(old @backward)
-    invariant @forward.is_sound(graph, times) and @backward.is_sound(graph, times)
     invariant best == below or (best < below and @has_found(graph, times, best))
     invariant @has_ruled_out(graph, times, best)
 

@@ -87,9 +87,6 @@ pub inline fn Slots.has_any(self) -> Bool {
 
   var all: u64 = 0
   for word in 0..words { all |= @bits[word] }
-  prove every word in 0..words {
-    @bits[word] == 0 or @holds(64 * word + @bits[word].trailing_zeros())
-  }
 
   all != 0
 }
@@ -127,12 +124,10 @@ pub Walk<words> is Iterator {
       @left == 0 and @slots == old @slots and every other: Slot { not @slots.holds(other) }
     }
 
-    proof none_count_nothing(@slots)
     if @left == 0 { return none }
     @left -= 1
     word = if @slots.bits[0] != 0 { 0 } else { words - 1 }
     slot = Slot(64 * word + @slots.bits[word].trailing_zeros())
-    proof lowest_bit_goes(@slots.bits[word])
     @slots.bits[word] &= @slots.bits[word] - 1
     proof one_more_slot(@slots, old @slots, slot)
     slot
@@ -159,24 +154,9 @@ proof fn words_are_counted<words>(slots: Slots<words>) {
   unfold slots.count()
 }
 
-proof fn lowest_bit_goes(word: u64) {
-  require word != 0
-  claim (word >> word.trailing_zeros()) & 1 == 1
-  claim word & (word - 1) == word & ~u64(1 << word.trailing_zeros())
-}
-
 pub proof fn one_more_slot<words>(fewer: Slots<words>, more: Slots<words>, slot: Slot) {
   require every other: Slot { other == slot or fewer.holds(other) == more.holds(other) }
   claim more.count() - Int(more.holds(slot)) == fewer.count() - Int(fewer.holds(slot))
 
   count_differs_at(range_list(0, max_slots), slot, at => more.holds(at), at => fewer.holds(at))
-  unfold more.count()
-  unfold fewer.count()
-}
-
-pub proof fn none_count_nothing<words>(slots: Slots<words>) {
-  claim (slots.count() == 0) == every slot: Slot { not slots.holds(slot) }
-
-  count_range(range_list(0, max_slots), at => slots.holds(at))
-  unfold slots.count()
 }

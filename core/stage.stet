@@ -374,12 +374,6 @@ pub fn Stage.strike(edit self) -> Scene {
     invariant count <= at and @scene.links.size == old @scene.links.size
     invariant every link: Link { @scene.links.has(link) == (old @scene.links).has(link) }
     invariant if are_distinct(old @scene.links) { are_distinct(@scene.links) }
-    invariant every done in count..at {
-      is_within(
-        @most(@scene.links[done].from, @scene.links[done].to),
-        @scene.links[done].weight - 1,
-      )
-    }
 
     link = @scene.links[at]
     @scene.links.swap(at, count)
@@ -394,7 +388,6 @@ pub fn Stage.strike(edit self) -> Scene {
     evidence: proof_only((old self).evidence()),
   }
 
-  prove if (old self).is_exact() { are_distinct(old @scene.links) }
   @scene.nodes.clear()
   @scene.borders.clear()
   @scene.links.clear()

@@ -65,32 +65,6 @@ pub spec fn are_good(graph: Graph, times: [Weight]) -> Bool {
   times.size == graph.node_count() and allows(graph, Timing { times })
 }
 
-pub proof fn gap_to_itself(graph: Graph, node: Int, avoiding: Node?) {
-  claim implies_around(graph, node, node, 0, avoiding)
-}
-
-pub proof fn edge_is_implied(graph: Graph, from: Node, to: Node, most: Int, avoiding: Node?) {
-  require graph.limit(from, to) is some(weight) and weight <= most
-  require avoiding != from, avoiding != to
-  claim implies_around(graph, from, to, most, avoiding)
-}
-
-pub proof fn limits_add_up(
-  graph: Graph,
-  from: Int,
-  via: Int,
-  to: Int,
-  first: Int,
-  second: Int,
-  most: Int,
-  avoiding: Node?,
-) {
-  require implies_around(graph, from, via, first, avoiding),
-    implies_around(graph, via, to, second, avoiding)
-  require first + second <= most
-  claim implies_around(graph, from, to, most, avoiding)
-}
-
 pub proof fn timing_keeps_limit(
   graph: Graph,
   timing: Timing,
@@ -122,12 +96,4 @@ pub proof fn looser_is_implied(
 pub proof fn reached_is_greatest(graph: Graph, timing: Timing, from: Int, to: Int, most: Weight) {
   require implies(graph, from, to, most), allows(graph, timing), timing.gap(from, to) == most
   claim is_greatest_gap(graph, from, to, most)
-}
-
-pub proof fn own_gap_is_zero(graph: Graph, timing: Timing, node: Int) {
-  require allows(graph, timing)
-  claim is_greatest_gap(graph, node, node, 0)
-
-  gap_to_itself(graph, node, none)
-  reached_is_greatest(graph, timing, node, node, 0)
 }

@@ -172,8 +172,6 @@ spec fn is_compacted(before: Graph, after: Graph, kept: [Node]) -> Bool {
 proof fn evidence_is_allowed(job: Job, graph: Graph) {
   require job.is_under_way(graph)
   claim can_be_met(job.rules(graph)) and implies_all(job.rules(job.graph), job.rules(graph))
-
-  rules.shrinking_keeps_timings(job.rules(job.graph), job.rules(graph), job.is_held)
 }
 
 proof fn times_are_good(job: Job, graph: Graph, times: [Weight]) {
@@ -282,7 +280,7 @@ proof fn edges_replace_region(job: Job, before: Graph, after: Graph, gone: [Node
     }
   }
 
-  prove shrinks(was, now, job.is_held) by { unfold shrinks(was, now, job.is_held) }
+  prove shrinks(was, now, job.is_held)
   rules.shrinking_adds_up(job.rules(job.graph), was, now, job.is_held)
 }
 
@@ -299,12 +297,6 @@ proof fn way_implies_edge(guide: Guide, job: Job, before: Graph, after: Graph, e
       if keeps_all(timing, job.rules(after)) { timing.gap(edge.from, edge.to) <= edge.weight }
     }
   }
-
-  prove every timing: Timing {
-    if allows(after, timing) { allows_others(before, edge, none, timing) }
-  }
-
-  unfold has_way(guide.hubs, guide.detours, before, edge, none, edge.to, edge.weight)
 }
 
 proof fn redundant_edge_can_go(job: Job, before: Graph, after: Graph, edge: Edge) {
@@ -322,7 +314,6 @@ proof fn redundant_edge_can_go(job: Job, before: Graph, after: Graph, edge: Edge
 
   claim job.is_under_way(after)
 
-  evidence_is_allowed(job, before)
   prove implies_all(now, was) by {
     prove every possible: Timing {
       every timing: Timing {
@@ -340,8 +331,6 @@ proof fn redundant_edge_can_go(job: Job, before: Graph, after: Graph, edge: Edge
     }
   }
 
-  prove every rule in now { mention(now, rule.from) and mention(now, rule.to) }
-  rules.same_timings_shrink(was, now, job.is_held)
   rules.shrinking_adds_up(job.rules(job.graph), was, now, job.is_held)
 }
 
@@ -370,7 +359,6 @@ proof fn renumbered_is_allowed(
     every node in 0..is_kept.size { is_kept[node] or not has_edges(before, node) }
   claim allows(after, smaller) == allows(before, timing)
 
-  prove if allows(before, timing) { allows(after, smaller) }
   prove every from: Node {
     every to: Node {
       if allows(after, smaller) and before.limit(from, to) is some(most) {
@@ -378,7 +366,6 @@ proof fn renumbered_is_allowed(
       }
     }
   } by {
-    prove has_edges(before, from) and has_edges(before, to)
     prove after.limit(new_number(is_kept, from), new_number(is_kept, to)) == before.limit(from, to)
   }
 }
@@ -400,12 +387,6 @@ proof fn renumbering_keeps_timings(
   claim keeps_only_linked(job.graph, job.is_held, is_kept)
 
   (first, last) = (job.rules(job.graph), job.rules(before))
-  unfold shrinks(first, last, job.is_held)
-  prove every node, stays in is_kept {
-    if stays {
-      rules.remains(last, job.is_held, node) and rules.remains(first, job.is_held, node)
-    }
-  }
 
   prove every timing: Timing {
     every smaller: Timing {
@@ -432,6 +413,4 @@ proof fn renumbering_keeps_timings(
       }
     }
   }
-
-  unfold is_collected(rules_of(job.graph), rules_of(after), job.others, is_kept)
 }

@@ -7,15 +7,6 @@ proof fn limit_is_listed(lists: [List<Arc>], from: Int, to: Int) {
     0 <= 2 * from < lists.size
       and any arc in lists[2 * from] { arc.other == to and arc.weight == weight }
   }
-
-  unfold limit_in(lists, from, to)
-}
-
-proof fn listed_is_limit(lists: [List<Arc>], from: Int, at: Int) {
-  require are_distinct(lists), 0 <= 2 * from < lists.size, 0 <= at < lists[2 * from].size
-  claim limit_in(lists, from, lists[2 * from][at].other) == lists[2 * from][at].weight
-
-  unfold limit_in(lists, from, lists[2 * from][at].other)
 }
 
 pub proof fn ends_are_nodes(graph: Graph, from: Int, to: Int) {
@@ -23,8 +14,6 @@ pub proof fn ends_are_nodes(graph: Graph, from: Int, to: Int) {
   claim if graph.limit(from, to) is not none {
     from != to and 0 <= from < graph.node_count() and 0 <= to < graph.node_count()
   }
-
-  limit_is_listed(graph.lists, from, to)
 }
 
 // The list that has an arc's twin.
@@ -138,7 +127,6 @@ proof fn dropping_keeps_others(
     }
   }
 
-  prove is_twinned(before, list, at) and are_distinct(after)
   prove every from: Node {
     every to: Node {
       is_gone = if list % 2 == 0 {
@@ -151,9 +139,6 @@ proof fn dropping_keeps_others(
     }
   } by {
     limit_is_listed(before, from, to)
-    limit_is_listed(after, from, to)
-    unfold limit_in(before, from, to)
-    unfold limit_in(after, from, to)
   }
 }
 

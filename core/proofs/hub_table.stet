@@ -103,13 +103,8 @@ proof fn strips_have_edge(
         )
     }
   } by {
-    prove is_shortened(before.strips[b / lanes], after.strips[b / lanes], sources, from, to, weight)
     prove is_within(before.most(a, b), plus(before.most(a, from), before.most(from, b)))
     prove is_within(before.most(a, b), plus(before.most(a, to), before.most(to, b)))
-    prove is_distance(before.cell(a, b))
-      and is_distance(before.cell(a, from))
-      and is_distance(before.cell(a, to))
-    cases sources.any(source => source.hub == a)
   }
 }
 
@@ -198,14 +193,6 @@ proof fn earliest_times_fit(hubs: HubTable, times: [Weight]) {
   }
 
   claim hubs.keeps(Timing { times })
-
-  prove every a in 0..hubs.size {
-    every b in 0..hubs.size { times[b] <= hubs.cell(a, b) }
-  }
-
-  prove every b in 0..hubs.size {
-    times[b] == 0 or any a in 0..hubs.size { times[b] == hubs.cell(a, b) }
-  }
 }
 
 pub spec fn HubTable.matrix(self) -> Matrix {

@@ -290,18 +290,12 @@ proof fn stage_has_changed(before: Layout, after: Layout, from: Node, to: Node, 
   claim after.has_gained(before, from, to, weight, true)
 
   prove every timing: Timing {
-    after.has_placed(timing) == (before.has_placed(timing) and timing.gap(from, to) <= weight)
-  }
-
-  prove every timing: Timing {
     if after.knows(timing) { before.knows(timing) }
   }
 
   prove every timing: Timing {
     if after.hubs.keeps(picked(timing, after.hub_nodes)) { now.keeps_table(after.hubs, timing) }
   }
-
-  prove after.is_sound() and after.is_complete()
 }
 
 proof fn hub_edge_is_added(before: Layout, after: Layout, from: Hub, to: Hub, weight: Step) {
@@ -493,7 +487,6 @@ proof fn scene_is_finished(before: Layout, after: Layout, carrying: Slot?) {
 
   struck_is_tidy(before, after, carrying)
   struck_has_same_links(before, after, carrying)
-  prove after.means_same(before)
   prove is_told(scene, after.hubs) by { stage_is_told(stage, scene, after.hubs) }
   prove every finished in after.scenes { finished.has_evidence() and is_told(finished, after.hubs) }
   prove every timing: Timing {
@@ -504,7 +497,6 @@ proof fn scene_is_finished(before: Layout, after: Layout, carrying: Slot?) {
     if before.allows(timing) { keeps_beaten(after.scenes, timing, 1) }
   }
 
-  prove after.is_sound()
   prove every timing: Timing {
     if after.knows(timing)
         and keeps_all(timing, after.carried)
@@ -525,11 +517,6 @@ proof fn struck_is_tidy(before: Layout, after: Layout, carrying: Slot?) {
   claim after.is_tidy()
   claim every edge in after.carried {
     edge.from != edge.to and after.is_available(edge.from) and after.is_available(edge.to)
-  }
-
-  prove every number in 0..before.scenes.size {
-    identical(after.scenes[number], before.scenes[number])
-      and after.is_scene(after.scenes[number], number)
   }
 
   prove after.is_scene(after.scene(before.scenes.size), before.scenes.size)
@@ -559,16 +546,6 @@ proof fn struck_has_same_links(before: Layout, after: Layout, carrying: Slot?) {
 
   prove every link in staged.links {
     scene.links.has(link) or scene.beaten.has(link) or after.carried.has(staged.rule(link))
-  }
-
-  prove every link in scene.links { staged.links.has(link) }
-  prove every link in scene.beaten { staged.links.has(link) }
-  prove every edge in after.carried {
-    any link in staged.links { staged.rule(link) == edge }
-  }
-
-  prove every number in 0..before.scenes.size {
-    identical(after.scenes[number], before.scenes[number])
   }
 }
 
@@ -635,7 +612,6 @@ proof fn beaten_links_add_nothing(layout: Layout) {
     prove beaten.has(rule)
   }
 
-  prove every rule in known { rules_imply(known, rule.from, rule.to, rule.weight) }
   slack_rules_can_go(known + beaten, known)
 }
 
@@ -752,8 +728,6 @@ proof fn node_is_promoted(
   } by {
     promoted_knows_all(before, after, number, slot, timing)
   }
-
-  prove after.is_complete()
 }
 
 proof fn promoted_is_sound(
@@ -783,12 +757,7 @@ proof fn promoted_is_sound(
   claim after.hubs.keeps(times) and keeps_beaten(after.scenes, timing, 1)
 
   trips_are_kept(was, slot, ties, timing)
-  prove times.at(hub) == timing.at(was.node(slot)) and every other in 0..hub {
-    times.at(other) == picked(timing, before.hub_nodes).at(other)
-  }
 
-  prove every at, border in was.borders { times.at(ties[at].0) == timing.at(was.node(border.slot)) }
-  prove every at in 0..ties.size { keeps_trip(times, hub, ties[at].0, ties[at].1) }
   prove every link in now.beaten { was.beaten.has(link) }
 }
 
@@ -828,8 +797,6 @@ proof fn promoted_knows_all(
         }
       }
     }
-  } by {
-    prove rules_imply(whole.slot_rules(), a.slot, b.slot, Bound { most: link.weight }.most)
   }
 
   prove every a in now.borders {
@@ -840,7 +807,6 @@ proof fn promoted_knows_all(
 
   prove every link in was.links { now.links.has(link) or now.is_between_hubs(link) }
   prove was.keeps(timing, was.links)
-  prove keeps_links(before.scenes, timing)
 }
 
 proof fn promoted_is_tidy(before: Layout, after: Layout, number: Size, slot: Slot) {
@@ -852,7 +818,6 @@ proof fn promoted_is_tidy(before: Layout, after: Layout, number: Size, slot: Slo
   claim after.is_tidy() and after.has_stranger()
 
   prove after.is_scene(after.scene(number), number)
-  prove every other in 0..after.scenes.size { after.is_scene(after.scenes[other], other) }
 }
 
 proof fn promoted_has_same_links(
@@ -884,14 +849,6 @@ proof fn promoted_has_same_links(
 
   prove every link in was.links { now.links.has(link) or edges.has(was.rule(link)) }
   prove every link in was.beaten { now.beaten.has(link) or edges.has(was.rule(link)) }
-  prove every link in now.links { was.links.has(link) }
-  prove every link in now.beaten { was.beaten.has(link) }
-  prove every timing: Timing {
-    (was.keeps(timing, was.links) and was.keeps(timing, was.beaten))
-      == (now.keeps(timing, now.links)
-        and now.keeps(timing, now.beaten)
-        and keeps_all(timing, edges))
-  }
 }
 
 proof fn new_hub_is_told(
@@ -911,15 +868,6 @@ proof fn new_hub_is_told(
     every border in was.borders { border.hub < before.size }
   require before.is_closed(), after.has_hub(before, ties)
   claim is_told(now, after)
-
-  prove every tie in ties {
-    is_within(after.most(before.size, tie.0), near(tie.1.there))
-      and is_within(after.most(tie.0, before.size), near(tie.1.back))
-  }
-
-  prove every bound: Bound {
-    if rules_imply(was.slot_rules(), slot, slot, bound.most) { bound.most >= 0 }
-  }
 }
 
 proof fn trips_are_kept(scene: Scene, slot: Slot, ties: [(Hub, RoundTrip)], timing: Timing) {
@@ -930,7 +878,6 @@ proof fn trips_are_kept(scene: Scene, slot: Slot, ties: [(Hub, RoundTrip)], timi
     keeps_trip(timing, scene.node(slot), scene.node(border.slot), ties[at].1)
   }
 
-  prove keeps_all(picked(timing, scene.nodes), scene.slot_rules())
   prove every at, border in scene.borders {
     keeps_trip(timing, scene.node(slot), scene.node(border.slot), ties[at].1)
   } by {

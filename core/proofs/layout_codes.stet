@@ -44,14 +44,6 @@ proof fn renamed_says_same(rules: [Edge], codes: [Node]) {
   require codes.all_distinct(code => code),
     every rule in rules { max(rule.from, rule.to) < codes.size }
   claim say_same(rules, renamed(rules, codes), codes)
-
-  prove every timing: Timing {
-    every coded: Timing {
-      if is_encoded(timing, coded, codes) {
-        keeps_all(timing, rules) == keeps_all(picked(coded, codes), rules)
-      }
-    }
-  }
 }
 
 proof fn coding_keeps_possible(rules: [Edge], coded_rules: [Edge], codes: [Node]) {
@@ -120,7 +112,6 @@ proof fn coding_keeps_shrinking(
 
   claim is_thinned(before, after, lives)
 
-  unfold shrinks(coded_before, coded_after, is_fixed)
   prove every timing: Timing {
     if keeps_all(timing, before) { keeps_all(timing, after) }
   } by {
@@ -131,13 +122,10 @@ proof fn coding_keeps_shrinking(
     if keeps_all(timing, after) { can_restore(before, timing, lives) }
   } by {
     coded = encoded(timing, codes)
-    prove keeps_all(coded, coded_after)
     prove every whole: Timing {
       if rules.restores(whole, coded, coded_before, coded_after, is_fixed) {
         brings_back(decoded(whole, codes, timing), timing, before, [], lives)
       }
     }
-
-    unfold can_restore(before, timing, lives)
   }
 }

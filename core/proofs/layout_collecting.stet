@@ -57,32 +57,6 @@ spec fn Layout.has_same_edges(self, before: Layout) -> Bool {
 proof fn tidy_is_anchored(layout: Layout) {
   require layout.is_tidy(), layout.carried.is_empty()
   claim layout.is_anchored()
-
-  prove every edge: Edge {
-    if layout.has_hub_rule(edge) { layout.is_placed(edge.from) and layout.is_placed(edge.to) }
-  }
-
-  prove every number in 0..layout.scenes.size + 1 {
-    every slot: Slot {
-      if layout.is_member(layout.scene(number), number, slot) {
-        layout.is_placed(layout.scene(number).node(slot))
-      }
-    }
-  }
-
-  prove every edge: Edge {
-    if layout.stage.scene.has_rule(edge) {
-      layout.is_placed(edge.from) and layout.is_placed(edge.to)
-    }
-  }
-
-  prove every number in 0..layout.scenes.size {
-    every edge: Edge {
-      if layout.scenes[number].has_rule(edge) {
-        layout.is_placed(edge.from) and layout.is_placed(edge.to)
-      }
-    }
-  }
 }
 
 proof fn stands_for_itself(layout: Layout, is_held: [Bool]) {
@@ -90,14 +64,6 @@ proof fn stands_for_itself(layout: Layout, is_held: [Bool]) {
   claim layout.stands_for(layout.rules(), is_held)
 
   tidy_is_anchored(layout)
-  prove every timing: Timing {
-    if layout.allows(timing) {
-      can_restore(layout.rules(), timing, living(layout.places, is_held))
-    }
-  } by {
-    prove brings_back(timing, timing, layout.rules(), [], living(layout.places, is_held))
-    unfold can_restore(layout.rules(), timing, living(layout.places, is_held))
-  }
 }
 
 // `middle` means what the layout does, and is then collected in its turn.
@@ -118,12 +84,6 @@ pub proof fn collection_follows(
   }
 
   claim is_collected(first, last, [], is_kept)
-
-  prove every rule in layout.rules() {
-    layout.is_placed(rule.from) and layout.is_placed(rule.to)
-  } by {
-    prove layout.rules().has(rule)
-  }
 
   numbering.thinned_is_collected(first, middle, last, living(layout.places, is_held), is_kept)
 }
@@ -201,7 +161,6 @@ proof fn true_table_is_enough(layout: Layout) {
     }
   }
 
-  prove layout.is_sound()
   prove every number in 0..layout.scenes.size { is_told(layout.scenes[number], layout.hubs) } by {
     true_table_is_told(layout, number)
   }
@@ -231,11 +190,6 @@ proof fn border_distances_are_true(layout: Layout, number: Size) {
   require layout.is_tidy(), layout.has_true_table(), number < layout.scenes.size
 
   claim has_true_distances(scene, layout.rules(), layout.hubs)
-
-  prove layout.is_scene(scene, number)
-  prove every border in scene.borders {
-    border.hub < layout.hubs.size and layout.hub_node(border.hub) == scene.node(border.slot)
-  }
 }
 
 spec fn has_true_distances(scene: Scene, rules: [Edge], hubs: HubTable) -> Bool {
@@ -253,16 +207,6 @@ proof fn true_distances_are_told(scene: Scene, rules: [Edge], hubs: HubTable) {
   }
 
   claim is_told(scene, hubs)
-
-  prove every a in scene.borders {
-    every b in scene.borders {
-      every bound: Bound {
-        if rules_imply(scene.slot_rules(), a.slot, b.slot, bound.most) {
-          rules_imply(rules, scene.node(a.slot), scene.node(b.slot), bound.most)
-        }
-      }
-    }
-  }
 }
 
 proof fn true_distances_are_coded(
@@ -373,13 +317,6 @@ proof fn slot_codes_are_right(layout: Layout, number: Size) {
   claim layout.are_slot_codes(number, codes)
 
   prove layout.is_scene(scene, number)
-  prove every border in scene.borders { slot_of(scene, border.hub) == border.slot }
-  prove every node, code in codes {
-    code == max_slots + node
-      or (code < max_slots and layout.is_member(scene, number, code) and scene.node(code) == node)
-  }
-
-  prove every border in scene.borders { codes.get(scene.node(border.slot)) == Node(border.slot) }
 }
 
 spec fn Layout.task(self, number: Size, is_held: [Bool]) -> Task {
@@ -421,32 +358,12 @@ proof fn others_are_outside(layout: Layout, number: Size) {
     layout.is_outside(number, rule.from) and layout.is_outside(number, rule.to)
   }
 
-  prove every edge: Edge {
-    if rest.has_hub_rule(edge) {
-      layout.is_outside(number, edge.from) and layout.is_outside(number, edge.to)
-    }
-  }
-
-  prove every other in 0..layout.scenes.size {
-    every slot: Slot {
-      if other != number and layout.is_member(layout.scenes[other], other, slot) {
-        layout.is_outside(number, layout.scenes[other].node(slot))
-      }
-    }
-  }
-
   prove every other in 0..layout.scenes.size {
     every edge: Edge {
       if rest.scenes[other].has_rule(edge) {
         layout.is_outside(number, edge.from) and layout.is_outside(number, edge.to)
       }
     }
-  }
-
-  prove every rule in rest.rules() {
-    layout.is_outside(number, rule.from) and layout.is_outside(number, rule.to)
-  } by {
-    prove rest.rules().has(rule)
   }
 }
 
@@ -460,16 +377,6 @@ proof fn scene_and_rest_are_all(layout: Layout, number: Size) {
       == (rest.allows(timing)
         and scene.keeps(timing, scene.links)
         and scene.keeps(timing, scene.beaten))
-  }
-
-  prove every timing: Timing {
-    keeps_links(layout.scenes, timing)
-      == (keeps_links(rest.scenes, timing) and scene.keeps(timing, scene.links))
-  }
-
-  prove every timing: Timing {
-    keeps_beaten(layout.scenes, timing, 0)
-      == (keeps_beaten(rest.scenes, timing, 0) and scene.keeps(timing, scene.beaten))
   }
 }
 
@@ -485,9 +392,6 @@ proof fn beaten_links_can_go(layout: Layout, number: Size) {
   (kept, beaten) = (rest.rules() + scene.rules(scene.links), scene.rules(scene.beaten))
   some_timing_is_allowed(layout)
   scene_and_rest_are_all(layout, number)
-  prove every timing: Timing {
-    keeps_all(timing, kept) == (rest.allows(timing) and scene.keeps(timing, scene.links))
-  }
 
   prove every timing: Timing { keeps_all(timing, kept + beaten) == layout.allows(timing) }
   prove every rule in beaten {
@@ -496,7 +400,6 @@ proof fn beaten_links_can_go(layout: Layout, number: Size) {
     prove beaten.has(rule)
   }
 
-  prove every rule in kept { rules_imply(kept, rule.from, rule.to, rule.weight) }
   slack_rules_can_go(kept + beaten, kept)
 }
 
@@ -529,11 +432,6 @@ proof fn task_says_same(layout: Layout, number: Size, is_held: [Bool]) {
       }
     }
   }
-
-  prove every coded: Timing {
-    keeps_all(coded, task.links + task.others)
-      == (keeps_all(coded, task.links) and keeps_all(coded, task.others))
-  }
 }
 
 proof fn task_is_right(layout: Layout, number: Size, is_held: [Bool]) {
@@ -544,14 +442,10 @@ proof fn task_is_right(layout: Layout, number: Size, is_held: [Bool]) {
 
   claim task.is_for(scene, is_held, layout.hubs)
 
-  slot_codes_are_right(layout, number)
   others_are_outside(layout, number)
   task_says_same(layout, number, is_held)
   table_is_true(layout)
   prove layout.is_scene(scene, number)
-  prove every node: Node {
-    if layout.is_outside(number, node) { codes[node] >= max_slots or scene.is_border(codes[node]) }
-  }
 
   prove every rule in task.others {
     (rule.from >= max_slots or scene.is_border(rule.from))
@@ -661,25 +555,8 @@ proof fn replaced_is_tidy(before: Layout, after: Layout, number: Size, remains: 
 
   slot_codes_are_right(before, number)
   prove before.is_scene(was, number)
-  prove every origin in origins { before.is_member(was, number, origin) }
-  prove every slot, origin in origins {
-    before.slot_codes(number).get(scene.node(slot)) == origin
-  } by {
-    prove before.is_member(was, number, Slot(origin))
-  }
 
-  prove every slot in 0..origins.size { before.is_placed(scene.node(slot)) }
   prove every slot in 0..origins.size { after.is_member(scene, number, slot) }
-  prove every border in scene.borders {
-    border.slot < scene.nodes.size and after.hub_nodes.get(border.hub) == scene.node(border.slot)
-  }
-
-  prove after.is_scene(scene, number)
-  prove every other in 0..after.scenes.size {
-    other == number or after.is_scene(after.scenes[other], other)
-  } by {
-    prove before.is_scene(before.scenes[other], other)
-  }
 }
 
 proof fn remains_say_same(
@@ -703,10 +580,8 @@ proof fn remains_say_same(
   claim say_same(after.rules(), remains.rules(was, task), codes)
 
   replaced_is_tidy(before, after, number, remains)
-  slot_codes_are_right(before, number)
   task_says_same(before, number, is_held)
   replaced_allows(before, after, number, scene, edges)
-  prove before.is_scene(was, number)
   prove every border in was.borders {
     border.hub < before.hub_nodes.size
       and codes.get(before.hub_node(border.hub)) == slot_of(was, border.hub)
@@ -775,10 +650,8 @@ proof fn replaced_is_thinned(
 
   (last, lives) = (remains.rules(was, task), living(after.places, is_held))
   replaced_is_tidy(before, after, number, remains)
-  slot_codes_are_right(before, number)
   task_says_same(before, number, is_held)
   remains_say_same(before, after, number, remains, is_held)
-  prove every origin in remains.origins { mention(last, origin) }
   prove was.nodes.size <= max_slots
   prove every node, code in codes {
     if lives[node] { rules.remains(last, task.is_fixed, code) }
@@ -816,7 +689,6 @@ proof fn thinned_is_ready(before: Layout, after: Layout, number: Size, is_held: 
   claim after.is_ready()
 
   table_is_true(before)
-  prove can_be_met(after.rules())
   prove every a in 0..after.hubs.size {
     every b in 0..after.hubs.size {
       is_most(after.rules(), after.hub_node(a), after.hub_node(b), after.hubs.most(a, b))
@@ -878,7 +750,6 @@ proof fn detours_are_implied(before: Layout, after: Layout, number: Size, remain
   claim every detour in remains.detours { after.is_detour(scene, detour) }
 
   prove every origin in remains.origins { origin < was.nodes.size }
-  prove every border in was.borders { slot_of(was, border.hub) == border.slot }
   prove every timing: Timing {
     every detour in remains.detours {
       if scene.keeps(timing, scene.links) {
@@ -922,7 +793,6 @@ proof fn scene_is_collected(
     living(after.places, is_held),
   )
   some_timing_is_allowed(after)
-  prove identical(after.scenes[number], remains.scene)
   detours_are_implied(before, after, number, remains)
 }
 
@@ -947,10 +817,6 @@ proof fn promotion_changes_nothing(
   tidy_is_anchored(after)
   prove living(after.places, is_held) == living(before.places, is_held)
   prove if now.beaten.size > 0 { now.beaten.has(now.beaten[0]) }
-  prove every link in now.links { now.links.has(link) }
-  prove every other: Int {
-    now.is_border(other) == (was.is_border(other) or other == slot)
-  }
 }
 
 proof fn dissolved_has_no_links(layout: Layout, number: Size) {
@@ -961,8 +827,6 @@ proof fn dissolved_has_no_links(layout: Layout, number: Size) {
     layout.is_dissolving(number, scene.nodes.size)
 
   claim scene.link_count() == 0
-
-  prove if scene.links.size > 0 { layout.is_link(scene, number, scene.links[0]) }
 }
 
 // A scene that has been collected either has no links, or has only held nodes that have links.
@@ -1002,12 +866,6 @@ proof fn empty_scenes_are_settled(layout: Layout, sizes: [Size], is_held: [Bool]
     sizes.size == layout.scenes.size,
     every number, scene in layout.scenes { sizes[number] == scene.nodes.size }
   claim layout.has_settled(sizes, 1, 0, is_held, []) and every size in sizes { size <= max_slots }
-
-  prove every number, scene in layout.scenes {
-    scene.nodes.size > 0 or scene.beaten.is_empty()
-  } by {
-    prove if scene.beaten.size > 0 { layout.is_link(scene, number, scene.beaten[0]) }
-  }
 }
 
 proof fn scene_is_settled(
@@ -1029,17 +887,4 @@ proof fn scene_is_settled(
   }
 
   claim after.has_settled(sizes, words, number + 1, is_held, detours)
-
-  prove every other in 0..sizes.size {
-    is_passed(sizes, words, number + 1, other)
-      == (is_passed(sizes, words, number, other) or other == number)
-  }
-
-  prove every detour in earlier {
-    every other, scene in before.scenes {
-      if other != number and before.is_detour(scene, detour) {
-        after.is_detour(after.scenes[other], detour)
-      }
-    }
-  }
 }

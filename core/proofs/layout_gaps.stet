@@ -140,7 +140,6 @@ proof fn gates_are_kept(layout: Layout, timing: Timing, node: Node, gates: [Gate
 
   if layout.places.get(node) is some(:inside(slot, number)) {
     scene = layout.scene(number)
-    prove layout.is_scene(scene, number) and scene.nodes.get(slot) == node
     prove every at, gate in gates {
       keeps_trip(picked(timing, scene.nodes), slot, gate.border.slot, gate.trip)
     } by {
@@ -151,12 +150,6 @@ proof fn gates_are_kept(layout: Layout, timing: Timing, node: Node, gates: [Gate
         gate.border.slot,
         gate.trip,
       )
-    }
-
-    prove every at, gate in gates {
-      gate.border == scene.borders[at]
-        and gate.border.hub < layout.hubs.size
-        and keeps_trip(timing, node, layout.hub_node(gate.border.hub), gate.trip)
     }
   }
 }
@@ -181,13 +174,6 @@ proof fn stage_gates_are_kept(
     layout.are_stage_gates(gates, found)
   require every border in layout.stage.scene.borders { border.hub < layout.hubs.size }
   claim layout.keeps_gates(timing, node, found)
-
-  prove every at, gate in found {
-    gate.border.hub < layout.hubs.size
-      and keeps_trip(timing, node, layout.hub_node(gate.border.hub), gate.trip)
-  } by {
-    prove layout.is_stage_gate(gates, layout.stage.scene.borders[at], gate)
-  }
 }
 
 proof fn way_is_kept(layout: Layout, route: Route, timing: Timing) {
@@ -201,14 +187,12 @@ proof fn way_is_kept(layout: Layout, route: Route, timing: Timing) {
   prove layout.keeps_table(timing)
 
   gates_are_kept(layout, timing, route.from, route.starts)
-  gates_are_kept(layout, timing, route.to, route.ends)
   stage_gates_are_kept(layout, timing, route.from, route.starts, route.entries)
   stage_gates_are_kept(layout, timing, route.to, route.ends, route.exits)
   if route.direct is some(most)
       and layout.places.get(route.from) is some(:inside(slot, number))
       and layout.places.get(route.to) is some(:inside(its_slot, _)) {
     prove rules_imply(layout.scene_rules(number), slot, its_slot, Bound { most }.most)
-    prove picked(timing, layout.scene(number).nodes).gap(slot, its_slot) <= most
   }
 
   prove is_within(timing.gap(route.from, route.to), route.direct)
@@ -247,30 +231,14 @@ proof fn way_is_reached_by_a_timing(layout: Layout, route: Route, wanted: Int) {
   start = gate_times(route.starts, max(wanted, 0) + (1 << 44))
   hub_times = layout.lowered(start)
   lowered_suits_hubs(layout, start)
-  gates_are_hubs(layout, route.from, route.starts)
-  gates_are_hubs(layout, route.to, route.ends)
-  prove layout.hubs.matrix().is_closed() and layout.stage.matrix().is_closed()
   prove every end in route.ends {
     is_within(wanted, plus(hub_times.at(end.border.hub), near(end.trip.back)))
   } by {
     no_way_is_shorter(layout, route, wanted, start, end, hub_times.at(end.border.hub))
   }
 
-  prove every gate in route.starts {
-    is_within(hub_times.at(gate.border.hub), near(gate.trip.there))
-  }
-
   gates_leave_room(layout, route, wanted, hub_times)
   hub_times_extend(layout, hub_times, route.from, route.to, wanted)
-}
-
-proof fn gates_are_hubs(layout: Layout, node: Node, gates: [Gate]) {
-  require layout.is_tidy(), layout.are_gates(node, gates)
-  claim every gate in gates { gate.border.hub < layout.hubs.size }
-
-  if layout.places.get(node) is some(:inside(_, number)) {
-    prove layout.is_scene(layout.scene(number), number)
-  }
 }
 
 proof fn no_way_is_shorter(
@@ -342,39 +310,4 @@ proof fn gates_leave_room(layout: Layout, route: Route, wanted: Int, hub_times: 
   }
 
   claim layout.has_room_for(hub_times, route.from, route.to, wanted)
-
-  if layout.places.get(route.from) is some(:inside(slot, number)) {
-    prove every at, border in layout.scene(number).borders {
-      not rules_imply(
-        layout.scene_rules(number),
-        slot,
-        border.slot,
-        Bound { most: hub_times.at(border.hub) - 1 }.most,
-      )
-    } by {
-      prove route.starts[at].border == border
-    }
-
-    if layout.places.get(route.to) is some(:inside(its_slot, its_scene)) and its_scene == number {
-      prove not rules_imply(
-        layout.scene_rules(number),
-        slot,
-        its_slot,
-        Bound { most: wanted - 1 }.most,
-      )
-    }
-  }
-
-  if layout.places.get(route.to) is some(:inside(slot, number)) {
-    prove every at, border in layout.scene(number).borders {
-      not rules_imply(
-        layout.scene_rules(number),
-        border.slot,
-        slot,
-        Bound { most: wanted - hub_times.at(border.hub) - 1 }.most,
-      )
-    } by {
-      prove route.ends[at].border == border
-    }
-  }
 }

@@ -45,25 +45,12 @@ proof fn hub_codes_say_same(layout: Layout, is_held: [Bool]) {
     }
   }
 
-  prove codes.all_distinct(code => code)
-    and every hub, node in layout.hub_nodes { codes.get(node) == hub }
   prove every number, scene in layout.scenes {
     every link in scene.links {
       is_held.get(scene.node(link.from)) == true and is_held.get(scene.node(link.to)) == true
     }
   } by {
     prove layout.is_link(scene, number, link)
-  }
-
-  prove every rule in links {
-    is_held.get(rule.from) == true and is_held.get(rule.to) == true
-  } by {
-    prove links.has(rule)
-  }
-
-  renamed_says_same(links, codes)
-  prove every timing: Timing {
-    layout.allows(timing) == (layout.keeps_hub_rules(timing) and keeps_links(layout.scenes, timing))
   }
 
   prove every timing: Timing {
@@ -112,11 +99,6 @@ proof fn table_can_guide(
   hub_codes_say_same(layout, is_held)
   prove every rule in others {
     is_hub_held.get(rule.from) != false and is_hub_held.get(rule.to) != false
-  } by {
-    prove others.has(rule)
-    prove every node, code in codes {
-      if is_held[node] { is_hub_held.get(code) != false }
-    }
   }
 
   prove every coded: Timing {
@@ -126,11 +108,6 @@ proof fn table_can_guide(
     prove layout.allows(timing)
       and every hub in 0..hubs.size { coded.at(hub) == picked(timing, layout.hub_nodes).at(hub) }
     prove hubs.keeps(picked(timing, layout.hub_nodes))
-    prove every a in 0..hubs.size {
-      every b in 0..hubs.size { is_within(coded.gap(a, b), hubs.most(a, b)) }
-    } by {
-      prove is_within(picked(timing, layout.hub_nodes).gap(a, b), hubs.most(a, b))
-    }
   }
 
   prove every coded: Timing {
@@ -226,11 +203,6 @@ proof fn settled_scene_is_shaped(layout: Layout, number: Size, is_held: [Bool]) 
     and every slot in 0..scene.nodes.size { layout.is_member(scene, number, slot) }
 
   slot_codes_are_right(layout, number)
-  prove layout.is_scene(scene, number)
-  prove every slot in 0..scene.nodes.size { layout.is_member(scene, number, slot) }
-  prove every slot, node in scene.nodes { layout.slot_codes(number).get(node) == slot } by {
-    prove layout.is_member(scene, number, Slot(slot))
-  }
 }
 
 proof fn kept_scenes_have_shape(
@@ -262,27 +234,7 @@ proof fn kept_scenes_have_shape(
     every i in 0..j {
       scenes[i].links.is_empty() or scenes[j].links.is_empty() or are_apart(scenes[i], scenes[j])
     }
-  } by {
-    unfold are_apart(scenes[i], scenes[j])
   }
-
-  linked_scenes_are_apart(scenes)
-}
-
-proof fn linked_scenes_are_apart(scenes: [Scene]) {
-  linked = linked_scenes(scenes)
-
-  require every j in 0..scenes.size {
-    every i in 0..j {
-      scenes[i].links.is_empty() or scenes[j].links.is_empty() or are_apart(scenes[i], scenes[j])
-    }
-  }
-
-  claim every j in 0..linked.size {
-    every i in 0..j { are_apart(linked[i], linked[j]) }
-  }
-
-  if scenes.size > 0 { linked_scenes_are_apart(scenes[..scenes.size - 1]) }
 }
 
 spec fn is_renamed(was: Scene, now: Scene, is_kept: [Bool], is_hub_kept: [Bool]) -> Bool {
@@ -315,33 +267,20 @@ proof fn renumbering_keeps_shape(
   claim has_shape(after, hub_nodes, is_kept.count(kept => kept))
 
   kept = kept_nodes(is_kept)
-  prove every at, node in hub_nodes { kept.get(node) == old_hubs[kept_hubs[at]] }
-  prove hub_nodes.all_distinct(node => node)
   prove every number, now in after {
     every slot, node in now.nodes {
       kept.get(node) == before[number].nodes[slot]
         and now.is_border(slot) == before[number].is_border(slot)
     }
-  } by {
-    prove is_renamed(before[number], now, is_kept, is_hub_kept)
   }
 
   prove every number, now in after { is_shaped(now, hub_nodes, kept.size) } by {
     was = before[number]
     prove is_renamed(was, now, is_kept, is_hub_kept) and is_shaped(was, old_hubs, is_kept.size)
-    prove every border in was.borders {
-      is_hub_kept.get(border.hub) == true
-        and hub_nodes.get(new_number(is_hub_kept, border.hub)) == now.node(border.slot)
-    }
-
-    prove now.nodes.all_distinct(node => node)
   }
 
   prove every j in 0..after.size {
     every i in 0..j { are_apart(after[i], after[j]) }
-  } by {
-    unfold are_apart(before[i], before[j])
-    unfold are_apart(after[i], after[j])
   }
 }
 
@@ -360,35 +299,6 @@ spec fn Layout.has_places(self, hub_count: Int, scene_count: Int) -> Bool {
     and every number, scene in @scenes {
       number >= scene_count or every slot in 0..scene.nodes.size { @is_member(scene, number, slot) }
     }
-}
-
-proof fn scene_has_places(before: Layout, after: Layout, number: Size) {
-  scene = before.scene(number)
-
-  require has_shape(before.scenes, before.hub_nodes, before.places.size),
-    before.has_places(before.hub_nodes.size, number),
-    number < before.scenes.size
-  require identical(after.scenes, before.scenes),
-    after.hub_nodes == before.hub_nodes,
-    after.places.size == before.places.size
-  require every node, was in before.places {
-    if was is :loose {
-      is_placed_in(after.places[node], node, scene.nodes, number)
-    } else {
-      after.places[node] == was
-    }
-  }
-
-  claim after.has_places(after.hub_nodes.size, number + 1)
-
-  prove is_shaped(scene, before.hub_nodes, before.places.size)
-  prove every slot, node in scene.nodes {
-    scene.is_border(slot) or before.places[node] is :loose
-  } by {
-    if before.places[node] is :inside(_, other) { unfold are_apart(before.scenes[other], scene) }
-  }
-
-  prove every slot in 0..scene.nodes.size { after.is_member(scene, number, slot) }
 }
 
 // The hubs' graph has its new numbers already.
@@ -442,17 +352,7 @@ proof fn compacted_allows(
   prove every number, was in linked {
     now = after.scenes[number]
     now.beaten.is_empty() and now.keeps(smaller, now.links) == was.keeps(timing, was.links)
-  } by {
-    now = after.scenes[number]
-    prove is_renamed(was, now, is_kept, is_hub_kept)
-      and is_shaped(was, before.hub_nodes, is_kept.size)
-    prove every slot in 0..was.nodes.size {
-      smaller.at(now.node(slot)) == timing.at(was.node(slot))
-    }
   }
-
-  prove keeps_links(after.scenes, smaller) == keeps_links(linked, timing)
-  prove keeps_links(linked, timing) == keeps_links(before.scenes, timing)
 }
 
 spec fn Layout.has_collected_hubs(
@@ -539,7 +439,6 @@ proof fn hubs_are_collected(
     hub_timing_is_collected(before, after, is_held, is_hub_kept, is_kept, timing, smaller)
   }
 
-  prove is_collected(was, now, [], is_kept) by { unfold is_collected(was, now, [], is_kept) }
   collected_is_ready(before, after, is_held, is_hub_kept, is_kept)
 }
 

@@ -315,14 +315,12 @@ proof fn scene_extends(
   claim layout.is_extended(joined, hub_times, from, to, wanted, number + 1)
 
   scene = layout.scene(number)
-  scene_rules_are_of_members(layout, number)
   prove every slot: Node {
     if layout.is_member(scene, number, slot) {
       picked(joined, scene.nodes).at(slot) == slots.at(slot)
     }
   }
 
-  prove layout.keeps_scene(number, joined)
   prove every other in 0..number { layout.keeps_scene(other, joined) } by {
     nodes = layout.scene(other).nodes
     scene_rules_are_of_members(layout, Size(other))
@@ -346,7 +344,6 @@ proof fn scene_keeps_its_rules(layout: Layout, number: Size, timing: Timing) {
       layout.stage.keeps(timing)
     }
 
-  scene_rules_are_of_members(layout, number)
   if number == layout.scenes.size {
     prove layout.stage.matrix().keeps(picked(timing, scene.nodes)) == layout.stage.keeps(timing)
   }
@@ -368,9 +365,7 @@ proof fn hub_times_extend(layout: Layout, hub_times: Timing, from: Node, to: Nod
     if layout.is_extended(timing, hub_times, from, to, wanted, count + 1) { layout.knows(timing) }
   } by {
     scene_keeps_its_rules(layout, count, timing)
-    prove every number, scene in layout.scenes { scene.keeps(timing, scene.links) } by {
-      scene_keeps_its_rules(layout, number, timing)
-    }
+    prove every number, scene in layout.scenes { scene.keeps(timing, scene.links) }
   }
 }
 
@@ -448,7 +443,6 @@ proof fn lowered_suits_hubs(layout: Layout, start: Timing) {
   (hubs, borders, count) = (layout.hubs.matrix(), layout.stage.scene.borders, layout.hubs.size)
   (first, staged, past) = (hubs.lowered(start), layout.on_stage(start), layout.past_stage(start))
   entered = Timing { times: borders.map(border => first.at(border.hub)) }
-  unfold layout.lowered(start)
   lowered_is_kept(hubs, start)
   lowered_is_kept(hubs, past)
   lowered_is_kept(layout.border_matrix(), entered)
@@ -475,20 +469,8 @@ proof fn lowered_suits_hubs(layout: Layout, start: Timing) {
   }
 
   prove every j, b in borders { last.at(b.hub) == staged.at(j) }
-  prove layout.suits_hubs(last)
   prove every hub in 0..count {
     any from in 0..count { plus(start.at(from), hubs.most(from, hub)) == first.at(hub) }
-  }
-
-  prove every j in 0..borders.size {
-    any i in 0..borders.size {
-      plus(first.at(borders[i].hub), layout.stage.most(borders[i].slot, borders[j].slot))
-        == staged.at(j)
-    }
-  }
-
-  prove every hub in 0..count {
-    any from in 0..count { plus(past.at(from), hubs.most(from, hub)) == last.at(hub) }
   }
 
   prove every via in 0..count {
@@ -534,12 +516,6 @@ proof fn way_is_reached(
   claim if plus(time, hubs.most(via, to)) is some(total) { layout.is_reached(start, to, total) }
 
   if plus(time, hubs.most(via, to)) is some(total) {
-    prove every from in 0..hubs.size {
-      if plus(start.at(from), hubs.most(from, via)) == time { layout.is_reached(start, to, total) }
-    } by {
-      prove is_within(plus(start.at(from), hubs.most(from, to)), total)
-    }
-
     prove every from in 0..hubs.size {
       every entry in borders {
         every exit in borders {

@@ -205,9 +205,6 @@ proof fn shortest_is_closed(local: LocalTable, possible: Timing, count: Size) {
     last = Size(count - 1)
     shortest_is_closed(local, possible, last)
     shortest_is_kept(local, possible, last)
-    prove every via in 0..local.size {
-      is_within(0, plus(local.shortest(last, via, last), local.shortest(via, last, last)))
-    }
 
     prove is_within(0, local.shortest(last, last, last))
   }

@@ -15,8 +15,6 @@ pub proof fn timing_is_collected(
   claim if keeps_all(timing, others) and keeps_all(smaller, after) {
     any whole: Timing { brings_back(whole, timing, before, others, is_kept) }
   }
-
-  unfold is_collected(before, after, others, is_kept)
 }
 
 pub proof fn collecting_keeps_possible(
@@ -30,8 +28,6 @@ pub proof fn collecting_keeps_possible(
 
   prove every timing: Timing {
     if keeps_all(timing, before) { keeps_all(picked(timing, kept), after) }
-  } by {
-    timing_is_collected(before, after, [], is_kept, timing, picked(timing, kept))
   }
 }
 
@@ -89,14 +85,6 @@ pub proof fn thinning_keeps_limit(
 ) {
   require is_thinned(before, after, lives), lives.get(from) != false, lives.get(to) != false
   claim rules_imply(after, from, to, most) == rules_imply(before, from, to, most)
-
-  prove every timing: Timing {
-    if rules_imply(before, from, to, most) and keeps_all(timing, after) {
-      timing.gap(from, to) <= most
-    }
-  } by {
-    unfold can_restore(before, timing, lives)
-  }
 }
 
 pub proof fn thinning_keeps_most(
@@ -112,12 +100,6 @@ pub proof fn thinning_keeps_most(
     lives.get(to) != false,
     is_most(before, from, to, gap)
   claim is_most(after, from, to, gap)
-
-  prove every bound: Bound {
-    rules_imply(after, from, to, bound.most) == rules_imply(before, from, to, bound.most)
-  } by {
-    thinning_keeps_limit(before, after, lives, from, to, bound.most)
-  }
 }
 
 spec fn are_among(fewer: [Bool], more: [Bool]) -> Bool {
@@ -135,17 +117,6 @@ proof fn restoring_adds_up(
     are_among(fewer, more),
     any half: Timing { brings_back(half, timing, middle, [], fewer) }
   claim any whole: Timing { brings_back(whole, timing, first, [], fewer) }
-
-  prove every half: Timing {
-    if brings_back(half, timing, middle, [], fewer) {
-      any whole: Timing { brings_back(whole, timing, first, [], fewer) }
-    }
-  } by {
-    unfold can_restore(first, half, more)
-    prove every whole: Timing {
-      if brings_back(whole, half, first, [], more) { brings_back(whole, timing, first, [], fewer) }
-    }
-  }
 }
 
 pub proof fn thinning_adds_up(
@@ -157,14 +128,6 @@ pub proof fn thinning_adds_up(
 ) {
   require is_thinned(first, middle, more), is_thinned(middle, last, fewer), are_among(fewer, more)
   claim is_thinned(first, last, fewer)
-
-  prove every timing: Timing {
-    if keeps_all(timing, last) { can_restore(first, timing, fewer) }
-  } by {
-    unfold can_restore(middle, timing, fewer)
-    unfold can_restore(first, timing, fewer)
-    restoring_adds_up(first, middle, more, fewer, timing)
-  }
 }
 
 pub proof fn thinned_is_collected(
@@ -189,23 +152,6 @@ pub proof fn thinned_is_collected(
       }
     }
   } by {
-    timing_is_collected(middle, last, [], is_kept, timing, smaller)
     if keeps_all(smaller, last) { restoring_adds_up(first, middle, lives, is_kept, timing) }
   }
-
-  unfold is_collected(first, last, [], is_kept)
-}
-
-pub proof fn same_timings_are_collected(
-  before: [Edge],
-  after: [Edge],
-  same: [Edge],
-  is_kept: [Bool],
-) {
-  require is_collected(before, after, [], is_kept),
-    every timing: Timing { keeps_all(timing, same) == keeps_all(timing, after) }
-  claim is_collected(before, same, [], is_kept)
-
-  unfold is_collected(before, after, [], is_kept)
-  unfold is_collected(before, same, [], is_kept)
 }

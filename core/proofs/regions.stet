@@ -123,7 +123,6 @@ proof fn crossings_stand_in(
 
   claim stand_in(whole, nodes, edges)
 
-  copy_is_allowed(region, whole, Timing { times })
   prove every edge in edges {
     every timing: Timing {
       if allows(whole, timing) { timing.gap(edge.from, edge.to) <= edge.weight }
@@ -134,7 +133,6 @@ proof fn crossings_stand_in(
     prove implies(region.graph, region.entries[edge.from], region.exits[edge.to], bound.most)
   }
 
-  prove are_implied(whole, edges)
   prove every timing: Timing {
     if allows_rest(whole, timing, nodes) and keeps_all(timing, edges) {
       can_place(whole, timing, nodes)
@@ -170,9 +168,7 @@ proof fn crossings_leave_room(
   prove every from, a in region.entries {
     every to, b in region.exits { not implies(region.graph, a, b, target.gap(a, b) - 1) }
   } by {
-    bound = Bound { most: target.gap(a, b) - 1 }
     prove region.is_crossed(edges, from, to)
-    prove not implies(region.graph, a, b, bound.most)
   }
 
   (rules, entries, exits) = (rules_of(region.graph), region.entries.values(), region.exits.values())
@@ -213,15 +209,9 @@ proof fn inner_times_fit(
     beyond: outside.beyond,
   }
 
-  prove every node: Node { nodes.has(node) or joined.at(node) == outside.at(node) }
   prove every from: Node {
     every to: Node {
       if whole.limit(from, to) is some(most) { joined.gap(from, to) <= most }
     }
-  } by {
-    prove if nodes.has(from) or nodes.has(to) { region.has_copy(whole, from, to) }
   }
-
-  prove allows(whole, joined)
-  unfold can_place(whole, outside, nodes)
 }

@@ -22,18 +22,6 @@ pub spec fn either(a: Int, b: Int, is_later: Bool) -> Int {
   if is_later { max(a, b) } else { min(a, b) }
 }
 
-pub proof fn blend_keeps_all(
-  rules: [Edge],
-  a: Timing,
-  shift_a: Int,
-  b: Timing,
-  shift_b: Int,
-  is_later: Bool,
-) {
-  require keeps_all(a, rules), keeps_all(b, rules)
-  claim keeps_all(blend(a, shift_a, b, shift_b, is_later), rules)
-}
-
 // No node's two times are further apart than this.
 pub spec fn spread(a: Timing, b: Timing) -> Int {
   opaque
@@ -332,10 +320,7 @@ pub proof fn node_can_go(before: [Edge], after: [Edge], node: Node, is_held: [Bo
     }
   } by {
     creep(before, after, node, possible, timing, 2 * spread(timing, possible))
-    prove is_ready(timing, before, node)
   }
-
-  unfold shrinks(before, after, is_held)
 }
 
 pub proof fn same_timings_shrink(before: [Edge], after: [Edge], is_held: [Bool]) {
@@ -343,39 +328,11 @@ pub proof fn same_timings_shrink(before: [Edge], after: [Edge], is_held: [Bool])
     implies_all(after, before),
     names_no_more(before, after, is_held)
   claim shrinks(before, after, is_held)
-
-  prove every timing: Timing {
-    if keeps_all(timing, after) { restores(timing, timing, before, after, is_held) }
-  }
-
-  unfold shrinks(before, after, is_held)
 }
 
 pub proof fn shrinking_adds_up(first: [Edge], middle: [Edge], last: [Edge], is_held: [Bool]) {
   require shrinks(first, middle, is_held), shrinks(middle, last, is_held)
   claim shrinks(first, last, is_held)
-
-  unfold shrinks(first, middle, is_held)
-  unfold shrinks(middle, last, is_held)
-  prove every timing: Timing {
-    every half: Timing {
-      every whole: Timing {
-        if restores(half, timing, middle, last, is_held)
-            and restores(whole, half, first, middle, is_held) {
-          restores(whole, timing, first, last, is_held)
-        }
-      }
-    }
-  }
-
-  unfold shrinks(first, last, is_held)
-}
-
-pub proof fn shrinking_keeps_timings(before: [Edge], after: [Edge], is_held: [Bool]) {
-  require shrinks(before, after, is_held)
-  claim implies_all(before, after)
-
-  unfold shrinks(before, after, is_held)
 }
 
 pub proof fn shrinking_keeps_limit(
@@ -390,8 +347,6 @@ pub proof fn shrinking_keeps_limit(
     remains(after, is_held, from),
     remains(after, is_held, to)
   claim rules_imply(after, from, to, most) == rules_imply(before, from, to, most)
-
-  unfold shrinks(before, after, is_held)
 }
 
 pub proof fn most_is_unique(rules: [Edge], from: Int, to: Int, a: Int?, b: Int?) {
@@ -406,10 +361,6 @@ pub proof fn most_is_unique(rules: [Edge], from: Int, to: Int, a: Int?, b: Int?)
 pub proof fn greatest_gap_is_most(graph: Graph, from: Int, to: Int, gap: Int?) {
   require is_greatest_gap(graph, from, to, gap)
   claim is_most(rules_of(graph), from, to, gap)
-
-  prove every bound: Bound {
-    rules_imply(rules_of(graph), from, to, bound.most) == implies(graph, from, to, bound.most)
-  }
 }
 
 // An edge can go if another that shares an end, with a limit on the rest of the way, implies it.
@@ -452,10 +403,4 @@ pub proof fn shrinking_keeps_most(
     remains(after, is_held, from),
     remains(after, is_held, to)
   claim is_most(after, from, to, gap) == is_most(before, from, to, gap)
-
-  prove every bound: Bound {
-    rules_imply(after, from, to, bound.most) == rules_imply(before, from, to, bound.most)
-  } by {
-    shrinking_keeps_limit(before, after, is_held, from, to, bound.most)
-  }
 }

@@ -97,11 +97,7 @@ proof fn way_is_followed(
 
   claim scene.are_ways(after, start, is_there)
 
-  prove 0 <= reached(before, is_there) <= max_slots
-  count_with(before, next, after[next], trip => half(trip, is_there) < far / 2)
   same_reach(before.with_item_at(next, after[next]), after, is_there)
-  prove reached(after, is_there)
-    == reached(before, is_there) + Int(half(before[next], is_there) >= far / 2 > total)
   if total < far / 2 {
     prove if is_there {
       rules_imply(scene.slot_rules(), start, next, total)
@@ -154,7 +150,6 @@ proof fn settled_is_shortest(scene: Scene, trips: [RoundTrip; max_slots], start:
   claim is_shortest(trips[slot], scene.slot_rules(), start, slot)
 
   rules = scene.slot_rules()
-  prove reached(trips, true) <= max_slots and reached(trips, false) <= max_slots
   prove every bound: Bound {
     rules_imply(rules, start, slot, bound.most)
       == distances.is_within(near(trips[slot].there), bound.most)

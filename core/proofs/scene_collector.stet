@@ -292,15 +292,11 @@ proof fn scene_is_loaded<words>(loaded: SceneCollector<words>, scene: Scene) {
   prove every rule in loaded.rules() {
     mention(task.links + task.others, rule.from) and mention(task.links + task.others, rule.to)
   }
-
-  rules.same_timings_shrink(task.links + task.others, loaded.rules(), task.is_fixed)
 }
 
 proof fn possible_is_kept<words>(now: SceneCollector<words>) {
   require now.is_under_way()
   claim can_be_met(now.rules())
-
-  rules.shrinking_keeps_timings(now.task.links + now.task.others, now.rules(), now.task.is_fixed)
 }
 
 spec fn SceneCollector.known_most(self, from: Slot, to: Slot) -> Int? {
@@ -429,7 +425,6 @@ proof fn joins_replace_slot<words>(
 
   claim after.is_under_way() and after.links_no_more(before)
 
-  possible_is_kept(before)
   prove after.links_no_more(before) and not after.is_linked(slot)
   prove every timing: Timing {
     if before.keeps(timing) { after.keeps(timing) }
@@ -450,20 +445,9 @@ proof fn joins_replace_slot<words>(
   } by {
     weight = before.join_weight(a, slot, b)
     prove rules_imply(was, a, b, weight)
-    if joins == :shortest {
-      distance_is_known(before, a, b, weight)
-      distance_is_known(before, a, b, weight - 1)
-    }
+    if joins == :shortest { distance_is_known(before, a, b, weight) }
   }
 
-  prove every rule in was {
-    if slot == rule.from or slot == rule.to { before.limit(rule.from, rule.to) == Int(rule.weight) }
-  } by {
-    prove was.has(rule)
-  }
-
-  prove are_spared(was, now, Node(slot))
-  prove every rule in now { mention(now, rule.from) and mention(now, rule.to) }
   rules.node_can_go(was, now, slot, task.is_fixed)
   rules.shrinking_adds_up(task.links + task.others, was, now, task.is_fixed)
 }
@@ -538,19 +522,13 @@ proof fn link_is_implied<words>(
   claim after.is_under_way() and after.links_no_more(before)
 
   possible_is_kept(before)
-  prove before.is_linked(from)
-    and before.is_linked(to)
-    and before.is_linked(start)
-    and before.is_linked(end)
   distance_is_known(before, end, to, edge.weight - other.weight)
   distance_is_known(before, from, start, edge.weight - other.weight)
   distance_is_known(before, start, end, other.weight)
-  distance_is_known(before, end, start, -other.weight)
   distance_is_known(before, start, end, before.known_most(start, end) else 0)
   distance_is_known(before, end, start, before.known_most(end, start) else 0)
   prove rules_imply(was, start, end, other.weight)
   prove not rules_imply(was, end, start, -other.weight)
-  prove now.has(other)
   prove every timing: Timing {
     keeps_all(timing, was) == (keeps_all(timing, now) and timing.gap(from, to) <= edge.weight)
   }
@@ -564,7 +542,6 @@ proof fn link_is_implied<words>(
   prove after.links_no_more(before) and implies_all(now, was)
   prove every rule in now { mention(now, rule.from) and mention(now, rule.to) }
   rules.same_timings_shrink(was, now, task.is_fixed)
-  rules.shrinking_adds_up(task.links + task.others, was, now, task.is_fixed)
 }
 
 // The linked slots, in the order of the table of known distances.
@@ -634,14 +611,12 @@ proof fn current_table_is_kept<words>(
 
   claim keeps_table(scene, hubs, timing)
 
-  unfold shrinks(first, now.rules(), task.is_fixed)
   prove every whole: Timing {
     if rules.restores(whole, timing, first, now.rules(), task.is_fixed) {
       keeps_table(scene, hubs, timing)
     }
   } by {
     table_is_kept(task, scene, hubs, whole)
-    prove every border in scene.borders { whole.at(border.slot) == timing.at(border.slot) }
   }
 }
 
@@ -653,17 +628,6 @@ proof fn known_is_kept<words>(
 ) {
   require now.is_order(order), every at, slot in order { indexed.at(at) == timing.at(slot) }
   claim now.known.filled_matrix().keeps(indexed) == now.keeps_known(timing)
-
-  prove if now.keeps_known(timing) { now.known.filled_matrix().keeps(indexed) } by {
-    prove every a in 0..order.size {
-      every b in 0..order.size { is_within(indexed.gap(a, b), now.known.filled(a, b)) }
-    } by {
-      prove is_within(
-        timing.gap(Slot(order[a]), Slot(order[b])),
-        now.known_most(Slot(order[a]), Slot(order[b])),
-      )
-    }
-  }
 }
 
 // Times for the linked slots that keep to their links and to the table can be those of the whole
@@ -712,14 +676,6 @@ proof fn slot_times_extend<words>(
     )
   }
 
-  prove every a in gates {
-    every b in gates {
-      not rules_imply(task.others, a, b, times.at(b) - times.at(a) - 1)
-    }
-  } by {
-    prove gates.has(a) and gates.has(b)
-  }
-
   prove every possible: Timing {
     if keeps_all(possible, task.links + task.others) {
       any outside: Timing {
@@ -742,8 +698,6 @@ proof fn slot_times_extend<words>(
     joined = now.with_times(outside, times)
     prove every node: Node {
       if mention(task.others, node) { joined.at(node) == outside.at(node) }
-    } by {
-      prove gates.has(node) or not now.is_linked(node)
     }
 
     prove every rule in task.others {
@@ -751,7 +705,6 @@ proof fn slot_times_extend<words>(
     }
 
     prove now.keeps(joined) and keeps_all(joined, task.others)
-    prove keeps_all(joined, now.rules())
   }
 }
 
@@ -815,19 +768,15 @@ proof fn distances_are_exact<words>(
     }
   } by {
     current_table_is_kept(before, scene, hubs, possible)
-    known_is_kept(before, order, possible, picked(possible, order))
     filling_closes(before.known, after.known, picked(possible, order))
   }
 
   prove every timing: Timing { after.keeps_known(timing) == before.keeps_known(timing) } by {
-    known_is_kept(before, order, timing, picked(timing, order))
     known_is_kept(after, order, timing, picked(timing, order))
   }
 
   prove every timing: Timing {
     if keeps_all(timing, before.rules()) { after.keeps_known(timing) }
-  } by {
-    current_table_is_kept(before, scene, hubs, timing)
   }
 
   prove every a: Slot {
@@ -886,7 +835,6 @@ proof fn known_distance_is_reached<words>(
   indexed =
     after.known.filled_matrix().stretched(after.known_slots[from], after.known_slots[to], most + 1)
   times = picked(indexed, after.known_slots[..].map(at => Node(at)))
-  prove every slot: Slot { times.at(slot) == indexed.at(after.known_slots[slot]) }
   known_is_kept(after, order, times, indexed)
   prove before.keeps_known(times)
   prove every a: Slot {
@@ -909,7 +857,6 @@ proof fn known_distance_is_reached<words>(
 
   slot_times_extend(before, scene, hubs, times)
   prove is_within(after.known_most(from, to), most) or times.gap(from, to) > most
-  unfold rules_imply(before.rules(), from, to, most)
 }
 
 spec fn SceneCollector.has_parted(self, before: SceneCollector<words>, scene: Scene) -> Bool {
@@ -980,12 +927,6 @@ proof fn beaten_hub_links_can_go<words>(
   possible_is_kept(before)
   prove after.links_no_more(before)
   prove every border in scene.borders { slot_of(scene, border.hub) == border.slot }
-  prove every timing: Timing {
-    keeps_all(timing, now)
-      == (after.keeps(timing)
-        and keeps_all(timing, task.others)
-        and keeps_hub_edges(scene, edges, timing))
-  }
 
   prove implies_all(was, now)
   prove every a in scene.borders {
@@ -1018,16 +959,10 @@ proof fn beaten_hub_links_can_go<words>(
 
   prove every rule in was { rules.is_spared(was, now, rule.from, rule.to, rule.weight) } by {
     prove was.has(rule)
-    cases after.rules().has(rule)
   }
 
   rules.slack_rules_can_go(was, now)
-  prove every node: Node {
-    if mention(now, node) { remains(was, task.is_fixed, node) }
-  }
 
-  prove every rule in now { mention(now, rule.from) and mention(now, rule.to) }
-  rules.same_timings_shrink(was, now, task.is_fixed)
   rules.shrinking_adds_up(task.links + task.others, was, now, task.is_fixed)
 }
 
@@ -1120,22 +1055,10 @@ proof fn remains_are_left<words>(
 
   prove is_part_of(scene, before, origins)
   prove scene.has_evidence()
-  prove every timing: Timing { keeps_all(timing, last) == keeps_all(timing, handed) }
-  prove every link in scene.links {
-    now.is_linked(origins[link.from]) and now.is_linked(origins[link.to])
-  }
-
-  prove every node: Node {
-    if mention(last, node) {
-      mention(now.rules(), node) or mention(slot_edges(before, remains.hub_edges), node)
-    }
-  }
 
   prove every node: Node {
     if mention(last, node) { mention(handed, node) }
   }
 
-  prove every rule in last { mention(last, rule.from) and mention(last, rule.to) }
   rules.same_timings_shrink(handed, last, task.is_fixed)
-  rules.shrinking_adds_up(task.links + task.others, handed, last, task.is_fixed)
 }

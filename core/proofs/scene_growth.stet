@@ -34,12 +34,6 @@ proof fn nothing_is_added<words>(now: SceneCollector<words>, slot: Slot, joins: 
   claim every sources: Slots<words> {
     (any from: Slot { sources.holds(from) }) or now.added(slot, joins, sources) == 0
   }
-
-  prove every sources: Slots<words> {
-    (any from: Slot { sources.holds(from) }) or now.added(slot, joins, sources) == 0
-  } by {
-    unfold now.added(slot, joins, sources)
-  }
 }
 
 // `new` has the ends of the joins from one source that would be new links.
@@ -60,9 +54,6 @@ proof fn row_is_counted<words>(
     }
   }
 
-  unfold now.added_from(from, slot, joins)
-  unfold new.count()
-  prove new.count() == now.added_from(from, slot, joins)
   prove every more: Slots<words> {
     every fewer: Slots<words> {
       if more.holds(from)
@@ -71,8 +62,6 @@ proof fn row_is_counted<words>(
       }
     }
   } by {
-    unfold now.added(slot, joins, more)
-    unfold now.added(slot, joins, fewer)
     sum_differs_at(
       range_list(0, max_slots),
       from,
@@ -86,12 +75,7 @@ proof fn joins_are_no_more_than_pairs<words>(now: SceneCollector<words>, slot: S
   (sources, targets) = (now.incoming[slot], now.outgoing[slot])
   claim now.added(slot, :all, sources) <= sources.count() * targets.count()
 
-  unfold now.added(slot, :all, sources)
-  unfold sources.count()
-  unfold targets.count()
-  prove every from in 0..max_slots { now.added_from(from, slot, :all) <= targets.count() } by {
-    unfold now.added_from(from, slot, :all)
-  }
+  prove every from in 0..max_slots { now.added_from(from, slot, :all) <= targets.count() }
 
   sum_is_within(
     range_list(0, max_slots),
@@ -123,7 +107,6 @@ proof fn growth_is_counted<words>(
 
   unfold sources.count()
   unfold targets.count()
-  unfold before.added(slot, joins, sources)
   prove every from in 0..max_slots {
     after.row_count(from)
       == before.row_count(from)

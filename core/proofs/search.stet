@@ -149,19 +149,6 @@ proof fn path_goes_on(
     and total == half.distance(node) + weight + half.lead(times, node, other)
   require 0 <= half.distance(node) < unreached, 0 <= half.distance(other)
   claim if half.is_sound(graph, times) { half.has_path(graph, times, other, total) }
-
-  weight = total - half.distance(node) - half.lead(times, node, other)
-  known = half.distance(node) - half.lead(times, half.origin, node)
-  most = total - half.lead(times, half.origin, other)
-  if half.is_sound(graph, times) {
-    if half.direction == :outgoing {
-      timing.edge_is_implied(graph, node, other, weight, half.avoiding)
-      timing.limits_add_up(graph, half.origin, node, other, known, weight, most, half.avoiding)
-    } else {
-      timing.edge_is_implied(graph, other, node, weight, half.avoiding)
-      timing.limits_add_up(graph, other, node, half.origin, weight, known, most, half.avoiding)
-    }
-  }
 }
 
 proof fn halves_join(search: Search, graph: Graph, times: [Weight], best: Int) {
@@ -176,23 +163,6 @@ proof fn halves_join(search: Search, graph: Graph, times: [Weight], best: Int) {
   }
 
   claim search.has_found(graph, times, best)
-
-  prove every node: Node {
-    if forward.avoiding != node and forward.distance(node) + backward.distance(node) <= best {
-      search.has_found(graph, times, best)
-    }
-  } by {
-    timing.limits_add_up(
-      graph,
-      forward.origin,
-      node,
-      backward.origin,
-      forward.distance(node) - forward.lead(times, forward.origin, node),
-      backward.distance(node) - backward.lead(times, backward.origin, node),
-      best - forward.lead(times, forward.origin, backward.origin),
-      forward.avoiding,
-    )
-  }
 }
 
 proof fn stretching_keeps_edges(
@@ -218,16 +188,6 @@ proof fn stretching_keeps_edges(
   claim allows(graph, moved)
   claim moved.gap(forward.origin, backward.origin)
     == Timing { times }.gap(forward.origin, backward.origin) + earlier + later
-
-  prove every from: Node {
-    every to: Node {
-      if graph.limit(from, to) is some(most) { moved.gap(from, to) <= most }
-    }
-  } by {
-    prove from < times.size and to < times.size
-    prove graph.limit_along(forward.direction, from, to) == graph.limit(from, to)
-    prove graph.limit_along(backward.direction, to, from) == graph.limit(from, to)
-  }
 }
 
 spec fn Search.stretched(self, times: [Weight], earlier: Int, later: Int) -> Timing {
@@ -263,7 +223,6 @@ proof fn shortest_path_is_exact(
   later = min(backward.radius(), best)
   moved = search.stretched(times, best - later, later)
   stretching_keeps_edges(search, graph, times, best, best - later, later, moved)
-  timing.reached_is_greatest(graph, moved, forward.origin, backward.origin, weight)
 }
 
 proof fn no_path_means_no_limit(search: Search, graph: Graph, times: [Weight]) {
@@ -284,7 +243,6 @@ proof fn no_path_means_no_limit(search: Search, graph: Graph, times: [Weight]) {
     earlier = if forward.queue.is_empty() { amount } else { 0 }
     moved = search.stretched(times, earlier, amount - earlier)
     stretching_keeps_edges(search, graph, times, unreached, earlier, amount - earlier, moved)
-    timing.timing_keeps_limit(graph, moved, forward.origin, backward.origin, bound.most, none)
   }
 }
 
@@ -302,19 +260,6 @@ proof fn dragging_keeps_edges(half: Frontier, graph: Graph, times: [Weight], amo
     half.is_thorough(graph, times, unreached)
   require half.queue.is_empty(), half.avoiding is none
   claim allows(graph, half.dragged(times, amount))
-
-  prove every from: Node {
-    every to: Node {
-      if graph.limit(from, to) is some(most) { half.dragged(times, amount).gap(from, to) <= most }
-    }
-  } by {
-    prove from < times.size and to < times.size
-    if half.direction == :outgoing {
-      prove graph.limit_along(half.direction, from, to) == graph.limit(from, to)
-    } else {
-      prove graph.limit_along(half.direction, to, from) == graph.limit(from, to)
-    }
-  }
 }
 
 proof fn whole_search_is_exact(
