@@ -110,9 +110,11 @@ network changes between the two, even part of the way through a collection.
 - Removing one dead event adds no more than `max_growth` constraints. For dead events that go
   together, that's checked on every call, by counting before anything is changed.
 - A network that isn't answered from tables grows by no more than `max_growth` for each event that a
-  collection removes. From tables, that total is only tested.
+  collection removes. From tables, that total is only tested, and so is that `max_growth` reaches each
+  removal unchanged.
 
-It's also proved that no call runs forever, though not how long it takes.
+It's also proved that adding a rule, asking for a gap and collecting all come to an end, though not
+how long they take.
 
 Tested, on generated networks in both forms, against a plain table of all gaps that never forgets an
 event:
