@@ -197,3 +197,35 @@ test "a dead event that stays still loses its redundant constraints" {
   plan = plan.collect(e)
   expect plan.has(hub) and plan.constraint_count() == 8
 }
+
+// Ties enough new events to one that a short search gives up there, and returns them.
+fn Network.add_crowd(edit self, around: Event) -> List<Event> {
+  crowd = @add_events(10)
+  for event in crowd { @between(around, event, -5, 5) }
+  crowd
+}
+
+test "a redundant limit that's joined to itself, night after night, doesn't overflow" {
+  var plan = Network.new()
+  var first = plan.add_event(), last = plan.add_event()
+  short_cut = plan.add_event()
+  plan.at_most(first, last, 10)  // This one is redundant.
+  plan.at_most(first, short_cut, 1)
+  plan.at_most(short_cut, last, 1)
+  show = [short_cut] + plan.add_crowd(short_cut)
+
+  for _ in 0..130 {
+    // The limit is handed on from start to middle, from middle to end, and from start to end.
+    [start, middle, end] = plan.add_events(3) else panic("three were added")
+    for event in [start, middle] { plan.at_most(event, first, 0) }
+    for event in [middle, end] { plan.at_most(last, event, 0) }
+    plan = plan.collect(show + [start, middle, end], max_growth: 9, search_limit: 0)
+
+    // Only the third is seen to be redundant, so the other two are joined in its place.
+    crowd = plan.add_crowd(middle)
+    plan = plan.collect(show + [start, middle, end] + crowd, search_limit: 8)
+    plan = plan.collect(show + [start, end], max_growth: 9, search_limit: 0)
+    expect plan.gap(start, end) == Gap { least: none, greatest: 2 }
+    (first, last) = (start, end)
+  }
+}
