@@ -1,6 +1,7 @@
 import random
 import ../tests/model { Rules }
 import ./distances { longest_step }
+import ./graph { max_redundant_weight }
 import ./hub_table { max_hubs }
 
 // An engine that starts as a layout, and the plain rules, which are given the same edges. Each edge
@@ -141,4 +142,34 @@ test "no rule is lost or rounded, wherever the tables are outgrown" (seed: u64) 
     var other = copy trial.engine
     expect not other.constrain(Edge { from, to, weight: -back - 1 })
   }
+}
+
+// What holds after one collection then holds after any number, so no sum of weights overflows.
+test "a collection leaves no redundant edge over the limit, however short its searches" (
+  seed: u64,
+  max_growth: Growth,
+) {
+  var rng = random.new(seed), engine = Engine.new(), rules = Rules.new()
+  node_count = rng.between(3, 16)
+  for _ in 0..node_count { engine.add_node() }
+
+  // The light edges decide every gap. The heavy ones stand for what earlier collections left.
+  for _ in 0..rng.between(1, 6) * node_count {
+    (from, to) = (rng.below(node_count), rng.below(node_count))
+    may_be_heavy = rules.most_after(from, node_count)[to] is not none
+    weight: Weight = if may_be_heavy and rng.below(3) > 0 {
+      max_redundant_weight
+    } else {
+      rng.between(1, 9)
+    }
+
+    is_added = engine.constrain(Edge { from, to, weight })
+    expect is_added
+    rules.at_most(from, to, weight)
+  }
+
+  share = rng.float()
+  is_held = List.filled_by(node_count, _ => rng.chance(share))
+  (smaller, _) = engine.collect(is_held, max_growth, each(0, 4, 20))
+  expect smaller.edges().all(edge => edge.weight <= max_redundant_weight)
 }

@@ -10,6 +10,10 @@ pub type Node = Size
 // A caller's limits are Ints. A path adds many of them up, so its weight needs more room.
 pub type Weight = i128
 
+// No edge may be left heavier than this unless it's needed, which takes a hundred million of the
+// largest rules in a row. A path of billions of such edges still fits in a Weight.
+pub const max_redundant_weight: Weight = 1 << 90
+
 pub data Edge { from: Node, to: Node, weight: Weight }
 
 pub type Direction = outgoing | incoming
