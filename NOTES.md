@@ -26,3 +26,5 @@
   the order in which one event's constraints are listed.
 - In a network that's answered from tables, a constraint that a tighter path beats may be discarded
   even when `search_limit` is 0, since that takes no search.
+- A redundant constraint that's looser than 2⁹⁰ is discarded whatever `search_limit` is, since such
+  constraints could otherwise add up until they overflowed.

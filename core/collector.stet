@@ -7,7 +7,9 @@
 part proofs/collector
 
 import ./distances { is_within }
-import ./graph { Arc, Direction, Edge, Graph, Node, Weight, are_rising, has_edges }
+import ./graph {
+  Arc, Direction, Edge, Graph, Node, Weight, are_rising, has_edges, max_redundant_weight,
+}
 import ./guide { Guide, allows_others, has_way, keeps_detours }
 import ./numbering {
   brings_back, is_collected, is_renumbered, keeps_held, kept_nodes, lists_kept, new_number,
@@ -74,7 +76,7 @@ type Collector {
   judge: Judge,
   states: List<State>,
   queue: Heap<Candidate> = Heap(),
-  // The edges that would stand in for the node that's being tried.
+  // The edges that would stand in for the nodes that are being tried.
   joins: List<Edge> = [],
   job: ProofOnly<Job>,
 }
@@ -217,6 +219,7 @@ fn Collector.sweep(edit self, effort: Effort) {
       }
     } else if @plan_removal(node, effort) {
       @replace_by_joins(node)
+      @prune_heavy_joins()
     } else {
       @states[node] = :stuck
       prove removed_count(@states) == removed_count(before.states)
@@ -441,7 +444,7 @@ fn Collector.remove_together(edit self, nodes: [Node], max_growth: Size) -> Bool
   }
 
   proof times_are_good(@job, @graph, @times)
-  if not regions.remove(edit @graph, @times, nodes, max_growth) { return false }
+  @joins = regions.remove(edit @graph, @times, nodes, max_growth) else return false
   for at, node in nodes {
     invariant @states.size == old @states.size and every other in 0..@states.size {
       @states[other] == if nodes[..at].has(other) { State.removed } else { (old @states)[other] }
@@ -453,7 +456,7 @@ fn Collector.remove_together(edit self, nodes: [Node], max_growth: Size) -> Bool
   }
 
   proof edges_replace_region(@job, old @graph, @graph, nodes)
-
+  @prune_heavy_joins()
   true
 }
 
@@ -470,6 +473,23 @@ fn Collector.prune(edit self, node: Node, direction: Direction, search_limit: Si
   // Going backward, neither the arc that fills a gap nor one that's put back is seen twice.
   for at in reverse 0..@graph.arcs(node, direction).size {
     @prune_edge(node, direction, at, search_limit)
+  }
+}
+
+// A redundant edge that the searches miss can be joined to a copy of itself, and so double until it
+// overflows. So once a join that was just added is too heavy, the search for a bypass has no limit.
+fn Collector.prune_heavy_joins(edit self) {
+  for number in 0..@joins.size {
+    Edge { from, weight, .. } = @joins[number]
+    if weight > max_redundant_weight { @prune_heavy(from) }
+  }
+}
+
+fn Collector.prune_heavy(edit self, node: Node) {
+  for at in reverse 0..@graph.arcs(node, :outgoing).size {
+    if @graph.arcs(node, :outgoing)[at].weight > max_redundant_weight {
+      @prune_edge(node, :outgoing, at, Size.largest())
+    }
   }
 }
 

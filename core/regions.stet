@@ -66,12 +66,20 @@ inline fn find_waiting(arcs: [Arc], edit is_waiting: [Bool], edit found: List<No
   }
 }
 
-// Replaces all of the given nodes' edges by the shortest paths through them. Returns false, and
-// changes nothing, if those might outnumber the nodes' own edges by more than `max_growth`.
-pub fn remove(edit graph: Graph, times: [Weight], nodes: [Node], max_growth: Size) -> Bool {
-  claim if result { have_gone(old graph, graph, nodes) } else { identical(graph, old graph) }
+// Replaces all of the given nodes' edges by the shortest paths through them, and returns those.
+// Returns none, and changes nothing, if they might outnumber the nodes' own edges by more than
+// `max_growth`.
+pub fn remove(edit graph: Graph, times: [Weight], nodes: [Node], max_growth: Size) -> List<Edge>? {
+  claim if result is not none {
+    have_gone(old graph, graph, nodes)
+  } else {
+    identical(graph, old graph)
+  }
+
   claim graph.edge_count <= old graph.edge_count + if nodes.is_empty() { 0 } else { max_growth }
-  claim if result and are_good(old graph, times) { keeps_timings(old graph, graph, nodes) }
+  claim if result is not none and are_good(old graph, times) {
+    keeps_timings(old graph, graph, nodes)
+  }
 
   region = Region.new(graph, nodes)
 
@@ -82,16 +90,16 @@ pub fn remove(edit graph: Graph, times: [Weight], nodes: [Node], max_growth: Siz
   // Far more edges than the region has would be too dense to prune. Where the caller allows that
   // many, removing the nodes one at a time gives a smaller graph.
   room = region.graph.edge_count + min(max_growth, 4 * region.graph.edge_count)
-  if not region.fits(graph, room) { return false }
+  if not region.fits(graph, room) { return none }
 
   // `fits` spares the searches where they'd be wasted. The allowance rests on this count.
   edges = region.crossings(times)
-  if removal.count_new(graph, edges) > room { return false }
+  if removal.count_new(graph, edges) > room { return none }
 
   proof if are_good(graph, times) { crossings_stand_in(region, graph, times, nodes, edges) }
   cut_out(edit graph, region.inside.keys())
   removal.bridge(edit graph, edges, proof_only(old graph), proof_only(nodes))
-  true
+  edges
 }
 
 // Removes the edges of some nodes.
