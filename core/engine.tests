@@ -3,6 +3,7 @@ import ../tests/model { Rules }
 import ./distances { longest_step }
 import ./graph { max_redundant_weight }
 import ./hub_table { max_hubs }
+import ./search { Search, arcs_scanned }
 
 // An engine that starts as a layout, and the plain rules, which are given the same edges. Each edge
 // fits a hidden time for each node, give or take some play.
@@ -172,4 +173,34 @@ test "a collection leaves no redundant edge over the limit, however short its se
   is_held = List.filled_by(node_count, _ => rng.chance(share))
   (smaller, _) = engine.collect(is_held, max_growth, each(0, 4, 20))
   expect smaller.edges().all(edge => edge.weight <= max_redundant_weight)
+}
+
+// A searched engine, and how many edges have been scanned to check its rules.
+type Planner { engine: Engine = Engine.new(), rule_count: Size = 0, work: Size = 0 }
+
+fn Planner.add_node(edit self) -> Node {
+  @engine.add_node()
+  @engine.node_count() - 1
+}
+
+fn Planner.at_most(edit self, from: Node, to: Node, weight: Int) {
+  :searched(schedule) = edit @engine.form else panic("nothing lays it out")
+  schedule.search = Search.new()
+  is_added = schedule.constrain(Edge { from, to, weight })
+  expect is_added
+  @work += arcs_scanned(schedule.search)
+  @rule_count += 1
+}
+
+test "a chain of events within one window is planned in linear time" {
+  var planner = Planner {}
+  start = planner.add_node()
+  for _ in 0..200 {
+    node = planner.add_node()
+    planner.at_most(node, start, 0)
+    planner.at_most(start, node, 1000)
+    planner.at_most(node, node - 1, -4)
+  }
+
+  expect planner.work <= planner.rule_count
 }
