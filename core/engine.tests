@@ -204,3 +204,48 @@ test "a chain of events within one window is planned in linear time" {
 
   expect planner.work <= planner.rule_count
 }
+
+// Collects all but the first node and the last, which become nodes 0 and 1.
+fn Planner.collect(edit self) {
+  node_count = @engine.node_count()
+  is_held = List.filled_by(node_count, node => node == 0 or node == node_count - 1)
+  (@engine, _) = @engine.collect(is_held, 0, 1000)
+}
+
+// Puts each node after the one before, and some within a window that's long enough for all of them.
+fn plan_in_order(seed: u64) -> Planner {
+  var rng = random.new(seed), planner = Planner {}
+  (day_count, day_size, step) = (rng.between(1, 3), 80, rng.between(1, 50))
+  window = day_count * day_size * step * rng.between(100, 200) / 100
+  (reach, deadline_share, upper_share) = (rng.between(1, 6), rng.float(), rng.float())
+  start = planner.add_node()
+  for _ in 0..day_count {
+    for _ in 0..day_size {
+      node = planner.add_node()
+      var rules: List<(Node, Node, Int)> = [(node, node - 1, -step)]
+      rules.push((node, rng.between(max(node - reach, 0), node - 1), -rng.between(0, step)))
+      if rng.chance(deadline_share) { rules.extend([(node, start, 0), (start, node, window)]) }
+      if node > 1 and rng.chance(upper_share) {
+        rules.push((node - 1, node, step * rng.between(1, 20)))
+      }
+
+      rng.shuffle(edit rules)
+      for (from, to, weight) in rules { planner.at_most(from, to, weight) }
+    }
+
+    planner.collect()
+  }
+
+  planner
+}
+
+test "a plan that's made in order of time takes linear time, day after day" (seed: u64) {
+  planner = plan_in_order(seed)
+  expect planner.work <= planner.rule_count
+}
+
+// After a collection here, a new node that started at 0 would be later than it needs to be.
+test "a plan takes linear time wherever its times have drifted" {
+  planner = plan_in_order(8589934595)
+  expect planner.work <= planner.rule_count
+}
