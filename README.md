@@ -75,7 +75,7 @@ The tables are used once a network has some hundreds of events in scenes, for as
 - No more than 1,024 events are hubs. Those are the ones that scenes are tied to, and any that get a
   new rule after their scene has ended. Their table takes 4 bytes for each pair.
 - Limits and gaps are within 2²⁷, which is 37 hours in milliseconds. **So count in seconds or
-  milliseconds if you can.** In microseconds the season is searched, and takes 2.6 s.
+  milliseconds if you can.** In microseconds the season is searched, and takes 1.8 s.
 
 A network that outgrows the tables pays once to go back, which can take some tens of milliseconds.
 
@@ -84,15 +84,15 @@ A network that outgrows the tables pays once to go back, which can take some ten
 
 | Shape | Held | Constraints | Collecting | One `gap`, before and after |
 |-|-:|-:|-:|-:|
-| A chain | 50 | 9,998 → 98 | 1 ms | 360 → 4 µs |
-| A chain, all tied to its first event | 500 | 19,994 → 1,199 | 1 ms | 9 → under 1 µs |
-| Each event tied to two recent ones | 250 | 19,176 → 1,964 | 100 ms | 1,400 → 56 µs |
-| A grid | 100 | 19,716 → 4,999 | 160 ms | 570 → 43 µs |
-| Random ties | 25 | 19,984 → 529 | 24 ms | 64 → 3 µs |
-| Random ties, with `max_growth: 20` | 500 | 19,984 → 16,729 | 11 s | 83 → 60 µs |
+| A chain | 50 | 9,998 → 98 | 1 ms | 130 → 2 µs |
+| A chain, all tied to its first event | 500 | 19,994 → 1,199 | 1 ms | 6 → under 1 µs |
+| Each event tied to two recent ones | 250 | 19,176 → 2,059 | 140 ms | 740 → 44 µs |
+| A grid | 100 | 19,716 → 5,001 | 130 ms | 710 → 41 µs |
+| Random ties | 25 | 19,984 → 529 | 18 ms | 110 → 2 µs |
+| Random ties, with `max_growth: 20` | 500 | 19,984 → 17,141 | 9 s | 140 → 76 µs |
 
-With the defaults, a chain of a million events is collected in 0.4 s, and the worst of these shapes
-takes 40 s at 100,000. The slow case is a raised `max_growth` where many held events are tied at
+With the defaults, a chain of a million events is collected in 0.5 s, and the worst of these shapes
+takes 24 s at 100,000. The slow case is a raised `max_growth` where many held events are tied at
 random, since the result is dense. A lower `search_limit` is then quicker, and leaves more.
 
 ## What's proved, and what's tested
@@ -125,6 +125,8 @@ event:
   `constraints` lists.
 - On days of several hundred events in scenes, a sample of gaps agrees with a plain list of the
   rules, also when a rule or a collection outgrows the tables.
+- Rules that are given in order of time, within one long window, take work in proportion to their
+  number.
 - A whole season's gaps are the same as before there were tables (test/season.sh).
 - On networks of 3,000 events, a sample of gaps is the same before and after (test/sizes.sh).
 

@@ -253,7 +253,7 @@ fn collect_graph(
   claim is_collected(rules_of(schedule.graph), result.0.rules(), [], result.1)
 
   (smaller, is_kept) = collector.collect(schedule, is_held, max_growth, search_limit)
-  (Engine.searching(smaller.centered()), is_kept)
+  (Engine.searching(smaller), is_kept)
 }
 
 fn collect_layout(

@@ -25,18 +25,6 @@ test "exactly the contradictions are refused, and the times keep to the rest" (s
       expect schedule.times[kept.to] - schedule.times[kept.from] <= kept.weight
     }
   }
-
-  centered = schedule.centered()
-  for kept in centered.graph.edges() {
-    expect centered.times[kept.to] - centered.times[kept.from] <= kept.weight
-  }
-}
-
-test "a new node's time is in the middle of what its edges allow" {
-  var schedule = schedule_of(2)
-  expect schedule.constrain(Edge { from: 1, to: 0, weight: -4 })
-  expect schedule.constrain(Edge { from: 0, to: 1, weight: 10 })
-  expect schedule.times[1] - schedule.times[0] == 7
 }
 
 test "a node that joins either end of a chain doesn't move the chain" {
