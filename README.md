@@ -103,6 +103,7 @@ network changes between the two, even part of the way through a collection.
 - `gap` is exactly the range that those rules allow. Nothing is rounded, and an end is none only if
   nothing limits it.
 - So a collection changes neither `is_possible` nor the gap between any two events that remain.
+- What `constraints` lists allows the network's events just the times that those rules do.
 - A collection keeps every held event, and brings none back. A new event never gets the id of an
   earlier one, even one that was collected.
 - A rule or a collection is refused exactly when `has` is false for an event that it names, and a
@@ -121,8 +122,9 @@ event:
 - `is_possible` and every gap agree with that table, through repeated rounds of rules and collections.
 - The number of constraints keeps to both of the limits above, and each removal to the allowance.
 - In small networks, no constraint that's left is redundant, and a dead event is left only if it
-  would add too much. **That a collection removes anything at all is only tested**, and so is what
-  `constraints` lists.
+  would add too much. **That a collection removes anything at all is only tested.**
+- `constraints` lists each pair at most once in each direction, and `constraint_count` is how many
+  it lists. The proofs about `max_growth` rely on that count.
 - On days of several hundred events in scenes, a sample of gaps agrees with a plain list of the
   rules, also when a rule or a collection outgrows the tables.
 - Rules that are given in order of time, within one long window, take work in proportion to their

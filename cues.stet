@@ -7,9 +7,10 @@ pub module
 
 import ./core/engine { Engine, rules_can_be_met }
 import ./core/graph { Edge, Node, Weight }
-import ./core/history { stand_for }
+import ./core/history { can_be_completed, stand_for }
 import ./core/numbering { kept_nodes, lists_kept, new_number }
-import ./core/rules { can_be_met, is_most, most_is_unique }
+import ./core/rules { can_be_met, is_most, keeps_all, most_is_unique, picked }
+import ./core/timing { Timing }
 
 // Enough to be exact in a small network, and to keep the work in proportion to a large one's size.
 pub const default_search_limit = 1000
@@ -146,6 +147,7 @@ pub fn Network.is_possible(self) -> Bool {
 pub fn Network.gap(self, earlier: Event, later: Event) -> Gap fails Impossible | UnknownEvent {
   claim terminates
   claim succeeds == (@has(earlier) and @has(later) and @is_possible())
+  claim (fails UnknownEvent) == not (@has(earlier) and @has(later))
   claim if succeeds {
     is_most(@rules, earlier.id, later.id, result.greatest)
       and is_most(@rules, later.id, earlier.id, result.most_back())
@@ -280,11 +282,34 @@ pub fn Network.constraint_count(self) -> Size { @engine?.edge_count() else 0 }
 // Lists the constraints. It fails if they're impossible, since an empty list would look possible.
 pub fn Network.constraints(self) -> List<Constraint> fails Impossible {
   claim terminates
+  claim succeeds == @is_possible()
+  claim if succeeds {
+    result.all(constraint => @has(constraint.from) and @has(constraint.to))
+  }
+
+  // The list allows the network's events just the times that all the rules do.
+  claim if succeeds {
+    every timing: Timing {
+      keeps_constraints(timing, result) == can_be_completed(timing, ids(@members), @rules)
+    }
+  }
 
   engine = @engine else fail Impossible {}
-  engine.edges().map(edge => {
+  edges = engine.edges()
+  listed = edges.map(edge => {
     Constraint { from: @members[edge.from], to: @members[edge.to], most: edge.weight }
   })
+
+  prove every timing: Timing {
+    keeps_constraints(timing, listed) == can_be_completed(timing, ids(@members), @rules)
+  } by {
+    prove keeps_constraints(timing, listed) == keeps_all(picked(timing, ids(@members)), edges)
+    prove keeps_all(picked(timing, ids(@members)), edges)
+      == keeps_all(picked(timing, ids(@members)), engine.rules())
+    history.timing_is_as_given(engine.rules(), ids(@members), @rules, timing)
+  }
+
+  listed
 }
 
 fn Network.constrain(edit self, edge: Edge) {
@@ -341,6 +366,12 @@ spec fn Gap.most_back(self) -> Int? {
 }
 
 spec fn ids(events: [Event]) -> [Node] { events.map(event => event.id) }
+
+spec fn keeps_constraints(timing: Timing, constraints: [Constraint]) -> Bool {
+  every constraint in constraints {
+    timing.gap(constraint.from.id, constraint.to.id) <= constraint.most
+  }
+}
 
 // `later - earlier <= most`
 spec fn at_most_rule(earlier: Event, later: Event, most: Weight) -> Edge {

@@ -97,10 +97,16 @@ test "gaps agree with the model in larger networks" (seed: u64) {
   expect agrees(plan, model)
 }
 
+fn Network.is_counted_rightly(self) -> Bool {
+  pairs = @constraints().map(rule => (rule.from.id, rule.to.id))
+  @constraint_count() == pairs.size == Set.of(pairs).size
+}
+
 // Compares every pair of the network's events. The model knows an event by its id.
 fn agrees(plan: Network, model: Model) -> Bool {
   if plan.is_possible() != model.is_possible { return false }
   if not model.is_possible { return true }
+  expect plan.is_counted_rightly()
   for a in plan.events() {
     for b in plan.events() {
       least = model.most(b.id, a.id).map(most => -most)

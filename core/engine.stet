@@ -208,6 +208,8 @@ pub fn Engine.edge_count(self) -> Size {
 
 // Lists the edges, in order of the node that they leave.
 pub fn Engine.edges(self) -> List<Edge> {
+  claim every edge: Edge { result.has(edge) == @rules().has(edge) }
+
   match @form {
     :searched(schedule) => schedule.graph.edges()
     :laid_out(layout) => {

@@ -29,6 +29,23 @@ spec fn can_extend(own: Timing, ids: [Node], given: [Edge]) -> Bool {
   any timing: Timing { keeps_all(timing, given) and agree(timing, own, ids) }
 }
 
+// Whether the events with these ids can have these times, with some times for the others, and keep
+// to the given rules.
+pub spec fn can_be_completed(timing: Timing, ids: [Node], given: [Edge]) -> Bool {
+  any whole: Timing {
+    keeps_all(whole, given) and every id in ids { whole.at(id) == timing.at(id) }
+  }
+}
+
+pub proof fn timing_is_as_given(rules: [Edge], ids: [Node], given: [Edge], timing: Timing) {
+  require stand_for(rules, ids, given)
+  claim keeps_all(picked(timing, ids), rules) == can_be_completed(timing, ids, given)
+
+  prove every whole: Timing {
+    agree(whole, picked(timing, ids), ids) == every id in ids { whole.at(id) == timing.at(id) }
+  }
+}
+
 pub proof fn node_is_added(before: [Edge], after: [Edge], ids: [Node], given: [Edge], id: Node) {
   require stand_for(before, ids, given),
     every timing: Timing { keeps_all(timing, after) == keeps_all(timing, before) }
