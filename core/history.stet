@@ -40,10 +40,6 @@ pub spec fn can_be_completed(timing: Timing, ids: [Node], given: [Edge]) -> Bool
 pub proof fn timing_is_as_given(rules: [Edge], ids: [Node], given: [Edge], timing: Timing) {
   require stand_for(rules, ids, given)
   claim keeps_all(picked(timing, ids), rules) == can_be_completed(timing, ids, given)
-
-  prove every whole: Timing {
-    agree(whole, picked(timing, ids), ids) == every id in ids { whole.at(id) == timing.at(id) }
-  }
 }
 
 pub proof fn node_is_added(before: [Edge], after: [Edge], ids: [Node], given: [Edge], id: Node) {
