@@ -6,6 +6,17 @@
   allowance of 0 means that the network never grows. The other reading counts only the new ones.
 - **May dead events go together, if each alone would add too much?** It's taken that they may, when
   the whole removal keeps to one allowance. Otherwise an abandoned mesh would stay forever.
+- **Should an event from another network be refused?** It's taken for the event that has the same
+  id here. That includes a copy: add an event to a trial copy and another to the original, and a
+  rule about the first lands on the second. To refuse it, each event would need a random tag, for
+  which callers would have to grant a port.
+- **May a collection give up on a dead event that's slow to judge?** It doesn't. Each join is
+  searched, so a dead event that's tied to 16,000 held ones takes 17 s if its joins are redundant.
+  A cap would keep collections quick, but would leave a dead event that the spec says should go.
+- **Must rules be quick to add in any order?** They are when they come in order of time. Planning a
+  chain backward within a window, or tightening each of its links, takes 2 to 3 s at 16,000 events,
+  and four times that for twice as many. No cure is known for every order, though these could be
+  tuned for.
 
 ## Rules that must always hold
 1. The least and greatest gap between two events that I hold is exactly the same after a collection.

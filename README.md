@@ -39,7 +39,8 @@ Times are Ints, in any unit that you choose. demo/main.stet plans a week of rehe
 A call that names a collected event fails with `UnknownEvent`, and `has` is false for it. In an
 impossible network, `gap` and `constraints` fail with `Impossible`. Rules can't be taken back, so try
 a doubtful one on a copy of the network. Use an event only with the network that made it, or with
-what that network was collected into: a handle from another network isn't detected.
+what that network was collected into: a handle from another network isn't detected. So don't use an
+event that you added to a copy with the original, which gives the same id to its own next event.
 
 ## What a collection removes
 An event that isn't in `held` is dead. It's removed by joining each constraint that comes into it
@@ -92,8 +93,13 @@ A network that outgrows the tables pays once to go back, which can take some ten
 | Random ties, with `max_growth: 20` | 500 | 19,984 → 17,141 | 9 s | 140 → 76 µs |
 
 With the defaults, a chain of a million events is collected in 0.5 s, and the worst of these shapes
-takes 24 s at 100,000. The slow case is a raised `max_growth` where many held events are tied at
-random, since the result is dense. A lower `search_limit` is then quicker, and leaves more.
+takes 24 s at 100,000. These are slower:
+- A raised `max_growth` where many held events are tied at random, since the result is dense. A
+  lower `search_limit` is then quicker, and leaves more.
+- A dead event that's tied to thousands of held ones, if its joins are redundant. Each join gets its
+  own search, which takes 1 s for 4,000 events and 17 s for 16,000. `search_limit: 0` skips that.
+- Rules that keep moving a long chain, as when it's planned backward within a window, or each of its
+  links is tightened in turn. Adding them takes 2 to 3 s for 16,000 events, and grows as the square.
 
 ## What's proved, and what's tested
 Proved, for calls that return. It holds from the tables and from the graph alike, and whenever a

@@ -12,7 +12,7 @@ import ./core/numbering { kept_nodes, lists_kept, new_number }
 import ./core/rules { can_be_met, is_most, keeps_all, most_is_unique, picked }
 import ./core/timing { Timing }
 
-// Enough to be exact in a small network, and to keep the work in proportion to a large one's size.
+// Enough to be exact in a small network. It limits each search, and not how many there are.
 pub const default_search_limit = 1000
 
 // Refers to an event. Nothing ties it to one network, so use it only with the network that made it
