@@ -13,10 +13,10 @@
 - **May a collection give up on a dead event that's slow to judge?** It doesn't. Each join is
   searched, so a dead event that's tied to 16,000 held ones takes 17 s if its joins are redundant.
   A cap would keep collections quick, but would leave a dead event that the spec says should go.
-- **Must rules be quick to add in any order?** They are when they come in order of time. Planning a
-  chain backward within a window, or tightening each of its links, takes 2 to 3 s at 16,000 events,
-  and four times that for twice as many. No cure is known for every order, though these could be
-  tuned for.
+- **Must rules be quick to add in any order?** It's taken that they needn't be, if they keep moving
+  the events that are already planned. Planning a chain backward within a window, or tightening each
+  of its links, takes 2 to 3 s at 16,000 events, and four times that for twice as many. Those two
+  could be tuned for, but not every order can.
 
 ## Rules that must always hold
 1. The least and greatest gap between two events that I hold is exactly the same after a collection.

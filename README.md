@@ -133,8 +133,7 @@ event:
   it lists. The proofs about `max_growth` rely on that count.
 - On days of several hundred events in scenes, a sample of gaps agrees with a plain list of the
   rules, also when a rule or a collection outgrows the tables.
-- Rules that are given in order of time, within one long window, take work in proportion to their
-  number.
+- Planning a chain from its start, within one long window, takes work in proportion to its rules.
 - A whole season's gaps are the same as before there were tables (test/season.sh).
 - On networks of 3,000 events, a sample of gaps is the same before and after (test/sizes.sh).
 
