@@ -1,38 +1,46 @@
 # Notes
 
 ## Open questions
-- **What does "add more constraints than the caller allows" count?** It's taken as net growth for
-  each removal: the constraints that it would add, less those that go with the event. So an
-  allowance of 0 means that the network never grows. The other reading counts only the new ones.
-- **May dead events go together, if each alone would add too much?** It's taken that they may, when
-  the whole removal keeps to one allowance. Otherwise an abandoned mesh would stay forever.
-- **Should an event from another network be refused?** It's taken for the event that has the same
-  id here. That includes a copy: add an event to a trial copy and another to the original, and a
-  rule about the first lands on the second. To refuse it, each event would need a random tag, for
-  which callers would have to grant a port.
-- **May a collection give up on a dead event that's slow to judge?** It doesn't. Each join is
-  searched, so a dead event that's tied to 16,000 held ones takes 17 s if its joins are redundant.
-  A cap would keep collections quick, but would leave a dead event that the spec says should go.
-- **Must rules be quick to add in any order?** It's taken that they needn't be, if they keep moving
-  the events that are already planned. Planning a chain backward within a window, or tightening each
-  of its links, takes 2 to 3 s at 16,000 events, and four times that for twice as many. Those two
-  could be tuned for, but not every order can.
+- **What is the count of constraints while pencilled rules make the plan impossible?** It's taken to
+  be 0, and the list is refused, as in any impossible plan. The inked constraints are still kept, and
+  count again once the plan is possible. The other reading counts them all along.
 
 ## Rules that must always hold
 1. The least and greatest gap between two events that I hold is exactly the same after a collection.
-2. An impossible schedule stays impossible, and a possible one stays possible.
-3. An event that I hold is never removed, and a removed one is never mistaken for another.
-4. No removal adds more constraints than I allow. The dead event stays instead.
-5. Collecting really cleans up: dead events that can go do go, and so do redundant constraints.
-6. The answers are those that my rules imply, with nothing rounded, however large the numbers are.
+2. A collection leaves an impossible schedule impossible, and a possible one possible. Only erasing
+   or changing a pencilled rule makes one possible again, and never if the inked rules contradict
+   each other by themselves.
+3. An event that I hold, or that a pencilled rule names, is never removed, and a removed one is never
+   mistaken for another.
+4. No removal adds more inked constraints than I allow. The dead event stays instead.
+5. Collecting really cleans up: dead events that can go do go, and so do redundant constraints. Both
+   go by the inked rules alone, and every pencilled rule is kept.
+6. Every gap, and whether the plan is possible, is exactly what the inked rules and the present
+   pencilled ones imply, whatever was changed, erased or collected before. Nothing is rounded, however
+   large the numbers are.
+7. A clash or a reason is true, and names no rule that it could do without.
+8. The handle of a rule that was erased or inked is refused, and never comes to mean another rule.
+   A refused call changes nothing.
+9. Memory doesn't grow with the rules that were collected or erased.
 
 ## Other rules
 - A rule that contradicts the others is accepted, and makes the network impossible. So does a
-  `between` whose least is more than its most.
-- An impossible network keeps no constraints, so collecting it removes every dead event.
+  `between` whose least is more than its most, though such a rule is refused in pencil.
+- A network whose inked rules are impossible keeps no constraints, so collecting it removes every
+  dead event. Its pencilled rules can still be given, listed, changed, erased and inked.
+- A pencilled rule may have no limit at all, and still holds its events. A change replaces both
+  limits.
+- A call that could be refused for its event or handle, and for its limits too, is refused for the
+  event or handle.
+- The allowance is net growth for each removal: the constraints that it would add, less those that
+  go with the event. Dead events may go together, when the whole removal keeps to one allowance.
+- An event's or a rule's handle from another network isn't detected, even one from a copy.
+- A collection doesn't give up on a dead event that's slow to judge, and rules needn't be quick to
+  add in every order.
 - A dead event that was left in place works like any other, and may be held again.
 - `held` may be in any order, have repeats or be empty.
-- Two events have at most one constraint in each direction, so a `between` counts as two.
+- Two events have at most one constraint in each direction, so a `between` counts as two. It's the
+  tightest of their inked and pencilled limits.
 - Which dead events stay depends on the order that they're tried in, which isn't promised. Nor is
   the order in which one event's constraints are listed.
 - In a network that's answered from tables, a constraint that a tighter path beats may be discarded
