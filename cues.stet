@@ -1,5 +1,6 @@
 // A network of events and the timing rules between them, such as "at least 4 seconds after", with a
-// collector that forgets the events you no longer hold and keeps every limit that they implied.
+// collector that forgets the events you no longer hold and keeps every limit that they implied. A
+// rule is in ink, and there for good, unless it's given in pencil.
 //
 // Times are whole numbers, in any unit that you choose.
 
@@ -9,6 +10,7 @@ import ./core/engine { Engine, rules_can_be_met }
 import ./core/graph { Edge, Node, Weight }
 import ./core/history { can_be_completed, stand_for }
 import ./core/numbering { kept_nodes, lists_kept, new_number }
+import ./core/pencil { Span, combine, is_backward, with_spans }
 import ./core/rules { can_be_met, is_most, keeps_all, most_is_unique, picked }
 import ./core/timing { Timing }
 
@@ -18,6 +20,12 @@ pub const default_search_limit = 1000
 // Refers to an event. Nothing ties it to one network, so use it only with the network that made it
 // and those that were collected from that one afterward.
 pub type Event { pub readonly id: Size }
+
+// Refers to a pencilled rule. Like an event, it isn't tied to one network.
+pub type RuleHandle { pub readonly id: Size }
+
+// Says that `later` is from `least` to `most` after `earlier`. A limit that's absent is none.
+pub data PencilledRule { handle: RuleHandle, earlier: Event, later: Event, least: Int?, most: Int? }
 
 // The range of `later - earlier` over all the schedules that keep to the rules. An end is none if
 // nothing limits it. The ends are i128s, since a chain of rules can add up to more than an Int.
@@ -30,11 +38,18 @@ pub data Constraint { from: Event, to: Event, most: i128 }
 // The event isn't in this network, most likely because it was collected.
 pub data UnknownEvent { event: Event }
 
+// A pencilled rule's least is more than its most.
+pub data LeastAboveMost {}
+
 // No schedule keeps to all of the rules.
 pub data Impossible {}
 
 UnknownEvent is Shown {
   fn text(self) -> Text { "event {@event.id} isn't in the network" }
+}
+
+LeastAboveMost is Shown {
+  fn text(self) -> Text { "a pencilled rule's least can't be more than its most" }
 }
 
 Impossible is Shown {
@@ -45,21 +60,28 @@ pub type Network {
   // In the order that they were added. An event's position here is its node in the engine.
   members: List<Event>,
   next_id: Size,
-  // This is none once the rules contradict each other, which no later rule can undo.
-  engine: Engine?,
-  // All the rules that were ever given, each as an edge from one event's id to another's. They're
+  // This is none once the inked rules contradict each other, which nothing can undo.
+  inked: Engine?,
+  // Oldest first.
+  pencilled: List<PencilledRule> = [],
+  next_handle: Size = 0,
+  // The inked and the pencilled rules together. It's none while they contradict each other, and
+  // while nothing is pencilled.
+  combined: Engine? = none,
+  // All the rules that were ever inked, each as an edge from one event's id to another's. They're
   // only for the claims, and take no time or memory.
   rules: ProofOnly<List<Edge>> = proof_only([]),
 }
   // No id is used twice, and `find` can search by halves.
   claim are_in_order(@members) and every event in @members { event.id < @next_id }
 
-  // The engine means just what the rules do, however much has been collected.
+  // Each engine means just what its rules do, however much has been collected.
   claim every rule in @rules { rule.from < @next_id and rule.to < @next_id }
-  claim if @engine is some(engine) {
-    engine.node_count() == @members.size and stand_for(engine.rules(), ids(@members), @rules)
+  claim means(@inked, @members, @rules)
+  claim if @pencilled.is_empty() {
+    @combined is none
   } else {
-    not can_be_met(@rules)
+    means(@combined, @members, with_pencil(@rules, @pencilled))
   }
 
   // An impossible network stays impossible, and ids only count up.
@@ -70,8 +92,8 @@ pub type Network {
 pub fn Network.new() -> Network {
   claim result.rules.is_empty() and result.members.is_empty()
 
-  engine = Engine.new()
-  Network { members: [], next_id: 0, engine }
+  inked = Engine.new()
+  Network { members: [], next_id: 0, inked }
 }
 
 // Adds an event, which may happen at any time until a rule says otherwise.
@@ -84,9 +106,10 @@ pub fn Network.add_event(edit self) -> Event {
   event = Event { id: @next_id }
   @next_id += 1
   @members.push(event)
-  if edit @engine is some(engine) { engine.add_node() }
+  if edit @inked is some(engine) { engine.add_node() }
+  if edit @combined is some(engine) { engine.add_node() }
   prove ids(@members) == ids(old @members) + [event.id]
-  proof if (old @engine) is some(before) and @engine is some(after) {
+  proof if (old @inked) is some(before) and @inked is some(after) {
     history.node_is_added(before.rules(), after.rules(), ids(old @members), @rules, event.id)
   }
 
@@ -129,18 +152,41 @@ pub fn Network.between(edit self, earlier: Event, later: Event, least: Int, most
   @constrain(Edge { from, to, weight: most })
 }
 
+// Adds the rule that `later` is from `least` to `most` after `earlier`, in pencil. It's accepted
+// even if it contradicts the others. A collection keeps it, and holds its two events.
+pub fn Network.pencil(
+  edit self,
+  earlier: Event,
+  later: Event,
+  least: Int? = none,
+  most: Int? = none,
+) -> RuleHandle fails LeastAboveMost | UnknownEvent {
+  (from, to) = (@node(earlier), @node(later))
+  if is_backward(least, most) { fail LeastAboveMost {} }
+
+  so_far = if @pencilled.is_empty() { copy @inked } else { @combined.take() }
+  @combined = combine(so_far, [Span { earlier: from, later: to, least, most }])
+  handle = RuleHandle { id: @next_handle }
+  @next_handle += 1
+  @pencilled.push(PencilledRule { handle, earlier, later, least, most })
+  handle
+}
+
+// The rules that are in pencil now, oldest first.
+pub fn Network.pencilled_rules(self) -> [PencilledRule] { @pencilled }
+
 // Whether some schedule keeps to all of the rules. It takes constant time.
 pub fn Network.is_possible(self) -> Bool {
-  claim result == can_be_met(@rules)
+  claim result == can_be_met(@all_rules())
 
   // An engine's rules can always be met, and a timing of its events extends to those that have
   // gone.
-  proof if @engine is some(engine) {
+  proof if @engine() is some(engine) {
     rules_can_be_met(engine)
-    history.given_can_be_met(engine.rules(), ids(@members), @rules)
+    history.given_can_be_met(engine.rules(), ids(@members), @all_rules())
   }
 
-  @engine is not none
+  @engine() is not none
 }
 
 // Returns how soon and how long after `earlier` the rules let `later` be.
@@ -149,24 +195,25 @@ pub fn Network.gap(self, earlier: Event, later: Event) -> Gap fails Impossible |
   claim succeeds == (@has(earlier) and @has(later) and @is_possible())
   claim (fails UnknownEvent) == not (@has(earlier) and @has(later))
   claim if succeeds {
-    is_most(@rules, earlier.id, later.id, result.greatest)
-      and is_most(@rules, later.id, earlier.id, result.most_back())
+    is_most(@all_rules(), earlier.id, later.id, result.greatest)
+      and is_most(@all_rules(), later.id, earlier.id, result.most_back())
   }
 
   from = @node(earlier)
   to = @node(later)
-  engine = @engine else fail Impossible {}
+  engine = @engine() else fail Impossible {}
   (greatest, back) = engine.round_trip(from, to)
   proof {
-    history.gap_is_as_given(engine.rules(), ids(@members), @rules, from, to, greatest)
-    history.gap_is_as_given(engine.rules(), ids(@members), @rules, to, from, back)
+    history.gap_is_as_given(engine.rules(), ids(@members), @all_rules(), from, to, greatest)
+    history.gap_is_as_given(engine.rules(), ids(@members), @all_rules(), to, from, back)
   }
 
   Gap { least: back.map(weight => -weight), greatest }
 }
 
-// Returns a network without the dead events, which are all those that aren't in `held`. The events
-// that remain keep their handles, and the gaps between them are exactly what they were.
+// Returns a network without the dead events, which are those that aren't in `held` and that no
+// pencilled rule names. The events that remain keep their handles, and the gaps between them are
+// exactly what they were. Pencilled rules are kept, and play no part in what follows.
 //
 // `max_growth` is how many constraints one removal may add, beyond those that go with it. A dead
 // event that would add more stays, and the next collection tries it again. Dead events that are
@@ -194,7 +241,9 @@ pub fn Network.collect(
   }
 
   // The rules are the same, and `gap` and `is_possible` answer for those.
-  claim if succeeds { result.rules == old @rules }
+  claim if succeeds {
+    result.rules == old @rules and result.pencilled == old @pencilled
+  }
 
   claim if succeeds {
     every a in result.members {
@@ -205,12 +254,12 @@ pub fn Network.collect(
   }
 
   claim if succeeds and (old self).is_searched() {
-    result.constraint_count() - (old self).constraint_count()
+    result.inked_count() - (old self).inked_count()
       <= max_growth * ((old self).events().size - result.events().size)
   }
 
   tested claim if succeeds {
-    result.constraint_count() - (old self).constraint_count()
+    result.inked_count() - (old self).inked_count()
       <= max_growth * ((old self).events().size - result.events().size)
   }
 
@@ -221,9 +270,14 @@ pub fn Network.collect(
     is_held[@node(event)] = true
   }
 
+  for span in @spans(@pencilled) {
+    is_held[span.earlier] = true
+    is_held[span.later] = true
+  }
+
   spec before = self
-  Network { members, next_id, engine, rules } = take self
-  (smaller, is_kept): (Engine?, List<Bool>) = match take engine {
+  Network { members, next_id, inked, pencilled, next_handle, rules, .. } = take self
+  (smaller, is_kept): (Engine?, List<Bool>) = match take inked {
     some(possible) => possible.collect(is_held, max_growth, search_limit)
     // There are no constraints to join, so every dead event can go.
     none => (none, is_held)
@@ -231,7 +285,7 @@ pub fn Network.collect(
 
   kept = kept_nodes(is_kept)
   remaining = kept.map(node => members[node])
-  proof if before.engine is some(larger) and smaller is some(after) {
+  proof if before.inked is some(larger) and smaller is some(after) {
     history.nodes_are_collected(
       larger.rules(),
       after.rules(),
@@ -243,7 +297,8 @@ pub fn Network.collect(
     )
   }
 
-  collected = Network { members: remaining, next_id, engine: smaller, rules }
+  var collected = Network { members: remaining, next_id, inked: smaller, next_handle, rules }
+  collected.set_pencilled(pencilled)
   prove every number, node in kept {
     before.find(collected.members[number]) == node
       and collected.find(collected.members[number]) == number
@@ -275,9 +330,9 @@ pub fn Network.has(self, event: Event) -> Bool {
 // The network's events, oldest first.
 pub fn Network.events(self) -> [Event] { @members }
 
-// A pair of events has at most one constraint in each direction, however many rules you gave. An
-// impossible network keeps none.
-pub fn Network.constraint_count(self) -> Size { @engine?.edge_count() else 0 }
+// A pair of events has at most one constraint in each direction, however many rules you gave in ink
+// or in pencil. An impossible network counts none.
+pub fn Network.constraint_count(self) -> Size { @engine()?.edge_count() else 0 }
 
 // Lists the constraints. It fails if they're impossible, since an empty list would look possible.
 pub fn Network.constraints(self) -> List<Constraint> fails Impossible {
@@ -290,26 +345,47 @@ pub fn Network.constraints(self) -> List<Constraint> fails Impossible {
   // The list allows the network's events just the times that all the rules do.
   claim if succeeds {
     every timing: Timing {
-      keeps_constraints(timing, result) == can_be_completed(timing, ids(@members), @rules)
+      keeps_constraints(timing, result) == can_be_completed(timing, ids(@members), @all_rules())
     }
   }
 
-  engine = @engine else fail Impossible {}
+  engine = @engine() else fail Impossible {}
   edges = engine.edges()
   listed = edges.map(edge => {
     Constraint { from: @members[edge.from], to: @members[edge.to], most: edge.weight }
   })
 
   prove every timing: Timing {
-    keeps_constraints(timing, listed) == can_be_completed(timing, ids(@members), @rules)
+    keeps_constraints(timing, listed) == can_be_completed(timing, ids(@members), @all_rules())
   } by {
     prove keeps_constraints(timing, listed) == keeps_all(picked(timing, ids(@members)), edges)
     prove keeps_all(picked(timing, ids(@members)), edges)
       == keeps_all(picked(timing, ids(@members)), engine.rules())
-    history.timing_is_as_given(engine.rules(), ids(@members), @rules, timing)
+    history.timing_is_as_given(engine.rules(), ids(@members), @all_rules(), timing)
   }
 
   listed
+}
+
+// The engine that answers for all of the rules, or none if they're impossible.
+fn Network.engine(self) -> read Engine? {
+  if @pencilled.is_empty() { @inked } else { @combined }
+}
+
+fn Network.inked_count(self) -> Size { @inked?.edge_count() else 0 }
+
+// Replaces all of the pencilled rules, and starts again from the inked ones.
+fn Network.set_pencilled(edit self, take pencilled: List<PencilledRule>) {
+  @combined = if pencilled.is_empty() { none } else { combine(@inked, @spans(pencilled)) }
+  @pencilled = pencilled
+}
+
+fn Network.spans(self, pencilled: [PencilledRule]) -> List<Span> {
+  pencilled.map(rule => {
+    earlier = @find(rule.earlier) else panic("a pencilled rule's events are held")
+    later = @find(rule.later) else panic("a pencilled rule's events are held")
+    Span { earlier, later, least: rule.least, most: rule.most }
+  })
 }
 
 fn Network.constrain(edit self, edge: Edge) {
@@ -318,9 +394,9 @@ fn Network.constrain(edit self, edge: Edge) {
   claim @has_added(old self, [rule])
   claim (old self).is_possible() or not @is_possible()
 
-  if edit @engine is some(engine) {
+  if edit @inked is some(engine) {
     is_possible = engine.constrain(edge)
-    proof if (old @engine) is some(before) {
+    proof if (old @inked) is some(before) {
       history.rule_is_added(
         before.rules(),
         engine.rules(),
@@ -332,7 +408,11 @@ fn Network.constrain(edit self, edge: Edge) {
       )
     }
 
-    if not is_possible { @engine = none }
+    if not is_possible { @inked = none }
+  }
+
+  if edit @combined is some(engine) {
+    if not engine.constrain(edge) { @combined = none }
   }
 
   @rules = proof_only(@rules + [rule])
@@ -383,8 +463,27 @@ spec fn at_least_rule(earlier: Event, later: Event, least: Int) -> Edge {
   Edge { from: later.id, to: earlier.id, weight: -least }
 }
 
-// Whether the network is possible, and in the form of a graph.
-spec fn Network.is_searched(self) -> Bool { @engine is some(engine) and not engine.is_laid_out() }
+// Whether an engine allows the events just the times that the rules do, or is none because the
+// rules allow none.
+spec fn means(engine: Engine?, members: [Event], rules: [Edge]) -> Bool {
+  if engine is some(possible) {
+    possible.node_count() == members.size and stand_for(possible.rules(), ids(members), rules)
+  } else {
+    not can_be_met(rules)
+  }
+}
+
+spec fn with_pencil(inked: [Edge], pencilled: [PencilledRule]) -> [Edge] {
+  with_spans(inked, pencilled.map(rule => {
+    Span { earlier: rule.earlier.id, later: rule.later.id, least: rule.least, most: rule.most }
+  }))
+}
+
+// The rules that were ever inked, and those that are in pencil now.
+spec fn Network.all_rules(self) -> [Edge] { with_pencil(@rules, @pencilled) }
+
+// Whether the inked rules are possible, and in the form of a graph.
+spec fn Network.is_searched(self) -> Bool { @inked is some(engine) and not engine.is_laid_out() }
 
 spec fn Network.has_added(self, before: Network, rules: [Edge]) -> Bool {
   @rules == before.rules + rules and @members == before.members and @next_id == before.next_id

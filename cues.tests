@@ -9,10 +9,11 @@ fn Network.add_events(edit self, count: Size) -> List<Event> {
 
 // Makes a small network take the form that otherwise only a large one would.
 fn Network.lay_out(edit self, hub_count: Size) {
-  if edit @engine is some(engine) { engine.lay_out(hub_count) }
+  if edit @inked is some(engine) { engine.lay_out(hub_count) }
+  if edit @combined is some(engine) { engine.lay_out(hub_count) }
 }
 
-fn Network.is_laid_out(self) -> Bool { @engine?.is_laid_out() else false }
+fn Network.is_laid_out(self) -> Bool { @inked?.is_laid_out() else false }
 
 test "limits add up along a chain" {
   var plan = Network.new()

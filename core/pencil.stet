@@ -1,0 +1,65 @@
+// Pencilled rules, as an engine sees them.
+//
+// An engine can't take an edge back, since it keeps only the tightest for each pair, and a
+// collection joins them. So pencilled rules never enter the inked engine. They're added to a copy
+// of it, which is never collected, and is made again whenever it's out of date.
+
+import ./engine { Engine }
+import ./graph { Edge, Node }
+import ./rules { keeps_all }
+import ./timing { Timing }
+
+// Says that `later` is from `least` to `most` after `earlier`.
+pub data Span { earlier: Node, later: Node, least: Int?, most: Int? }
+  where not is_backward(least, most)
+
+pub fn is_backward(least: Int?, most: Int?) -> Bool {
+  least is some(low) and most is some(high) and low > high
+}
+
+pub spec fn keeps_span(timing: Timing, span: Span) -> Bool {
+  gap = timing.gap(span.earlier, span.later)
+  (if span.least is some(least) { least <= gap }) and if span.most is some(most) { gap <= most }
+}
+
+pub spec fn keeps_spans(timing: Timing, spans: [Span]) -> Bool {
+  every span in spans { keeps_span(timing, span) }
+}
+
+// The rules, and an edge for each of the spans' limits.
+pub spec fn with_spans(rules: [Edge], spans: [Span]) -> [Edge] {
+  opaque
+
+  claim every timing: Timing {
+    keeps_all(timing, result) == (keeps_all(timing, rules) and keeps_spans(timing, spans))
+  }
+
+  last = spans.last() else return rules
+  with_spans(rules, spans[..spans.size - 1]) + edges_of([last])
+}
+
+pub fn edges_of(spans: [Span]) -> List<Edge> {
+  claim every timing: Timing { keeps_all(timing, result) == keeps_spans(timing, spans) }
+
+  var edges = List<Edge>()
+  for span in spans {
+    Span { earlier, later, .. } = span
+    if span.least is some(least) {
+      edges.push(Edge { from: later, to: earlier, weight: -i128(least) })
+    }
+
+    if span.most is some(most) { edges.push(Edge { from: earlier, to: later, weight: most }) }
+  }
+
+  edges
+}
+
+// Adds the spans to an engine. As in a network, none stands for rules that contradict each other.
+pub fn combine(take rules: Engine?, spans: [Span]) -> Engine? {
+  var engine = try take rules
+  for edge in edges_of(spans) {
+    if not engine.constrain(edge) { return none }
+  }
+
+  engine
+}
