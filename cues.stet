@@ -10,7 +10,7 @@ import ./core/engine { Engine, rules_can_be_met }
 import ./core/graph { Edge, Node, Weight }
 import ./core/history { can_be_completed, stand_for }
 import ./core/numbering { kept_nodes, lists_kept, new_number }
-import ./core/pencil { Span, combine, is_backward, with_spans }
+import ./core/pencil { Span, combine, edges_of, is_backward, with_spans }
 import ./core/rules { can_be_met, is_most, keeps_all, most_is_unique, picked }
 import ./core/timing { Timing }
 
@@ -38,6 +38,9 @@ pub data Constraint { from: Event, to: Event, most: i128 }
 // The event isn't in this network, most likely because it was collected.
 pub data UnknownEvent { event: Event }
 
+// The rule isn't in pencil, most likely because it was erased or inked.
+pub data UnknownRule { handle: RuleHandle }
+
 // A pencilled rule's least is more than its most.
 pub data LeastAboveMost {}
 
@@ -46,6 +49,10 @@ pub data Impossible {}
 
 UnknownEvent is Shown {
   fn text(self) -> Text { "event {@event.id} isn't in the network" }
+}
+
+UnknownRule is Shown {
+  fn text(self) -> Text { "rule {@handle.id} isn't in pencil" }
 }
 
 LeastAboveMost is Shown {
@@ -84,9 +91,12 @@ pub type Network {
     means(@combined, @members, with_pencil(@rules, @pencilled))
   }
 
-  // An impossible network stays impossible, and ids only count up.
-  claim every pub method {
-    @next_id >= old @next_id and if not (old self).is_possible() { not @is_possible() }
+  // Ids only count up.
+  claim every pub method { @next_id >= old @next_id }
+
+  // An impossible network stays impossible, unless a pencilled rule is taken back.
+  claim every pub method except [change, erase] {
+    if not (old self).is_possible() { not @is_possible() }
   }
 
 pub fn Network.new() -> Network {
@@ -116,8 +126,8 @@ pub fn Network.add_event(edit self) -> Event {
   event
 }
 
-// Adds the rule that `later` is at least `least` after `earlier`. Like any rule, it's accepted even
-// if it contradicts the others, and `is_possible` is false from then on.
+// Adds the rule that `later` is at least `least` after `earlier`, in ink. Like any rule, it's
+// accepted even if it contradicts the others, and `is_possible` is then false.
 pub fn Network.at_least(edit self, earlier: Event, later: Event, least: Int) fails UnknownEvent {
   claim terminates
   claim fails == not ((old self).has(earlier) and (old self).has(later))
@@ -170,6 +180,36 @@ pub fn Network.pencil(
   @next_handle += 1
   @pencilled.push(PencilledRule { handle, earlier, later, least, most })
   handle
+}
+
+// Replaces both limits of a pencilled rule, which keeps its handle and its place in the list.
+pub fn Network.change(edit self, handle: RuleHandle, least: Int?, most: Int?)
+    fails LeastAboveMost | UnknownRule {
+  at = @position(handle)
+  if is_backward(least, most) { fail LeastAboveMost {} }
+
+  var pencilled = copy @pencilled
+  pencilled[at] = PencilledRule { ..pencilled[at], least, most }
+  @set_pencilled(pencilled)
+}
+
+// Takes a pencilled rule back, as if it had never been given.
+pub fn Network.erase(edit self, handle: RuleHandle) fails UnknownRule {
+  at = @position(handle)
+  var pencilled = copy @pencilled
+  _ = pencilled.remove(at)
+  @set_pencilled(pencilled)
+}
+
+// Makes a pencilled rule permanent. Its handle is refused from then on, and its events may be
+// collected.
+pub fn Network.ink(edit self, handle: RuleHandle) fails UnknownRule {
+  at = @position(handle)
+  for edge in edges_of([@span(@pencilled[at])]) { @constrain(edge) }
+
+  // The rules are the same in all, so `combined` needn't be made again.
+  _ = @pencilled.remove(at)
+  if @pencilled.is_empty() { @combined = none }
 }
 
 // The rules that are in pencil now, oldest first.
@@ -381,11 +421,17 @@ fn Network.set_pencilled(edit self, take pencilled: List<PencilledRule>) {
 }
 
 fn Network.spans(self, pencilled: [PencilledRule]) -> List<Span> {
-  pencilled.map(rule => {
-    earlier = @find(rule.earlier) else panic("a pencilled rule's events are held")
-    later = @find(rule.later) else panic("a pencilled rule's events are held")
-    Span { earlier, later, least: rule.least, most: rule.most }
-  })
+  pencilled.map(rule => @span(rule))
+}
+
+fn Network.span(self, rule: PencilledRule) -> Span {
+  earlier = @find(rule.earlier) else panic("a pencilled rule's events are held")
+  later = @find(rule.later) else panic("a pencilled rule's events are held")
+  Span { earlier, later, least: rule.least, most: rule.most }
+}
+
+fn Network.position(self, handle: RuleHandle) -> Size {
+  @pencilled.find_where(rule => rule.handle == handle) else fail UnknownRule { handle }
 }
 
 fn Network.constrain(edit self, edge: Edge) {

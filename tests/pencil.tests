@@ -2,6 +2,7 @@
 
 import cues {
   Constraint, Event, Gap, Impossible, LeastAboveMost, Network, PencilledRule, UnknownEvent,
+  UnknownRule,
 }
 
 fn Network.add_events(edit self, count: Size) -> List<Event> {
@@ -61,4 +62,122 @@ test "a collection holds a pencilled rule's events, even if it has no limits" {
   plan = plan.collect([])
   expect plan.events() == [e[1], e[3], e[5]] and plan.pencilled_rules() == rules
   expect plan.gap(e[1], e[5]) == Gap { least: 4, greatest: 22 }
+}
+
+test "a rule that made the plan impossible is changed, and then erased after a collection" {
+  var plan = Network.new()
+  [blackout, change, lights] = plan.add_events(3) else panic("three were added")
+  plan.at_least(blackout, change, 4)
+  plan.between(change, lights, 20, 30)
+  p = plan.pencil(blackout, lights, most: 23)
+  expect not plan.is_possible()
+
+  plan.change(p, none, 26)
+  expect plan.gap(blackout, lights) == Gap { least: 24, greatest: 26 }
+
+  plan = plan.collect([blackout, lights])
+  expect not plan.has(change)
+  plan.erase(p)
+  expect plan.gap(blackout, lights) == Gap { least: 24, greatest: none }
+  expect plan.erase(p) fails UnknownRule { handle: p }
+  expect plan.pencil(blackout, lights, most: 30) != p
+  expect plan.erase(p) fails UnknownRule { handle: p }
+}
+
+test "ink that a pencilled rule made redundant is there when the rule is erased" {
+  var plan = Network.new()
+  [a, b, m] = plan.add_events(3) else panic("three were added")
+  plan.at_most(a, b, 10)
+  p = plan.pencil(a, m, most: 2)
+  q = plan.pencil(m, b, most: 3)
+  expect plan.gap(a, b).greatest == 5
+
+  plan = plan.collect([a, b])
+  expect plan.has(m)
+  plan.erase(q)
+  expect plan.gap(a, b).greatest == 10
+
+  plan.erase(p)
+  plan = plan.collect([a, b])
+  expect not plan.has(m) and plan.constraint_count() == 1
+}
+
+test "a plan that's impossible in pencil is collected, and a changed rule keeps its place" {
+  var plan = Network.new()
+  [a, x, b, c] = plan.add_events(4) else panic("four were added")
+  plan.between(a, x, 5, 6)
+  plan.between(x, b, 5, 6)
+  p = plan.pencil(b, c, least: 8)
+  q = plan.pencil(a, c, most: 15)
+  r = plan.pencil(a, c, least: 1)
+
+  plan = plan.collect([a, c])
+  expect plan.events() == [a, b, c] and not plan.is_possible()
+  plan.change(p, 6, none)
+  expect not plan.is_possible()
+
+  plan.change(p, 5, none)
+  expect plan.gap(a, c) == Gap { least: 15, greatest: 15 }
+  expect plan.pencilled_rules().map(rule => rule.handle) == [p, q, r]
+}
+
+test "an inked rule can't be taken back" {
+  var plan = Network.new()
+  [a, b, c] = plan.add_events(3) else panic("three were added")
+  plan.at_least(a, b, 10)
+  p = plan.pencil(a, b, most: 7)
+  q = plan.pencil(b, c, least: 1)
+
+  plan.ink(p)
+  expect plan.erase(p) fails UnknownRule { handle: p }
+  expect plan.change(p, 2, 1) fails UnknownRule { handle: p }
+  expect plan.ink(p) fails UnknownRule { handle: p }
+  expect plan.collect([a]).events() == [a, b, c]
+
+  plan.erase(q)
+  plan = plan.collect([a])
+  expect plan.events() == [a] and not plan.is_possible()
+}
+
+test "two pencilled rules and an inked one share a constraint, and are taken back separately" {
+  var plan = Network.new()
+  [a, b] = plan.add_events(2) else panic("two were added")
+  plan.at_least(a, b, 2)
+  p = plan.pencil(a, b, least: 5)
+  q = plan.pencil(a, b, least: 5)
+  expect plan.constraints() == [Constraint { from: b, to: a, most: -5 }]
+
+  plan.erase(p)
+  expect plan.gap(a, b).least == 5
+  expect plan.change(q, 9, 8) fails LeastAboveMost {}
+  expect plan.gap(a, b).least == 5
+
+  plan.change(q, 2, none)
+  expect plan.gap(a, b).least == 2
+}
+
+test "the allowance goes by the inked rules alone" {
+  var plan = Network.new()
+  e = plan.add_events(6)
+  hub = plan.add_event()
+  for early in e[..3] { plan.at_most(early, hub, 1) }
+  for late in e[3..] { plan.at_most(hub, late, 1) }
+  for early in e[..3] {
+    for late in e[3..] { _ = plan.pencil(early, late, most: 0) }
+  }
+
+  if each(false, true) { _ = plan.pencil(e[0], e[3], least: 1) }  // This makes it impossible.
+  plan = plan.collect(e, max_growth: 2)
+  expect plan.has(hub)
+  plan = plan.collect(e, max_growth: 3)
+  expect not plan.has(hub)
+
+  for rule in copy plan.pencilled_rules() { plan.erase(rule.handle) }
+  for early in e[..3] {
+    for late in e[3..] {
+      expect plan.gap(early, late) == Gap { least: none, greatest: 2 }
+    }
+  }
+
+  expect plan.pencil(e[0], hub, most: 1) fails UnknownEvent { event: hub }
 }
