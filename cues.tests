@@ -482,3 +482,138 @@ test "in a layout too, a costly dead event stays, whatever is saved beside it" {
   expect plan.collect(e, max_growth: 2).events() == e + [hub]
   expect plan.collect(e, max_growth: 3).events() == e
 }
+
+// A network with pencilled rules, and what it's checked against.
+type Revision {
+  rng: random.Rng,
+  // Every limit is a small multiple of this.
+  tick: Int,
+  plan: Network = Network.new(),
+  // A network and a model that are given only the inked rules.
+  in_ink: Network = Network.new(),
+  model: Model = Model.new(0),
+  pencilled: List<PencilledRule> = [],
+  spent: List<RuleHandle> = [],
+}
+
+fn Model.with_pencilled(take self, rules: [PencilledRule]) -> Model {
+  var model = take self
+  for rule in rules {
+    if rule.least is some(least) { model.at_most(rule.later.id, rule.earlier.id, -i128(least)) }
+    if rule.most is some(most) { model.at_most(rule.earlier.id, rule.later.id, most) }
+  }
+
+  model
+}
+
+// Draws a rule that mostly fits a schedule in which the events are a tick apart, three at a time.
+fn Revision.draw_limits(edit self, a: Event, b: Event, misfit_share: F64) -> (Int?, Int?) {
+  misfit = if @rng.chance(misfit_share) { @rng.between(-5, 5) } else { 0 }
+  middle = b.id % 3 - a.id % 3 + misfit
+  least: Int? = if @rng.below(3) > 0 { (middle - @rng.below(3)) * @tick } else { none }
+  most: Int? = if @rng.below(3) > 0 { (middle + @rng.below(3)) * @tick } else { none }
+  (least, most)
+}
+
+fn Revision.draw_event(edit self) -> Event { @plan.events()[@rng.below(@plan.events().size)] }
+
+fn Revision.add_event(edit self) {
+  expect @plan.add_event() == @in_ink.add_event()
+  @model.add_event()
+}
+
+fn Network.add_in_ink(edit self, rule: PencilledRule) {
+  if rule.least is some(least) { @at_least(rule.earlier, rule.later, least) }
+  if rule.most is some(most) { @at_most(rule.earlier, rule.later, most) }
+}
+
+fn Revision.note_ink(edit self, rule: PencilledRule) {
+  @in_ink.add_in_ink(rule)
+  @model = @model.with_pencilled([rule])
+}
+
+fn Revision.add_rule(edit self, is_inked: Bool) {
+  (earlier, later) = (@draw_event(), @draw_event())
+  (least, most) = @draw_limits(earlier, later, if is_inked { 0.02 } else { 0.25 })
+  if is_inked {
+    rule = PencilledRule { handle: RuleHandle { id: 0 }, earlier, later, least, most }
+    @plan.add_in_ink(rule)
+    @note_ink(rule)
+  } else {
+    handle = @plan.pencil(earlier, later, least, most)
+    expect not @spent.has(handle) and not @pencilled.any(rule => rule.handle == handle)
+    @pencilled.push(PencilledRule { handle, earlier, later, least, most })
+  }
+}
+
+fn Revision.revise(edit self) {
+  if @pencilled.is_empty() { return }
+  at = @rng.below(@pencilled.size)
+  rule = @pencilled[at]
+  choice = @rng.below(6)
+  if choice < 3 {
+    (least, most) = @draw_limits(rule.earlier, rule.later, 0.25)
+    @plan.change(rule.handle, least, most)
+    @pencilled[at] = PencilledRule { ..rule, least, most }
+    return
+  }
+
+  if choice < 5 {
+    @plan.erase(rule.handle)
+  } else {
+    @plan.ink(rule.handle)
+    @note_ink(rule)
+  }
+
+  @spent.push(@pencilled.remove(at).handle)
+}
+
+// What's left of the ink has to be just what would be left if nothing had been pencilled.
+fn Revision.collect(edit self) {
+  held = @rng.sample(@plan.events(), @rng.between(1, @plan.events().size))
+  named = @pencilled.flat_map(rule => [rule.earlier, rule.later])
+  max_growth = @rng.below(3)
+  @plan = @plan.collect(held, max_growth)
+  @in_ink = @in_ink.collect(held + named, max_growth)
+  expect @plan.events() == @in_ink.events() and @plan.inked_count() == @in_ink.constraint_count()
+}
+
+fn Revision.take_step(edit self) {
+  match @rng.below(20) {
+    0..=2 => @add_event()
+    3..=7 => @add_rule(is_inked: true)
+    8..=13 => @add_rule(is_inked: false)
+    14..=17 => @revise()
+    18 => @collect()
+    else => {
+      hub_count = @rng.between(0, @plan.events().size)
+      @plan.lay_out(hub_count)
+      @in_ink.lay_out(hub_count)
+    }
+  }
+}
+
+fn Network.tightest(self) -> Map<(Size, Size), i128> {
+  Map.of(@constraints(), rule => ((rule.from.id, rule.to.id), rule.most))
+}
+
+fn Revision.check(edit self) {
+  for handle in @spent { expect @plan.erase(handle) fails UnknownRule { handle } }
+  expect @plan.pencilled_rules() == @pencilled
+  expect agrees(@plan, @model.with_pencilled(@pencilled))
+  if @plan.is_possible() {
+    var all_in_ink = copy @in_ink
+    for rule in @pencilled { all_in_ink.add_in_ink(rule) }
+    expect @plan.tightest() == all_in_ink.tightest()
+  }
+}
+
+test "whatever is pencilled, revised and collected, the answers are the model's" (seed: u64) {
+  // The second is too much for the tables' sums, and the third for an Int's.
+  var run = Revision { rng: random.new(seed), tick: each(1, 1 << 24, Int.max_value() / 9) }
+  for _ in 0..6 { run.add_event() }
+  for _ in 0..50 {
+    run.take_step()
+    run.check()
+  }
+}
