@@ -5,16 +5,21 @@
 import cues { Event, Gap, Network }
 import random
 
-const day_count = 20
+pub const day_count = 20
 const cue_count = 500
 const events_per_day = 8000
 const gaps_per_round = 200
 const most_play_in_seconds = 180
 
 // An event, and when it happens in the hidden schedule that every rule fits.
-data Timed { event: Event, time: Int }
+pub data Timed { event: Event, time: Int }
 
-type Season { rng: random.Rng, second: Int, plan: Network = Network.new(), show: List<Timed> = [] }
+pub data Season {
+  rng: random.Rng,
+  second: Int,
+  plan: Network = Network.new(),
+  show: List<Timed> = [],
+}
 
 type Totals {
   planning: Duration = 0s,
@@ -28,7 +33,7 @@ type Totals {
 
 type Broken = became_impossible | changed_a_gap
 
-fn Season.new(seed: Int, second: Int) -> Season {
+pub fn Season.new(seed: Int, second: Int) -> Season {
   var season = Season { rng: random.new(seed), second }, time = 0
   for i in 0..cue_count {
     time += season.rng.between(5 * second, 40 * second)
@@ -57,7 +62,7 @@ fn Season.tie(edit self, a: Timed, b: Timed) {
 fn Season.play(edit self) -> Int { @rng.between(0, most_play_in_seconds * @second) }
 
 // Adds a scene change, and puts one in twenty of its events in `held`.
-fn Season.plan_scene(edit self, size: Int, edit held: List<Event>) {
+fn Season.plan_scene(edit self, size: Int, edit held: List<Timed>) {
   first = @rng.below(cue_count - 1)
   last = min(first + @rng.between(1, 5), cue_count - 1)
   (start, end) = (@show[first].time, @show[last].time)
@@ -68,7 +73,7 @@ fn Season.plan_scene(edit self, size: Int, edit held: List<Event>) {
 
     if @rng.below(7) == 0 { @tie(@show[@rng.between(first, last)], step) }
     if @rng.below(100) == 0 { @tie(@show[@rng.below(cue_count)], step) }
-    if @rng.below(20) == 0 { held.push(step.event) }
+    if @rng.below(20) == 0 { held.push(step) }
     steps.push(step)
   }
 
@@ -76,8 +81,8 @@ fn Season.plan_scene(edit self, size: Int, edit held: List<Event>) {
 }
 
 // Returns the events to hold that night.
-fn Season.plan_day(edit self) -> List<Event> {
-  var held = @show.map(cue => cue.event), left = events_per_day
+pub fn Season.plan_day(edit self) -> List<Timed> {
+  var held = copy @show, left = events_per_day
   while left > 0 {
     size = min(@rng.between(10, 60), left)
     @plan_scene(size, edit held)
@@ -89,7 +94,7 @@ fn Season.plan_day(edit self) -> List<Event> {
 
 fn Season.run_day(edit self, day: Int, edit totals: Totals) {
   began = Clock.monotonic()
-  held = @plan_day()
+  held = @plan_day().map(timed => timed.event)
   var pairs = List<(Event, Event)>()
   for _ in 0..gaps_per_round {
     pairs.push((held[@rng.below(held.size)], held[@rng.below(held.size)]))

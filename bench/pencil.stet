@@ -1,0 +1,131 @@
+// Plans the season of season.stet with 200 rules in pencil, and logs how long the slowest call of
+// each kind took. Its argument is how many ticks of the planner's clock make a second. It exits
+// with 1 if an answer is wrong, or if erasing the rules doesn't leave the season as it is without
+// them.
+
+import cues { Event, Network, RuleHandle }
+import random
+import ./season { Season, Timed, day_count }
+
+const rule_count = 200
+const revisions_per_day = 10
+const impossible_night = 7
+
+data Pencilled { handle: RuleHandle, earlier: Timed, later: Timed }
+
+type Rehearsal {
+  // This is apart from the season's, which has to draw the same rules as a season with no pencil.
+  rng: random.Rng,
+  season: Season,
+  rules: List<Pencilled> = [],
+  slowest: Map<Text, Duration> = Map(),
+}
+
+type Broken = became_impossible | stayed_possible | changed_a_gap
+
+fn Rehearsal.note_time(edit self, call: Str, began: MonotonicTime) {
+  edit slowest = @slowest.get_or_insert(call, 0s)
+  slowest = max(slowest, Clock.monotonic() - began)
+}
+
+// Draws limits that the hidden schedule fits, and that are tighter than most of the inked ones.
+fn Rehearsal.draw_limits(edit self, earlier: Timed, later: Timed) -> (Int, Int) {
+  (gap, play) = (later.time - earlier.time, 10 * @season.second)
+  (gap - @rng.below(play), gap + @rng.below(play))
+}
+
+fn Rehearsal.pencil(edit self, earlier: Timed, later: Timed, least: Int, most: Int) {
+  began = Clock.monotonic()
+  handle = @season.plan.pencil(earlier.event, later.event, least, most)
+  @note_time("pencil", began)
+  @rules.push(Pencilled { handle, earlier, later })
+}
+
+fn Rehearsal.change(edit self, rule: Pencilled, least: Int?, most: Int?) {
+  began = Clock.monotonic()
+  @season.plan.change(rule.handle, least, most)
+  @note_time("change", began)
+}
+
+fn Rehearsal.refit(edit self, rule: Pencilled) {
+  (least, most) = @draw_limits(rule.earlier, rule.later)
+  @change(rule, least, most)
+  if not @season.plan.is_possible() { fail Broken.became_impossible }
+}
+
+fn Rehearsal.erase(edit self, at: Size) {
+  began = Clock.monotonic()
+  @season.plan.erase(@rules.remove(at).handle)
+  @note_time("erase", began)
+}
+
+fn Rehearsal.collect(edit self, held: [Event]) {
+  began = Clock.monotonic()
+  @season.plan = replace(edit @season.plan, Network.new()).collect(held)
+  @note_time("collect", began)
+}
+
+// Moves a rule to just beyond what the others allow.
+fn Rehearsal.make_impossible(edit self, rule: Pencilled) {
+  @change(rule, none, none)
+  gap = @season.plan.gap(rule.earlier.event, rule.later.event)
+  if gap.greatest is some(greatest) { @change(rule, Int(greatest) + 1, none) }
+  if @season.plan.is_possible() { fail Broken.stayed_possible }
+}
+
+fn Rehearsal.run_day(edit self, day: Int) {
+  began = Clock.monotonic()
+  events = @season.plan_day()
+  @note_time("a day's inked rules", began)
+
+  for _ in 0..min(revisions_per_day, @rules.size) { @erase(@rng.below(@rules.size)) }
+  while @rules.size < rule_count {
+    (earlier, later) = (events[@rng.below(events.size)], events[@rng.below(events.size)])
+    (least, most) = @draw_limits(earlier, later)
+    @pencil(earlier, later, least, most)
+  }
+
+  for _ in 0..revisions_per_day { @refit(@rules[@rng.below(rule_count)]) }
+  for rule in copy @rules {
+    asked = Clock.monotonic()
+    _ = @season.plan.gap(rule.earlier.event, events[0].event)
+    @note_time("gap", asked)
+  }
+
+  if day == impossible_night { @make_impossible(@rules[0]) }
+  @collect(@season.show.map(cue => cue.event))
+  if day == impossible_night {
+    if @season.plan.is_possible() { fail Broken.stayed_possible }
+    @refit(@rules[0])
+  }
+}
+
+fn main() -> u8 {
+  second = Env.args().first()?.to_int() else 0
+  if not 1 <= second <= 1_000_000_000_000 {
+    Log.line("usage: pencil TICKS_PER_SECOND")
+    return 2
+  }
+
+  var run = Rehearsal { rng: random.new(1), season: Season.new(0, second) }
+  var in_ink = Season.new(0, second)
+  show = in_ink.show.map(cue => cue.event)
+  for day in 1..=day_count {
+    run.run_day(day)
+    _ = in_ink.plan_day()
+    in_ink.plan = in_ink.plan.collect(show)
+  }
+
+  while not run.rules.is_empty() { run.erase(0) }
+  for at, later in show {
+    for earlier in show[..at] {
+      if run.season.plan.gap(earlier, later) != in_ink.plan.gap(earlier, later) {
+        fail Broken.changed_a_gap
+      }
+    }
+  }
+
+  Log.line("The slowest call, in microseconds:")
+  for call, time in run.slowest { Log.line("  {call} {time.micros()}") }
+  0
+}
