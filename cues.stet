@@ -6,6 +6,7 @@
 
 pub module
 
+import ./core/clash { find_culprits }
 import ./core/engine { Engine, rules_can_be_met }
 import ./core/graph { Edge, Node, Weight }
 import ./core/history { can_be_completed, stand_for }
@@ -34,6 +35,20 @@ pub data Gap { least: i128?, greatest: i128? }
 // Says that `to` is at most `most` after `from`. A lower limit is one of these the other way round:
 // "b is at least 4 after a" is "a is at most -4 after b".
 pub data Constraint { from: Event, to: Event, most: i128 }
+
+// Why a network is impossible.
+pub type Clash =
+  // The inked rules are impossible by themselves.
+  | in_ink
+  // These rules, oldest first, are impossible together with the inked ones, and none of them can be
+  // left out. Moving any one of the limits at fault by the shortfall settles this clash.
+  | in_pencil(faults: List<Fault>, shortfall: i128)
+
+// A rule in a clash. Its least is too high, or its most is too low.
+pub data Fault { rule: PencilledRule, limit: Limit }
+
+// One of a pencilled rule's limits: `:least` or `:most`.
+pub type Limit = clash.Limit
 
 // The event isn't in this network, most likely because it was collected.
 pub data UnknownEvent { event: Event }
@@ -249,6 +264,19 @@ pub fn Network.gap(self, earlier: Event, later: Event) -> Gap fails Impossible |
   }
 
   Gap { least: back.map(weight => -weight), greatest }
+}
+
+// Says why the network is impossible, or returns none if it's possible. If there are several
+// clashes, it gives one, so settling that may not be enough.
+pub fn Network.clash(self) -> Clash? {
+  if @is_possible() { return none }
+
+  inked = @inked else return Clash.in_ink
+  spans = @spans(@pencilled)
+  var schedule = inked.to_schedule()
+  culprits = find_culprits(edit schedule, [], spans)
+  faults = culprits.map(culprit => Fault { rule: @pencilled[culprit.at], limit: culprit.limit })
+  Clash.in_pencil(faults, clash.shortfall(schedule, spans, culprits))
 }
 
 // Returns a network without the dead events, which are those that aren't in `held` and that no

@@ -535,6 +535,10 @@ fn Revision.note_ink(edit self, rule: PencilledRule) {
 fn Revision.add_rule(edit self, is_inked: Bool) {
   (earlier, later) = (@draw_event(), @draw_event())
   (least, most) = @draw_limits(earlier, later, if is_inked { 0.02 } else { 0.25 })
+  @give(earlier, later, least, most, is_inked)
+}
+
+fn Revision.give(edit self, earlier: Event, later: Event, least: Int?, most: Int?, is_inked: Bool) {
   if is_inked {
     rule = PencilledRule { handle: RuleHandle { id: 0 }, earlier, later, least, most }
     @plan.add_in_ink(rule)
@@ -597,7 +601,39 @@ fn Network.tightest(self) -> Map<(Size, Size), i128> {
   Map.of(@constraints(), rule => ((rule.from.id, rule.to.id), rule.most))
 }
 
+// Whether the model can take a rule once the limit at fault has moved, which may be past an Int.
+fn Model.is_settled(take self, fault: Fault, moved_by: i128) -> Bool {
+  PencilledRule { earlier, later, least, most, .. } = fault.rule
+  (lowered, raised) = if fault.limit == :least { (moved_by, i128(0)) } else { (i128(0), moved_by) }
+  var model = take self
+  if least is some(limit) { model.at_most(later.id, earlier.id, lowered - limit) }
+  if most is some(limit) { model.at_most(earlier.id, later.id, raised + limit) }
+  model.is_possible
+}
+
+fn Revision.lists_in_order(self, rules: [PencilledRule]) -> Bool {
+  rules == @pencilled.filter(rule => rules.has(rule))
+}
+
+fn Revision.check_clash(self) {
+  match @plan.clash() {
+    none => expect @plan.is_possible()
+    some(:in_ink) => expect not @model.is_possible
+    some(:in_pencil(faults, shortfall)) => {
+      rules = faults.map(fault => fault.rule)
+      expect @lists_in_order(rules)
+      expect @model.is_possible and not @model.with_pencilled(rules).is_possible
+      for fault in faults {
+        others = @model.with_pencilled(rules.filter(rule => rule != fault.rule))
+        expect others.is_possible
+        expect others.is_settled(fault, shortfall) and not others.is_settled(fault, shortfall - 1)
+      }
+    }
+  }
+}
+
 fn Revision.check(edit self) {
+  @check_clash()
   for handle in @spent { expect @plan.erase(handle) fails UnknownRule { handle } }
   expect @plan.pencilled_rules() == @pencilled
   expect agrees(@plan, @model.with_pencilled(@pencilled))
@@ -616,4 +652,32 @@ test "whatever is pencilled, revised and collected, the answers are the model's"
     run.take_step()
     run.check()
   }
+}
+
+// The events are a tick apart, and the pencilled rules tie each to one of the next few. So a rule
+// from the first to the last sets off a long clash, with many ways round it and many that are
+// wrong.
+test "a long chain of pencilled rules is explained" (seed: u64) {
+  var run = Revision { rng: random.new(seed), tick: 1 }
+  for _ in 0..12 { run.add_event() }
+  if each(false, true) { run.plan.lay_out(run.rng.below(12)) }
+  e = copy run.plan.events()
+  var pairs = List<(Size, Size)>()
+  for a in 0..11 {
+    for b in a + 1..min(a + 3, 12) { pairs.push((a, b)) }
+  }
+
+  run.rng.shuffle(edit pairs)
+  for (a, b) in pairs {
+    (least, most) = (b - a - run.rng.below(2), b - a + run.rng.below(2))
+    if run.rng.below(2) == 0 {
+      run.give(e[a], e[b], least, most, is_inked: run.rng.below(4) == 0)
+    } else {
+      run.give(e[b], e[a], -most, -least, is_inked: false)
+    }
+  }
+
+  run.check()
+  run.give(e[0], e[11], run.rng.between(12, 24), none, is_inked: run.rng.below(2) == 0)
+  run.check()
 }

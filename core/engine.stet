@@ -141,6 +141,18 @@ pub fn Engine.lay_out(edit self, hub_count: Size) {
   @form = :laid_out(layout)
 }
 
+// Returns a copy of the engine's constraints as a graph, whichever form they're in.
+pub fn Engine.to_schedule(self) -> Schedule {
+  claim result.is_good() and result.graph.node_count() == @node_count()
+  claim every timing: Timing { allows(result.graph, timing) == keeps_all(timing, @rules()) }
+
+  proof rules_can_be_met(self)
+  match @form {
+    :searched(schedule) => schedule
+    :laid_out(layout) => schedule_of(layout)
+  }
+}
+
 fn schedule_of(layout: Layout) -> Schedule {
   proved require can_be_met(layout.rules())
   claim result.is_good() and result.graph.node_count() == layout.node_count()

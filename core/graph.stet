@@ -216,6 +216,19 @@ pub fn Graph.tighten(edit self, edge: Edge) {
   @edge_count += 1
 }
 
+// Gives the edge between two nodes a weight, even a higher one. None removes the edge.
+pub fn Graph.set_limit(edit self, from: Node, to: Node, limit: Weight?) {
+  claim @node_count() == (old self).node_count() and @limit(from, to) == limit
+  claim every a: Node {
+    every b: Node {
+      (a == from and b == to) or @limit(a, b) == (old self).limit(a, b)
+    }
+  }
+
+  if @find(from, to) is some(at) { @remove(from, :outgoing, at) }
+  if limit is some(weight) { @tighten(Edge { from, to, weight }) }
+}
+
 // Removes the edge that's at a position among a node's arcs. The last arc takes its place.
 pub fn Graph.remove(edit self, node: Node, direction: Direction, at: Size) {
   spec edge = (old self).edge(node, direction, at)

@@ -1,7 +1,12 @@
 const node_count = 5
 
 type Pick = Int where 0 <= it < node_count
-type Step = tighten(Pick, Pick, i8) | remove(Pick, Direction, Pick) | isolate(Pick)
+
+type Step =
+  | tighten(Pick, Pick, i8)
+  | set_limit(Pick, Pick, i8?)
+  | remove(Pick, Direction, Pick)
+  | isolate(Pick)
 
 // Whether each edge is listed at both of its ends, and each end knows where the other is.
 fn Graph.ends_agree(self) -> Bool {
@@ -25,6 +30,11 @@ test "a graph behaves like a Map from pairs of nodes to weights" (steps: List<St
       :tighten(from, to, weight) => if from != to {
         graph.tighten(Edge { from, to, weight })
         model[(from, to)] = min(Weight(weight), model.get((from, to)) else Weight(weight))
+      }
+      :set_limit(from, to, limit) => if from != to {
+        graph.set_limit(from, to, limit.map(weight => Weight(weight)))
+        _ = model.swap_remove((from, to))
+        if limit is some(weight) { model[(from, to)] = weight }
       }
       :remove(node, direction, at) => if at < graph.arcs(node, direction).size {
         edge = graph.edge(node, direction, at)

@@ -1,14 +1,20 @@
 // Examples of rules in pencil, written as a user of the package would.
 
 import cues {
-  Constraint, Event, Gap, Impossible, LeastAboveMost, Network, PencilledRule, UnknownEvent,
-  UnknownRule,
+  Clash, Constraint, Event, Gap, Impossible, LeastAboveMost, Limit, Network, PencilledRule,
+  RuleHandle, UnknownEvent, UnknownRule,
 }
 
 fn Network.add_events(edit self, count: Size) -> List<Event> {
   var events = List<Event>()
   for _ in 0..count { events.push(@add_event()) }
   events
+}
+
+fn Network.clashes(self, expected: [(RuleHandle, Limit)], short_by: i128) -> Bool {
+  @clash() is some(:in_pencil(faults, shortfall))
+    and faults.map(fault => (fault.rule.handle, fault.limit)) == expected
+    and shortfall == short_by
 }
 
 test "a pencilled rule counts in every answer, with the ink from before and after it" {
@@ -70,10 +76,10 @@ test "a rule that made the plan impossible is changed, and then erased after a c
   plan.at_least(blackout, change, 4)
   plan.between(change, lights, 20, 30)
   p = plan.pencil(blackout, lights, most: 23)
-  expect not plan.is_possible()
+  expect not plan.is_possible() and plan.clashes([(p, :most)], short_by: 1)
 
   plan.change(p, none, 26)
-  expect plan.gap(blackout, lights) == Gap { least: 24, greatest: 26 }
+  expect plan.gap(blackout, lights) == Gap { least: 24, greatest: 26 } and plan.clash() is none
 
   plan = plan.collect([blackout, lights])
   expect not plan.has(change)
@@ -110,11 +116,13 @@ test "a plan that's impossible in pencil is collected, and a changed rule keeps 
   p = plan.pencil(b, c, least: 8)
   q = plan.pencil(a, c, most: 15)
   r = plan.pencil(a, c, least: 1)
+  expect plan.clashes([(p, :least), (q, :most)], short_by: 3)
 
   plan = plan.collect([a, c])
   expect plan.events() == [a, b, c] and not plan.is_possible()
+  expect plan.clashes([(p, :least), (q, :most)], short_by: 3)
   plan.change(p, 6, none)
-  expect not plan.is_possible()
+  expect plan.clashes([(p, :least), (q, :most)], short_by: 1)
 
   plan.change(p, 5, none)
   expect plan.gap(a, c) == Gap { least: 15, greatest: 15 }
@@ -127,8 +135,10 @@ test "an inked rule can't be taken back" {
   plan.at_least(a, b, 10)
   p = plan.pencil(a, b, most: 7)
   q = plan.pencil(b, c, least: 1)
+  expect plan.clashes([(p, :most)], short_by: 3)
 
   plan.ink(p)
+  expect plan.clash() == Clash.in_ink
   expect plan.erase(p) fails UnknownRule { handle: p }
   expect plan.change(p, 2, 1) fails UnknownRule { handle: p }
   expect plan.ink(p) fails UnknownRule { handle: p }
@@ -180,4 +190,27 @@ test "the allowance goes by the inked rules alone" {
   }
 
   expect plan.pencil(e[0], hub, most: 1) fails UnknownEvent { event: hub }
+}
+
+test "a shortfall can be larger than an Int, and a rule can clash with itself" {
+  var plan = Network.new()
+  [a, b, c] = plan.add_events(3) else panic("three were added")
+  plan.at_least(a, b, 9223372036854775807)
+  plan.at_least(b, c, 9223372036854775807)
+  p = plan.pencil(a, c, most: Int.min_value())
+  expect plan.clashes([(p, :most)], short_by: 27670116110564327422)
+
+  plan.erase(p)
+  q = plan.pencil(a, a, least: 1)
+  expect plan.clashes([(q, :least)], short_by: 1)
+}
+
+test "a clash leaves out a rule that makes it worse, if the ink is enough" {
+  var plan = Network.new()
+  [a, b, c] = plan.add_events(3) else panic("three were added")
+  plan.at_least(a, b, 5)
+  plan.at_least(b, c, 5)
+  _ = plan.pencil(a, b, least: 50)
+  q = plan.pencil(a, c, 0, 8)
+  expect plan.clashes([(q, :most)], short_by: 2)
 }
