@@ -6,7 +6,7 @@
 
 pub module
 
-import ./core/clash { find_culprits }
+import ./core/clash { find_culprits, find_reasons }
 import ./core/engine { Engine, rules_can_be_met }
 import ./core/graph { Edge, Node, Weight }
 import ./core/history { can_be_completed, stand_for }
@@ -35,6 +35,11 @@ pub data Gap { least: i128?, greatest: i128? }
 // Says that `to` is at most `most` after `from`. A lower limit is one of these the other way round:
 // "b is at least 4 after a" is "a is at most -4 after b".
 pub data Constraint { from: Event, to: Event, most: i128 }
+
+// The pencilled rules that set each end of a gap, oldest first. Each list gives that very limit
+// together with the inked rules, and none of its rules can be left out. It's empty if ink alone
+// gives the limit, or the end has none.
+pub data Reasons { least: List<PencilledRule> = [], greatest: List<PencilledRule> = [] }
 
 // Why a network is impossible.
 pub type Clash =
@@ -264,6 +269,26 @@ pub fn Network.gap(self, earlier: Event, later: Event) -> Gap fails Impossible |
   }
 
   Gap { least: back.map(weight => -weight), greatest }
+}
+
+// Says which pencilled rules set each end of `gap(earlier, later)`, and fails just as that would.
+pub fn Network.reasons(self, earlier: Event, later: Event) -> Reasons
+    fails Impossible | UnknownEvent {
+  gap = @gap(earlier, later)
+  if @pencilled.is_empty() { return Reasons {} }
+
+  inked = @inked else fail Impossible {}
+  (from, to, spans) = (@node(earlier), @node(later), @spans(@pencilled))
+  var schedule = inked.to_schedule(), reasons = Reasons {}
+  if gap.least is some(least) {
+    reasons.least = find_reasons(edit schedule, spans, to, from, -least).map(at => @pencilled[at])
+  }
+
+  if gap.greatest is some(most) {
+    reasons.greatest = find_reasons(edit schedule, spans, from, to, most).map(at => @pencilled[at])
+  }
+
+  reasons
 }
 
 // Says why the network is impossible, or returns none if it's possible. If there are several

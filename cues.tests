@@ -632,6 +632,21 @@ fn Revision.check_clash(self) {
   }
 }
 
+fn Revision.check_reason(self, rules: [PencilledRule], from: Event, to: Event) {
+  most = @model.with_pencilled(@pencilled).most(from.id, to.id)
+  expect @lists_in_order(rules)
+  expect @model.with_pencilled(rules).most(from.id, to.id) == most
+  for spare in rules {
+    expect @model.with_pencilled(rules.filter(rule => rule != spare)).most(from.id, to.id) != most
+  }
+}
+
+fn Revision.check_reasons(self, earlier: Event, later: Event) {
+  reasons = @plan.reasons(earlier, later)
+  @check_reason(reasons.greatest, earlier, later)
+  @check_reason(reasons.least, later, earlier)
+}
+
 fn Revision.check(edit self) {
   @check_clash()
   for handle in @spent { expect @plan.erase(handle) fails UnknownRule { handle } }
@@ -641,6 +656,8 @@ fn Revision.check(edit self) {
     var all_in_ink = copy @in_ink
     for rule in @pencilled { all_in_ink.add_in_ink(rule) }
     expect @plan.tightest() == all_in_ink.tightest()
+    (earlier, later) = (@draw_event(), @draw_event())
+    @check_reasons(earlier, later)
   }
 }
 
@@ -678,6 +695,7 @@ test "a long chain of pencilled rules is explained" (seed: u64) {
   }
 
   run.check()
+  run.check_reasons(e[0], e[11])
   run.give(e[0], e[11], run.rng.between(12, 24), none, is_inked: run.rng.below(2) == 0)
   run.check()
 }

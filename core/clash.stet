@@ -5,7 +5,7 @@
 // edges to a graph of the inked rules and takes them out again, which costs far less than a copy of
 // the graph.
 
-import ./graph { Edge, Weight }
+import ./graph { Edge, Node, Weight }
 import ./pencil { Span, edges_of }
 import ./schedule { Schedule }
 
@@ -23,7 +23,21 @@ pub fn find_culprits(edit schedule: Schedule, assumed: [Edge], spans: [Span]) ->
   narrow(edit schedule, assumed, spans, 0, spans.size)
 }
 
-// Does the same for the spans from `first` up to `end`.
+// Returns the positions of spans that keep `to` within `most` of `from`, and that wouldn't if any
+// were left out. All of the spans together have to do so. The graph is left as it was.
+pub fn find_reasons(
+  edit schedule: Schedule,
+  spans: [Span],
+  from: Node,
+  to: Node,
+  most: Weight,
+) -> List<Size> {
+  // They're just the spans that clash with a rule that asks for more.
+  more = Edge { from: to, to: from, weight: -most - 1 }
+  find_culprits(edit schedule, [more], spans).map(culprit => culprit.at)
+}
+
+// Does the same as `find_culprits` for the spans from `first` up to `end`.
 fn narrow(
   edit schedule: Schedule,
   assumed: [Edge],

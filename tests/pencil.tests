@@ -17,6 +17,12 @@ fn Network.clashes(self, expected: [(RuleHandle, Limit)], short_by: i128) -> Boo
     and shortfall == short_by
 }
 
+// The reasons for the least gap, and for the greatest.
+fn Network.why(self, earlier: Event, later: Event) -> (List<RuleHandle>, List<RuleHandle>) {
+  reasons = @reasons(earlier, later)
+  (reasons.least.map(rule => rule.handle), reasons.greatest.map(rule => rule.handle))
+}
+
 test "a pencilled rule counts in every answer, with the ink from before and after it" {
   var plan = Network.new()
   [a, b] = plan.add_events(2) else panic("two were added")
@@ -32,6 +38,7 @@ test "a pencilled rule counts in every answer, with the ink from before and afte
   expect not plan.is_possible() and plan.constraint_count() == 0
   expect plan.gap(a, b) fails Impossible {}
   expect plan.constraints() fails Impossible {}
+  expect plan.reasons(a, b) fails Impossible {}
 }
 
 test "pencilled rules are listed oldest first, and two on the same events stay separate" {
@@ -96,12 +103,12 @@ test "ink that a pencilled rule made redundant is there when the rule is erased"
   plan.at_most(a, b, 10)
   p = plan.pencil(a, m, most: 2)
   q = plan.pencil(m, b, most: 3)
-  expect plan.gap(a, b).greatest == 5
+  expect plan.gap(a, b).greatest == 5 and plan.why(a, b) == ([], [p, q])
 
   plan = plan.collect([a, b])
   expect plan.has(m)
   plan.erase(q)
-  expect plan.gap(a, b).greatest == 10
+  expect plan.gap(a, b).greatest == 10 and plan.why(a, b) == ([], [])
 
   plan.erase(p)
   plan = plan.collect([a, b])
@@ -125,7 +132,7 @@ test "a plan that's impossible in pencil is collected, and a changed rule keeps 
   expect plan.clashes([(p, :least), (q, :most)], short_by: 1)
 
   plan.change(p, 5, none)
-  expect plan.gap(a, c) == Gap { least: 15, greatest: 15 }
+  expect plan.gap(a, c) == Gap { least: 15, greatest: 15 } and plan.why(a, c) == ([p], [q])
   expect plan.pencilled_rules().map(rule => rule.handle) == [p, q, r]
 }
 
@@ -156,14 +163,16 @@ test "two pencilled rules and an inked one share a constraint, and are taken bac
   p = plan.pencil(a, b, least: 5)
   q = plan.pencil(a, b, least: 5)
   expect plan.constraints() == [Constraint { from: b, to: a, most: -5 }]
+  expect plan.gap(a, b).least == 5
+  expect plan.why(a, b) == ([p], []) or plan.why(a, b) == ([q], [])
 
   plan.erase(p)
-  expect plan.gap(a, b).least == 5
+  expect plan.gap(a, b).least == 5 and plan.why(a, b) == ([q], [])
   expect plan.change(q, 9, 8) fails LeastAboveMost {}
   expect plan.gap(a, b).least == 5
 
   plan.change(q, 2, none)
-  expect plan.gap(a, b).least == 2
+  expect plan.gap(a, b).least == 2 and plan.why(a, b) == ([], [])
 }
 
 test "the allowance goes by the inked rules alone" {
@@ -213,4 +222,13 @@ test "a clash leaves out a rule that makes it worse, if the ink is enough" {
   _ = plan.pencil(a, b, least: 50)
   q = plan.pencil(a, c, 0, 8)
   expect plan.clashes([(q, :most)], short_by: 2)
+}
+
+test "reasons are refused for a collected event, whether or not the plan is possible" {
+  var plan = Network.new()
+  [a, gone] = plan.add_events(2) else panic("two were added")
+  plan = plan.collect([a])
+  expect plan.why(a, a) == ([], [])
+  _ = plan.pencil(a, a, least: each(0, 1))
+  expect plan.reasons(a, gone) fails UnknownEvent { event: gone }
 }
