@@ -3,7 +3,7 @@
 // with 1 if an answer is wrong, or if erasing the rules doesn't leave the season as it is without
 // them.
 
-import cues { Event, Network, RuleHandle }
+import cues { Event, Impossible, Network, PencilledRule, Reasons, RuleHandle, UnknownEvent }
 import random
 import ./season { Season, Timed, day_count }
 
@@ -21,7 +21,7 @@ type Rehearsal {
   slowest: Map<Text, Duration> = Map(),
 }
 
-type Broken = became_impossible | stayed_possible | changed_a_gap
+type Broken = became_impossible | changed_a_gap | wrong_clash | wrong_reason
 
 fn Rehearsal.note_time(edit self, call: Str, began: MonotonicTime) {
   edit slowest = @slowest.get_or_insert(call, 0s)
@@ -65,12 +65,71 @@ fn Rehearsal.collect(edit self, held: [Event]) {
   @note_time("collect", began)
 }
 
+// Returns the rules of the clash, which is always short by 1 here.
+fn Rehearsal.clash(edit self) -> List<PencilledRule> {
+  began = Clock.monotonic()
+  clash = @season.plan.clash()
+  @note_time("clash", began)
+  some(:in_pencil(faults, 1)) = clash else fail Broken.wrong_clash
+  faults.map(fault => fault.rule)
+}
+
+fn Rehearsal.reasons(edit self, earlier: Timed, later: Timed) -> Reasons {
+  began = Clock.monotonic()
+  reasons = @season.plan.reasons(earlier.event, later.event)
+  @note_time("reasons", began)
+  reasons
+}
+
+fn with_rules(in_ink: Network, rules: [PencilledRule]) -> Network {
+  var plan = copy in_ink
+  for rule in rules {
+    _ = plan.pencil(rule.earlier, rule.later, rule.least, rule.most)
+  }
+
+  plan
+}
+
+// Whether something holds with these rules, and doesn't with any one of them left out.
+fn needs_all(
+  in_ink: Network,
+  rules: [PencilledRule],
+  holds: fn(Network) -> Bool fails Impossible | UnknownEvent,
+) -> Bool {
+  holds(with_rules(in_ink, rules))
+    and not rules.any(spare => holds(with_rules(in_ink, rules.filter(rule => rule != spare))))
+}
+
+// The most to explain is a chain of all the rules. This one jumps all over the show.
+fn Rehearsal.explain_chain(edit self, events: [Timed]) {
+  in_ink = copy @season.plan
+  chain = @rng.sample(events, rule_count)
+  var links = List.filled_by(rule_count - 1, at => (chain[at], chain[at + 1]))
+  @rng.shuffle(edit links)
+  for (earlier, later) in links {
+    @pencil(earlier, later, later.time - earlier.time, later.time - earlier.time)
+  }
+
+  (first, last) = (chain[0], chain[rule_count - 1])
+  gap = last.time - first.time
+  Reasons { least, greatest } = @reasons(first, last)
+  is_right = needs_all(in_ink, least, plan => plan.gap(first.event, last.event).least == gap)
+    and needs_all(in_ink, greatest, plan => plan.gap(first.event, last.event).greatest == gap)
+  if not is_right { fail Broken.wrong_reason }
+
+  @pencil(first, last, gap + 1, gap + 1)
+  clash = @clash()
+  if not needs_all(in_ink, clash, plan => not plan.is_possible()) { fail Broken.wrong_clash }
+  Log.line(
+    "The chain's reasons name {least.size} and {greatest.size} rules, and its clash {clash.size}."
+  )
+}
+
 // Moves a rule to just beyond what the others allow.
 fn Rehearsal.make_impossible(edit self, rule: Pencilled) {
   @change(rule, none, none)
   gap = @season.plan.gap(rule.earlier.event, rule.later.event)
   if gap.greatest is some(greatest) { @change(rule, Int(greatest) + 1, none) }
-  if @season.plan.is_possible() { fail Broken.stayed_possible }
 }
 
 fn Rehearsal.run_day(edit self, day: Int) {
@@ -92,10 +151,15 @@ fn Rehearsal.run_day(edit self, day: Int) {
     @note_time("gap", asked)
   }
 
-  if day == impossible_night { @make_impossible(@rules[0]) }
+  _ = @reasons(events[@rng.below(events.size)], events[@rng.below(events.size)])
+  if day == impossible_night {
+    @make_impossible(@rules[0])
+    _ = @clash()
+  }
+
   @collect(@season.show.map(cue => cue.event))
   if day == impossible_night {
-    if @season.plan.is_possible() { fail Broken.stayed_possible }
+    _ = @clash()
     @refit(@rules[0])
   }
 }
@@ -125,6 +189,7 @@ fn main() -> u8 {
     }
   }
 
+  run.explain_chain(run.season.plan_day())
   Log.line("The slowest call, in microseconds:")
   for call, time in run.slowest { Log.line("  {call} {time.micros()}") }
   0

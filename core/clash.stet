@@ -45,6 +45,8 @@ fn narrow(
   first: Size,
   end: Size,
 ) -> List<Culprit> {
+  claim terminates
+
   limits = assumed.map(edge => schedule.graph.weight(edge.from, edge.to))
   culprits: List<Culprit> = if not add_all(edit schedule, assumed) {
     []
@@ -52,6 +54,8 @@ fn narrow(
     [Culprit { at: first, limit: broken_limit(schedule.times, spans[first]) }]
   } else {
     middle = first + (end - first) / 2
+
+    // allow(deep-input): each call has half as many spans.
     newer = narrow(edit schedule, edges_of(spans[first..middle]), spans, middle, end)
     older = narrow(edit schedule, edges_of(spans_of(newer, spans)), spans, first, middle)
     older + newer
