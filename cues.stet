@@ -6,12 +6,14 @@
 
 pub module
 
-import ./core/clash { find_culprits, find_reasons }
+part core/proofs/cues
+
+import ./core/clash { falls_short, find_clash, find_reason, is_clash, is_reason, spans_of }
 import ./core/engine { Engine, rules_can_be_met }
 import ./core/graph { Edge, Node, Weight }
-import ./core/history { can_be_completed, stand_for }
+import ./core/history { are_named, can_be_completed, is_named, stand_for }
 import ./core/numbering { kept_nodes, lists_kept, new_number }
-import ./core/pencil { Span, combine, edges_of, is_backward, with_spans }
+import ./core/pencil { Span, combine, is_backward, keeps_span, keeps_spans, with_spans }
 import ./core/rules { can_be_met, is_most, keeps_all, most_is_unique, picked }
 import ./core/timing { Timing }
 
@@ -27,6 +29,7 @@ pub type RuleHandle { pub readonly id: Size }
 
 // Says that `later` is from `least` to `most` after `earlier`. A limit that's absent is none.
 pub data PencilledRule { handle: RuleHandle, earlier: Event, later: Event, least: Int?, most: Int? }
+  where not is_backward(least, most)
 
 // The range of `later - earlier` over all the schedules that keep to the rules. An end is none if
 // nothing limits it. The ends are i128s, since a chain of rules can add up to more than an Int.
@@ -39,7 +42,7 @@ pub data Constraint { from: Event, to: Event, most: i128 }
 // The pencilled rules that set each end of a gap, oldest first. Each list gives that very limit
 // together with the inked rules, and none of its rules can be left out. It's empty if ink alone
 // gives the limit, or the end has none.
-pub data Reasons { least: List<PencilledRule> = [], greatest: List<PencilledRule> = [] }
+pub data Reasons { least: List<PencilledRule>, greatest: List<PencilledRule> }
 
 // Why a network is impossible.
 pub type Clash =
@@ -102,6 +105,10 @@ pub type Network {
   // No id is used twice, and `find` can search by halves.
   claim are_in_order(@members) and every event in @members { event.id < @next_id }
 
+  // No handle is used twice either, and a pencilled rule's events are still there.
+  claim are_oldest_first(@pencilled) and every rule in @pencilled { rule.handle.id < @next_handle }
+  claim are_between(@pencilled, @members)
+
   // Each engine means just what its rules do, however much has been collected.
   claim every rule in @rules { rule.from < @next_id and rule.to < @next_id }
   claim means(@inked, @members, @rules)
@@ -111,8 +118,15 @@ pub type Network {
     means(@combined, @members, with_pencil(@rules, @pencilled))
   }
 
-  // Ids only count up.
-  claim every pub method { @next_id >= old @next_id }
+  // Ids only count up, and a handle that has gone never comes back.
+  claim every pub method {
+    @next_id >= old @next_id and @next_handle >= old @next_handle and every rule in @pencilled {
+      rule.handle.id >= old @next_handle or (old self).is_in_pencil(rule.handle)
+    }
+  }
+
+  // Ink is never taken back.
+  claim every pub method { (old @rules).is_prefix_of(@rules) }
 
   // An impossible network stays impossible, unless a pencilled rule is taken back.
   claim every pub method except [change, erase] {
@@ -120,7 +134,7 @@ pub type Network {
   }
 
 pub fn Network.new() -> Network {
-  claim result.rules.is_empty() and result.members.is_empty()
+  claim result.rules.is_empty() and result.members.is_empty() and result.pencilled.is_empty()
 
   inked = Engine.new()
   Network { members: [], next_id: 0, inked }
@@ -131,7 +145,7 @@ pub fn Network.add_event(edit self) -> Event {
   claim terminates
   claim result.id == old @next_id and @next_id > result.id
   claim @has(result) and @members == old @members + [result]
-  claim @rules == old @rules
+  claim @rules == old @rules and @has_same_pencil(old self)
 
   event = Event { id: @next_id }
   @next_id += 1
@@ -141,6 +155,17 @@ pub fn Network.add_event(edit self) -> Event {
   prove ids(@members) == ids(old @members) + [event.id]
   proof if (old @inked) is some(before) and @inked is some(after) {
     history.node_is_added(before.rules(), after.rules(), ids(old @members), @rules, event.id)
+  }
+
+  proof if (old @combined) is some(before) and @combined is some(after) {
+    pencil_spares_event(@rules, @pencilled, old @members, event.id)
+    history.node_is_added(
+      before.rules(),
+      after.rules(),
+      ids(old @members),
+      with_pencil(@rules, @pencilled),
+      event.id,
+    )
   }
 
   event
@@ -191,20 +216,52 @@ pub fn Network.pencil(
   least: Int? = none,
   most: Int? = none,
 ) -> RuleHandle fails LeastAboveMost | UnknownEvent {
+  claim terminates
+  claim (fails UnknownEvent) == not ((old self).has(earlier) and (old self).has(later))
+  claim succeeds == ((old self).has(earlier) and (old self).has(later) and are_ordered(least, most))
+  claim if fails { identical(self, old self) }
+  claim if succeeds { result.id == old @next_handle and @has_same_ink(old self) }
+  claim if succeeds {
+    @pencilled == old @pencilled + [PencilledRule { handle: result, earlier, later, least, most }]
+  }
+
   (from, to) = (@node(earlier), @node(later))
   if is_backward(least, most) { fail LeastAboveMost {} }
 
   so_far = if @pencilled.is_empty() { copy @inked } else { @combined.take() }
-  @combined = combine(so_far, [Span { earlier: from, later: to, least, most }])
+  span = Span { earlier: from, later: to, least, most }
+  spec before = so_far
+  @combined = combine(so_far, [span])
   handle = RuleHandle { id: @next_handle }
   @next_handle += 1
   @pencilled.push(PencilledRule { handle, earlier, later, least, most })
+  proof rule_is_pencilled(
+    before,
+    @combined,
+    @members,
+    @rules,
+    old @pencilled,
+    @pencilled[@pencilled.size - 1],
+    span,
+  )
   handle
 }
 
 // Replaces both limits of a pencilled rule, which keeps its handle and its place in the list.
 pub fn Network.change(edit self, handle: RuleHandle, least: Int?, most: Int?)
     fails LeastAboveMost | UnknownRule {
+  claim terminates
+  claim (fails UnknownRule) == not (old self).is_in_pencil(handle)
+  claim succeeds == ((old self).is_in_pencil(handle) and are_ordered(least, most))
+  claim if fails { identical(self, old self) }
+  claim @has_same_ink(old self) and @pencilled.size == old @pencilled.size
+  claim if succeeds {
+    every at, rule in old @pencilled {
+      @pencilled[at]
+        == if rule.handle == handle { PencilledRule { ..rule, least, most } } else { rule }
+    }
+  }
+
   at = @position(handle)
   if is_backward(least, most) { fail LeastAboveMost {} }
 
@@ -215,6 +272,14 @@ pub fn Network.change(edit self, handle: RuleHandle, least: Int?, most: Int?)
 
 // Takes a pencilled rule back, as if it had never been given.
 pub fn Network.erase(edit self, handle: RuleHandle) fails UnknownRule {
+  claim terminates
+  claim succeeds == (old self).is_in_pencil(handle)
+  claim if fails { identical(self, old self) }
+  claim @has_same_ink(old self) and not @is_in_pencil(handle)
+  claim every at, rule in old @pencilled {
+    if rule.handle == handle { @pencilled == (old @pencilled).without(at) }
+  }
+
   at = @position(handle)
   var pencilled = copy @pencilled
   _ = pencilled.remove(at)
@@ -224,8 +289,33 @@ pub fn Network.erase(edit self, handle: RuleHandle) fails UnknownRule {
 // Makes a pencilled rule permanent. Its handle is refused from then on, and its events may be
 // collected.
 pub fn Network.ink(edit self, handle: RuleHandle) fails UnknownRule {
+  claim terminates
+  claim succeeds == (old self).is_in_pencil(handle)
+  claim if fails { identical(self, old self) }
+  claim @members == old @members and not @is_in_pencil(handle)
+  claim every at, rule in old @pencilled {
+    if rule.handle == handle {
+      @pencilled == (old @pencilled).without(at) and @rules == old @rules + rule.edges()
+    }
+  }
+
   at = @position(handle)
-  for edge in edges_of([@span(@pencilled[at])]) { @constrain(edge) }
+  Span { earlier, later, least, most } = @span(@pencilled[at])
+  if least is some(limit) {
+    @constrain(Edge { from: later, to: earlier, weight: -i128(limit) })
+  }
+
+  if most is some(limit) { @constrain(Edge { from: earlier, to: later, weight: limit }) }
+  prove @rules == old @rules + @pencilled[at].edges()
+  proof {
+    rule_is_inked(old @rules, @pencilled, at)
+    same_rules_mean_same(
+      @combined,
+      @members,
+      with_pencil(@rules, @pencilled),
+      with_pencil(@rules, @pencilled.without(at)),
+    )
+  }
 
   // The rules are the same in all, so `combined` needn't be made again.
   _ = @pencilled.remove(at)
@@ -274,34 +364,106 @@ pub fn Network.gap(self, earlier: Event, later: Event) -> Gap fails Impossible |
 // Says which pencilled rules set each end of `gap(earlier, later)`, and fails just as that would.
 pub fn Network.reasons(self, earlier: Event, later: Event) -> Reasons
     fails Impossible | UnknownEvent {
+  claim terminates
+  claim succeeds == (@has(earlier) and @has(later) and @is_possible())
+  claim (fails UnknownEvent) == not (@has(earlier) and @has(later))
+  claim if succeeds {
+    @has_in_order(result.least) and @has_in_order(result.greatest)
+  }
+
+  claim if succeeds and @gap(earlier, later) returns limits {
+    is_reason(@rules, by_id(result.greatest), earlier.id, later.id, limits.greatest)
+      and is_reason(@rules, by_id(result.least), later.id, earlier.id, limits.most_back())
+  }
+
   gap = @gap(earlier, later)
-  if @pencilled.is_empty() { return Reasons {} }
+  Reasons {
+    least: @reason(@node(later), @node(earlier), gap.least.map(least => -least)),
+    greatest: @reason(@node(earlier), @node(later), gap.greatest),
+  }
+}
 
-  inked = @inked else fail Impossible {}
-  (from, to, spans) = (@node(earlier), @node(later), @spans(@pencilled))
-  var schedule = inked.to_schedule(), reasons = Reasons {}
-  if gap.least is some(least) {
-    reasons.least = find_reasons(edit schedule, spans, to, from, -least).map(at => @pencilled[at])
+fn Network.reason(self, from: Node, to: Node, most: Weight?) -> List<PencilledRule> {
+  proved require from < @members.size and to < @members.size
+  proved require is_most(@all_rules(), @members[from].id, @members[to].id, most)
+  claim @has_in_order(result)
+    and is_reason(@rules, by_id(result), @members[from].id, @members[to].id, most)
+
+  inked = @inked else panic("the ink is possible if there's a gap")
+  spans = @spans(@pencilled)
+  proof {
+    history.spans_are_added(inked.rules(), ids(@members), @rules, spans, by_id(@pencilled))
+    history.most_is_as_given(
+      with_spans(inked.rules(), spans),
+      ids(@members),
+      @all_rules(),
+      from,
+      to,
+      most,
+    )
   }
 
-  if gap.greatest is some(most) {
-    reasons.greatest = find_reasons(edit schedule, spans, from, to, most).map(at => @pencilled[at])
-  }
-
-  reasons
+  culprits = find_reason(inked, spans, from, to, most)
+  rules = culprits.map(culprit => @pencilled[culprit.at])
+  proof history.reason_is_as_given(
+    inked.rules(),
+    ids(@members),
+    @rules,
+    spans_of(culprits),
+    by_id(rules),
+    from,
+    to,
+    most,
+  )
+  rules
 }
 
 // Says why the network is impossible, or returns none if it's possible. If there are several
 // clashes, it gives one, so settling that may not be enough.
 pub fn Network.clash(self) -> Clash? {
+  claim terminates
+  claim (result is none) == @is_possible()
+  claim (result is some(:in_ink)) == not can_be_met(@rules)
+  claim if result is some(:in_pencil(faults, shortfall)) {
+    @has_in_order(blamed(faults)) and is_clash(@rules, by_id(blamed(faults))) and shortfall > 0
+  }
+
+  claim if result is some(:in_pencil(faults, shortfall)) {
+    every at, fault in faults {
+      falls_short(@rules, by_id(blamed(faults)), at, fault.limit, shortfall)
+    }
+  }
+
   if @is_possible() { return none }
 
   inked = @inked else return Clash.in_ink
   spans = @spans(@pencilled)
-  var schedule = inked.to_schedule()
-  culprits = find_culprits(edit schedule, [], spans)
+  proof {
+    rules_can_be_met(inked)
+    history.given_can_be_met(inked.rules(), ids(@members), @rules)
+    history.spans_are_added(inked.rules(), ids(@members), @rules, spans, by_id(@pencilled))
+    history.possible_is_as_given(with_spans(inked.rules(), spans), ids(@members), @all_rules())
+  }
+
+  (culprits, shortfall) = find_clash(inked, spans)
   faults = culprits.map(culprit => Fault { rule: @pencilled[culprit.at], limit: culprit.limit })
-  Clash.in_pencil(faults, clash.shortfall(schedule, spans, culprits))
+  spec named = by_id(blamed(faults))
+  prove are_named(spans_of(culprits), ids(@members), named)
+  proof history.clash_is_as_given(inked.rules(), ids(@members), @rules, spans_of(culprits), named)
+  prove every at, fault in faults { falls_short(@rules, named, at, fault.limit, shortfall) } by {
+    history.shortfall_is_as_given(
+      inked.rules(),
+      ids(@members),
+      @rules,
+      spans_of(culprits),
+      named,
+      at,
+      fault.limit,
+      shortfall,
+    )
+  }
+
+  Clash.in_pencil(faults, shortfall)
 }
 
 // Returns a network without the dead events, which are those that aren't in `held` and that no
@@ -325,8 +487,10 @@ pub fn Network.collect(
   claim fails == held.any(event => not (old self).has(event))
   claim if succeeds { result.is_possible() == (old self).is_possible() }
 
-  // A collected event's id is never given out again.
-  claim if succeeds { result.next_id == (old self).next_id }
+  // A collected event's id is never given out again, and nor is a rule's handle.
+  claim if succeeds {
+    result.next_id == (old self).next_id and result.next_handle == (old self).next_handle
+  }
 
   claim if succeeds { held.all(event => result.has(event)) }
   claim if succeeds {
@@ -363,7 +527,12 @@ pub fn Network.collect(
     is_held[@node(event)] = true
   }
 
-  for span in @spans(@pencilled) {
+  spec is_held_by_caller = is_held
+  spans = @spans(@pencilled)
+  for at, span in spans {
+    invariant numbering.keeps_held(is_held_by_caller, is_held)
+    invariant every done in spans[..at] { is_held[done.earlier] and is_held[done.later] }
+
     is_held[span.earlier] = true
     is_held[span.later] = true
   }
@@ -391,6 +560,11 @@ pub fn Network.collect(
   }
 
   var collected = Network { members: remaining, next_id, inked: smaller, next_handle, rules }
+  prove every at, rule in pencilled {
+    collected.members[new_number(is_kept, spans[at].earlier)] == rule.earlier
+      and collected.members[new_number(is_kept, spans[at].later)] == rule.later
+  }
+
   collected.set_pencilled(pencilled)
   prove every number, node in kept {
     before.find(collected.members[number]) == node
@@ -425,7 +599,11 @@ pub fn Network.events(self) -> [Event] { @members }
 
 // A pair of events has at most one constraint in each direction, however many rules you gave in ink
 // or in pencil. An impossible network counts none.
-pub fn Network.constraint_count(self) -> Size { @engine()?.edge_count() else 0 }
+pub fn Network.constraint_count(self) -> Size {
+  claim if @pencilled.is_empty() { result == @inked_count() }
+
+  @engine()?.edge_count() else 0
+}
 
 // Lists the constraints. It fails if they're impossible, since an empty list would look possible.
 pub fn Network.constraints(self) -> List<Constraint> fails Impossible {
@@ -469,15 +647,28 @@ fn Network.inked_count(self) -> Size { @inked?.edge_count() else 0 }
 
 // Replaces all of the pencilled rules, and starts again from the inked ones.
 fn Network.set_pencilled(edit self, take pencilled: List<PencilledRule>) {
-  @combined = if pencilled.is_empty() { none } else { combine(@inked, @spans(pencilled)) }
+  proved require are_oldest_first(pencilled), are_between(pencilled, @members)
+  proved require every rule in pencilled { rule.handle.id < @next_handle }
+  claim @pencilled == pencilled and @next_handle == old @next_handle and @has_same_ink(old self)
+
+  spans = @spans(pencilled)
+  @combined = if pencilled.is_empty() { none } else { combine(@inked, spans) }
+  proof if not pencilled.is_empty() {
+    spans_are_combined(@inked, @combined, @members, @rules, spans, by_id(pencilled))
+  }
+
   @pencilled = pencilled
 }
 
 fn Network.spans(self, pencilled: [PencilledRule]) -> List<Span> {
+  claim are_named(result, ids(@members), by_id(pencilled))
+
   pencilled.map(rule => @span(rule))
 }
 
 fn Network.span(self, rule: PencilledRule) -> Span {
+  claim is_named(result, ids(@members), rule.by_id())
+
   earlier = @find(rule.earlier) else panic("a pencilled rule's events are held")
   later = @find(rule.later) else panic("a pencilled rule's events are held")
   Span { earlier, later, least: rule.least, most: rule.most }
@@ -511,7 +702,29 @@ fn Network.constrain(edit self, edge: Edge) {
   }
 
   if edit @combined is some(engine) {
-    if not engine.constrain(edge) { @combined = none }
+    is_possible = engine.constrain(edge)
+    proof if (old @combined) is some(before) {
+      history.rule_is_added(
+        before.rules(),
+        engine.rules(),
+        ids(@members),
+        with_pencil(@rules, @pencilled),
+        edge,
+        rule,
+        is_possible,
+      )
+    }
+
+    if not is_possible { @combined = none }
+  }
+
+  proof if not @pencilled.is_empty() {
+    same_rules_mean_same(
+      @combined,
+      @members,
+      with_pencil(@rules, @pencilled) + [rule],
+      with_pencil(@rules + [rule], @pencilled),
+    )
   }
 
   @rules = proof_only(@rules + [rule])
@@ -572,10 +785,45 @@ spec fn means(engine: Engine?, members: [Event], rules: [Edge]) -> Bool {
   }
 }
 
+spec fn PencilledRule.by_id(self) -> Span {
+  Span { earlier: @earlier.id, later: @later.id, least: @least, most: @most }
+}
+
+spec fn by_id(rules: [PencilledRule]) -> [Span] { rules.map(rule => rule.by_id()) }
+
 spec fn with_pencil(inked: [Edge], pencilled: [PencilledRule]) -> [Edge] {
-  with_spans(inked, pencilled.map(rule => {
-    Span { earlier: rule.earlier.id, later: rule.later.id, least: rule.least, most: rule.most }
-  }))
+  with_spans(inked, by_id(pencilled))
+}
+
+// What a pencilled rule would be in ink.
+spec fn PencilledRule.edges(self) -> [Edge] {
+  (if @least is some(least) { [at_least_rule(@earlier, @later, least)] } else { [] })
+    + if @most is some(most) { [at_most_rule(@earlier, @later, most)] } else { [] }
+}
+
+spec fn are_ordered(least: Int?, most: Int?) -> Bool {
+  if least is some(low) and most is some(high) { low <= high }
+}
+
+spec fn are_oldest_first(rules: [PencilledRule]) -> Bool {
+  every i in 0..rules.size {
+    every j in 0..i { rules[j].handle.id < rules[i].handle.id }
+  }
+}
+
+spec fn are_between(rules: [PencilledRule], events: [Event]) -> Bool {
+  every rule in rules { events.has(rule.earlier) and events.has(rule.later) }
+}
+
+spec fn blamed(faults: [Fault]) -> [PencilledRule] { faults.map(fault => fault.rule) }
+
+spec fn Network.is_in_pencil(self, handle: RuleHandle) -> Bool {
+  any rule in @pencilled { rule.handle == handle }
+}
+
+// Whether these are some of the pencilled rules, oldest first.
+spec fn Network.has_in_order(self, rules: [PencilledRule]) -> Bool {
+  are_oldest_first(rules) and every rule in rules { @pencilled.has(rule) }
 }
 
 // The rules that were ever inked, and those that are in pencil now.
@@ -585,15 +833,19 @@ spec fn Network.all_rules(self) -> [Edge] { with_pencil(@rules, @pencilled) }
 spec fn Network.is_searched(self) -> Bool { @inked is some(engine) and not engine.is_laid_out() }
 
 spec fn Network.has_added(self, before: Network, rules: [Edge]) -> Bool {
-  @rules == before.rules + rules and @members == before.members and @next_id == before.next_id
+  @rules == before.rules + rules
+    and @members == before.members
+    and @next_id == before.next_id
+    and @has_same_pencil(before)
 }
 
-proof fn gap_is_kept(before: Network, after: Network, a: Event, b: Event) {
-  require after.rules == before.rules
-  claim if before.gap(a, b) returns was and after.gap(a, b) returns now { now == was }
+spec fn Network.has_same_ink(self, before: Network) -> Bool {
+  @rules == before.rules
+    and @members == before.members
+    and @next_id == before.next_id
+    and identical(@inked, before.inked)
+}
 
-  if before.gap(a, b) returns was and after.gap(a, b) returns now {
-    most_is_unique(before.rules, a.id, b.id, was.greatest, now.greatest)
-    most_is_unique(before.rules, b.id, a.id, was.most_back(), now.most_back())
-  }
+spec fn Network.has_same_pencil(self, before: Network) -> Bool {
+  @pencilled == before.pencilled and @next_handle == before.next_handle
 }

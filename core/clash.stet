@@ -5,99 +5,254 @@
 // edges to a graph of the inked rules and takes them out again, which costs far less than a copy of
 // the graph.
 
-import ./graph { Edge, Node, Weight }
-import ./pencil { Span, edges_of }
+part proofs/clash
+
+import ./engine { Engine }
+import ./graph { Edge, Graph, Node, Weight }
+import ./pencil { Span, edges_of, keeps_span, keeps_spans, with_spans }
+import ./rules { blend, can_be_met, is_most, keeps_all, rules_imply, rules_of }
 import ./schedule { Schedule }
+import ./timing { Bound, Timing, allows }
 
 // One of a pencilled rule's two limits.
 pub type Limit = least | most
 
-// A span's position in the list, and the limit of it that can't be kept.
-pub data Culprit { at: Size, limit: Limit }
+// A span, its position in the list, and the limit of it that can't be kept.
+pub data Culprit { span: Span, at: Size, limit: Limit }
 
-// Returns spans that contradict the schedule and the `assumed` edges, and that wouldn't if any were
-// left out. They're in order. There are none if the edges contradict the schedule by themselves.
-//
-// All of the spans together have to be a contradiction. The graph is left as it was.
-pub fn find_culprits(edit schedule: Schedule, assumed: [Edge], spans: [Span]) -> List<Culprit> {
-  narrow(edit schedule, assumed, spans, 0, spans.size)
+// Whether the spans contradict the rules, and wouldn't with any one of them left out.
+pub spec fn is_clash(rules: [Edge], spans: [Span]) -> Bool {
+  not can_be_met(with_spans(rules, spans))
+    and every at in 0..spans.size { can_be_met(with_spans(rules, spans.without(at))) }
 }
 
-// Returns the positions of spans that keep `to` within `most` of `from`, and that wouldn't if any
-// were left out. All of the spans together have to do so. The graph is left as it was.
-pub fn find_reasons(
-  edit schedule: Schedule,
+// Whether one span's limit is just that far beyond what the rules and the other spans allow.
+pub spec fn falls_short(
+  rules: [Edge],
+  spans: [Span],
+  at: Int,
+  limit: Limit,
+  shortfall: Int,
+) -> Bool {
+  0 <= at < spans.size
+    and is_beyond(with_spans(rules, spans.without(at)), spans[at], limit, shortfall)
+}
+
+pub spec fn is_beyond(rules: [Edge], span: Span, limit: Limit, shortfall: Int) -> Bool {
+  match limit {
+    :least =>
+      span.least is some(least) and is_most(rules, span.earlier, span.later, least - shortfall)
+    :most =>
+      span.most is some(most) and is_most(rules, span.later, span.earlier, -(most + shortfall))
+  }
+}
+
+// Whether the rules and the spans give that most, and wouldn't with any one span left out.
+pub spec fn is_reason(rules: [Edge], spans: [Span], from: Int, to: Int, most: Int?) -> Bool {
+  is_most(with_spans(rules, spans), from, to, most) and every at in 0..spans.size {
+    not is_most(with_spans(rules, spans.without(at)), from, to, most)
+  }
+}
+
+// Whether the culprits are some of the spans, in the same order.
+pub spec fn are_among(culprits: [Culprit], spans: [Span]) -> Bool {
+  (every culprit in culprits { spans.get(culprit.at) == culprit.span })
+    and every j in 0..culprits.size {
+      every i in 0..j { culprits[i].at < culprits[j].at }
+    }
+}
+
+pub spec fn spans_of(culprits: [Culprit]) -> [Span] { culprits.map(culprit => culprit.span) }
+
+// Returns the culprits of one clash, and how far any of their limits has to move to settle it.
+pub fn find_clash(inked: Engine, spans: [Span]) -> (List<Culprit>, Weight) {
+  proved require not can_be_met(with_spans(inked.rules(), spans))
+  claim are_among(result.0, spans) and is_clash(inked.rules(), spans_of(result.0)) and result.1 > 0
+  claim every at, culprit in result.0 {
+    falls_short(inked.rules(), spans_of(result.0), at, culprit.limit, result.1)
+  }
+
+  proof engine.rules_can_be_met(inked)
+  var schedule = inked.to_schedule()
+  culprits = narrow(edit schedule, [], spans, 0, spans.size, proof_only(inked.rules()))
+  proof culprits_clash(inked.rules(), culprits)
+
+  // The shortfall is the same for each culprit, so it's measured for the first.
+  others = culprits[1..].map(culprit => culprit.span)
+  prove others == spans_of(culprits).without(0)
+  prove can_be_met(with_spans(inked.rules(), others))
+  spec graph = schedule.graph
+  prove every timing: Timing { allows(graph, timing) == keeps_all(timing, inked.rules()) }
+  is_possible = add_all(edit schedule, edges_of(others))
+  prove is_possible
+  shortfall = excess(schedule, culprits[0], proof_only(with_spans(inked.rules(), others)))
+  prove shortfall > 0 and every at, culprit in culprits {
+    falls_short(inked.rules(), spans_of(culprits), at, culprit.limit, shortfall)
+  } by {
+    all_fall_short(inked.rules(), culprits, shortfall)
+  }
+
+  (culprits, shortfall)
+}
+
+// Returns how far a culprit's limit is beyond what a schedule allows.
+fn excess(schedule: Schedule, culprit: Culprit, _rules: ProofOnly<List<Edge>>) -> Weight {
+  proved require schedule.is_good()
+  proved require every timing: Timing {
+    keeps_all(timing, _rules) == allows(schedule.graph, timing)
+  }
+
+  claim is_beyond(_rules, culprit.span, culprit.limit, result)
+
+  Span { earlier, later, least, most } = culprit.span
+  (greatest, back) = schedule.round_trip(earlier, later)
+  match (culprit.limit, least, greatest, most, back) {
+    (:least, some(wanted), some(allowed), _, _) => wanted - allowed
+    (:most, _, _, some(wanted), some(allowed)) => -allowed - wanted
+    else => panic("the other culprits rule this one's limit out")
+  }
+}
+
+// Returns the spans that are the reason why `to` is no more than `most` after `from`.
+pub fn find_reason(
+  inked: Engine,
   spans: [Span],
   from: Node,
   to: Node,
-  most: Weight,
-) -> List<Size> {
-  // They're just the spans that clash with a rule that asks for more.
-  more = Edge { from: to, to: from, weight: -most - 1 }
-  find_culprits(edit schedule, [more], spans).map(culprit => culprit.at)
+  most: Weight?,
+) -> List<Culprit> {
+  proved require is_most(with_spans(inked.rules(), spans), from, to, most)
+  claim are_among(result, spans) and is_reason(inked.rules(), spans_of(result), from, to, most)
+
+  proof if spans.is_empty() or most is none {
+    no_reason_is_needed(inked.rules(), spans, from, to, most)
+  }
+
+  if spans.is_empty() { return [] }
+  limit = most else return []
+
+  // They're just those that clash with a rule that asks for more.
+  more = Edge { from: to, to: from, weight: -limit - 1 }
+  proof asking_for_more_clashes(inked.rules(), spans, from, to, limit, more)
+  var schedule = inked.to_schedule()
+  culprits = narrow(edit schedule, [more], spans, 0, spans.size, proof_only(inked.rules() + [more]))
+  proof culprits_are_reason(inked.rules(), spans, culprits, from, to, limit, more)
+  culprits
 }
 
-// Does the same as `find_culprits` for the spans from `first` up to `end`.
+// Given that the spans from `first` up to `end` contradict the schedule and the `assumed` edges,
+// returns some that still do, and that wouldn't if any were left out. There are none if the edges
+// contradict the schedule by themselves. The graph is left as it was.
 fn narrow(
   edit schedule: Schedule,
   assumed: [Edge],
   spans: [Span],
   first: Size,
   end: Size,
+  _rules: ProofOnly<List<Edge>>,
 ) -> List<Culprit> {
+  proved require schedule.is_good(), first < end <= spans.size
+  proved require every timing: Timing {
+    keeps_all(timing, _rules) == (allows(schedule.graph, timing) and keeps_all(timing, assumed))
+  }
+
+  proved require contradict(_rules, spans[first..end])
+  decreases end - first
   claim terminates
+  claim schedule.is_good() and is_same(schedule.graph, old schedule.graph)
+  claim every timing: Timing {
+    allows(schedule.graph, timing) == allows(old schedule.graph, timing)
+  }
+
+  claim are_among(result, spans) and every culprit in result { first <= culprit.at < end }
+  claim are_culprits(_rules, result)
 
   limits = assumed.map(edge => schedule.graph.weight(edge.from, edge.to))
   culprits: List<Culprit> = if not add_all(edit schedule, assumed) {
     []
-  } else if end - first <= 1 {
-    [Culprit { at: first, limit: broken_limit(schedule.times, spans[first]) }]
+  } else if end - first == 1 {
+    span = spans[first]
+    culprit = Culprit { span, at: first, limit: broken_limit(schedule.times, span) }
+    proof lone_span_is_culprit(_rules, culprit, Timing { times: schedule.times })
+    [culprit]
   } else {
     middle = first + (end - first) / 2
+    all_older = spans[first..middle]
+    proof halves_contradict(_rules, spans, first, middle, end)
 
     // allow(deep-input): each call has half as many spans.
-    newer = narrow(edit schedule, edges_of(spans[first..middle]), spans, middle, end)
-    older = narrow(edit schedule, edges_of(spans_of(newer, spans)), spans, first, middle)
+    newer = narrow(
+      edit schedule,
+      edges_of(all_older),
+      spans,
+      middle,
+      end,
+      proof_only(with_spans(_rules, all_older)),
+    )
+    needed = newer.map(culprit => culprit.span)
+    proof older_half_contradicts(_rules, all_older, newer)
+    older = narrow(
+      edit schedule,
+      edges_of(needed),
+      spans,
+      first,
+      middle,
+      proof_only(with_spans(_rules, needed)),
+    )
+    proof halves_are_culprits(_rules, spans, first, middle, older, newer)
     older + newer
   }
 
   // Times that keep to the tighter graph keep to this one too.
-  for at, edge in assumed { schedule.graph.set_limit(edge.from, edge.to, limits[at]) }
+  prove allows(old schedule.graph, Timing { times: schedule.times })
+  restore(edit schedule.graph, assumed, limits, proof_only(old schedule.graph))
   culprits
+}
+
+// Gives each edge's pair of nodes the limit that it had before.
+fn restore(edit graph: Graph, edges: [Edge], limits: [Weight?], _before: ProofOnly<Graph>) {
+  proved require limits.size == edges.size, differs_only_at(graph, _before, edges)
+  proved require every at, edge in edges { limits[at] == _before.limit(edge.from, edge.to) }
+  claim is_same(graph, _before)
+    and every timing: Timing { allows(graph, timing) == allows(_before, timing) }
+
+  for at, edge in edges {
+    invariant differs_only_at(graph, _before, edges[at..])
+
+    graph.set_limit(edge.from, edge.to, limits[at])
+  }
 }
 
 // Returns false, with only some of the edges added, if they contradict the schedule.
 fn add_all(edit schedule: Schedule, edges: [Edge]) -> Bool {
-  for edge in edges {
+  proved require schedule.is_good()
+  claim schedule.is_good() and differs_only_at(schedule.graph, old schedule.graph, edges)
+  claim every timing: Timing {
+    if allows(schedule.graph, timing) { allows(old schedule.graph, timing) }
+  }
+
+  claim every timing: Timing {
+    (result and allows(schedule.graph, timing))
+      == (allows(old schedule.graph, timing) and keeps_all(timing, edges))
+  }
+
+  for at, edge in edges {
+    invariant schedule.is_good() and differs_only_at(schedule.graph, old schedule.graph, edges)
+    invariant every timing: Timing {
+      allows(schedule.graph, timing)
+        == (allows(old schedule.graph, timing) and keeps_all(timing, edges[..at]))
+    }
+
     if not schedule.constrain(edge) { return false }
   }
 
   true
 }
 
-fn spans_of(culprits: [Culprit], spans: [Span]) -> List<Span> {
-  culprits.map(culprit => spans[culprit.at])
-}
-
 // The limit that the times don't keep to, given that there is one.
 fn broken_limit(times: [Weight], span: Span) -> Limit {
+  claim keeps_span(Timing { times }, span) or breaks(Timing { times }, span, result)
+
   gap = times[span.later] - times[span.earlier]
   if span.least is some(least) and gap < least { :least } else { :most }
-}
-
-// Returns how far a culprit's limit has to move for them all to be kept. It's the same for each.
-pub fn shortfall(take schedule: Schedule, spans: [Span], culprits: [Culprit]) -> Weight {
-  var others = take schedule
-
-  // They need the first to clash.
-  _ = add_all(edit others, edges_of(spans_of(culprits[1..], spans)))
-
-  Span { earlier, later, least, most } = spans[culprits[0].at]
-  (greatest, back) = others.round_trip(earlier, later)
-  if least is some(wanted) and greatest is some(allowed) and wanted > allowed {
-    return wanted - allowed
-  }
-
-  if most is some(wanted) and back is some(allowed) { return -allowed - wanted }
-  panic("the other culprits rule out one of this one's limits")
 }

@@ -2,8 +2,10 @@
 // events that have been collected. A given rule names events by their ids, and `ids` has each
 // node's id.
 
+import ./clash { Limit, falls_short, is_clash, is_reason }
 import ./graph { Edge, Node }
 import ./numbering { brings_back, is_collected, is_renumbered, lists_kept, spread_out }
+import ./pencil { Span, keeps_span, keeps_spans, with_spans }
 import ./rules { can_be_met, is_most, keeps_all, picked, rules_imply }
 import ./timing { Bound, Timing }
 
@@ -151,5 +153,172 @@ pub proof fn nodes_are_collected(
         }
       }
     }
+  }
+}
+
+// Only the timings that rules allow matter, and not how they're listed.
+pub proof fn rules_are_reworded(
+  rules: [Edge],
+  new_rules: [Edge],
+  ids: [Node],
+  given: [Edge],
+  new_given: [Edge],
+) {
+  require stand_for(rules, ids, given)
+  require every timing: Timing { keeps_all(timing, new_rules) == keeps_all(timing, rules) }
+  require every timing: Timing { keeps_all(timing, new_given) == keeps_all(timing, given) }
+  claim stand_for(new_rules, ids, new_given)
+}
+
+pub proof fn possible_is_as_given(rules: [Edge], ids: [Node], given: [Edge]) {
+  require stand_for(rules, ids, given)
+  claim can_be_met(rules) == can_be_met(given)
+
+  prove every timing: Timing {
+    if keeps_all(timing, given) {
+      agree(timing, picked(timing, ids), ids) and keeps_all(picked(timing, ids), rules)
+    }
+  }
+}
+
+pub proof fn most_is_as_given(
+  rules: [Edge],
+  ids: [Node],
+  given: [Edge],
+  from: Node,
+  to: Node,
+  gap: Int?,
+) {
+  require stand_for(rules, ids, given), from < ids.size, to < ids.size
+  claim is_most(rules, from, to, gap) == is_most(given, ids[from], ids[to], gap)
+
+  prove every timing: Timing {
+    if keeps_all(timing, given) {
+      agree(timing, picked(timing, ids), ids) and keeps_all(picked(timing, ids), rules)
+    }
+  }
+
+  prove every bound: Bound {
+    rules_imply(rules, from, to, bound.most) == rules_imply(given, ids[from], ids[to], bound.most)
+  }
+}
+
+// Whether `named` is the same span, with ids for its nodes.
+pub spec fn is_named(span: Span, ids: [Node], named: Span) -> Bool {
+  ids.get(span.earlier) == named.earlier
+    and ids.get(span.later) == named.later
+    and span.least == named.least
+    and span.most == named.most
+}
+
+pub spec fn are_named(spans: [Span], ids: [Node], named: [Span]) -> Bool {
+  spans.size == named.size and every at in 0..spans.size { is_named(spans[at], ids, named[at]) }
+}
+
+pub proof fn spans_are_added(
+  rules: [Edge],
+  ids: [Node],
+  given: [Edge],
+  spans: [Span],
+  named: [Span],
+) {
+  require stand_for(rules, ids, given), are_named(spans, ids, named)
+  claim stand_for(with_spans(rules, spans), ids, with_spans(given, named))
+
+  prove every timing: Timing {
+    every own: Timing {
+      if agree(timing, own, ids) { keeps_spans(timing, named) == keeps_spans(own, spans) }
+    }
+  } by {
+    prove every at in 0..spans.size { keeps_span(timing, named[at]) == keeps_span(own, spans[at]) }
+  }
+}
+
+proof fn span_is_left_out(
+  rules: [Edge],
+  ids: [Node],
+  given: [Edge],
+  spans: [Span],
+  named: [Span],
+  at: Int,
+) {
+  require stand_for(rules, ids, given), are_named(spans, ids, named), 0 <= at < spans.size
+  claim stand_for(with_spans(rules, spans.without(at)), ids, with_spans(given, named.without(at)))
+
+  spans_are_added(rules, ids, given, spans.without(at), named.without(at))
+}
+
+pub proof fn clash_is_as_given(
+  rules: [Edge],
+  ids: [Node],
+  given: [Edge],
+  spans: [Span],
+  named: [Span],
+) {
+  require stand_for(rules, ids, given), are_named(spans, ids, named), is_clash(rules, spans)
+  claim is_clash(given, named)
+
+  spans_are_added(rules, ids, given, spans, named)
+  possible_is_as_given(with_spans(rules, spans), ids, with_spans(given, named))
+  prove every at in 0..spans.size { can_be_met(with_spans(given, named.without(at))) } by {
+    span_is_left_out(rules, ids, given, spans, named, at)
+    possible_is_as_given(
+      with_spans(rules, spans.without(at)),
+      ids,
+      with_spans(given, named.without(at)),
+    )
+  }
+}
+
+pub proof fn shortfall_is_as_given(
+  rules: [Edge],
+  ids: [Node],
+  given: [Edge],
+  spans: [Span],
+  named: [Span],
+  at: Int,
+  limit: Limit,
+  shortfall: Int,
+) {
+  require stand_for(rules, ids, given), are_named(spans, ids, named)
+  require falls_short(rules, spans, at, limit, shortfall)
+  claim falls_short(given, named, at, limit, shortfall)
+
+  span_is_left_out(rules, ids, given, spans, named, at)
+  (others, named_others) =
+    (with_spans(rules, spans.without(at)), with_spans(given, named.without(at)))
+  Span { earlier, later, least, most } = spans[at]
+  most_is_as_given(others, ids, named_others, earlier, later, (least else 0) - shortfall)
+  most_is_as_given(others, ids, named_others, later, earlier, -((most else 0) + shortfall))
+}
+
+pub proof fn reason_is_as_given(
+  rules: [Edge],
+  ids: [Node],
+  given: [Edge],
+  spans: [Span],
+  named: [Span],
+  from: Node,
+  to: Node,
+  most: Int?,
+) {
+  require stand_for(rules, ids, given), are_named(spans, ids, named), from < ids.size, to < ids.size
+  require is_reason(rules, spans, from, to, most)
+  claim is_reason(given, named, ids[from], ids[to], most)
+
+  spans_are_added(rules, ids, given, spans, named)
+  most_is_as_given(with_spans(rules, spans), ids, with_spans(given, named), from, to, most)
+  prove every at in 0..spans.size {
+    not is_most(with_spans(given, named.without(at)), ids[from], ids[to], most)
+  } by {
+    span_is_left_out(rules, ids, given, spans, named, at)
+    most_is_as_given(
+      with_spans(rules, spans.without(at)),
+      ids,
+      with_spans(given, named.without(at)),
+      from,
+      to,
+      most,
+    )
   }
 }

@@ -34,15 +34,29 @@ pub spec fn with_spans(rules: [Edge], spans: [Span]) -> [Edge] {
     keeps_all(timing, result) == (keeps_all(timing, rules) and keeps_spans(timing, spans))
   }
 
+  claim if spans.is_empty() { result == rules }
+
   last = spans.last() else return rules
-  with_spans(rules, spans[..spans.size - 1]) + edges_of([last])
+  Span { earlier, later, .. } = last
+  var all = with_spans(rules, spans[..spans.size - 1])
+  if last.least is some(least) {
+    all = all + [Edge { from: later, to: earlier, weight: -least }]
+  }
+
+  if last.most is some(most) {
+    all = all + [Edge { from: earlier, to: later, weight: most }]
+  }
+
+  all
 }
 
 pub fn edges_of(spans: [Span]) -> List<Edge> {
   claim every timing: Timing { keeps_all(timing, result) == keeps_spans(timing, spans) }
 
   var edges = List<Edge>()
-  for span in spans {
+  for at, span in spans {
+    invariant every timing: Timing { keeps_all(timing, edges) == keeps_spans(timing, spans[..at]) }
+
     Span { earlier, later, .. } = span
     if span.least is some(least) {
       edges.push(Edge { from: later, to: earlier, weight: -i128(least) })
@@ -54,12 +68,41 @@ pub fn edges_of(spans: [Span]) -> List<Edge> {
   edges
 }
 
+pub spec fn is_combined(before: Engine?, after: Engine?, spans: [Span]) -> Bool {
+  first = before else return after is none
+  (if after is some(engine) { engine.node_count() == first.node_count() })
+    and every timing: Timing {
+      (after is some(engine) and keeps_all(timing, engine.rules()))
+        == (keeps_all(timing, first.rules()) and keeps_spans(timing, spans))
+    }
+}
+
 // Adds the spans to an engine. As in a network, none stands for rules that contradict each other.
 pub fn combine(take rules: Engine?, spans: [Span]) -> Engine? {
+  claim is_combined(rules, result, spans)
+
   var engine = try take rules
-  for edge in edges_of(spans) {
+  spec first = engine
+  edges = edges_of(spans)
+  for at, edge in edges {
+    invariant engine.node_count() == first.node_count()
+    invariant every timing: Timing {
+      keeps_all(timing, engine.rules())
+        == (keeps_all(timing, first.rules()) and keeps_all(timing, edges[..at]))
+    }
+
     if not engine.constrain(edge) { return none }
   }
 
   engine
+}
+
+pub proof fn spans_spare_node(rules: [Edge], spans: [Span], node: Node) {
+  require every rule in rules { rule.from != node and rule.to != node }
+  require every span in spans { span.earlier != node and span.later != node }
+  decreases spans.size
+  claim every rule in with_spans(rules, spans) { rule.from != node and rule.to != node }
+
+  if spans.size > 0 { spans_spare_node(rules, spans[..spans.size - 1], node) }
+  unfold with_spans(rules, spans)
 }

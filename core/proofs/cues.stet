@@ -1,0 +1,108 @@
+// Why a network's engines go on meaning what its rules do.
+
+part of cues
+
+proof fn gap_is_kept(before: Network, after: Network, a: Event, b: Event) {
+  require after.rules == before.rules, after.pencilled == before.pencilled
+  claim if before.gap(a, b) returns was and after.gap(a, b) returns now { now == was }
+
+  if before.gap(a, b) returns was and after.gap(a, b) returns now {
+    most_is_unique(before.all_rules(), a.id, b.id, was.greatest, now.greatest)
+    most_is_unique(before.all_rules(), b.id, a.id, was.most_back(), now.most_back())
+  }
+}
+
+proof fn same_rules_mean_same(engine: Engine?, members: [Event], rules: [Edge], same: [Edge]) {
+  require means(engine, members, rules)
+  require every timing: Timing { keeps_all(timing, same) == keeps_all(timing, rules) }
+  claim means(engine, members, same)
+
+  if engine is some(possible) {
+    history.rules_are_reworded(possible.rules(), possible.rules(), ids(members), rules, same)
+  }
+}
+
+proof fn spans_are_combined(
+  before: Engine?,
+  after: Engine?,
+  members: [Event],
+  rules: [Edge],
+  spans: [Span],
+  named: [Span],
+) {
+  require means(before, members, rules), are_named(spans, ids(members), named)
+  require pencil.is_combined(before, after, spans)
+  claim means(after, members, with_spans(rules, named))
+
+  first = before else return
+  (all, given) = (with_spans(first.rules(), spans), with_spans(rules, named))
+  history.spans_are_added(first.rules(), ids(members), rules, spans, named)
+  if after is some(engine) {
+    history.rules_are_reworded(all, engine.rules(), ids(members), given, given)
+  } else {
+    history.possible_is_as_given(all, ids(members), given)
+  }
+}
+
+proof fn rule_is_pencilled(
+  before: Engine?,
+  after: Engine?,
+  members: [Event],
+  inked: [Edge],
+  pencilled: [PencilledRule],
+  rule: PencilledRule,
+  span: Span,
+) {
+  require means(before, members, with_pencil(inked, pencilled))
+  require is_named(span, ids(members), rule.by_id()), pencil.is_combined(before, after, [span])
+  claim means(after, members, with_pencil(inked, pencilled + [rule]))
+
+  so_far = with_pencil(inked, pencilled)
+  spans_are_combined(before, after, members, so_far, [span], [rule.by_id()])
+  prove by_id(pencilled + [rule]) == by_id(pencilled) + [rule.by_id()]
+  same_rules_mean_same(
+    after,
+    members,
+    with_spans(so_far, [rule.by_id()]),
+    with_pencil(inked, pencilled + [rule]),
+  )
+}
+
+// Inking a rule changes nothing that the rules allow, whether or not it's still in pencil too.
+proof fn rule_is_inked(inked: [Edge], pencilled: [PencilledRule], at: Size) {
+  require at < pencilled.size
+
+  spec more = inked + pencilled[at].edges()
+  claim every timing: Timing {
+    keeps_all(timing, with_pencil(more, pencilled.without(at)))
+        == keeps_all(timing, with_pencil(more, pencilled))
+      and keeps_all(timing, with_pencil(more, pencilled))
+        == keeps_all(timing, with_pencil(inked, pencilled))
+  }
+
+  (all, rest) = (by_id(pencilled), by_id(pencilled.without(at)))
+  prove every timing: Timing {
+    keeps_all(timing, more) == (keeps_all(timing, inked) and keeps_span(timing, all[at]))
+  }
+
+  prove every i in 0..rest.size {
+    rest[i] == all[if i < at { i } else { i + 1 }]
+  }
+
+  prove every i in 0..all.size {
+    i == at or all[i] == rest[if i < at { i } else { i - 1 }]
+  }
+}
+
+proof fn pencil_spares_event(
+  inked: [Edge],
+  pencilled: [PencilledRule],
+  members: [Event],
+  id: Node,
+) {
+  require are_between(pencilled, members), every event in members { event.id < id }
+  require every rule in inked { rule.from < id and rule.to < id }
+  claim every rule in with_pencil(inked, pencilled) { rule.from != id and rule.to != id }
+
+  pencil.spans_spare_node(inked, by_id(pencilled), id)
+}
