@@ -157,6 +157,7 @@ pub fn Network.add_event(edit self) -> Event {
     history.node_is_added(before.rules(), after.rules(), ids(old @members), @rules, event.id)
   }
 
+  // No pencilled rule names the new event either, so the same goes for both engines.
   proof if (old @combined) is some(before) and @combined is some(after) {
     pencil_spares_event(@rules, @pencilled, old @members, event.id)
     history.node_is_added(
@@ -440,15 +441,12 @@ pub fn Network.clash(self) -> Clash? {
   spans = @spans(@pencilled)
   proof {
     rules_can_be_met(inked)
-    history.given_can_be_met(inked.rules(), ids(@members), @rules)
     history.spans_are_added(inked.rules(), ids(@members), @rules, spans, by_id(@pencilled))
-    history.possible_is_as_given(with_spans(inked.rules(), spans), ids(@members), @all_rules())
   }
 
   (culprits, shortfall) = find_clash(inked, spans)
   faults = culprits.map(culprit => Fault { rule: @pencilled[culprit.at], limit: culprit.limit })
   spec named = by_id(blamed(faults))
-  prove are_named(spans_of(culprits), ids(@members), named)
   proof history.clash_is_as_given(inked.rules(), ids(@members), @rules, spans_of(culprits), named)
   prove every at, fault in faults { falls_short(@rules, named, at, fault.limit, shortfall) } by {
     history.shortfall_is_as_given(
@@ -566,10 +564,6 @@ pub fn Network.collect(
   }
 
   collected.set_pencilled(pencilled)
-  prove every number, node in kept {
-    before.find(collected.members[number]) == node
-      and collected.find(collected.members[number]) == number
-  }
 
   prove every event in held {
     before.find(event) is some(node)

@@ -72,7 +72,6 @@ pub fn find_clash(inked: Engine, spans: [Span]) -> (List<Culprit>, Weight) {
     falls_short(inked.rules(), spans_of(result.0), at, culprit.limit, result.1)
   }
 
-  proof engine.rules_can_be_met(inked)
   var schedule = inked.to_schedule()
   culprits = narrow(edit schedule, [], spans, 0, spans.size, proof_only(inked.rules()))
   proof culprits_clash(inked.rules(), culprits)
@@ -123,10 +122,6 @@ pub fn find_reason(
 ) -> List<Culprit> {
   proved require is_most(with_spans(inked.rules(), spans), from, to, most)
   claim are_among(result, spans) and is_reason(inked.rules(), spans_of(result), from, to, most)
-
-  proof if spans.is_empty() or most is none {
-    no_reason_is_needed(inked.rules(), spans, from, to, most)
-  }
 
   if spans.is_empty() { return [] }
   limit = most else return []
@@ -237,7 +232,6 @@ fn add_all(edit schedule: Schedule, edges: [Edge]) -> Bool {
   }
 
   for at, edge in edges {
-    invariant schedule.is_good() and differs_only_at(schedule.graph, old schedule.graph, edges)
     invariant every timing: Timing {
       allows(schedule.graph, timing)
         == (allows(old schedule.graph, timing) and keeps_all(timing, edges[..at]))

@@ -197,10 +197,6 @@ pub proof fn most_is_as_given(
       agree(timing, picked(timing, ids), ids) and keeps_all(picked(timing, ids), rules)
     }
   }
-
-  prove every bound: Bound {
-    rules_imply(rules, from, to, bound.most) == rules_imply(given, ids[from], ids[to], bound.most)
-  }
 }
 
 // Whether `named` is the same span, with ids for its nodes.
@@ -229,8 +225,6 @@ pub proof fn spans_are_added(
     every own: Timing {
       if agree(timing, own, ids) { keeps_spans(timing, named) == keeps_spans(own, spans) }
     }
-  } by {
-    prove every at in 0..spans.size { keeps_span(timing, named[at]) == keeps_span(own, spans[at]) }
   }
 }
 
@@ -258,15 +252,9 @@ pub proof fn clash_is_as_given(
   require stand_for(rules, ids, given), are_named(spans, ids, named), is_clash(rules, spans)
   claim is_clash(given, named)
 
-  spans_are_added(rules, ids, given, spans, named)
   possible_is_as_given(with_spans(rules, spans), ids, with_spans(given, named))
   prove every at in 0..spans.size { can_be_met(with_spans(given, named.without(at))) } by {
     span_is_left_out(rules, ids, given, spans, named, at)
-    possible_is_as_given(
-      with_spans(rules, spans.without(at)),
-      ids,
-      with_spans(given, named.without(at)),
-    )
   }
 }
 

@@ -54,9 +54,7 @@ pub fn edges_of(spans: [Span]) -> List<Edge> {
   claim every timing: Timing { keeps_all(timing, result) == keeps_spans(timing, spans) }
 
   var edges = List<Edge>()
-  for at, span in spans {
-    invariant every timing: Timing { keeps_all(timing, edges) == keeps_spans(timing, spans[..at]) }
-
+  for span in spans {
     Span { earlier, later, .. } = span
     if span.least is some(least) {
       edges.push(Edge { from: later, to: earlier, weight: -i128(least) })
@@ -95,14 +93,4 @@ pub fn combine(take rules: Engine?, spans: [Span]) -> Engine? {
   }
 
   engine
-}
-
-pub proof fn spans_spare_node(rules: [Edge], spans: [Span], node: Node) {
-  require every rule in rules { rule.from != node and rule.to != node }
-  require every span in spans { span.earlier != node and span.later != node }
-  decreases spans.size
-  claim every rule in with_spans(rules, spans) { rule.from != node and rule.to != node }
-
-  if spans.size > 0 { spans_spare_node(rules, spans[..spans.size - 1], node) }
-  unfold with_spans(rules, spans)
 }

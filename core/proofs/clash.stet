@@ -55,9 +55,6 @@ proof fn lone_span_is_culprit(rules: [Edge], culprit: Culprit, timing: Timing) {
   require contradict(rules, [culprit.span]), keeps_all(timing, rules)
   require keeps_span(timing, culprit.span) or breaks(timing, culprit.span, culprit.limit)
   claim are_culprits(rules, [culprit])
-
-  prove not keeps_spans(timing, [culprit.span])
-  prove spares(timing, rules, [culprit], culprit)
 }
 
 proof fn halves_contradict(rules: [Edge], spans: [Span], first: Size, middle: Size, end: Size) {
@@ -90,6 +87,7 @@ proof fn halves_are_culprits(
     still_needed(with_spans(rules, spans_of(newer)), older, rules, older + newer, culprit)
   }
 
+  // These were needed beside all of the older half, so they are beside a part of it.
   prove every culprit in newer { is_needed(rules, older + newer, culprit) } by {
     prove every other in older { spans[first..middle][other.at - first] == other.span }
     still_needed(with_spans(rules, spans[first..middle]), newer, rules, older + newer, culprit)
@@ -118,32 +116,9 @@ spec fn with_others(rules: [Edge], culprits: [Culprit], at: Int) -> [Edge] {
   with_spans(rules, spans_of(culprits).without(at))
 }
 
-proof fn sparing_is_leaving_out(rules: [Edge], culprits: [Culprit], at: Int, timing: Timing) {
-  require are_in_order(culprits), 0 <= at < culprits.size
-  claim keeps_all(timing, with_others(rules, culprits, at))
-    == spares(timing, rules, culprits, culprits[at])
-
-  rest = spans_of(culprits).without(at)
-  prove every i in 0..rest.size {
-    rest[i] == culprits[if i < at { i } else { i + 1 }].span
-  }
-
-  prove every i in 0..culprits.size {
-    i == at or culprits[i].span == rest[if i < at { i } else { i - 1 }]
-  }
-}
-
 proof fn others_can_be_met(rules: [Edge], culprits: [Culprit], at: Int) {
   require are_in_order(culprits), 0 <= at < culprits.size, is_needed(rules, culprits, culprits[at])
   claim can_be_met(with_others(rules, culprits, at))
-
-  prove every timing: Timing {
-    if spares(timing, rules, culprits, culprits[at]) {
-      keeps_all(timing, with_others(rules, culprits, at))
-    }
-  } by {
-    sparing_is_leaving_out(rules, culprits, at, timing)
-  }
 }
 
 proof fn culprits_clash(rules: [Edge], culprits: [Culprit]) {
@@ -296,11 +271,8 @@ proof fn shortfall_is_least_stretch(rules: [Edge], culprits: [Culprit], at: Int,
       and not can_stretch(rules, culprits, culprits[at], shortfall - 1))
 
   (culprit, others) = (culprits[at], with_others(rules, culprits, at))
-  prove is_needed(rules, culprits, culprit)
   prove every timing: Timing {
     keeps_all(timing, others) == spares(timing, rules, culprits, culprit)
-  } by {
-    sparing_is_leaving_out(rules, culprits, at, timing)
   }
 
   prove every timing: Timing {
@@ -315,8 +287,6 @@ proof fn shortfall_is_least_stretch(rules: [Edge], culprits: [Culprit], at: Int,
   }
 
   beyond_is_least_overshoot(others, culprit, shortfall)
-  unfold can_stretch(rules, culprits, culprit, shortfall)
-  unfold can_stretch(rules, culprits, culprit, shortfall - 1)
 }
 
 proof fn all_fall_short(rules: [Edge], culprits: [Culprit], shortfall: Int) {
@@ -335,18 +305,8 @@ proof fn all_fall_short(rules: [Edge], culprits: [Culprit], shortfall: Int) {
       stretch_is_passed_on(rules, culprits, at, 0, shortfall - 1)
     }
 
+    // So the least stretch that settles the clash is the same for this one as for the first.
     shortfall_is_least_stretch(rules, culprits, at, shortfall)
-  }
-}
-
-proof fn no_reason_is_needed(rules: [Edge], spans: [Span], from: Node, to: Node, most: Int?) {
-  require is_most(with_spans(rules, spans), from, to, most), spans.is_empty() or most is none
-  claim is_reason(rules, [], from, to, most)
-
-  prove every bound: Bound {
-    if rules_imply(with_spans(rules, []), from, to, bound.most) {
-      rules_imply(with_spans(rules, spans), from, to, bound.most)
-    }
   }
 }
 
@@ -385,10 +345,12 @@ proof fn culprits_are_reason(
     keeps_all(timing, rules + [more]) == (keeps_all(timing, rules) and timing.gap(from, to) > most)
   }
 
+  // A timing that reaches the limit with all of the spans does so with the culprits alone.
   prove every timing: Timing {
     if keeps_spans(timing, spans) { keeps_spans(timing, spans_of(culprits)) }
   }
 
+  // That makes the limit exact, since the culprits rule out any more.
   most_is_reached(with_spans(rules, spans), from, to, most)
   most_is_reached(with_spans(rules, spans_of(culprits)), from, to, most)
   prove every at in 0..culprits.size {

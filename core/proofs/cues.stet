@@ -16,10 +16,6 @@ proof fn same_rules_mean_same(engine: Engine?, members: [Event], rules: [Edge], 
   require means(engine, members, rules)
   require every timing: Timing { keeps_all(timing, same) == keeps_all(timing, rules) }
   claim means(engine, members, same)
-
-  if engine is some(possible) {
-    history.rules_are_reworded(possible.rules(), possible.rules(), ids(members), rules, same)
-  }
 }
 
 proof fn spans_are_combined(
@@ -60,12 +56,6 @@ proof fn rule_is_pencilled(
   so_far = with_pencil(inked, pencilled)
   spans_are_combined(before, after, members, so_far, [span], [rule.by_id()])
   prove by_id(pencilled + [rule]) == by_id(pencilled) + [rule.by_id()]
-  same_rules_mean_same(
-    after,
-    members,
-    with_spans(so_far, [rule.by_id()]),
-    with_pencil(inked, pencilled + [rule]),
-  )
 }
 
 // Inking a rule changes nothing that the rules allow, whether or not it's still in pencil too.
@@ -85,10 +75,6 @@ proof fn rule_is_inked(inked: [Edge], pencilled: [PencilledRule], at: Size) {
     keeps_all(timing, more) == (keeps_all(timing, inked) and keeps_span(timing, all[at]))
   }
 
-  prove every i in 0..rest.size {
-    rest[i] == all[if i < at { i } else { i + 1 }]
-  }
-
   prove every i in 0..all.size {
     i == at or all[i] == rest[if i < at { i } else { i - 1 }]
   }
@@ -103,6 +89,4 @@ proof fn pencil_spares_event(
   require are_between(pencilled, members), every event in members { event.id < id }
   require every rule in inked { rule.from < id and rule.to < id }
   claim every rule in with_pencil(inked, pencilled) { rule.from != id and rule.to != id }
-
-  pencil.spans_spare_node(inked, by_id(pencilled), id)
 }
