@@ -652,6 +652,7 @@ fn Network.set_pencilled(edit self, take pencilled: List<PencilledRule>) {
   }
 
   @pencilled = pencilled
+  @pencilled.shrink_to_fit()  // It may have had room for many rules that have since been inked.
 }
 
 fn Network.spans(self, pencilled: [PencilledRule]) -> List<Span> {
