@@ -1,7 +1,8 @@
 # cues
 A Stet package that keeps events and the timing rules between them, such as "at least four seconds
 after", and collects the events that you no longer hold. Every limit that passed through a collected
-event is kept, so the network gets smaller and its answers stay the same.
+event is kept, so the network gets smaller and its answers stay the same. A rule that may have to
+be revised can be given in pencil.
 
 Add it with `stet add PATH/TO/cues opera/cues`.
 
@@ -31,20 +32,62 @@ Times are Ints, in any unit that you choose. demo/main.stet plans a week of rehe
 |-|-|
 | `add_event()` | Adds an event, and returns its handle. |
 | `at_least(a, b, n)`, `at_most(a, b, n)`, `between(a, b, least, most)` | Limits how long after `a` event `b` is. The limits are inclusive, and may be negative. |
+| `pencil(a, b, least = none, most = none)` | Gives a rule in pencil, and returns its handle. The rules above are in ink. |
+| `change(rule, least, most)`, `erase(rule)`, `ink(rule)` | Replaces both limits of a pencilled rule, takes it back, or makes it permanent. |
+| `pencilled_rules()` | Lists the pencilled rules, oldest first, with their handles, events and limits. |
 | `is_possible()` | Says, in constant time, whether any schedule keeps to all the rules. |
 | `gap(a, b)` | Returns the least and greatest time from `a` to `b`. An end with no limit is none. |
+| `clash()`, `reasons(a, b)` | Say which pencilled rules make the plan impossible, or set each end of a gap. |
 | `collect(held, max_growth = 0, search_limit = 1000)` | Returns the smaller network. The events that remain keep their handles. |
 | `has(event)`, `events()`, `constraints()`, `constraint_count()` | Show what the network has now. |
 
 A call that names a collected event fails with `UnknownEvent`, and `has` is false for it. In an
-impossible network, `gap` and `constraints` fail with `Impossible`. Rules can't be taken back, so try
-a doubtful one on a copy of the network. Use an event only with the network that made it, or with
-what that network was collected into: a handle from another network isn't detected. So don't use an
-event that you added to a copy with the original, which gives the same id to its own next event.
+impossible network, `gap`, `reasons` and `constraints` fail with `Impossible`, and `constraint_count`
+is 0. Use an event or a rule's handle only with the network that made it, or with what that network
+was collected into: a handle from another network isn't detected. So don't use one that you got from
+a copy with the original, which gives the same id to its own next event or rule.
+
+## Rules in pencil
+An inked rule can't be taken back, so give a doubtful one in pencil. It counts in every answer, and
+once it's changed or erased, every gap is as if it had never been given, whatever was collected since.
+
+```stet
+import opera/cues
+
+fn main() {
+  var plan = cues.Network.new()
+  blackout = plan.add_event()
+  lights_up = plan.add_event()
+  plan.between(blackout, lights_up, 24, 40)
+  hurry = plan.pencil(blackout, lights_up, most: 23)
+
+  if plan.clash() is some(:in_pencil(faults, shortfall)) {
+    Console.print("{faults[0].limit} is short by {shortfall}")  // most is short by 1
+  }
+
+  plan.change(hurry, least: none, most: 26)
+  Console.print("{plan.reasons(blackout, lights_up).greatest[0].handle == hurry}")  // true
+  plan.erase(hurry)
+}
+```
+
+- **`clash()`** is none if the plan is possible, and `:in_ink` if the inked rules are impossible by
+  themselves. Otherwise it's `:in_pencil(faults, shortfall)`. Each fault has a rule, and the limit of
+  it that's at fault: `:least` or `:most`. Those rules are impossible together with the ink, and none
+  can be left out. Lowering any one such least, or raising any one such most, by the shortfall settles
+  that clash. There may be another behind it.
+- **`reasons(a, b)`** has a list of rules for the `least` gap, and one for the `greatest`. Each gives
+  that very limit together with the ink, and none of its rules can be left out. It's empty if ink
+  alone gives the limit, or the end has none.
+
+Both name rules oldest first. A pencilled least above its most fails with `LeastAboveMost`, and the
+handle of a rule that was erased or inked fails with `UnknownRule`. A refused call changes nothing.
 
 ## What a collection removes
-An event that isn't in `held` is dead. It's removed by joining each constraint that comes into it
-with each that leaves it, and constraints that others imply are discarded.
+An event is dead unless it's in `held`, or a pencilled rule names it. It's removed by joining each
+constraint that comes into it with each that leaves it, and constraints that others imply are
+discarded. Pencilled rules are all kept, and the constraints in this section are the inked ones alone.
+`constraints` and `constraint_count` take in both kinds, with the tightest for each pair and direction.
 
 - **`max_growth`** is how many constraints one removal may add, beyond those that go with it. A dead
   event that would add more stays until a later collection can remove it. With 0 the network never
@@ -80,6 +123,19 @@ The tables are used once a network has some hundreds of events in scenes, for as
 
 A network that outgrows the tables pays once to go back, which can take some tens of milliseconds.
 
+**Pencil.** While any rule is in pencil, the network keeps a second copy of its constraints, with
+the pencilled ones added. So it takes about twice the memory, and an inked rule is added twice. A
+change, an erasure or a collection makes that copy again, which takes about as long as giving all the
+pencilled rules did. bench/pencil.stet plans the same season with 200 rules in pencil. These are the
+slowest calls in `stet build bench/pencil.stet -o tmp/pencil && tmp/pencil 1000`:
+
+| `pencil` | `change` or `erase` | `clash` or `reasons`, naming up to 200 rules | `collect` | `gap` |
+|-:|-:|-:|-:|-:|
+| 1 ms | 10 to 50 ms | 15 ms | 10 ms | 10 µs |
+
+It's slower where each pencilled rule moves a long chain. With 5,000 of them along 10,000 events, a
+change takes 0.7 s and an explanation up to 3 s. With 200 along a million, those are 4 s and 15 s.
+
 **Other shapes.** These are from `stet build bench/main.stet -o tmp/bench && tmp/bench 5000`, with
 5,000 events in each network. Adding all of a network's rules took 1 to 3 ms.
 
@@ -104,24 +160,31 @@ takes 24 s at 100,000. These are slower:
 ## What's proved, and what's tested
 Proved, for calls that return. It holds from the tables and from the graph alike, and whenever a
 network changes between the two, even part of the way through a collection.
-- `is_possible` is true exactly when some schedule keeps to every rule that the network was ever
-  given. That includes the rules about events that have been collected.
+- `is_possible` is true exactly when some schedule keeps to every rule that was ever inked, and to
+  those that are in pencil now. That includes the rules about events that have been collected.
 - `gap` is exactly the range that those rules allow. Nothing is rounded, and an end is none only if
   nothing limits it.
 - So a collection changes neither `is_possible` nor the gap between any two events that remain.
 - What `constraints` lists allows the network's events just the times that those rules do.
-- A collection keeps every held event, and brings none back. A new event never gets the id of an
-  earlier one, even one that was collected.
-- A rule or a collection is refused exactly when `has` is false for an event that it names, and a
-  refused rule changes nothing.
-- Removing one dead event adds no more than `max_growth` constraints. For dead events that go
+- A collection keeps every held event, and every pencilled rule with its events. It brings no event
+  back. A new event never gets the id of an earlier one, even one that was collected.
+- Pencilling, changing, erasing and inking each do just that to their one rule, and leave the others
+  as they were, in order. The handle of a rule that was erased or inked never comes back.
+- An inked rule or a collection is refused exactly when `has` is false for an event that it names. So
+  is a pencilled rule, and also when its least is above its most. A change is refused exactly for such
+  limits or for a handle that isn't in pencil, and an erasure or an inking for such a handle. A
+  refused rule, change, erasure or inking changes nothing.
+- Clashes and reasons are all that "Rules in pencil" says above: each is true, names rules that are
+  in pencil, oldest first, and none that it could do without. The limits at fault and the shortfall
+  are exact. `reasons` is refused just when `gap` is.
+- Removing one dead event adds no more than `max_growth` inked constraints. For dead events that go
   together, that's checked on every call, by counting before anything is changed.
-- A network that isn't answered from tables grows by no more than `max_growth` for each event that a
-  collection removes. From tables, that total is only tested, and so is that `max_growth` reaches each
-  removal unchanged.
+- A network that isn't answered from tables gains no more than `max_growth` inked constraints for each
+  event that a collection removes. From tables, that total is only tested, and so is that
+  `max_growth` reaches each removal unchanged.
 
-It's also proved that adding a rule, asking for a gap and collecting all come to an end, though not
-how long they take.
+It's also proved that giving or revising a rule, asking for a gap, a clash or reasons, and collecting
+all come to an end, though not how long they take.
 
 Tested, on generated networks in both forms, against a plain table of all gaps that never forgets an
 event:
@@ -131,15 +194,23 @@ event:
   would add too much. **That a collection removes anything at all is only tested.**
 - `constraints` lists each pair at most once in each direction, and `constraint_count` is how many
   it lists. The proofs about `max_growth` rely on that count.
+- Through drawn runs of pencilling, revising and collecting, gaps, clashes and reasons agree with
+  that table. A collection leaves the same events, and as many inked constraints, as in a network that
+  was given only the ink and holds the pencilled rules' events.
 - On days of several hundred events in scenes, a sample of gaps agrees with a plain list of the
   rules, also when a rule or a collection outgrows the tables.
 - Planning a chain from its start, within one long window, takes work in proportion to its rules.
 - A whole season's gaps are the same as before there were tables (test/season.sh).
+- After a season with 200 rules in pencil, erasing them leaves every gap between cues as it is in
+  that season without them (test/pencil.sh).
 - On networks of 3,000 events, a sample of gaps is the same before and after (test/sizes.sh).
 
+That memory doesn't grow with the rules that were collected or erased was only measured by hand.
+
 **That no call panics is only tested.** Most indexes and sums are checked at run time, so `stet add`
-tells you of 4 calls of `panic` and about 170 guards. It also lists 6 loops, whose ends take
+tells you of 8 calls of `panic` and about 190 guards. It also lists 6 loops, whose ends take
 `stet prove` to show. A number that's too large for the tables sends the network back to its graph,
 where limits are added up in 128 bits. So a gap is exact even when it doesn't fit in an Int.
 
-The claims are in cues.stet. core/rules.stet defines their words, and core/proofs/ has the proofs.
+The claims are in cues.stet. core/rules.stet, core/pencil.stet and core/clash.stet define their words,
+and core/proofs/ has the proofs.
