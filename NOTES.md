@@ -1,35 +1,46 @@
 # Notes
 
 ## Open questions
-- **What is the count of constraints while pencilled rules make the plan impossible?** It's taken to
-  be 0, and the list is refused, as in any impossible plan. The inked constraints are still kept, and
-  count again once the plan is possible. The other reading counts them all along.
+- **Should `clear_stale` erase a stale rule that a gap between held events depends on?** Say that X
+  is pencilled at least 3 after A, B is inked at least 2 after X, and only A and B are held. Erasing
+  that rule loses "B is at least 5 after A". Erasing another could make an impossible plan possible.
+  The ticket says to erase every stale rule, but doesn't lift rules 1 and 2, which are SPEC.md's. So
+  such a rule stays in pencil, with its events, and the rest are cleared. If many stale rules are like
+  that, they still pile up until they're erased or inked. To clear them too, rules 1 and 2 have to give.
 
 ## Rules that must always hold
-1. The least and greatest gap between two events that I hold is exactly the same after a collection.
-2. A collection leaves an impossible schedule impossible, and a possible one possible. Only erasing
-   or changing a pencilled rule makes one possible again, and never if the inked rules contradict
-   each other by themselves.
-3. An event that I hold, or that a pencilled rule names, is never removed, and a removed one is never
-   mistaken for another.
+1. The least and greatest gap between two events that I hold is exactly the same after a collection,
+   even one that clears stale pencil.
+2. Any collection leaves an impossible schedule impossible, and a possible one possible. Only my
+   erasing or changing a pencilled rule makes one possible again, and never if the inked rules
+   contradict each other by themselves.
+3. An event that I hold, or that a rule still in pencil names, is never removed, and a removed one is
+   never mistaken for another.
 4. No removal adds more inked constraints than I allow. The dead event stays instead.
 5. Collecting really cleans up: dead events that can go do go, and so do redundant constraints. Both
-   go by the inked rules alone, and every pencilled rule is kept.
+   go by the inked rules alone. Every pencilled rule is kept, unless I ask to clear stale pencil.
 6. Every gap, and whether the plan is possible, is exactly what the inked rules and the present
    pencilled ones imply, whatever was changed, erased or collected before. Nothing is rounded, however
    large the numbers are.
 7. A clash or a reason is true, and names no rule that it could do without.
-8. The handle of a rule that was erased or inked is refused, and never comes to mean another rule.
-   A refused call changes nothing.
-9. Memory doesn't grow with the rules that were collected or erased.
+8. The handle of a rule that was erased, inked or cleared is refused, and never comes to mean another
+   rule. A refused call changes nothing.
+9. Memory doesn't grow with the rules that were collected, erased or cleared.
+10. A pencilled rule whose two events I hold is never cleared. It keeps its handle, its limits and
+    its place. Any other is stale, and is cleared when I ask, unless rule 1 or 2 needs it.
 
 ## Other rules
 - A rule that contradicts the others is accepted, and makes the network impossible. So does a
   `between` whose least is more than its most, though such a rule is refused in pencil.
 - A network whose inked rules are impossible keeps no constraints, so collecting it removes every
   dead event. Its pencilled rules can still be given, listed, changed, erased and inked.
-- A pencilled rule may have no limit at all, and still holds its events. A change replaces both
-  limits.
+- While pencilled rules make the plan impossible, the count of constraints is 0 and their list is
+  refused. The inked ones are still kept, and count again once the plan is possible.
+- A pencilled rule may have no limit at all, and still holds its events until it's cleared. A change
+  replaces both limits.
+- Where either of two stale rules would keep a gap or a clash, the older one stays.
+- An impossible plan has no gaps to keep, so clearing leaves only the stale rules of one clash, and
+  none if the other rules clash without them.
 - A call that could be refused for its event or handle, and for its limits too, is refused for the
   event or handle.
 - The allowance is net growth for each removal: the constraints that it would add, less those that
