@@ -205,7 +205,7 @@ fn narrow(
 }
 
 // Gives each edge's pair of nodes the limit that it had before.
-fn restore(edit graph: Graph, edges: [Edge], limits: [Weight?], _before: ProofOnly<Graph>) {
+pub fn restore(edit graph: Graph, edges: [Edge], limits: [Weight?], _before: ProofOnly<Graph>) {
   proved require limits.size == edges.size, differs_only_at(graph, _before, edges)
   proved require every at, edge in edges { limits[at] == _before.limit(edge.from, edge.to) }
   claim is_same(graph, _before)
@@ -219,7 +219,7 @@ fn restore(edit graph: Graph, edges: [Edge], limits: [Weight?], _before: ProofOn
 }
 
 // Returns false, with only some of the edges added, if they contradict the schedule.
-fn add_all(edit schedule: Schedule, edges: [Edge]) -> Bool {
+pub fn add_all(edit schedule: Schedule, edges: [Edge]) -> Bool {
   proved require schedule.is_good()
   claim schedule.is_good() and differs_only_at(schedule.graph, old schedule.graph, edges)
   claim every timing: Timing {
