@@ -15,6 +15,7 @@ import ./core/history { are_named, can_be_completed, is_named, stand_for }
 import ./core/numbering { kept_nodes, lists_kept, new_number }
 import ./core/pencil { Span, combine, is_backward, keeps_span, keeps_spans, with_spans }
 import ./core/rules { can_be_met, is_most, keeps_all, most_is_unique, picked }
+import ./core/stale
 import ./core/timing { Timing }
 
 // Enough to be exact in a small network. It limits each search, and not how many there are.
@@ -61,7 +62,7 @@ pub type Limit = clash.Limit
 // The event isn't in this network, most likely because it was collected.
 pub data UnknownEvent { event: Event }
 
-// The rule isn't in pencil, most likely because it was erased or inked.
+// The rule isn't in pencil, most likely because it was erased, inked or cleared.
 pub data UnknownRule { handle: RuleHandle }
 
 // A pencilled rule's least is more than its most.
@@ -209,7 +210,8 @@ pub fn Network.between(edit self, earlier: Event, later: Event, least: Int, most
 }
 
 // Adds the rule that `later` is from `least` to `most` after `earlier`, in pencil. It's accepted
-// even if it contradicts the others. A collection keeps it, and holds its two events.
+// even if it contradicts the others. A collection keeps it, and holds its two events, unless it's
+// asked to clear stale pencil.
 pub fn Network.pencil(
   edit self,
   earlier: Event,
@@ -466,7 +468,8 @@ pub fn Network.clash(self) -> Clash? {
 
 // Returns a network without the dead events, which are those that aren't in `held` and that no
 // pencilled rule names. The events that remain keep their handles, and the gaps between them are
-// exactly what they were. Pencilled rules are kept, and play no part in what follows.
+// exactly what they were. Pencilled rules are kept, and play no part in the allowance or the
+// search.
 //
 // `max_growth` is how many constraints one removal may add, beyond those that go with it. A dead
 // event that would add more stays, and the next collection tries it again. Dead events that are
@@ -475,11 +478,16 @@ pub fn Network.clash(self) -> Clash? {
 // Constraints that others imply are discarded, and don't count as growth. `search_limit` is how
 // many constraints may be looked at to show that one is redundant. Reaching it never makes an
 // answer wrong, but may leave the network larger than it could be.
+//
+// `clear_stale` first erases the pencilled rules that name an event that isn't in `held`. It spares
+// those that it takes to keep each gap between held events, or to keep the network impossible. A
+// gap to an event that stays without being held may then widen.
 pub fn Network.collect(
   take self,
   held: [Event],
   max_growth: Size = 0,
   search_limit: Size = default_search_limit,
+  clear_stale: Bool = false,
 ) -> Network fails UnknownEvent {
   claim terminates
   claim fails == held.any(event => not (old self).has(event))
@@ -496,17 +504,19 @@ pub fn Network.collect(
   }
 
   // The rules are the same, and `gap` and `is_possible` answer for those.
-  claim if succeeds {
-    result.rules == old @rules and result.pencilled == old @pencilled
-  }
+  claim if succeeds { result.rules == old @rules }
+  claim if succeeds and not clear_stale { result.pencilled == old @pencilled }
 
+  // Clearing only takes rules away, and none whose events are both held.
+  claim if succeeds { (old self).has_in_order(result.pencilled) }
   claim if succeeds {
-    every a in result.members {
-      every b in result.members {
-        if (old self).gap(a, b) returns was and result.gap(a, b) returns now { now == was }
-      }
+    every rule in old @pencilled {
+      if held.has(rule.earlier) and held.has(rule.later) { result.pencilled.has(rule) }
     }
   }
+
+  claim if succeeds { result.has_same_gaps(old self, held) }
+  claim if succeeds and not clear_stale { result.has_same_gaps(old self, result.members) }
 
   claim if succeeds and (old self).is_searched() {
     result.inked_count() - (old self).inked_count()
@@ -524,6 +534,8 @@ pub fn Network.collect(
 
     is_held[@node(event)] = true
   }
+
+  if clear_stale { @clear_stale(is_held) }
 
   spec is_held_by_caller = is_held
   spans = @spans(@pencilled)
@@ -638,6 +650,11 @@ fn Network.engine(self) -> read Engine? {
 }
 
 fn Network.inked_count(self) -> Size { @inked?.edge_count() else 0 }
+
+fn Network.clear_stale(edit self, is_held: [Bool]) {
+  stays = stale.survivors(@inked, @spans(@pencilled), is_held)
+  @set_pencilled(kept_nodes(stays).map(at => @pencilled[at]))
+}
 
 // Replaces all of the pencilled rules, and starts again from the inked ones.
 fn Network.set_pencilled(edit self, take pencilled: List<PencilledRule>) {
@@ -839,6 +856,14 @@ spec fn Network.has_same_ink(self, before: Network) -> Bool {
     and @members == before.members
     and @next_id == before.next_id
     and identical(@inked, before.inked)
+}
+
+spec fn Network.has_same_gaps(self, before: Network, events: [Event]) -> Bool {
+  every a in events {
+    every b in events {
+      if before.gap(a, b) returns was and @gap(a, b) returns now { now == was }
+    }
+  }
 }
 
 spec fn Network.has_same_pencil(self, before: Network) -> Bool {

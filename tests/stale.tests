@@ -1,0 +1,140 @@
+// Examples of clearing stale pencil, written as a user of the package would.
+
+import cues { Event, Gap, Network, RuleHandle, UnknownEvent, UnknownRule }
+
+fn Network.add_events(edit self, count: Size) -> List<Event> {
+  var events = List<Event>()
+  for _ in 0..count { events.push(@add_event()) }
+  events
+}
+
+fn Network.handles(self) -> List<RuleHandle> { @pencilled_rules().map(rule => rule.handle) }
+
+test "a stale rule goes with its event, but only when that's asked for" {
+  var plan = Network.new()
+  [a, b, x] = plan.add_events(3) else panic("three were added")
+  plan.between(a, b, 10, 20)
+  p = plan.pencil(a, x, least: 3)
+  q = plan.pencil(a, b, most: 15)
+
+  kept = plan.collect([a, b])
+  expect kept.has(x) and kept.handles() == [p, q]
+  expect kept.gap(a, x) == Gap { least: 3, greatest: none }
+
+  plan = plan.collect([a, b], clear_stale: true)
+  expect not plan.has(x) and plan.handles() == [q]
+  expect plan.gap(a, b) == Gap { least: 10, greatest: 15 }
+  expect plan.erase(p) fails UnknownRule { handle: p }
+  expect plan.pencil(a, b, least: 11) != p
+  expect plan.erase(p) fails UnknownRule { handle: p }
+  expect plan.change(p, 1, 2) fails UnknownRule { handle: p }
+  expect plan.ink(p) fails UnknownRule { handle: p }
+}
+
+test "the ink that passed through a cleared rule's event is kept" {
+  var plan = Network.new()
+  [a, x, b] = plan.add_events(3) else panic("three were added")
+  plan.between(a, x, 5, 6)
+  plan.between(x, b, 5, 6)
+  _ = plan.pencil(a, x, 0, 9)
+  plan = plan.collect([a, b], clear_stale: true)
+  expect plan.handles().is_empty() and not plan.has(x)
+  expect plan.gap(a, b) == Gap { least: 10, greatest: 12 } and plan.constraint_count() == 2
+}
+
+test "one pencilled rule doesn't hold an event for another, and the rest keep their order" {
+  var plan = Network.new()
+  [a, b, x, y] = plan.add_events(4) else panic("four were added")
+  _ = plan.pencil(x, y, least: 1)
+  q = plan.pencil(a, b, least: 2)
+  _ = plan.pencil(a, y)
+  s = plan.pencil(a, b, most: 8)
+  plan = plan.collect([a, b], clear_stale: true)
+  expect plan.events() == [a, b] and plan.handles() == [q, s]
+
+  plan.change(q, 4, none)
+  expect plan.gap(a, b) == Gap { least: 4, greatest: 8 }
+}
+
+test "a stale rule is cleared whether or not the allowance lets its event go" {
+  var plan = Network.new()
+  e = plan.add_events(6)
+  hub = plan.add_event()
+  for early in e[..3] { plan.at_most(early, hub, 1) }
+  for late in e[3..] { plan.at_most(hub, late, 1) }
+  _ = plan.pencil(e[0], hub, most: 5)
+  max_growth: Size = each(2, 3)
+  plan = plan.collect(e, max_growth, clear_stale: true)
+  expect plan.handles().is_empty() and plan.has(hub) == (max_growth == 2)
+}
+
+test "a stale rule is cleared from an impossible plan, whose clash stays" {
+  var plan = Network.new()
+  [a, b, x] = plan.add_events(3) else panic("three were added")
+  plan.at_least(a, b, 10)
+  p = plan.pencil(a, b, most: 7)
+  _ = plan.pencil(b, x, least: 1)
+  plan = plan.collect([a, b], clear_stale: true)
+  expect not plan.has(x) and plan.handles() == [p]
+  expect plan.clash() is some(:in_pencil(faults, 3))
+    and faults.map(fault => (fault.rule.handle, fault.limit.name)) == [(p, "most")]
+}
+
+test "a refused collection clears nothing" {
+  var plan = Network.new()
+  [a, x, d] = plan.add_events(3) else panic("three were added")
+  plan = plan.collect([a, x])
+  expect not plan.has(d)
+  p = plan.pencil(a, x, least: 1)
+  expect plan.collect([a, d], clear_stale: true) fails UnknownEvent { event: d }
+  expect plan.handles() == [p]
+}
+
+test "a stale rule stays for as long as a gap between held events rests on it" {
+  var plan = Network.new()
+  [a, x, b, y] = plan.add_events(4) else panic("four were added")
+  plan.at_least(x, b, 2)
+  p = plan.pencil(a, x, least: 3)
+  _ = plan.pencil(x, y, least: 1)
+  plan = plan.collect([a, b], clear_stale: true)
+  expect plan.events() == [a, x, b] and plan.handles() == [p]
+  expect plan.gap(a, b) == Gap { least: 5, greatest: none }
+
+  var erased = copy plan
+  erased.erase(p)
+  expect erased.gap(a, b) == Gap { least: none, greatest: none }
+
+  plan.at_least(a, b, 5)
+  plan = plan.collect([a, b], clear_stale: true)
+  expect plan.events() == [a, b] and plan.handles().is_empty()
+}
+
+test "a stale rule stays if the plan would be possible without it" {
+  var plan = Network.new()
+  [a, x, y] = plan.add_events(3) else panic("three were added")
+  plan.at_least(a, x, 10)
+  _ = plan.pencil(a, y, least: 1)
+  q = plan.pencil(a, x, most: 7)
+  held = [a][..each(0, 1)].list()
+  plan = plan.collect(held, clear_stale: true)
+  expect not plan.is_possible() and plan.events() == [a, x] and plan.handles() == [q]
+
+  plan.at_most(a, x, 9)
+  plan = plan.collect(held, clear_stale: true)
+  expect not plan.is_possible() and plan.events() == held and plan.handles().is_empty()
+}
+
+test "a stale rule that tightens only a dead event's gaps is cleared, even if that event stays" {
+  var plan = Network.new()
+  e = plan.add_events(8)
+  hub = plan.add_event()
+  for early in e[..4] { plan.at_most(early, hub, 1) }
+  for late in e[4..] {
+    plan.at_most(hub, late, 1)
+    plan.at_most(e[0], late, 1)
+  }
+
+  _ = plan.pencil(e[0], hub, most: 0)
+  plan = plan.collect(e, clear_stale: true)
+  expect plan.handles().is_empty() and plan.gap(e[0], hub).greatest == 1
+}
