@@ -572,28 +572,52 @@ fn Revision.revise(edit self) {
   @spent.push(@pencilled.remove(at).handle)
 }
 
+// All that a collection has to keep: none if the plan is impossible, and otherwise these gaps.
+fn Model.gaps_between(self, held: [Event]) -> List<i128?>? {
+  if not @is_possible { return none }
+  held.flat_map(a => held.map(b => @most(a.id, b.id)))
+}
+
+// Erases each stale rule in turn, newest first, unless the held events would notice.
+fn Revision.clear_stale(edit self, held: [Event]) {
+  gaps = @model.with_pencilled(@pencilled).gaps_between(held)
+  for at in reverse 0..@pencilled.size {
+    rule = @pencilled[at]
+    if held.has(rule.earlier) and held.has(rule.later) { continue }
+
+    others = @pencilled.filter(other => other != rule)
+    if @model.with_pencilled(others).gaps_between(held) == gaps {
+      @spent.push(@pencilled.remove(at).handle)
+    }
+  }
+}
+
 // What's left of the ink has to be just what would be left if nothing had been pencilled.
-fn Revision.collect(edit self) {
+fn Revision.collect(edit self, clear_stale: Bool) {
   held = @rng.sample(@plan.events(), @rng.between(1, @plan.events().size))
+  if clear_stale { @clear_stale(held) }
   named = @pencilled.flat_map(rule => [rule.earlier, rule.later])
   max_growth = @rng.below(3)
-  @plan = @plan.collect(held, max_growth)
+  @plan = @plan.collect(held, max_growth, clear_stale: clear_stale)
   @in_ink = @in_ink.collect(held + named, max_growth)
   expect @plan.events() == @in_ink.events() and @plan.inked_count() == @in_ink.constraint_count()
 }
 
+fn Revision.lay_out(edit self) {
+  hub_count = @rng.between(0, @plan.events().size)
+  @plan.lay_out(hub_count)
+  @in_ink.lay_out(hub_count)
+}
+
 fn Revision.take_step(edit self) {
-  match @rng.below(20) {
+  match @rng.below(21) {
     0..=2 => @add_event()
     3..=7 => @add_rule(is_inked: true)
     8..=13 => @add_rule(is_inked: false)
     14..=17 => @revise()
-    18 => @collect()
-    else => {
-      hub_count = @rng.between(0, @plan.events().size)
-      @plan.lay_out(hub_count)
-      @in_ink.lay_out(hub_count)
-    }
+    18 => @collect(clear_stale: false)
+    19 => @collect(clear_stale: true)
+    else => @lay_out()
   }
 }
 
@@ -667,6 +691,24 @@ test "whatever is pencilled, revised and collected, the answers are the model's"
   for _ in 0..6 { run.add_event() }
   for _ in 0..50 {
     run.take_step()
+    run.check()
+  }
+}
+
+// These rules are mostly in pencil, so many of the stale ones matter, or would but for another.
+test "clearing erases just the stale rules that the held events can do without" (seed: u64) {
+  var run = Revision { rng: random.new(seed), tick: each(1, 1 << 24, Int.max_value() / 9) }
+  misfit_share = each(0.0, 0.1)
+  for _ in 0..2 {
+    for _ in 0..5 { run.add_event() }
+    if run.rng.chance(0.5) { run.lay_out() }
+    for _ in 0..run.rng.below(16) {
+      (earlier, later) = (run.draw_event(), run.draw_event())
+      (least, most) = run.draw_limits(earlier, later, misfit_share)
+      run.give(earlier, later, least, most, is_inked: run.rng.below(3) == 0)
+    }
+
+    run.collect(clear_stale: true)
     run.check()
   }
 }
