@@ -489,6 +489,7 @@ pub fn Network.collect(
   search_limit: Size = default_search_limit,
   clear_stale: Bool = false,
 ) -> Network fails UnknownEvent {
+  decreases Int(clear_stale)
   claim terminates
   claim fails == held.any(event => not (old self).has(event))
   claim if succeeds { result.is_possible() == (old self).is_possible() }
@@ -528,15 +529,13 @@ pub fn Network.collect(
       <= max_growth * ((old self).events().size - result.events().size)
   }
 
-  var is_held = List.filled(@members.size, false)
-  for at, event in held {
-    invariant every done in held[..at] { @find(done) is some(node) and is_held[node] }
-
-    is_held[@node(event)] = true
+  // Stale rules are judged in a collected copy, which has the same gaps and is quicker to search.
+  if clear_stale and not @pencilled.is_empty() {
+    trial = (copy self).collect(held, 0, search_limit)
+    @set_pencilled(trial.without_stale(held, search_limit))
   }
 
-  if clear_stale { @clear_stale(is_held) }
-
+  var is_held = @mark(held)
   spec is_held_by_caller = is_held
   spans = @spans(@pencilled)
   for at, span in spans {
@@ -651,9 +650,22 @@ fn Network.engine(self) -> read Engine? {
 
 fn Network.inked_count(self) -> Size { @inked?.edge_count() else 0 }
 
-fn Network.clear_stale(edit self, is_held: [Bool]) {
-  stays = stale.survivors(@inked, @spans(@pencilled), is_held)
-  @set_pencilled(kept_nodes(stays).map(at => @pencilled[at]))
+// Returns whether each node is one of these events.
+fn Network.mark(self, events: [Event]) -> List<Bool> {
+  var is_marked = List.filled(@members.size, false)
+  for at, event in events {
+    invariant every done in events[..at] { @find(done) is some(node) and is_marked[node] }
+
+    is_marked[@node(event)] = true
+  }
+
+  is_marked
+}
+
+// Returns the pencilled rules that are left once stale pencil is cleared.
+fn Network.without_stale(self, held: [Event], search_limit: Size) -> List<PencilledRule> {
+  stays = stale.survivors(@inked, @spans(@pencilled), @mark(held), search_limit)
+  kept_nodes(stays).map(at => @pencilled[at])
 }
 
 // Replaces all of the pencilled rules, and starts again from the inked ones.

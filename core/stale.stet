@@ -6,42 +6,59 @@
 import ./clash { add_all, find_clash, restore }
 import ./collector
 import ./engine { Engine }
-import ./graph { Edge }
+import ./graph { Edge, Graph }
 import ./numbering { kept_nodes }
 import ./pencil { Span, combine, edges_of }
+import ./regions
 import ./schedule { Schedule }
 
-// How hard to look for redundant joins. It changes no answer, since they'd only be more goals.
-const join_search_limit = 1000
-
-// Returns whether each of the spans stays.
-pub fn survivors(inked: Engine?, spans: [Span], is_held: [Bool]) -> List<Bool> {
+// Returns whether each of the spans stays. `search_limit` only changes how long that takes.
+pub fn survivors(inked: Engine?, spans: [Span], is_held: [Bool], search_limit: Size) -> List<Bool> {
   var stays = spans.map(span => is_held[span.earlier] and is_held[span.later])
   stale = kept_nodes(stays.map(is_fresh => not is_fresh))
   if stale.is_empty() { return stays }
 
   // If the other rules are impossible by themselves, nothing rests on a stale one.
   others = combine(inked, kept_nodes(stays).map(at => spans[at])) else return stays
-  for at in find_needed(others, stale.map(at => spans[at]), is_held) { stays[stale[at]] = true }
+  needed = find_needed(others, stale.map(at => spans[at]), is_held, search_limit)
+  for at in needed { stays[stale[at]] = true }
   stays
 }
 
 // Returns the positions of enough stale spans to allow the held nodes no new times. None of them
 // can be left out, and where there's a choice they're the older ones.
-fn find_needed(others: Engine, stale: [Span], is_held: [Bool]) -> List<Size> {
+fn find_needed(others: Engine, stale: [Span], is_held: [Bool], search_limit: Size) -> List<Size> {
   var schedule = others.to_schedule()
+  tighter = not_implied(edit schedule, edges_of(stale))
+  if tighter.is_empty() { return [] }
+
   var whole = copy schedule
-  if not add_all(edit whole, edges_of(stale)) {
+  if not add_all(edit whole, tighter) {
     return find_clash(others, stale).0.map(culprit => culprit.at)
   }
 
-  goals = limits_between(whole, is_held)
+  // With the dead nodes joined away, the edges that are left say just what has to be kept.
+  is_spared = spare_untouched(whole.graph, is_held, tighter)
+  goals = limits_between(whole, is_spared, search_limit)
   narrow(edit schedule, [], goals, stale, 0, stale.size)
 }
 
+// Marks the held nodes, and each connected group of dead ones that none of the edges touches. Such
+// a group has only the edges that it had before, and joining it away could take a great many more.
+fn spare_untouched(graph: Graph, is_held: [Bool], edges: [Edge]) -> List<Bool> {
+  touched = Set.of(edges.flat_map(edge => [edge.from, edge.to]))
+  var is_spared = is_held.list()
+  for group in regions.connected(graph, is_held.map(held => not held)) {
+    if group.any(node => touched.has(node)) { continue }
+    for node in group { is_spared[node] = true }
+  }
+
+  is_spared
+}
+
 // Returns edges between held nodes that say all that a schedule does about those.
-fn limits_between(take schedule: Schedule, is_held: [Bool]) -> List<Edge> {
-  (smaller, is_kept) = collector.collect(schedule, is_held, Size.largest(), join_search_limit)
+fn limits_between(take schedule: Schedule, is_held: [Bool], search_limit: Size) -> List<Edge> {
+  (smaller, is_kept) = collector.collect(schedule, is_held, Size.largest(), search_limit)
   nodes = kept_nodes(is_kept)
   smaller.graph.edges().map(edge => Edge { ..edge, from: nodes[edge.from], to: nodes[edge.to] })
 }

@@ -4,7 +4,7 @@ import ./graph { Node }
 fn survivors_among(inked: [Span], pencilled: [Span]) -> List<Bool> {
   var engine = Engine.new()
   for _ in 0..4 { engine.add_node() }
-  survivors(combine(engine, inked), pencilled, [true, true, false, false])
+  survivors(combine(engine, inked), pencilled, [true, true, false, false], each(0, 1000))
 }
 
 fn at_least(earlier: Node, later: Node, least: Int) -> Span {

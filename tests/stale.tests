@@ -138,3 +138,17 @@ test "a stale rule that tightens only a dead event's gaps is cleared, even if th
   plan = plan.collect(e, clear_stale: true)
   expect plan.handles().is_empty() and plan.gap(e[0], hub).greatest == 1
 }
+
+// Joining this hub away would take 25 million constraints.
+test "a costly dead event isn't joined away to judge stale rules that don't tighten it" {
+  var plan = Network.new()
+  e = plan.add_events(10_000)
+  [hub, x] = plan.add_events(2) else panic("two were added")
+  for early in e[..5000] { plan.at_most(early, hub, 1) }
+  for late in e[5000..] { plan.at_most(hub, late, 1) }
+  plan.at_least(x, e[1], 2)
+  _ = plan.pencil(e[0], hub, most: 5)
+  q = plan.pencil(e[0], x, least: 3)
+  plan = plan.collect(e, search_limit: 0, clear_stale: true)
+  expect plan.handles() == [q] and plan.has(hub)
+}
