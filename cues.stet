@@ -14,9 +14,9 @@ import ./core/graph { Edge, Node, Weight }
 import ./core/history { are_named, can_be_completed, is_named, stand_for }
 import ./core/numbering { kept_nodes, lists_kept, new_number }
 import ./core/pencil { Span, combine, is_backward, keeps_span, keeps_spans, with_spans }
-import ./core/rules { can_be_met, is_most, keeps_all, most_is_unique, picked }
-import ./core/stale
-import ./core/timing { Timing }
+import ./core/rules { can_be_met, is_most, keeps_all, most_is_unique, picked, rules_imply }
+import ./core/stale { are_enough, keeps_chosen }
+import ./core/timing { Bound, Timing }
 
 // Enough to be exact in a small network. It limits each search, and not how many there are.
 pub const default_search_limit = 1000
@@ -509,11 +509,8 @@ pub fn Network.collect(
   claim if succeeds and not clear_stale { result.pencilled == old @pencilled }
 
   // Clearing only takes rules away, and none whose events are both held.
-  claim if succeeds { (old self).has_in_order(result.pencilled) }
   claim if succeeds {
-    every rule in old @pencilled {
-      if held.has(rule.earlier) and held.has(rule.later) { result.pencilled.has(rule) }
-    }
+    (old self).has_in_order(result.pencilled) and (old self).keeps_fresh(result.pencilled, held)
   }
 
   claim if succeeds { result.has_same_gaps(old self, held) }
@@ -533,7 +530,10 @@ pub fn Network.collect(
   if clear_stale and not @pencilled.is_empty() {
     trial = (copy self).collect(held, 0, search_limit)
     @set_pencilled(trial.without_stale(held, search_limit))
+    proof clearing_keeps_gaps(old self, self, held)
   }
+
+  prove @is_possible() == (old self).is_possible() and @has_same_gaps(old self, held)
 
   var is_held = @mark(held)
   spec is_held_by_caller = is_held
@@ -652,6 +652,12 @@ fn Network.inked_count(self) -> Size { @inked?.edge_count() else 0 }
 
 // Returns whether each node is one of these events.
 fn Network.mark(self, events: [Event]) -> List<Bool> {
+  claim fails == events.any(event => not @has(event))
+  claim if succeeds {
+    result.size == @members.size
+      and every event in events { @find(event) is some(node) and result[node] }
+  }
+
   var is_marked = List.filled(@members.size, false)
   for at, event in events {
     invariant every done in events[..at] { @find(done) is some(node) and is_marked[node] }
@@ -664,8 +670,19 @@ fn Network.mark(self, events: [Event]) -> List<Bool> {
 
 // Returns the pencilled rules that are left once stale pencil is cleared.
 fn Network.without_stale(self, held: [Event], search_limit: Size) -> List<PencilledRule> {
-  stays = stale.survivors(@inked, @spans(@pencilled), @mark(held), search_limit)
-  kept_nodes(stays).map(at => @pencilled[at])
+  claim fails == held.any(event => not @has(event))
+  claim if succeeds { @has_in_order(result) and @keeps_fresh(result, held) }
+  claim if succeeds {
+    allows_no_more(with_pencil(@rules, result), @all_rules(), held)
+  }
+
+  (spans, is_held) = (@spans(@pencilled), @mark(held))
+  stays = stale.survivors(@inked, spans, is_held, search_limit)
+  kept = kept_nodes(stays)
+  left = kept.map(at => @pencilled[at])
+  prove every at, rule in @pencilled { not stays[at] or left[new_number(stays, at)] == rule }
+  proof survivors_allow_no_more(self, spans, held, is_held, stays, left)
+  left
 }
 
 // Replaces all of the pencilled rules, and starts again from the inked ones.
@@ -848,6 +865,20 @@ spec fn Network.is_in_pencil(self, handle: RuleHandle) -> Bool {
 // Whether these are some of the pencilled rules, oldest first.
 spec fn Network.has_in_order(self, rules: [PencilledRule]) -> Bool {
   are_oldest_first(rules) and every rule in rules { @pencilled.has(rule) }
+}
+
+// Whether these include every pencilled rule whose two events are held.
+spec fn Network.keeps_fresh(self, rules: [PencilledRule], held: [Event]) -> Bool {
+  every rule in @pencilled {
+    if held.has(rule.earlier) and held.has(rule.later) { rules.has(rule) }
+  }
+}
+
+// Whether some rules allow the held events no times that the earlier rules didn't.
+spec fn allows_no_more(rules: [Edge], before: [Edge], held: [Event]) -> Bool {
+  every timing: Timing {
+    if keeps_all(timing, rules) { can_be_completed(timing, ids(held), before) }
+  }
 }
 
 // The rules that were ever inked, and those that are in pencil now.

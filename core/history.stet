@@ -7,6 +7,7 @@ import ./graph { Edge, Node }
 import ./numbering { brings_back, is_collected, is_renumbered, lists_kept, spread_out }
 import ./pencil { Span, keeps_span, keeps_spans, with_spans }
 import ./rules { can_be_met, is_most, keeps_all, picked, rules_imply }
+import ./stale { can_mend }
 import ./timing { Bound, Timing }
 
 // Whether the timings that the engine's rules allow are just those that the given ones allow its
@@ -309,4 +310,22 @@ pub proof fn reason_is_as_given(
       most,
     )
   }
+}
+
+// `is_held` marks the node of each id in `held`.
+pub proof fn mending_is_as_given(
+  rules: [Edge],
+  ids: [Node],
+  given: [Edge],
+  timing: Timing,
+  is_held: [Bool],
+  held: [Node],
+) {
+  require stand_for(rules, ids, given), can_mend(picked(timing, ids), is_held, rules)
+  require is_held.size == ids.size
+  require every id in held {
+    any node in 0..ids.size { ids[node] == id and is_held[node] }
+  }
+
+  claim can_be_completed(timing, held, given)
 }

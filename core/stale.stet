@@ -3,49 +3,126 @@
 // A rule is stale unless both of its events are held. But no collection may change a gap between
 // held events, or make an impossible plan possible, so the stale rules that those rest on stay.
 
-import ./clash { add_all, find_clash, restore }
+part proofs/stale
+
+import ./clash { add_all, find_clash, is_same, restore, spans_of }
 import ./collector
 import ./engine { Engine }
-import ./graph { Edge, Graph }
-import ./numbering { kept_nodes }
-import ./pencil { Span, combine, edges_of }
+import ./graph { Edge, Graph, Node }
+import ./numbering { is_collected, keeps_held, kept_nodes, lists_kept, timing_is_collected }
+import ./pencil { Span, combine, edges_of, keeps_span, keeps_spans, with_spans }
 import ./regions
+import ./rules { keeps_all, picked, rules_of }
 import ./schedule { Schedule }
+import ./timing { Timing, allows }
+
+// Whether a timing can be made to keep to the rules, by moving only nodes that aren't held.
+pub spec fn can_mend(timing: Timing, is_held: [Bool], rules: [Edge]) -> Bool {
+  any whole: Timing {
+    keeps_all(whole, rules)
+      and every node, held in is_held { not held or whole.at(node) == timing.at(node) }
+  }
+}
+
+pub spec fn keeps_chosen(timing: Timing, spans: [Span], is_chosen: [Bool]) -> Bool {
+  every at, span in spans { is_chosen.get(at) != true or keeps_span(timing, span) }
+}
+
+// Whether the chosen spans allow the held nodes no times that all of the spans didn't.
+pub spec fn are_enough(rules: [Edge], spans: [Span], is_chosen: [Bool], is_held: [Bool]) -> Bool {
+  every timing: Timing {
+    if keeps_all(timing, rules) and keeps_chosen(timing, spans, is_chosen) {
+      can_mend(timing, is_held, with_spans(rules, spans))
+    }
+  }
+}
 
 // Returns whether each of the spans stays. `search_limit` only changes how long that takes.
 pub fn survivors(inked: Engine?, spans: [Span], is_held: [Bool], search_limit: Size) -> List<Bool> {
+  claim result.size == spans.size and every at, span in spans {
+    result[at] or is_held.get(span.earlier) != true or is_held.get(span.later) != true
+  }
+
+  claim if inked is some(engine) { are_enough(engine.rules(), spans, result, is_held) }
+
   var stays = spans.map(span => is_held[span.earlier] and is_held[span.later])
-  stale = kept_nodes(stays.map(is_fresh => not is_fresh))
+  (fresh, stale) = (kept_nodes(stays), kept_nodes(stays.map(is_fresh => not is_fresh)))
+  proof spans_are_split(spans, stays, fresh, stale)
   if stale.is_empty() { return stays }
 
   // If the other rules are impossible by themselves, nothing rests on a stale one.
-  others = combine(inked, kept_nodes(stays).map(at => spans[at])) else return stays
-  needed = find_needed(others, stale.map(at => spans[at]), is_held, search_limit)
-  for at in needed { stays[stale[at]] = true }
+  fresh_spans = fresh.map(at => spans[at])
+  others = combine(inked, fresh_spans) else return stays
+  stale_spans = stale.map(at => spans[at])
+  needed = find_needed(others, stale_spans, is_held, search_limit)
+  spec is_fresh = stays
+  for count, at in needed {
+    invariant keeps_held(is_fresh, stays) and every done in needed[..count] { stays[stale[done]] }
+
+    stays[stale[at]] = true
+  }
+
+  prove every timing: Timing {
+    if keeps_chosen(timing, spans, stays) {
+      keeps_spans(timing, fresh_spans) and keeps_those_at(timing, stale_spans, needed)
+    }
+  }
+
+  proof if inked is some(engine) {
+    needed_are_enough(engine.rules(), spans, stays, is_held, others.rules(), stale_spans, needed)
+  }
+
   stays
 }
 
 // Returns the positions of enough stale spans to allow the held nodes no new times. None of them
 // can be left out, and where there's a choice they're the older ones.
 fn find_needed(others: Engine, stale: [Span], is_held: [Bool], search_limit: Size) -> List<Size> {
+  claim every at in result { at < stale.size }
+  claim every timing: Timing {
+    if keeps_all(timing, others.rules()) and keeps_those_at(timing, stale, result) {
+      can_mend(timing, is_held, with_spans(others.rules(), stale))
+    }
+  }
+
   var schedule = others.to_schedule()
   tighter = not_implied(edit schedule, edges_of(stale))
   if tighter.is_empty() { return [] }
 
   var whole = copy schedule
   if not add_all(edit whole, tighter) {
-    return find_clash(others, stale).0.map(culprit => culprit.at)
+    (culprits, _) = find_clash(others, stale)
+    blamed = culprits.map(culprit => culprit.at)
+    prove every timing: Timing {
+      if keeps_those_at(timing, stale, blamed) { keeps_spans(timing, spans_of(culprits)) }
+    }
+
+    prove every timing: Timing {
+      not (keeps_all(timing, others.rules()) and keeps_those_at(timing, stale, blamed))
+    }
+
+    return blamed
   }
 
   // With the dead nodes joined away, the edges that are left say just what has to be kept.
   is_spared = spare_untouched(whole.graph, is_held, tighter)
+  spec (joined, all) = (rules_of(whole.graph), with_spans(others.rules(), stale))
+  prove every timing: Timing { keeps_all(timing, joined) == keeps_all(timing, all) }
   goals = limits_between(whole, is_spared, search_limit)
+  prove every timing: Timing {
+    if keeps_all(timing, goals) { can_mend(timing, is_held, all) }
+  } by {
+    mending_is_easier(timing, is_spared, joined, is_held, all)
+  }
+
   narrow(edit schedule, [], goals, stale, 0, stale.size)
 }
 
 // Marks the held nodes, and each connected group of dead ones that none of the edges touches. Such
 // a group has only the edges that it had before, and joining it away could take a great many more.
 fn spare_untouched(graph: Graph, is_held: [Bool], edges: [Edge]) -> List<Bool> {
+  claim keeps_held(is_held, result)
+
   touched = Set.of(edges.flat_map(edge => [edge.from, edge.to]))
   var is_spared = is_held.list()
   for group in regions.connected(graph, is_held.map(held => not held)) {
@@ -58,9 +135,23 @@ fn spare_untouched(graph: Graph, is_held: [Bool], edges: [Edge]) -> List<Bool> {
 
 // Returns edges between held nodes that say all that a schedule does about those.
 fn limits_between(take schedule: Schedule, is_held: [Bool], search_limit: Size) -> List<Edge> {
+  proved require schedule.is_good()
+  claim sum_up(result, rules_of(old schedule.graph), is_held)
+
+  spec before = rules_of(schedule.graph)
   (smaller, is_kept) = collector.collect(schedule, is_held, Size.largest(), search_limit)
   nodes = kept_nodes(is_kept)
-  smaller.graph.edges().map(edge => Edge { ..edge, from: nodes[edge.from], to: nodes[edge.to] })
+  edges = smaller.graph.edges()
+  goals = edges.map(edge => Edge { ..edge, from: nodes[edge.from], to: nodes[edge.to] })
+  prove every timing: Timing {
+    keeps_all(timing, goals) == keeps_all(picked(timing, nodes), rules_of(smaller.graph))
+  } by {
+    prove keeps_all(timing, goals) == keeps_all(picked(timing, nodes), edges)
+    prove keeps_all(picked(timing, nodes), edges) == allows(smaller.graph, picked(timing, nodes))
+  }
+
+  proof collected_edges_sum_up(before, rules_of(smaller.graph), is_held, is_kept, nodes, goals)
+  goals
 }
 
 // Given that the schedule, the `assumed` edges and the spans from `first` up to `end` imply the
@@ -74,9 +165,30 @@ fn narrow(
   first: Size,
   end: Size,
 ) -> List<Size> {
-  proved require first < end <= spans.size
+  proved require schedule.is_good(), first < end <= spans.size
+  proved require every timing: Timing {
+    if allows(schedule.graph, timing)
+        and keeps_all(timing, assumed)
+        and keeps_spans(timing, spans[first..end]) {
+      keeps_all(timing, goals)
+    }
+  }
+
   decreases end - first
   claim terminates
+  claim schedule.is_good() and is_same(schedule.graph, old schedule.graph)
+  claim every timing: Timing {
+    allows(schedule.graph, timing) == allows(old schedule.graph, timing)
+  }
+
+  claim every at in result { first <= at < end }
+  claim every timing: Timing {
+    if allows(schedule.graph, timing)
+        and keeps_all(timing, assumed)
+        and keeps_those_at(timing, spans, result) {
+      keeps_all(timing, goals)
+    }
+  }
 
   limits = assumed.map(edge => schedule.graph.weight(edge.from, edge.to))
   if not add_all(edit schedule, assumed) { panic("all of the spans are possible together") }
@@ -94,14 +206,27 @@ fn narrow(
     older + newer
   }
 
+  // Times that keep to the tighter graph keep to this one too.
+  prove allows(old schedule.graph, Timing { times: schedule.times })
   restore(edit schedule.graph, assumed, limits, proof_only(old schedule.graph))
   needed
 }
 
 // Returns the edges that would tighten a schedule. Only its search's memory is changed.
 fn not_implied(edit schedule: Schedule, edges: [Edge]) -> List<Edge> {
+  claim identical(schedule.graph, old schedule.graph) and schedule.times == old schedule.times
+  claim every timing: Timing {
+    if allows(schedule.graph, timing) { keeps_all(timing, result) == keeps_all(timing, edges) }
+  }
+
   var unmet = List<Edge>()
-  for edge in edges {
+  for at, edge in edges {
+    invariant every timing: Timing {
+      if allows(schedule.graph, timing) {
+        keeps_all(timing, unmet) == keeps_all(timing, edges[..at])
+      }
+    }
+
     is_implied = if edge.from == edge.to {
       edge.weight >= 0
     } else {

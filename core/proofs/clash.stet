@@ -2,7 +2,7 @@
 
 part of clash
 
-spec fn is_same(graph: Graph, before: Graph) -> Bool { differs_only_at(graph, before, []) }
+pub spec fn is_same(graph: Graph, before: Graph) -> Bool { differs_only_at(graph, before, []) }
 
 spec fn differs_only_at(graph: Graph, before: Graph, edges: [Edge]) -> Bool {
   graph.node_count() == before.node_count() and every from: Node {

@@ -90,3 +90,95 @@ proof fn pencil_spares_event(
   require every rule in inked { rule.from < id and rule.to < id }
   claim every rule in with_pencil(inked, pencilled) { rule.from != id and rule.to != id }
 }
+
+// What `survivors` says of an engine's nodes holds of the events, and all the rules ever given.
+proof fn survivors_allow_no_more(
+  network: Network,
+  spans: [Span],
+  held: [Event],
+  is_held: [Bool],
+  stays: [Bool],
+  left: [PencilledRule],
+) {
+  (members, pencilled) = (network.members, network.pencilled)
+
+  require are_named(spans, ids(members), by_id(pencilled)), stays.size == spans.size
+  require every at, rule in pencilled { not stays[at] or left.has(rule) }
+  require is_held.size == members.size
+  require every event in held {
+    any node, member in members { member == event and is_held[node] }
+  }
+
+  require if network.inked is some(engine) { are_enough(engine.rules(), spans, stays, is_held) }
+
+  claim allows_no_more(with_pencil(network.rules, left), network.all_rules(), held)
+
+  engine = network.inked else return
+  all = with_spans(engine.rules(), spans)
+  history.spans_are_added(engine.rules(), ids(members), network.rules, spans, by_id(pencilled))
+  prove every timing: Timing {
+    if keeps_all(timing, with_pencil(network.rules, left)) {
+      can_be_completed(timing, ids(held), network.all_rules())
+    }
+  } by {
+    own = picked(timing, ids(members))
+    history.timing_is_as_given(engine.rules(), ids(members), network.rules, timing)
+    prove keeps_all(own, engine.rules())
+    prove every rule in left { keeps_span(timing, rule.by_id()) }
+    prove keeps_chosen(own, spans, stays)
+    history.mending_is_as_given(all, ids(members), network.all_rules(), timing, is_held, ids(held))
+  }
+}
+
+proof fn clearing_keeps_gaps(before: Network, after: Network, held: [Event]) {
+  require after.rules == before.rules, before.has_in_order(after.pencilled)
+  require allows_no_more(after.all_rules(), before.all_rules(), held)
+  claim after.is_possible() == before.is_possible() and after.has_same_gaps(before, held)
+
+  prove every timing: Timing {
+    if keeps_all(timing, before.all_rules()) { keeps_all(timing, after.all_rules()) }
+  } by {
+    prove every rule in before.pencilled { keeps_span(timing, rule.by_id()) }
+  }
+
+  prove every a in held {
+    every b in held {
+      if before.gap(a, b) returns was and after.gap(a, b) returns now { now == was }
+    }
+  } by {
+    if before.gap(a, b) returns was and after.gap(a, b) returns now {
+      most_is_kept(before.all_rules(), after.all_rules(), held, a, b, was.greatest, now.greatest)
+      most_is_kept(
+        before.all_rules(),
+        after.all_rules(),
+        held,
+        b,
+        a,
+        was.most_back(),
+        now.most_back(),
+      )
+    }
+  }
+}
+
+proof fn most_is_kept(
+  before: [Edge],
+  after: [Edge],
+  held: [Event],
+  a: Event,
+  b: Event,
+  was: Int?,
+  now: Int?,
+) {
+  require every timing: Timing { keeps_all(timing, after) or not keeps_all(timing, before) }
+  require allows_no_more(after, before, held), held.has(a), held.has(b)
+  require is_most(before, a.id, b.id, was), is_most(after, a.id, b.id, now)
+  claim now == was
+
+  prove ids(held).has(a.id) and ids(held).has(b.id)
+  prove every bound: Bound {
+    rules_imply(after, a.id, b.id, bound.most) == rules_imply(before, a.id, b.id, bound.most)
+  }
+
+  most_is_unique(after, a.id, b.id, was, now)
+}

@@ -1,0 +1,100 @@
+// Why the spans that stay allow the held nodes no new times.
+
+part of stale
+
+spec fn keeps_those_at(timing: Timing, spans: [Span], positions: [Size]) -> Bool {
+  every at in positions { at < spans.size and keeps_span(timing, spans[at]) }
+}
+
+// Whether every timing that keeps to the rules keeps to the goals, and any that keeps to the goals
+// can be mended.
+spec fn sum_up(goals: [Edge], rules: [Edge], is_held: [Bool]) -> Bool {
+  (every timing: Timing { keeps_all(timing, goals) or not keeps_all(timing, rules) })
+    and every timing: Timing {
+      can_mend(timing, is_held, rules) or not keeps_all(timing, goals)
+    }
+}
+
+proof fn collected_edges_sum_up(
+  before: [Edge],
+  after: [Edge],
+  is_held: [Bool],
+  is_kept: [Bool],
+  nodes: [Node],
+  goals: [Edge],
+) {
+  require is_collected(before, after, [], is_kept), keeps_held(is_held, is_kept)
+  require lists_kept(is_kept, nodes)
+  require every timing: Timing {
+    keeps_all(timing, goals) == keeps_all(picked(timing, nodes), after)
+  }
+
+  claim sum_up(goals, before, is_held)
+
+  prove every timing: Timing { keeps_all(timing, goals) or not keeps_all(timing, before) } by {
+    timing_is_collected(before, after, [], is_kept, timing, picked(timing, nodes))
+  }
+
+  prove every timing: Timing {
+    can_mend(timing, is_held, before) or not keeps_all(timing, goals)
+  } by {
+    timing_is_collected(before, after, [], is_kept, timing, picked(timing, nodes))
+  }
+}
+
+// It's easier to mend a timing for looser rules, or with fewer nodes held.
+proof fn mending_is_easier(
+  timing: Timing,
+  more_held: [Bool],
+  strict: [Edge],
+  is_held: [Bool],
+  rules: [Edge],
+) {
+  require keeps_held(is_held, more_held)
+  require every whole: Timing { keeps_all(whole, rules) or not keeps_all(whole, strict) }
+  claim if can_mend(timing, more_held, strict) { can_mend(timing, is_held, rules) }
+}
+
+// `fresh` and `stale` are the positions of the spans that `is_fresh` marks, and of the rest.
+proof fn spans_are_split(spans: [Span], is_fresh: [Bool], fresh: [Size], stale: [Size]) {
+  require is_fresh.size == spans.size, lists_kept(is_fresh, fresh)
+  require lists_kept(is_fresh.map(mark => not mark), stale)
+  claim every timing: Timing {
+    keeps_spans(timing, spans)
+      == (keeps_spans(timing, fresh.map(at => spans[at]))
+        and keeps_spans(timing, stale.map(at => spans[at])))
+  }
+}
+
+proof fn needed_are_enough(
+  rules: [Edge],
+  spans: [Span],
+  stays: [Bool],
+  is_held: [Bool],
+  others: [Edge],
+  stale: [Span],
+  needed: [Size],
+) {
+  (strict, all) = (with_spans(others, stale), with_spans(rules, spans))
+
+  require every timing: Timing { keeps_all(timing, all) or not keeps_all(timing, strict) }
+  require every timing: Timing {
+    if keeps_all(timing, rules) and keeps_chosen(timing, spans, stays) {
+      keeps_all(timing, others) and keeps_those_at(timing, stale, needed)
+    }
+  }
+
+  require every timing: Timing {
+    if keeps_all(timing, others) and keeps_those_at(timing, stale, needed) {
+      can_mend(timing, is_held, strict)
+    }
+  }
+
+  claim are_enough(rules, spans, stays, is_held)
+
+  prove every timing: Timing {
+    if can_mend(timing, is_held, strict) { can_mend(timing, is_held, all) }
+  } by {
+    mending_is_easier(timing, is_held, strict, is_held, all)
+  }
+}
