@@ -14,9 +14,9 @@ import ./core/graph { Edge, Node, Weight }
 import ./core/history { are_named, can_be_completed, is_named, stand_for }
 import ./core/numbering { kept_nodes, lists_kept, new_number }
 import ./core/pencil { Span, combine, is_backward, keeps_span, keeps_spans, with_spans }
-import ./core/rules { can_be_met, is_most, keeps_all, most_is_unique, picked, rules_imply }
+import ./core/rules { can_be_met, is_most, keeps_all, most_is_unique, picked }
 import ./core/stale { are_enough, keeps_chosen }
-import ./core/timing { Bound, Timing }
+import ./core/timing { Timing }
 
 // Enough to be exact in a small network. It limits each search, and not how many there are.
 pub const default_search_limit = 1000
@@ -533,8 +533,6 @@ pub fn Network.collect(
     proof clearing_keeps_gaps(old self, self, held)
   }
 
-  prove @is_possible() == (old self).is_possible() and @has_same_gaps(old self, held)
-
   var is_held = @mark(held)
   spec is_held_by_caller = is_held
   spans = @spans(@pencilled)
@@ -659,11 +657,7 @@ fn Network.mark(self, events: [Event]) -> List<Bool> {
   }
 
   var is_marked = List.filled(@members.size, false)
-  for at, event in events {
-    invariant every done in events[..at] { @find(done) is some(node) and is_marked[node] }
-
-    is_marked[@node(event)] = true
-  }
+  for event in events { is_marked[@node(event)] = true }
 
   is_marked
 }
@@ -680,7 +674,6 @@ fn Network.without_stale(self, held: [Event], search_limit: Size) -> List<Pencil
   stays = stale.survivors(@inked, spans, is_held, search_limit)
   kept = kept_nodes(stays)
   left = kept.map(at => @pencilled[at])
-  prove every at, rule in @pencilled { not stays[at] or left[new_number(stays, at)] == rule }
   proof survivors_allow_no_more(self, spans, held, is_held, stays, left)
   left
 }

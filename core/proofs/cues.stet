@@ -123,7 +123,6 @@ proof fn survivors_allow_no_more(
   } by {
     own = picked(timing, ids(members))
     history.timing_is_as_given(engine.rules(), ids(members), network.rules, timing)
-    prove keeps_all(own, engine.rules())
     prove every rule in left { keeps_span(timing, rule.by_id()) }
     prove keeps_chosen(own, spans, stays)
     history.mending_is_as_given(all, ids(members), network.all_rules(), timing, is_held, ids(held))
@@ -174,11 +173,6 @@ proof fn most_is_kept(
   require allows_no_more(after, before, held), held.has(a), held.has(b)
   require is_most(before, a.id, b.id, was), is_most(after, a.id, b.id, now)
   claim now == was
-
-  prove ids(held).has(a.id) and ids(held).has(b.id)
-  prove every bound: Bound {
-    rules_imply(after, a.id, b.id, bound.most) == rules_imply(before, a.id, b.id, bound.most)
-  }
 
   most_is_unique(after, a.id, b.id, was, now)
 }

@@ -37,8 +37,6 @@ proof fn collected_edges_sum_up(
 
   prove every timing: Timing {
     can_mend(timing, is_held, before) or not keeps_all(timing, goals)
-  } by {
-    timing_is_collected(before, after, [], is_kept, timing, picked(timing, nodes))
   }
 }
 
@@ -91,10 +89,4 @@ proof fn needed_are_enough(
   }
 
   claim are_enough(rules, spans, stays, is_held)
-
-  prove every timing: Timing {
-    if can_mend(timing, is_held, strict) { can_mend(timing, is_held, all) }
-  } by {
-    mending_is_easier(timing, is_held, strict, is_held, all)
-  }
 }
