@@ -38,14 +38,15 @@ Times are Ints, in any unit that you choose. demo/main.stet plans a week of rehe
 | `is_possible()` | Says, in constant time, whether any schedule keeps to all the rules. |
 | `gap(a, b)` | Returns the least and greatest time from `a` to `b`. An end with no limit is none. |
 | `clash()`, `reasons(a, b)` | Say which pencilled rules make the plan impossible, or set each end of a gap. |
-| `collect(held, max_growth = 0, search_limit = 1000)` | Returns the smaller network. The events that remain keep their handles. |
+| `collect(held, max_growth = 0, search_limit = 1000, clear_stale = false)` | Returns the smaller network. The events that remain keep their handles. |
 | `has(event)`, `events()`, `constraints()`, `constraint_count()` | Show what the network has now. |
 
 A call that names a collected event fails with `UnknownEvent`, and `has` is false for it. In an
 impossible network, `gap`, `reasons` and `constraints` fail with `Impossible`, and `constraint_count`
-is 0. Use an event or a rule's handle only with the network that made it, or with what that network
-was collected into: a handle from another network isn't detected. So don't use one that you got from
-a copy with the original, which gives the same id to its own next event or rule.
+is 0, whether ink or pencil made it so. Use an event or a rule's handle only with the network that
+made it, or with what that network was collected into: a handle from another network isn't detected.
+So don't use one that you got from a copy with the original, which gives the same id to its own next
+event or rule.
 
 ## Rules in pencil
 An inked rule can't be taken back, so give a doubtful one in pencil. It counts in every answer, and
@@ -81,13 +82,28 @@ fn main() {
   alone gives the limit, or the end has none.
 
 Both name rules oldest first. A pencilled least above its most fails with `LeastAboveMost`, and the
-handle of a rule that was erased or inked fails with `UnknownRule`. A refused call changes nothing.
+handle of a rule that was erased, inked or cleared fails with `UnknownRule`. A refused call changes
+nothing.
+
+## Clearing stale pencil
+A pencilled rule holds its events for as long as it's there. It's *stale* in a collection if one or
+both of them aren't in `held`, and `plan.collect(held, clear_stale: true)` erases such rules first.
+Their events are then dead like any other, and go in that same collection if the allowance lets them.
+A rule whose two events you hold is never cleared, and `pencilled_rules()` lists what's left.
+
+**A stale rule stays if the held events depend on it,** since no collection changes a gap between
+them, or makes an impossible plan possible. Say that X is pencilled at least 3 after A, and B is inked
+at least 2 after X. If you hold A and B, that rule stays, with X, because it's why B is at least 5
+after A. Likewise, the stale rules of one clash stay if the plan would be possible without them. No
+rule stays that could be left out, and each is judged again at the next clearing. To be rid of one,
+`erase` it, or `ink` it to keep its limits. Gaps to events that you don't hold may widen in a clearing.
 
 ## What a collection removes
 An event is dead unless it's in `held`, or a pencilled rule names it. It's removed by joining each
 constraint that comes into it with each that leaves it, and constraints that others imply are
-discarded. Pencilled rules are all kept, and the constraints in this section are the inked ones alone.
-`constraints` and `constraint_count` take in both kinds, with the tightest for each pair and direction.
+discarded. Pencilled rules are all kept unless you clear them, and the constraints in this section are
+the inked ones alone. `constraints` and `constraint_count` take in both kinds, with the tightest for
+each pair and direction.
 
 - **`max_growth`** is how many constraints one removal may add, beyond those that go with it. A dead
   event that would add more stays until a later collection can remove it. With 0 the network never
@@ -136,6 +152,25 @@ slowest calls in `stet build bench/pencil.stet -o tmp/pencil && tmp/pencil 1000`
 It's slower where each pencilled rule moves a long chain. With 5,000 of them along 10,000 events, a
 change takes 0.7 s and an explanation up to 3 s. With 200 along a million, those are 4 s and 15 s.
 
+**Clearing.** bench/stale.stet pencils 100 rules a day on the season's temporary events, holds the 500
+cues, and clears each night. These are from `stet build bench/stale.stet -o tmp/stale && tmp/stale
+KIND 1000`:
+
+| Kind of rule | The slowest night | Left in pencil, of 2,000 | Events left | One `gap` at the end |
+|-|-:|-:|-:|-:|
+| `repeated`: the same as an inked one | 10 ms | 0 | 500 | under 1 µs |
+| `near`: far tighter than the ink, between nearby events | 1 s | 842 | 1,947 | 110 µs |
+| `far`: the same, between events anywhere in the show | 7 s | 1,555 | 2,753 | 110 µs |
+
+A clearing works on a copy, so it needs that much more memory. Stale rules that the other rules imply
+cost little else. The rest are judged by joining away the dead events around them, whatever
+`max_growth` is, and that can be slow:
+- Along a chain of 10,000 events, 1,000 tight rules take 5 s, and 5,000 take 77 s. Along a million
+  events, 200 take 11 s. Among 5,000 events tied at random, 100 take a minute.
+- **On a dead event that's tied to very many held ones, one such rule takes memory as their square.**
+  For 1,000 that's 100 MB and 17 s, or 1.4 s with `search_limit: 0`, and 10,000 would need some 10 GB.
+  Hold that event, since it's likely to stay anyway.
+
 **Other shapes.** These are from `stet build bench/main.stet -o tmp/bench && tmp/bench 5000`, with
 5,000 events in each network. Adding all of a network's rules took 1 to 3 ms.
 
@@ -164,12 +199,15 @@ network changes between the two, even part of the way through a collection.
   those that are in pencil now. That includes the rules about events that have been collected.
 - `gap` is exactly the range that those rules allow. Nothing is rounded, and an end is none only if
   nothing limits it.
-- So a collection changes neither `is_possible` nor the gap between any two events that remain.
+- No collection changes `is_possible`, or the gap between two held events. Without `clear_stale`,
+  that goes for any two events that remain.
 - What `constraints` lists allows the network's events just the times that those rules do.
-- A collection keeps every held event, and every pencilled rule with its events. It brings no event
-  back. A new event never gets the id of an earlier one, even one that was collected.
+- A collection keeps every held event, and without `clear_stale`, every pencilled rule. With it, each
+  rule whose two events are held is kept, and the rules that are left have the same handles, limits and
+  order. A rule that's kept keeps its events. No event is brought back, and a new one never gets the id
+  of an earlier one, even one that was collected.
 - Pencilling, changing, erasing and inking each do just that to their one rule, and leave the others
-  as they were, in order. The handle of a rule that was erased or inked never comes back.
+  as they were, in order. The handle of a rule that was erased, inked or cleared never comes back.
 - An inked rule or a collection is refused exactly when `has` is false for an event that it names. So
   is a pencilled rule, and also when its least is above its most. A change is refused exactly for such
   limits or for a handle that isn't in pencil, and an erasure or an inking for such a handle. A
@@ -197,20 +235,26 @@ event:
 - Through drawn runs of pencilling, revising and collecting, gaps, clashes and reasons agree with
   that table. A collection leaves the same events, and as many inked constraints, as in a network that
   was given only the ink and holds the pencilled rules' events.
+- A clearing leaves just the rules that the table does, when it erases each stale one in turn, newest
+  first, unless that changes a held gap or makes the plan possible. **That any stale rule is cleared is
+  only tested,** and so is that a refused collection leaves the caller's network as it was.
 - On days of several hundred events in scenes, a sample of gaps agrees with a plain list of the
   rules, also when a rule or a collection outgrows the tables.
 - Planning a chain from its start, within one long window, takes work in proportion to its rules.
 - A whole season's gaps are the same as before there were tables (test/season.sh).
 - After a season with 200 rules in pencil, erasing them leaves every gap between cues as it is in
   that season without them (test/pencil.sh).
+- In a season that's cleared each night, a sample of the gaps between cues doesn't change, and no rule
+  that repeats an inked one is left in the morning (test/stale.sh).
 - On networks of 3,000 events, a sample of gaps is the same before and after (test/sizes.sh).
 
-That memory doesn't grow with the rules that were collected or erased was only measured by hand.
+That memory doesn't grow with the rules that were collected, erased or cleared was only measured by
+hand.
 
 **That no call panics is only tested.** Most indexes and sums are checked at run time, so `stet add`
-tells you of 8 calls of `panic` and about 190 guards. It also lists 6 loops, whose ends take
+tells you of 9 calls of `panic` and about 200 guards. It also lists 6 loops, whose ends take
 `stet prove` to show. A number that's too large for the tables sends the network back to its graph,
 where limits are added up in 128 bits. So a gap is exact even when it doesn't fit in an Int.
 
-The claims are in cues.stet. core/rules.stet, core/pencil.stet and core/clash.stet define their words,
-and core/proofs/ has the proofs.
+The claims are in cues.stet. core/rules.stet, core/pencil.stet, core/clash.stet and core/stale.stet
+define their words, and core/proofs/ has the proofs.

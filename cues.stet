@@ -468,8 +468,8 @@ pub fn Network.clash(self) -> Clash? {
 
 // Returns a network without the dead events, which are those that aren't in `held` and that no
 // pencilled rule names. The events that remain keep their handles, and the gaps between them are
-// exactly what they were. Pencilled rules are kept, and play no part in the allowance or the
-// search.
+// exactly what they were. Pencilled rules are kept unless you clear them, and play no part in
+// `max_growth` or in what's redundant.
 //
 // `max_growth` is how many constraints one removal may add, beyond those that go with it. A dead
 // event that would add more stays, and the next collection tries it again. Dead events that are
