@@ -51,6 +51,7 @@ event or rule.
 ## Rules in pencil
 An inked rule can't be taken back, so give a doubtful one in pencil. It counts in every answer, and
 once it's changed or erased, every gap is as if it had never been given, whatever was collected since.
+The exception is a collection that clears stale pencil, since the rules that it cleared don't come back.
 
 ```stet
 import opera/cues
@@ -98,6 +99,10 @@ after A. Likewise, the stale rules of one clash stay if the plan would be possib
 rule stays that could be left out, and each is judged again at the next clearing. To be rid of one,
 `erase` it, or `ink` it to keep its limits. Gaps to events that you don't hold may widen in a clearing.
 
+**A clearing goes by the plan as it is then, so settle any clash first.** An impossible plan has no gaps
+to keep, and loses every stale rule that its clash doesn't need. And if B is also pencilled at least 6
+after A in the example, the rule on X is cleared. Erasing the 6 later doesn't bring the 5 back.
+
 ## What a collection removes
 An event is dead unless it's in `held`, or a pencilled rule names it. It's removed by joining each
 constraint that comes into it with each that leaves it, and constraints that others imply are
@@ -109,7 +114,7 @@ each pair and direction.
   event that would add more stays until a later collection can remove it. With 0 the network never
   grows, and with `Size.largest()` every dead event goes. Dead events that are too costly one at a
   time are also tried together, so however long rehearsals run, a collection that holds h events
-  leaves at most h × (h − 1) constraints.
+  leaves at most h × (h − 1) constraints. The events that pencilled rules name count toward h.
 - **`search_limit`** is how many constraints may be looked at to show that one is redundant. The
   defaults miss nothing in a network of up to 500 constraints. In a larger one they may leave a
   redundant constraint or a dead event that a longer search would remove. No gap ever changes.
@@ -193,41 +198,50 @@ takes 24 s at 100,000. These are slower:
   links is tightened in turn. Adding them takes 2 to 3 s for 16,000 events, and grows as the square.
 
 ## What's proved, and what's tested
-Proved, for calls that return. It holds from the tables and from the graph alike, and whenever a
-network changes between the two, even part of the way through a collection.
-- `is_possible` is true exactly when some schedule keeps to every rule that was ever inked, and to
-  those that are in pencil now. That includes the rules about events that have been collected.
-- `gap` is exactly the range that those rules allow. Nothing is rounded, and an end is none only if
+These are proved for every call that returns, whether the network is answered from tables or by
+searching. "The rules" are all that were ever inked, even about events that have since been collected,
+and those that are in pencil now.
+
+Answers:
+- `is_possible` is true exactly when some schedule keeps to the rules.
+- `gap` is exactly the range that the rules allow. Nothing is rounded, and an end is none only if
   nothing limits it.
+- The list from `constraints` allows the network's events just the times that the rules do.
+- A clash or a reason is true. It names rules that are in pencil, oldest first, and none that it could
+  do without. A clash's limits at fault and its shortfall are exact.
+
+Collecting:
 - No collection changes `is_possible`, or the gap between two held events. Without `clear_stale`,
-  that goes for any two events that remain.
-- What `constraints` lists allows the network's events just the times that those rules do.
-- A collection keeps every held event, and without `clear_stale`, every pencilled rule. With it, each
-  rule whose two events are held is kept, and the rules that are left have the same handles, limits and
-  order. A rule that's kept keeps its events. No event is brought back, and a new one never gets the id
-  of an earlier one, even one that was collected.
-- Pencilling, changing, erasing and inking each do just that to their one rule, and leave the others
-  as they were, in order. The handle of a rule that was erased, inked or cleared never comes back.
-- An inked rule or a collection is refused exactly when `has` is false for an event that it names. So
-  is a pencilled rule, and also when its least is above its most. A change is refused exactly for such
-  limits or for a handle that isn't in pencil, and an erasure or an inking for such a handle. A
-  refused rule, change, erasure or inking changes nothing.
-- Clashes and reasons are all that "Rules in pencil" says above: each is true, names rules that are
-  in pencil, oldest first, and none that it could do without. The limits at fault and the shortfall
-  are exact. `reasons` is refused just when `gap` is.
-- Removing one dead event adds no more than `max_growth` inked constraints. For dead events that go
-  together, that's checked on every call, by counting before anything is changed.
-- A network that isn't answered from tables gains no more than `max_growth` inked constraints for each
-  event that a collection removes. From tables, that total is only tested, and so is that
-  `max_growth` reaches each removal unchanged.
+  that goes for any two events that remain. A cleared rule no longer counts, though, so it won't keep
+  a gap or a clash if you later erase or loosen another rule.
+- A collection keeps every held event, and never brings an event back.
+- It keeps every pencilled rule, or with `clear_stale`, at least those whose two events are held. A
+  rule that's kept has the same handle, limits and order, and its events stay.
+
+Revisions, handles and refusals:
+- Pencilling, changing, erasing and inking each affect just their one rule, and leave the others as
+  they were, in order.
+- A network never reuses the id of a collected event, or the handle of a rule that was erased, inked
+  or cleared. That doesn't cover handles from a copy of it, as when you go back to one that you saved.
+- A new rule, a revision or a collection is refused exactly when it names an event that the network
+  doesn't have, names a rule that isn't in pencil, or would pencil a least above its most. `gap` and
+  `reasons` are refused exactly for such an event, or when the plan is impossible.
+- A refused rule or revision changes nothing.
+
+**`max_growth` is only partly proved.** The steps that remove one dead event are proved to add no more
+inked constraints than they're allowed. For dead events that go together, that's checked on every call,
+by counting before anything is changed. That each step is allowed just your `max_growth` is only
+tested. A whole collection gains no more than `max_growth` inked constraints for each event that it
+removes, which is proved for a network that's searched, and only tested for one that uses tables.
 
 It's also proved that giving or revising a rule, asking for a gap, a clash or reasons, and collecting
-all come to an end, though not how long they take.
+all come to an end. How long they take, and how much memory, isn't proved.
 
 Tested, on generated networks in both forms, against a plain table of all gaps that never forgets an
 event:
 - `is_possible` and every gap agree with that table, through repeated rounds of rules and collections.
-- The number of constraints keeps to both of the limits above, and each removal to the allowance.
+- Each removal and each whole collection keep to `max_growth`, and at most h × (h − 1) constraints
+  are left.
 - In small networks, no constraint that's left is redundant, and a dead event is left only if it
   would add too much. **That a collection removes anything at all is only tested.**
 - `constraints` lists each pair at most once in each direction, and `constraint_count` is how many
