@@ -73,3 +73,96 @@ is slow.
 - **A handle from a copy silently means another rule.** Copy a plan, and pencil one rule in each.
   Erasing the copy's handle in the original erases the original's rule. That can hurt a planner that
   keeps copies for undo.
+
+## 2027-01-08, at 0172313
+I looked where the review above didn't. I found no wrong gap and no panic, one collection that keeps a
+million redundant constraints, and three more cases of a minute or more of work where a second would do.
+
+**Tried,** from callers that I didn't commit:
+- 47,000 runs of four nights at the edges of the tables: scenes of up to 129 events that touch up to 40
+  hubs, up to 1,025 hubs, limits on both sides of 2²⁷, exact ties, new rules on old scenes, and pencil.
+  I checked gaps, duplicates, growth and h × (h − 1). With no limit on searches, no result of up to 700
+  constraints had a redundant one, or shrank when it was collected again.
+- The README's examples through `stet add`, handles as keys, and a refused collection that's caught.
+- Times, changing one thing at a time: how many events are held, when a rule is given, and whether
+  it's pencilled first.
+
+### Bugs
+**1. Trying each rule in pencil before inking it takes minutes.**
+```stet
+var plan = cues.Network.new()
+var last = plan.add_event()
+for _ in 0..80_000 {
+  step = plan.add_event()
+  rule = plan.pencil(last, step, least: 4)
+  if plan.is_possible() { plan.ink(rule) } else { plan.erase(rule) }
+  last = step
+}
+```
+This is the plain way to refuse a rule that would spoil the plan, and it should take well under a
+second. It took 193 s, and 22 s for 40,000 rules. Those 40,000 take 13 ms if one rule with no limits is
+left in pencil beforehand, and 8 ms in ink. Collecting each night doesn't cure it: with each rule of
+bench/season.stet pencilled and then inked, giving the rules takes 19 s in place of 0.1 s. The README
+says that a change, an erasure or a collection makes the second copy again, but warns of no such cost
+for `pencil` or `ink`.
+
+**2. A default collection can tie every held event to every other, and later ones leave it so.**
+```stet
+var plan = cues.Network.new(), e = List<cues.Event>()
+for i in 0..400_000 {  // Four lines of work that keep in step.
+  e.push(plan.add_event())
+  if i % 4 > 0 { plan.between(e[i - 1], e[i], -5, 5) }
+  if i >= 4 { plan.between(e[i - 4], e[i], 10, 20) }
+}
+plan = plan.collect(List.filled_by(1100, i => e[i * 363]))
+```
+SPEC.md says that redundant results are discarded, and that the network stays quick to check. About
+7,000 constraints would do, since collecting the result with no `search_limit` leaves 7,134, and a gap
+then takes 0.1 ms. The call took 40 s and left **1,208,900**, which is all 1,100 × 1,099 pairs. Two more
+default collections discarded none, and a gap takes 3 to 8 ms. Holding *more* events (1,300, each
+307th) takes 1.3 s and leaves 8,920. At a season's 160,000 events, evenly spaced, holding 500 leaves 1,139
+constraints, 520 leave 269,880, 600 leave 359,400, and 800 leave 3,420. The README allows that a large
+network "may leave a redundant constraint", but here over 99% of them are redundant. The only dense
+result that it warns of takes a raised `max_growth`.
+
+**3. Clearing stale rules that only repeat inked ones takes 98 s.**
+```stet
+var plan = cues.Network.new(), e = List<cues.Event>()
+for i in 0..360_000 {  // A grid, 600 by 600.
+  e.push(plan.add_event())
+  if i % 600 > 0 { plan.between(e[i - 1], e[i], -5, 5) }
+  if i >= 600 { plan.between(e[i - 600], e[i], 10, 20) }
+}
+for j in 0..500 {
+  i = 600 + j * 102_947 % 359_400
+  _ = plan.pencil(e[i - 600], e[i], 10, 20)
+}
+plan = plan.collect([e[0], e[359_999]], clear_stale: true)
+```
+The README says that "stale rules that the other rules imply cost little else" than a copy. Inking them
+and then collecting also leaves two events and two constraints, in 0.6 s. On a grid of 160,000 events,
+100 such rules take 8 s and 300 take 27 s, against 0.3 s. Unlike in the first review's bug 1, no rule
+here is tighter than the ink.
+
+**4. One rule between two busy held events makes a collection 900 times slower.**
+```stet
+minute = 60_000_000  // In microseconds.
+var plan = cues.Network.new()
+(up, down) = (plan.add_event(), plan.add_event())
+for i in 0..500_000 {
+  if i == 250_000 { plan.at_most(up, down, 100 * minute) }
+  step = plan.add_event()
+  plan.between(up, step, minute, 60 * minute)
+  plan.between(step, down, minute, 60 * minute)
+}
+plan = plan.collect([up, down])
+```
+It should take 71 ms, as it does when that one rule is given first. It took 63 s, and 7 s for 160,000
+events, again with the rule halfway. Giving the rules was quick in both orders, and no dead event has
+more than two neighbors. A network like it in milliseconds, which uses the tables, wasn't slow.
+
+### For the owner to decide
+- **A small result isn't always a clean one.** "The defaults miss nothing in a network of up to 500
+  constraints" goes by the size before the collection. Of 39,000 larger networks that came down to 500
+  or fewer, 129 kept a redundant constraint, one of them among just 108. A second collection shrank
+  them further. That's harmless, unless a caller counts on one collection being enough.
