@@ -1,12 +1,7 @@
 # Notes
 
 ## Open questions
-- **Should `clear_stale` erase a stale rule that a gap between held events depends on?** Say that X
-  is pencilled at least 3 after A, B is inked at least 2 after X, and only A and B are held. Erasing
-  that rule loses "B is at least 5 after A". Erasing another could make an impossible plan possible.
-  The ticket says to erase every stale rule, but doesn't lift rules 1 and 2, which are SPEC.md's. So
-  such a rule stays in pencil, with its events, and the rest are cleared. If many stale rules are like
-  that, they still pile up until they're erased or inked. To clear them too, rules 1 and 2 have to give.
+None.
 
 ## Rules that must always hold
 1. The least and greatest gap between two events that I hold is exactly the same after a collection,
@@ -28,6 +23,7 @@
 9. Memory doesn't grow with the rules that were collected, erased or cleared.
 10. A pencilled rule whose two events I hold is never cleared. It keeps its handle, its limits and
     its place. Any other is stale, and is cleared when I ask, unless rule 1 or 2 needs it.
+11. Pencilling a rule and inking it gives the same gaps as giving it in ink.
 
 ## Other rules
 - A rule that contradicts the others is accepted, and makes the network impossible. So does a

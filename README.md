@@ -116,8 +116,9 @@ each pair and direction.
   time are also tried together, so however long rehearsals run, a collection that holds h events
   leaves at most h × (h − 1) constraints. The events that pencilled rules name count toward h.
 - **`search_limit`** is how many constraints may be looked at to show that one is redundant. The
-  defaults miss nothing in a network of up to 500 constraints. In a larger one they may leave a
-  redundant constraint or a dead event that a longer search would remove. No gap ever changes.
+  defaults miss nothing in a network that has up to 500 constraints before the collection. In a
+  larger one they may leave a redundant constraint or a dead event that a longer search would remove.
+  No gap ever changes.
 
 ## Speed
 A network that's many small scenes around a few long-lived events is answered from tables, and any
