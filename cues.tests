@@ -253,6 +253,14 @@ test "a dead event is left only if removing it would add too much" (seed: u64, m
   expect plan.constraint_count() <= before.constraint_count() + removed * max_growth
 }
 
+test "gaps are kept around costly dead events, however short the searches" (seed: u64) {
+  var run = Rehearsal { rng: random.new(seed) }
+  run.extend(10, may_contradict: false)
+  held = copy run.plan.events()[1..]
+  run.add_hubs(4)
+  expect agrees(run.plan.collect(held, search_limit: run.rng.between(1, 60)), run.model)
+}
+
 // The fewest constraints that joining one event's would add, less those that would go with it. A
 // join that only tightens a constraint adds nothing.
 fn Network.least_growth_without(self, event: Event) -> Int {

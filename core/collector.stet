@@ -21,7 +21,7 @@ import ./rules {
   rules_of, shrinks,
 }
 import ./schedule { Schedule }
-import ./search { Search, slack }
+import ./search { Search, centered, slack }
 import ./timing { Timing, allows, allows_around, are_good }
 
 // A dead node is `queued` until it has been tried, and `stuck` if that would have added too much.
@@ -35,6 +35,13 @@ type Candidate { pair_count: Int, node: Node }
 fn is_cheaper(a: Candidate, b: Candidate) -> Bool {
   a.pair_count < b.pair_count or (a.pair_count == b.pair_count and a.node < b.node)
 }
+
+// A region with more held nodes around it than this is swept before it's tried in one step. That
+// step takes a search for each of them, and ties every pair, which is more than searches can prune.
+const max_early_border = 250
+
+// A search that scans this many edges takes some microseconds, whichever way it goes.
+const short_search = 1000
 
 // How a redundant edge is recognized.
 type Judge = search(Search) | guide(Guide)
@@ -73,6 +80,8 @@ fn Judge.finds_bypass(
 type Collector {
   graph: Graph,
   times: List<Weight>,
+  // Searches go by these, if there are any. The result has `times`, which suit new rules better.
+  centered_times: List<Weight>? = none,
   judge: Judge,
   states: List<State>,
   queue: Heap<Candidate> = Heap(),
@@ -188,7 +197,9 @@ fn Collector.run(edit self, max_growth: Size, search_limit: Size) {
   // A search that finds nothing runs to its limit, and most dead nodes can go with a short search
   // or none. So the limit rises in steps, and only the last step may grow the graph.
   @sweep(Effort {})
-  @remove_regions(max_growth: 0)
+  is_meshed = @states.has(:stuck)
+  @remove_regions(max_growth: 0, max_border: max_early_border)
+  if is_meshed { @center_times(search_limit) }
   for share in [16, 4] { @sweep(Effort { search_limit: search_limit / share }) }
 
   // A generous allowance would let the last sweep grind through a mesh that can go in one step.
@@ -196,6 +207,13 @@ fn Collector.run(edit self, max_growth: Size, search_limit: Size) {
   @sweep(Effort { max_growth, search_limit })
   @remove_regions(max_growth)
   @prune_held(search_limit)
+}
+
+// That takes two passes over all the nodes, which are wasted if searches will be short anyway.
+fn Collector.center_times(edit self, search_limit: Size) {
+  if @judge is :search(_) and 0 < min(search_limit, short_search) < 2 * @graph.edge_count {
+    @centered_times = centered(@graph, @times)
+  }
 }
 
 // Removes dead nodes, cheapest first, until all that are left are stuck.
@@ -316,7 +334,7 @@ fn Collector.plan_joins(edit self, node: Node, effort: Effort) -> Bool {
             and @judge.finds_bypass(
               @job,
               @graph,
-              @times,
+              @centered_times else @times,
               join,
               effort.search_limit,
               avoiding: node,
@@ -346,11 +364,12 @@ fn Collector.find_anchor(edit self, node: Node, search_limit: Size) -> Edge? {
 
   for at in 0..@graph.arcs(node, :outgoing).size {
     link = @graph.edge(node, :outgoing, at)
-    if slack(@times, link) > 0 { continue }
+    times = @centered_times else @times
+    if slack(times, link) > 0 { continue }
 
     back = Edge { from: link.to, to: node, weight: -link.weight }
     if @graph.weight(back.from, back.to) == back.weight { return link }
-    if search_limit > 0 and @judge.finds_bypass(@job, @graph, @times, back, search_limit) {
+    if search_limit > 0 and @judge.finds_bypass(@job, @graph, times, back, search_limit) {
       return link
     }
   }
@@ -419,21 +438,31 @@ inline fn Collector.wake_neighbors(edit self, node: Node, direction: Direction) 
 
 // Stuck nodes may be cheap to remove together, and would otherwise pile up from one collection to
 // the next. This tries each connected group of them, and then all that are left at once.
-fn Collector.remove_regions(edit self, max_growth: Size) {
+fn Collector.remove_regions(edit self, max_growth: Size, max_border: Size? = none) {
   proved require max_growth <= @job.max_growth
 
-  groups = regions.connected(@graph, @states.map(state => state == :stuck))
+  is_stuck = @states.map(state => state == :stuck)
+  groups = regions.connected(@graph, is_stuck)
   var left = List<Node>()
   for at, group in groups {
     invariant every waiting in at..groups.size {
       every node in groups[waiting] { @states.get(node) == State.stuck and not left.has(node) }
     }
 
-    if not @remove_together(group, max_growth) { left.extend(group) }
+    if @has_wider_border(is_stuck, group, max_border) or not @remove_together(group, max_growth) {
+      left.extend(group)
+    }
   }
 
   // Even one group may fit now, since the others have left edges that it would have had to add.
-  if groups.size > 1 { _ = @remove_together(left, max_growth) }
+  if groups.size > 1 and not @has_wider_border(is_stuck, left, max_border) {
+    _ = @remove_together(left, max_growth)
+  }
+}
+
+fn Collector.has_wider_border(self, is_stuck: [Bool], nodes: [Node], max_border: Size?) -> Bool {
+  max_border is some(most)
+    and Direction.all.all(side => regions.count_border(@graph, is_stuck, nodes, side) > most)
 }
 
 fn Collector.remove_together(edit self, nodes: [Node], max_growth: Size) -> Bool {
@@ -463,8 +492,21 @@ fn Collector.remove_together(edit self, nodes: [Node], max_growth: Size) -> Bool
 // A stuck node's edges were pruned when it was last tried. This does the others.
 fn Collector.prune_held(edit self, search_limit: Size) {
   for node in 0..@states.size {
-    if @states[node] == :held { @prune(node, :outgoing, search_limit) }
+    if @states[node] != :held { continue }
+    if @centered_times is some(times) {
+      for to in farthest_first(@graph, times, node) {
+        at = @graph.find(node, to) else panic("only its own turn removes an edge")
+        @prune_edge(node, :outgoing, at, search_limit)
+      }
+    } else {
+      @prune(node, :outgoing, search_limit)
+    }
   }
+}
+
+// Lists where a node's edges lead. A long edge is quickest to bypass while the shorter are there.
+fn farthest_first(graph: Graph, times: [Weight], node: Node) -> List<Node> {
+  graph.arcs(node, :outgoing).sorted_by(arc => times[arc.other] - arc.weight).map(arc => arc.other)
 }
 
 // Discards those of a node's edges that other paths imply. Each one is gone before the next is
@@ -506,7 +548,8 @@ inline fn Collector.prune_edge(
   match edit @judge {
     :search(search) => {
       @graph.remove(node, direction, at)
-      if not search.finds_bypass(@graph, @times, edge, search_limit) { @graph.tighten(edge) }
+      times = @centered_times else @times
+      if not search.finds_bypass(@graph, times, edge, search_limit) { @graph.tighten(edge) }
       prove every timing: Timing { allows(@graph, timing) == allows(old @graph, timing) }
     }
     :guide(guide) => {

@@ -164,7 +164,7 @@ pub fn Graph.edges(self) -> List<Edge> {
 }
 
 // Returns the edge's position among from's outgoing arcs. It scans whichever end has fewer.
-fn Graph.find(self, from: Node, to: Node) -> Size? {
+pub fn Graph.find(self, from: Node, to: Node) -> Size? {
   claim from < @node_count() and to < @node_count()
   claim (result is none) == (@limit(from, to) is none)
   claim if result is some(at) {

@@ -66,6 +66,18 @@ inline fn find_waiting(arcs: [Arc], edit is_waiting: [Bool], edit found: List<No
   }
 }
 
+// Counts the nodes that aren't chosen, and that a group's edges lead to or come from.
+pub fn count_border(graph: Graph, is_chosen: [Bool], group: [Node], direction: Direction) -> Size {
+  var border = Set<Node>()
+  for node in group {
+    for arc in graph.arcs(node, direction) {
+      if not is_chosen[arc.other] { border.add(arc.other) }
+    }
+  }
+
+  border.size
+}
+
 // Replaces all of the given nodes' edges by the shortest paths through them, and returns those.
 // Returns none, and changes nothing, if they might outnumber the nodes' own edges by more than
 // `max_growth`.

@@ -236,6 +236,36 @@ pub fn distances(
   weights
 }
 
+// Returns other times that keep to the graph, with each node about halfway between the earliest and
+// the latest that it could be.
+//
+// A schedule's own times leave no slack along whole chains, and a search follows one to its end
+// before it tries a step to the side. With the slack shared out, it looks at what's nearby first.
+pub fn centered(graph: Graph, times: [Weight]) -> List<Weight> {
+  (later, earlier) = (leeway(graph, times, :outgoing), leeway(graph, times, :incoming))
+  List.filled_by(times.size, node => times[node] + ((later[node] - earlier[node]) >> 1))
+}
+
+// Returns how much later the nodes could all be at once, or if the direction is `incoming`, how
+// much earlier. A node that the older ones don't limit moves as far as the furthest of those.
+fn leeway(graph: Graph, times: [Weight], direction: Direction) -> List<Weight> {
+  no_other_half = List.filled(graph.node_count(), unreached)
+  var frontier = Frontier { direction, distances: no_other_half }, furthest: Slack = 0
+  for node in 0..graph.node_count() {
+    if frontier.distances[node] != unreached or graph.is_isolated(node) { continue }
+
+    frontier.reach(node, furthest)
+    while not frontier.queue.is_empty() {
+      decreases frontier.work_left()
+
+      furthest = frontier.radius()
+      _ = frontier.advance(graph, times, no_other_half, unreached)
+    }
+  }
+
+  take frontier.distances
+}
+
 // The memory that searches use, which is kept from one to the next.
 pub type Search { forward: Frontier, backward: Frontier }
   claim @forward.direction == :outgoing and @backward.direction == :incoming
