@@ -17,6 +17,8 @@ pub data Timed { event: Event, time: Int }
 pub data Season {
   rng: random.Rng,
   second: Int,
+  // Whether each rule is given in pencil, and then inked.
+  tries_first: Bool,
   plan: Network = Network.new(),
   show: List<Timed> = [],
 }
@@ -33,8 +35,8 @@ type Totals {
 
 type Broken = became_impossible | changed_a_gap
 
-pub fn Season.new(seed: Int, second: Int) -> Season {
-  var season = Season { rng: random.new(seed), second }, time = 0
+pub fn Season.new(seed: Int, second: Int, tries_first: Bool = false) -> Season {
+  var season = Season { rng: random.new(seed), second, tries_first }, time = 0
   for i in 0..cue_count {
     time += season.rng.between(5 * second, 40 * second)
     cue = Timed { event: season.plan.add_event(), time }
@@ -50,10 +52,13 @@ fn Season.tie(edit self, a: Timed, b: Timed) {
   (earlier, later) = if a.time <= b.time { (a, b) } else { (b, a) }
   gap = later.time - earlier.time
   least = gap - @play()
-  if @rng.below(2) == 0 {
-    @plan.at_least(earlier.event, later.event, least)
+  most: Int? = if @rng.below(2) == 0 { none } else { gap + @play() }
+  if @tries_first {
+    @plan.ink(@plan.pencil(earlier.event, later.event, least, most))
+  } else if most is some(limit) {
+    @plan.between(earlier.event, later.event, least, limit)
   } else {
-    @plan.between(earlier.event, later.event, least, gap + @play())
+    @plan.at_least(earlier.event, later.event, least)
   }
 
   if not @plan.is_possible() { fail Broken.became_impossible }

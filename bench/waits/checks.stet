@@ -1,0 +1,14 @@
+// What the groups of waits check with.
+
+pub data Broken { what: Text }
+
+pub fn check(is_right: Bool, what: Str) fails Broken {
+  if not is_right { fail Broken { what } }
+}
+
+// Logs the time since something began, and fails if that's over its limit.
+pub fn check_time(what: Str, began: MonotonicTime, limit: Duration = 1s) fails Broken {
+  time = Clock.monotonic() - began
+  Log.line("{time.ms()} ms: {what}")
+  check(time < limit, "{what} took too long")
+}
