@@ -6,9 +6,44 @@ import ../season { Season, day_count }
 import ./checks { check, check_time }
 
 pub fn run() {
+  var rng = random.new(1)
+  for tried_one_in in [1, 2, 10] {
+    for standing_count in [0, 1, 100_000] {
+      try_drawn(u64(rng.below(1 << 60)), tried_one_in, standing_count)
+    }
+  }
+
   try_chain()
   in_ink = plan_season(tries_first: false)
   check(plan_season(tries_first: true) == in_ink, "the season's gaps")
+}
+
+// However tried rules and inked ones are mixed, and whatever else is in pencil, a rule costs about
+// the same and means the same.
+fn try_drawn(seed: u64, tried_one_in: Int, standing_count: Size) {
+  began = Clock.monotonic()
+  var rng = random.new(seed), plan = Network.new(), in_ink = Network.new()
+  var events: List<Event> = [plan.add_event()]
+  _ = in_ink.add_event()
+  for _ in 0..standing_count { _ = plan.pencil(events[0], events[0]) }
+
+  reach = rng.between(1, 20)
+  for i in 1..40_000 {
+    (earlier, later) = (events[rng.between(max(i - reach, 0), i - 1)], plan.add_event())
+    events.push(in_ink.add_event())
+    (least, most) = (rng.between(-5, 10), rng.between(10, 20))
+    in_ink.between(earlier, later, least, most)
+    if rng.below(tried_one_in) == 0 {
+      plan.ink(plan.pencil(earlier, later, least, most))
+    } else {
+      plan.between(earlier, later, least, most)
+    }
+  }
+
+  check_time("trying one rule in {tried_one_in}, with {standing_count} left in pencil", began)
+  for event in rng.sample(events, 10) {
+    check(plan.gap(events[0], event) == in_ink.gap(events[0], event), "a gap through tried rules")
+  }
 }
 
 fn try_chain() {
