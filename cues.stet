@@ -96,9 +96,11 @@ pub type Network {
   // Oldest first.
   pencilled: List<PencilledRule> = [],
   next_handle: Size = 0,
-  // The inked and the pencilled rules together. It's none while they contradict each other, and
-  // while nothing is pencilled.
+  // The inked and the pencilled rules together. It's none while they contradict each other. While
+  // nothing is pencilled, it's none or a spare that saves the next pencilled rule making a copy.
   combined: Engine? = none,
+  // How many more inked edges a spare is worth keeping up to date for.
+  spare_life: Int = 0,
   // All the rules that were ever inked, each as an edge from one event's id to another's. They're
   // only for the claims, and take no time or memory.
   rules: ProofOnly<List<Edge>> = proof_only([]),
@@ -113,11 +115,7 @@ pub type Network {
   // Each engine means just what its rules do, however much has been collected.
   claim every rule in @rules { rule.from < @next_id and rule.to < @next_id }
   claim means(@inked, @members, @rules)
-  claim if @pencilled.is_empty() {
-    @combined is none
-  } else {
-    means(@combined, @members, with_pencil(@rules, @pencilled))
-  }
+  claim @needs_copy() or means(@combined, @members, with_pencil(@rules, @pencilled))
 
   // Ids only count up, and a handle that has gone never comes back.
   claim every pub method {
@@ -231,7 +229,7 @@ pub fn Network.pencil(
   (from, to) = (@node(earlier), @node(later))
   if is_backward(least, most) { fail LeastAboveMost {} }
 
-  so_far = if @pencilled.is_empty() { copy @inked } else { @combined.take() }
+  so_far = if @needs_copy() { copy @inked } else { @combined.take() }
   span = Span { earlier: from, later: to, least, most }
   spec before = so_far
   @combined = combine(so_far, [span])
@@ -322,7 +320,9 @@ pub fn Network.ink(edit self, handle: RuleHandle) fails UnknownRule {
 
   // The rules are the same in all, so `combined` needn't be made again.
   _ = @pencilled.remove(at)
-  if @pencilled.is_empty() { @combined = none }
+
+  // Adding this many edges to a spare costs about as much as a new copy.
+  if @pencilled.is_empty() { @spare_life = (@members.size + @inked_count()) / 4 }
 }
 
 // The rules that are in pencil now, oldest first.
@@ -646,6 +646,8 @@ fn Network.engine(self) -> read Engine? {
   if @pencilled.is_empty() { @inked } else { @combined }
 }
 
+fn Network.needs_copy(self) -> Bool { @pencilled.is_empty() and @combined is none }
+
 fn Network.inked_count(self) -> Size { @inked?.edge_count() else 0 }
 
 // Returns whether each node is one of these events.
@@ -709,7 +711,14 @@ fn Network.span(self, rule: PencilledRule) -> Span {
 }
 
 fn Network.position(self, handle: RuleHandle) -> Size {
-  @pencilled.find_where(rule => rule.handle == handle) else fail UnknownRule { handle }
+  claim succeeds == @is_in_pencil(handle)
+  claim if succeeds {
+    result < @pencilled.size and @pencilled[result].handle == handle
+  }
+
+  at = @pencilled.partition_point(rule => rule.handle.id < handle.id)
+  if @pencilled.get(at)?.handle != handle { fail UnknownRule { handle } }
+  at
 }
 
 fn Network.constrain(edit self, edge: Edge) {
@@ -735,6 +744,11 @@ fn Network.constrain(edit self, edge: Edge) {
     if not is_possible { @inked = none }
   }
 
+  if @pencilled.is_empty() and @combined is not none {
+    @spare_life -= 1
+    if @spare_life < 0 { @combined = none }
+  }
+
   if edit @combined is some(engine) {
     is_possible = engine.constrain(edge)
     proof if (old @combined) is some(before) {
@@ -752,7 +766,7 @@ fn Network.constrain(edit self, edge: Edge) {
     if not is_possible { @combined = none }
   }
 
-  proof if not @pencilled.is_empty() {
+  proof if not @pencilled.is_empty() or @combined is not none {
     same_rules_mean_same(
       @combined,
       @members,

@@ -491,6 +491,17 @@ test "in a layout too, a costly dead event stays, whatever is saved beside it" {
   expect plan.collect(e, max_growth: 3).events() == e
 }
 
+test "the copy that tried a rule is kept for the next, but not for good" {
+  var plan = Network.new()
+  e = plan.add_events(100)
+  plan.ink(plan.pencil(e[0], e[1], least: 1))
+  plan.at_least(e[1], e[2], 1)
+  expect plan.combined is not none and plan.collect(e).combined is none
+
+  for i in 2..99 { plan.at_least(e[i], e[i + 1], 1) }
+  expect plan.combined is none
+}
+
 // A network with pencilled rules, and what it's checked against.
 type Revision {
   rng: random.Rng,
@@ -699,6 +710,33 @@ test "whatever is pencilled, revised and collected, the answers are the model's"
   for _ in 0..6 { run.add_event() }
   for _ in 0..50 {
     run.take_step()
+    run.check()
+  }
+}
+
+test "rules that are tried in pencil and then inked or erased give the model's answers" (
+  seed: u64,
+) {
+  var run = Revision { rng: random.new(seed), tick: 1 }
+  for _ in 0..8 { run.add_event() }
+  for _ in 0..30 {
+    match run.rng.below(10) {
+      0 => run.add_event()
+      1 => run.lay_out()
+      2..=5 => run.add_rule(is_inked: true)
+      else => {
+        run.add_rule(is_inked: false)
+        run.check()
+        rule = run.pencilled.remove(0)
+        if run.plan.is_possible() {
+          run.plan.ink(rule.handle)
+          run.note_ink(rule)
+        } else {
+          run.plan.erase(rule.handle)
+        }
+      }
+    }
+
     run.check()
   }
 }
