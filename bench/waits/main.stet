@@ -1,9 +1,10 @@
 // Times work on large networks that's easy to make quadratic. It logs each time, and fails if one
 // is over its limit or an answer is wrong. Its arguments are any groups to limit it to.
 
+import ./scenes
 import ./trying
 
-type Group = trying
+type Group = trying | scenes
 
 fn main() -> u8 {
   var groups = List<Group>()
@@ -18,6 +19,7 @@ fn main() -> u8 {
   for group in groups {
     match group {
       :trying => trying.run()
+      :scenes => scenes.run()
     }
   }
 
