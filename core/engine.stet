@@ -4,6 +4,7 @@
 // scenes around a few hubs becomes a Layout, which is far quicker, for as long as it keeps to that.
 
 import ./collector { keeps_allowance }
+import ./earliest { earliest_times }
 import ./graph { Edge, Graph, Node, Weight, has_edges }
 import ./layout { Layout, collection_follows, some_timing_is_allowed }
 import ./numbering { is_collected, keeps_held }
@@ -178,6 +179,9 @@ fn schedule_of(layout: Layout) -> Schedule {
   prove every edge in edges { layout.rules().has(edge) } by { prove edges.has(edge) }
   prove every rule in layout.rules() { edges.has(rule) } by { prove layout.rules().has(rule) }
   prove can_be_met(edges)
+
+  // With times that suit them all, no edge has to move a node, so their order doesn't matter.
+  schedule.times = earliest_times(layout.node_count(), edges)
   for at, edge in edges {
     invariant every timing: Timing {
       allows(schedule.graph, timing) == keeps_all(timing, edges[..at])

@@ -68,7 +68,7 @@ fn Order.lengths(self, edit rng: random.Rng, count: Size) -> List<Int> {
 
 // The steps of a scene may overlap, and it may have any number of them.
 fn check_drawn(edit rng: random.Rng, order: Order) {
-  (gap_count, overlap, is_backward) = (rng.between(2, 60), rng.below(3) * 1000, rng.chance(0.5))
+  (gap_count, overlap, is_backward) = (rng.between(8, 60), rng.below(3) * 1000, rng.chance(0.5))
   var show = Show.new(gap_count + 1), longest = List.filled(gap_count, 1)
   for t, length in order.lengths(edit rng, 8000) {
     cue = if is_backward { gap_count - 1 - t % gap_count } else { t % gap_count }
@@ -84,12 +84,10 @@ fn check_drawn(edit rng: random.Rng, order: Order) {
 
   // Each of these steps fits the tables, so it's a sum that leaves them half made.
   began = Clock.monotonic()
-  for cue in 0..2 {
-    for _ in 0..2 { outgrown.add_scene(cue, List.filled(10, 10_000_000)) }
-  }
+  for cue in 0..8 { outgrown.add_scene(cue, List.filled(10, 10_000_000)) }
 
-  check_time("scenes that add up to over two days, {name}", began)
-  least = 200_000_000 + longest[2..].sum()
+  check_time("scenes that add up to over a week, {name}", began)
+  least = 800_000_000 + longest[8..].sum()
   check(outgrown.plan.gap(show.cues[0], show.cues[gap_count]).least == least, "the long show")
 }
 
