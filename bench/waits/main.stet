@@ -2,9 +2,10 @@
 // is over its limit or an answer is wrong. Its arguments are any groups to limit it to.
 
 import ./scenes
+import ./trees
 import ./trying
 
-type Group = trying | scenes
+type Group = trying | scenes | trees
 
 fn main() -> u8 {
   var groups = List<Group>()
@@ -20,6 +21,7 @@ fn main() -> u8 {
     match group {
       :trying => trying.run()
       :scenes => scenes.run()
+      :trees => trees.run()
     }
   }
 
