@@ -12,6 +12,7 @@ import ./graph { Edge, Graph, Node }
 import ./numbering { is_collected, keeps_held, kept_nodes, lists_kept, timing_is_collected }
 import ./pencil { Span, combine, edges_of, keeps_span, keeps_spans, with_spans }
 import ./regions
+import ./reliance
 import ./rules { keeps_all, picked, rules_of }
 import ./schedule { Schedule }
 import ./timing { Timing, allows }
@@ -104,8 +105,13 @@ fn find_needed(others: Engine, stale: [Span], is_held: [Bool], search_limit: Siz
     return blamed
   }
 
-  // With the dead nodes joined away, the edges that are left say just what has to be kept.
   is_spared = spare_untouched(whole.graph, is_held, tighter)
+  if is_quicker_in_turn(whole.graph, is_spared, stale.size) {
+    schedule.times = whole.times  // These suit every span, so adding one moves nothing.
+    return judge_in_turn(schedule, stale, is_held)
+  }
+
+  // With the dead nodes joined away, the edges that are left say just what has to be kept.
   spec (joined, all) = (rules_of(whole.graph), with_spans(others.rules(), stale))
   prove every timing: Timing { keeps_all(timing, joined) == keeps_all(timing, all) }
   goals = limits_between(whole, is_spared, search_limit)
@@ -116,6 +122,84 @@ fn find_needed(others: Engine, stale: [Span], is_held: [Bool], search_limit: Siz
   }
 
   narrow(edit schedule, [], goals, stale, 0, stale.size)
+}
+
+// Judging a span by itself takes some searches of the whole graph. Joining the dead nodes away
+// serves every span, but may take a search and an edge for each pair of held nodes around them.
+fn is_quicker_in_turn(graph: Graph, is_spared: [Bool], span_count: Size) -> Bool {
+  is_joined = is_spared.map(spared => not spared)
+  var pair_count = 0
+  for group in regions.connected(graph, is_joined) {
+    pair_count += regions.count_border(graph, is_joined, group, :incoming)
+      * regions.count_border(graph, is_joined, group, :outgoing)
+  }
+
+  span_count * graph.edge_count <= 4 * pair_count
+}
+
+// Erases each span in turn, newest first, unless that would loosen a gap between held nodes.
+// Returns the positions of those that are left.
+fn judge_in_turn(others: Schedule, stale: [Span], is_held: [Bool]) -> List<Size> {
+  proved require others.is_good()
+  spec all = with_spans(rules_of(others.graph), stale)
+  claim every at in result { at < stale.size }
+  claim every timing: Timing {
+    if allows(others.graph, timing) and keeps_those_at(timing, stale, result) {
+      can_mend(timing, is_held, all)
+    }
+  }
+
+  var needed = List<Size>()
+  for at in reverse 0..stale.size {
+    invariant every position in needed { position < stale.size }
+    invariant every timing: Timing {
+      if allows(others.graph, timing)
+          and keeps_spans(timing, stale[..at])
+          and keeps_those_at(timing, stale, needed) {
+        can_mend(timing, is_held, all)
+      }
+    }
+
+    var rest = copy others
+    if not add_all(edit rest, edges_of(stale[..at] + needed.map(newer => stale[newer]))) {
+      panic("all of the spans are possible together")
+    }
+
+    if is_needed(rest, stale[at], is_held) { needed.push(at) }
+  }
+
+  needed
+}
+
+// Whether adding a span to a schedule that allows it would tighten a gap between held nodes.
+fn is_needed(take schedule: Schedule, span: Span, is_held: [Bool]) -> Bool {
+  proved require schedule.is_good()
+  claim result or every timing: Timing {
+    if allows(old schedule.graph, timing) {
+      can_mend(timing, is_held, with_spans(rules_of(old schedule.graph), [span]))
+    }
+  }
+
+  edges = edges_of([span])
+  for at, edge in edges {
+    invariant schedule.is_good()
+    invariant every timing: Timing {
+      allows(schedule.graph, timing)
+        == (allows(old schedule.graph, timing) and keeps_all(timing, edges[..at]))
+    }
+
+    invariant every timing: Timing {
+      if allows(old schedule.graph, timing) { can_mend(timing, is_held, rules_of(schedule.graph)) }
+    }
+
+    if reliance.tightens_held(schedule.graph, schedule.times, is_held, edge) { return true }
+
+    spec before = schedule.graph
+    if not schedule.constrain(edge) { panic("all of the spans are possible together") }
+    proof edge_is_mended(old schedule.graph, before, schedule, edge, is_held)
+  }
+
+  false
 }
 
 // Marks the held nodes, and each connected group of dead ones that none of the edges touches. Such

@@ -1,3 +1,4 @@
+import random
 import ./graph { Node }
 
 // Nodes 0 and 1 are held, and 2 and 3 are dead.
@@ -34,4 +35,29 @@ test "a clash keeps its stale spans, unless the other rules are impossible too" 
   expect survivors_among([], pencilled) == [true, false, true]
   expect survivors_among([at_least(0, 0, 1)], pencilled) == [false, false, false]
   expect survivors_among([], pencilled + [at_least(0, 0, 1)]) == [false, false, false, true]
+}
+
+// A clearing picks whichever should be quicker, so a drawn network seldom tries both.
+test "judging spans in turn leaves the same ones as joining the dead nodes away" (seed: u64) {
+  var rng = random.new(seed), others = Schedule {}, stale = List<Span>()
+  count = rng.between(2, 12)
+  for _ in 0..count { others.add_node() }
+  is_held = List.filled_by(count, _ => rng.chance(0.4))
+  var whole = copy others
+  for at in 0..rng.between(1, 3 * count) {
+    (earlier, later) = (rng.below(count), rng.below(count))
+    gap = later % 3 - earlier % 3
+    most: Int? = if rng.chance(0.5) { gap + rng.below(4) } else { none }
+    span = Span { earlier, later, least: gap - rng.below(4), most }
+    expect add_all(edit whole, edges_of([span]))
+    if at > 0 and rng.chance(0.5) {
+      expect add_all(edit others, edges_of([span]))
+    } else {
+      stale.push(span)
+    }
+  }
+
+  goals = limits_between(whole, is_held, 1000)
+  expect judge_in_turn(others, stale, is_held).sorted()
+    == narrow(edit others, [], goals, stale, 0, stale.size)
 }

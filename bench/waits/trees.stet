@@ -21,10 +21,10 @@ fn Tree.new(ways: Int, event_count: Size) -> Tree {
   tree
 }
 
-fn Tree.clear(self, name: Str) -> Network {
+fn Tree.clear(self, name: Str, limit: Duration = 1s) -> Network {
   began = Clock.monotonic()
   cleared = @plan.collect(@leaves, clear_stale: true)
-  check_time("clearing {name}", began)
+  check_time("clearing {name}", began, limit)
   cleared
 }
 
@@ -62,15 +62,21 @@ fn Tree.add_stray(edit self, edit rng: random.Rng, stray: Stray, ways: Int) {
 // A few stale rules are quick to judge, however they're tied to however many held events.
 fn check_drawn(edit rng: random.Rng, stray: Stray, rule_count: Size) {
   ways = rng.between(4, 12)
-  var tree = Tree.new(ways, rng.between(3000, 12_000) / ways * ways + 1)
+  size = rng.between(3000, if stray == :overruled { 4000 } else { 12_000 })
+  var tree = Tree.new(ways, size / ways * ways + 1)
   if stray == :overruled {
     cue = tree.plan.add_event()
     for leaf in tree.leaves { tree.plan.between(cue, leaf, 0, 1) }
     tree.leaves.push(cue)
   }
 
+  // A clearing collects twice, and an overruled tree is slow to collect even with no pencil.
+  began = Clock.monotonic()
+  _ = tree.plan.collect(tree.leaves)
+  limit = 1s + (Clock.monotonic() - began) * 3
+
   for _ in 0..rule_count { tree.add_stray(edit rng, stray, ways) }
-  cleared = tree.clear("{rule_count} {stray.name} from a tree of {tree.events.size} events")
+  cleared = tree.clear("{rule_count} {stray.name} from a tree of {tree.events.size} events", limit)
   rules = tree.plan.pencilled_rules()
   branch_count = Set.of(rules.map(rule => rule.later.id)).size
   left_count = if stray == :needed { branch_count } else { 0 }

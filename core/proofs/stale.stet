@@ -90,3 +90,27 @@ proof fn needed_are_enough(
 
   claim are_enough(rules, spans, stays, is_held)
 }
+
+// A timing that could be mended for a graph still can, once an edge that isn't needed is added.
+proof fn edge_is_mended(first: Graph, before: Graph, after: Schedule, edge: Edge, is_held: [Bool]) {
+  require after.is_good(), reliance.can_do_without(before, is_held, edge)
+  require every timing: Timing {
+    allows(after.graph, timing) == reliance.keeps_with(before, edge, timing)
+  }
+
+  require every timing: Timing {
+    if allows(first, timing) { can_mend(timing, is_held, rules_of(before)) }
+  }
+
+  claim every timing: Timing {
+    if allows(first, timing) { can_mend(timing, is_held, rules_of(after.graph)) }
+  }
+
+  prove reliance.keeps_with(before, edge, Timing { times: after.times })
+  prove every timing: Timing {
+    if allows(before, timing) { can_mend(timing, is_held, rules_of(after.graph)) }
+  } by {
+    prove can_mend(timing, is_held, rules_of(before) + [edge])
+    mending_is_easier(timing, is_held, rules_of(before) + [edge], is_held, rules_of(after.graph))
+  }
+}
