@@ -1,11 +1,12 @@
 // Times work on large networks that's easy to make quadratic. It logs each time, and fails if one
 // is over its limit or an answer is wrong. Its arguments are any groups to limit it to.
 
+import ./grids
 import ./scenes
 import ./trees
 import ./trying
 
-type Group = trying | scenes | trees
+type Group = trying | scenes | trees | grids
 
 fn main() -> u8 {
   var groups = List<Group>()
@@ -22,6 +23,7 @@ fn main() -> u8 {
       :trying => trying.run()
       :scenes => scenes.run()
       :trees => trees.run()
+      :grids => grids.run()
     }
   }
 
