@@ -1,6 +1,7 @@
 // Clears many stale rules that the ink implies from a grid, whose two far corners are held.
 
 import cues { Event, Gap, Network }
+import random
 import ./checks { check, check_time }
 
 type Grid { width: Int, plan: Network = Network.new(), events: List<Event> = [] }
@@ -28,7 +29,42 @@ fn Grid.clear(self, name: Str) -> Network {
   cleared
 }
 
+// Pencils a rule that's no tighter than the ink, on events that are up to `reach` steps apart each
+// way. It may be looser, be the other way round, or have only one limit.
+fn Grid.pencil_implied(edit self, edit rng: random.Rng, reach: Int) {
+  (down, across) = (rng.between(1, reach), rng.below(reach))
+  from = rng.below(@width - down) * @width + rng.below(@width - across)
+  (earlier, later) = (@events[from], @events[from + down * @width + across])
+  play = 5 * across + rng.below(2) * rng.below(1000)
+  (least, most) = (10 * down - play, 20 * down + play)
+  _ = match rng.below(4) {
+    0 => @plan.pencil(earlier, later, least, most)
+    1 => @plan.pencil(later, earlier, -most, -least)
+    2 => @plan.pencil(earlier, later, least: least)
+    else => @plan.pencil(earlier, later, most: most)
+  }
+}
+
+// Rules that change nothing are quick to clear, even beside one that has to be judged.
+fn check_drawn(edit rng: random.Rng, reach: Int, has_stray: Bool) {
+  var grid = Grid.new(rng.between(250, 350))
+  rule_count = rng.between(200, 3000)
+  for _ in 0..rule_count { grid.pencil_implied(edit rng, reach) }
+  if has_stray {
+    _ = grid.plan.pencil(grid.events[rng.below(grid.events.size)], grid.plan.add_event(), least: 3)
+  }
+
+  (first, last) = (grid.events[0], grid.events[grid.events.size - 1])
+  cleared = grid.clear("{rule_count} implied rules of up to {reach} steps")
+  check(cleared.gap(first, last) == grid.plan.gap(first, last), "the gap across a drawn grid")
+}
+
 pub fn run() {
+  var rng = random.new(1)
+  for reach in [1, 4] {
+    for has_stray in [false, true] { check_drawn(edit rng, reach, has_stray) }
+  }
+
   var grid = Grid.new(400)
   for j in 0..500 {
     i = 400 + j * 102_947 % 159_600
