@@ -489,7 +489,6 @@ pub fn Network.collect(
   search_limit: Size = default_search_limit,
   clear_stale: Bool = false,
 ) -> Network fails UnknownEvent {
-  decreases Int(clear_stale)
   claim terminates
   claim fails == held.any(event => not (old self).has(event))
   claim if succeeds { result.is_possible() == (old self).is_possible() }
@@ -526,16 +525,50 @@ pub fn Network.collect(
       <= max_growth * ((old self).events().size - result.events().size)
   }
 
-  // Stale rules are judged in a collected copy, which has the same gaps and is quicker to search.
-  if clear_stale and not @pencilled.is_empty() {
-    trial = (copy self).collect(held, 0, search_limit)
-    @set_pencilled(trial.without_stale(held, search_limit))
-    proof clearing_keeps_gaps(old self, self, held)
+  spec before = self
+  pencilled = if clear_stale { @without_stale(held, search_limit) } else { @pencilled }
+  collected = @collect_with(pencilled, held, max_growth, search_limit)
+  proof if clear_stale { clearing_keeps_gaps(before, collected, held) }
+  prove if not clear_stale { collected.has_same_gaps(before, collected.members) } by {
+    prove every a in collected.members {
+      every b in collected.members {
+        if before.gap(a, b) returns was and collected.gap(a, b) returns now { now == was }
+      }
+    } by {
+      gap_is_kept(before, collected, a, b)
+    }
+  }
+
+  collected
+}
+
+// Collects the inked rules, and puts some of the pencilled rules in place of all of them.
+fn Network.collect_with(
+  take self,
+  take pencilled: List<PencilledRule>,
+  held: [Event],
+  max_growth: Size,
+  search_limit: Size,
+) -> Network fails UnknownEvent {
+  proved require @has_in_order(pencilled)
+  claim fails == held.any(event => not (old self).has(event))
+  claim if succeeds {
+    result.next_id == old @next_id
+      and result.next_handle == old @next_handle
+      and result.rules == old @rules
+      and result.pencilled == pencilled
+      and held.all(event => result.has(event))
+      and every event in result.members { (old self).has(event) }
+  }
+
+  claim if succeeds and (old self).is_searched() {
+    result.inked_count() - (old self).inked_count()
+      <= max_growth * ((old self).events().size - result.events().size)
   }
 
   var is_held = @mark(held)
   spec is_held_by_caller = is_held
-  spans = @spans(@pencilled)
+  spans = @spans(pencilled)
   for at, span in spans {
     invariant numbering.keeps_held(is_held_by_caller, is_held)
     invariant every done in spans[..at] { is_held[done.earlier] and is_held[done.later] }
@@ -545,7 +578,7 @@ pub fn Network.collect(
   }
 
   spec before = self
-  Network { members, next_id, inked, pencilled, next_handle, rules, .. } = take self
+  Network { members, next_id, inked, next_handle, rules, .. } = take self
   (smaller, is_kept): (Engine?, List<Bool>) = match take inked {
     some(possible) => possible.collect(is_held, max_growth, search_limit)
     // There are no constraints to join, so every dead event can go.
@@ -578,14 +611,6 @@ pub fn Network.collect(
     before.find(event) is some(node)
       and is_kept[node]
       and collected.members[new_number(is_kept, node)] == event
-  }
-
-  prove every a in collected.members {
-    every b in collected.members {
-      if before.gap(a, b) returns was and collected.gap(a, b) returns now { now == was }
-    }
-  } by {
-    gap_is_kept(before, collected, a, b)
   }
 
   collected
@@ -667,13 +692,30 @@ fn Network.mark(self, events: [Event]) -> List<Bool> {
 // Returns the pencilled rules that are left once stale pencil is cleared.
 fn Network.without_stale(self, held: [Event], search_limit: Size) -> List<PencilledRule> {
   claim fails == held.any(event => not @has(event))
-  claim if succeeds { @has_in_order(result) and @keeps_fresh(result, held) }
-  claim if succeeds {
-    allows_no_more(with_pencil(@rules, result), @all_rules(), held)
-  }
+  claim if succeeds { @can_leave(result, held) }
+
+  // Stale rules are judged in a collected copy, which has the same gaps and is quicker to search.
+  // It's slower to make for each rule whose events it has to keep, so the plain cases go first.
+  doubtful = @sift(held, default_search_limit, :quickly)
+  if doubtful.is_empty() { return doubtful }
+
+  trial = (copy self).collect_with(doubtful, held, 0, search_limit)
+  trial.sift(held, search_limit, :thoroughly)
+}
+
+type Sifting = quickly | thoroughly
+
+// Returns the pencilled rules, less some or all of the stale ones that the held events don't need.
+fn Network.sift(self, held: [Event], search_limit: Size, sifting: Sifting) -> List<PencilledRule> {
+  claim fails == held.any(event => not @has(event))
+  claim if succeeds { @can_leave(result, held) }
 
   (spans, is_held) = (@spans(@pencilled), @mark(held))
-  stays = stale.survivors(@inked, spans, is_held, search_limit)
+  stays = match sifting {
+    :quickly => stale.candidates(@inked, spans, is_held, search_limit)
+    :thoroughly => stale.survivors(@inked, spans, is_held, search_limit)
+  }
+
   kept = kept_nodes(stays)
   left = kept.map(at => @pencilled[at])
   proof survivors_allow_no_more(self, spans, held, is_held, stays, left)
@@ -879,6 +921,13 @@ spec fn Network.keeps_fresh(self, rules: [PencilledRule], held: [Event]) -> Bool
   every rule in @pencilled {
     if held.has(rule.earlier) and held.has(rule.later) { rules.has(rule) }
   }
+}
+
+// Whether a clearing may leave just these of the pencilled rules.
+spec fn Network.can_leave(self, rules: [PencilledRule], held: [Event]) -> Bool {
+  @has_in_order(rules)
+    and @keeps_fresh(rules, held)
+    and allows_no_more(with_pencil(@rules, rules), @all_rules(), held)
 }
 
 // Whether some rules allow the held events no times that the earlier rules didn't.

@@ -8,10 +8,13 @@ import ./earliest { earliest_times }
 import ./graph { Edge, Graph, Node, Weight, has_edges }
 import ./layout { Layout, collection_follows, some_timing_is_allowed }
 import ./numbering { is_collected, keeps_held }
-import ./rules { can_be_met, is_most, greatest_gap_is_most, keeps_all, mention, rules_of }
+import ./rules {
+  can_be_met, is_most, greatest_gap_is_most, keeps_all, mention, rules_imply, rules_of,
+}
 import ./schedule { Schedule }
+import ./search { Search, centered }
 import ./survey
-import ./timing { Timing, allows }
+import ./timing { Bound, Timing, allows }
 
 // A graph with fewer edges than this is never laid out.
 pub const first_survey = 1024
@@ -212,6 +215,31 @@ pub fn Engine.round_trip(self, from: Node, to: Node) -> (Weight?, Weight?) {
       (there, back)
     }
     :laid_out(layout) => layout.round_trip(from, to)
+  }
+}
+
+// What `plainly_implies` keeps from one call to the next, while its engine doesn't change.
+pub data Probe { search: Search = Search.new(), times: List<Weight>? = none }
+
+// Whether a lookup, or a search that scans up to `limit` edges, shows that an edge says nothing
+// new.
+pub fn Engine.plainly_implies(self, edit probe: Probe, edge: Edge, limit: Size) -> Bool {
+  require max(edge.from, edge.to) < @node_count()
+  claim if result { rules_imply(@rules(), edge.from, edge.to, edge.weight) }
+
+  Edge { from, to, weight } = edge
+  if from == to { return weight >= 0 }
+  match @form {
+    :laid_out(layout) => {
+      most = layout.round_trip(from, to).0 else return false
+      prove rules_imply(@rules(), from, to, Bound { most }.most)
+      most <= weight
+    }
+    :searched(schedule) => {
+      if schedule.graph.weight(from, to) is some(most) and most <= weight { return true }
+      if probe.times is none { probe.times = centered(schedule.graph, schedule.times) }
+      probe.times is some(times) and probe.search.finds_bypass(schedule.graph, times, edge, limit)
+    }
   }
 }
 

@@ -7,13 +7,13 @@ part proofs/stale
 
 import ./clash { add_all, find_clash, is_same, restore, spans_of }
 import ./collector
-import ./engine { Engine }
+import ./engine { Engine, Probe }
 import ./graph { Edge, Graph, Node }
 import ./numbering { is_collected, keeps_held, kept_nodes, lists_kept, timing_is_collected }
 import ./pencil { Span, combine, edges_of, keeps_span, keeps_spans, with_spans }
 import ./regions
 import ./reliance
-import ./rules { keeps_all, picked, rules_of }
+import ./rules { implies_all, keeps_all, picked, rules_of }
 import ./schedule { Schedule }
 import ./timing { Timing, allows }
 
@@ -36,6 +36,50 @@ pub spec fn are_enough(rules: [Edge], spans: [Span], is_chosen: [Bool], is_held:
       can_mend(timing, is_held, with_spans(rules, spans))
     }
   }
+}
+
+// Does for `survivors` what's quick even in a large network: it lets go of just the stale spans
+// that the ink plainly implies. Those make no difference to which of the others stay.
+pub fn candidates(
+  inked: Engine?,
+  spans: [Span],
+  is_held: [Bool],
+  search_limit: Size,
+) -> List<Bool> {
+  claim result.size == spans.size and every at, span in spans {
+    result[at] or is_held.get(span.earlier) != true or is_held.get(span.later) != true
+  }
+
+  claim if inked is some(engine) { are_enough(engine.rules(), spans, result, is_held) }
+
+  var stays = List.filled(spans.size, true), probe = Probe {}
+  engine = inked else return stays
+  for at, span in spans {
+    invariant stays.size == spans.size and every i, other in spans {
+      stays[i]
+        or (not (is_held.get(other.earlier) == true and is_held.get(other.later) == true)
+          and implies_span(engine.rules(), other))
+    }
+
+    if is_held[span.earlier] and is_held[span.later] { continue }
+    stays[at] = not is_plainly_implied(engine, edit probe, span, search_limit)
+  }
+
+  proof implied_are_spare(engine.rules(), spans, stays, is_held)
+  stays
+}
+
+fn is_plainly_implied(engine: Engine, edit probe: Probe, span: Span, search_limit: Size) -> Bool {
+  claim if result { implies_span(engine.rules(), span) }
+
+  edges = edges_of([span])
+  for at, edge in edges {
+    invariant implies_all(engine.rules(), edges[..at])
+
+    if not engine.plainly_implies(edit probe, edge, search_limit) { return false }
+  }
+
+  true
 }
 
 // Returns whether each of the spans stays. `search_limit` only changes how long that takes.
