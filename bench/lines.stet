@@ -1,6 +1,6 @@
 // Collects lines of work that keep in step, holding evenly spaced events, and logs the times. It
 // fails if a gap is wrong, or if more than three times the fewest constraints are left. Its
-// argument is how many networks to draw, before the two that it always collects.
+// argument is how many networks to draw, before the three that it always collects.
 
 import cues { Event, Gap, Network }
 import random
@@ -80,4 +80,5 @@ fn main() {
 
   Lines { count: 4, event_count: 104_520 }.check(spacing: 201, held_count: 520)
   Lines { count: 4, event_count: 400_000 }.check(spacing: 363, held_count: 1100)
+  Lines { count: 300, event_count: 90_000 }.check(spacing: 171, held_count: 526)
 }

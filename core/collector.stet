@@ -36,10 +36,6 @@ fn is_cheaper(a: Candidate, b: Candidate) -> Bool {
   a.pair_count < b.pair_count or (a.pair_count == b.pair_count and a.node < b.node)
 }
 
-// A region with more held nodes around it than this is swept before it's tried in one step. That
-// step takes a search for each of them, and ties every pair, which is more than searches can prune.
-const max_early_border = 250
-
 // A search that scans this many edges takes some microseconds, whichever way it goes.
 const short_search = 1000
 
@@ -198,7 +194,7 @@ fn Collector.run(edit self, max_growth: Size, search_limit: Size) {
   // or none. So the limit rises in steps, and only the last step may grow the graph.
   @sweep(Effort {})
   is_meshed = @states.has(:stuck)
-  @remove_regions(max_growth: 0, max_border: max_early_border)
+  @remove_regions(max_growth: 0, will_sweep: true)
   if is_meshed { @center_times(search_limit) }
   for share in [16, 4] { @sweep(Effort { search_limit: search_limit / share }) }
 
@@ -438,10 +434,10 @@ inline fn Collector.wake_neighbors(edit self, node: Node, direction: Direction) 
 
 // Stuck nodes may be cheap to remove together, and would otherwise pile up from one collection to
 // the next. This tries each connected group of them, and then all that are left at once.
-fn Collector.remove_regions(edit self, max_growth: Size, max_border: Size? = none) {
+fn Collector.remove_regions(edit self, max_growth: Size, will_sweep: Bool = false) {
   proved require max_growth <= @job.max_growth
 
-  is_stuck = @states.map(state => state == :stuck)
+  var is_stuck = @states.map(state => state == :stuck)
   groups = regions.connected(@graph, is_stuck)
   var left = List<Node>()
   for at, group in groups {
@@ -449,20 +445,12 @@ fn Collector.remove_regions(edit self, max_growth: Size, max_border: Size? = non
       every node in groups[waiting] { @states.get(node) == State.stuck and not left.has(node) }
     }
 
-    if @has_wider_border(is_stuck, group, max_border) or not @remove_together(group, max_growth) {
-      left.extend(group)
-    }
+    if will_sweep and regions.is_better_swept(@graph, edit is_stuck, group) { continue }
+    if not @remove_together(group, max_growth) { left.extend(group) }
   }
 
   // Even one group may fit now, since the others have left edges that it would have had to add.
-  if groups.size > 1 and not @has_wider_border(is_stuck, left, max_border) {
-    _ = @remove_together(left, max_growth)
-  }
-}
-
-fn Collector.has_wider_border(self, is_stuck: [Bool], nodes: [Node], max_border: Size?) -> Bool {
-  max_border is some(most)
-    and Direction.all.all(side => regions.count_border(@graph, is_stuck, nodes, side) > most)
+  if groups.size > 1 { _ = @remove_together(left, max_growth) }
 }
 
 fn Collector.remove_together(edit self, nodes: [Node], max_growth: Size) -> Bool {

@@ -78,6 +78,40 @@ pub fn count_border(graph: Graph, is_chosen: [Bool], group: [Node], direction: D
   border.size
 }
 
+// Whether a group should lose its nodes one at a time before it's tried in one step. That step
+// takes a search for each node on the border, and ties every pair of those, which may be too many
+// to prune. This may leave the group's own nodes no longer chosen.
+pub fn is_better_swept(graph: Graph, edit is_chosen: [Bool], group: [Node]) -> Bool {
+  border = min(
+    count_border(graph, is_chosen, group, :incoming),
+    count_border(graph, is_chosen, group, :outgoing),
+  )
+
+  // Sweeps cost about five of those searches for each node across a strip, and 250 in a broad grid.
+  // They get nowhere in a tangle, which is far wider than it's long.
+  if border <= 30 { return false }
+  length = count_levels(graph, edit is_chosen, group[0])
+  width = group.size / length
+  width <= 16 * length and border > min(5 * width, 250)
+}
+
+// Counts the nodes on the way from one to the furthest that's waiting, and stops those waiting.
+fn count_levels(graph: Graph, edit is_waiting: [Bool], start: Node) -> Size {
+  var level: List<Node> = [start]
+  is_waiting[start] = false
+  for count in 1..graph.node_count() {
+    for node in replace(edit level, []) {
+      for direction in Direction.all {
+        find_waiting(graph.arcs(node, direction), edit is_waiting, edit level)
+      }
+    }
+
+    if level.is_empty() { return count }
+  }
+
+  graph.node_count()
+}
+
 // Replaces all of the given nodes' edges by the shortest paths through them, and returns those.
 // Returns none, and changes nothing, if they might outnumber the nodes' own edges by more than
 // `max_growth`.
