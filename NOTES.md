@@ -43,13 +43,15 @@ None.
   go with the event. Dead events may go together, when the whole removal keeps to one allowance.
 - An event's or a rule's handle from another network isn't detected, even one from a copy.
 - A collection doesn't give up on a dead event that's slow to judge, and rules needn't be quick to
-  add in every order.
+  add in every order. But a clash, a reason or outgrowing the tables is quick in any order of scenes.
 - A dead event that was left in place works like any other, and may be held again.
 - `held` may be in any order, have repeats or be empty.
 - Two events have at most one constraint in each direction, so a `between` counts as two. It's the
   tightest of their inked and pencilled limits.
 - Which dead events stay depends on the order that they're tried in, which isn't promised. Nor is
   the order in which one event's constraints are listed.
+- On lines of work that keep in step, with up to 10,000 evenly spaced events held, a default
+  collection leaves at most three times the fewest constraints that would do.
 - In a network that's answered from tables, a constraint that a tighter path beats may be discarded
   even when `search_limit` is 0, since that takes no search.
 - A redundant constraint that's looser than 2⁹⁰ is discarded whatever `search_limit` is, since such

@@ -120,6 +120,13 @@ each pair and direction.
   larger one they may leave a redundant constraint or a dead event that a longer search would remove.
   No gap ever changes.
 
+**Many redundant constraints may still be left** in two cases. A higher `search_limit` discards them,
+but takes longer.
+- Searches give up at an event that has some hundreds of constraints, so those are mostly kept.
+- That can tie every held event to every other, when over 500 of them surround one tangle of dead
+  events with even more constraints than that would take. A tangle is tied at random, or through a
+  busy dead event. Lines of work and grids are taken apart piece by piece instead.
+
 ## Speed
 A network that's many small scenes around a few long-lived events is answered from tables, and any
 other by searching a graph. It changes between the two by itself, and every gap is the same in both.
@@ -143,7 +150,8 @@ The tables are used once a network has some hundreds of events in scenes, for as
 - Limits and gaps are within 2²⁷, which is 37 hours in milliseconds. **So count in seconds or
   milliseconds if you can.** In microseconds the season is searched, and takes 1.8 s.
 
-A network that outgrows the tables pays once to go back, which can take some tens of milliseconds.
+A network that outgrows the tables pays once to go back, and each clash or reason pays as much for a
+graph of its own. That's about 30 ms for 160,000 events, in whatever order their scenes were given.
 
 **Pencil.** While any rule is in pencil, the network keeps a second copy of its constraints, with
 the pencilled ones added. So it takes about twice the memory, and an inked rule is added twice. A
@@ -153,10 +161,15 @@ slowest calls in `stet build bench/pencil.stet -o tmp/pencil && tmp/pencil 1000`
 
 | `pencil` | `change` or `erase` | `clash` or `reasons`, naming up to 200 rules | `collect` | `gap` |
 |-:|-:|-:|-:|-:|
-| 1 ms | 10 to 50 ms | 15 ms | 10 ms | 10 µs |
+| 1 ms | 5 ms | 10 ms | 5 ms | 10 µs |
 
 It's slower where each pencilled rule moves a long chain. With 5,000 of them along 10,000 events, a
 change takes 0.7 s and an explanation up to 3 s. With 200 along a million, those are 4 s and 15 s.
+
+**You can try each rule in pencil, and ink it if the plan is still possible.** A chain of 80,000 rules
+takes 15 ms that way, and the season less than twice as long as in ink. For that, the second copy
+outlasts the last rule that you ink, until a collection, or until the network has grown by about a
+quarter with no rule in pencil. A rule that you erase instead costs one new copy.
 
 **Clearing.** bench/stale.stet pencils 100 rules a day on the season's temporary events, holds the 500
 cues, and clears each night. These are from `stet build bench/stale.stet -o tmp/stale && tmp/stale
@@ -164,37 +177,45 @@ KIND 1000`:
 
 | Kind of rule | The slowest night | Left in pencil, of 2,000 | Events left | One `gap` at the end |
 |-|-:|-:|-:|-:|
-| `repeated`: the same as an inked one | 10 ms | 0 | 500 | under 1 µs |
-| `near`: far tighter than the ink, between nearby events | 1 s | 842 | 1,947 | 110 µs |
-| `far`: the same, between events anywhere in the show | 7 s | 1,555 | 2,753 | 110 µs |
+| `repeated`: the same as an inked one | 1 ms | 0 | 500 | under 1 µs |
+| `near`: far tighter than the ink, between nearby events | 0.4 s | 842 | 1,947 | 50 µs |
+| `far`: the same, between events anywhere in the show | 4 s | 1,555 | 2,753 | 80 µs |
 
-A clearing works on a copy, so it needs that much more memory. Stale rules that the other rules imply
-cost little else. The rest are judged by joining away the dead events around them, whatever
-`max_growth` is, and that can be slow:
-- Along a chain of 10,000 events, 1,000 tight rules take 5 s, and 5,000 take 77 s. Along a million
-  events, 200 take 11 s. Among 5,000 events tied at random, 100 take a minute.
-- **On a dead event that's tied to very many held ones, one such rule takes memory as their square.**
-  For 1,000 that's 100 MB and 17 s, or 1.4 s with `search_limit: 0`, and 10,000 would need some 10 GB.
-  Hold that event, since it's likely to stay anyway.
+A stale rule costs next to nothing if it repeats an inked one, or a few inked ones plainly imply it.
+Clearing 500 of those from a grid of 160,000 events takes 0.3 s, collection and all. The rest are
+judged in a collected copy, which takes that much more time and memory:
+- A few rules add little, however many held events are around them. One rule in a tree with 4,096
+  held leaves takes 20 ms and under 15 MB, and 1,000 take 2 s.
+- **The copy holds the events of all those rules,** even ones that turn out not to be needed. With
+  500 of them across that grid, it takes 10 s.
+- Many rules are judged together, by joining away the dead events around them, whatever `max_growth`
+  is. Along a chain of 10,000 events, 1,000 tight rules take 0.2 s, and 5,000 take 5 s. Along a million
+  events, 200 take 0.7 s. Among 5,000 events tied at random, with 500 held, 100 take 20 s.
+
+**Lines of work.** bench/lines.stet collects lines that keep in step, holding evenly spaced events. On
+four lines of 400,000 events in all, that takes 0.5 to 1.5 s with up to 10,000 held. Holding 1,100
+leaves 7,134 constraints, which is the fewest that would do between them.
 
 **Other shapes.** These are from `stet build bench/main.stet -o tmp/bench && tmp/bench 5000`, with
 5,000 events in each network. Adding all of a network's rules took 1 to 3 ms.
 
 | Shape | Held | Constraints | Collecting | One `gap`, before and after |
 |-|-:|-:|-:|-:|
-| A chain | 50 | 9,998 → 98 | 1 ms | 130 → 2 µs |
-| A chain, all tied to its first event | 500 | 19,994 → 1,199 | 1 ms | 6 → under 1 µs |
-| Each event tied to two recent ones | 250 | 19,176 → 2,059 | 140 ms | 740 → 44 µs |
-| A grid | 100 | 19,716 → 5,001 | 130 ms | 710 → 41 µs |
-| Random ties | 25 | 19,984 → 529 | 18 ms | 110 → 2 µs |
-| Random ties, with `max_growth: 20` | 500 | 19,984 → 17,141 | 9 s | 140 → 76 µs |
+| A chain | 50 | 9,998 → 98 | 1 ms | 110 → 1 µs |
+| A chain, all tied to its first event | 500 | 19,994 → 1,199 | 1 ms | 3 → under 1 µs |
+| Each event tied to two recent ones | 250 | 19,176 → 1,974 | 45 ms | 500 → 29 µs |
+| A grid | 100 | 19,716 → 4,759 | 75 ms | 460 → 27 µs |
+| Random ties | 25 | 19,984 → 529 | 13 ms | 80 → 2 µs |
+| Random ties, with `max_growth: 20` | 500 | 19,984 → 16,795 | 4 s | 120 → 53 µs |
 
-With the defaults, a chain of a million events is collected in 0.5 s, and the worst of these shapes
-takes 24 s at 100,000. These are slower:
+With the defaults, a chain of a million events is collected in 0.3 s, and the worst of these shapes
+takes 13 s at 100,000. These are slower:
 - A raised `max_growth` where many held events are tied at random, since the result is dense. A
   lower `search_limit` is then quicker, and leaves more.
 - A dead event that's tied to thousands of held ones, if its joins are redundant. Each join gets its
   own search, which takes 1 s for 4,000 events and 17 s for 16,000. `search_limit: 0` skips that.
+- A rule between two held events that each have very many others, given partway through those. With
+  500,000 events between the two, collecting can take a minute. Give that rule first.
 - Rules that keep moving a long chain, as when it's planned backward within a window, or each of its
   links is tightened in turn. Adding them takes 2 to 3 s for 16,000 events, and grows as the square.
 
@@ -228,6 +249,7 @@ Revisions, handles and refusals:
   doesn't have, names a rule that isn't in pencil, or would pencil a least above its most. `gap` and
   `reasons` are refused exactly for such an event, or when the plan is impossible.
 - A refused rule or revision changes nothing.
+- Inking a rule adds just the limits that giving it in ink would, so the gaps are the same.
 
 **`max_growth` is only partly proved.** The steps that remove one dead event are proved to add no more
 inked constraints than they're allowed. For dead events that go together, that's checked on every call,
@@ -261,13 +283,17 @@ event:
   that season without them (test/pencil.sh).
 - In a season that's cleared each night, a sample of the gaps between cues doesn't change, and no rule
   that repeats an inked one is left in the morning (test/stale.sh).
+- On drawn lines of work with up to 10,000 events held, at most three times the fewest constraints
+  are left (test/lines.sh).
+- Trying rules in pencil, explaining scenes in any order, and clearing from trees and grids keep to
+  limits of a second or two (test/waits.sh).
 - On networks of 3,000 events, a sample of gaps is the same before and after (test/sizes.sh).
 
 That memory doesn't grow with the rules that were collected, erased or cleared was only measured by
 hand.
 
 **That no call panics is only tested.** Most indexes and sums are checked at run time, so `stet add`
-tells you of 9 calls of `panic` and about 200 guards. It also lists 6 loops, whose ends take
+tells you of 13 calls of `panic` and about 240 guards. It also lists 8 loops, whose ends take
 `stet prove` to show. A number that's too large for the tables sends the network back to its graph,
 where limits are added up in 128 bits. So a gap is exact even when it doesn't fit in an Int.
 
