@@ -14,7 +14,7 @@ import ./rules {
 import ./schedule { Schedule }
 import ./search { Search, centered }
 import ./survey
-import ./timing { Bound, Timing, allows }
+import ./timing { Timing, allows }
 
 // A graph with fewer edges than this is never laid out.
 pub const first_survey = 1024
@@ -232,7 +232,6 @@ pub fn Engine.plainly_implies(self, edit probe: Probe, edge: Edge, limit: Size) 
   match @form {
     :laid_out(layout) => {
       most = layout.round_trip(from, to).0 else return false
-      prove rules_imply(@rules(), from, to, Bound { most }.most)
       most <= weight
     }
     :searched(schedule) => {

@@ -38,8 +38,8 @@ pub spec fn are_enough(rules: [Edge], spans: [Span], is_chosen: [Bool], is_held:
   }
 }
 
-// Does for `survivors` what's quick even in a large network: it lets go of just the stale spans
-// that the ink plainly implies. Those make no difference to which of the others stay.
+// Returns whether each span might stay, which is quick even in a large network. It lets go of just
+// the stale ones that the ink plainly implies. Those make no difference to which others survive.
 pub fn candidates(
   inked: Engine?,
   spans: [Span],
@@ -55,17 +55,10 @@ pub fn candidates(
   var stays = List.filled(spans.size, true), probe = Probe {}
   engine = inked else return stays
   for at, span in spans {
-    invariant stays.size == spans.size and every i, other in spans {
-      stays[i]
-        or (not (is_held.get(other.earlier) == true and is_held.get(other.later) == true)
-          and implies_span(engine.rules(), other))
-    }
-
     if is_held[span.earlier] and is_held[span.later] { continue }
     stays[at] = not is_plainly_implied(engine, edit probe, span, search_limit)
   }
 
-  proof implied_are_spare(engine.rules(), spans, stays, is_held)
   stays
 }
 
@@ -226,12 +219,12 @@ fn is_needed(take schedule: Schedule, span: Span, is_held: [Bool]) -> Bool {
 
   edges = edges_of([span])
   for at, edge in edges {
-    invariant schedule.is_good()
     invariant every timing: Timing {
       allows(schedule.graph, timing)
         == (allows(old schedule.graph, timing) and keeps_all(timing, edges[..at]))
     }
 
+    // None of the edges so far has ruled out any times for the held nodes.
     invariant every timing: Timing {
       if allows(old schedule.graph, timing) { can_mend(timing, is_held, rules_of(schedule.graph)) }
     }

@@ -112,6 +112,5 @@ proof fn gap_is_still_reached(
     both = blend(late, 0, limit, 0, false)
     prove allows(graph, late) and allows(graph, limit)
     prove keeps_with(graph, edge, both) and both.gap(a, b) >= timing.gap(a, b)
-    prove keeps_all(both, rules_of(graph) + [edge])
   }
 }

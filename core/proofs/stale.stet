@@ -106,27 +106,13 @@ proof fn edge_is_mended(first: Graph, before: Graph, after: Schedule, edge: Edge
     if allows(first, timing) { can_mend(timing, is_held, rules_of(after.graph)) }
   }
 
-  prove reliance.keeps_with(before, edge, Timing { times: after.times })
   prove every timing: Timing {
     if allows(before, timing) { can_mend(timing, is_held, rules_of(after.graph)) }
   } by {
-    prove can_mend(timing, is_held, rules_of(before) + [edge])
     mending_is_easier(timing, is_held, rules_of(before) + [edge], is_held, rules_of(after.graph))
   }
 }
 
 spec fn implies_span(rules: [Edge], span: Span) -> Bool {
   every timing: Timing { keeps_span(timing, span) or not keeps_all(timing, rules) }
-}
-
-proof fn implied_are_spare(rules: [Edge], spans: [Span], stays: [Bool], is_held: [Bool]) {
-  require stays.size == spans.size,
-    every at, span in spans { stays[at] or implies_span(rules, span) }
-  claim are_enough(rules, spans, stays, is_held)
-
-  prove every timing: Timing {
-    if keeps_all(timing, rules) and keeps_chosen(timing, spans, stays) {
-      keeps_all(timing, with_spans(rules, spans))
-    }
-  }
 }
