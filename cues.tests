@@ -1,11 +1,6 @@
 import random
+import ./tests/helpers { Growth, add_events }
 import ./tests/model { Model, Rules }
-
-fn Network.add_events(edit self, count: Size) -> List<Event> {
-  var events = List<Event>()
-  for _ in 0..count { events.push(@add_event()) }
-  events
-}
 
 // Makes a small network take the form that otherwise only a large one would.
 fn Network.lay_out(edit self, hub_count: Size) {
@@ -17,7 +12,7 @@ fn Network.is_laid_out(self) -> Bool { @inked?.is_laid_out() else false }
 
 test "limits add up along a chain" {
   var plan = Network.new()
-  e = plan.add_events(3)
+  e = add_events(edit plan, 3)
   plan.between(e[0], e[1], 4, 10)
   plan.at_least(e[1], e[2], 2)
   expect plan.gap(e[0], e[1]) == Gap { least: 4, greatest: 10 }
@@ -28,7 +23,7 @@ test "limits add up along a chain" {
 
 test "a contradiction makes the network impossible for good" {
   var plan = Network.new()
-  e = plan.add_events(3)
+  e = add_events(edit plan, 3)
   plan.at_least(e[0], e[1], 4)
   plan.at_least(e[1], e[2], 4)
   plan.at_most(e[0], e[2], 8)
@@ -42,7 +37,7 @@ test "a contradiction makes the network impossible for good" {
 
 test "an event can't be after itself, and a range can't be empty" {
   var plan = Network.new()
-  e = plan.add_events(2)
+  e = add_events(edit plan, 2)
   plan.between(e[0], e[0], 0, 0)
   expect plan.is_possible() and plan.constraint_count() == 0
   if each(true, false) { plan.at_least(e[0], e[0], 1) } else { plan.between(e[0], e[1], 5, 4) }
@@ -51,7 +46,7 @@ test "an event can't be after itself, and a range can't be empty" {
 
 test "only the tightest rule between two events is kept" {
   var plan = Network.new()
-  e = plan.add_events(2)
+  e = add_events(edit plan, 2)
   for least in [3, 9, 5] { plan.at_least(e[0], e[1], least) }
   expect plan.constraints() == [Constraint { from: e[1], to: e[0], most: -9 }]
 }
@@ -69,7 +64,7 @@ type Pick = Int where 0 <= it < 5
 
 test "gaps agree with the model, for limits of any size" (rules: List<(Pick, Pick, Int, Bool)>) {
   var plan = Network.new(), model = Model.new(5)
-  e = plan.add_events(5)
+  e = add_events(edit plan, 5)
   if each(false, true) { plan.lay_out(2) }
   for (a, b, limit, is_upper) in rules {
     if is_upper {
@@ -86,7 +81,7 @@ test "gaps agree with the model, for limits of any size" (rules: List<(Pick, Pic
 
 test "gaps agree with the model in larger networks" (seed: u64) {
   var rng = random.new(seed), plan = Network.new(), model = Model.new(14)
-  e = plan.add_events(14)
+  e = add_events(edit plan, 14)
   for _ in 0..rng.below(60) {
     (a, b, most) = (rng.below(14), rng.below(14), rng.between(-9, 20))
     if model.allows(a, b, most) {
@@ -162,8 +157,6 @@ fn Rehearsal.pick_held(edit self) -> List<Event> {
   held
 }
 
-type Growth = Int where 0 <= it <= 4
-
 test "a network that's collected again and again agrees with one that forgets nothing" (
   seed: u64,
   max_growth: Growth,
@@ -196,17 +189,27 @@ fn Model.implies(self, from: Event, to: Event, most: i128) -> Bool {
   @most(from.id, to.id) is some(known) and known <= most
 }
 
-// How many constraints the network would gain if one event's were joined, and it was removed.
-fn Network.growth_without(self, event: Event) -> Int {
+// The joins of one event's constraints that the other constraints don't imply.
+fn Network.needed_joins(self, event: Event) -> List<Constraint> {
   all = @constraints()
-  incoming = all.filter(rule => rule.to == event)
-  outgoing = all.filter(rule => rule.from == event)
   rest = @model_of(all.filter(rule => rule.from != event and rule.to != event))
-  needed = incoming.sum(first => {
-    outgoing.count(second => not rest.implies(first.from, second.to, first.most + second.most))
+  outgoing = all.filter(rule => rule.from == event)
+  joins = all.filter(rule => rule.to == event).flat_map(first => {
+    outgoing.map(second => Constraint { ..first, to: second.to, most: first.most + second.most })
   })
 
-  needed - incoming.size - outgoing.size
+  joins.filter(join => not rest.implies(join.from, join.to, join.most))
+}
+
+// How many constraints the network would gain if those joins replaced the event's own.
+fn Network.growth_without(self, event: Event) -> Int {
+  @needed_joins(event).size - @constraints().count(rule => rule.from == event or rule.to == event)
+}
+
+// The same, where a join that only tightens a constraint adds nothing.
+fn Network.least_growth_without(self, event: Event) -> Int {
+  pairs = @tightest()
+  @growth_without(event) - @needed_joins(event).count(join => pairs.has((join.from.id, join.to.id)))
 }
 
 fn Network.has_redundancy(self) -> Bool {
@@ -261,24 +264,7 @@ test "gaps are kept around costly dead events, however short the searches" (seed
   expect agrees(run.plan.collect(held, search_limit: run.rng.between(1, 60)), run.model)
 }
 
-// The fewest constraints that joining one event's would add, less those that would go with it. A
-// join that only tightens a constraint adds nothing.
-fn Network.least_growth_without(self, event: Event) -> Int {
-  all = @constraints()
-  rest = all.filter(rule => rule.from != event and rule.to != event)
-  model = @model_of(rest)
-  added = all.filter(rule => rule.to == event).sum(first => {
-    all.count(second => {
-      second.from == event
-        and not model.implies(first.from, second.to, first.most + second.most)
-        and not rest.any(rule => rule.from == first.from and rule.to == second.to)
-    })
-  })
-
-  added - (all.size - rest.size)
-}
-
-// Such an event can hand its constraints to the other one, which needs no joins.
+// An event that's an exact time from another can hand it its constraints, which needs no joins.
 fn Network.is_pinned(self, event: Event) -> Bool {
   @events().any(other => {
     gap = @gap(event, other)
@@ -470,7 +456,7 @@ test "a layout lasts through a collection, unless little is left" {
 
 test "in a layout too, a costly dead event stays, whatever is saved beside it" {
   var plan = Network.new()
-  e = plan.add_events(6)
+  e = add_events(edit plan, 6)
   hub = plan.add_event()
   for i in 0..3 {
     plan.at_least(e[i], hub, 1)
@@ -478,7 +464,7 @@ test "in a layout too, a costly dead event stays, whatever is saved beside it" {
   }
 
   var last = hub
-  for next in plan.add_events(20) {
+  for next in add_events(edit plan, 20) {
     plan.between(last, next, 1, 2)
     last = next
   }
@@ -493,7 +479,7 @@ test "in a layout too, a costly dead event stays, whatever is saved beside it" {
 
 test "the copy that tried a rule is kept for the next, but not for good" {
   var plan = Network.new()
-  e = plan.add_events(100)
+  e = add_events(edit plan, 100)
   plan.ink(plan.pencil(e[0], e[1], least: 1))
   plan.at_least(e[1], e[2], 1)
   expect plan.combined is not none and plan.collect(e).combined is none
@@ -591,21 +577,16 @@ fn Revision.revise(edit self) {
   @spent.push(@pencilled.remove(at).handle)
 }
 
-// All that a collection has to keep: none if the plan is impossible, and otherwise these gaps.
-fn Model.gaps_between(self, held: [Event]) -> List<i128?>? {
-  if not @is_possible { return none }
-  held.flat_map(a => held.map(b => @most(a.id, b.id)))
-}
-
 // Erases each stale rule in turn, newest first, unless the held events would notice.
 fn Revision.clear_stale(edit self, held: [Event]) {
-  gaps = @model.with_pencilled(@pencilled).gaps_between(held)
+  held_ids = held.map(event => event.id)
+  gaps = @model.with_pencilled(@pencilled).gaps_between(held_ids)
   for at in reverse 0..@pencilled.size {
     rule = @pencilled[at]
     if held.has(rule.earlier) and held.has(rule.later) { continue }
 
     others = @pencilled.filter(other => other != rule)
-    if @model.with_pencilled(others).gaps_between(held) == gaps {
+    if @model.with_pencilled(others).gaps_between(held_ids) == gaps {
       @spent.push(@pencilled.remove(at).handle)
     }
   }

@@ -1,4 +1,5 @@
 import random
+import ../tests/helpers { Growth }
 import ../tests/model { Rules }
 import ./distances { longest_step }
 import ./graph { max_redundant_weight }
@@ -85,8 +86,6 @@ fn Engine.gives_up_midway(self, is_held: [Bool], max_growth: Size) -> Bool {
 
   false
 }
-
-type Growth = Int where 0 <= it <= 3
 
 test "a collection whose sums outgrow the tables midway keeps every gap" (
   seed: u64,

@@ -1,4 +1,5 @@
 import random
+import ../tests/helpers { Growth }
 import ../tests/model { Rules }
 
 // A layout and the plain rules, which are given the same edges. Most edges fit a hidden time for
@@ -191,8 +192,6 @@ fn Trial.collect(edit self, max_growth: Size) {
   @cues = @cues.filter_map(cue => kept.find(cue))
   @check_edges()
 }
-
-type Growth = Int where 0 <= it <= 3
 
 test "collecting scenes keeps every distance, and leaves nothing that could go" (
   seed: u64,

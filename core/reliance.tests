@@ -2,10 +2,6 @@ import random
 import ../tests/model { Model }
 import ./schedule { Schedule }
 
-fn Model.gaps_between(self, held: [Node]) -> List<i128?> {
-  held.flat_map(a => held.map(b => @most(a, b)))
-}
-
 // The limits are small, so that a route often ties with another way.
 test "an edge tightens a held gap just when it does in the model" (seed: u64) {
   var rng = random.new(seed), schedule = Schedule {}

@@ -1,12 +1,7 @@
 // Examples of collection, written as a user of the package would.
 
 import cues { Constraint, Event, Gap, Impossible, Network, UnknownEvent }
-
-fn Network.add_events(edit self, count: Size) -> List<Event> {
-  var events = List<Event>()
-  for _ in 0..count { events.push(@add_event()) }
-  events
-}
+import ./helpers { add_events }
 
 // Adds an event that comes after all of one group and before all of another.
 fn Network.add_hub(edit self, before: [Event], after: [Event]) -> Event {
@@ -18,7 +13,7 @@ fn Network.add_hub(edit self, before: [Event], after: [Event]) -> Event {
 
 test "the limits that pass through a dead event outlive it" {
   var plan = Network.new()
-  [blackout, scene_change, lights_up] = plan.add_events(3) else panic("three were added")
+  [blackout, scene_change, lights_up] = add_events(edit plan, 3) else panic("three were added")
   plan.between(blackout, scene_change, 4, 6)
   plan.between(scene_change, lights_up, 20, 30)
 
@@ -35,7 +30,7 @@ test "the limits that pass through a dead event outlive it" {
 
 test "a collected event is refused, and its handle is never used again" {
   var plan = Network.new()
-  e = plan.add_events(3)
+  e = add_events(edit plan, 3)
   plan = plan.collect([e[1]])
   expect not e.has(plan.add_event())
   for gone in [e[0], e[2]] {
@@ -47,7 +42,7 @@ test "a collected event is refused, and its handle is never used again" {
 
 test "the held events may be in any order, repeated or missing altogether" {
   var plan = Network.new()
-  e = plan.add_events(3)
+  e = add_events(edit plan, 3)
   plan.between(e[0], e[1], 1, 2)
   expect plan.collect([e[2], e[0], e[2]]).events() == [e[0], e[2]]
   expect plan.collect([]).events().is_empty()
@@ -56,7 +51,7 @@ test "the held events may be in any order, repeated or missing altogether" {
 
 test "a contradiction among dead events outlives them" {
   var plan = Network.new()
-  e = plan.add_events(4)
+  e = add_events(edit plan, 4)
   plan.at_least(e[2], e[3], 1)
   plan.at_least(e[3], e[2], 0)
   plan = plan.collect(e[..2])
@@ -67,7 +62,7 @@ test "a contradiction among dead events outlives them" {
 
 test "a dead event stays if removing it would add more than is allowed" {
   var plan = Network.new()
-  e = plan.add_events(6)
+  e = add_events(edit plan, 6)
   hub = plan.add_hub(e[..3], e[3..])
 
   // Nine joins would replace six constraints.
@@ -83,7 +78,7 @@ test "a dead event stays if removing it would add more than is allowed" {
 
 test "a joined limit can be larger than an Int" {
   var plan = Network.new()
-  e = plan.add_events(5)
+  e = add_events(edit plan, 5)
   for i in 0..4 {
     plan.between(e[i], e[i + 1], Int.min_value(), Int.max_value())
   }
@@ -95,7 +90,7 @@ test "a joined limit can be larger than an Int" {
 
 test "a join that other constraints imply is discarded" {
   var plan = Network.new()
-  e = plan.add_events(3)
+  e = add_events(edit plan, 3)
   plan.at_least(e[0], e[1], 1)
   plan.at_least(e[1], e[2], 1)
   _ = plan.add_hub([e[0]], [e[2]])
@@ -105,7 +100,7 @@ test "a join that other constraints imply is discarded" {
 
 test "redundant joins don't count against the allowance" {
   var plan = Network.new()
-  e = plan.add_events(6)
+  e = add_events(edit plan, 6)
   held_hub = plan.add_hub(e[..3], e[3..])
   _ = plan.add_hub(e[..3], e[3..])
   plan = plan.collect(e + [held_hub])
@@ -114,7 +109,7 @@ test "redundant joins don't count against the allowance" {
 
 test "of two constraints that imply each other, one is kept" {
   var plan = Network.new()
-  e = plan.add_events(3)
+  e = add_events(edit plan, 3)
   plan.between(e[1], e[2], 0, 0)
   plan.at_least(e[0], e[1], 4)
   plan.at_least(e[0], e[2], 4)
@@ -125,7 +120,7 @@ test "of two constraints that imply each other, one is kept" {
 
 test "a dead event that's an exact time from another hands its limits over" {
   var plan = Network.new()
-  e = plan.add_events(8)
+  e = add_events(edit plan, 8)
   hub = plan.add_event()
   for i in 2..8 { plan.between(hub, e[i], i, 10 * i) }
   plan.at_most(hub, e[0], 5)
@@ -147,7 +142,7 @@ test "a dead event that's an exact time from another hands its limits over" {
 
 test "events that are all an exact time from a dead one keep their exact gaps" {
   var plan = Network.new()
-  e = plan.add_events(30)
+  e = add_events(edit plan, 30)
   hub = plan.add_event()
   for i, event in e { plan.between(hub, event, i, i) }
   plan = plan.collect(e)
@@ -157,7 +152,7 @@ test "events that are all an exact time from a dead one keep their exact gaps" {
 
 test "an abandoned scene goes, though each of its events is costly to remove" {
   var plan = Network.new()
-  grid = plan.add_events(100)
+  grid = add_events(edit plan, 100)
   for i in 0..100 {
     if i % 10 < 9 { plan.between(grid[i], grid[i + 1], 1, 5) }
     if i < 90 { plan.between(grid[i], grid[i + 10], 2, 7) }
@@ -170,7 +165,7 @@ test "an abandoned scene goes, though each of its events is costly to remove" {
 
 test "dead events that share their neighbors go together" {
   var plan = Network.new()
-  e = plan.add_events(10)
+  e = add_events(edit plan, 10)
 
   // With no searching, each hub has 10 constraints and needs 25 joins. Three have 30 between them.
   for favorite in 0..3 {
@@ -190,7 +185,7 @@ test "dead events that share their neighbors go together" {
 
 test "a dead event that stays still loses its redundant constraints" {
   var plan = Network.new()
-  e = plan.add_events(8)
+  e = add_events(edit plan, 8)
   plan.at_least(e[0], e[1], 1)
   plan.at_least(e[6], e[7], 1)
   hub = plan.add_hub(e[..4], e[4..])
@@ -200,7 +195,7 @@ test "a dead event that stays still loses its redundant constraints" {
 
 // Ties enough new events to one that a short search gives up there, and returns them.
 fn Network.add_crowd(edit self, around: Event) -> List<Event> {
-  crowd = @add_events(10)
+  crowd = add_events(edit self, 10)
   for event in crowd { @between(around, event, -5, 5) }
   crowd
 }
@@ -216,7 +211,7 @@ test "a redundant limit that's joined to itself, night after night, doesn't over
 
   for _ in 0..130 {
     // The limit is handed on from start to middle, from middle to end, and from start to end.
-    [start, middle, end] = plan.add_events(3) else panic("three were added")
+    [start, middle, end] = add_events(edit plan, 3) else panic("three were added")
     for event in [start, middle] { plan.at_most(event, first, 0) }
     for event in [middle, end] { plan.at_most(last, event, 0) }
     plan = plan.collect(show + [start, middle, end], max_growth: 9, search_limit: 0)

@@ -19,6 +19,12 @@ pub fn Model.add_event(edit self) {
 // The most that `to` can be after `from`, or none if there's no limit.
 pub fn Model.most(self, from: Size, to: Size) -> i128? { @greatest[from][to] }
 
+// All that a collection has to keep: none if the plan is impossible, and otherwise these gaps.
+pub fn Model.gaps_between(self, held: [Size]) -> List<i128?>? {
+  if not @is_possible { return none }
+  held.flat_map(a => held.map(b => @most(a, b)))
+}
+
 pub fn Model.allows(self, from: Size, to: Size, most: i128) -> Bool {
   back = @most(to, from) else return true
   most + back >= 0

@@ -4,12 +4,7 @@ import cues {
   Clash, Constraint, Event, Gap, Impossible, LeastAboveMost, Limit, Network, PencilledRule,
   RuleHandle, UnknownEvent, UnknownRule,
 }
-
-fn Network.add_events(edit self, count: Size) -> List<Event> {
-  var events = List<Event>()
-  for _ in 0..count { events.push(@add_event()) }
-  events
-}
+import ./helpers { add_events }
 
 fn Network.clashes(self, expected: [(RuleHandle, Limit)], short_by: i128) -> Bool {
   @clash() is some(:in_pencil(faults, shortfall))
@@ -25,7 +20,7 @@ fn Network.why(self, earlier: Event, later: Event) -> (List<RuleHandle>, List<Ru
 
 test "a pencilled rule counts in every answer, with the ink from before and after it" {
   var plan = Network.new()
-  [a, b] = plan.add_events(2) else panic("two were added")
+  [a, b] = add_events(edit plan, 2) else panic("two were added")
   plan.between(a, b, 2, 9)
   _ = plan.pencil(a, b, least: 5)
   c = plan.add_event()
@@ -43,7 +38,7 @@ test "a pencilled rule counts in every answer, with the ink from before and afte
 
 test "pencilled rules are listed oldest first, and two on the same events stay separate" {
   var plan = Network.new()
-  [a, b] = plan.add_events(2) else panic("two were added")
+  [a, b] = add_events(edit plan, 2) else panic("two were added")
   p = plan.pencil(a, b, 1, 2)
   q = plan.pencil(a, b, 1, 2)
   r = plan.pencil(b, a)
@@ -57,7 +52,7 @@ test "pencilled rules are listed oldest first, and two on the same events stay s
 
 test "a collected event, or a least above its most, is refused in pencil" {
   var plan = Network.new()
-  [a, b, gone] = plan.add_events(3) else panic("three were added")
+  [a, b, gone] = add_events(edit plan, 3) else panic("three were added")
   plan = plan.collect([a, b])
   expect plan.pencil(a, gone, 1, 2) fails UnknownEvent { event: gone }
   expect plan.pencil(gone, a, 2, 1) fails UnknownEvent { event: gone }
@@ -67,7 +62,7 @@ test "a collected event, or a least above its most, is refused in pencil" {
 
 test "a collection holds a pencilled rule's events, even if it has no limits" {
   var plan = Network.new()
-  e = plan.add_events(6)
+  e = add_events(edit plan, 6)
   for i in 0..5 { plan.between(e[i], e[i + 1], 1, 9) }
   _ = plan.pencil(e[1], e[3], most: 4)
   _ = plan.pencil(e[5], e[5])
@@ -79,7 +74,7 @@ test "a collection holds a pencilled rule's events, even if it has no limits" {
 
 test "a rule that made the plan impossible is changed, and then erased after a collection" {
   var plan = Network.new()
-  [blackout, change, lights] = plan.add_events(3) else panic("three were added")
+  [blackout, change, lights] = add_events(edit plan, 3) else panic("three were added")
   plan.at_least(blackout, change, 4)
   plan.between(change, lights, 20, 30)
   p = plan.pencil(blackout, lights, most: 23)
@@ -99,7 +94,7 @@ test "a rule that made the plan impossible is changed, and then erased after a c
 
 test "ink that a pencilled rule made redundant is there when the rule is erased" {
   var plan = Network.new()
-  [a, b, m] = plan.add_events(3) else panic("three were added")
+  [a, b, m] = add_events(edit plan, 3) else panic("three were added")
   plan.at_most(a, b, 10)
   p = plan.pencil(a, m, most: 2)
   q = plan.pencil(m, b, most: 3)
@@ -117,7 +112,7 @@ test "ink that a pencilled rule made redundant is there when the rule is erased"
 
 test "a plan that's impossible in pencil is collected, and a changed rule keeps its place" {
   var plan = Network.new()
-  [a, x, b, c] = plan.add_events(4) else panic("four were added")
+  [a, x, b, c] = add_events(edit plan, 4) else panic("four were added")
   plan.between(a, x, 5, 6)
   plan.between(x, b, 5, 6)
   p = plan.pencil(b, c, least: 8)
@@ -138,7 +133,7 @@ test "a plan that's impossible in pencil is collected, and a changed rule keeps 
 
 test "an inked rule can't be taken back" {
   var plan = Network.new()
-  [a, b, c] = plan.add_events(3) else panic("three were added")
+  [a, b, c] = add_events(edit plan, 3) else panic("three were added")
   plan.at_least(a, b, 10)
   p = plan.pencil(a, b, most: 7)
   q = plan.pencil(b, c, least: 1)
@@ -158,7 +153,7 @@ test "an inked rule can't be taken back" {
 
 test "two pencilled rules and an inked one share a constraint, and are taken back separately" {
   var plan = Network.new()
-  [a, b] = plan.add_events(2) else panic("two were added")
+  [a, b] = add_events(edit plan, 2) else panic("two were added")
   plan.at_least(a, b, 2)
   p = plan.pencil(a, b, least: 5)
   q = plan.pencil(a, b, least: 5)
@@ -177,7 +172,7 @@ test "two pencilled rules and an inked one share a constraint, and are taken bac
 
 test "the allowance goes by the inked rules alone" {
   var plan = Network.new()
-  e = plan.add_events(6)
+  e = add_events(edit plan, 6)
   hub = plan.add_event()
   for early in e[..3] { plan.at_most(early, hub, 1) }
   for late in e[3..] { plan.at_most(hub, late, 1) }
@@ -203,7 +198,7 @@ test "the allowance goes by the inked rules alone" {
 
 test "a shortfall can be larger than an Int, and a rule can clash with itself" {
   var plan = Network.new()
-  [a, b, c] = plan.add_events(3) else panic("three were added")
+  [a, b, c] = add_events(edit plan, 3) else panic("three were added")
   plan.at_least(a, b, 9223372036854775807)
   plan.at_least(b, c, 9223372036854775807)
   p = plan.pencil(a, c, most: Int.min_value())
@@ -216,7 +211,7 @@ test "a shortfall can be larger than an Int, and a rule can clash with itself" {
 
 test "a clash leaves out a rule that makes it worse, if the ink is enough" {
   var plan = Network.new()
-  [a, b, c] = plan.add_events(3) else panic("three were added")
+  [a, b, c] = add_events(edit plan, 3) else panic("three were added")
   plan.at_least(a, b, 5)
   plan.at_least(b, c, 5)
   _ = plan.pencil(a, b, least: 50)
@@ -226,7 +221,7 @@ test "a clash leaves out a rule that makes it worse, if the ink is enough" {
 
 test "reasons are refused for a collected event, whether or not the plan is possible" {
   var plan = Network.new()
-  [a, gone] = plan.add_events(2) else panic("two were added")
+  [a, gone] = add_events(edit plan, 2) else panic("two were added")
   plan = plan.collect([a])
   expect plan.why(a, a) == ([], [])
   _ = plan.pencil(a, a, least: each(0, 1))

@@ -1,18 +1,13 @@
 // Examples of clearing stale pencil, written as a user of the package would.
 
 import cues { Event, Gap, Network, RuleHandle, UnknownEvent, UnknownRule }
-
-fn Network.add_events(edit self, count: Size) -> List<Event> {
-  var events = List<Event>()
-  for _ in 0..count { events.push(@add_event()) }
-  events
-}
+import ./helpers { add_events }
 
 fn Network.handles(self) -> List<RuleHandle> { @pencilled_rules().map(rule => rule.handle) }
 
 test "a stale rule goes with its event, but only when that's asked for" {
   var plan = Network.new()
-  [a, b, x] = plan.add_events(3) else panic("three were added")
+  [a, b, x] = add_events(edit plan, 3) else panic("three were added")
   plan.between(a, b, 10, 20)
   p = plan.pencil(a, x, least: 3)
   q = plan.pencil(a, b, most: 15)
@@ -33,7 +28,7 @@ test "a stale rule goes with its event, but only when that's asked for" {
 
 test "the ink that passed through a cleared rule's event is kept" {
   var plan = Network.new()
-  [a, x, b] = plan.add_events(3) else panic("three were added")
+  [a, x, b] = add_events(edit plan, 3) else panic("three were added")
   plan.between(a, x, 5, 6)
   plan.between(x, b, 5, 6)
   _ = plan.pencil(a, x, 0, 9)
@@ -44,7 +39,7 @@ test "the ink that passed through a cleared rule's event is kept" {
 
 test "one pencilled rule doesn't hold an event for another, and the rest keep their order" {
   var plan = Network.new()
-  [a, b, x, y] = plan.add_events(4) else panic("four were added")
+  [a, b, x, y] = add_events(edit plan, 4) else panic("four were added")
   _ = plan.pencil(x, y, least: 1)
   q = plan.pencil(a, b, least: 2)
   _ = plan.pencil(a, y)
@@ -58,7 +53,7 @@ test "one pencilled rule doesn't hold an event for another, and the rest keep th
 
 test "a stale rule is cleared whether or not the allowance lets its event go" {
   var plan = Network.new()
-  e = plan.add_events(6)
+  e = add_events(edit plan, 6)
   hub = plan.add_event()
   for early in e[..3] { plan.at_most(early, hub, 1) }
   for late in e[3..] { plan.at_most(hub, late, 1) }
@@ -70,7 +65,7 @@ test "a stale rule is cleared whether or not the allowance lets its event go" {
 
 test "a stale rule is cleared from an impossible plan, whose clash stays" {
   var plan = Network.new()
-  [a, b, x] = plan.add_events(3) else panic("three were added")
+  [a, b, x] = add_events(edit plan, 3) else panic("three were added")
   plan.at_least(a, b, 10)
   p = plan.pencil(a, b, most: 7)
   _ = plan.pencil(b, x, least: 1)
@@ -82,7 +77,7 @@ test "a stale rule is cleared from an impossible plan, whose clash stays" {
 
 test "a refused collection clears nothing" {
   var plan = Network.new()
-  [a, x, d] = plan.add_events(3) else panic("three were added")
+  [a, x, d] = add_events(edit plan, 3) else panic("three were added")
   plan = plan.collect([a, x])
   expect not plan.has(d)
   p = plan.pencil(a, x, least: 1)
@@ -92,7 +87,7 @@ test "a refused collection clears nothing" {
 
 test "a stale rule stays for as long as a gap between held events rests on it" {
   var plan = Network.new()
-  [a, x, b, y] = plan.add_events(4) else panic("four were added")
+  [a, x, b, y] = add_events(edit plan, 4) else panic("four were added")
   plan.at_least(x, b, 2)
   p = plan.pencil(a, x, least: 3)
   _ = plan.pencil(x, y, least: 1)
@@ -111,7 +106,7 @@ test "a stale rule stays for as long as a gap between held events rests on it" {
 
 test "a stale rule stays if the plan would be possible without it" {
   var plan = Network.new()
-  [a, x, y] = plan.add_events(3) else panic("three were added")
+  [a, x, y] = add_events(edit plan, 3) else panic("three were added")
   plan.at_least(a, x, 10)
   _ = plan.pencil(a, y, least: 1)
   q = plan.pencil(a, x, most: 7)
@@ -126,7 +121,7 @@ test "a stale rule stays if the plan would be possible without it" {
 
 test "a stale rule that tightens only a dead event's gaps is cleared, even if that event stays" {
   var plan = Network.new()
-  e = plan.add_events(8)
+  e = add_events(edit plan, 8)
   hub = plan.add_event()
   for early in e[..4] { plan.at_most(early, hub, 1) }
   for late in e[4..] {
@@ -142,8 +137,8 @@ test "a stale rule that tightens only a dead event's gaps is cleared, even if th
 // Joining this hub away would take 25 million constraints.
 test "a costly dead event isn't joined away to judge stale rules that don't tighten it" {
   var plan = Network.new()
-  e = plan.add_events(10_000)
-  [hub, x] = plan.add_events(2) else panic("two were added")
+  e = add_events(edit plan, 10_000)
+  [hub, x] = add_events(edit plan, 2) else panic("two were added")
   for early in e[..5000] { plan.at_most(early, hub, 1) }
   for late in e[5000..] { plan.at_most(hub, late, 1) }
   plan.at_least(x, e[1], 2)
