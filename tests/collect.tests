@@ -224,3 +224,20 @@ test "a redundant limit that's joined to itself, night after night, doesn't over
     (first, last) = (start, end)
   }
 }
+
+test "a dead event that was too costly goes once it's an exact time from another" {
+  var plan = Network.new()
+  e = add_events(edit plan, 6)
+  hub = plan.add_hub(e[..3], e[3..])
+  plan = plan.collect(e)
+  expect plan.has(hub) and plan.constraint_count() == 6
+
+  plan.at_most(e[0], hub, 1)
+  plan = plan.collect(e + [hub], Size.largest())
+  expect plan.constraint_count() == 7 and plan.gap(e[0], hub) == Gap { least: 1, greatest: 1 }
+
+  plan = plan.collect(e)
+  expect not plan.has(hub) and plan.constraint_count() == 5
+  expect plan.gap(e[1], e[0]) == Gap { least: 0, greatest: none }
+  expect plan.gap(e[1], e[3]) == Gap { least: 2, greatest: none }
+}

@@ -60,6 +60,28 @@ test "a collected event, or a least above its most, is refused in pencil" {
   expect plan.is_possible() and plan.pencilled_rules().is_empty()
 }
 
+// The text that a call is refused with, or none if it isn't.
+fn refusal(call: fn() fails Impossible | LeastAboveMost | UnknownEvent | UnknownRule) -> Text? {
+  call() catch problem { return "{problem}" }
+  none
+}
+
+test "each refusal says what's wrong" {
+  var plan = Network.new()
+  [a, b, gone] = add_events(edit plan, 3) else panic("three were added")
+  plan = plan.collect([a, b])
+  expect refusal(() => plan.at_least(a, gone, 1)) == "event 2 isn't in the network"
+  expect refusal(() => { _ = plan.pencil(a, b, 2, 1) })
+    == "a pencilled rule's least can't be more than its most"
+
+  p = plan.pencil(a, b)
+  plan.erase(p)
+  expect refusal(() => plan.erase(p)) == "rule 0 isn't in pencil"
+
+  plan.between(a, b, 5, 4)
+  expect refusal(() => { _ = plan.gap(a, b) }) == "the timing rules contradict each other"
+}
+
 test "a collection holds a pencilled rule's events, even if it has no limits" {
   var plan = Network.new()
   e = add_events(edit plan, 6)
@@ -226,4 +248,37 @@ test "reasons are refused for a collected event, whether or not the plan is poss
   expect plan.why(a, a) == ([], [])
   _ = plan.pencil(a, a, least: each(0, 1))
   expect plan.reasons(a, gone) fails UnknownEvent { event: gone }
+}
+
+// With this many events, the second copy is kept from each inking to the next pencilled rule.
+test "what's added after the last rule is inked counts for the next pencilled one" {
+  var plan = Network.new()
+  e = add_events(edit plan, 100)
+  plan.ink(plan.pencil(e[0], e[1], least: 4))
+  c = plan.add_event()
+  plan.between(e[1], c, 1, 2)
+  p = plan.pencil(e[0], c, most: 4)
+  expect plan.clashes([(p, :most)], short_by: 1)
+
+  plan.change(p, none, 5)
+  expect plan.gap(e[0], e[1]) == Gap { least: 4, greatest: 4 }
+
+  plan.ink(p)
+  plan.at_least(e[0], c, 6)
+  _ = plan.pencil(e[0], e[1])
+  expect plan.clash() == Clash.in_ink
+}
+
+test "a rule that's changed to have no limits holds its event until it's inked" {
+  var plan = Network.new()
+  [a, x] = add_events(edit plan, 2) else panic("two were added")
+  p = plan.pencil(a, x, 2, 3)
+  plan.change(p, none, none)
+  plan = plan.collect([a])
+  expect plan.has(x) and plan.constraint_count() == 0
+  expect plan.gap(a, x) == Gap { least: none, greatest: none }
+
+  plan.ink(p)
+  expect plan.pencilled_rules().is_empty() and plan.constraint_count() == 0
+  expect not plan.collect([a]).has(x)
 }

@@ -1,6 +1,6 @@
 // Examples of clearing stale pencil, written as a user of the package would.
 
-import cues { Event, Gap, Network, RuleHandle, UnknownEvent, UnknownRule }
+import cues { Event, Gap, Network, Reasons, RuleHandle, UnknownEvent, UnknownRule }
 import ./helpers { add_events }
 
 fn Network.handles(self) -> List<RuleHandle> { @pencilled_rules().map(rule => rule.handle) }
@@ -146,4 +146,51 @@ test "a costly dead event isn't joined away to judge stale rules that don't tigh
   q = plan.pencil(e[0], x, least: 3)
   plan = plan.collect(e, search_limit: 0, clear_stale: true)
   expect plan.handles() == [q] and plan.has(hub)
+}
+
+test "a stale rule that another rule overrules is cleared for good" {
+  var plan = Network.new()
+  [a, b, x] = add_events(edit plan, 3) else panic("three were added")
+  _ = plan.pencil(a, x, least: 3)
+  plan.at_least(x, b, 2)
+  is_possible = each(true, false)
+  q = if is_possible { plan.pencil(a, b, least: 6) } else { plan.pencil(a, a, least: 1) }
+  plan = plan.collect([a, b], clear_stale: true)
+  expect not plan.has(x) and plan.handles() == [q] and plan.is_possible() == is_possible
+
+  plan.erase(q)
+  expect plan.gap(a, b) == Gap { least: none, greatest: none }
+}
+
+test "a stale rule on a busy dead event stays only if it's tighter than the ink" {
+  set_time_limit(120s)
+  var plan = Network.new()
+  e = add_events(edit plan, 2000)
+  hub = plan.add_event()
+  for i, event in e { plan.between(hub, event, 10 * i, 10 * i + 100) }
+  is_tight = each(true, false)
+  p = if is_tight { plan.pencil(hub, e[0], 20, 80) } else { plan.pencil(hub, e[0], 0, 100) }
+  plan = plan.collect(e, clear_stale: true)
+  expect plan.has(hub) and plan.constraint_count() == 4000
+  if is_tight {
+    expect plan.handles() == [p] and plan.gap(e[0], e[1]) == Gap { least: -70, greatest: 90 }
+  } else {
+    expect plan.handles().is_empty() and plan.gap(e[0], e[1]) == Gap { least: -90, greatest: 110 }
+  }
+}
+
+test "a stale rule stays for a gap that's larger than an Int, until it's inked" {
+  var plan = Network.new()
+  [a, b, x] = add_events(edit plan, 3) else panic("three were added")
+  p = plan.pencil(a, x, least: Int.max_value())
+  plan.at_least(x, b, Int.max_value())
+  gap = Gap { least: 18_446_744_073_709_551_614, greatest: none }
+  plan = plan.collect([a, b], clear_stale: true)
+  expect plan.has(x) and plan.handles() == [p] and plan.gap(a, b) == gap
+  expect plan.reasons(a, b).least.map(rule => rule.handle) == [p]
+
+  plan.ink(p)
+  plan = plan.collect([a, b])
+  expect not plan.has(x) and plan.constraint_count() == 1 and plan.gap(a, b) == gap
+  expect plan.reasons(a, b) == Reasons { least: [], greatest: [] }
 }
