@@ -1,46 +1,27 @@
 import random
 import ../tests/helpers { Growth }
 import ../tests/model { Rules }
+import ../tests/trial { Trial }
 import ./distances { longest_step }
 import ./graph { max_redundant_weight }
 import ./hub_table { max_hubs }
 import ./search { Search, arcs_scanned }
 
-// An engine that starts as a layout, and the plain rules, which are given the same edges. Each edge
-// fits a hidden time for each node, give or take some play.
-type Trial {
-  rng: random.Rng,
-  engine: Engine = Engine.new(),
-  rules: Rules = Rules.new(),
-  times: List<Int> = [],
-  hub_count: Size,
-  play: Int = 0,
-}
-
-fn Trial.new(seed: u64, hub_count: Size) -> Trial {
-  var trial = Trial { rng: random.new(seed), hub_count }
-  for _ in 0..hub_count { _ = trial.add_node() }
-  trial.engine.lay_out(hub_count)
+// The engine starts as a layout, whose first hubs are the cues.
+fn new_trial(seed: u64, hub_count: Size, cue_count: Size) -> Trial<Engine> {
+  cues: List<Node> = List.filled_by(cue_count, node => node)
+  var trial = Trial { rng: random.new(seed), subject: Engine.new(), cues }
+  for _ in 0..hub_count { _ = trial.add_drawn_node() }
+  trial.subject.lay_out(hub_count)
   trial
 }
 
-fn Trial.add_node(edit self) -> Node {
-  @engine.add_node()
-  @times.push(@rng.between(0, @play))
-  @times.size - 1
-}
+fn Trial.add_drawn_node(edit self) -> Node { @add_node(@rng.between(0, @play)) }
 
-fn Trial.add_edge(edit self, from: Node, to: Node, weight: Int) {
-  is_added = @engine.constrain(Edge { from, to, weight })
-  expect is_added
-  @rules.at_most(from, to, weight)
-}
-
+// The slack goes by quarters, so that ties are common however large the play is.
 fn Trial.tie(edit self, a: Node, b: Node) {
   for (from, to) in [(a, b), (b, a)] {
-    if @rng.below(6) > 0 {
-      @add_edge(from, to, @times[to] - @times[from] + @rng.between(0, 4) * @play / 4)
-    }
+    if @rng.below(6) > 0 { @add_fitting(from, to, @rng.between(0, 4) * @play / 4) }
   }
 }
 
@@ -48,32 +29,17 @@ fn Trial.add_scene(edit self, play: Int) {
   @play = play
   first = @times.size
   for _ in 0..@rng.between(9, 14) {
-    node = @add_node()
-    if node == first or @rng.below(3) == 0 { @tie(@rng.below(@hub_count), node) }
+    node = @add_drawn_node()
+    if node == first or @rng.below(3) == 0 { @tie(@any_cue(), node) }
     for _ in 0..@rng.between(1, 2) { @tie(@rng.between(max(first, node - 4), node), node) }
     if @rng.below(20) == 0 { @tie(@rng.below(node), @rng.below(node)) }
   }
 }
 
-fn Trial.check_gaps(self, engine: Engine, kept: [Int], starts: [Int]) {
-  for from in starts {
-    greatest = @rules.most_after(kept[from], @times.size)
-    for to, old_to in kept { expect engine.round_trip(from, to).0 == greatest[old_to] }
-  }
-}
-
 // Collects the engine, checks what's left, and returns the nodes that were kept.
-fn Trial.check_collection(self, is_held: [Bool], max_growth: Size) -> List<Int> {
-  (smaller, is_kept) = @engine.collect(is_held, max_growth, 1000)
-  var kept = List<Int>()
-  for node, held in is_held {
-    expect is_kept[node] or not held
-    if is_kept[node] { kept.push(node) }
-  }
-
-  expect smaller.edge_count() <= @engine.edge_count() + max_growth * (is_held.size - kept.size)
-  @check_gaps(smaller, kept, List.filled_by(kept.size, at => at))
-  kept
+fn check_collection(trial: Trial<Engine>, is_held: [Bool], max_growth: Size) -> List<Node> {
+  (smaller, is_kept) = trial.subject.collect(is_held, max_growth, 1000)
+  trial.check_collected(smaller, is_held, is_kept, max_growth)
 }
 
 // Whether a collection would outgrow the tables, after it has already changed some scene.
@@ -96,12 +62,12 @@ test "a collection whose sums outgrow the tables midway keeps every gap" (
   // Only some draws get there, so this draws until one does.
   var seeds = random.new(seed)
   for _ in 0..2000 {
-    var trial = Trial.new(u64(seeds.below(1 << 60)), 3)
+    var trial = new_trial(u64(seeds.below(1 << 60)), hub_count: 3, cue_count: 3)
     trial.add_scene(play: 20)
     trial.add_scene(play: longest_step / trial.rng.between(2, 4))
     is_held = List.filled_by(trial.times.size, node => node < 2 or trial.rng.below(5) == 0)
-    if trial.engine.gives_up_midway(is_held, max_growth) {
-      _ = trial.check_collection(is_held, max_growth)
+    if trial.subject.gives_up_midway(is_held, max_growth) {
+      _ = check_collection(trial, is_held, max_growth)
       return
     }
   }
@@ -111,36 +77,31 @@ test "a collection whose sums outgrow the tables midway keeps every gap" (
 
 test "a collection that runs out of hubs midway keeps every gap" {
   set_time_limit(120s)
-  var trial = Trial.new(u64(each(0..2)), max_hubs - 2)
-  trial.hub_count = 4
+  var trial = new_trial(u64(each(0..2)), hub_count: max_hubs - 2, cue_count: 4)
   trial.add_scene(play: 20)
 
   // A scene whose gaps are all exact is handed to the hubs, and there's room for only two more.
   trial.add_scene(play: 0)
   is_held =
     List.filled_by(trial.times.size, node => node < 4 or (node > max_hubs and node % 2 == 0))
-  expect trial.engine.gives_up_midway(is_held, 0)
-  kept = trial.check_collection(is_held, 0)
+  expect trial.subject.gives_up_midway(is_held, 0)
+  kept = check_collection(trial, is_held, 0)
   expect kept.all(node => node < 4 or node >= max_hubs - 2)
 }
 
 test "no rule is lost or rounded, wherever the tables are outgrown" (seed: u64) {
   set_time_limit(120s)
-  var trial = Trial.new(seed, 3), play = longest_step / 16
-  while trial.engine.is_laid_out() {
+  var trial = new_trial(seed, hub_count: 3, cue_count: 3), play = longest_step / 16
+  while trial.subject.is_laid_out() {
     trial.add_scene(play)
     play += play / 2
-    nodes = List.filled_by(trial.times.size, node => node)
-    edges = trial.engine.edges()
-    expect trial.engine.edge_count() == edges.size == trial.rules.tightest.size
-    expect Map.of(edges, edge => ((edge.from, edge.to), edge.weight)) == trial.rules.tightest
-    trial.check_gaps(trial.engine, nodes, [0, trial.rng.below(nodes.size), nodes.size - 1])
+    trial.check_edges()
+    last = trial.times.size - 1
+    for from in [0, trial.any_node(), last] { trial.check_gaps_from(from) }
 
-    // The least that contradicts the rules is refused, in whichever form it's found.
-    (from, to) = (trial.rng.below(nodes.size), nodes.size - 1)
-    back = trial.rules.most_after(to, nodes.size)[from] else continue
-    var other = copy trial.engine
-    expect not other.constrain(Edge { from, to, weight: -back - 1 })
+    // A contradiction is refused, in whichever form it's found.
+    from = trial.any_node()
+    _ = trial.check_refusal(from, last)
   }
 }
 
