@@ -4,14 +4,13 @@
 
 import cues { Event, Gap, Network }
 import random
+import ./checks { check }
 
 // Event i is on line `i % count`. It's 10 to 20 after the one before it on that line, and within 5
 // of the one on the line beside it.
-data Lines { count: Int, event_count: Size }
+pub data Lines { count: Int, event_count: Size }
 
-type Broken = wrong_gap | left_too_many
-
-fn Lines.plan(self) -> Network {
+pub fn Lines.plan(self) -> Network {
   var plan = Network.new(), events = List<Event>()
   for i in 0..@event_count {
     events.push(plan.add_event())
@@ -57,10 +56,10 @@ fn Lines.check(self, spacing: Int, held_count: Size) {
   Log.line("  {time.ms()} ms, and {left} constraints left where {fewest} would do")
 
   for later in held.first_items(20).list() + held.last_items(20) {
-    if plan.gap(held[0], later) != @gap(later.id) { fail Broken.wrong_gap }
+    check(plan.gap(held[0], later) == @gap(later.id), "a gap along the lines")
   }
 
-  if left > 3 * fewest { fail Broken.left_too_many }
+  check(left <= 3 * fewest, "how many constraints are left")
 }
 
 // Small and large numbers of held events are equally likely. In half of the draws they're all on

@@ -4,6 +4,7 @@
 
 import cues { Event, Network }
 import random
+import ./checks { check }
 
 table Shape      | held_one_in: Int | max_growth: Size {
   chain          | 100              | 0
@@ -61,7 +62,7 @@ fn Builder.attach(edit self, shape: Shape, i: Int) {
   }
 }
 
-fn measure(shape: Shape, size: Size) -> Bool {
+fn measure(shape: Shape, size: Size) {
   start = Clock.monotonic()
   var builder = Builder.new(size)
   for i in 1..size { builder.attach(shape, i) }
@@ -99,7 +100,9 @@ fn measure(shape: Shape, size: Size) -> Bool {
     )
   )
 
-  before == after and plan.constraint_count() <= constraints + i128(size - left) * shape.max_growth
+  check(before == after, "the gaps in {shape.name}")
+  allowed = constraints + i128(size - left) * shape.max_growth
+  check(plan.constraint_count() <= allowed, "the growth of {shape.name}")
 }
 
 fn columns(cells: [Text]) -> Text { cells.map(cell => cell.pad_start(12)).join("") }
@@ -126,12 +129,7 @@ fn main() -> u8 {
       "build ms", "collect ms", "held", "events left", "constraints", "left", "gap us", "after",
     ])
   )
-  for shape in shapes {
-    if not measure(shape, size) {
-      Log.line("{shape.name}: the collection broke a rule")
-      return 1
-    }
-  }
+  for shape in shapes { measure(shape, size) }
 
   0
 }

@@ -5,7 +5,8 @@
 
 import cues { Event, Impossible, Network, PencilledRule, Reasons, RuleHandle, UnknownEvent }
 import random
-import ./season { Season, Timed, day_count }
+import ./checks { Broken, check }
+import ./season { Season, Timed, day_count, parse_ticks }
 
 const rule_count = 200
 const revisions_per_day = 10
@@ -20,8 +21,6 @@ type Rehearsal {
   rules: List<Pencilled> = [],
   slowest: Map<Text, Duration> = Map(),
 }
-
-type Broken = became_impossible | changed_a_gap | wrong_clash | wrong_reason
 
 fn Rehearsal.note_time(edit self, call: Str, began: MonotonicTime) {
   edit slowest = @slowest.get_or_insert(call, 0s)
@@ -50,7 +49,7 @@ fn Rehearsal.change(edit self, rule: Pencilled, least: Int?, most: Int?) {
 fn Rehearsal.refit(edit self, rule: Pencilled) {
   (least, most) = @draw_limits(rule.earlier, rule.later)
   @change(rule, least, most)
-  if not @season.plan.is_possible() { fail Broken.became_impossible }
+  check(@season.plan.is_possible(), "whether a changed rule fits")
 }
 
 fn Rehearsal.erase(edit self, at: Size) {
@@ -70,7 +69,7 @@ fn Rehearsal.clash(edit self) -> List<PencilledRule> {
   began = Clock.monotonic()
   clash = @season.plan.clash()
   @note_time("clash", began)
-  some(:in_pencil(faults, 1)) = clash else fail Broken.wrong_clash
+  some(:in_pencil(faults, 1)) = clash else fail Broken { what: "a clash's shortfall" }
   faults.map(fault => fault.rule)
 }
 
@@ -115,11 +114,11 @@ fn Rehearsal.explain_chain(edit self, events: [Timed]) {
   Reasons { least, greatest } = @reasons(first, last)
   is_right = needs_all(in_ink, least, plan => plan.gap(first.event, last.event).least == gap)
     and needs_all(in_ink, greatest, plan => plan.gap(first.event, last.event).greatest == gap)
-  if not is_right { fail Broken.wrong_reason }
+  check(is_right, "the chain's reasons")
 
   @pencil(first, last, gap + 1, gap + 1)
   clash = @clash()
-  if not needs_all(in_ink, clash, plan => not plan.is_possible()) { fail Broken.wrong_clash }
+  check(needs_all(in_ink, clash, plan => not plan.is_possible()), "the chain's clash")
   Log.line(
     "The chain's reasons name {least.size} and {greatest.size} rules, and its clash {clash.size}."
   )
@@ -164,13 +163,13 @@ fn Rehearsal.run_day(edit self, day: Int) {
   }
 }
 
-fn main() -> u8 {
-  second = Env.args().first()?.to_int() else 0
-  if not 1 <= second <= 1_000_000_000_000 {
-    Log.line("usage: pencil TICKS_PER_SECOND")
-    return 2
-  }
+fn usage() -> u8 {
+  Log.line("usage: pencil TICKS_PER_SECOND")
+  2
+}
 
+fn main() -> u8 {
+  second = parse_ticks(Env.args().first() else return usage()) else return usage()
   var run = Rehearsal { rng: random.new(1), season: Season.new(0, second) }
   var in_ink = Season.new(0, second)
   show = in_ink.show.map(cue => cue.event)
@@ -183,9 +182,8 @@ fn main() -> u8 {
   while not run.rules.is_empty() { run.erase(0) }
   for at, later in show {
     for earlier in show[..at] {
-      if run.season.plan.gap(earlier, later) != in_ink.plan.gap(earlier, later) {
-        fail Broken.changed_a_gap
-      }
+      gap = run.season.plan.gap(earlier, later)
+      check(gap == in_ink.plan.gap(earlier, later), "a gap once the rules are erased")
     }
   }
 

@@ -4,6 +4,7 @@
 
 import cues { Event, Gap, Network }
 import random
+import ./checks { check }
 
 pub const day_count = 20
 const cue_count = 500
@@ -33,7 +34,11 @@ type Totals {
   digest: u64 = 0,
 }
 
-type Broken = became_impossible | changed_a_gap
+// Reads how many ticks of the planner's clock make a second. The limit keeps a show within an Int.
+pub fn parse_ticks(arg: [u8]) -> Int? {
+  ticks = try arg.to_int()
+  if 1 <= ticks <= 1_000_000_000_000 { ticks } else { none }
+}
 
 pub fn Season.new(seed: Int, second: Int, tries_first: Bool = false) -> Season {
   var season = Season { rng: random.new(seed), second, tries_first }, time = 0
@@ -61,7 +66,7 @@ fn Season.tie(edit self, a: Timed, b: Timed) {
     @plan.at_least(earlier.event, later.event, least)
   }
 
-  if not @plan.is_possible() { fail Broken.became_impossible }
+  check(@plan.is_possible(), "whether the season is possible")
 }
 
 fn Season.play(edit self) -> Int { @rng.between(0, most_play_in_seconds * @second) }
@@ -113,7 +118,7 @@ fn Season.run_day(edit self, day: Int, edit totals: Totals) {
   collected = Clock.monotonic()
   after = pairs.map(((a, b)) => @plan.gap(a, b))
   ended = Clock.monotonic()
-  if after != before { fail Broken.changed_a_gap }
+  check(after == before, "the gaps after a collection")
 
   for gap in after { totals.note(gap) }
   totals.dead_left += @plan.events().size - held.size
@@ -138,8 +143,8 @@ fn usage() -> u8 {
 fn main() -> u8 {
   args = Env.args()
   season_count = args.first()?.to_int() else return usage()
-  second = if args.size > 1 { args[1].to_int() else return usage() } else { 1000 }
-  if season_count < 1 or not 1 <= second <= 1_000_000_000_000 { return usage() }
+  second = if args.size > 1 { parse_ticks(args[1]) else return usage() } else { 1000 }
+  if season_count < 1 { return usage() }
 
   var totals = Totals {}
   for seed in 0..season_count {

@@ -4,7 +4,8 @@
 
 import cues { Event, Network }
 import random
-import ./season { Season, Timed, day_count }
+import ./checks { check }
+import ./season { Season, Timed, day_count, parse_ticks }
 
 const rules_per_day = 100
 const gaps_per_night = 500
@@ -16,8 +17,6 @@ type Kind =
   // show. Many of those stay, since gaps between cues rest on them.
   | near
   | far
-
-type Broken = changed_a_gap | left_a_rule
 
 fn repeat_inked(edit plan: Network, edit rng: random.Rng, first_today: Size) {
   inked = plan.constraints().filter(rule => max(rule.from.id, rule.to.id) >= first_today)
@@ -47,7 +46,7 @@ fn clear(edit plan: Network, edit rng: random.Rng, show: [Event]) -> Duration {
   began = Clock.monotonic()
   plan = replace(edit plan, Network.new()).collect(show, clear_stale: true)
   time = Clock.monotonic() - began
-  if pairs.map(((a, b)) => plan.gap(a, b)) != before { fail Broken.changed_a_gap }
+  check(pairs.map(((a, b)) => plan.gap(a, b)) == before, "the gaps after a clearing")
   time
 }
 
@@ -59,8 +58,7 @@ fn usage() -> u8 {
 fn main() -> u8 {
   [name, ticks] = Env.args() else return usage()
   kind = Kind.from_name(name.utf8_lossy()) else return usage()
-  second = ticks.to_int() else return usage()
-  if not 1 <= second <= 1_000_000_000_000 { return usage() }
+  second = parse_ticks(ticks) else return usage()
 
   var season = Season.new(0, second), rng = random.new(1), slowest = 0s
   show = season.show.map(cue => cue.event)
@@ -74,9 +72,7 @@ fn main() -> u8 {
     }
 
     slowest = max(slowest, clear(edit season.plan, edit rng, show))
-    if kind == :repeated and not season.plan.pencilled_rules().is_empty() {
-      fail Broken.left_a_rule
-    }
+    check(kind != :repeated or season.plan.pencilled_rules().is_empty(), "what's left in pencil")
   }
 
   began = Clock.monotonic()

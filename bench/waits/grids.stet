@@ -2,22 +2,15 @@
 
 import cues { Event, Gap, Network }
 import random
-import ./checks { check, check_time }
+import ../checks { check, check_time }
+import ../lines { Lines }
 
-type Grid { width: Int, plan: Network = Network.new(), events: List<Event> = [] }
+type Grid { width: Int, plan: Network, events: List<Event> }
 
-// An event is within 5 of the one beside it, and 10 to 20 after the one in the row before.
+// A grid is as many lines of work as each has events.
 fn Grid.new(width: Int) -> Grid {
-  var grid = Grid { width }
-  for i in 0..width * width {
-    grid.events.push(grid.plan.add_event())
-    if i % width > 0 { grid.plan.between(grid.events[i - 1], grid.events[i], -5, 5) }
-    if i >= width {
-      grid.plan.between(grid.events[i - width], grid.events[i], 10, 20)
-    }
-  }
-
-  grid
+  plan = Lines { count: width, event_count: width * width }.plan()
+  Grid { width, events: plan.events(), plan }
 }
 
 fn Grid.clear(self, name: Str) -> Network {

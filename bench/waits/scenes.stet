@@ -2,7 +2,7 @@
 
 import cues { Event, Gap, Network }
 import random
-import ./checks { check, check_time }
+import ../checks { check, check_time }
 
 type Show { plan: Network = Network.new(), cues: List<Event> = [] }
 

@@ -2,7 +2,7 @@
 
 import cues { Event, Gap, Network }
 import random
-import ./checks { check, check_time }
+import ../checks { check, check_time }
 
 type Tree { plan: Network = Network.new(), events: List<Event> = [], leaves: List<Event> = [] }
 

@@ -3,7 +3,7 @@
 import cues { Event, Gap, Network }
 import random
 import ../season { Season, day_count }
-import ./checks { check, check_time }
+import ../checks { check, check_time }
 
 pub fn run() {
   var rng = random.new(1)
