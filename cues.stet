@@ -570,7 +570,7 @@ fn Network.collect_with(
   spec is_held_by_caller = is_held
   spans = @spans(pencilled)
   for at, span in spans {
-    invariant numbering.keeps_held(is_held_by_caller, is_held)
+    invariant numbering.is_subset(is_held_by_caller, is_held)
     invariant every done in spans[..at] { is_held[done.earlier] and is_held[done.later] }
 
     is_held[span.earlier] = true

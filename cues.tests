@@ -626,7 +626,7 @@ fn Network.tightest(self) -> Map<(Size, Size), i128> {
 }
 
 // Whether the model can take a rule once the limit at fault has moved, which may be past an Int.
-fn Model.is_settled(take self, fault: Fault, moved_by: i128) -> Bool {
+fn Model.can_take(take self, fault: Fault, moved_by: i128) -> Bool {
   PencilledRule { earlier, later, least, most, .. } = fault.rule
   (lowered, raised) = if fault.limit == :least { (moved_by, i128(0)) } else { (i128(0), moved_by) }
   var model = take self
@@ -650,7 +650,7 @@ fn Revision.check_clash(self) {
       for fault in faults {
         others = @model.with_pencilled(rules.filter(rule => rule != fault.rule))
         expect others.is_possible
-        expect others.is_settled(fault, shortfall) and not others.is_settled(fault, shortfall - 1)
+        expect others.can_take(fault, shortfall) and not others.can_take(fault, shortfall - 1)
       }
     }
   }

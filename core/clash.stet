@@ -55,7 +55,7 @@ pub spec fn is_reason(rules: [Edge], spans: [Span], from: Int, to: Int, most: In
 }
 
 // Whether the culprits are some of the spans, in the same order.
-pub spec fn are_among(culprits: [Culprit], spans: [Span]) -> Bool {
+pub spec fn are_drawn_from(culprits: [Culprit], spans: [Span]) -> Bool {
   (every culprit in culprits { spans.get(culprit.at) == culprit.span })
     and every j in 0..culprits.size {
       every i in 0..j { culprits[i].at < culprits[j].at }
@@ -67,7 +67,9 @@ pub spec fn spans_of(culprits: [Culprit]) -> [Span] { culprits.map(culprit => cu
 // Returns the culprits of one clash, and how far any of their limits has to move to settle it.
 pub fn find_clash(inked: Engine, spans: [Span]) -> (List<Culprit>, Weight) {
   proved require not can_be_met(with_spans(inked.rules(), spans))
-  claim are_among(result.0, spans) and is_clash(inked.rules(), spans_of(result.0)) and result.1 > 0
+  claim are_drawn_from(result.0, spans)
+    and is_clash(inked.rules(), spans_of(result.0))
+    and result.1 > 0
   claim every at, culprit in result.0 {
     falls_short(inked.rules(), spans_of(result.0), at, culprit.limit, result.1)
   }
@@ -121,7 +123,7 @@ pub fn find_reason(
   most: Weight?,
 ) -> List<Culprit> {
   proved require is_most(with_spans(inked.rules(), spans), from, to, most)
-  claim are_among(result, spans) and is_reason(inked.rules(), spans_of(result), from, to, most)
+  claim are_drawn_from(result, spans) and is_reason(inked.rules(), spans_of(result), from, to, most)
 
   if spans.is_empty() { return [] }
   limit = most else return []
@@ -159,7 +161,7 @@ fn narrow(
     allows(schedule.graph, timing) == allows(old schedule.graph, timing)
   }
 
-  claim are_among(result, spans) and every culprit in result { first <= culprit.at < end }
+  claim are_drawn_from(result, spans) and every culprit in result { first <= culprit.at < end }
   claim are_culprits(_rules, result)
 
   limits = assumed.map(edge => schedule.graph.weight(edge.from, edge.to))

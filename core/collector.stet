@@ -12,7 +12,7 @@ import ./graph {
 }
 import ./guide { Guide, allows_others, has_way, keeps_detours }
 import ./numbering {
-  brings_back, is_collected, is_renumbered, keeps_held, kept_nodes, lists_kept, new_number,
+  brings_back, is_collected, is_renumbered, is_subset, kept_nodes, lists_kept, new_number,
 }
 import ./regions
 import ./removal { allows_rest, avoid, can_place, have_gone, is_replaced, keeps_timings, new_count }
@@ -124,7 +124,7 @@ pub fn collect(
   search_limit: Size,
 ) -> (Schedule, List<Bool>) {
   proved require schedule.is_good()
-  claim keeps_held(is_held, result.1) and is_held.size == schedule.graph.node_count()
+  claim is_subset(is_held, result.1) and is_held.size == schedule.graph.node_count()
   claim keeps_allowance(schedule.graph, result.0.graph, result.1, max_growth)
   claim result.0.is_good()
     and keeps_only_linked(schedule.graph, is_held, result.1)
@@ -148,7 +148,7 @@ pub fn collect_hubs(
   _others: ProofOnly<List<Edge>>,
 ) -> (Graph, List<Bool>) {
   proved require can_guide(guide, graph, times, is_held, _others)
-  claim keeps_held(is_held, result.1) and keeps_allowance(graph, result.0, result.1, max_growth)
+  claim is_subset(is_held, result.1) and keeps_allowance(graph, result.0, result.1, max_growth)
   claim is_collected(rules_of(graph), rules_of(result.0), _others, result.1)
 
   job: ProofOnly<Job> = proof_only(Job { graph, others: _others, is_held, max_growth })
@@ -219,7 +219,7 @@ fn Collector.sweep(edit self, effort: Effort) {
   for node in 0..@states.size { @wake(node) }
   loop {
     // Each round removes a node, gives one up, or brings one's cost up to date.
-    decreases (@states.size - removed_count(@states), @queue.size, @stale_count())
+    decreases (@states.size - removed_count(@states), @queue.size, @outdated_count())
 
     spec before = self
     candidate = @take_cheapest() else break
@@ -227,9 +227,9 @@ fn Collector.sweep(edit self, effort: Effort) {
     current = @candidate(node)
     if current.pair_count > candidate.pair_count {
       @queue.push(current, is_cheaper)  // It has gained edges while it waited.
-      prove is_stale(@graph, candidate) and not is_stale(@graph, current) by {
-        unfold is_stale(@graph, candidate)
-        unfold is_stale(@graph, current)
+      prove is_outdated(@graph, candidate) and not is_outdated(@graph, current) by {
+        unfold is_outdated(@graph, candidate)
+        unfold is_outdated(@graph, current)
       }
     } else if @plan_removal(node, effort) {
       @replace_by_joins(node)
@@ -246,7 +246,7 @@ inline fn Collector.take_cheapest(edit self) -> Candidate? {
   claim if result is some(taken) {
     @is_being_tried(taken.node)
       and @queue.size == old @queue.size - 1
-      and @stale_count() + Int(is_stale(@graph, taken)) == (old self).stale_count()
+      and @outdated_count() + Int(is_outdated(@graph, taken)) == (old self).outdated_count()
   }
 
   @queue.pop(is_cheaper)
@@ -554,7 +554,7 @@ inline fn Collector.prune_edge(
 }
 
 fn Collector.finish(take self) -> (Schedule, List<Bool>) {
-  claim keeps_held(@job.is_held, result.1)
+  claim is_subset(@job.is_held, result.1)
   claim keeps_allowance(@job.graph, result.0.graph, result.1, @job.max_growth)
   claim result.0.is_good()
     and keeps_only_linked(@job.graph, @job.is_held, result.1)

@@ -7,7 +7,7 @@ import ./collector { keeps_allowance }
 import ./earliest { earliest_times }
 import ./graph { Edge, Graph, Node, Weight, has_edges }
 import ./layout { Layout, collection_follows, some_timing_is_allowed }
-import ./numbering { is_collected, keeps_held }
+import ./numbering { is_collected, is_subset }
 import ./rules {
   can_be_met, is_most, greatest_gap_is_most, keeps_all, mention, rules_imply, rules_of,
 }
@@ -271,7 +271,7 @@ pub fn Engine.collect(
   search_limit: Size,
 ) -> (Engine, List<Bool>) {
   require is_held.size == @node_count()
-  claim keeps_held(is_held, result.1) and result.0.node_count() == result.1.count(kept => kept)
+  claim is_subset(is_held, result.1) and result.0.node_count() == result.1.count(kept => kept)
   claim is_collected(@rules(), result.0.rules(), [], result.1)
   claim if @graph() is some(before) {
     result.0.graph() is some(after) and keeps_allowance(before, after, result.1, max_growth)
@@ -291,7 +291,7 @@ fn collect_graph(
   search_limit: Size,
 ) -> (Engine, List<Bool>) {
   proved require schedule.is_good()
-  claim keeps_held(is_held, result.1)
+  claim is_subset(is_held, result.1)
     and collector.keeps_only_linked(schedule.graph, is_held, result.1)
   claim result.0.graph() is some(after)
     and keeps_allowance(schedule.graph, after, result.1, max_growth)
@@ -309,7 +309,7 @@ fn collect_layout(
   search_limit: Size,
 ) -> (Engine, List<Bool>) {
   proved require before.is_ready(), before.has_nodes(is_held.size), next_survey >= first_survey
-  claim keeps_held(is_held, result.1) and result.0.node_count() == result.1.count(kept => kept)
+  claim is_subset(is_held, result.1) and result.0.node_count() == result.1.count(kept => kept)
   claim is_collected(before.rules(), result.0.rules(), [], result.1)
 
   spec first = before.rules()

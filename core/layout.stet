@@ -22,7 +22,7 @@ import ./hub_table { Hub, HubTable, keeps_ties, max_hubs }
 import ./local_table { Slot, max_slots }
 import ./matrix { Matrix, distance_is_most, longest, lowered_is_kept }
 import ./numbering {
-  brings_back, can_restore, is_collected, is_renumbered, is_thinned, keeps_held, kept_nodes,
+  brings_back, can_restore, is_collected, is_renumbered, is_thinned, is_subset, kept_nodes,
   lists_kept, new_number, new_numbers,
 }
 import ./rules {

@@ -13,7 +13,7 @@ pub fn Layout.collect(
 ) -> List<Bool> fails Outgrown {
   proved require @is_ready(), @has_nodes(is_held.size)
   claim if succeeds {
-    keeps_held(is_held, result)
+    is_subset(is_held, result)
       and @is_ready()
       and @node_count() == result.count(kept => kept)
       and is_collected((old self).rules(), @rules(), [], result)
@@ -194,7 +194,7 @@ fn Layout.collect_hubs(
       any scene in @scenes { @is_detour(scene, detour) }
     }
 
-  claim keeps_held(is_held, result) and every node, kept in result {
+  claim is_subset(is_held, result) and every node, kept in result {
     if kept { (old self).lives(is_held, node) }
   }
 

@@ -11,9 +11,9 @@ pub spec fn new_number(is_kept: [Bool], node: Int) -> Int {
   is_kept[..node.clamp(0, is_kept.size)].count(kept => kept)
 }
 
-pub spec fn keeps_held(is_held: [Bool], is_kept: [Bool]) -> Bool {
-  is_kept.size == is_held.size
-    and every node in 0..is_held.size { is_kept[node] or not is_held[node] }
+// Whether `more` marks all that `fewer` does, as the kept nodes include the held ones.
+pub spec fn is_subset(fewer: [Bool], more: [Bool]) -> Bool {
+  more.size == fewer.size and every at in 0..fewer.size { more[at] or not fewer[at] }
 }
 
 // Lists each node's new number, which means nothing for one that isn't kept.

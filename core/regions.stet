@@ -6,6 +6,7 @@
 part proofs/regions
 
 import ./graph { Arc, Direction, Edge, Graph, Node, Weight, degree_is_at_least, has_edges }
+import ./numbering { is_subset }
 import ./removal { allows_rest, are_implied, can_place, have_gone, is_cut, keeps_timings, stand_in }
 import ./rules { fits_between, keeps_all, pairs_fit_together, rules_imply, rules_of }
 import ./search
@@ -25,7 +26,7 @@ pub fn connected(graph: Graph, is_chosen: [Bool]) -> List<List<Node>> {
 
   var groups = List<List<Node>>(), is_waiting = copy is_chosen
   for first in 0..is_waiting.size {
-    invariant are_among(is_waiting, is_chosen)
+    invariant is_subset(is_waiting, is_chosen)
       and every done in groups { are_chosen(done, is_chosen) }
 
     invariant every done in groups {
@@ -38,7 +39,7 @@ pub fn connected(graph: Graph, is_chosen: [Bool]) -> List<List<Node>> {
     var group = List<Node>(), found: List<Node> = [first]
     while found.pop() is some(node) {
       decreases found.size + is_waiting.count(waits => waits)
-      invariant are_among(is_waiting, was_waiting)
+      invariant is_subset(is_waiting, was_waiting)
         and are_taken(group, was_waiting, is_waiting)
         and are_taken(found, was_waiting, is_waiting)
 
@@ -56,7 +57,7 @@ pub fn connected(graph: Graph, is_chosen: [Bool]) -> List<List<Node>> {
 inline fn find_waiting(arcs: [Arc], edit is_waiting: [Bool], edit found: List<Node>) {
   claim found.size + is_waiting.count(waits => waits)
     == old found.size + (old is_waiting).count(waits => waits)
-  claim are_among(is_waiting, old is_waiting)
+  claim is_subset(is_waiting, old is_waiting)
   claim every node in found {
     (old found).has(node) or ((old is_waiting).get(node) == true and is_waiting.get(node) == false)
   }

@@ -1,8 +1,8 @@
 // Finds out whether any gap between held nodes relies on one edge, without listing every pair.
 //
 // Such a gap would be that of a route from a held node to the edge, and on to another. A route is
-// settled once some other way is found that's as short. Two searches from one node settle all the
-// routes that it's a way round for, so a few well chosen nodes usually settle every one.
+// bypassed once some other way is found that's as short. Two searches from one node find all the
+// routes that it's a way round for, so a few well chosen nodes usually bypass every one.
 
 part proofs/reliance
 
@@ -16,7 +16,7 @@ import ./timing { Bound, Timing, allows, are_good, implies, is_greatest_gap }
 // A held node, and the weight of the shortest path from it to the edge, or from the edge to it.
 data End { node: Node, weight: Weight }
 
-// The routes that aren't settled. Each goes from one of the starts to one of the finishes.
+// The routes that aren't bypassed yet. Each goes from one of the starts to one of the finishes.
 type Routes { edge: Edge, starts: List<End>, finishes: List<End> }
 
 // Whether adding the edge to the graph would tighten a gap between held nodes.
@@ -30,7 +30,7 @@ pub fn tightens_held(graph: Graph, times: [Weight], is_held: [Bool], edge: Edge)
   var routes = Routes { edge, starts: ends(is_held, before), finishes: ends(is_held, after) }
   if routes.has_witness(graph, times) { return true }
 
-  proof settled_routes_are_spare(graph, is_held, edge, before, after)
+  proof bypassed_routes_are_spare(graph, is_held, edge, before, after)
   false
 }
 
@@ -42,25 +42,26 @@ fn ends(is_held: [Bool], weights: [Weight?]) -> List<End> {
   kept_nodes(is_held).filter_map(node => End { node, weight: try weights[node] })
 }
 
-// Settles routes until there are none, or one is found to be shorter than any other way.
+// Bypasses routes until there are none, or one is found to be shorter than any other way.
 fn Routes.has_witness(edit self, graph: Graph, times: [Weight]) -> Bool {
   proved require are_good(graph, times)
-  claim result or (@has_settled(old self, graph) and (@starts.is_empty() or @finishes.is_empty()))
+  claim result
+    or (@dropped_only_bypassed(old self, graph) and (@starts.is_empty() or @finishes.is_empty()))
 
   if @starts.is_empty() or @finishes.is_empty() { return false }
-  for via in [@edge.from, @edge.to] { _ = @settle(graph, times, via) }
+  for via in [@edge.from, @edge.to] { _ = @bypass(graph, times, via) }
 
-  // A node that's near the edge is on the most routes. Each round settles at least one start.
+  // A node that's near the edge is on the most routes. Each round drops at least one start.
   hops = count_hops(graph, @edge)
   for _ in 0..=@starts.size {
-    invariant @has_settled(old self, graph)
+    invariant @dropped_only_bypassed(old self, graph)
 
     start = @starts.min_by(end => hops[end.node])?.node else return false
-    (_, from_start) = @settle(graph, times, start)
+    (_, from_start) = @bypass(graph, times, start)
     if @starts.any(end => end.node == start) { return true }
 
     finish = @finishes.min_by(end => hops[end.node])?.node else return false
-    (to_finish, _) = @settle(graph, times, finish)
+    (to_finish, _) = @bypass(graph, times, finish)
     if @finishes.any(end => end.node == finish) { return true }
 
     // The way round for that route is likely to serve many others.
@@ -72,22 +73,22 @@ fn Routes.has_witness(edit self, graph: Graph, times: [Weight]) -> Bool {
         and from_start[finish] == first + second
     })
 
-    if between.min_by(node => hops[node]) is some(via) { _ = @settle(graph, times, via) }
+    if between.min_by(node => hops[node]) is some(via) { _ = @bypass(graph, times, via) }
   }
 
-  panic("each round has settled a start")
+  panic("each round has dropped a start")
 }
 
 // Drops each end whose routes are all no shorter than the way through one node. Returns the
 // distances to that node, and from it.
-fn Routes.settle(
+fn Routes.bypass(
   edit self,
   graph: Graph,
   times: [Weight],
   via: Node,
 ) -> (List<Weight?>, List<Weight?>) {
   proved require are_good(graph, times)
-  claim @has_settled(old self, graph)
+  claim @dropped_only_bypassed(old self, graph)
 
   to_via = distances(graph, times, via, :incoming)
   from_via = distances(graph, times, via, :outgoing)
@@ -102,14 +103,14 @@ fn Routes.settle(
     }
   }
 
-  @starts = unsettled(@starts, to_via, @finishes, from_via, @edge.weight)
-  @finishes = unsettled(@finishes, from_via, @starts, to_via, @edge.weight)
+  @starts = not_bypassed(@starts, to_via, @finishes, from_via, @edge.weight)
+  @finishes = not_bypassed(@finishes, from_via, @starts, to_via, @edge.weight)
   (to_via, from_via)
 }
 
 // Returns the ends that have a route, to or from one of the others, that's shorter than the way
 // round. Each list of weights has one half of that way.
-fn unsettled(
+fn not_bypassed(
   these: [End],
   weights: [Weight?],
   others: [End],

@@ -1,4 +1,8 @@
 // What a list of edges means, in the words that the claims use. Nothing here is ever run.
+//
+// `keeps_all`, `rules_imply` and `is_most` say of a list what timing.stet's `allows`, `implies` and
+// `is_greatest_gap` say of a graph. A search needs the graph's, and only a list's suit a layout
+// too.
 
 part proofs/rules
 

@@ -169,7 +169,7 @@ pub fn Scene.trips_from(self, start: Slot) -> [RoundTrip; max_slots] {
     for at, link in @links {
       invariant @are_trips(trips, start) and length(trips) <= length(first) - Int(gains != 0)
       invariant if gains == 0 {
-        trips == first and every done in @links[..at] { is_settled(trips, done) }
+        trips == first and every done in @links[..at] { is_relaxed(trips, done) }
       }
 
       gains |= @relax(edit trips, link, proof_only(start))
@@ -182,7 +182,7 @@ pub fn Scene.trips_from(self, start: Slot) -> [RoundTrip; max_slots] {
     for at, link in reverse @links {
       invariant @are_trips(trips, start) and length(trips) <= length(second)
       invariant if gains == 0 {
-        trips == second and every done in @links[at..] { is_settled(trips, done) }
+        trips == second and every done in @links[at..] { is_relaxed(trips, done) }
       }
 
       gains |= @relax(edit trips, link, proof_only(start))
@@ -192,7 +192,7 @@ pub fn Scene.trips_from(self, start: Slot) -> [RoundTrip; max_slots] {
   }
 
   prove every slot: Slot { is_shortest(trips[slot], @slot_rules(), start, slot) } by {
-    settled_is_shortest(self, trips, start, slot)
+    relaxed_is_shortest(self, trips, start, slot)
   }
 
   trips
@@ -208,7 +208,7 @@ inline fn Scene.relax(
   proved require @has_evidence(), @links.has(link), @are_trips(trips, _start)
   claim @are_trips(trips, _start)
   claim if result == 0 {
-    trips == old trips and is_settled(trips, link)
+    trips == old trips and is_relaxed(trips, link)
   } else {
     length(trips) < length(old trips)
   }

@@ -9,7 +9,7 @@ import ./clash { add_all, find_clash, is_same, restore, spans_of }
 import ./collector
 import ./engine { Engine, Probe }
 import ./graph { Edge, Graph, Node }
-import ./numbering { is_collected, keeps_held, kept_nodes, lists_kept, timing_is_collected }
+import ./numbering { is_collected, is_subset, kept_nodes, lists_kept, timing_is_collected }
 import ./pencil { Span, combine, edges_of, keeps_span, keeps_spans, with_spans }
 import ./regions
 import ./reliance
@@ -95,7 +95,7 @@ pub fn survivors(inked: Engine?, spans: [Span], is_held: [Bool], search_limit: S
   needed = find_needed(others, stale_spans, is_held, search_limit)
   spec is_fresh = stays
   for count, at in needed {
-    invariant keeps_held(is_fresh, stays) and every done in needed[..count] { stays[stale[done]] }
+    invariant is_subset(is_fresh, stays) and every done in needed[..count] { stays[stale[done]] }
 
     stays[stale[at]] = true
   }
@@ -242,7 +242,7 @@ fn is_needed(take schedule: Schedule, span: Span, is_held: [Bool]) -> Bool {
 // Marks the held nodes, and each connected group of dead ones that none of the edges touches. Such
 // a group has only the edges that it had before, and joining it away could take a great many more.
 fn spare_untouched(graph: Graph, is_held: [Bool], edges: [Edge]) -> List<Bool> {
-  claim keeps_held(is_held, result)
+  claim is_subset(is_held, result)
 
   touched = Set.of(edges.flat_map(edge => [edge.from, edge.to]))
   var is_spared = is_held.list()

@@ -33,6 +33,7 @@ spec fn spares(timing: Timing, rules: [Edge], culprits: [Culprit], spared: Culpr
     and every culprit in culprits { culprit.at == spared.at or keeps_span(timing, culprit.span) }
 }
 
+// Whether the other culprits can all be kept, by breaking this one's limit.
 spec fn is_needed(rules: [Edge], culprits: [Culprit], culprit: Culprit) -> Bool {
   opaque
   any timing: Timing {
@@ -75,12 +76,12 @@ proof fn halves_are_culprits(
   older: [Culprit],
   newer: [Culprit],
 ) {
-  require first <= middle <= spans.size, are_among(older, spans), are_among(newer, spans)
+  require first <= middle <= spans.size, are_drawn_from(older, spans), are_drawn_from(newer, spans)
   require every culprit in older { first <= culprit.at < middle }
   require every culprit in newer { middle <= culprit.at }
   require are_culprits(with_spans(rules, spans[first..middle]), newer)
   require are_culprits(with_spans(rules, spans_of(newer)), older)
-  claim are_culprits(rules, older + newer) and are_among(older + newer, spans)
+  claim are_culprits(rules, older + newer) and are_drawn_from(older + newer, spans)
 
   prove spans_of(older + newer) == spans_of(older) + spans_of(newer)
   prove every culprit in older { is_needed(rules, older + newer, culprit) } by {
@@ -338,7 +339,7 @@ proof fn culprits_are_reason(
   more: Edge,
 ) {
   require is_most(with_spans(rules, spans), from, to, most), asks_for_more(more, from, to, most)
-  require are_among(culprits, spans), are_culprits(rules + [more], culprits)
+  require are_drawn_from(culprits, spans), are_culprits(rules + [more], culprits)
   claim is_reason(rules, spans_of(culprits), from, to, most)
 
   prove every timing: Timing {

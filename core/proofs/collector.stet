@@ -9,11 +9,11 @@ spec fn queued_count(queue: Heap<Candidate>, node: Node) -> Int {
 }
 
 // How many of the queue's nodes have gained edges while they waited.
-spec fn Collector.stale_count(self) -> Int {
-  @queue.items().count(waiting => is_stale(@graph, waiting))
+spec fn Collector.outdated_count(self) -> Int {
+  @queue.items().count(waiting => is_outdated(@graph, waiting))
 }
 
-spec fn is_stale(graph: Graph, waiting: Candidate) -> Bool {
+spec fn is_outdated(graph: Graph, waiting: Candidate) -> Bool {
   opaque
   waiting.node < graph.node_count()
     and graph.arcs(waiting.node, :incoming).size * graph.arcs(waiting.node, :outgoing).size
@@ -109,6 +109,7 @@ spec fn Collector.has_plan(self, node: Node) -> Bool {
 }
 
 // Whether the joins say nothing new, and leave out no limit through the node that's ever reached.
+// Unlike removal.stet's `stand_in`, this is about one node, and may count on the job's other rules.
 spec fn stand_in(job: Job, graph: Graph, node: Node, joins: [Edge]) -> Bool {
   implies_all(job.rules(graph), joins) and every from: Node {
     every to: Node {

@@ -218,7 +218,7 @@ proof fn kept_scenes_have_shape(
     every scene in scenes { is_settled(scene, is_held) }
   require layout.are_kept(is_held, is_hub_kept, is_kept),
     is_hub_kept.size == layout.hub_nodes.size,
-    keeps_held(is_held, is_kept)
+    is_subset(is_held, is_kept)
 
   claim can_renumber(linked, layout.hub_nodes, is_kept, is_hub_kept)
 

@@ -102,10 +102,6 @@ pub proof fn thinning_keeps_most(
   claim is_most(after, from, to, gap)
 }
 
-spec fn are_among(fewer: [Bool], more: [Bool]) -> Bool {
-  fewer.size == more.size and every node, lives in fewer { more[node] or not lives }
-}
-
 proof fn restoring_adds_up(
   first: [Edge],
   middle: [Edge],
@@ -114,7 +110,7 @@ proof fn restoring_adds_up(
   timing: Timing,
 ) {
   require is_thinned(first, middle, more),
-    are_among(fewer, more),
+    is_subset(fewer, more),
     any half: Timing { brings_back(half, timing, middle, [], fewer) }
   claim any whole: Timing { brings_back(whole, timing, first, [], fewer) }
 }
@@ -126,7 +122,7 @@ pub proof fn thinning_adds_up(
   more: [Bool],
   fewer: [Bool],
 ) {
-  require is_thinned(first, middle, more), is_thinned(middle, last, fewer), are_among(fewer, more)
+  require is_thinned(first, middle, more), is_thinned(middle, last, fewer), is_subset(fewer, more)
   claim is_thinned(first, last, fewer)
 }
 
@@ -139,7 +135,7 @@ pub proof fn thinned_is_collected(
 ) {
   require is_thinned(first, middle, lives),
     is_collected(middle, last, [], is_kept),
-    are_among(is_kept, lives)
+    is_subset(is_kept, lives)
   claim is_collected(first, last, [], is_kept)
 
   prove every timing: Timing {

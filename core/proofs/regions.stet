@@ -2,10 +2,6 @@
 
 part of regions
 
-spec fn are_among(some_of: [Bool], all: [Bool]) -> Bool {
-  some_of.size == all.size and every node in 0..all.size { all[node] or not some_of[node] }
-}
-
 spec fn are_chosen(nodes: [Node], is_chosen: [Bool]) -> Bool {
   every node in nodes { is_chosen.get(node) == true }
 }

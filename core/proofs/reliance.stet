@@ -17,19 +17,19 @@ pub spec fn keeps_with(graph: Graph, edge: Edge, timing: Timing) -> Bool {
   allows(graph, timing) and timing.gap(edge.from, edge.to) <= edge.weight
 }
 
-spec fn is_settled(graph: Graph, edge: Edge, start: End, finish: End) -> Bool {
+spec fn is_bypassed(graph: Graph, edge: Edge, start: End, finish: End) -> Bool {
   implies(graph, start.node, finish.node, start.weight + edge.weight + finish.weight)
 }
 
-spec fn Routes.has_settled(self, before: Routes, graph: Graph) -> Bool {
+spec fn Routes.dropped_only_bypassed(self, before: Routes, graph: Graph) -> Bool {
   @edge == before.edge and every start in before.starts {
     every finish in before.finishes {
-      (@starts.has(start) and @finishes.has(finish)) or is_settled(graph, @edge, start, finish)
+      (@starts.has(start) and @finishes.has(finish)) or is_bypassed(graph, @edge, start, finish)
     }
   }
 }
 
-proof fn settled_routes_are_spare(
+proof fn bypassed_routes_are_spare(
   graph: Graph,
   is_held: [Bool],
   edge: Edge,

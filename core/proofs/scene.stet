@@ -39,7 +39,8 @@ spec fn Scene.are_trips(self, trips: [RoundTrip; max_slots], start: Slot) -> Boo
   @are_ways(trips, start, true) and @are_ways(trips, start, false)
 }
 
-spec fn is_settled(trips: [RoundTrip; max_slots], link: Link) -> Bool {
+// Whether following the link would shorten no trip.
+spec fn is_relaxed(trips: [RoundTrip; max_slots], link: Link) -> Bool {
   trips[link.to].there <= trips[link.from].there + link.weight
     and trips[link.from].back <= trips[link.to].back + link.weight
 }
@@ -143,10 +144,10 @@ spec fn Scene.stretched_time(
   }
 }
 
-proof fn settled_is_shortest(scene: Scene, trips: [RoundTrip; max_slots], start: Slot, slot: Slot) {
+proof fn relaxed_is_shortest(scene: Scene, trips: [RoundTrip; max_slots], start: Slot, slot: Slot) {
   require scene.has_evidence(),
     scene.are_trips(trips, start),
-    every link in scene.links { is_settled(trips, link) }
+    every link in scene.links { is_relaxed(trips, link) }
   claim is_shortest(trips[slot], scene.slot_rules(), start, slot)
 
   rules = scene.slot_rules()

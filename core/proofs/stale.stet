@@ -23,7 +23,7 @@ proof fn collected_edges_sum_up(
   nodes: [Node],
   goals: [Edge],
 ) {
-  require is_collected(before, after, [], is_kept), keeps_held(is_held, is_kept)
+  require is_collected(before, after, [], is_kept), is_subset(is_held, is_kept)
   require lists_kept(is_kept, nodes)
   require every timing: Timing {
     keeps_all(timing, goals) == keeps_all(picked(timing, nodes), after)
@@ -48,7 +48,7 @@ proof fn mending_is_easier(
   is_held: [Bool],
   rules: [Edge],
 ) {
-  require keeps_held(is_held, more_held)
+  require is_subset(is_held, more_held)
   require every whole: Timing { keeps_all(whole, rules) or not keeps_all(whole, strict) }
   claim if can_mend(timing, more_held, strict) { can_mend(timing, is_held, rules) }
 }
