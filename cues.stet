@@ -11,10 +11,10 @@ part core/proofs/cues
 import ./core/clash { falls_short, find_clash, find_reason, is_clash, is_reason, spans_of }
 import ./core/engine { Engine, rules_can_be_met }
 import ./core/graph { Edge, Node, Weight }
-import ./core/history { are_named, can_be_completed, is_named, stand_for }
+import ./core/history { are_named, is_named, stand_for }
 import ./core/numbering { kept_nodes, lists_kept, new_number }
 import ./core/pencil { Span, combine, is_backward, keeps_span, keeps_spans, with_spans }
-import ./core/rules { can_be_met, is_most, keeps_all, most_is_unique, picked }
+import ./core/rules { can_be_met, can_complete, is_most, keeps_all, most_is_unique, picked }
 import ./core/stale { are_enough, keeps_chosen }
 import ./core/timing { Timing }
 
@@ -644,7 +644,7 @@ pub fn Network.constraints(self) -> List<Constraint> fails Impossible {
   // The list allows the network's events just the times that all the rules do.
   claim if succeeds {
     every timing: Timing {
-      keeps_constraints(timing, result) == can_be_completed(timing, ids(@members), @all_rules())
+      keeps_constraints(timing, result) == can_complete(timing, ids(@members), @all_rules())
     }
   }
 
@@ -655,7 +655,7 @@ pub fn Network.constraints(self) -> List<Constraint> fails Impossible {
   })
 
   prove every timing: Timing {
-    keeps_constraints(timing, listed) == can_be_completed(timing, ids(@members), @all_rules())
+    keeps_constraints(timing, listed) == can_complete(timing, ids(@members), @all_rules())
   } by {
     prove keeps_constraints(timing, listed) == keeps_all(picked(timing, ids(@members)), edges)
     prove keeps_all(picked(timing, ids(@members)), edges)
@@ -933,7 +933,7 @@ spec fn Network.can_leave(self, rules: [PencilledRule], held: [Event]) -> Bool {
 // Whether some rules allow the held events no times that the earlier rules didn't.
 spec fn allows_no_more(rules: [Edge], before: [Edge], held: [Event]) -> Bool {
   every timing: Timing {
-    if keeps_all(timing, rules) { can_be_completed(timing, ids(held), before) }
+    if keeps_all(timing, rules) { can_complete(timing, ids(held), before) }
   }
 }
 

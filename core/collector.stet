@@ -15,7 +15,7 @@ import ./numbering {
   brings_back, is_collected, is_renumbered, is_subset, kept_nodes, lists_kept, new_number,
 }
 import ./regions
-import ./removal { allows_rest, avoid, can_place, have_gone, is_replaced, keeps_timings, new_count }
+import ./removal { allows_rest, avoid, have_gone, is_replaced, keeps_timings, new_count }
 import ./rules {
   can_be_met, are_spared, blend, implies_all, keeps_all, mention, remains, restores, rules_imply,
   rules_of, shrinks,

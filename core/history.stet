@@ -6,8 +6,7 @@ import ./clash { Limit, falls_short, is_clash, is_reason }
 import ./graph { Edge, Node }
 import ./numbering { brings_back, is_collected, is_renumbered, lists_kept, spread_out }
 import ./pencil { Span, keeps_span, keeps_spans, with_spans }
-import ./rules { can_be_met, is_most, keeps_all, picked, rules_imply }
-import ./stale { can_mend }
+import ./rules { can_be_met, can_complete, is_most, keeps_all, marked, picked, rules_imply }
 import ./timing { Bound, Timing }
 
 // Whether the timings that the engine's rules allow are just those that the given ones allow its
@@ -28,21 +27,14 @@ spec fn agree(timing: Timing, own: Timing, ids: [Node]) -> Bool {
   every node, id in ids { timing.at(id) == own.at(node) }
 }
 
+// This is `can_complete` for a timing that knows the events by their nodes, and not by their ids.
 spec fn can_extend(own: Timing, ids: [Node], given: [Edge]) -> Bool {
   any timing: Timing { keeps_all(timing, given) and agree(timing, own, ids) }
 }
 
-// Whether the events with these ids can have these times, with some times for the others, and keep
-// to the given rules.
-pub spec fn can_be_completed(timing: Timing, ids: [Node], given: [Edge]) -> Bool {
-  any whole: Timing {
-    keeps_all(whole, given) and every id in ids { whole.at(id) == timing.at(id) }
-  }
-}
-
 pub proof fn timing_is_as_given(rules: [Edge], ids: [Node], given: [Edge], timing: Timing) {
   require stand_for(rules, ids, given)
-  claim keeps_all(picked(timing, ids), rules) == can_be_completed(timing, ids, given)
+  claim keeps_all(picked(timing, ids), rules) == can_complete(timing, ids, given)
 }
 
 pub proof fn node_is_added(before: [Edge], after: [Edge], ids: [Node], given: [Edge], id: Node) {
@@ -313,7 +305,7 @@ pub proof fn reason_is_as_given(
 }
 
 // `is_held` marks the node of each id in `held`.
-pub proof fn mending_is_as_given(
+pub proof fn completing_is_as_given(
   rules: [Edge],
   ids: [Node],
   given: [Edge],
@@ -321,11 +313,11 @@ pub proof fn mending_is_as_given(
   is_held: [Bool],
   held: [Node],
 ) {
-  require stand_for(rules, ids, given), can_mend(picked(timing, ids), is_held, rules)
+  require stand_for(rules, ids, given), can_complete(picked(timing, ids), marked(is_held), rules)
   require is_held.size == ids.size
   require every id in held {
     any node in 0..ids.size { ids[node] == id and is_held[node] }
   }
 
-  claim can_be_completed(timing, held, given)
+  claim can_complete(timing, held, given)
 }

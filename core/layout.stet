@@ -22,12 +22,12 @@ import ./hub_table { Hub, HubTable, keeps_ties, max_hubs }
 import ./local_table { Slot, max_slots }
 import ./matrix { Matrix, distance_is_most, longest, lowered_is_kept }
 import ./numbering {
-  brings_back, can_restore, is_collected, is_renumbered, is_thinned, is_subset, kept_nodes,
-  lists_kept, new_number, new_numbers,
+  brings_back, is_collected, is_renumbered, is_subset, is_thinned, kept_nodes, lists_kept,
+  new_number, new_numbers,
 }
 import ./rules {
-  can_be_met, fits_between, implies_all, is_most, keeps_all, pairs_fit_together, picked,
-  rules_imply, rules_of, slack_rules_can_go, mention, shrinks,
+  can_be_met, can_complete_moving, fits_between, implies_all, is_most, keeps_all, mention,
+  pairs_fit_together, picked, rules_imply, rules_of, shrinks, slack_rules_can_go, unmarked,
 }
 import ./scene { Border, Link, Scene, are_distinct, is_shortest }
 import ./scene_collector {

@@ -3,7 +3,9 @@
 part proofs/numbering
 
 import ./graph { Edge, Node, are_rising }
-import ./rules { can_be_met, implies_all, is_most, keeps_all, picked, rules_imply }
+import ./rules {
+  can_be_met, can_complete_moving, implies_all, is_most, keeps_all, picked, rules_imply, unmarked,
+}
 import ./timing { Bound, Timing }
 
 // A kept node's number, once the others have gone.
@@ -104,11 +106,6 @@ pub spec fn spread_out(smaller: Timing, is_kept: [Bool]) -> Timing {
 // Whether some nodes can have just the same times as before, and still have their old numbers.
 pub spec fn is_thinned(before: [Edge], after: [Edge], lives: [Bool]) -> Bool {
   implies_all(before, after) and every timing: Timing {
-    if keeps_all(timing, after) { can_restore(before, timing, lives) }
+    if keeps_all(timing, after) { can_complete_moving(timing, unmarked(lives), before) }
   }
-}
-
-pub spec fn can_restore(before: [Edge], timing: Timing, lives: [Bool]) -> Bool {
-  opaque
-  any whole: Timing { brings_back(whole, timing, before, [], lives) }
 }

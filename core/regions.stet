@@ -7,8 +7,10 @@ part proofs/regions
 
 import ./graph { Arc, Direction, Edge, Graph, Node, Weight, degree_is_at_least, has_edges }
 import ./numbering { is_subset }
-import ./removal { allows_rest, are_implied, can_place, have_gone, is_cut, keeps_timings, stand_in }
-import ./rules { fits_between, keeps_all, pairs_fit_together, rules_imply, rules_of }
+import ./removal { allows_rest, are_implied, have_gone, is_cut, keeps_timings, stand_in }
+import ./rules {
+  can_complete_moving, fits_between, keeps_all, pairs_fit_together, rules_imply, rules_of,
+}
 import ./search
 import ./timing { Bound, Timing, allows, are_good, implies, is_greatest_gap }
 

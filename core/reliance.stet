@@ -8,9 +8,10 @@ part proofs/reliance
 
 import ./graph { Direction, Edge, Graph, Node, Weight }
 import ./numbering { kept_nodes }
-import ./rules { blend, fits_between, keeps_all, pairs_fit_together, rules_imply, rules_of }
+import ./rules {
+  blend, can_complete, fits_between, keeps_all, marked, pairs_fit_together, rules_imply, rules_of,
+}
 import ./search { distances }
-import ./stale { can_mend }
 import ./timing { Bound, Timing, allows, are_good, implies, is_greatest_gap }
 
 // A held node, and the weight of the shortest path from it to the edge, or from the edge to it.

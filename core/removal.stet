@@ -1,7 +1,7 @@
 // What it takes to replace some nodes by edges, without changing a gap between the others.
 
 import ./graph { Direction, Edge, Graph, Node, has_edges }
-import ./rules { keeps_all }
+import ./rules { can_complete_moving, keeps_all, rules_of }
 import ./timing { Timing, allows, implies }
 
 // How many of the edges the graph would have to add, and not just tighten.
@@ -54,20 +54,11 @@ pub spec fn allows_rest(graph: Graph, timing: Timing, gone: [Node]) -> Bool {
   }
 }
 
-// Whether the nodes that go can be given times, beside those that the others have in `timing`.
-pub spec fn can_place(graph: Graph, timing: Timing, gone: [Node]) -> Bool {
-  opaque
-  any whole: Timing {
-    allows(graph, whole)
-      and every node: Node { gone.has(node) or whole.at(node) == timing.at(node) }
-  }
-}
-
 // Whether the edges say all that the nodes did about the others, and no more.
 pub spec fn stand_in(graph: Graph, gone: [Node], edges: [Edge]) -> Bool {
   are_implied(graph, edges) and every timing: Timing {
     if allows_rest(graph, timing, gone) and keeps_all(timing, edges) {
-      can_place(graph, timing, gone)
+      can_complete_moving(timing, gone, rules_of(graph))
     }
   }
 }
@@ -91,7 +82,7 @@ pub spec fn is_replaced(before: Graph, after: Graph, gone: [Node], edges: [Edge]
 pub spec fn keeps_timings(before: Graph, after: Graph, gone: [Node]) -> Bool {
   every timing: Timing {
     (if allows(before, timing) { allows(after, timing) })
-      and if allows(after, timing) { can_place(before, timing, gone) }
+      and if allows(after, timing) { can_complete_moving(timing, gone, rules_of(before)) }
   }
 }
 

@@ -1,8 +1,7 @@
 // What a list of edges means, in the words that the claims use. Nothing here is ever run.
 //
 // `keeps_all`, `rules_imply` and `is_most` say of a list what timing.stet's `allows`, `implies` and
-// `is_greatest_gap` say of a graph. A search needs the graph's, and only a list's suit a layout
-// too.
+// `is_greatest_gap` say of a graph. Searches use those, and these serve a layout as well.
 
 part proofs/rules
 
@@ -31,6 +30,42 @@ pub spec fn is_most(rules: [Edge], from: Int, to: Int, gap: Int?) -> Bool {
   every bound: Bound {
     rules_imply(rules, from, to, bound.most) == (gap is some(most) and most <= bound.most)
   }
+}
+
+// Whether the `fixed` nodes can keep their times, while all the others are given some that keep to
+// the rules.
+pub spec fn can_complete(timing: Timing, fixed: [Int], rules: [Edge]) -> Bool {
+  any whole: Timing {
+    keeps_all(whole, rules) and every node in fixed { whole.at(node) == timing.at(node) }
+  }
+}
+
+// The same, where only the `free` nodes are given new times. A step of a collection needs this
+// form, since it has to fix every other node, even past the end of its graph, and no list has
+// those.
+pub spec fn can_complete_moving(timing: Timing, free: [Int], rules: [Edge]) -> Bool {
+  opaque
+  any whole: Timing {
+    keeps_all(whole, rules)
+      and every node: Node { free.has(node) or whole.at(node) == timing.at(node) }
+  }
+}
+
+pub spec fn marked(marks: [Bool]) -> [Int] {
+  opaque
+
+  claim every node in result { marks.get(node) == true }
+  claim every node, mark in marks { result.has(node) == mark }
+
+  range_list(0, marks.size).filter(node => marks[node])
+}
+
+pub spec fn unmarked(marks: [Bool]) -> [Int] {
+  opaque
+
+  claim every node: Node { result.has(node) == (marks.get(node) == false) }
+
+  range_list(0, marks.size).filter(node => not marks[node])
 }
 
 pub spec fn mention(rules: [Edge], node: Node) -> Bool {

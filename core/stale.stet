@@ -13,17 +13,9 @@ import ./numbering { is_collected, is_subset, kept_nodes, lists_kept, timing_is_
 import ./pencil { Span, combine, edges_of, keeps_span, keeps_spans, with_spans }
 import ./regions
 import ./reliance
-import ./rules { implies_all, keeps_all, picked, rules_of }
+import ./rules { can_complete, implies_all, keeps_all, marked, picked, rules_of }
 import ./schedule { Schedule }
 import ./timing { Timing, allows }
-
-// Whether a timing can be made to keep to the rules, by moving only nodes that aren't held.
-pub spec fn can_mend(timing: Timing, is_held: [Bool], rules: [Edge]) -> Bool {
-  any whole: Timing {
-    keeps_all(whole, rules)
-      and every node, held in is_held { not held or whole.at(node) == timing.at(node) }
-  }
-}
 
 pub spec fn keeps_chosen(timing: Timing, spans: [Span], is_chosen: [Bool]) -> Bool {
   every at, span in spans { is_chosen.get(at) != true or keeps_span(timing, span) }
@@ -33,7 +25,7 @@ pub spec fn keeps_chosen(timing: Timing, spans: [Span], is_chosen: [Bool]) -> Bo
 pub spec fn are_enough(rules: [Edge], spans: [Span], is_chosen: [Bool], is_held: [Bool]) -> Bool {
   every timing: Timing {
     if keeps_all(timing, rules) and keeps_chosen(timing, spans, is_chosen) {
-      can_mend(timing, is_held, with_spans(rules, spans))
+      can_complete(timing, marked(is_held), with_spans(rules, spans))
     }
   }
 }
@@ -119,7 +111,7 @@ fn find_needed(others: Engine, stale: [Span], is_held: [Bool], search_limit: Siz
   claim every at in result { at < stale.size }
   claim every timing: Timing {
     if keeps_all(timing, others.rules()) and keeps_those_at(timing, stale, result) {
-      can_mend(timing, is_held, with_spans(others.rules(), stale))
+      can_complete(timing, marked(is_held), with_spans(others.rules(), stale))
     }
   }
 
@@ -153,9 +145,9 @@ fn find_needed(others: Engine, stale: [Span], is_held: [Bool], search_limit: Siz
   prove every timing: Timing { keeps_all(timing, joined) == keeps_all(timing, all) }
   goals = limits_between(whole, is_spared, search_limit)
   prove every timing: Timing {
-    if keeps_all(timing, goals) { can_mend(timing, is_held, all) }
+    if keeps_all(timing, goals) { can_complete(timing, marked(is_held), all) }
   } by {
-    mending_is_easier(timing, is_spared, joined, is_held, all)
+    completing_is_easier(timing, is_spared, joined, is_held, all)
   }
 
   narrow(edit schedule, [], goals, stale, 0, stale.size)
@@ -182,7 +174,7 @@ fn judge_in_turn(others: Schedule, stale: [Span], is_held: [Bool]) -> List<Size>
   claim every at in result { at < stale.size }
   claim every timing: Timing {
     if allows(others.graph, timing) and keeps_those_at(timing, stale, result) {
-      can_mend(timing, is_held, all)
+      can_complete(timing, marked(is_held), all)
     }
   }
 
@@ -193,7 +185,7 @@ fn judge_in_turn(others: Schedule, stale: [Span], is_held: [Bool]) -> List<Size>
       if allows(others.graph, timing)
           and keeps_spans(timing, stale[..at])
           and keeps_those_at(timing, stale, needed) {
-        can_mend(timing, is_held, all)
+        can_complete(timing, marked(is_held), all)
       }
     }
 
@@ -213,7 +205,7 @@ fn is_needed(take schedule: Schedule, span: Span, is_held: [Bool]) -> Bool {
   proved require schedule.is_good()
   claim result or every timing: Timing {
     if allows(old schedule.graph, timing) {
-      can_mend(timing, is_held, with_spans(rules_of(old schedule.graph), [span]))
+      can_complete(timing, marked(is_held), with_spans(rules_of(old schedule.graph), [span]))
     }
   }
 
@@ -226,14 +218,16 @@ fn is_needed(take schedule: Schedule, span: Span, is_held: [Bool]) -> Bool {
 
     // None of the edges so far has ruled out any times for the held nodes.
     invariant every timing: Timing {
-      if allows(old schedule.graph, timing) { can_mend(timing, is_held, rules_of(schedule.graph)) }
+      if allows(old schedule.graph, timing) {
+        can_complete(timing, marked(is_held), rules_of(schedule.graph))
+      }
     }
 
     if reliance.tightens_held(schedule.graph, schedule.times, is_held, edge) { return true }
 
     spec before = schedule.graph
     if not schedule.constrain(edge) { panic("all of the spans are possible together") }
-    proof edge_is_mended(old schedule.graph, before, schedule, edge, is_held)
+    proof completing_outlasts_edge(old schedule.graph, before, schedule, edge, is_held)
   }
 
   false

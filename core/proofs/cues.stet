@@ -118,14 +118,21 @@ proof fn survivors_allow_no_more(
   history.spans_are_added(engine.rules(), ids(members), network.rules, spans, by_id(pencilled))
   prove every timing: Timing {
     if keeps_all(timing, with_pencil(network.rules, left)) {
-      can_be_completed(timing, ids(held), network.all_rules())
+      can_complete(timing, ids(held), network.all_rules())
     }
   } by {
     own = picked(timing, ids(members))
     history.timing_is_as_given(engine.rules(), ids(members), network.rules, timing)
     prove every rule in left { keeps_span(timing, rule.by_id()) }
     prove keeps_chosen(own, spans, stays)
-    history.mending_is_as_given(all, ids(members), network.all_rules(), timing, is_held, ids(held))
+    history.completing_is_as_given(
+      all,
+      ids(members),
+      network.all_rules(),
+      timing,
+      is_held,
+      ids(held),
+    )
   }
 }
 

@@ -119,7 +119,7 @@ proof fn coding_keeps_shrinking(
   }
 
   prove every timing: Timing {
-    if keeps_all(timing, after) { can_restore(before, timing, lives) }
+    if keeps_all(timing, after) { can_complete_moving(timing, unmarked(lives), before) }
   } by {
     coded = encoded(timing, codes)
     prove every whole: Timing {

@@ -37,7 +37,9 @@ pub spec fn Layout.stands_for(self, first: [Edge], is_held: [Bool]) -> Bool {
       if keeps_all(timing, first) { @allows(timing) }
     })
     and every timing: Timing {
-      if @allows(timing) { can_restore(first, timing, living(@places, is_held)) }
+      if @allows(timing) {
+        can_complete_moving(timing, unmarked(living(@places, is_held)), first)
+      }
     }
 }
 

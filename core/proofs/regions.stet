@@ -131,7 +131,7 @@ proof fn crossings_stand_in(
 
   prove every timing: Timing {
     if allows_rest(whole, timing, nodes) and keeps_all(timing, edges) {
-      can_place(whole, timing, nodes)
+      can_complete_moving(timing, nodes, rules_of(whole))
     }
   } by {
     crossings_leave_room(region, whole, region.copied(Timing { times }), nodes, edges, timing)
@@ -158,7 +158,7 @@ proof fn crossings_leave_room(
     }
 
   require allows_rest(whole, outside, nodes), keeps_all(outside, edges)
-  claim can_place(whole, outside, nodes)
+  claim can_complete_moving(outside, nodes, rules_of(whole))
 
   target = region.copied(outside)
   prove every from, a in region.entries {
@@ -177,7 +177,7 @@ proof fn crossings_leave_room(
   pairs_fit_together(rules, possible, entries, target, exits, target)
   prove every inner: Timing {
     if fits_between(rules, inner, entries, target, exits, target) {
-      can_place(whole, outside, nodes)
+      can_complete_moving(outside, nodes, rules_of(whole))
     }
   } by {
     inner_times_fit(region, whole, nodes, outside, inner)
@@ -196,7 +196,7 @@ proof fn inner_times_fit(
   require allows(region.graph, inner)
   require every node, local in region.entries { inner.at(local) <= outside.at(node) }
   require every node, local in region.exits { inner.at(local) >= outside.at(node) }
-  claim can_place(whole, outside, nodes)
+  claim can_complete_moving(outside, nodes, rules_of(whole))
 
   joined = Timing {
     times: range_list(0, max(outside.times.size, whole.node_count())).map(node => {

@@ -7,7 +7,7 @@ pub spec fn can_do_without(graph: Graph, is_held: [Bool], edge: Edge) -> Bool {
   every possible: Timing {
     every timing: Timing {
       if keeps_with(graph, edge, possible) and allows(graph, timing) {
-        can_mend(timing, is_held, rules_of(graph) + [edge])
+        can_complete(timing, marked(is_held), rules_of(graph) + [edge])
       }
     }
   }
@@ -57,7 +57,7 @@ proof fn bypassed_routes_are_spare(
   prove every possible: Timing {
     every timing: Timing {
       if keeps_with(graph, edge, possible) and allows(graph, timing) {
-        can_mend(timing, is_held, rules)
+        can_complete(timing, marked(is_held), rules)
       }
     }
   } by {

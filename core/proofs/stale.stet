@@ -7,11 +7,11 @@ spec fn keeps_those_at(timing: Timing, spans: [Span], positions: [Size]) -> Bool
 }
 
 // Whether every timing that keeps to the rules keeps to the goals, and any that keeps to the goals
-// can be mended.
+// can be completed.
 spec fn sum_up(goals: [Edge], rules: [Edge], is_held: [Bool]) -> Bool {
   (every timing: Timing { keeps_all(timing, goals) or not keeps_all(timing, rules) })
     and every timing: Timing {
-      can_mend(timing, is_held, rules) or not keeps_all(timing, goals)
+      can_complete(timing, marked(is_held), rules) or not keeps_all(timing, goals)
     }
 }
 
@@ -36,12 +36,12 @@ proof fn collected_edges_sum_up(
   }
 
   prove every timing: Timing {
-    can_mend(timing, is_held, before) or not keeps_all(timing, goals)
+    can_complete(timing, marked(is_held), before) or not keeps_all(timing, goals)
   }
 }
 
-// It's easier to mend a timing for looser rules, or with fewer nodes held.
-proof fn mending_is_easier(
+// It's easier to complete a timing for looser rules, or with fewer nodes held.
+proof fn completing_is_easier(
   timing: Timing,
   more_held: [Bool],
   strict: [Edge],
@@ -50,7 +50,9 @@ proof fn mending_is_easier(
 ) {
   require is_subset(is_held, more_held)
   require every whole: Timing { keeps_all(whole, rules) or not keeps_all(whole, strict) }
-  claim if can_mend(timing, more_held, strict) { can_mend(timing, is_held, rules) }
+  claim if can_complete(timing, marked(more_held), strict) {
+    can_complete(timing, marked(is_held), rules)
+  }
 }
 
 // `fresh` and `stale` are the positions of the spans that `is_fresh` marks, and of the rest.
@@ -84,32 +86,38 @@ proof fn needed_are_enough(
 
   require every timing: Timing {
     if keeps_all(timing, others) and keeps_those_at(timing, stale, needed) {
-      can_mend(timing, is_held, strict)
+      can_complete(timing, marked(is_held), strict)
     }
   }
 
   claim are_enough(rules, spans, stays, is_held)
 }
 
-// A timing that could be mended for a graph still can, once an edge that isn't needed is added.
-proof fn edge_is_mended(first: Graph, before: Graph, after: Schedule, edge: Edge, is_held: [Bool]) {
+// A timing that could be completed for a graph still can, once an edge that isn't needed is added.
+proof fn completing_outlasts_edge(
+  first: Graph,
+  before: Graph,
+  after: Schedule,
+  edge: Edge,
+  is_held: [Bool],
+) {
   require after.is_good(), reliance.can_do_without(before, is_held, edge)
   require every timing: Timing {
     allows(after.graph, timing) == reliance.keeps_with(before, edge, timing)
   }
 
   require every timing: Timing {
-    if allows(first, timing) { can_mend(timing, is_held, rules_of(before)) }
+    if allows(first, timing) { can_complete(timing, marked(is_held), rules_of(before)) }
   }
 
   claim every timing: Timing {
-    if allows(first, timing) { can_mend(timing, is_held, rules_of(after.graph)) }
+    if allows(first, timing) { can_complete(timing, marked(is_held), rules_of(after.graph)) }
   }
 
   prove every timing: Timing {
-    if allows(before, timing) { can_mend(timing, is_held, rules_of(after.graph)) }
+    if allows(before, timing) { can_complete(timing, marked(is_held), rules_of(after.graph)) }
   } by {
-    mending_is_easier(timing, is_held, rules_of(before) + [edge], is_held, rules_of(after.graph))
+    completing_is_easier(timing, is_held, rules_of(before) + [edge], is_held, rules_of(after.graph))
   }
 }
 
