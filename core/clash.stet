@@ -12,7 +12,7 @@ import ./graph { Edge, Graph, Node, Weight }
 import ./pencil { Span, edges_of, keeps_span, keeps_spans, with_spans }
 import ./rules { blend, can_be_met, is_most, keeps_all, rules_imply, rules_of }
 import ./schedule { Schedule }
-import ./timing { Bound, Timing, allows }
+import ./timing { Timing, allows, as_bound }
 
 // One of a pencilled rule's two limits.
 pub type Limit = least | most

@@ -35,7 +35,7 @@ import ./scene_collector {
   slot_of,
 }
 import ./stage { Stage }
-import ./timing { Bound, Timing, allows }
+import ./timing { Bound, Timing, allows, as_bound }
 
 // A scene's first few nodes may be tied only to hubs, which would look like the start of another.
 const min_scene_size = 8

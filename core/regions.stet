@@ -12,7 +12,7 @@ import ./rules {
   can_complete_moving, fits_between, keeps_all, pairs_fit_together, rules_imply, rules_of,
 }
 import ./search
-import ./timing { Bound, Timing, allows, are_good, implies, is_greatest_gap }
+import ./timing { Timing, allows, are_good, as_bound, implies, is_greatest_gap }
 
 // Splits the chosen nodes into groups that have no edges between them.
 pub fn connected(graph: Graph, is_chosen: [Bool]) -> List<List<Node>> {

@@ -12,7 +12,7 @@ import ./rules {
   blend, can_complete, fits_between, keeps_all, marked, pairs_fit_together, rules_imply, rules_of,
 }
 import ./search { distances }
-import ./timing { Bound, Timing, allows, are_good, implies, is_greatest_gap }
+import ./timing { Timing, allows, are_good, as_bound, implies, is_greatest_gap }
 
 // A held node, and the weight of the shortest path from it to the edge, or from the edge to it.
 data End { node: Node, weight: Weight }
@@ -99,8 +99,8 @@ fn Routes.bypass(
     }
   } by {
     if there is some(first) and onward is some(second) {
-      prove implies(graph, a, via, Bound { most: first }.most)
-      prove implies(graph, via, b, Bound { most: second }.most)
+      prove implies(graph, a, via, as_bound(first))
+      prove implies(graph, via, b, as_bound(second))
     }
   }
 

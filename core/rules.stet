@@ -6,7 +6,7 @@
 part proofs/rules
 
 import ./graph { Edge, Graph, Node }
-import ./timing { Bound, Timing, allows, implies, is_greatest_gap }
+import ./timing { Bound, Timing, allows, as_bound, implies, is_greatest_gap }
 
 pub spec fn keeps_all(timing: Timing, rules: [Edge]) -> Bool {
   every rule in rules { timing.gap(rule.from, rule.to) <= rule.weight }

@@ -14,7 +14,7 @@ import ./rules {
 }
 import ./scene { Border, Link, Scene, are_distinct, is_modest }
 import ./slots { Slots }
-import ./timing { Bound, Timing }
+import ./timing { Bound, Timing, as_bound }
 
 // What's left of a scene. The nodes of its edges and detours are hubs' numbers.
 pub data Remains {

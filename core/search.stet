@@ -1,4 +1,8 @@
-// Shortest paths, by Dijkstra's search from both ends at once.
+// Dijkstra's search, and the three jobs that it does here:
+// - A `Search` goes from both ends at once. It finds the distance between two nodes or a way round
+//   an edge, or moves the times to make room for a new edge.
+// - `distances` goes from one node to all the others.
+// - `centered` goes over the whole graph, for times that keep later searches near where they start.
 //
 // Weights may be negative, which Dijkstra's search can't handle. So it's given a time for each node
 // that keeps to every edge, and measures an edge by its slack: how far those times are from

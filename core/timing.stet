@@ -50,8 +50,12 @@ pub spec fn implies_around(graph: Graph, from: Int, to: Int, most: Int, avoiding
   }
 }
 
-// Any whole number, however large.
+// Any whole number, however large. An `every` over Int would cover only 64 bits.
 pub spec data Bound { most: Int }
+
+// This is just `most`. The prover tries an `every bound: Bound` only on the Bounds that a proof
+// mentions, so a step wraps a number in this to have such a fact applied to it.
+pub spec fn as_bound(most: Int) -> Int { Bound { most }.most }
 
 // Whether this is the greatest gap that the graph allows. None says that there's no greatest.
 pub spec fn is_greatest_gap(graph: Graph, from: Int, to: Int, gap: Int?) -> Bool {

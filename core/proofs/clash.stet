@@ -258,9 +258,9 @@ proof fn most_is_reached(rules: [Edge], from: Int, to: Int, most: Int) {
       if keeps_all(timing, rules) { timing.gap(from, to) <= most }
     }) and any timing: Timing { keeps_all(timing, rules) and timing.gap(from, to) >= most })
 
-  (exact, less) = (Bound { most }, Bound { most: most - 1 })
   prove if is_most(rules, from, to, most) {
-    rules_imply(rules, from, to, exact.most) and not rules_imply(rules, from, to, less.most)
+    rules_imply(rules, from, to, as_bound(most))
+      and not rules_imply(rules, from, to, as_bound(most - 1))
   }
 }
 

@@ -1,4 +1,5 @@
-// Why the rows and strips that the table skips would have stayed the same.
+// Why the table still has the shortest distances once it gains an edge, though it skips rows and
+// strips, or once it gains or loses hubs. Also why the times that are read from it keep to it.
 
 part of hub_table
 

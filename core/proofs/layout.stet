@@ -637,10 +637,9 @@ proof fn ties_are_allowed(layout: Layout, number: Size, slot: Slot, ties: [(Hub,
     }
   } by {
     (a, b, rules) = (scene.borders[i], scene.borders[j], scene.slot_rules())
-    (first, second) = (Bound { most: ties[i].1.back }, Bound { most: ties[j].1.there })
-    prove rules_imply(rules, a.slot, slot, first.most)
-      and rules_imply(rules, slot, b.slot, second.most)
-    prove rules_imply(rules, a.slot, b.slot, Bound { most: first.most + second.most }.most)
+    (first, second) = (as_bound(ties[i].1.back), as_bound(ties[j].1.there))
+    prove rules_imply(rules, a.slot, slot, first) and rules_imply(rules, slot, b.slot, second)
+    prove rules_imply(rules, a.slot, b.slot, as_bound(first + second))
   }
 }
 
@@ -786,7 +785,7 @@ proof fn promoted_knows_all(
   }
 
   prove every link in was.links {
-    rules_imply(whole.slot_rules(), link.from, link.to, Bound { most: link.weight }.most)
+    rules_imply(whole.slot_rules(), link.from, link.to, as_bound(link.weight))
   }
 
   prove every link in was.links {
@@ -894,6 +893,6 @@ proof fn shortest_is_kept(rules: [Edge], timing: Timing, from: Int, to: Int, tri
   require is_shortest(trip, rules, from, to), keeps_all(timing, rules)
   claim keeps_trip(timing, from, to, trip)
 
-  prove near(trip.there) is none or rules_imply(rules, from, to, Bound { most: trip.there }.most)
-  prove near(trip.back) is none or rules_imply(rules, to, from, Bound { most: trip.back }.most)
+  prove near(trip.there) is none or rules_imply(rules, from, to, as_bound(trip.there))
+  prove near(trip.back) is none or rules_imply(rules, to, from, as_bound(trip.back))
 }

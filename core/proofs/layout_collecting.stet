@@ -157,7 +157,7 @@ proof fn true_table_is_enough(layout: Layout) {
     prove every a in 0..layout.hubs.size {
       every b in 0..layout.hubs.size {
         if layout.hubs.most(a, b) is some(most) {
-          rules_imply(layout.rules(), layout.hub_node(a), layout.hub_node(b), Bound { most }.most)
+          rules_imply(layout.rules(), layout.hub_node(a), layout.hub_node(b), as_bound(most))
         }
       }
     }
@@ -175,7 +175,7 @@ proof fn true_table_is_enough(layout: Layout) {
     }
   } by {
     if layout.hub_graph.limit(a, b) is some(most) {
-      prove rules_imply(layout.rules(), layout.hub_node(a), layout.hub_node(b), Bound { most }.most)
+      prove rules_imply(layout.rules(), layout.hub_node(a), layout.hub_node(b), as_bound(most))
     }
   }
 

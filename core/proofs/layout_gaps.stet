@@ -192,7 +192,7 @@ proof fn way_is_kept(layout: Layout, route: Route, timing: Timing) {
   if route.direct is some(most)
       and layout.places.get(route.from) is some(:inside(slot, number))
       and layout.places.get(route.to) is some(:inside(its_slot, _)) {
-    prove rules_imply(layout.scene_rules(number), slot, its_slot, Bound { most }.most)
+    prove rules_imply(layout.scene_rules(number), slot, its_slot, as_bound(most))
   }
 
   prove is_within(timing.gap(route.from, route.to), route.direct)
@@ -206,6 +206,10 @@ proof fn way_is_kept(layout: Layout, route: Route, timing: Timing) {
     }
   }
 }
+
+// A time for a hub that's so late that no way on from it arrives before `wanted`. A way is a sum of
+// a few distances, and `is_sum` keeps each of those within 2⁴⁰, so sixteen times that is plenty.
+spec fn out_of_the_way(wanted: Int) -> Int { max(wanted, 0) + (16 << 40) }
 
 // The latest that each hub can be if a node is at 0, by its own gates. Any other hub is at `late`.
 spec fn gate_times(gates: [Gate], late: Int) -> Timing {
@@ -228,7 +232,7 @@ proof fn way_is_reached_by_a_timing(layout: Layout, route: Route, wanted: Int) {
     layout.allows(timing) and timing.gap(route.from, route.to) >= wanted
   }
 
-  start = gate_times(route.starts, max(wanted, 0) + (1 << 44))
+  start = gate_times(route.starts, out_of_the_way(wanted))
   hub_times = layout.lowered(start)
   lowered_suits_hubs(layout, start)
   prove every end in route.ends {
@@ -256,7 +260,7 @@ proof fn no_way_is_shorter(
     route.ends.has(end),
     layout.is_reached(start, to, time)
   require every hub: Node {
-    start.at(hub) == max(wanted, 0) + (1 << 44) or any gate in route.starts {
+    start.at(hub) == out_of_the_way(wanted) or any gate in route.starts {
       gate.border.hub == hub and near(gate.trip.there) == start.at(hub)
     }
   }

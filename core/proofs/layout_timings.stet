@@ -160,12 +160,7 @@ proof fn scene_fits_hubs(layout: Layout, number: Size, hub_times: Timing) {
     }
   } by {
     if number == layout.scenes.size { distance_is_most(layout.stage.matrix(), a.slot, b.slot) }
-    prove not rules_imply(
-      rules,
-      a.slot,
-      b.slot,
-      Bound { most: hub_times.gap(a.hub, b.hub) - 1 }.most,
-    )
+    prove not rules_imply(rules, a.slot, b.slot, as_bound(hub_times.gap(a.hub, b.hub) - 1))
   }
 }
 

@@ -1,4 +1,5 @@
-// Why the table and the pivot's vectors, between them, always have the shortest distances.
+// Why the table and the pivot's vectors, between them, have the shortest distances as each edge is
+// added. Also why a table that's given all of its edges first has them once it's filled.
 
 part of local_table
 

@@ -125,8 +125,12 @@ proof fn crossings_stand_in(
     }
   } by {
     copy_is_allowed(region, whole, timing)
-    bound = Bound { most: edge.weight }
-    prove implies(region.graph, region.entries[edge.from], region.exits[edge.to], bound.most)
+    prove implies(
+      region.graph,
+      region.entries[edge.from],
+      region.exits[edge.to],
+      as_bound(edge.weight),
+    )
   }
 
   prove every timing: Timing {

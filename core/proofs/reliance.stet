@@ -93,8 +93,8 @@ proof fn gap_is_still_reached(
   // Each half of the route can be stretched far enough for the two to add up to the gap.
   first = before else (timing.gap(a, b) - edge.weight - (after else 0))
   last = timing.gap(a, b) - edge.weight - first
-  prove not implies(graph, a, edge.from, Bound { most: first - 1 }.most)
-  prove not implies(graph, edge.to, b, Bound { most: last - 1 }.most)
+  prove not implies(graph, a, edge.from, as_bound(first - 1))
+  prove not implies(graph, edge.to, b, as_bound(last - 1))
   prove every long_first: Timing {
     every long_last: Timing {
       if allows(graph, long_first)

@@ -263,15 +263,13 @@ proof fn creep(
     }
 
     prove every rule in before {
-      node == rule.from
-        or node == rule.to
-        or now.gap(rule.from, rule.to) <= Bound { most: rule.weight }.most
+      node == rule.from or node == rule.to or now.gap(rule.from, rule.to) <= as_bound(rule.weight)
     }
 
     prove every first in before {
       every second in before {
         if node == first.to and node == second.from {
-          now.gap(first.from, second.to) <= Bound { most: first.weight + second.weight }.most
+          now.gap(first.from, second.to) <= as_bound(first.weight + second.weight)
         }
       }
     }
@@ -353,9 +351,8 @@ pub proof fn most_is_unique(rules: [Edge], from: Int, to: Int, a: Int?, b: Int?)
   require is_most(rules, from, to, a), is_most(rules, from, to, b)
   claim a == b
 
-  (first, second) = (Bound { most: a else 0 }, Bound { most: b else 0 })
-  prove rules_imply(rules, from, to, first.most) == (a is not none)
-  prove rules_imply(rules, from, to, second.most) == (b is not none)
+  prove rules_imply(rules, from, to, as_bound(a else 0)) == (a is not none)
+  prove rules_imply(rules, from, to, as_bound(b else 0)) == (b is not none)
 }
 
 pub proof fn greatest_gap_is_most(graph: Graph, from: Int, to: Int, gap: Int?) {

@@ -325,7 +325,7 @@ proof fn distance_is_known<words>(now: SceneCollector<words>, from: Slot, to: Sl
     now.task.is_fixed,
     from,
     to,
-    Bound { most }.most,
+    as_bound(most),
   )
 }
 
@@ -590,7 +590,7 @@ proof fn table_is_kept(task: Task, scene: Scene, hubs: HubTable, timing: Timing)
   prove every a in scene.borders {
     every b in scene.borders {
       if hubs.most(a.hub, b.hub) is some(most) {
-        rules_imply(task.links + task.others, a.slot, b.slot, Bound { most }.most)
+        rules_imply(task.links + task.others, a.slot, b.slot, as_bound(most))
       }
     }
   }
@@ -672,7 +672,7 @@ proof fn slot_times_extend<words>(
       task.links + task.others,
       a.slot,
       b.slot,
-      Bound { most: times.gap(a.slot, b.slot) - 1 }.most,
+      as_bound(times.gap(a.slot, b.slot) - 1),
     )
   }
 
@@ -943,7 +943,7 @@ proof fn beaten_hub_links_can_go<words>(
       task.is_fixed,
       a.slot,
       b.slot,
-      Bound { most: weight }.most,
+      as_bound(weight),
     )
     rules.shrinking_keeps_limit(
       task.links + task.others,
@@ -951,7 +951,7 @@ proof fn beaten_hub_links_can_go<words>(
       task.is_fixed,
       a.slot,
       b.slot,
-      Bound { most: weight - 1 }.most,
+      as_bound(weight - 1),
     )
     prove rules_imply(was, a.slot, b.slot, weight)
     prove before.is_listed(hubs, edges, a, b)
