@@ -2,7 +2,7 @@
 //
 // A path through a node comes in by one edge and leaves by another. So the node can go once each
 // such pair has been joined into one edge. A join's slack is the sum of its parts' slacks, so the
-// schedule's times stay good throughout.
+// schedule's times stay good throughout. `Collector.run` lists the passes.
 
 part proofs/collector
 
@@ -14,7 +14,7 @@ import ./guide { Guide, allows_others, has_way, keeps_detours }
 import ./numbering {
   brings_back, is_collected, is_renumbered, is_subset, kept_nodes, lists_kept, new_number,
 }
-import ./regions
+import ./regions { are_groups }
 import ./removal { allows_rest, avoid, have_gone, is_replaced, keeps_timings, new_count }
 import ./rules {
   can_be_met, are_spared, blend, implies_all, keeps_all, mention, remains, restores, rules_imply,
@@ -35,6 +35,12 @@ type Candidate { pair_count: Int, node: Node }
 fn is_cheaper(a: Candidate, b: Candidate) -> Bool {
   a.pair_count < b.pair_count or (a.pair_count == b.pair_count and a.node < b.node)
 }
+
+// The schedule's own times go into the result, since they suit new rules best. Searches through a
+// mesh find a nearby bypass sooner by centered ones.
+data Times { own: List<Weight>, centered: List<Weight>? = none }
+
+inline fn Times.for_searches(self) -> [Weight] { @centered else @own }
 
 // A search that scans this many edges takes some microseconds, whichever way it goes.
 const short_search = 1000
@@ -75,9 +81,7 @@ fn Judge.finds_bypass(
 
 type Collector {
   graph: Graph,
-  times: List<Weight>,
-  // Searches go by these, if there are any. The result has `times`, which suit new rules better.
-  centered_times: List<Weight>? = none,
+  times: Times,
   judge: Judge,
   states: List<State>,
   queue: Heap<Candidate> = Heap(),
@@ -96,7 +100,7 @@ type Collector {
   claim @graph.edge_count <= @job.graph.edge_count + @job.max_growth * removed_count(@states)
 
   // The nodes that are left can have just the same times as they could at the start.
-  claim @judge.suits(@job) and @job.is_under_way(@graph) and @job.has_evidence(@times)
+  claim @judge.suits(@job) and @job.is_under_way(@graph) and @job.has_evidence(@times.own)
 
 // What the collector was asked to do. `others` are the rules that aren't in its graph, which a
 // layout's scenes have. They name only held nodes, and numbers past the graph's last.
@@ -184,31 +188,55 @@ inline fn Collector.new(
   claim identical(result.job, job)
 
   states = is_held.map(held => if held { State.held } else { State.stuck })
-  Collector { graph, times, judge, states, job }
+  Collector { graph, times: Times { own: times }, judge, states, job }
 }
 
+// A sweep removes dead nodes one at a time, and a region is a group that goes in one step.
 fn Collector.run(edit self, max_growth: Size, search_limit: Size) {
   proved require @job.max_growth == max_growth
 
-  // A search that finds nothing runs to its limit, and most dead nodes can go with a short search
-  // or none. So the limit rises in steps, and only the last step may grow the graph.
+  // Most dead nodes can go with no search and no growth. Any that are left are in meshes.
   @sweep(Effort {})
-  is_meshed = @states.has(:stuck)
-  @remove_regions(max_growth: 0, will_sweep: true)
-  if is_meshed { @center_times(search_limit) }
-  for share in [16, 4] { @sweep(Effort { search_limit: search_limit / share }) }
+  if @states.has(:stuck) { @remove_meshes(max_growth, search_limit) }
 
-  // A generous allowance would let the last sweep grind through a mesh that can go in one step.
-  if max_growth > 0 { @remove_regions(max_growth) }
-  @sweep(Effort { max_growth, search_limit })
-  @remove_regions(max_growth)
-  @prune_held(search_limit)
+  // A stuck node's edges were pruned when it was last tried, which leaves those of the held nodes.
+  // Where meshes have gone, many of those are long, and centered times tell which.
+  if @times.centered is none {
+    @prune_held(search_limit)
+  } else {
+    @prune_held_farthest_first(search_limit)
+  }
 }
 
-// That takes two passes over all the nodes, which are wasted if searches will be short anyway.
+// Tries the stuck nodes again, by passes that cost more and more.
+fn Collector.remove_meshes(edit self, max_growth: Size, search_limit: Size) {
+  proved require @job.max_growth == max_growth
+
+  // A mesh that few held nodes touch is quickest to remove whole.
+  @remove_regions(regions.best_removed_whole(@graph, @mark_stuck()), max_growth: 0)
+
+  // A search that finds nothing runs to its limit, and most nodes need only a short one. So the
+  // limit rises in steps.
+  @center_times(search_limit)
+  for share in [16, 4] { @sweep(Effort { search_limit: search_limit / share }) }
+
+  // Only now may the graph grow. Regions go first, since a generous allowance would let the sweep
+  // grind through a mesh that can go in one step.
+  if max_growth > 0 { @remove_regions(@stuck_regions(), max_growth) }
+  @sweep(Effort { max_growth, search_limit })
+
+  // What's still stuck would otherwise pile up from one collection to the next.
+  @remove_regions(@stuck_regions(), max_growth)
+}
+
+fn Collector.mark_stuck(self) -> List<Bool> { @states.map(state => state == :stuck) }
+
+fn Collector.stuck_regions(self) -> List<List<Node>> { regions.connected(@graph, @mark_stuck()) }
+
+// Centering takes two passes over all the nodes, which are wasted if searches will be short anyway.
 fn Collector.center_times(edit self, search_limit: Size) {
   if @judge is :search(_) and 0 < min(search_limit, short_search) < 2 * @graph.edge_count {
-    @centered_times = centered(@graph, @times)
+    @times.centered = centered(@graph, @times.own)
   }
 }
 
@@ -330,7 +358,7 @@ fn Collector.plan_joins(edit self, node: Node, effort: Effort) -> Bool {
             and @judge.finds_bypass(
               @job,
               @graph,
-              @centered_times else @times,
+              @times.for_searches(),
               join,
               effort.search_limit,
               avoiding: node,
@@ -360,7 +388,7 @@ fn Collector.find_anchor(edit self, node: Node, search_limit: Size) -> Edge? {
 
   for at in 0..@graph.arcs(node, :outgoing).size {
     link = @graph.edge(node, :outgoing, at)
-    times = @centered_times else @times
+    times = @times.for_searches()
     if slack(times, link) > 0 { continue }
 
     back = Edge { from: link.to, to: node, weight: -link.weight }
@@ -432,20 +460,17 @@ inline fn Collector.wake_neighbors(edit self, node: Node, direction: Direction) 
   for at in 0..@graph.arcs(node, direction).size { @wake(@graph.arcs(node, direction)[at].other) }
 }
 
-// Stuck nodes may be cheap to remove together, and would otherwise pile up from one collection to
-// the next. This tries each connected group of them, and then all that are left at once.
-fn Collector.remove_regions(edit self, max_growth: Size, will_sweep: Bool = false) {
-  proved require max_growth <= @job.max_growth
+// Stuck nodes may be cheap to remove together. This tries each group of them, and then all of those
+// that are left at once.
+fn Collector.remove_regions(edit self, groups: [List<Node>], max_growth: Size) {
+  proved require max_growth <= @job.max_growth, are_groups(groups, @mark_stuck())
 
-  var is_stuck = @states.map(state => state == :stuck)
-  groups = regions.connected(@graph, is_stuck)
   var left = List<Node>()
   for at, group in groups {
     invariant every waiting in at..groups.size {
       every node in groups[waiting] { @states.get(node) == State.stuck and not left.has(node) }
     }
 
-    if will_sweep and regions.is_better_swept(@graph, edit is_stuck, group) { continue }
     if not @remove_together(group, max_growth) { left.extend(group) }
   }
 
@@ -460,8 +485,8 @@ fn Collector.remove_together(edit self, nodes: [Node], max_growth: Size) -> Bool
     @states[node] == if result and nodes.has(node) { State.removed } else { (old @states)[node] }
   }
 
-  proof times_are_good(@job, @graph, @times)
-  @joins = regions.remove(edit @graph, @times, nodes, max_growth) else return false
+  proof times_are_good(@job, @graph, @times.own)
+  @joins = regions.remove(edit @graph, @times.own, nodes, max_growth) else return false
   for at, node in nodes {
     invariant @states.size == old @states.size and every other in 0..@states.size {
       @states[other] == if nodes[..at].has(other) { State.removed } else { (old @states)[other] }
@@ -477,22 +502,24 @@ fn Collector.remove_together(edit self, nodes: [Node], max_growth: Size) -> Bool
   true
 }
 
-// A stuck node's edges were pruned when it was last tried. This does the others.
 fn Collector.prune_held(edit self, search_limit: Size) {
   for node in 0..@states.size {
+    if @states[node] == :held { @prune(node, :outgoing, search_limit) }
+  }
+}
+
+// A long edge is quickest to bypass while the shorter ones are still there.
+fn Collector.prune_held_farthest_first(edit self, search_limit: Size) {
+  for node in 0..@states.size {
     if @states[node] != :held { continue }
-    if @centered_times is some(times) {
-      for to in farthest_first(@graph, times, node) {
-        at = @graph.find(node, to) else panic("only its own turn removes an edge")
-        @prune_edge(node, :outgoing, at, search_limit)
-      }
-    } else {
-      @prune(node, :outgoing, search_limit)
+    for to in farthest_first(@graph, @times.for_searches(), node) {
+      at = @graph.find(node, to) else panic("only its own turn removes an edge")
+      @prune_edge(node, :outgoing, at, search_limit)
     }
   }
 }
 
-// Lists where a node's edges lead. A long edge is quickest to bypass while the shorter are there.
+// Lists where a node's edges lead.
 fn farthest_first(graph: Graph, times: [Weight], node: Node) -> List<Node> {
   graph.arcs(node, :outgoing).sorted_by(arc => times[arc.other] - arc.weight).map(arc => arc.other)
 }
@@ -536,7 +563,7 @@ inline fn Collector.prune_edge(
   match edit @judge {
     :search(search) => {
       @graph.remove(node, direction, at)
-      times = @centered_times else @times
+      times = @times.for_searches()
       if not search.finds_bypass(@graph, times, edge, search_limit) { @graph.tighten(edge) }
       prove every timing: Timing { allows(@graph, timing) == allows(old @graph, timing) }
     }
@@ -563,20 +590,20 @@ fn Collector.finish(take self) -> (Schedule, List<Bool>) {
   is_kept =
     List.filled_by(@states.size, node => @states[node] == :held or not @graph.is_isolated(node))
   kept = kept_nodes(is_kept)
-  times = kept.map(node => @times[node])
+  times = kept.map(node => @times.own[node])
   spec before = self
   proof removed_are_not_kept(@states, is_kept)
   var graph = take @graph
   graph.compact(kept)
   proof {
-    times_are_good(before.job, before.graph, before.times)
+    times_are_good(before.job, before.graph, before.times.own)
     renumbering_keeps_timings(before.job, before.graph, graph, is_kept, kept)
     renumbered_is_allowed(
       before.graph,
       graph,
       is_kept,
       kept,
-      Timing { times: before.times },
+      Timing { times: before.times.own },
       Timing { times },
     )
   }

@@ -14,17 +14,18 @@ import ./rules {
 import ./search
 import ./timing { Timing, allows, are_good, as_bound, implies, is_greatest_gap }
 
-// Splits the chosen nodes into groups that have no edges between them.
-pub fn connected(graph: Graph, is_chosen: [Bool]) -> List<List<Node>> {
-  claim every group in result {
-    every node in group { is_chosen.get(node) == true }
-  }
-
-  claim every j in 0..result.size {
+// Whether these are groups of chosen nodes, and no node is in two of them.
+pub spec fn are_groups(groups: [List<Node>], is_chosen: [Bool]) -> Bool {
+  (every group in groups { are_chosen(group, is_chosen) }) and every j in 0..groups.size {
     every i in 0..j {
-      every node in result[i] { not result[j].has(node) }
+      every node in groups[i] { not groups[j].has(node) }
     }
   }
+}
+
+// Splits the chosen nodes into groups that have no edges between them.
+pub fn connected(graph: Graph, is_chosen: [Bool]) -> List<List<Node>> {
+  claim are_groups(result, is_chosen)
 
   var groups = List<List<Node>>(), is_waiting = copy is_chosen
   for first in 0..is_waiting.size {
@@ -81,21 +82,44 @@ pub fn count_border(graph: Graph, is_chosen: [Bool], group: [Node], direction: D
   border.size
 }
 
-// Whether a group should lose its nodes one at a time before it's tried in one step. That step
-// takes a search for each node on the border, and ties every pair of those, which may be too many
-// to prune. This may leave the group's own nodes no longer chosen.
-pub fn is_better_swept(graph: Graph, edit is_chosen: [Bool], group: [Node]) -> Bool {
-  border = min(
-    count_border(graph, is_chosen, group, :incoming),
-    count_border(graph, is_chosen, group, :outgoing),
-  )
+// Removing a group in one step takes a search for each node on its border, and ties every pair of
+// those, which may be too many to prune. These say when it's better to sweep it first, which takes
+// its nodes out one at a time. They're rough figures, from timing strips, grids and tangles.
+//
+// A group with no more than this many on its border is always quick to remove in one step.
+const small_border = 30
 
-  // Sweeps cost about five of those searches for each node across a strip, and 250 in a broad grid.
-  // They get nowhere in a tangle, which is far wider than it's long.
-  if border <= 30 { return false }
-  length = count_levels(graph, edit is_chosen, group[0])
-  width = group.size / length
-  width <= 16 * length and border > min(5 * width, 250)
+// Sweeps cost about this many of those searches for each node across a strip.
+const searches_per_width = 5
+
+// However broad a grid is, they cost no more than about this many.
+const most_searches = 250
+
+// A group that's over this many times as wide as it's long is a tangle, where sweeps get nowhere.
+const tangle_ratio = 16
+
+// Returns the connected groups, less those that are better swept before they're tried in one step.
+pub fn best_removed_whole(graph: Graph, is_chosen: [Bool]) -> List<List<Node>> {
+  claim are_groups(result, is_chosen)
+
+  var groups = connected(graph, is_chosen), is_unmeasured = copy is_chosen
+  groups.retain(group => {
+    border = min(
+      count_border(graph, is_chosen, group, :incoming),
+      count_border(graph, is_chosen, group, :outgoing),
+    )
+
+    if border <= small_border { return true }
+    length = count_levels(graph, edit is_unmeasured, group[0])
+    not is_better_swept(border, length, width: group.size / length)
+  })
+
+  groups
+}
+
+fn is_better_swept(border: Size, length: Size, width: Size) -> Bool {
+  is_tangle = width > tangle_ratio * length
+  not is_tangle and border > min(searches_per_width * width, most_searches)
 }
 
 // Counts the nodes on the way from one to the furthest that's waiting, and stops those waiting.

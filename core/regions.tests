@@ -11,8 +11,8 @@ fn is_swept(held_count: Size, ties_of: fn(Node) -> List<Node>) -> Bool {
     }
   }
 
-  var is_dead = List.filled_by(graph.node_count(), node => node < 3000)
-  is_better_swept(graph, edit is_dead, connected(graph, is_dead)[0])
+  is_dead = List.filled_by(graph.node_count(), node => node < 3000)
+  not best_removed_whole(graph, is_dead).has(connected(graph, is_dead)[0])
 }
 
 fn in_grid(node: Node, width: Size) -> List<Node> {
