@@ -8,10 +8,10 @@
 part proofs/clash
 
 import ./engine { Engine }
-import ./graph { Edge, Graph, Node, Weight }
+import ./graph { Edge, Node, Weight }
 import ./pencil { Span, edges_of, keeps_span, keeps_spans, with_spans }
 import ./rules { blend, can_be_met, is_most, keeps_all, rules_imply, rules_of }
-import ./schedule { Schedule }
+import ./schedule { Schedule, is_same, restore }
 import ./timing { Timing, allows, as_bound }
 
 // One of a pencilled rule's two limits.
@@ -75,7 +75,7 @@ pub fn find_clash(inked: Engine, spans: [Span]) -> (List<Culprit>, Weight) {
   }
 
   var schedule = inked.to_schedule()
-  culprits = narrow(edit schedule, [], spans, 0, spans.size, proof_only(inked.rules()))
+  culprits = narrow_to_culprits(edit schedule, [], spans, 0, spans.size, proof_only(inked.rules()))
   proof culprits_clash(inked.rules(), culprits)
 
   // The shortfall is the same for each culprit, so it's measured for the first.
@@ -84,7 +84,7 @@ pub fn find_clash(inked: Engine, spans: [Span]) -> (List<Culprit>, Weight) {
   prove can_be_met(with_spans(inked.rules(), others))
   spec graph = schedule.graph
   prove every timing: Timing { allows(graph, timing) == keeps_all(timing, inked.rules()) }
-  is_possible = add_all(edit schedule, edges_of(others))
+  is_possible = schedule.add_all(edges_of(others))
   prove is_possible
   shortfall = excess(schedule, culprits[0], proof_only(with_spans(inked.rules(), others)))
   prove shortfall > 0 and every at, culprit in culprits {
@@ -132,7 +132,14 @@ pub fn find_reason(
   more = Edge { from: to, to: from, weight: -limit - 1 }
   proof asking_for_more_clashes(inked.rules(), spans, from, to, limit, more)
   var schedule = inked.to_schedule()
-  culprits = narrow(edit schedule, [more], spans, 0, spans.size, proof_only(inked.rules() + [more]))
+  culprits = narrow_to_culprits(
+    edit schedule,
+    [more],
+    spans,
+    0,
+    spans.size,
+    proof_only(inked.rules() + [more]),
+  )
   proof culprits_are_reason(inked.rules(), spans, culprits, from, to, limit, more)
   culprits
 }
@@ -140,7 +147,7 @@ pub fn find_reason(
 // Given that the spans from `first` up to `end` contradict the schedule and the `assumed` edges,
 // returns some that still do, and that wouldn't if any were left out. There are none if the edges
 // contradict the schedule by themselves. The graph is left as it was.
-fn narrow(
+fn narrow_to_culprits(
   edit schedule: Schedule,
   assumed: [Edge],
   spans: [Span],
@@ -165,7 +172,7 @@ fn narrow(
   claim are_culprits(_rules, result)
 
   limits = assumed.map(edge => schedule.graph.weight(edge.from, edge.to))
-  culprits: List<Culprit> = if not add_all(edit schedule, assumed) {
+  culprits: List<Culprit> = if not schedule.add_all(assumed) {
     []
   } else if end - first == 1 {
     span = spans[first]
@@ -178,7 +185,7 @@ fn narrow(
     proof halves_contradict(_rules, spans, first, middle, end)
 
     // allow(deep-input): each call has half as many spans.
-    newer = narrow(
+    newer = narrow_to_culprits(
       edit schedule,
       edges_of(all_older),
       spans,
@@ -188,7 +195,7 @@ fn narrow(
     )
     needed = newer.map(culprit => culprit.span)
     proof older_half_contradicts(_rules, all_older, newer)
-    older = narrow(
+    older = narrow_to_culprits(
       edit schedule,
       edges_of(needed),
       spans,
@@ -204,45 +211,6 @@ fn narrow(
   prove allows(old schedule.graph, Timing { times: schedule.times })
   restore(edit schedule.graph, assumed, limits, proof_only(old schedule.graph))
   culprits
-}
-
-// Gives each edge's pair of nodes the limit that it had before.
-pub fn restore(edit graph: Graph, edges: [Edge], limits: [Weight?], _before: ProofOnly<Graph>) {
-  proved require limits.size == edges.size, differs_only_at(graph, _before, edges)
-  proved require every at, edge in edges { limits[at] == _before.limit(edge.from, edge.to) }
-  claim is_same(graph, _before)
-    and every timing: Timing { allows(graph, timing) == allows(_before, timing) }
-
-  for at, edge in edges {
-    invariant differs_only_at(graph, _before, edges[at..])
-
-    graph.set_limit(edge.from, edge.to, limits[at])
-  }
-}
-
-// Returns false, with only some of the edges added, if they contradict the schedule.
-pub fn add_all(edit schedule: Schedule, edges: [Edge]) -> Bool {
-  proved require schedule.is_good()
-  claim schedule.is_good() and differs_only_at(schedule.graph, old schedule.graph, edges)
-  claim every timing: Timing {
-    if allows(schedule.graph, timing) { allows(old schedule.graph, timing) }
-  }
-
-  claim every timing: Timing {
-    (result and allows(schedule.graph, timing))
-      == (allows(old schedule.graph, timing) and keeps_all(timing, edges))
-  }
-
-  for at, edge in edges {
-    invariant every timing: Timing {
-      allows(schedule.graph, timing)
-        == (allows(old schedule.graph, timing) and keeps_all(timing, edges[..at]))
-    }
-
-    if not schedule.constrain(edge) { return false }
-  }
-
-  true
 }
 
 // The limit that the times don't keep to, given that there is one.

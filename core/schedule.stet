@@ -2,6 +2,7 @@
 // evidence that the constraints can be met, and they're what makes searching the graph fast.
 
 import ./graph { Edge, Graph, Node, Weight }
+import ./rules { keeps_all }
 import ./search { Search }
 import ./timing { Timing, allows, are_good, is_greatest_gap }
 
@@ -52,6 +53,29 @@ pub fn Schedule.constrain(edit self, edge: Edge) -> Bool {
   true
 }
 
+// Returns false, with only some of the edges added, if they contradict the schedule.
+pub fn Schedule.add_all(edit self, edges: [Edge]) -> Bool {
+  proved require @is_good()
+  claim @is_good() and differs_only_at(@graph, old @graph, edges)
+  claim every timing: Timing {
+    if allows(@graph, timing) { allows(old @graph, timing) }
+  }
+
+  claim every timing: Timing {
+    (result and allows(@graph, timing)) == (allows(old @graph, timing) and keeps_all(timing, edges))
+  }
+
+  for at, edge in edges {
+    invariant every timing: Timing {
+      allows(@graph, timing) == (allows(old @graph, timing) and keeps_all(timing, edges[..at]))
+    }
+
+    if not @constrain(edge) { return false }
+  }
+
+  true
+}
+
 // Returns the weights of the shortest paths from one node to another, and back.
 pub fn Schedule.round_trip(self, from: Node, to: Node) -> (Weight?, Weight?) {
   claim if @is_good() and from < @graph.node_count() and to < @graph.node_count() {
@@ -60,4 +84,29 @@ pub fn Schedule.round_trip(self, from: Node, to: Node) -> (Weight?, Weight?) {
 
   var search = Search.new()
   (search.distance(@graph, @times, from, to), search.distance(@graph, @times, to, from))
+}
+
+// Undoes `add_all`, by giving each edge's pair of nodes the limit that it had before.
+pub fn restore(edit graph: Graph, edges: [Edge], limits: [Weight?], _before: ProofOnly<Graph>) {
+  proved require limits.size == edges.size, differs_only_at(graph, _before, edges)
+  proved require every at, edge in edges { limits[at] == _before.limit(edge.from, edge.to) }
+  claim is_same(graph, _before)
+    and every timing: Timing { allows(graph, timing) == allows(_before, timing) }
+
+  for at, edge in edges {
+    invariant differs_only_at(graph, _before, edges[at..])
+
+    graph.set_limit(edge.from, edge.to, limits[at])
+  }
+}
+
+pub spec fn is_same(graph: Graph, before: Graph) -> Bool { differs_only_at(graph, before, []) }
+
+pub spec fn differs_only_at(graph: Graph, before: Graph, edges: [Edge]) -> Bool {
+  graph.node_count() == before.node_count() and every from: Node {
+    every to: Node {
+      graph.limit(from, to) == before.limit(from, to)
+        or any edge in edges { edge.from == from and edge.to == to }
+    }
+  }
 }

@@ -5,7 +5,7 @@
 
 part proofs/stale
 
-import ./clash { add_all, find_clash, is_same, restore, spans_of }
+import ./clash { find_clash, spans_of }
 import ./collector
 import ./engine { Engine, Probe }
 import ./graph { Edge, Graph, Node }
@@ -14,7 +14,7 @@ import ./pencil { Span, combine, edges_of, keeps_span, keeps_spans, with_spans }
 import ./regions
 import ./reliance
 import ./rules { can_complete, implies_all, keeps_all, marked, picked, rules_of }
-import ./schedule { Schedule }
+import ./schedule { Schedule, is_same, restore }
 import ./timing { Timing, allows }
 
 pub spec fn keeps_chosen(timing: Timing, spans: [Span], is_chosen: [Bool]) -> Bool {
@@ -120,7 +120,7 @@ fn find_needed(others: Engine, stale: [Span], is_held: [Bool], search_limit: Siz
   if tighter.is_empty() { return [] }
 
   var whole = copy schedule
-  if not add_all(edit whole, tighter) {
+  if not whole.add_all(tighter) {
     (culprits, _) = find_clash(others, stale)
     blamed = culprits.map(culprit => culprit.at)
     prove every timing: Timing {
@@ -150,7 +150,7 @@ fn find_needed(others: Engine, stale: [Span], is_held: [Bool], search_limit: Siz
     completing_is_easier(timing, is_spared, joined, is_held, all)
   }
 
-  narrow(edit schedule, [], goals, stale, 0, stale.size)
+  narrow_to_needed(edit schedule, [], goals, stale, 0, stale.size)
 }
 
 // Judging a span by itself takes some searches of the whole graph. Joining the dead nodes away
@@ -190,7 +190,7 @@ fn judge_in_turn(others: Schedule, stale: [Span], is_held: [Bool]) -> List<Size>
     }
 
     var rest = copy others
-    if not add_all(edit rest, edges_of(stale[..at] + needed.map(newer => stale[newer]))) {
+    if not rest.add_all(edges_of(stale[..at] + needed.map(newer => stale[newer]))) {
       panic("all of the spans are possible together")
     }
 
@@ -272,7 +272,7 @@ fn limits_between(take schedule: Schedule, is_held: [Bool], search_limit: Size) 
 // Given that the schedule, the `assumed` edges and the spans from `first` up to `end` imply the
 // goals, returns the positions of those spans that it takes. It goes by halves, as for a clash. The
 // graph is left as it was.
-fn narrow(
+fn narrow_to_needed(
   edit schedule: Schedule,
   assumed: [Edge],
   goals: [Edge],
@@ -306,7 +306,7 @@ fn narrow(
   }
 
   limits = assumed.map(edge => schedule.graph.weight(edge.from, edge.to))
-  if not add_all(edit schedule, assumed) { panic("all of the spans are possible together") }
+  if not schedule.add_all(assumed) { panic("all of the spans are possible together") }
   unmet = not_implied(edit schedule, goals)
   needed: List<Size> = if unmet.is_empty() {
     []
@@ -316,8 +316,16 @@ fn narrow(
     middle = first + (end - first) / 2
 
     // allow(deep-input): each call has half as many spans.
-    newer = narrow(edit schedule, edges_of(spans[first..middle]), unmet, spans, middle, end)
-    older = narrow(edit schedule, edges_of(newer.map(at => spans[at])), unmet, spans, first, middle)
+    newer =
+      narrow_to_needed(edit schedule, edges_of(spans[first..middle]), unmet, spans, middle, end)
+    older = narrow_to_needed(
+      edit schedule,
+      edges_of(newer.map(at => spans[at])),
+      unmet,
+      spans,
+      first,
+      middle,
+    )
     older + newer
   }
 

@@ -49,9 +49,9 @@ test "judging spans in turn leaves the same ones as joining the dead nodes away"
     gap = later % 3 - earlier % 3
     most: Int? = if rng.chance(0.5) { gap + rng.below(4) } else { none }
     span = Span { earlier, later, least: gap - rng.below(4), most }
-    expect add_all(edit whole, edges_of([span]))
+    expect whole.add_all(edges_of([span]))
     if at > 0 and rng.chance(0.5) {
-      expect add_all(edit others, edges_of([span]))
+      expect others.add_all(edges_of([span]))
     } else {
       stale.push(span)
     }
@@ -59,5 +59,5 @@ test "judging spans in turn leaves the same ones as joining the dead nodes away"
 
   goals = limits_between(whole, is_held, 1000)
   expect judge_in_turn(others, stale, is_held).sorted()
-    == narrow(edit others, [], goals, stale, 0, stale.size)
+    == narrow_to_needed(edit others, [], goals, stale, 0, stale.size)
 }

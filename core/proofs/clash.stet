@@ -2,17 +2,6 @@
 
 part of clash
 
-pub spec fn is_same(graph: Graph, before: Graph) -> Bool { differs_only_at(graph, before, []) }
-
-spec fn differs_only_at(graph: Graph, before: Graph, edges: [Edge]) -> Bool {
-  graph.node_count() == before.node_count() and every from: Node {
-    every to: Node {
-      graph.limit(from, to) == before.limit(from, to)
-        or any edge in edges { edge.from == from and edge.to == to }
-    }
-  }
-}
-
 spec fn contradict(rules: [Edge], spans: [Span]) -> Bool {
   every timing: Timing {
     not (keeps_all(timing, rules) and keeps_spans(timing, spans))
