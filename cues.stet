@@ -15,7 +15,7 @@ import ./core/history { are_named, is_named, stand_for }
 import ./core/numbering { kept_nodes, lists_kept, new_number }
 import ./core/pencil { Span, combine, is_backward, keeps_span, keeps_spans, with_spans }
 import ./core/rules { can_be_met, can_complete, is_most, keeps_all, most_is_unique, picked }
-import ./core/stale { are_enough, keeps_chosen }
+import ./core/stale { keeps_chosen, may_choose }
 import ./core/timing { Timing }
 
 // Enough to be exact in a small network. It limits each search, and not how many there are.
@@ -696,30 +696,43 @@ fn Network.without_stale(self, held: [Event], search_limit: Size) -> List<Pencil
 
   // Stale rules are judged in a collected copy, which has the same gaps and is quicker to search.
   // It's slower to make for each rule whose events it has to keep, so the plain cases go first.
-  doubtful = @sift(held, default_search_limit, :quickly)
+  doubtful = @candidates(held)
   if doubtful.is_empty() { return doubtful }
 
   trial = (copy self).collect_with(doubtful, held, 0, search_limit)
-  trial.sift(held, search_limit, :thoroughly)
+  trial.survivors(held, search_limit)
 }
 
-type Sifting = quickly | thoroughly
-
-// Returns the pencilled rules, less some or all of the stale ones that the held events don't need.
-fn Network.sift(self, held: [Event], search_limit: Size, sifting: Sifting) -> List<PencilledRule> {
+// Returns the pencilled rules, less the stale ones that the ink plainly implies.
+fn Network.candidates(self, held: [Event]) -> List<PencilledRule> {
   claim fails == held.any(event => not @has(event))
   claim if succeeds { @can_leave(result, held) }
 
   (spans, is_held) = (@spans(@pencilled), @mark(held))
-  stays = match sifting {
-    :quickly => stale.candidates(@inked, spans, is_held, search_limit)
-    :thoroughly => stale.survivors(@inked, spans, is_held, search_limit)
-  }
-
-  kept = kept_nodes(stays)
-  left = kept.map(at => @pencilled[at])
-  proof survivors_allow_no_more(self, spans, held, is_held, stays, left)
+  stays = stale.candidates(@inked, spans, is_held)
+  left = @chosen_rules(stays)
+  proof chosen_can_be_left(self, spans, held, is_held, stays, left)
   left
+}
+
+// Returns the pencilled rules, less all of the stale ones that the held events don't need.
+fn Network.survivors(self, held: [Event], search_limit: Size) -> List<PencilledRule> {
+  claim fails == held.any(event => not @has(event))
+  claim if succeeds { @can_leave(result, held) }
+
+  (spans, is_held) = (@spans(@pencilled), @mark(held))
+  stays = stale.survivors(@inked, spans, is_held, search_limit)
+  left = @chosen_rules(stays)
+  proof chosen_can_be_left(self, spans, held, is_held, stays, left)
+  left
+}
+
+fn Network.chosen_rules(self, is_chosen: [Bool]) -> List<PencilledRule> {
+  proved require is_chosen.size == @pencilled.size
+  claim @has_in_order(result)
+  claim every at, rule in @pencilled { not is_chosen[at] or result.has(rule) }
+
+  kept_nodes(is_chosen).map(at => @pencilled[at])
 }
 
 // Replaces all of the pencilled rules, and starts again from the inked ones.

@@ -2,6 +2,13 @@
 //
 // A rule is stale unless both of its events are held. But no collection may change a gap between
 // held events, or make an impossible plan possible, so the stale rules that those rest on stay.
+//
+// A clearing takes three steps:
+// 1. `candidates` lets go of the stale rules that the ink plainly implies, which is quick.
+// 2. The network collects a copy of itself that has just the rest, and so is quicker to search.
+// 3. `survivors` finds the stale rules that the copy needs. If it's impossible, those are the rules
+//    of one clash. Otherwise they're judged in turn or by halves, whichever should be quicker. Both
+//    ways leave the same rules.
 
 part proofs/stale
 
@@ -13,9 +20,13 @@ import ./numbering { is_collected, is_subset, kept_nodes, lists_kept, timing_is_
 import ./pencil { Span, combine, edges_of, keeps_span, keeps_spans, with_spans }
 import ./regions
 import ./reliance
-import ./rules { can_complete, implies_all, keeps_all, marked, picked, rules_of }
+import ./rules { can_be_met, can_complete, implies_all, keeps_all, marked, picked, rules_of }
 import ./schedule { Schedule, is_same, restore }
 import ./timing { Timing, allows }
+
+// How many edges the first step may scan for each limit. The caller's own `search_limit` wouldn't
+// do: 0 would leave every rule to the slower steps, and a large one would search the whole network.
+const plain_search_limit = 1000
 
 pub spec fn keeps_chosen(timing: Timing, spans: [Span], is_chosen: [Bool]) -> Bool {
   every at, span in spans { is_chosen.get(at) != true or keeps_span(timing, span) }
@@ -30,38 +41,38 @@ pub spec fn are_enough(rules: [Edge], spans: [Span], is_chosen: [Bool], is_held:
   }
 }
 
+// Whether a clearing may leave just the chosen spans: they're enough, and the others are all stale.
+pub spec fn may_choose(inked: Engine?, spans: [Span], is_chosen: [Bool], is_held: [Bool]) -> Bool {
+  is_chosen.size == spans.size
+    and (every at, span in spans {
+      is_chosen[at] or is_held.get(span.earlier) != true or is_held.get(span.later) != true
+    })
+    and if inked is some(engine) { are_enough(engine.rules(), spans, is_chosen, is_held) }
+}
+
 // Returns whether each span might stay, which is quick even in a large network. It lets go of just
 // the stale ones that the ink plainly implies. Those make no difference to which others survive.
-pub fn candidates(
-  inked: Engine?,
-  spans: [Span],
-  is_held: [Bool],
-  search_limit: Size,
-) -> List<Bool> {
-  claim result.size == spans.size and every at, span in spans {
-    result[at] or is_held.get(span.earlier) != true or is_held.get(span.later) != true
-  }
-
-  claim if inked is some(engine) { are_enough(engine.rules(), spans, result, is_held) }
+pub fn candidates(inked: Engine?, spans: [Span], is_held: [Bool]) -> List<Bool> {
+  claim may_choose(inked, spans, result, is_held)
 
   var stays = List.filled(spans.size, true), probe = Probe {}
   engine = inked else return stays
   for at, span in spans {
     if is_held[span.earlier] and is_held[span.later] { continue }
-    stays[at] = not is_plainly_implied(engine, edit probe, span, search_limit)
+    stays[at] = not is_plainly_implied(engine, edit probe, span)
   }
 
   stays
 }
 
-fn is_plainly_implied(engine: Engine, edit probe: Probe, span: Span, search_limit: Size) -> Bool {
+fn is_plainly_implied(engine: Engine, edit probe: Probe, span: Span) -> Bool {
   claim if result { implies_span(engine.rules(), span) }
 
   edges = edges_of([span])
   for at, edge in edges {
     invariant implies_all(engine.rules(), edges[..at])
 
-    if not engine.plainly_implies(edit probe, edge, search_limit) { return false }
+    if not engine.plainly_implies(edit probe, edge, plain_search_limit) { return false }
   }
 
   true
@@ -69,11 +80,7 @@ fn is_plainly_implied(engine: Engine, edit probe: Probe, span: Span, search_limi
 
 // Returns whether each of the spans stays. `search_limit` only changes how long that takes.
 pub fn survivors(inked: Engine?, spans: [Span], is_held: [Bool], search_limit: Size) -> List<Bool> {
-  claim result.size == spans.size and every at, span in spans {
-    result[at] or is_held.get(span.earlier) != true or is_held.get(span.later) != true
-  }
-
-  claim if inked is some(engine) { are_enough(engine.rules(), spans, result, is_held) }
+  claim may_choose(inked, spans, result, is_held)
 
   var stays = spans.map(span => is_held[span.earlier] and is_held[span.later])
   (fresh, stale) = (kept_nodes(stays), kept_nodes(stays.map(is_fresh => not is_fresh)))
@@ -108,50 +115,80 @@ pub fn survivors(inked: Engine?, spans: [Span], is_held: [Bool], search_limit: S
 // Returns the positions of enough stale spans to allow the held nodes no new times. None of them
 // can be left out, and where there's a choice they're the older ones.
 fn find_needed(others: Engine, stale: [Span], is_held: [Bool], search_limit: Size) -> List<Size> {
-  claim every at in result { at < stale.size }
-  claim every timing: Timing {
-    if keeps_all(timing, others.rules()) and keeps_those_at(timing, stale, result) {
-      can_complete(timing, marked(is_held), with_spans(others.rules(), stale))
-    }
-  }
+  claim will_do(others.rules(), stale, result, is_held)
 
   var schedule = others.to_schedule()
   tighter = not_implied(edit schedule, edges_of(stale))
   if tighter.is_empty() { return [] }
 
   var whole = copy schedule
-  if not whole.add_all(tighter) {
-    (culprits, _) = find_clash(others, stale)
-    blamed = culprits.map(culprit => culprit.at)
-    prove every timing: Timing {
-      if keeps_those_at(timing, stale, blamed) { keeps_spans(timing, spans_of(culprits)) }
-    }
-
-    prove every timing: Timing {
-      not (keeps_all(timing, others.rules()) and keeps_those_at(timing, stale, blamed))
-    }
-
-    return blamed
+  if whole.add_all(tighter) {
+    needed_for_gaps(schedule, whole, tighter, stale, is_held, search_limit)
+  } else {
+    needed_for_clash(others, stale)
   }
+}
+
+// Returns the positions of the spans in one clash.
+fn needed_for_clash(others: Engine, stale: [Span]) -> List<Size> {
+  proved require not can_be_met(with_spans(others.rules(), stale))
+  claim every at in result { at < stale.size }
+  claim every timing: Timing {
+    not (keeps_all(timing, others.rules()) and keeps_those_at(timing, stale, result))
+  }
+
+  (culprits, _) = find_clash(others, stale)
+  blamed = culprits.map(culprit => culprit.at)
+  prove every timing: Timing {
+    if keeps_those_at(timing, stale, blamed) { keeps_spans(timing, spans_of(culprits)) }
+  }
+
+  blamed
+}
+
+// Returns the positions of the spans that gaps between held nodes rest on. `whole` is the other
+// rules with all of the spans, and `tighter` has the edges by which the two differ.
+fn needed_for_gaps(
+  take others: Schedule,
+  take whole: Schedule,
+  tighter: [Edge],
+  stale: [Span],
+  is_held: [Bool],
+  search_limit: Size,
+) -> List<Size> {
+  proved require others.is_good(), stale.size > 0, is_whole(whole, others, stale)
+  claim will_do(rules_of(old others.graph), stale, result, is_held)
 
   is_spared = spare_untouched(whole.graph, is_held, tighter)
   if is_quicker_in_turn(whole.graph, is_spared, stale.size) {
-    schedule.times = whole.times  // These suit every span, so adding one moves nothing.
-    return judge_in_turn(schedule, stale, is_held)
+    others.times = whole.times  // These suit every span, so adding one moves nothing.
+    judge_in_turn(others, stale, is_held)
+  } else {
+    spec rules = rules_of(others.graph)
+    needed = judge_by_halves(others, whole, stale, is_spared, search_limit)
+    proof fewer_held_will_do(rules, stale, needed, is_spared, is_held)
+    needed
   }
-
-  // With the dead nodes joined away, the edges that are left say just what has to be kept.
-  spec (joined, all) = (rules_of(whole.graph), with_spans(others.rules(), stale))
-  prove every timing: Timing { keeps_all(timing, joined) == keeps_all(timing, all) }
-  goals = limits_between(whole, is_spared, search_limit)
-  prove every timing: Timing {
-    if keeps_all(timing, goals) { can_complete(timing, marked(is_held), all) }
-  } by {
-    completing_is_easier(timing, is_spared, joined, is_held, all)
-  }
-
-  narrow_to_needed(edit schedule, [], goals, stale, 0, stale.size)
 }
+
+// Marks the held nodes, and each connected group of dead ones that none of the edges touches. Such
+// a group has only the edges that it had before, and joining it away could take a great many more.
+fn spare_untouched(graph: Graph, is_held: [Bool], edges: [Edge]) -> List<Bool> {
+  claim is_subset(is_held, result)
+
+  touched = Set.of(edges.flat_map(edge => [edge.from, edge.to]))
+  var is_spared = is_held.list()
+  for group in regions.connected(graph, is_held.map(held => not held)) {
+    if group.any(node => touched.has(node)) { continue }
+    for node in group { is_spared[node] = true }
+  }
+
+  is_spared
+}
+
+// Roughly how many times as much it costs to join one pair of nodes as to judge one span against
+// one edge. It only decides which way is taken, and both give the same answer.
+const pair_cost = 4
 
 // Judging a span by itself takes some searches of the whole graph. Joining the dead nodes away
 // serves every span, but may take a search and an edge for each pair of held nodes around them.
@@ -163,7 +200,7 @@ fn is_quicker_in_turn(graph: Graph, is_spared: [Bool], span_count: Size) -> Bool
       * regions.count_border(graph, is_joined, group, :outgoing)
   }
 
-  span_count * graph.edge_count <= 4 * pair_count
+  span_count * graph.edge_count <= pair_cost * pair_count
 }
 
 // Erases each span in turn, newest first, unless that would loosen a gap between held nodes.
@@ -171,12 +208,7 @@ fn is_quicker_in_turn(graph: Graph, is_spared: [Bool], span_count: Size) -> Bool
 fn judge_in_turn(others: Schedule, stale: [Span], is_held: [Bool]) -> List<Size> {
   proved require others.is_good()
   spec all = with_spans(rules_of(others.graph), stale)
-  claim every at in result { at < stale.size }
-  claim every timing: Timing {
-    if allows(others.graph, timing) and keeps_those_at(timing, stale, result) {
-      can_complete(timing, marked(is_held), all)
-    }
-  }
+  claim will_do(rules_of(others.graph), stale, result, is_held)
 
   var needed = List<Size>()
   for at in reverse 0..stale.size {
@@ -194,14 +226,14 @@ fn judge_in_turn(others: Schedule, stale: [Span], is_held: [Bool]) -> List<Size>
       panic("all of the spans are possible together")
     }
 
-    if is_needed(rest, stale[at], is_held) { needed.push(at) }
+    if tightens_held_gap(rest, stale[at], is_held) { needed.push(at) }
   }
 
   needed
 }
 
 // Whether adding a span to a schedule that allows it would tighten a gap between held nodes.
-fn is_needed(take schedule: Schedule, span: Span, is_held: [Bool]) -> Bool {
+fn tightens_held_gap(take schedule: Schedule, span: Span, is_held: [Bool]) -> Bool {
   proved require schedule.is_good()
   claim result or every timing: Timing {
     if allows(old schedule.graph, timing) {
@@ -233,19 +265,28 @@ fn is_needed(take schedule: Schedule, span: Span, is_held: [Bool]) -> Bool {
   false
 }
 
-// Marks the held nodes, and each connected group of dead ones that none of the edges touches. Such
-// a group has only the edges that it had before, and joining it away could take a great many more.
-fn spare_untouched(graph: Graph, is_held: [Bool], edges: [Edge]) -> List<Bool> {
-  claim is_subset(is_held, result)
+// Joins the dead nodes away, so that the edges that are left say just what has to be kept. Returns
+// the positions of the spans that it takes to imply those.
+fn judge_by_halves(
+  take others: Schedule,
+  take whole: Schedule,
+  stale: [Span],
+  is_held: [Bool],
+  search_limit: Size,
+) -> List<Size> {
+  proved require others.is_good(), stale.size > 0, is_whole(whole, others, stale)
+  claim will_do(rules_of(old others.graph), stale, result, is_held)
 
-  touched = Set.of(edges.flat_map(edge => [edge.from, edge.to]))
-  var is_spared = is_held.list()
-  for group in regions.connected(graph, is_held.map(held => not held)) {
-    if group.any(node => touched.has(node)) { continue }
-    for node in group { is_spared[node] = true }
+  spec (joined, all) = (rules_of(whole.graph), with_spans(rules_of(others.graph), stale))
+  prove every timing: Timing { keeps_all(timing, joined) == keeps_all(timing, all) }
+  goals = limits_between(whole, is_held, search_limit)
+  prove every timing: Timing {
+    if keeps_all(timing, goals) { can_complete(timing, marked(is_held), all) }
+  } by {
+    completing_is_easier(timing, is_held, joined, is_held, all)
   }
 
-  is_spared
+  narrow_to_needed(edit others, [], goals, stale, 0, stale.size)
 }
 
 // Returns edges between held nodes that say all that a schedule does about those.

@@ -57,7 +57,6 @@ test "judging spans in turn leaves the same ones as joining the dead nodes away"
     }
   }
 
-  goals = limits_between(whole, is_held, 1000)
   expect judge_in_turn(others, stale, is_held).sorted()
-    == narrow_to_needed(edit others, [], goals, stale, 0, stale.size)
+    == judge_by_halves(others, whole, stale, is_held, 1000)
 }

@@ -91,8 +91,8 @@ proof fn pencil_spares_event(
   claim every rule in with_pencil(inked, pencilled) { rule.from != id and rule.to != id }
 }
 
-// What `survivors` says of an engine's nodes holds of the events, and all the rules ever given.
-proof fn survivors_allow_no_more(
+// What `may_choose` says of an engine's nodes holds of the events, and all the rules ever given.
+proof fn chosen_can_be_left(
   network: Network,
   spans: [Span],
   held: [Event],
@@ -102,16 +102,15 @@ proof fn survivors_allow_no_more(
 ) {
   (members, pencilled) = (network.members, network.pencilled)
 
-  require are_named(spans, ids(members), by_id(pencilled)), stays.size == spans.size
+  require are_named(spans, ids(members), by_id(pencilled))
+  require may_choose(network.inked, spans, stays, is_held), network.has_in_order(left)
   require every at, rule in pencilled { not stays[at] or left.has(rule) }
   require is_held.size == members.size
   require every event in held {
     any node, member in members { member == event and is_held[node] }
   }
 
-  require if network.inked is some(engine) { are_enough(engine.rules(), spans, stays, is_held) }
-
-  claim allows_no_more(with_pencil(network.rules, left), network.all_rules(), held)
+  claim network.can_leave(left, held)
 
   engine = network.inked else return
   all = with_spans(engine.rules(), spans)

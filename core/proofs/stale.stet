@@ -6,6 +6,24 @@ spec fn keeps_those_at(timing: Timing, spans: [Span], positions: [Size]) -> Bool
   every at in positions { at < spans.size and keeps_span(timing, spans[at]) }
 }
 
+// This is `are_enough` for spans that are chosen by a list of positions, and not by marks.
+spec fn will_do(rules: [Edge], spans: [Span], positions: [Size], is_held: [Bool]) -> Bool {
+  (every at in positions { at < spans.size }) and every timing: Timing {
+    if keeps_all(timing, rules) and keeps_those_at(timing, spans, positions) {
+      can_complete(timing, marked(is_held), with_spans(rules, spans))
+    }
+  }
+}
+
+// Whether `whole` is a schedule of the other rules together with the spans.
+spec fn is_whole(whole: Schedule, others: Schedule, spans: [Span]) -> Bool {
+  whole.is_good()
+    and whole.graph.node_count() == others.graph.node_count()
+    and every timing: Timing {
+      allows(whole.graph, timing) == (allows(others.graph, timing) and keeps_spans(timing, spans))
+    }
+}
+
 // Whether every timing that keeps to the rules keeps to the goals, and any that keeps to the goals
 // can be completed.
 spec fn sum_up(goals: [Edge], rules: [Edge], is_held: [Bool]) -> Bool {
@@ -55,6 +73,24 @@ proof fn completing_is_easier(
   }
 }
 
+proof fn fewer_held_will_do(
+  rules: [Edge],
+  spans: [Span],
+  positions: [Size],
+  more_held: [Bool],
+  is_held: [Bool],
+) {
+  require will_do(rules, spans, positions, more_held), is_subset(is_held, more_held)
+  claim will_do(rules, spans, positions, is_held)
+
+  all = with_spans(rules, spans)
+  prove every timing: Timing {
+    if can_complete(timing, marked(more_held), all) { can_complete(timing, marked(is_held), all) }
+  } by {
+    completing_is_easier(timing, more_held, all, is_held, all)
+  }
+}
+
 // `fresh` and `stale` are the positions of the spans that `is_fresh` marks, and of the rest.
 proof fn spans_are_split(spans: [Span], is_fresh: [Bool], fresh: [Size], stale: [Size]) {
   require is_fresh.size == spans.size, lists_kept(is_fresh, fresh)
@@ -84,11 +120,7 @@ proof fn needed_are_enough(
     }
   }
 
-  require every timing: Timing {
-    if keeps_all(timing, others) and keeps_those_at(timing, stale, needed) {
-      can_complete(timing, marked(is_held), strict)
-    }
-  }
+  require will_do(others, stale, needed, is_held)
 
   claim are_enough(rules, spans, stays, is_held)
 }
