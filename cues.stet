@@ -10,10 +10,11 @@ part core/proofs/cues
 
 import ./core/clash { falls_short, find_clash, find_reason, is_clash, is_reason, spans_of }
 import ./core/engine { Engine, rules_can_be_met }
+import ./core/engines { Engines, are_alike, has_gained_edge, has_gained_node }
 import ./core/graph { Edge, Node, Weight }
 import ./core/history { are_named, is_named, stand_for }
 import ./core/numbering { kept_nodes, lists_kept, new_number }
-import ./core/pencil { Span, combine, is_backward, keeps_span, keeps_spans, with_spans }
+import ./core/pencil { Span, is_backward, is_combined, keeps_span, keeps_spans, with_spans }
 import ./core/rules { can_be_met, can_complete, is_most, keeps_all, most_is_unique, picked }
 import ./core/stale { keeps_chosen, may_choose }
 import ./core/timing { Timing }
@@ -91,16 +92,10 @@ pub type Network {
   // In the order that they were added. An event's position here is its node in the engine.
   members: List<Event>,
   next_id: Size,
-  // This is none once the inked rules contradict each other, which nothing can undo.
-  inked: Engine?,
+  engines: Engines,
   // Oldest first.
   pencilled: List<PencilledRule> = [],
   next_handle: Size = 0,
-  // The inked and the pencilled rules together. It's none while they contradict each other. While
-  // nothing is pencilled, it's none or a spare that saves the next pencilled rule making a copy.
-  combined: Engine? = none,
-  // How many more inked edges a spare is worth keeping up to date for.
-  spare_life: Int = 0,
   // All the rules that were ever inked, each as an edge from one event's id to another's. They're
   // only for the claims, and take no time or memory.
   rules: ProofOnly<List<Edge>> = proof_only([]),
@@ -114,8 +109,9 @@ pub type Network {
 
   // Each engine means just what its rules do, however much has been collected.
   claim every rule in @rules { rule.from < @next_id and rule.to < @next_id }
-  claim means(@inked, @members, @rules)
-  claim @needs_copy() or means(@combined, @members, with_pencil(@rules, @pencilled))
+  claim means(@engines.inked, @members, @rules)
+  claim means(@engines.combined(), @members, with_pencil(@rules, @pencilled))
+  claim @engines.has_pencil() == not @pencilled.is_empty()
 
   // Ids only count up, and a handle that has gone never comes back.
   claim every pub method {
@@ -135,8 +131,7 @@ pub type Network {
 pub fn Network.new() -> Network {
   claim result.rules.is_empty() and result.members.is_empty() and result.pencilled.is_empty()
 
-  inked = Engine.new()
-  Network { members: [], next_id: 0, inked }
+  Network { members: [], next_id: 0, engines: Engines.new(Engine.new()) }
 }
 
 // Adds an event, which may happen at any time until a rule says otherwise.
@@ -149,25 +144,8 @@ pub fn Network.add_event(edit self) -> Event {
   event = Event { id: @next_id }
   @next_id += 1
   @members.push(event)
-  if edit @inked is some(engine) { engine.add_node() }
-  if edit @combined is some(engine) { engine.add_node() }
-  prove ids(@members) == ids(old @members) + [event.id]
-  proof if (old @inked) is some(before) and @inked is some(after) {
-    history.node_is_added(before.rules(), after.rules(), ids(old @members), @rules, event.id)
-  }
-
-  // No pencilled rule names the new event either, so the same goes for both engines.
-  proof if (old @combined) is some(before) and @combined is some(after) {
-    pencil_spares_event(@rules, @pencilled, old @members, event.id)
-    history.node_is_added(
-      before.rules(),
-      after.rules(),
-      ids(old @members),
-      with_pencil(@rules, @pencilled),
-      event.id,
-    )
-  }
-
+  @engines.add_node()
+  proof event_is_added(old self, @engines, event)
   event
 }
 
@@ -229,23 +207,13 @@ pub fn Network.pencil(
   (from, to) = (@node(earlier), @node(later))
   if is_backward(least, most) { fail LeastAboveMost {} }
 
-  so_far = if @needs_copy() { copy @inked } else { @combined.take() }
+  rule = PencilledRule { handle: RuleHandle { id: @next_handle }, earlier, later, least, most }
   span = Span { earlier: from, later: to, least, most }
-  spec before = so_far
-  @combined = combine(so_far, [span])
-  handle = RuleHandle { id: @next_handle }
   @next_handle += 1
-  @pencilled.push(PencilledRule { handle, earlier, later, least, most })
-  proof rule_is_pencilled(
-    before,
-    @combined,
-    @members,
-    @rules,
-    old @pencilled,
-    @pencilled[@pencilled.size - 1],
-    span,
-  )
-  handle
+  @pencilled.push(rule)
+  @engines.pencil(span)
+  proof rule_is_pencilled(old self, @engines, rule, span)
+  rule.handle
 }
 
 // Replaces both limits of a pencilled rule, which keeps its handle and its place in the list.
@@ -301,28 +269,12 @@ pub fn Network.ink(edit self, handle: RuleHandle) fails UnknownRule {
   }
 
   at = @position(handle)
-  Span { earlier, later, least, most } = @span(@pencilled[at])
-  if least is some(limit) {
-    @constrain(Edge { from: later, to: earlier, weight: -i128(limit) })
-  }
-
-  if most is some(limit) { @constrain(Edge { from: earlier, to: later, weight: limit }) }
-  prove @rules == old @rules + @pencilled[at].edges()
-  proof {
-    rule_is_inked(old @rules, @pencilled, at)
-    same_rules_mean_same(
-      @combined,
-      @members,
-      with_pencil(@rules, @pencilled),
-      with_pencil(@rules, @pencilled.without(at)),
-    )
-  }
-
-  // The rules are the same in all, so `combined` needn't be made again.
+  span = @span(@pencilled[at])
+  @engines.ink(span)
+  proof rule_is_inked(old self, @engines, at, span)
+  @rules = proof_only(@rules + @pencilled[at].edges())
   _ = @pencilled.remove(at)
-
-  // Adding this many edges to a spare costs about as much as a new copy.
-  if @pencilled.is_empty() { @spare_life = (@members.size + @inked_count()) / 4 }
+  if @pencilled.is_empty() { @engines.end_pencil() }
 }
 
 // The rules that are in pencil now, oldest first.
@@ -334,12 +286,12 @@ pub fn Network.is_possible(self) -> Bool {
 
   // An engine's rules can always be met, and a timing of its events extends to those that have
   // gone.
-  proof if @engine() is some(engine) {
+  proof if @engines.combined() is some(engine) {
     rules_can_be_met(engine)
     history.given_can_be_met(engine.rules(), ids(@members), @all_rules())
   }
 
-  @engine() is not none
+  @engines.combined() is not none
 }
 
 // Returns how soon and how long after `earlier` the rules let `later` be.
@@ -354,7 +306,7 @@ pub fn Network.gap(self, earlier: Event, later: Event) -> Gap fails Impossible |
 
   from = @node(earlier)
   to = @node(later)
-  engine = @engine() else fail Impossible {}
+  engine = @engines.combined() else fail Impossible {}
   (greatest, back) = engine.round_trip(from, to)
   proof {
     history.gap_is_as_given(engine.rules(), ids(@members), @all_rules(), from, to, greatest)
@@ -392,7 +344,7 @@ fn Network.reason(self, from: Node, to: Node, most: Weight?) -> List<PencilledRu
   claim @has_in_order(result)
     and is_reason(@rules, by_id(result), @members[from].id, @members[to].id, most)
 
-  inked = @inked else panic("the ink is possible if there's a gap")
+  inked = @engines.inked else panic("the ink is possible if there's a gap")
   spans = @spans(@pencilled)
   proof {
     history.spans_are_added(inked.rules(), ids(@members), @rules, spans, by_id(@pencilled))
@@ -439,7 +391,7 @@ pub fn Network.clash(self) -> Clash? {
 
   if @is_possible() { return none }
 
-  inked = @inked else return Clash.in_ink
+  inked = @engines.inked else return Clash.in_ink
   spans = @spans(@pencilled)
   proof {
     rules_can_be_met(inked)
@@ -578,8 +530,8 @@ fn Network.collect_with(
   }
 
   spec before = self
-  Network { members, next_id, inked, next_handle, rules, .. } = take self
-  (smaller, is_kept): (Engine?, List<Bool>) = match take inked {
+  Network { members, next_id, engines, next_handle, rules, .. } = take self
+  (smaller, is_kept): (Engine?, List<Bool>) = match engines.into_inked() {
     some(possible) => possible.collect(is_held, max_growth, search_limit)
     // There are no constraints to join, so every dead event can go.
     none => (none, is_held)
@@ -587,7 +539,7 @@ fn Network.collect_with(
 
   kept = kept_nodes(is_kept)
   remaining = kept.map(node => members[node])
-  proof if before.inked is some(larger) and smaller is some(after) {
+  proof if before.engines.inked is some(larger) and smaller is some(after) {
     history.nodes_are_collected(
       larger.rules(),
       after.rules(),
@@ -599,7 +551,14 @@ fn Network.collect_with(
     )
   }
 
-  var collected = Network { members: remaining, next_id, inked: smaller, next_handle, rules }
+  var collected = Network {
+    members: remaining,
+    next_id,
+    engines: Engines.new(smaller),
+    next_handle,
+    rules,
+  }
+
   prove every at, rule in pencilled {
     collected.members[new_number(is_kept, spans[at].earlier)] == rule.earlier
       and collected.members[new_number(is_kept, spans[at].later)] == rule.later
@@ -630,7 +589,7 @@ pub fn Network.events(self) -> [Event] { @members }
 pub fn Network.constraint_count(self) -> Size {
   claim if @pencilled.is_empty() { result == @inked_count() }
 
-  @engine()?.edge_count() else 0
+  @engines.combined()?.edge_count() else 0
 }
 
 // Lists the constraints. It fails if they're impossible, since an empty list would look possible.
@@ -648,7 +607,7 @@ pub fn Network.constraints(self) -> List<Constraint> fails Impossible {
     }
   }
 
-  engine = @engine() else fail Impossible {}
+  engine = @engines.combined() else fail Impossible {}
   edges = engine.edges()
   listed = edges.map(edge => {
     Constraint { from: @members[edge.from], to: @members[edge.to], most: edge.weight }
@@ -666,14 +625,7 @@ pub fn Network.constraints(self) -> List<Constraint> fails Impossible {
   listed
 }
 
-// The engine that answers for all of the rules, or none if they're impossible.
-fn Network.engine(self) -> read Engine? {
-  if @pencilled.is_empty() { @inked } else { @combined }
-}
-
-fn Network.needs_copy(self) -> Bool { @pencilled.is_empty() and @combined is none }
-
-fn Network.inked_count(self) -> Size { @inked?.edge_count() else 0 }
+fn Network.inked_count(self) -> Size { @engines.inked?.edge_count() else 0 }
 
 // Returns whether each node is one of these events.
 fn Network.mark(self, events: [Event]) -> List<Bool> {
@@ -709,7 +661,7 @@ fn Network.candidates(self, held: [Event]) -> List<PencilledRule> {
   claim if succeeds { @can_leave(result, held) }
 
   (spans, is_held) = (@spans(@pencilled), @mark(held))
-  stays = stale.candidates(@inked, spans, is_held)
+  stays = stale.candidates(@engines.inked, spans, is_held)
   left = @chosen_rules(stays)
   proof chosen_can_be_left(self, spans, held, is_held, stays, left)
   left
@@ -721,7 +673,7 @@ fn Network.survivors(self, held: [Event], search_limit: Size) -> List<PencilledR
   claim if succeeds { @can_leave(result, held) }
 
   (spans, is_held) = (@spans(@pencilled), @mark(held))
-  stays = stale.survivors(@inked, spans, is_held, search_limit)
+  stays = stale.survivors(@engines.inked, spans, is_held, search_limit)
   left = @chosen_rules(stays)
   proof chosen_can_be_left(self, spans, held, is_held, stays, left)
   left
@@ -742,11 +694,15 @@ fn Network.set_pencilled(edit self, take pencilled: List<PencilledRule>) {
   claim @pencilled == pencilled and @next_handle == old @next_handle and @has_same_ink(old self)
 
   spans = @spans(pencilled)
-  @combined = if pencilled.is_empty() { none } else { combine(@inked, spans) }
-  proof if not pencilled.is_empty() {
-    spans_are_combined(@inked, @combined, @members, @rules, spans, by_id(pencilled))
-  }
-
+  @engines.set_pencil(spans)
+  proof spans_are_combined(
+    @engines.inked,
+    @engines.combined(),
+    @members,
+    @rules,
+    spans,
+    by_id(pencilled),
+  )
   @pencilled = pencilled
   @pencilled.shrink_to_fit()  // It may have had room for many rules that have since been inked.
 }
@@ -782,54 +738,8 @@ fn Network.constrain(edit self, edge: Edge) {
   claim @has_added(old self, [rule])
   claim (old self).is_possible() or not @is_possible()
 
-  if edit @inked is some(engine) {
-    is_possible = engine.constrain(edge)
-    proof if (old @inked) is some(before) {
-      history.rule_is_added(
-        before.rules(),
-        engine.rules(),
-        ids(@members),
-        @rules,
-        edge,
-        rule,
-        is_possible,
-      )
-    }
-
-    if not is_possible { @inked = none }
-  }
-
-  if @pencilled.is_empty() and @combined is not none {
-    @spare_life -= 1
-    if @spare_life < 0 { @combined = none }
-  }
-
-  if edit @combined is some(engine) {
-    is_possible = engine.constrain(edge)
-    proof if (old @combined) is some(before) {
-      history.rule_is_added(
-        before.rules(),
-        engine.rules(),
-        ids(@members),
-        with_pencil(@rules, @pencilled),
-        edge,
-        rule,
-        is_possible,
-      )
-    }
-
-    if not is_possible { @combined = none }
-  }
-
-  proof if not @pencilled.is_empty() or @combined is not none {
-    same_rules_mean_same(
-      @combined,
-      @members,
-      with_pencil(@rules, @pencilled) + [rule],
-      with_pencil(@rules + [rule], @pencilled),
-    )
-  }
-
+  @engines.constrain(edge)
+  proof edge_is_inked(old self, @engines, edge, rule)
   @rules = proof_only(@rules + [rule])
 }
 
@@ -954,7 +864,9 @@ spec fn allows_no_more(rules: [Edge], before: [Edge], held: [Event]) -> Bool {
 spec fn Network.all_rules(self) -> [Edge] { with_pencil(@rules, @pencilled) }
 
 // Whether the inked rules are possible, and in the form of a graph.
-spec fn Network.is_searched(self) -> Bool { @inked is some(engine) and not engine.is_laid_out() }
+spec fn Network.is_searched(self) -> Bool {
+  @engines.inked is some(engine) and not engine.is_laid_out()
+}
 
 spec fn Network.has_added(self, before: Network, rules: [Edge]) -> Bool {
   @rules == before.rules + rules
@@ -967,7 +879,7 @@ spec fn Network.has_same_ink(self, before: Network) -> Bool {
   @rules == before.rules
     and @members == before.members
     and @next_id == before.next_id
-    and identical(@inked, before.inked)
+    and identical(@engines.inked, before.engines.inked)
 }
 
 spec fn Network.has_same_gaps(self, before: Network, events: [Event]) -> Bool {

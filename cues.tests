@@ -1,14 +1,11 @@
 import random
+import ./core/engines { has_second_copy, lay_out }
 import ./tests/helpers { Growth, add_events }
 import ./tests/model { Model, Rules }
 
-// Makes a small network take the form that otherwise only a large one would.
-fn Network.lay_out(edit self, hub_count: Size) {
-  if edit @inked is some(engine) { engine.lay_out(hub_count) }
-  if edit @combined is some(engine) { engine.lay_out(hub_count) }
-}
+fn Network.lay_out(edit self, hub_count: Size) { lay_out(edit @engines, hub_count) }
 
-fn Network.is_laid_out(self) -> Bool { @inked?.is_laid_out() else false }
+fn Network.is_laid_out(self) -> Bool { @engines.inked?.is_laid_out() else false }
 
 test "limits add up along a chain" {
   var plan = Network.new()
@@ -482,10 +479,10 @@ test "the copy that tried a rule is kept for the next, but not for good" {
   e = add_events(edit plan, 100)
   plan.ink(plan.pencil(e[0], e[1], least: 1))
   plan.at_least(e[1], e[2], 1)
-  expect plan.combined is not none and plan.collect(e).combined is none
+  expect has_second_copy(plan.engines) and not has_second_copy(plan.collect(e).engines)
 
   for i in 2..99 { plan.at_least(e[i], e[i + 1], 1) }
-  expect plan.combined is none
+  expect not has_second_copy(plan.engines)
 }
 
 // A network with pencilled rules, and what it's checked against.

@@ -1,8 +1,4 @@
-// Pencilled rules, as an engine sees them.
-//
-// An engine can't take an edge back, since it keeps only the tightest for each pair, and a
-// collection joins them. So pencilled rules never enter the inked engine. They're added to a copy
-// of it, which is never collected, and is made again whenever it's out of date.
+// Pencilled rules, as an engine sees them. engines.stet keeps them apart from the inked ones.
 
 import ./engine { Engine }
 import ./graph { Edge, Node }
@@ -50,17 +46,19 @@ pub spec fn with_spans(rules: [Edge], spans: [Span]) -> [Edge] {
   all
 }
 
+pub fn Span.least_edge(self) -> Edge? {
+  Edge { from: @later, to: @earlier, weight: -i128(try @least) }
+}
+
+pub fn Span.most_edge(self) -> Edge? { Edge { from: @earlier, to: @later, weight: try @most } }
+
 pub fn edges_of(spans: [Span]) -> List<Edge> {
   claim every timing: Timing { keeps_all(timing, result) == keeps_spans(timing, spans) }
 
   var edges = List<Edge>()
   for span in spans {
-    Span { earlier, later, .. } = span
-    if span.least is some(least) {
-      edges.push(Edge { from: later, to: earlier, weight: -i128(least) })
-    }
-
-    if span.most is some(most) { edges.push(Edge { from: earlier, to: later, weight: most }) }
+    if span.least_edge() is some(edge) { edges.push(edge) }
+    if span.most_edge() is some(edge) { edges.push(edge) }
   }
 
   edges

@@ -27,7 +27,7 @@ proof fn spans_are_combined(
   named: [Span],
 ) {
   require means(before, members, rules), are_named(spans, ids(members), named)
-  require pencil.is_combined(before, after, spans)
+  require is_combined(before, after, spans)
   claim means(after, members, with_spans(rules, named))
 
   first = before else return
@@ -40,26 +40,134 @@ proof fn spans_are_combined(
   }
 }
 
-proof fn rule_is_pencilled(
-  before: Engine?,
-  after: Engine?,
+// Whether these would be the engines of a network with such events and rules.
+spec fn both_mean(
+  engines: Engines,
   members: [Event],
   inked: [Edge],
   pencilled: [PencilledRule],
-  rule: PencilledRule,
-  span: Span,
-) {
-  require means(before, members, with_pencil(inked, pencilled))
-  require is_named(span, ids(members), rule.by_id()), pencil.is_combined(before, after, [span])
-  claim means(after, members, with_pencil(inked, pencilled + [rule]))
+) -> Bool {
+  means(engines.inked, members, inked)
+    and means(engines.combined(), members, with_pencil(inked, pencilled))
+}
 
-  so_far = with_pencil(inked, pencilled)
-  spans_are_combined(before, after, members, so_far, [span], [rule.by_id()])
+proof fn event_is_added(before: Network, engines: Engines, event: Event) {
+  (members, rules, pencilled) = (before.members, before.rules, before.pencilled)
+
+  require event.id == before.next_id, has_gained_node(before.engines.inked, engines.inked)
+  require has_gained_node(before.engines.combined(), engines.combined())
+
+  claim both_mean(engines, members + [event], rules, pencilled)
+
+  prove ids(members + [event]) == ids(members) + [event.id]
+  if before.engines.inked is some(was) and engines.inked is some(now) {
+    history.node_is_added(was.rules(), now.rules(), ids(members), rules, event.id)
+  }
+
+  // No pencilled rule names the new event either, so the same goes for both engines.
+  if before.engines.combined() is some(was) and engines.combined() is some(now) {
+    pencil_spares_event(rules, pencilled, members, event.id)
+    history.node_is_added(was.rules(), now.rules(), ids(members), before.all_rules(), event.id)
+  }
+}
+
+// `rule` is the edge, with ids for its nodes.
+proof fn edge_is_added(
+  before: Engine?,
+  after: Engine?,
+  members: [Event],
+  rules: [Edge],
+  edge: Edge,
+  rule: Edge,
+) {
+  require means(before, members, rules), has_gained_edge(before, after, edge)
+  require names_edge(rule, members, edge)
+  claim means(after, members, rules + [rule])
+
+  was = before else return
+  now = after else was
+  history.rule_is_added(
+    was.rules(),
+    now.rules(),
+    ids(members),
+    rules,
+    edge,
+    rule,
+    after is not none,
+  )
+}
+
+spec fn names_edge(rule: Edge, members: [Event], edge: Edge) -> Bool {
+  ids(members).get(edge.from) == rule.from
+    and ids(members).get(edge.to) == rule.to
+    and edge.weight == rule.weight
+}
+
+proof fn edge_is_inked(before: Network, engines: Engines, edge: Edge, rule: Edge) {
+  (members, rules, pencilled) = (before.members, before.rules, before.pencilled)
+
+  require names_edge(rule, members, edge),
+    has_gained_edge(before.engines.inked, engines.inked, edge)
+  require has_gained_edge(before.engines.combined(), engines.combined(), edge)
+
+  claim both_mean(engines, members, rules + [rule], pencilled)
+
+  (all, combined) = (before.all_rules(), engines.combined())
+  edge_is_added(before.engines.inked, engines.inked, members, rules, edge, rule)
+  edge_is_added(before.engines.combined(), combined, members, all, edge, rule)
+  same_rules_mean_same(combined, members, all + [rule], with_pencil(rules + [rule], pencilled))
+}
+
+proof fn rule_is_pencilled(before: Network, engines: Engines, rule: PencilledRule, span: Span) {
+  (members, pencilled) = (before.members, before.pencilled)
+  (was, now) = (before.engines.combined(), engines.combined())
+
+  require is_named(span, ids(members), rule.by_id()), is_combined(was, now, [span])
+
+  claim means(now, members, with_pencil(before.rules, pencilled + [rule]))
+
+  spans_are_combined(was, now, members, before.all_rules(), [span], [rule.by_id()])
   prove by_id(pencilled + [rule]) == by_id(pencilled) + [rule.by_id()]
 }
 
+proof fn rule_is_inked(before: Network, engines: Engines, at: Size, span: Span) {
+  (members, rules, pencilled) = (before.members, before.rules, before.pencilled)
+  (was, now) = (before.engines.combined(), engines.combined())
+
+  require at < pencilled.size, is_named(span, ids(members), pencilled[at].by_id())
+  require is_combined(before.engines.inked, engines.inked, [span]), is_combined(was, now, [span])
+
+  claim both_mean(engines, members, rules + pencilled[at].edges(), pencilled.without(at))
+  claim if pencilled.size == 1 { are_alike(engines.inked, now) }
+
+  (named, more) = ([pencilled[at].by_id()], rules + pencilled[at].edges())
+  spans_are_combined(before.engines.inked, engines.inked, members, rules, [span], named)
+  same_rules_mean_same(engines.inked, members, with_spans(rules, named), more)
+
+  inking_changes_nothing(rules, pencilled, at)
+  spans_are_combined(was, now, members, before.all_rules(), [span], named)
+  rest = with_pencil(more, pencilled.without(at))
+  same_rules_mean_same(now, members, with_spans(before.all_rules(), named), rest)
+  if pencilled.size == 1 { same_meaning_is_alike(engines.inked, now, members, more) }
+}
+
+proof fn same_meaning_is_alike(a: Engine?, b: Engine?, members: [Event], rules: [Edge]) {
+  require means(a, members, rules), means(b, members, rules)
+  claim are_alike(a, b)
+
+  if a is some(engine) {
+    rules_can_be_met(engine)
+    history.given_can_be_met(engine.rules(), ids(members), rules)
+  }
+
+  if b is some(engine) {
+    rules_can_be_met(engine)
+    history.given_can_be_met(engine.rules(), ids(members), rules)
+  }
+}
+
 // Inking a rule changes nothing that the rules allow, whether or not it's still in pencil too.
-proof fn rule_is_inked(inked: [Edge], pencilled: [PencilledRule], at: Size) {
+proof fn inking_changes_nothing(inked: [Edge], pencilled: [PencilledRule], at: Size) {
   require at < pencilled.size
 
   spec more = inked + pencilled[at].edges()
@@ -103,7 +211,7 @@ proof fn chosen_can_be_left(
   (members, pencilled) = (network.members, network.pencilled)
 
   require are_named(spans, ids(members), by_id(pencilled))
-  require may_choose(network.inked, spans, stays, is_held), network.has_in_order(left)
+  require may_choose(network.engines.inked, spans, stays, is_held), network.has_in_order(left)
   require every at, rule in pencilled { not stays[at] or left.has(rule) }
   require is_held.size == members.size
   require every event in held {
@@ -112,7 +220,7 @@ proof fn chosen_can_be_left(
 
   claim network.can_leave(left, held)
 
-  engine = network.inked else return
+  engine = network.engines.inked else return
   all = with_spans(engine.rules(), spans)
   history.spans_are_added(engine.rules(), ids(members), network.rules, spans, by_id(pencilled))
   prove every timing: Timing {
