@@ -284,13 +284,7 @@ pub fn Network.pencilled_rules(self) -> [PencilledRule] { @pencilled }
 pub fn Network.is_possible(self) -> Bool {
   claim result == can_be_met(@all_rules())
 
-  // An engine's rules can always be met, and a timing of its events extends to those that have
-  // gone.
-  proof if @engines.combined() is some(engine) {
-    rules_can_be_met(engine)
-    history.given_can_be_met(engine.rules(), ids(@members), @all_rules())
-  }
-
+  proof engine_means_possible(@engines.combined(), @members, @all_rules())
   @engines.combined() is not none
 }
 
@@ -308,11 +302,7 @@ pub fn Network.gap(self, earlier: Event, later: Event) -> Gap fails Impossible |
   to = @node(later)
   engine = @engines.combined() else fail Impossible {}
   (greatest, back) = engine.round_trip(from, to)
-  proof {
-    history.gap_is_as_given(engine.rules(), ids(@members), @all_rules(), from, to, greatest)
-    history.gap_is_as_given(engine.rules(), ids(@members), @all_rules(), to, from, back)
-  }
-
+  proof gap_is_by_ids(self, engine, from, to, greatest, back)
   Gap { least: back.map(weight => -weight), greatest }
 }
 
@@ -346,30 +336,10 @@ fn Network.reason(self, from: Node, to: Node, most: Weight?) -> List<PencilledRu
 
   inked = @engines.inked else panic("the ink is possible if there's a gap")
   spans = @spans(@pencilled)
-  proof {
-    history.spans_are_added(inked.rules(), ids(@members), @rules, spans, by_id(@pencilled))
-    history.most_is_as_given(
-      with_spans(inked.rules(), spans),
-      ids(@members),
-      @all_rules(),
-      from,
-      to,
-      most,
-    )
-  }
-
+  proof most_is_by_nodes(self, inked, spans, from, to, most)
   culprits = find_reason(inked, spans, from, to, most)
   rules = culprits.map(culprit => @pencilled[culprit.at])
-  proof history.reason_is_as_given(
-    inked.rules(),
-    ids(@members),
-    @rules,
-    spans_of(culprits),
-    by_id(rules),
-    from,
-    to,
-    most,
-  )
+  proof reason_is_by_ids(self, inked, spans_of(culprits), by_id(rules), from, to, most)
   rules
 }
 
@@ -393,28 +363,10 @@ pub fn Network.clash(self) -> Clash? {
 
   inked = @engines.inked else return Clash.in_ink
   spans = @spans(@pencilled)
-  proof {
-    rules_can_be_met(inked)
-    history.spans_are_added(inked.rules(), ids(@members), @rules, spans, by_id(@pencilled))
-  }
-
+  proof possible_is_by_nodes(self, inked, spans)
   (culprits, shortfall) = find_clash(inked, spans)
   faults = culprits.map(culprit => Fault { rule: @pencilled[culprit.at], limit: culprit.limit })
-  spec named = by_id(blamed(faults))
-  proof history.clash_is_as_given(inked.rules(), ids(@members), @rules, spans_of(culprits), named)
-  prove every at, fault in faults { falls_short(@rules, named, at, fault.limit, shortfall) } by {
-    history.shortfall_is_as_given(
-      inked.rules(),
-      ids(@members),
-      @rules,
-      spans_of(culprits),
-      named,
-      at,
-      fault.limit,
-      shortfall,
-    )
-  }
-
+  proof clash_is_by_ids(self, inked, spans_of(culprits), faults, shortfall)
   Clash.in_pencil(faults, shortfall)
 }
 
@@ -481,16 +433,7 @@ pub fn Network.collect(
   pencilled = if clear_stale { @without_stale(held, search_limit) } else { @pencilled }
   collected = @collect_with(pencilled, held, max_growth, search_limit)
   proof if clear_stale { clearing_keeps_gaps(before, collected, held) }
-  prove if not clear_stale { collected.has_same_gaps(before, collected.members) } by {
-    prove every a in collected.members {
-      every b in collected.members {
-        if before.gap(a, b) returns was and collected.gap(a, b) returns now { now == was }
-      }
-    } by {
-      gap_is_kept(before, collected, a, b)
-    }
-  }
-
+  proof if not clear_stale { same_rules_keep_gaps(before, collected) }
   collected
 }
 
@@ -613,15 +556,7 @@ pub fn Network.constraints(self) -> List<Constraint> fails Impossible {
     Constraint { from: @members[edge.from], to: @members[edge.to], most: edge.weight }
   })
 
-  prove every timing: Timing {
-    keeps_constraints(timing, listed) == can_complete(timing, ids(@members), @all_rules())
-  } by {
-    prove keeps_constraints(timing, listed) == keeps_all(picked(timing, ids(@members)), edges)
-    prove keeps_all(picked(timing, ids(@members)), edges)
-      == keeps_all(picked(timing, ids(@members)), engine.rules())
-    history.timing_is_as_given(engine.rules(), ids(@members), @all_rules(), timing)
-  }
-
+  proof edges_are_by_ids(self, engine, edges, listed)
   listed
 }
 

@@ -1,4 +1,4 @@
-// Why a network's engines go on meaning what its rules do.
+// Why a network's engines go on meaning what its rules do, and so why their answers are its own.
 
 part of cues
 
@@ -10,6 +10,29 @@ proof fn gap_is_kept(before: Network, after: Network, a: Event, b: Event) {
     most_is_unique(before.all_rules(), a.id, b.id, was.greatest, now.greatest)
     most_is_unique(before.all_rules(), b.id, a.id, was.most_back(), now.most_back())
   }
+}
+
+proof fn same_rules_keep_gaps(before: Network, after: Network) {
+  require after.rules == before.rules, after.pencilled == before.pencilled
+  claim after.has_same_gaps(before, after.members)
+
+  prove every a in after.members {
+    every b in after.members {
+      if before.gap(a, b) returns was and after.gap(a, b) returns now { now == was }
+    }
+  } by {
+    gap_is_kept(before, after, a, b)
+  }
+}
+
+// An engine's rules can always be met, and a timing of its events extends to those that have gone.
+proof fn engine_means_possible(engine: Engine?, members: [Event], rules: [Edge]) {
+  require means(engine, members, rules)
+  claim can_be_met(rules) == (engine is not none)
+
+  possible = engine else return
+  rules_can_be_met(possible)
+  history.given_can_be_met(possible.rules(), ids(members), rules)
 }
 
 proof fn same_rules_mean_same(engine: Engine?, members: [Event], rules: [Edge], same: [Edge]) {
@@ -155,15 +178,8 @@ proof fn same_meaning_is_alike(a: Engine?, b: Engine?, members: [Event], rules: 
   require means(a, members, rules), means(b, members, rules)
   claim are_alike(a, b)
 
-  if a is some(engine) {
-    rules_can_be_met(engine)
-    history.given_can_be_met(engine.rules(), ids(members), rules)
-  }
-
-  if b is some(engine) {
-    rules_can_be_met(engine)
-    history.given_can_be_met(engine.rules(), ids(members), rules)
-  }
+  engine_means_possible(a, members, rules)
+  engine_means_possible(b, members, rules)
 }
 
 // Inking a rule changes nothing that the rules allow, whether or not it's still in pencil too.
@@ -289,4 +305,132 @@ proof fn most_is_kept(
   claim now == was
 
   most_is_unique(after, a.id, b.id, was, now)
+}
+
+// An engine answers by its nodes, and the claims go by the events' ids. The rest carry each kind of
+// question one way, and its answer the other.
+
+proof fn gap_is_by_ids(
+  network: Network,
+  engine: Engine,
+  from: Node,
+  to: Node,
+  there: Int?,
+  back: Int?,
+) {
+  (own, event_ids, all) = (engine.rules(), ids(network.members), network.all_rules())
+
+  require stand_for(own, event_ids, all), from < event_ids.size, to < event_ids.size
+  require is_most(own, from, to, there), is_most(own, to, from, back)
+
+  claim is_most(all, event_ids[from], event_ids[to], there)
+    and is_most(all, event_ids[to], event_ids[from], back)
+
+  history.gap_is_as_given(own, event_ids, all, from, to, there)
+  history.gap_is_as_given(own, event_ids, all, to, from, back)
+}
+
+proof fn edges_are_by_ids(network: Network, engine: Engine, edges: [Edge], listed: [Constraint]) {
+  (members, all) = (network.members, network.all_rules())
+
+  require stand_for(engine.rules(), ids(members), all)
+  require every edge: Edge { edges.has(edge) == engine.rules().has(edge) }
+  require listed.size == edges.size,
+    every at, edge in edges {
+      members.get(edge.from) == listed[at].from
+        and members.get(edge.to) == listed[at].to
+        and edge.weight == listed[at].most
+    }
+
+  claim every timing: Timing {
+    keeps_constraints(timing, listed) == can_complete(timing, ids(members), all)
+  }
+
+  prove every timing: Timing {
+    keeps_constraints(timing, listed) == can_complete(timing, ids(members), all)
+  } by {
+    own = picked(timing, ids(members))
+    prove keeps_constraints(timing, listed) == keeps_all(own, edges)
+    prove keeps_all(own, edges) == keeps_all(own, engine.rules())
+    history.timing_is_as_given(engine.rules(), ids(members), all, timing)
+  }
+}
+
+// Whether the engine has the network's inked rules, and the spans are these others.
+spec fn Network.is_by_nodes(self, inked: Engine, spans: [Span], named: [Span]) -> Bool {
+  stand_for(inked.rules(), ids(@members), @rules) and are_named(spans, ids(@members), named)
+}
+
+proof fn most_is_by_nodes(
+  network: Network,
+  inked: Engine,
+  spans: [Span],
+  from: Node,
+  to: Node,
+  most: Int?,
+) {
+  (event_ids, named) = (ids(network.members), by_id(network.pencilled))
+  (own, all) = (with_spans(inked.rules(), spans), network.all_rules())
+
+  require network.is_by_nodes(inked, spans, named), from < event_ids.size, to < event_ids.size
+  require is_most(all, event_ids[from], event_ids[to], most)
+
+  claim is_most(own, from, to, most)
+
+  history.spans_are_added(inked.rules(), event_ids, network.rules, spans, named)
+  history.most_is_as_given(own, event_ids, all, from, to, most)
+}
+
+proof fn possible_is_by_nodes(network: Network, inked: Engine, spans: [Span]) {
+  (event_ids, named) = (ids(network.members), by_id(network.pencilled))
+  (own, all) = (with_spans(inked.rules(), spans), network.all_rules())
+
+  require network.is_by_nodes(inked, spans, named)
+
+  claim can_be_met(network.rules) and can_be_met(own) == can_be_met(all)
+
+  rules_can_be_met(inked)
+  history.spans_are_added(inked.rules(), event_ids, network.rules, spans, named)
+  history.possible_is_as_given(own, event_ids, all)
+}
+
+proof fn clash_is_by_ids(
+  network: Network,
+  inked: Engine,
+  spans: [Span],
+  faults: [Fault],
+  shortfall: Int,
+) {
+  (own, event_ids) = (inked.rules(), ids(network.members))
+  (rules, named) = (network.rules, by_id(blamed(faults)))
+
+  require network.is_by_nodes(inked, spans, named), is_clash(own, spans)
+  require every at, fault in faults { falls_short(own, spans, at, fault.limit, shortfall) }
+
+  claim is_clash(rules, named)
+  claim every at, fault in faults { falls_short(rules, named, at, fault.limit, shortfall) }
+
+  history.clash_is_as_given(own, event_ids, rules, spans, named)
+  prove every at, fault in faults { falls_short(rules, named, at, fault.limit, shortfall) } by {
+    history.shortfall_is_as_given(own, event_ids, rules, spans, named, at, fault.limit, shortfall)
+  }
+}
+
+proof fn reason_is_by_ids(
+  network: Network,
+  inked: Engine,
+  spans: [Span],
+  named: [Span],
+  from: Node,
+  to: Node,
+  most: Int?,
+) {
+  event_ids = ids(network.members)
+
+  require network.is_by_nodes(inked, spans, named), from < event_ids.size, to < event_ids.size
+  require is_reason(inked.rules(), spans, from, to, most)
+
+  claim is_reason(network.rules, named, event_ids[from], event_ids[to], most)
+
+  history.reason_is_as_given(inked.rules(), event_ids, network.rules, spans, named, from, to, most)
 }
