@@ -215,6 +215,20 @@ proof fn pencil_spares_event(
   claim every rule in with_pencil(inked, pencilled) { rule.from != id and rule.to != id }
 }
 
+// Whether a clearing may leave just these of the pencilled rules.
+spec fn Network.can_leave(self, rules: [PencilledRule], held: [Event]) -> Bool {
+  @has_in_order(rules)
+    and @keeps_fresh(rules, held)
+    and allows_no_more(with_pencil(@rules, rules), @all_rules(), held)
+}
+
+// Whether some rules allow the held events no times that the earlier rules didn't.
+spec fn allows_no_more(rules: [Edge], before: [Edge], held: [Event]) -> Bool {
+  every timing: Timing {
+    if keeps_all(timing, rules) { can_complete(timing, ids(held), before) }
+  }
+}
+
 // What `may_choose` says of an engine's nodes holds of the events, and all the rules ever given.
 proof fn chosen_can_be_left(
   network: Network,
