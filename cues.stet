@@ -2,11 +2,12 @@
 // collector that forgets the events you no longer hold and keeps every limit that they implied. A
 // rule is in ink, and there for good, unless it's given in pencil.
 //
-// Times are whole numbers, in any unit that you choose.
+// Times are whole numbers, in any unit that you choose. This file has the public calls with their
+// claims, and core/terms.stet defines the words that those use.
 
 pub module
 
-part core/terms, core/proofs/cues
+part core/collecting, core/network, core/terms, core/proofs/cues
 
 import ./core/clash { falls_short, find_clash, find_reason, is_clash, is_reason, spans_of }
 import ./core/engine { Engine, rules_can_be_met }
@@ -328,21 +329,6 @@ pub fn Network.reasons(self, earlier: Event, later: Event) -> Reasons
   }
 }
 
-fn Network.reason(self, from: Node, to: Node, most: Weight?) -> List<PencilledRule> {
-  proved require from < @members.size and to < @members.size
-  proved require is_most(@all_rules(), @members[from].id, @members[to].id, most)
-  claim @has_in_order(result)
-    and is_reason(@rules, by_id(result), @members[from].id, @members[to].id, most)
-
-  inked = @engines.inked else panic("the ink is possible if there's a gap")
-  spans = @spans(@pencilled)
-  proof most_is_by_nodes(self, inked, spans, from, to, most)
-  culprits = find_reason(inked, spans, from, to, most)
-  rules = culprits.map(culprit => @pencilled[culprit.at])
-  proof reason_is_by_ids(self, inked, spans_of(culprits), by_id(rules), from, to, most)
-  rules
-}
-
 // Says why the network is impossible, or returns none if it's possible. If there are several
 // clashes, it gives one, so settling that may not be enough.
 pub fn Network.clash(self) -> Clash? {
@@ -437,87 +423,6 @@ pub fn Network.collect(
   collected
 }
 
-// Collects the inked rules, and puts some of the pencilled rules in place of all of them.
-fn Network.collect_with(
-  take self,
-  take pencilled: List<PencilledRule>,
-  held: [Event],
-  max_growth: Size,
-  search_limit: Size,
-) -> Network fails UnknownEvent {
-  proved require @has_in_order(pencilled)
-  claim fails == held.any(event => not (old self).has(event))
-  claim if succeeds {
-    result.next_id == old @next_id
-      and result.next_handle == old @next_handle
-      and result.rules == old @rules
-      and result.pencilled == pencilled
-      and held.all(event => result.has(event))
-      and every event in result.members { (old self).has(event) }
-  }
-
-  claim if succeeds and (old self).is_searched() {
-    result.inked_count() - (old self).inked_count()
-      <= max_growth * ((old self).events().size - result.events().size)
-  }
-
-  var is_held = @mark(held)
-  spec is_held_by_caller = is_held
-  spans = @spans(pencilled)
-  for at, span in spans {
-    invariant numbering.is_subset(is_held_by_caller, is_held)
-    invariant every done in spans[..at] { is_held[done.earlier] and is_held[done.later] }
-
-    is_held[span.earlier] = true
-    is_held[span.later] = true
-  }
-
-  spec before = self
-  Network { members, next_id, engines, next_handle, rules, .. } = take self
-  (smaller, is_kept): (Engine?, List<Bool>) = match engines.into_inked() {
-    some(possible) => possible.collect(is_held, max_growth, search_limit)
-    // There are no constraints to join, so every dead event can go.
-    none => (none, is_held)
-  }
-
-  kept = kept_nodes(is_kept)
-  remaining = kept.map(node => members[node])
-  proof if before.engines.inked is some(larger) and smaller is some(after) {
-    history.nodes_are_collected(
-      larger.rules(),
-      after.rules(),
-      ids(members),
-      rules,
-      is_kept,
-      kept,
-      ids(remaining),
-    )
-  }
-
-  var collected = Network {
-    members: remaining,
-    next_id,
-    engines: Engines.new(smaller),
-    next_handle,
-    rules,
-  }
-
-  prove every at, rule in pencilled {
-    collected.members[new_number(is_kept, spans[at].earlier)] == rule.earlier
-      and collected.members[new_number(is_kept, spans[at].later)] == rule.later
-  }
-
-  collected.set_pencilled(pencilled)
-
-  prove every event in held {
-    before.find(event) is some(node)
-      and is_kept[node]
-      and collected.members[new_number(is_kept, node)] == event
-  }
-
-  collected
-}
-
 pub fn Network.has(self, event: Event) -> Bool {
   claim result == @members.has(event)
 
@@ -558,138 +463,4 @@ pub fn Network.constraints(self) -> List<Constraint> fails Impossible {
 
   proof edges_are_by_ids(self, engine, edges, listed)
   listed
-}
-
-fn Network.inked_count(self) -> Size { @engines.inked?.edge_count() else 0 }
-
-// Returns whether each node is one of these events.
-fn Network.mark(self, events: [Event]) -> List<Bool> {
-  claim fails == events.any(event => not @has(event))
-  claim if succeeds {
-    result.size == @members.size
-      and every event in events { @find(event) is some(node) and result[node] }
-  }
-
-  var is_marked = List.filled(@members.size, false)
-  for event in events { is_marked[@node(event)] = true }
-
-  is_marked
-}
-
-// Returns the pencilled rules that are left once stale pencil is cleared.
-fn Network.without_stale(self, held: [Event], search_limit: Size) -> List<PencilledRule> {
-  claim fails == held.any(event => not @has(event))
-  claim if succeeds { @can_leave(result, held) }
-
-  // Stale rules are judged in a collected copy, which has the same gaps and is quicker to search.
-  // It's slower to make for each rule whose events it has to keep, so the plain cases go first.
-  doubtful = @candidates(held)
-  if doubtful.is_empty() { return doubtful }
-
-  trial = (copy self).collect_with(doubtful, held, 0, search_limit)
-  trial.survivors(held, search_limit)
-}
-
-// Returns the pencilled rules, less the stale ones that the ink plainly implies.
-fn Network.candidates(self, held: [Event]) -> List<PencilledRule> {
-  claim fails == held.any(event => not @has(event))
-  claim if succeeds { @can_leave(result, held) }
-
-  (spans, is_held) = (@spans(@pencilled), @mark(held))
-  stays = stale.candidates(@engines.inked, spans, is_held)
-  left = @chosen_rules(stays)
-  proof chosen_can_be_left(self, spans, held, is_held, stays, left)
-  left
-}
-
-// Returns the pencilled rules, less all of the stale ones that the held events don't need.
-fn Network.survivors(self, held: [Event], search_limit: Size) -> List<PencilledRule> {
-  claim fails == held.any(event => not @has(event))
-  claim if succeeds { @can_leave(result, held) }
-
-  (spans, is_held) = (@spans(@pencilled), @mark(held))
-  stays = stale.survivors(@engines.inked, spans, is_held, search_limit)
-  left = @chosen_rules(stays)
-  proof chosen_can_be_left(self, spans, held, is_held, stays, left)
-  left
-}
-
-fn Network.chosen_rules(self, is_chosen: [Bool]) -> List<PencilledRule> {
-  proved require is_chosen.size == @pencilled.size
-  claim @has_in_order(result)
-  claim every at, rule in @pencilled { not is_chosen[at] or result.has(rule) }
-
-  kept_nodes(is_chosen).map(at => @pencilled[at])
-}
-
-// Replaces all of the pencilled rules, and starts again from the inked ones.
-fn Network.set_pencilled(edit self, take pencilled: List<PencilledRule>) {
-  proved require are_oldest_first(pencilled), are_between(pencilled, @members)
-  proved require every rule in pencilled { rule.handle.id < @next_handle }
-  claim @pencilled == pencilled and @next_handle == old @next_handle and @has_same_ink(old self)
-
-  spans = @spans(pencilled)
-  @engines.set_pencil(spans)
-  proof spans_are_combined(
-    @engines.inked,
-    @engines.combined(),
-    @members,
-    @rules,
-    spans,
-    by_id(pencilled),
-  )
-  @pencilled = pencilled
-  @pencilled.shrink_to_fit()  // It may have had room for many rules that have since been inked.
-}
-
-fn Network.spans(self, pencilled: [PencilledRule]) -> List<Span> {
-  claim are_named(result, ids(@members), by_id(pencilled))
-
-  pencilled.map(rule => @span(rule))
-}
-
-fn Network.span(self, rule: PencilledRule) -> Span {
-  claim is_named(result, ids(@members), rule.by_id())
-
-  earlier = @find(rule.earlier) else panic("a pencilled rule's events are held")
-  later = @find(rule.later) else panic("a pencilled rule's events are held")
-  Span { earlier, later, least: rule.least, most: rule.most }
-}
-
-fn Network.position(self, handle: RuleHandle) -> Size {
-  claim succeeds == @is_in_pencil(handle)
-  claim if succeeds {
-    result < @pencilled.size and @pencilled[result].handle == handle
-  }
-
-  at = @pencilled.partition_point(rule => rule.handle.id < handle.id)
-  if @pencilled.get(at)?.handle != handle { fail UnknownRule { handle } }
-  at
-}
-
-fn Network.constrain(edit self, edge: Edge) {
-  proved require edge.from < @members.size and edge.to < @members.size
-  spec rule = Edge { ..edge, from: (old @members)[edge.from].id, to: (old @members)[edge.to].id }
-  claim @has_added(old self, [rule])
-  claim (old self).is_possible() or not @is_possible()
-
-  @engines.constrain(edge)
-  proof edge_is_inked(old self, @engines, edge, rule)
-  @rules = proof_only(@rules + [rule])
-}
-
-fn Network.node(self, event: Event) -> Node { @find(event) else fail UnknownEvent { event } }
-
-fn Network.find(self, event: Event) -> Node? {
-  claim if result is some(at) { @members.get(at) == event } else { not @members.has(event) }
-
-  // The newest events have consecutive ids, so they're found without a search.
-  guess = @members.size - (@next_id - event.id)
-  if 0 <= guess < @members.size and @members[guess] == event { return guess }
-
-  // So are the oldest, for as long as none of them has been collected.
-  if event.id < @members.size and @members[event.id] == event { return event.id }
-
-  at = @members.partition_point(member => member.id < event.id)
-  if at < @members.size and @members[at] == event { at } else { none }
 }
