@@ -138,12 +138,7 @@ fn needed_for_clash(others: Engine, stale: [Span]) -> List<Size> {
   }
 
   (culprits, _) = find_clash(others, stale)
-  blamed = culprits.map(culprit => culprit.at)
-  prove every timing: Timing {
-    if keeps_those_at(timing, stale, blamed) { keeps_spans(timing, spans_of(culprits)) }
-  }
-
-  blamed
+  culprits.map(culprit => culprit.at)
 }
 
 // Returns the positions of the spans that gaps between held nodes rest on. `whole` is the other
@@ -277,15 +272,7 @@ fn judge_by_halves(
   proved require others.is_good(), stale.size > 0, is_whole(whole, others, stale)
   claim will_do(rules_of(old others.graph), stale, result, is_held)
 
-  spec (joined, all) = (rules_of(whole.graph), with_spans(rules_of(others.graph), stale))
-  prove every timing: Timing { keeps_all(timing, joined) == keeps_all(timing, all) }
   goals = limits_between(whole, is_held, search_limit)
-  prove every timing: Timing {
-    if keeps_all(timing, goals) { can_complete(timing, marked(is_held), all) }
-  } by {
-    completing_is_easier(timing, is_held, joined, is_held, all)
-  }
-
   narrow_to_needed(edit others, [], goals, stale, 0, stale.size)
 }
 
@@ -302,7 +289,6 @@ fn limits_between(take schedule: Schedule, is_held: [Bool], search_limit: Size) 
   prove every timing: Timing {
     keeps_all(timing, goals) == keeps_all(picked(timing, nodes), rules_of(smaller.graph))
   } by {
-    prove keeps_all(timing, goals) == keeps_all(picked(timing, nodes), edges)
     prove keeps_all(picked(timing, nodes), edges) == allows(smaller.graph, picked(timing, nodes))
   }
 

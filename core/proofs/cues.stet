@@ -25,13 +25,16 @@ proof fn same_rules_keep_gaps(before: Network, after: Network) {
   }
 }
 
-// An engine's rules can always be met, and a timing of its events extends to those that have gone.
 proof fn engine_means_possible(engine: Engine?, members: [Event], rules: [Edge]) {
   require means(engine, members, rules)
   claim can_be_met(rules) == (engine is not none)
 
   possible = engine else return
+
+  // An engine's rules can always be met, and a timing of its events extends to those that went.
   rules_can_be_met(possible)
+
+  // So the rules that it stands for can be met too.
   history.given_can_be_met(possible.rules(), ids(members), rules)
 }
 
@@ -150,7 +153,6 @@ proof fn rule_is_pencilled(before: Network, engines: Engines, rule: PencilledRul
   claim means(now, members, with_pencil(before.rules, pencilled + [rule]))
 
   spans_are_combined(was, now, members, before.all_rules(), [span], [rule.by_id()])
-  prove by_id(pencilled + [rule]) == by_id(pencilled) + [rule.by_id()]
 }
 
 proof fn rule_is_inked(before: Network, engines: Engines, at: Size, span: Span) {
@@ -165,7 +167,6 @@ proof fn rule_is_inked(before: Network, engines: Engines, at: Size, span: Span) 
 
   (named, more) = ([pencilled[at].by_id()], rules + pencilled[at].edges())
   spans_are_combined(before.engines.inked, engines.inked, members, rules, [span], named)
-  same_rules_mean_same(engines.inked, members, with_spans(rules, named), more)
 
   inking_changes_nothing(rules, pencilled, at)
   spans_are_combined(was, now, members, before.all_rules(), [span], named)
@@ -178,6 +179,7 @@ proof fn same_meaning_is_alike(a: Engine?, b: Engine?, members: [Event], rules: 
   require means(a, members, rules), means(b, members, rules)
   claim are_alike(a, b)
 
+  // Each is none just if the rules are impossible.
   engine_means_possible(a, members, rules)
   engine_means_possible(b, members, rules)
 }
@@ -259,7 +261,6 @@ proof fn chosen_can_be_left(
     }
   } by {
     own = picked(timing, ids(members))
-    history.timing_is_as_given(engine.rules(), ids(members), network.rules, timing)
     prove every rule in left { keeps_span(timing, rule.by_id()) }
     prove keeps_chosen(own, spans, stays)
     history.completing_is_as_given(

@@ -82,13 +82,6 @@ proof fn fewer_held_will_do(
 ) {
   require will_do(rules, spans, positions, more_held), is_subset(is_held, more_held)
   claim will_do(rules, spans, positions, is_held)
-
-  all = with_spans(rules, spans)
-  prove every timing: Timing {
-    if can_complete(timing, marked(more_held), all) { can_complete(timing, marked(is_held), all) }
-  } by {
-    completing_is_easier(timing, more_held, all, is_held, all)
-  }
 }
 
 // `fresh` and `stale` are the positions of the spans that `is_fresh` marks, and of the rest.
