@@ -25,8 +25,10 @@
   such a rule is refused in pencil.
 - A network whose inked rules are impossible keeps no constraints, so collecting it removes every
   dead event. Its pencilled rules can still be given, listed, changed, erased and inked.
-- While pencilled rules make the plan impossible, the inked constraints are still kept, and count
-  again once the plan is possible.
+- An impossible plan counts 0 constraints, and refuses to list them. If pencilled rules made it so,
+  the inked ones are still kept, and count again once the plan is possible.
+- Events and pencilled rules are listed oldest first, and so are the rules of a clash or a reason.
+- `is_possible` takes constant time.
 - A pencilled rule may have no limit at all, and still holds its events until it's cleared.
 - Where either of two stale rules would keep a gap or a clash, the older one stays.
 - An impossible plan has no gaps to keep, so clearing leaves only the stale rules of one clash, and
@@ -34,6 +36,11 @@
 - A call that could be refused for its event or handle, and for its limits too, is refused for the
   event or handle.
 - A clash, a reason or outgrowing the tables is quick in any order of scenes.
+- Dead events that are too costly one at a time may go together, within one allowance. So a
+  collection that holds h events, counting those that pencilled rules name, leaves at most
+  h × (h − 1) constraints.
+- The second copy outlasts the last rule that I ink, until a collection, or until the network has
+  grown by about a quarter with no rule in pencil.
 - A dead event that was left in place works like any other, and may be held again.
 - `held` may be in any order, have repeats or be empty.
 - Two events have at most one constraint in each direction, so a `between` counts as two. It's the
