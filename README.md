@@ -60,9 +60,9 @@ and gaps to events that you don't hold may widen.
 ## Limits and slow cases
 A network of small scenes around long-lived events is answered from tables, and any other by
 searching. The answers are the same, but the tables are about ten times quicker: a season of 160,000
-events takes 0.15 s. They're used while:
-- Each scene has up to about 100 events, which are added together, with its rules before the next's.
-- At most 1,024 events are tied to other scenes, or get a rule after their own scene has ended.
+events takes 0.15 s. They're used once there are some hundreds of events in scenes, for as long as:
+- Each scene has up to about 100 events, added in a row, and gets its rules before the next scene does.
+- At most 1,024 events have scenes tied to them, or get a rule after their own scene has ended.
 - Limits and gaps are within 2²⁷, which is 37 hours in milliseconds, so avoid microseconds.
 
 **Collecting** keeps most redundant constraints at an event that has hundreds. If over 500 held events
@@ -104,7 +104,8 @@ collected events, and those that are in pencil now.
 - A network never reuses the handle of an event or a rule.
 - A rule, a revision or a collection is refused exactly when it names an event or a pencilled rule
   that the network doesn't have, or would pencil a least above its most. `gap` and `reasons` are
-  refused exactly for such an event, or an impossible plan. A refused rule or revision changes nothing.
+  refused exactly for such an event, or an impossible plan.
+- A refused rule or revision changes nothing.
 
 It's also proved that giving or revising a rule, asking for a gap, a clash or reasons, and collecting
 all come to an end.
